@@ -1,0 +1,15 @@
+# Notes
+
+## Open questions about the spec
+- **Does "held still" mean the same row, or just that nothing passes?** We take it to mean both. So an arrival or a departure above a held item waits until it can be paired with its opposite.
+- **Do arrivals and departures share one limit?** We take it that they do, and that each counts as one. So a limit of 1 can't replace an item above a held one.
+- **Is an item that's waiting to leave a survivor?** For the limit on movement we count it as one, which is the stricter reading. It has no wanted place, so it only gives way to an item that has to get past something above it.
+
+## Rules that must always hold
+1. No item moves past more items in one step than I allowed.
+2. Two items that are already in the order I want are never reversed.
+3. If I hold nothing and both limits are positive, the series ends at exactly the order I want.
+4. An item that I hold stays in its row, and nothing passes it.
+5. No more items arrive and leave in one step than I allowed. Only wanted items arrive, only unwanted ones leave, and none is ever shown twice.
+6. The top of the list is settled first.
+7. If the list can't get any closer to the order I want, I'm told so, and told what's in the way.
