@@ -9,20 +9,42 @@ import ./roster { Roster }
 // An item that may arrive or leave.
 data Candidate { id: Id, gap: Int }
 
-pub data Arrival { id: Id, gap: Int }
+// Held items divide the list into stretches. A held item that's waiting to leave sits inside a gap,
+// so that gap belongs to the stretches on both sides of it.
+data Stretch { first_gap: Int, last_gap: Int, unwanted: List<Candidate> = [] }
+
+// `stretch` is the number of held items that it goes below.
+pub data Arrival { id: Id, gap: Int, stretch: Int }
 
 // The arrivals are in their wanted order.
-pub data Changes { departures: Set<Id>, arrivals: List<Arrival> }
+pub data Changes { departures: Set<Id> = Set(), arrivals: List<Arrival> = [] }
+
+pub fn Changes.size(self) -> Int { @departures.size + @arrivals.size }
 
 // Chooses at most `limit` arrivals and departures in all, starting at the top of the list.
 pub fn choose_changes(order: [Id], roster: Roster, limit: Int) -> Changes {
   missing = missing_items(order, roster)
-  unwanted = unwanted_items(order, roster)
-  (leaving, arriving) = count_from_top(unwanted, missing, limit)
-  Changes {
-    departures: Set.of(unwanted[..leaving].map(item => item.id)),
-    arrivals: missing[..arriving].map(item => Arrival { id: item.id, gap: item.gap }),
+  stretches = split_at_held(order, roster)
+  var changes = Changes {}, next: Size = 0
+  for index, stretch in stretches {
+    while next < missing.size and missing[next].gap < stretch.first_gap { next += 1 }
+    room = limit - changes.size()
+    (leaving, arriving) = if index == stretches.size - 1 {
+      count_from_top(stretch.unwanted, missing[next..], room)
+    } else {
+      pairs = count_pairs(stretch, missing[next..], room)
+      (pairs, pairs)
+    }
+
+    for item in stretch.unwanted[..leaving] { changes.departures.add(item.id) }
+    for item in missing[next..next + arriving] {
+      changes.arrivals.push(Arrival { id: item.id, gap: item.gap, stretch: index })
+    }
+
+    next += arriving
   }
+
+  changes
 }
 
 // The wanted items that aren't in the list. Each is given the gap that it will have once the others
@@ -37,13 +59,33 @@ fn missing_items(order: [Id], roster: Roster) -> List<Candidate> {
   missing
 }
 
-fn unwanted_items(order: [Id], roster: Roster) -> List<Candidate> {
-  var unwanted = List<Candidate>(), gap = 0
+fn split_at_held(order: [Id], roster: Roster) -> List<Stretch> {
+  var stretches = List<Stretch>(), stretch = Stretch { first_gap: 0, last_gap: 0 }
   for id in order {
-    if roster.is_wanted(id) { gap += 1 } else { unwanted.push(Candidate { id, gap }) }
+    if roster.is_held[id] {
+      gap = stretch.last_gap + Int(roster.is_wanted(id))
+      stretches.push(replace(edit stretch, Stretch { first_gap: gap, last_gap: gap }))
+    } else if roster.is_wanted(id) {
+      stretch.last_gap += 1
+    } else {
+      stretch.unwanted.push(Candidate { id, gap: stretch.last_gap })
+    }
   }
 
-  unwanted
+  stretches.push(stretch)
+  stretches
+}
+
+// A stretch that has a held item below it has to keep its length, or that item would change rows.
+// So its items can only be replaced, one departure for one arrival.
+fn count_pairs(stretch: Stretch, missing: [Candidate], limit: Int) -> Size {
+  var pairs: Size = 0
+  while pairs < min(limit / 2, stretch.unwanted.size) {
+    if pairs == missing.size or missing[pairs].gap > stretch.last_gap { break }
+    pairs += 1
+  }
+
+  pairs
 }
 
 // How many of each list to take, so that the highest changes are made first.
@@ -75,15 +117,18 @@ pub fn Changes.remove_departures(self, order: [Id]) -> List<Id> {
 
 // Puts each arrival at the top of its gap, above any items there that are waiting to leave.
 pub fn Changes.insert_arrivals(self, order: [Id], roster: Roster) -> List<Id> {
-  var result = List<Id>(), next: Size = 0, gap = 0
+  var result = List<Id>(), next: Size = 0, gap = 0, stretch = 0
   for id in order {
-    while @arrivals.get(next) is some(arrival) and arrival.gap <= gap {
+    while @arrivals.get(next) is some(arrival)
+        and arrival.gap <= gap
+        and arrival.stretch <= stretch {
       result.push(arrival.id)
       next += 1
     }
 
     result.push(id)
     if roster.is_wanted(id) { gap += 1 }
+    if roster.is_held[id] { stretch += 1 }
   }
 
   result + @arrivals[next..].map(arrival => arrival.id)
