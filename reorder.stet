@@ -3,6 +3,40 @@
 
 pub module
 
-import ./src/numbering
+import ./src/numbering { number }
+import ./src/roster { Roster }
+import ./src/stepping { advance, is_settled }
 
+pub type Limit = stepping.Limit
+
+pub type Limits = stepping.Limits
 pub type Duplicate = numbering.Duplicate
+
+pub type Status =
+  | settled  // The order is the wanted one.
+  | moving   // The order has changed, but isn't the wanted one yet.
+  | blocked  // The order isn't the wanted one, and nothing could change.
+
+pub data Step<T: Owned> { order: List<T>, status: Status }
+
+// Returns the order to show next. It keeps nothing between calls, so any of the arguments can
+// change from one step to the next. A held item that isn't in `current` has no effect.
+pub fn next_step<T: Key + Copy + Owned>(
+  current: [T],
+  wanted: [T],
+  limits: Limits,
+  held: [T] = [],
+) -> Step<T> fails Duplicate {
+  numbered = number(current, wanted)
+  roster = Roster.of(numbered.items, wanted.size, held)
+  next = advance(numbered.current, roster, limits)
+  status: Status = if is_settled(next, roster) {
+    :settled
+  } else if next == numbered.current {
+    :blocked
+  } else {
+    :moving
+  }
+
+  Step { order: numbered.items_of(next), status }
+}

@@ -1,0 +1,45 @@
+// In these tests each letter is an item.
+fn step(current: Str, wanted: Str, moves: Size, changes: Size, held: Str = "") -> (Text, Status) {
+  next = next_step(current.bytes, wanted.bytes, Limits { moves, changes }, held.bytes)
+  (next.order.utf8_lossy(), next.status)
+}
+
+test "a step moves the top item first, and says whether there's more to do" {
+  expect step("bcda", "abcd", 2, 0) == ("bacd", :moving)
+  expect step("bacd", "abcd", 2, 0) == ("abcd", :settled)
+}
+
+test "an order that's already right is left alone, whatever the limits and holds" {
+  order = each("", "a", "abc")
+  expect step(order, order, each(0, 1), each(0, 1), held: each("", "ab")) == (order, :settled)
+}
+
+test "no moves are spent on an item that arrives or leaves in the same step" {
+  expect step("bxa", "anb", 1, 2) == ("anb", :settled)
+}
+
+test "each limit works without the other" {
+  expect step("bax", "abn", 1, 0) == ("abx", :moving)
+  expect step("bax", "abn", 0, 2) == ("ban", :moving)
+}
+
+test "holding an item that isn't in the list has no effect" {
+  expect step("ba", "nab", 1, 1, held: "nz") == ("nab", :settled)
+}
+
+test "a step that can change nothing is blocked" {
+  expect step("ba", "ab", 1, 1, held: "a") == ("ba", :blocked)
+}
+
+test "an order that repeats an item is refused" {
+  expect step("aba", "ab", 1, 1) fails :in_current(2)
+  expect step("ab", "bb", 1, 1) fails :in_wanted(1)
+}
+
+data Player { team: Text, number: Int }
+
+test "an item can be any value that can be a key" {
+  ann = Player { team: "red", number: 7 }
+  bob = Player { team: "blue", number: 7 }
+  expect next_step([ann, bob], [bob, ann], Limits { moves: 1, changes: 1 }).order == [bob, ann]
+}
