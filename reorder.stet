@@ -4,20 +4,21 @@
 pub module
 
 import ./src/numbering { number }
+import ./src/obstacles { find_obstacles }
 import ./src/roster { Roster }
 import ./src/stepping { advance, is_settled }
 
 pub type Limit = stepping.Limit
-
 pub type Limits = stepping.Limits
 pub type Duplicate = numbering.Duplicate
+pub type Obstacle<T: Owned> = obstacles.Obstacle<T>
 
-pub type Status =
-  | settled  // The order is the wanted one.
-  | moving   // The order has changed, but isn't the wanted one yet.
-  | blocked  // The order isn't the wanted one, and nothing could change.
+pub type Status<T: Owned> =
+  | settled                     // The order is the wanted one.
+  | moving                      // The order has changed, but isn't the wanted one yet.
+  | blocked(List<Obstacle<T>>)  // The order isn't the wanted one, and nothing could change.
 
-pub data Step<T: Owned> { order: List<T>, status: Status }
+pub data Step<T: Owned> { order: List<T>, status: Status<T> }
 
 // Returns the order to show next. It keeps nothing between calls, so any of the arguments can
 // change from one step to the next. A held item that isn't in `current` has no effect.
@@ -30,10 +31,10 @@ pub fn next_step<T: Key + Copy + Owned>(
   numbered = number(current, wanted)
   roster = Roster.of(numbered.items, wanted.size, held)
   next = advance(numbered.current, roster, limits)
-  status: Status = if is_settled(next, roster) {
+  status: Status<T> = if is_settled(next, roster) {
     :settled
   } else if next == numbered.current {
-    :blocked
+    :blocked(find_obstacles(next, numbered, roster, limits))
   } else {
     :moving
   }

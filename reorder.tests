@@ -1,5 +1,11 @@
 // In these tests each letter is an item.
-fn step(current: Str, wanted: Str, moves: Size, changes: Size, held: Str = "") -> (Text, Status) {
+fn step(
+  current: Str,
+  wanted: Str,
+  moves: Size,
+  changes: Size,
+  held: Str = "",
+) -> (Text, Status<u8>) {
   next = next_step(current.bytes, wanted.bytes, Limits { moves, changes }, held.bytes)
   (next.order.utf8_lossy(), next.status)
 }
@@ -27,8 +33,29 @@ test "holding an item that isn't in the list has no effect" {
   expect step("ba", "nab", 1, 1, held: "nz") == ("nab", :settled)
 }
 
-test "a step that can change nothing is blocked" {
-  expect step("ba", "ab", 1, 1, held: "a") == ("ba", :blocked)
+test "a held item is reported if it has to move or leave" {
+  expect step("ba", "ab", 1, 1, held: "a") == ("ba", :blocked([:held('a')]))
+  expect step("ab", "nab", 1, 2, held: "b") == ("ab", :blocked([:held('b')]))
+  expect step("ax", "a", 1, 1, held: "x") == ("ax", :blocked([:held('x')]))
+}
+
+test "a held item in its wanted row is reported only if it's in the way" {
+  expect step("cbad", "abcd", 1, 1, held: "bd") == ("cbad", :blocked([:held('b')]))
+  expect step("xba", "abn", 1, 2, held: "b") == ("xban", :moving)
+  expect step("xban", "abn", 1, 2, held: "b") == ("xban", :blocked([:held('b')]))
+  expect step("xb", "nb", 1, 1, held: "b") == ("xb", :blocked([:held('b')]))
+  expect step("xb", "nb", 1, 2, held: "b") == ("nb", :settled)
+}
+
+test "a limit of 0 is reported only if it's in the way" {
+  expect step("ba", "ab", 0, 0) == ("ba", :blocked([:no_moves_allowed]))
+  expect step("a", "an", 0, 0) == ("a", :blocked([:no_changes_allowed]))
+  expect step("xa", "a", 0, 0) == ("xa", :blocked([:no_changes_allowed]))
+}
+
+test "all the obstacles are reported together" {
+  all: List<Obstacle<u8>> = [:held('b'), :held('x'), :no_moves_allowed, :no_changes_allowed]
+  expect step("bax", "ab", 0, 0, held: "xb") == ("bax", :blocked(all))
 }
 
 test "an order that repeats an item is refused" {
