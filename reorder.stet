@@ -20,6 +20,12 @@ pub type Status<T: Owned> =
 
 pub data Step<T: Owned> { order: List<T>, status: Status<T> }
 
+pub type Ending<T: Owned> = settled | blocked(List<Obstacle<T>>)
+
+// `orders` starts with the current order, and each of the others is one step on from the one
+// before.
+pub data Series<T: Owned> { orders: List<List<T>>, ending: Ending<T> }
+
 // Returns the order to show next. It keeps nothing between calls, so any of the arguments can
 // change from one step to the next. A held item that isn't in `current` has no effect.
 pub fn next_step<T: Key + Copy + Owned>(
@@ -40,4 +46,28 @@ pub fn next_step<T: Key + Copy + Owned>(
   }
 
   Step { order: numbered.items_of(next), status }
+}
+
+// Returns all the orders that `next_step` would lead through, until the list is settled or blocked.
+// They're all kept in memory, so for a long list, call `next_step` as each one is needed.
+pub fn series<T: Key + Copy + Owned>(
+  current: [T],
+  wanted: [T],
+  limits: Limits,
+  held: [T] = [],
+) -> Series<T> fails Duplicate {
+  numbered = number(current, wanted)
+  roster = Roster.of(numbered.items, wanted.size, held)
+  var order = copy numbered.current, orders: List<List<T>> = [copy current]
+  while not is_settled(order, roster) {
+    next = advance(order, roster, limits)
+    if next == order {
+      return Series { orders, ending: :blocked(find_obstacles(order, numbered, roster, limits)) }
+    }
+
+    orders.push(numbered.items_of(next))
+    order = next
+  }
+
+  Series { orders, ending: :settled }
 }

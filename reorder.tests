@@ -70,3 +70,37 @@ test "an item can be any value that can be a key" {
   bob = Player { team: "blue", number: 7 }
   expect next_step([ann, bob], [bob, ann], Limits { moves: 1, changes: 1 }).order == [bob, ann]
 }
+
+// The orders of a series, with spaces between them, and how it ended.
+fn eased(
+  current: Str,
+  wanted: Str,
+  moves: Size,
+  changes: Size,
+  held: Str = "",
+) -> (Text, Ending<u8>) {
+  all = series(current.bytes, wanted.bytes, Limits { moves, changes }, held.bytes)
+  (all.orders.map(order => order.utf8_lossy()).join(" "), all.ending)
+}
+
+test "a series runs from the current order to the wanted one" {
+  expect eased("dcba", "abcd", 1, 1) == ("dcba cdab cadb acbd abcd", :settled)
+  expect eased("xyz", "abc", 1, 1) == ("xyz axyz ayz abyz abz abcz abc", :settled)
+  expect eased("ab", "", 1, 1) == ("ab b ", :settled)
+  expect eased("ab", "ab", 0, 0) == ("ab", :settled)
+}
+
+test "a blocked series goes as far as it can" {
+  expect eased("edcba", "abcde", 1, 1, held: "c") == ("edcba decab", :blocked([:held('c')]))
+  expect eased("bax", "ab", 1, 0) == ("bax abx", :blocked([:no_changes_allowed]))
+}
+
+test "an item that's held before it arrives stays where it appears" {
+  expect eased("ba", "anb", 1, 1, held: "n") == ("ba anb", :settled)
+  expect eased("bca", "anbc", 1, 1, held: "n") == ("bca bnac", :blocked([:held('n')]))
+}
+
+test "a series refuses an order that repeats an item" {
+  expect eased("xax", "ab", 1, 1) fails :in_current(2)
+  expect eased("ab", "aba", 1, 1) fails :in_wanted(2)
+}
