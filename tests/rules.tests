@@ -1,0 +1,115 @@
+// Tries the rules in NOTES.md, as a user would see them, on every step of many series.
+
+import reorder { Limits, Obstacle, next_step, series }
+import ./worlds { World, random_world, small_worlds }
+
+test "the rules hold in every world of four items" {
+  limits = Limits { moves: each(0..=2), changes: each(0..=3) }
+  for world in small_worlds(each(0..=4), limits) { check_series(world) }
+}
+
+test "the rules hold in larger worlds" (seed: u64) {
+  for offset in 0..10 { check_series(random_world(seed +% u64(offset))) }
+}
+
+fn check_series(world: World) {
+  all = series(world.current, world.wanted, world.limits, world.held)
+  expect all.orders[0] == world.current
+  for at in 1..all.orders.size {
+    (before, after) = (all.orders[at - 1], all.orders[at])
+    expect after != before
+    check_moves(world, before, after)
+    check_changes(world, before, after)
+    check_held(world, before, after)
+
+    step = next_step(before, world.wanted, world.limits, world.held)
+    expect step.order == after
+    expect step.status == if after == world.wanted { :settled } else { :moving }
+  }
+
+  last = all.orders[all.orders.size - 1]
+  expect (all.ending is :settled) == (last == world.wanted)
+  if world.held.is_empty() and world.limits.moves > 0 and world.limits.changes > 0 {
+    expect last == world.wanted
+  }
+
+  if all.ending is :blocked(obstacles) {
+    step = next_step(last, world.wanted, world.limits, world.held)
+    expect step.order == last and step.status == :blocked(obstacles)
+    check_obstacles(World { ..world, current: last }, obstacles)
+  }
+}
+
+fn is_above(order: [Int], a: Int, b: Int) -> Bool {
+  order.find(a) is some(row_a) and order.find(b) is some(row_b) and row_a < row_b
+}
+
+fn passed_by(item: Int, before: [Int], after: [Int]) -> List<Int> {
+  before.filter(other => {
+    (is_above(before, item, other) and is_above(after, other, item))
+      or (is_above(before, other, item) and is_above(after, item, other))
+  })
+}
+
+fn check_moves(world: World, before: [Int], after: [Int]) {
+  for item in before {
+    passed = passed_by(item, before, after)
+    expect passed.size <= world.limits.moves
+    for other in passed.filter(other => is_above(before, other, item)) {
+      // What rose is wanted, and what it passed is wanted below it or not at all.
+      expect world.wanted.has(item)
+      expect is_above(world.wanted, item, other) or not world.wanted.has(other)
+    }
+  }
+}
+
+fn check_changes(world: World, before: [Int], after: [Int]) {
+  arrived = after.filter(item => not before.has(item))
+  left = before.filter(item => not after.has(item))
+  expect Set.of(after).size == after.size
+  expect arrived.all(item => world.wanted.has(item))
+  expect left.all(item => not world.wanted.has(item))
+  expect arrived.size + left.size <= world.limits.changes
+
+  if world.held.is_empty() {
+    due = Set.of(before)
+      .union(Set.of(world.wanted))
+      .count(item => { before.has(item) != world.wanted.has(item) })
+
+    expect arrived.size + left.size == min(due, world.limits.changes)
+    expect arrived.all(item => after.find(item) == world.wanted.find(item))
+  }
+}
+
+fn check_held(world: World, before: [Int], after: [Int]) {
+  for item in world.held.filter(item => before.has(item)) {
+    expect after.find(item) == before.find(item)
+    expect passed_by(item, before, after).is_empty()
+  }
+}
+
+// Each obstacle blocks the list by itself, and once they're all removed, nothing else does.
+fn check_obstacles(world: World, obstacles: [Obstacle<Int>]) {
+  open = Limits { moves: max(world.limits.moves, 1), changes: max(world.limits.changes, 1) }
+  expect not obstacles.is_empty()
+  for obstacle in obstacles {
+    expect not settles(match obstacle {
+      :held(item) => World { ..world, limits: open, held: [item] }
+      :no_moves_allowed => World { ..world, limits: Limits { ..open, moves: 0 }, held: [] }
+      :no_changes_allowed => World { ..world, limits: Limits { ..open, changes: 0 }, held: [] }
+    })
+  }
+
+  expect settles(World {
+    ..world,
+    held: world.held.filter(item => world.current.has(item) and not obstacles.has(:held(item))),
+    limits: Limits {
+      moves: if obstacles.has(:no_moves_allowed) { 1 } else { world.limits.moves },
+      changes: if obstacles.has(:no_changes_allowed) { 1 } else { world.limits.changes },
+    },
+  })
+}
+
+fn settles(world: World) -> Bool {
+  series(world.current, world.wanted, world.limits, world.held).ending is :settled
+}

@@ -1,0 +1,44 @@
+// Makes the inputs that the other tests here try their rules on.
+
+import random
+import reorder { Limits }
+
+pub data World { current: List<Int>, wanted: List<Int>, limits: Limits, held: List<Int> }
+
+// Every order of exactly these items.
+pub fn permutations(items: [Int]) -> List<List<Int>> {
+  if items.is_empty() { return [[]] }
+  items.flat_map(first => {
+    permutations(items.filter(item => item != first)).map(rest => [first].list() + rest)
+  })
+}
+
+pub fn subsets(items: [Int]) -> List<List<Int>> {
+  List.filled_by(1 << items.size, bits => items.filter(item => (bits >> item) & 1 == 1))
+}
+
+// Every way to list and hold some of four items, with the given wanted order and limits.
+pub fn small_worlds(wanted_size: Size, limits: Limits) -> List<World> {
+  items: List<Int> = [0, 1, 2, 3]
+  wanted = items[..wanted_size].reversed()
+  subsets(items).flat_map(listed => permutations(listed)).flat_map(current => {
+    subsets(items).map(held => World { current, wanted, limits, held })
+  })
+}
+
+// Up to 24 items. Some worlds are shuffled outright and some are nearly in order, since only those
+// have held items that aren't in the way.
+pub fn random_world(seed: u64) -> World {
+  var rng = random.new(seed), items = List.filled_by(1 + rng.below(24), item => item)
+  rng.shuffle(edit items)
+  turnover = rng.below(5)
+  wanted = items.filter(_ => rng.below(10) >= turnover)
+  var current = items.filter(_ => rng.below(10) >= turnover)
+  if rng.below(2) == 0 { rng.shuffle(edit current) }
+  for row in 1..current.size {
+    if rng.below(4) == 0 { current.swap(row - 1, row) }
+  }
+
+  held = List.filled_by(rng.below(4), _ => rng.below(items.size + 1))
+  World { current, wanted, limits: Limits { moves: rng.below(5), changes: rng.below(6) }, held }
+}
