@@ -1,0 +1,75 @@
+// Tries the rule that the top of the list is settled first.
+
+import reorder { Limits, next_step, series }
+import ./worlds { permutations, random_world }
+
+// The helpers take the row of each item, where the wanted order is 0, 1, 2 and so on.
+fn rows_of(order: [Int]) -> List<Int> {
+  List.filled_by(order.size, item => order.find(item) else panic("every item is listed"))
+}
+
+fn passed_by(item: Int, before: [Int], after: [Int]) -> List<Int> {
+  others = List.filled_by(before.size, other => other)
+  others.filter(other => (before[item] < before[other]) != (after[item] < after[other]))
+}
+
+fn is_allowed(before: [Int], after: [Int], moves: Int, held: [Int]) -> Bool {
+  for item in 0..before.size {
+    passed = passed_by(item, before, after)
+    if passed.size > if held.has(item) { 0 } else { moves } { return false }
+    if passed.any(other => (before[item] < before[other]) == (item < other)) { return false }
+  }
+
+  true
+}
+
+// This compares a step with every order that the rules allow, and knows nothing of how it's made.
+test "no item could have ended up higher, without changing the moves of one that's wanted above it" {
+  wanted: List<Int> = [0, 1, 2, 3, 4]
+  moves = each(1..=4)
+  held = [each(0..=5)]  // There's no item 5, so that one holds nothing.
+  orders = permutations(wanted)
+  for current in orders {
+    before = rows_of(current)
+    after = rows_of(next_step(current, wanted, Limits { moves, changes: 0 }, held).order)
+    var rivals = orders.map(rows_of).filter(rival => is_allowed(before, rival, moves, held))
+    expect rivals.has(after)
+    for item in wanted {
+      expect rivals.all(rival => rival[item] >= after[item])
+      rivals.retain(rival => passed_by(item, before, rival) == passed_by(item, before, after))
+    }
+  }
+}
+
+test "the highest item that's out of place rises as fast as the limit allows" (seed: u64) {
+  world = random_world(seed)
+  wanted = world.current.sorted()
+  orders = series(world.current, wanted, world.limits).orders
+  for at in 1..orders.size {
+    place = (orders[at - 1].find_where(item => orders[at - 1].find(item) != wanted.find(item))
+      else panic("only the last order is settled"))
+
+    row = orders[at - 1].find(wanted[place]) else panic("nothing leaves")
+    expect orders[at][..place] == wanted[..place]
+    expect orders[at].find(wanted[place]) == max(place, row - world.limits.moves)
+  }
+}
+
+test "no item arrives or leaves while one above it is kept waiting" (seed: u64) {
+  world = random_world(seed)
+  next = next_step(world.current, world.wanted, Limits { ..world.limits, moves: 0 }).order
+
+  // How far down each change is, in survivors, and whether it was made.
+  var changes = List<(Int, Bool)>()
+  for (from, to) in [(world.current, world.wanted), (world.wanted, world.current)] {
+    for row, item in from {
+      if to.has(item) { continue }
+      depth = from[..row].count(other => to.has(other))
+      changes.push((depth, next.has(item) != world.current.has(item)))
+    }
+  }
+
+  for (depth, is_made) in changes {
+    expect is_made or not changes.any(((other, is_other_made)) => is_other_made and other > depth)
+  }
+}
