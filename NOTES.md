@@ -13,3 +13,10 @@
 5. No more items arrive and leave in one step than I allowed. Only wanted items arrive, only unwanted ones leave, and none is ever shown twice.
 6. The top of the list is settled first.
 7. If the list can't get any closer to the order I want, I'm told so, and told what's in the way.
+
+## Other rules that a user would notice
+- Holding an item that isn't in the list has no effect, and doesn't keep it out. If it arrives, it's held from then on.
+- Where an arrival and a departure are due at the same place, the one that takes the list toward its wanted length goes first.
+- An arrival goes above any items at its place that are waiting to leave.
+- If a limit of 1 can't cover a replacement above a held item, a lower change may use it, and the held item is what's reported as the obstacle.
+- Obstacles are listed with the held items first, from the top down, and then the limits.
