@@ -1,6 +1,7 @@
 // What a step needs to know about each item, by its id.
 
 import ./numbering { Id }
+import ./rules { has_no_repeats }
 
 // `is_held` has an entry for every id, whether or not that item is in the list at present.
 pub data Roster { wanted_size: Size, is_held: List<Bool> } where wanted_size <= is_held.size
@@ -14,9 +15,28 @@ pub fn Roster.size(self) -> Size { @is_held.size }
 
 pub fn Roster.is_wanted(self, id: Id) -> Bool { id < @wanted_size }
 
+pub spec fn Roster.can_list(self, order: [Id]) -> Bool {
+  has_no_repeats(order) and every id in order { id < @is_held.size }
+}
+
 // The row of each id in `order`, or none if it isn't there.
 pub fn Roster.rows_in(self, order: [Id]) -> List<Size?> {
+  proved require @can_list(order)
+  claim result.size == @size() and are_rows_in(result, order)
+
   var rows = List<Size?>.filled(@size(), none)
-  for row, id in order { rows[id] = row }
+  for row, id in order {
+    invariant rows.size == @size() and are_rows_in(rows, order[..row])
+
+    rows[id] = row
+  }
+
   rows
+}
+
+pub spec fn are_rows_in(rows: [Size?], order: [Id]) -> Bool {
+  (every row, id in order { id < rows.size and rows[id] is some(found) and found == row })
+    and every id, entry in rows {
+      if entry is some(row) { row < order.size and order[row] == id }
+    }
 }

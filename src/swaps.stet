@@ -1,20 +1,54 @@
 // Moves the items of a list toward their wanted order, by swapping neighbors.
 
+part proofs/swaps
+
 import ./numbering { Id }
-import ./roster { Roster }
+import ./roster { Roster, are_rows_in }
+import ./rules { has_no_repeats, have_crossed, is_above, passes, row_of }
 
 // Each wanted item in turn, starting with the one that belongs at the top, rises as far as it can.
 // A swap uses one move of the item that rises and one of the item that sinks, so the items that
 // matter most get the first use of everyone's moves.
 pub fn swap_neighbors(order: [Id], roster: Roster, limit: Int) -> List<Id> {
+  proved require roster.can_list(order), limit >= 0
+  claim is_permutation(result, order) and roster.can_list(result)
+  claim every id in order {
+    passes(order, result, id) <= if roster.is_held[id] { 0 } else { limit }
+  }
+
+  claim keeps_sorted_pairs(order, result)
+
   ranks = ranks_to_beat(order, roster)
-  var result = copy order, rows = roster.rows_in(order)
+  var next = copy order, rows = roster.rows_in(order)
   var moves_left = roster.is_held.map(is_held => if is_held { 0 } else { limit })
+  spec allowed = moves_left
   for id in 0..roster.wanted_size {
+    invariant is_permutation(next, order) and roster.can_list(next)
+    invariant rows.size == roster.size() and are_rows_in(rows, next)
+    invariant accounts_for_moves(order, next, allowed, moves_left)
+    invariant keeps_sorted_pairs(order, next)
+
     while rows[id] is some(row) and row > 0 {
-      above = result[row - 1]
+      invariant is_permutation(next, order) and roster.can_list(next)
+      invariant rows.size == roster.size() and are_rows_in(rows, next)
+      invariant accounts_for_moves(order, next, allowed, moves_left)
+      invariant keeps_sorted_pairs(order, next)
+      decreases moves_left[id]
+
+      above = next[row - 1]
       if ranks[above] <= id or moves_left[id] <= 0 or moves_left[above] <= 0 { break }
-      result.swap(row - 1, row)
+      spec before = next
+      proof swap_moves_two_rows(next, row, id)
+      proof swap_makes_progress(order, next, row)
+      next.swap(row - 1, row)
+      prove next == swapped_at(before, row)
+      prove every other in order {
+        passes(order, next, other)
+          <= passes(order, before, other) + Int(other == id or other == above)
+      } by {
+        swap_adds_one_pass(order, before, row, other)
+      }
+
       rows[id] = row - 1
       rows[above] = row
       moves_left[id] -= 1
@@ -22,13 +56,19 @@ pub fn swap_neighbors(order: [Id], roster: Roster, limit: Int) -> List<Id> {
     }
   }
 
-  result
+  next
 }
 
 // An item may pass the one above it if its id is less than that one's rank. A wanted item's rank is
 // its id. One that's waiting to leave takes the worst rank above it, back to the nearest held item,
 // so it isn't disturbed except by an item that has to get past something further up.
 fn ranks_to_beat(order: [Id], roster: Roster) -> List<Id> {
+  proved require roster.can_list(order)
+  claim result.size == roster.size()
+  claim every id in order {
+    if roster.is_wanted(id) { result[id] == id }
+  }
+
   var ranks = List<Id>.filled(roster.size(), 0), worst: Id = 0
   for id in order {
     ranks[id] = if roster.is_wanted(id) { id } else { worst }
@@ -36,4 +76,12 @@ fn ranks_to_beat(order: [Id], roster: Roster) -> List<Id> {
   }
 
   ranks
+}
+
+pub spec fn keeps_sorted_pairs(before: [Id], after: [Id]) -> Bool {
+  every a in before {
+    every b in before {
+      if a < b and is_above(before, a, b) { is_above(after, a, b) }
+    }
+  }
 }
