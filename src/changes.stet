@@ -4,7 +4,9 @@
 // place that has n of the list's wanted items above it.
 
 import ./numbering { Id }
+import ./proofs/lists { filter_gives_part, permutation_has_no_repeats }
 import ./roster { Roster }
+import ./rules { has_no_repeats, is_part_of }
 
 // An item that may arrive or leave.
 data Candidate { id: Id, gap: Int }
@@ -23,11 +25,34 @@ pub fn Changes.size(self) -> Int { @departures.size + @arrivals.size }
 
 // Chooses at most `limit` arrivals and departures in all, starting at the top of the list.
 pub fn choose_changes(order: [Id], roster: Roster, limit: Int) -> Changes {
+  proved require roster.can_list(order), limit >= 0
+  claim result.size() <= limit and result.suits(order, roster)
+  claim if roster.holds_nothing() and limit > 0 and result.size() == 0 {
+    roster.has_just_wanted(order)
+  }
+
   missing = missing_items(order, roster)
   stretches = split_at_held(order, roster)
   var changes = Changes {}, next: Size = 0
   for index, stretch in stretches {
-    while next < missing.size and missing[next].gap < stretch.first_gap { next += 1 }
+    invariant changes.size() <= limit and changes.suits(order, roster)
+    invariant next <= missing.size
+    invariant if index == 0 { next == 0 and changes.size() == 0 }
+    invariant every arrival in changes.arrivals {
+      every i in next..missing.size { arrival.id < missing[i].id }
+    }
+
+    invariant if roster.holds_nothing() and limit > 0 and changes.size() == 0 {
+      index == 0 or (missing.size == 0 and stretches[0].unwanted.size == 0)
+    }
+
+    while next < missing.size and missing[next].gap < stretch.first_gap {
+      invariant if roster.holds_nothing() { next == 0 }
+
+      next += 1
+    }
+
+    prove if roster.holds_nothing() { next == 0 and changes.size() == 0 }
     room = limit - changes.size()
     (leaving, arriving) = if index == stretches.size - 1 {
       count_from_top(stretch.unwanted, missing[next..], room)
@@ -37,6 +62,7 @@ pub fn choose_changes(order: [Id], roster: Roster, limit: Int) -> Changes {
     }
 
     for item in stretch.unwanted[..leaving] { changes.departures.add(item.id) }
+    prove leaving == 0 or changes.departures.has(stretch.unwanted[0].id)
     for item in missing[next..next + arriving] {
       changes.arrivals.push(Arrival { id: item.id, gap: item.gap, stretch: index })
     }
@@ -50,6 +76,19 @@ pub fn choose_changes(order: [Id], roster: Roster, limit: Int) -> Changes {
 // The wanted items that aren't in the list. Each is given the gap that it will have once the others
 // are sorted, so it appears where it belongs and doesn't have to travel there.
 fn missing_items(order: [Id], roster: Roster) -> List<Candidate> {
+  proved require roster.can_list(order)
+  claim every item in result {
+    roster.is_wanted(item.id) and not order.has(item.id) and item.gap >= 0
+  }
+
+  claim every i in 0..result.size {
+    every j in 0..i { result[j].id < result[i].id }
+  }
+
+  claim if result.size == 0 {
+    every id in 0..roster.wanted_size { order.has(id) }
+  }
+
   rows = roster.rows_in(order)
   var missing = List<Candidate>()
   for id in 0..roster.wanted_size {
@@ -60,6 +99,17 @@ fn missing_items(order: [Id], roster: Roster) -> List<Candidate> {
 }
 
 fn split_at_held(order: [Id], roster: Roster) -> List<Stretch> {
+  proved require roster.can_list(order)
+  claim every part in result {
+    every item in part.unwanted { roster.may_leave(order, item.id) }
+  }
+
+  claim if roster.holds_nothing() {
+    result.size == 1
+      and result[0].first_gap == 0
+      and (result[0].unwanted.size > 0 or every id in order { roster.is_wanted(id) })
+  }
+
   var stretches = List<Stretch>(), stretch = Stretch { first_gap: 0, last_gap: 0 }
   for id in order {
     if roster.is_held[id] {
@@ -79,6 +129,8 @@ fn split_at_held(order: [Id], roster: Roster) -> List<Stretch> {
 // A stretch that has a held item below it has to keep its length, or that item would change rows.
 // So its items can only be replaced, one departure for one arrival.
 fn count_pairs(stretch: Stretch, missing: [Candidate], limit: Int) -> Size {
+  claim 2 * result <= max(limit, 0) and result <= stretch.unwanted.size and result <= missing.size
+
   var pairs: Size = 0
   while pairs < min(limit / 2, stretch.unwanted.size) {
     if pairs == missing.size or missing[pairs].gap > stretch.last_gap { break }
@@ -90,6 +142,9 @@ fn count_pairs(stretch: Stretch, missing: [Candidate], limit: Int) -> Size {
 
 // How many of each list to take, so that the highest changes are made first.
 fn count_from_top(unwanted: [Candidate], missing: [Candidate], limit: Int) -> (Size, Size) {
+  claim result.0 <= unwanted.size and result.1 <= missing.size
+  claim result.0 + result.1 == min(max(limit, 0), unwanted.size + missing.size)
+
   var leaving: Size = 0, arriving: Size = 0
   while leaving + arriving < min(limit, unwanted.size + missing.size) {
     if is_departure_next(unwanted[leaving..], missing[arriving..]) {
@@ -112,24 +167,62 @@ fn is_departure_next(unwanted: [Candidate], missing: [Candidate]) -> Bool {
 }
 
 pub fn Changes.remove_departures(self, order: [Id]) -> List<Id> {
+  proved require has_no_repeats(order)
+  claim result == order.filter(id => not @departures.has(id))
+  claim has_no_repeats(result) and is_part_of(result, order)
+
+  proof filter_gives_part(order, id => not @departures.has(id))
   order.filter(id => not @departures.has(id))
 }
 
 // Puts each arrival at the top of its gap, above any items there that are waiting to leave.
 pub fn Changes.insert_arrivals(self, order: [Id], roster: Roster) -> List<Id> {
-  var result = List<Id>(), next: Size = 0, gap = 0, stretch = 0
-  for id in order {
+  proved require has_no_repeats(order + @arriving())
+  claim is_permutation(result, order + @arriving())
+  claim has_no_repeats(result) and is_part_of(order, result)
+  claim if @arrivals.size == 0 { result == order }
+
+  var merged = List<Id>(), next: Size = 0, gap = 0, stretch = 0
+  spec ids = @arriving()
+  prove every id in ids { not order.has(id) }
+  for row, id in order {
+    invariant next <= ids.size and is_permutation(merged, order[..row] + ids[..next])
+    invariant merged.filter(each => order.has(each)) == order[..row]
+    invariant if next == 0 { merged == order[..row] }
+
     while @arrivals.get(next) is some(arrival)
         and arrival.gap <= gap
         and arrival.stretch <= stretch {
-      result.push(arrival.id)
+      invariant next <= ids.size and is_permutation(merged, order[..row] + ids[..next])
+      invariant merged.filter(each => order.has(each)) == order[..row]
+      invariant if next == 0 { merged == order[..row] }
+
+      merged.push(arrival.id)
       next += 1
     }
 
-    result.push(id)
+    merged.push(id)
     if roster.is_wanted(id) { gap += 1 }
     if roster.is_held[id] { stretch += 1 }
   }
 
-  result + @arrivals[next..].map(arrival => arrival.id)
+  spec front = merged
+  merged.append(@arrivals[next..].map(arrival => arrival.id))
+  prove merged == front + ids[next..]
+  proof filter_none(ids[next..], each => order.has(each))
+  prove merged.filter(each => order.has(each)) == order
+  proof permutation_has_no_repeats(merged, order + ids)
+  proof filter_gives_part(merged, each => order.has(each))
+  merged
+}
+
+pub spec fn Changes.arriving(self) -> [Id] { @arrivals.map(arrival => arrival.id) }
+
+// Only unwanted items leave, and only missing ones arrive, each of them once.
+pub spec fn Changes.suits(self, order: [Id], roster: Roster) -> Bool {
+  (every id in @departures { roster.may_leave(order, id) })
+    and (every arrival in @arrivals { roster.is_wanted(arrival.id) and not order.has(arrival.id) })
+    and every i in 0..@arrivals.size {
+      every j in 0..i { @arrivals[j].id < @arrivals[i].id }
+    }
 }

@@ -40,3 +40,16 @@ pub spec fn are_rows_in(rows: [Size?], order: [Id]) -> Bool {
       if entry is some(row) { row < order.size and order[row] == id }
     }
 }
+
+pub spec fn Roster.holds_nothing(self) -> Bool {
+  every is_held in @is_held { not is_held }
+}
+
+pub spec fn Roster.may_leave(self, order: [Id], id: Id) -> Bool {
+  order.has(id) and @wanted_size <= id < @is_held.size and not @is_held[id]
+}
+
+// Whether nothing has to arrive or leave.
+pub spec fn Roster.has_just_wanted(self, order: [Id]) -> Bool {
+  (every id in order { id < @wanted_size }) and every id in 0..@wanted_size { order.has(id) }
+}

@@ -24,3 +24,15 @@ pub spec fn have_crossed<T: Exact + Equal>(before: [T], after: [T], a: T, b: T) 
 pub spec fn passes<T: Exact + Equal>(before: [T], after: [T], item: T) -> Int {
   before.count(other => have_crossed(before, after, item, other))
 }
+
+// Whether `part` is `whole` with some items left out.
+pub spec fn is_part_of<T: Exact + Equal>(part: [T], whole: [T]) -> Bool {
+  (every a in part { whole.has(a) }) and every a in part {
+    every b in part { is_above(part, a, b) == is_above(whole, a, b) }
+  }
+}
+
+// How many items arrived or left.
+pub spec fn turnover<T: Exact + Equal>(before: [T], after: [T]) -> Int {
+  before.count(item => not after.has(item)) + after.count(item => not before.has(item))
+}

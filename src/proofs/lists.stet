@@ -1,0 +1,33 @@
+// Facts about lists that several proofs use.
+
+import ../rules { has_no_repeats, is_above, is_part_of, row_of }
+
+pub proof fn filter_gives_part(order: [Size], keeps: fn(Size) -> Bool) {
+  require has_no_repeats(order)
+  decreases order.size
+
+  claim has_no_repeats(order.filter(keeps))
+  claim is_part_of(order.filter(keeps), order)
+
+  if order.last() is some(last) {
+    spec rest = order[..order.size - 1]
+    filter_gives_part(rest, keeps)
+    prove order == rest + [last]
+    prove order.filter(keeps) == rest.filter(keeps) + if keeps(last) { [last] } else { [] }
+    prove every id in order {
+      row_of(order, id) == if id == last { rest.size } else { row_of(rest, id) }
+    }
+
+    prove every id in order.filter(keeps) {
+      row_of(order.filter(keeps), id)
+        == if id == last { rest.filter(keeps).size } else { row_of(rest.filter(keeps), id) }
+    }
+  }
+}
+
+pub proof fn permutation_has_no_repeats(a: [Size], b: [Size]) {
+  require is_permutation(a, b), has_no_repeats(b)
+  claim has_no_repeats(a)
+
+  permutation_distinct(a, b, id => id)
+}
