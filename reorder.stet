@@ -3,9 +3,11 @@
 
 pub module
 
-import ./src/numbering { number }
+import ./src/numbering { number, stands_for }
 import ./src/obstacles { find_obstacles }
+import ./src/proofs/items { rules_carry_over }
 import ./src/roster { Roster }
+import ./src/rules { has_no_repeats, keeps_right_pairs, limits_changes, limits_moves }
 import ./src/stepping { advance, is_settled }
 
 pub type Limit = stepping.Limit
@@ -34,6 +36,9 @@ pub fn next_step<T: Key + Copy + Owned>(
   limits: Limits,
   held: [T] = [],
 ) -> Step<T> fails Duplicate {
+  claim succeeds == (has_no_repeats(current) and has_no_repeats(wanted))
+  claim if succeeds { is_gentle_step(current, result.order, wanted, limits, held) }
+
   numbered = number(current, wanted)
   roster = Roster.of(numbered.items, wanted.size, held)
   next = advance(numbered.current, roster, limits)
@@ -45,7 +50,11 @@ pub fn next_step<T: Key + Copy + Owned>(
     :moving
   }
 
-  Step { order: numbered.items_of(next), status }
+  order = numbered.items_of(next)
+  proof rules_carry_over(
+    numbered.current, next, current, order, wanted, held, numbered.items, roster, limits,
+  )
+  Step { order, status }
 }
 
 // Returns all the orders that `next_step` would lead through, until the list is settled or blocked.
@@ -56,18 +65,63 @@ pub fn series<T: Key + Copy + Owned>(
   limits: Limits,
   held: [T] = [],
 ) -> Series<T> fails Duplicate {
+  claim succeeds == (has_no_repeats(current) and has_no_repeats(wanted))
+  claim if succeeds {
+    is_gentle_series(current, result.orders, wanted, limits, held)
+  }
+
   numbered = number(current, wanted)
   roster = Roster.of(numbered.items, wanted.size, held)
   var order = copy numbered.current, orders: List<List<T>> = [copy current]
   while not is_settled(order, roster) {
+    invariant is_gentle_series(current, orders, wanted, limits, held)
+    invariant roster.can_list(order) and stands_for(order, orders[orders.size - 1], numbered.items)
+
     next = advance(order, roster, limits)
     if next == order {
       return Series { orders, ending: :blocked(find_obstacles(order, numbered, roster, limits)) }
     }
 
-    orders.push(numbered.items_of(next))
+    shown = numbered.items_of(next)
+    proof rules_carry_over(
+      order,
+      next,
+      orders[orders.size - 1],
+      shown,
+      wanted,
+      held,
+      numbered.items,
+      roster,
+      limits,
+    )
+    orders.push(shown)
     order = next
   }
 
   Series { orders, ending: :settled }
+}
+
+// The rules that every step keeps.
+pub spec fn is_gentle_step<T: Exact + Equal>(
+  before: [T],
+  after: [T],
+  wanted: [T],
+  limits: Limits,
+  held: [T],
+) -> Bool {
+  limits_moves(before, after, held, limits.moves)
+    and keeps_right_pairs(before, after, wanted)
+    and limits_changes(before, after, wanted, held, limits.changes)
+}
+
+pub spec fn is_gentle_series<T: Exact + Equal>(
+  start: [T],
+  orders: [List<T>],
+  wanted: [T],
+  limits: Limits,
+  held: [T],
+) -> Bool {
+  orders.size > 0 and orders[0] == start and every at in 1..orders.size {
+    is_gentle_step(orders[at - 1], orders[at], wanted, limits, held)
+  }
 }

@@ -1,5 +1,7 @@
 // Gives each item a number, so that the rest of the package compares numbers and not items.
 
+import ./rules { has_no_repeats }
+
 // A wanted item's id is its row in the wanted order, so the wanted order is 0, 1, 2 and so on. The
 // items that have to leave get the ids after those.
 pub type Id = Size
@@ -23,8 +25,18 @@ pub data Numbering<T: Key + Copy + Owned> {
 }
 
 pub fn number<T: Key + Copy + Owned>(current: [T], wanted: [T]) -> Numbering<T> fails Duplicate {
+  claim succeeds == (has_no_repeats(current) and has_no_repeats(wanted))
+  claim if succeeds {
+    has_no_repeats(result.items)
+      and wanted.is_prefix_of(result.items)
+      and has_no_repeats(result.current)
+      and stands_for(result.current, current, result.items)
+  }
+
   var ids = Map<T, Id>(), items = List<T>()
   for row, item in wanted {
+    invariant items == wanted[..row] and has_no_repeats(items) and is_index_of(ids, items)
+
     if ids.has(item) { fail :in_wanted(row) }
     ids[item] = items.size
     items.push(item)
@@ -32,6 +44,11 @@ pub fn number<T: Key + Copy + Owned>(current: [T], wanted: [T]) -> Numbering<T> 
 
   var order = List<Id>(), is_listed = List.filled(wanted.size, false)
   for row, item in current {
+    invariant wanted.is_prefix_of(items) and has_no_repeats(items) and is_index_of(ids, items)
+    invariant has_no_repeats(order) and stands_for(order, current[..row], items)
+    invariant is_listed.size == items.size
+    invariant every id in 0..items.size { is_listed[id] == order.has(id) }
+
     if ids.get(item) is some(id) {
       if is_listed[id] { fail :in_current(row) }
       is_listed[id] = true
@@ -47,4 +64,20 @@ pub fn number<T: Key + Copy + Owned>(current: [T], wanted: [T]) -> Numbering<T> 
   Numbering { items, current: order }
 }
 
-pub fn Numbering.items_of(self, order: [Id]) -> List<T> { order.map(id => @items[id]) }
+pub fn Numbering.items_of(self, order: [Id]) -> List<T> {
+  proved require every id in order { id < @items.size }
+  claim stands_for(order, result, @items)
+
+  order.map(id => @items[id])
+}
+
+// Whether `order` is `listed` with each item replaced by its id.
+pub spec fn stands_for<T: Exact + Equal>(order: [Id], listed: [T], items: [T]) -> Bool {
+  order.size == listed.size
+    and every row, id in order { id < items.size and items[id] == listed[row] }
+}
+
+spec fn is_index_of<T: Key>(ids: Map<T, Id>, items: [T]) -> Bool {
+  (every id, item in items { ids.get(item) is some(found) and found == id })
+    and every item, id in ids { id < items.size and items[id] == item }
+}

@@ -7,6 +7,9 @@ import ./rules { has_no_repeats }
 pub data Roster { wanted_size: Size, is_held: List<Bool> } where wanted_size <= is_held.size
 
 pub fn Roster.of<T: Key + Copy>(items: [T], wanted_size: Size, held: [T]) -> Roster {
+  require wanted_size <= items.size
+  claim result.wanted_size == wanted_size and result.describes(items, held)
+
   held_items = Set.of(held)
   Roster { wanted_size, is_held: items.map(item => held_items.has(item)) }
 }
@@ -52,4 +55,8 @@ pub spec fn Roster.may_leave(self, order: [Id], id: Id) -> Bool {
 // Whether nothing has to arrive or leave.
 pub spec fn Roster.has_just_wanted(self, order: [Id]) -> Bool {
   (every id in order { id < @wanted_size }) and every id in 0..@wanted_size { order.has(id) }
+}
+
+pub spec fn Roster.describes<T: Exact + Equal>(self, items: [T], held: [T]) -> Bool {
+  @is_held.size == items.size and every id, item in items { @is_held[id] == held.has(item) }
 }

@@ -36,3 +36,34 @@ pub spec fn is_part_of<T: Exact + Equal>(part: [T], whole: [T]) -> Bool {
 pub spec fn turnover<T: Exact + Equal>(before: [T], after: [T]) -> Int {
   before.count(item => not after.has(item)) + after.count(item => not before.has(item))
 }
+
+// Rules 1 and 4 in NOTES.md: no item passes more than the limit, and a held one passes none.
+pub spec fn limits_moves<T: Exact + Equal>(before: [T], after: [T], held: [T], limit: Int) -> Bool {
+  every item in before {
+    passes(before, after, item) <= if held.has(item) { 0 } else { limit }
+  }
+}
+
+// Rule 2: a pair that's in its wanted order stays in it.
+pub spec fn keeps_right_pairs<T: Exact + Equal>(before: [T], after: [T], wanted: [T]) -> Bool {
+  every a in before {
+    every b in before {
+      if is_above(before, a, b) and is_above(wanted, a, b) { is_above(after, a, b) }
+    }
+  }
+}
+
+// Rule 5: only wanted items arrive, only those that aren't wanted or held leave, and within the
+// limit.
+pub spec fn limits_changes<T: Exact + Equal>(
+  before: [T],
+  after: [T],
+  wanted: [T],
+  held: [T],
+  limit: Int,
+) -> Bool {
+  has_no_repeats(after)
+    and (every item in after { before.has(item) or wanted.has(item) })
+    and (every item in before { after.has(item) or not (wanted.has(item) or held.has(item)) })
+    and turnover(before, after) <= limit
+}
