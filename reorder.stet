@@ -5,10 +5,11 @@ pub module
 
 import ./src/numbering { number, stands_for }
 import ./src/obstacles { find_obstacles }
-import ./src/proofs/items { rules_carry_over }
+import ./src/proofs/items { equality_carries_over, rules_carry_over, wanted_order_carries_over }
 import ./src/roster { Roster }
 import ./src/rules { has_no_repeats, keeps_right_pairs, limits_changes, limits_moves }
-import ./src/stepping { advance, is_settled }
+import ./src/stepping { advance, changes_due, is_settled }
+import ./src/swaps { disorder }
 
 pub type Limit = stepping.Limit
 pub type Limits = stepping.Limits
@@ -38,6 +39,14 @@ pub fn next_step<T: Key + Copy + Owned>(
 ) -> Step<T> fails Duplicate {
   claim succeeds == (has_no_repeats(current) and has_no_repeats(wanted))
   claim if succeeds { is_gentle_step(current, result.order, wanted, limits, held) }
+  claim if succeeds {
+    match result.status {
+      :settled => result.order == wanted
+      :moving => result.order != wanted and result.order != current
+      :blocked(_) =>
+        result.order != wanted and result.order == current and not is_free(limits, held)
+    }
+  }
 
   numbered = number(current, wanted)
   roster = Roster.of(numbered.items, wanted.size, held)
@@ -54,6 +63,8 @@ pub fn next_step<T: Key + Copy + Owned>(
   proof rules_carry_over(
     numbered.current, next, current, order, wanted, held, numbered.items, roster, limits,
   )
+  proof wanted_order_carries_over(next, order, wanted, numbered.items)
+  proof equality_carries_over(numbered.current, next, current, order, numbered.items)
   Step { order, status }
 }
 
@@ -76,7 +87,9 @@ pub fn series<T: Key + Copy + Owned>(
   while not is_settled(order, roster) {
     invariant is_gentle_series(current, orders, wanted, limits, held)
     invariant roster.can_list(order) and stands_for(order, orders[orders.size - 1], numbered.items)
+    decreases (changes_due(order, roster.wanted_size), disorder(order))
 
+    proof wanted_order_carries_over(order, orders[orders.size - 1], wanted, numbered.items)
     next = advance(order, roster, limits)
     if next == order {
       return Series { orders, ending: :blocked(find_obstacles(order, numbered, roster, limits)) }
@@ -98,6 +111,7 @@ pub fn series<T: Key + Copy + Owned>(
     order = next
   }
 
+  proof wanted_order_carries_over(order, orders[orders.size - 1], wanted, numbered.items)
   Series { orders, ending: :settled }
 }
 
@@ -124,4 +138,9 @@ pub spec fn is_gentle_series<T: Exact + Equal>(
   orders.size > 0 and orders[0] == start and every at in 1..orders.size {
     is_gentle_step(orders[at - 1], orders[at], wanted, limits, held)
   }
+}
+
+// Whether nothing is held, and both limits are positive.
+pub spec fn is_free<T: Exact>(limits: Limits, held: [T]) -> Bool {
+  held.size == 0 and limits.moves > 0 and limits.changes > 0
 }

@@ -7,7 +7,7 @@ import ./numbering { Id }
 import ./proofs/lists { filter_gives_part }
 import ./roster { Roster }
 import ./rules { has_no_repeats, have_crossed, is_above, is_part_of, passes, turnover }
-import ./swaps { keeps_sorted_pairs, swap_neighbors }
+import ./swaps { disorder, keeps_sorted_pairs, swap_neighbors }
 
 pub type Limit = Int where it >= 0
 
@@ -22,6 +22,10 @@ pub data Limits {
 pub fn advance(order: [Id], roster: Roster, limits: Limits) -> List<Id> {
   proved require roster.can_list(order)
   claim roster.can_list(result) and is_allowed_step(order, result, roster, limits)
+  claim result == order or is_closer(result, order, roster)
+  claim if roster.holds_nothing() and limits.moves > 0 and limits.changes > 0 and result == order {
+    is_wanted_order(order, roster.wanted_size)
+  }
 
   changes = choose_changes(order, roster, limits.changes)
   remaining = changes.remove_departures(order)
@@ -29,6 +33,9 @@ pub fn advance(order: [Id], roster: Roster, limits: Limits) -> List<Id> {
   proof arrivals_are_new(order, swapped, changes, roster)
   next = changes.insert_arrivals(swapped, roster)
   proof phases_add_up(order, remaining, swapped, next, changes, roster)
+  proof changes_are_made(order, remaining, swapped, next, changes, roster)
+  prove if changes.size() == 0 { remaining == order and next == swapped }
+  proof ascending_is_wanted(order, roster)
   prove every id in order {
     passes(order, next, id) <= if remaining.has(id) { passes(remaining, swapped, id) } else { 0 }
   } by {
@@ -39,6 +46,8 @@ pub fn advance(order: [Id], roster: Roster, limits: Limits) -> List<Id> {
 }
 
 pub fn is_settled(order: [Id], roster: Roster) -> Bool {
+  claim result == is_wanted_order(order, roster.wanted_size)
+
   order.size == roster.wanted_size and order == List<Id>.filled_by(order.size, id => id)
 }
 
@@ -55,4 +64,19 @@ pub spec fn is_allowed_step(before: [Id], after: [Id], roster: Roster, limits: L
     and (every id in before { after.has(id) or roster.may_leave(before, id) })
     and (every id in after { before.has(id) or id < roster.wanted_size })
     and turnover(before, after) <= limits.changes
+}
+
+pub spec fn is_wanted_order(order: [Id], wanted_size: Int) -> Bool {
+  order.size == wanted_size and every row, id in order { id == row }
+}
+
+// How many items have yet to arrive or leave.
+pub spec fn changes_due(order: [Id], wanted_size: Int) -> Int {
+  order.count(id => id >= wanted_size) + wanted_size - order.count(id => id < wanted_size)
+}
+
+pub spec fn is_closer(after: [Id], before: [Id], roster: Roster) -> Bool {
+  due_after = changes_due(after, roster.wanted_size)
+  due_before = changes_due(before, roster.wanted_size)
+  0 <= due_after <= due_before and (due_after < due_before or disorder(after) < disorder(before))
 }

@@ -17,6 +17,12 @@ pub fn swap_neighbors(order: [Id], roster: Roster, limit: Int) -> List<Id> {
   }
 
   claim keeps_sorted_pairs(order, result)
+  claim result == order or disorder(result) < disorder(order)
+
+  spec is_free = roster.holds_nothing() and limit > 0 and roster.has_just_wanted(order)
+  claim if is_free and result == order {
+    every row in 1..order.size { order[row - 1] < order[row] }
+  }
 
   ranks = ranks_to_beat(order, roster)
   var next = copy order, rows = roster.rows_in(order)
@@ -27,19 +33,24 @@ pub fn swap_neighbors(order: [Id], roster: Roster, limit: Int) -> List<Id> {
     invariant rows.size == roster.size() and are_rows_in(rows, next)
     invariant accounts_for_moves(order, next, allowed, moves_left)
     invariant keeps_sorted_pairs(order, next)
+    invariant disorder(next) < disorder(order) or (next == order and moves_left == allowed)
+    invariant if is_free and next == order { needs_no_swap_below(order, id) }
 
     while rows[id] is some(row) and row > 0 {
       invariant is_permutation(next, order) and roster.can_list(next)
       invariant rows.size == roster.size() and are_rows_in(rows, next)
       invariant accounts_for_moves(order, next, allowed, moves_left)
       invariant keeps_sorted_pairs(order, next)
+      invariant disorder(next) < disorder(order) or (next == order and moves_left == allowed)
+      invariant if is_free and next == order { needs_no_swap_below(order, id) }
       decreases moves_left[id]
 
       above = next[row - 1]
       if ranks[above] <= id or moves_left[id] <= 0 or moves_left[above] <= 0 { break }
       spec before = next
       proof swap_moves_two_rows(next, row, id)
-      proof swap_makes_progress(order, next, row)
+      proof swap_keeps_sorted_pairs(order, next, row)
+      proof swap_lessens_disorder(next, row)
       next.swap(row - 1, row)
       prove next == swapped_at(before, row)
       prove every other in order {
@@ -84,4 +95,12 @@ pub spec fn keeps_sorted_pairs(before: [Id], after: [Id]) -> Bool {
       if a < b and is_above(before, a, b) { is_above(after, a, b) }
     }
   }
+}
+
+// Each id counts once for its own row and once for each row below it, so this falls whenever a
+// lesser id passes a greater one. That's why a series ends.
+pub spec fn disorder(order: [Id]) -> Int {
+  claim result >= 0
+
+  if order.size == 0 { 0 } else { disorder(order[..order.size - 1]) + order.sum() }
 }

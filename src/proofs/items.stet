@@ -6,7 +6,7 @@ import ../rules {
   has_no_repeats, have_crossed, is_above, keeps_right_pairs, limits_changes, limits_moves, passes,
   row_of, turnover,
 }
-import ../stepping { Limits, is_allowed_step }
+import ../stepping { Limits, is_allowed_step, is_wanted_order }
 
 pub proof fn rules_carry_over<T: Exact + Equal>(
   from: [Id],
@@ -74,4 +74,25 @@ proof fn same_count<T: Exact>(order: [Id], listed: [T], f: fn(Id) -> Bool, g: fn
   if order.size > 0 {
     same_count(order[..order.size - 1], listed[..order.size - 1], f, g)
   }
+}
+
+pub proof fn wanted_order_carries_over<T: Exact + Equal>(
+  order: [Id],
+  listed: [T],
+  wanted: [T],
+  items: [T],
+) {
+  require has_no_repeats(items), wanted.is_prefix_of(items), stands_for(order, listed, items)
+  claim (listed == wanted) == is_wanted_order(order, wanted.size)
+}
+
+pub proof fn equality_carries_over<T: Exact + Equal>(
+  from: [Id],
+  to: [Id],
+  before: [T],
+  after: [T],
+  items: [T],
+) {
+  require has_no_repeats(items), stands_for(from, before, items), stands_for(to, after, items)
+  claim (before == after) == (from == to)
 }

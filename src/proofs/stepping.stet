@@ -61,3 +61,71 @@ proof fn only_swaps_pass(
       == (not changes.departures.has(other) and have_crossed(remaining, swapped, id, other))
   }
 }
+
+proof fn changes_are_made(
+  order: [Id],
+  remaining: [Id],
+  swapped: [Id],
+  next: [Id],
+  changes: Changes,
+  roster: Roster,
+) {
+  require has_no_repeats(next), changes.suits(order, roster)
+  require remaining == order.filter(id => not changes.departures.has(id))
+  require is_permutation(swapped, remaining), is_permutation(next, swapped + changes.arriving())
+
+  spec size = roster.wanted_size
+  claim 0 <= changes_due(next, size) <= changes_due(order, size)
+  claim if changes.departures.size + changes.arrivals.size > 0 {
+    changes_due(next, size) < changes_due(order, size)
+  }
+
+  spec arriving = changes.arriving()
+  prove every id in arriving { id < size }
+  prove next.count(id => id < size) == swapped.count(id => id < size) + arriving.size
+  prove next.count(id => id >= size) == swapped.count(id => id >= size)
+  prove remaining.count(id => id < size) == order.count(id => id < size)
+  prove remaining.count(id => id >= size) + order.count(id => changes.departures.has(id))
+    == order.count(id => id >= size)
+  prove if changes.departures.size > 0 { order.count(id => changes.departures.has(id)) > 0 } by {
+    prove changes.departures.has(changes.departures.keys()[0])
+  }
+
+  filter_gives_part(next, id => id < size)
+  pigeonhole_in_range(next.filter(id => id < size), id => id, 0, size)
+}
+
+proof fn ascending_is_wanted(order: [Id], roster: Roster) {
+  spec is_ascending = every row in 1..order.size { order[row - 1] < order[row] }
+  claim if is_ascending and roster.has_just_wanted(order) {
+    is_wanted_order(order, roster.wanted_size)
+  }
+
+  if is_ascending and roster.has_just_wanted(order) {
+    prove every i in 0..order.size {
+      every j in 0..i { order[j] < order[i] }
+    }
+
+    if order.size > 0 { rows_match_ids(order, roster.wanted_size, order.size - 1) }
+    prove every row in 0..order.size { order[row] == row } by {
+      rows_match_ids(order, roster.wanted_size, row)
+    }
+
+    prove if roster.wanted_size > 0 { order.has(roster.wanted_size - 1) }
+  }
+}
+
+proof fn rows_match_ids(order: [Id], size: Size, row: Int) {
+  require every i in 0..order.size {
+    every j in 0..i { order[j] < order[i] }
+  }
+
+  require every id in order { id < size }
+  require every id in 0..size { order.has(id) }
+  require 0 <= row < order.size
+  decreases row
+  claim order[row] == row
+
+  if row > 0 { rows_match_ids(order, size, row - 1) }
+  prove order.has(row)
+}

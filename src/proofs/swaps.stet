@@ -55,7 +55,7 @@ proof fn swap_adds_one_pass(start: [Id], order: [Id], row: Int, id: Id) {
   }
 }
 
-proof fn swap_makes_progress(start: [Id], order: [Id], row: Int) {
+proof fn swap_keeps_sorted_pairs(start: [Id], order: [Id], row: Int) {
   require has_no_repeats(order), 0 < row < order.size, order[row] < order[row - 1]
   require keeps_sorted_pairs(start, order)
 
@@ -75,5 +75,30 @@ proof fn swap_makes_progress(start: [Id], order: [Id], row: Int) {
 spec fn accounts_for_moves(start: [Id], order: [Id], allowed: [Int], left: [Int]) -> Bool {
   left.size == allowed.size and (every moves in left { moves >= 0 }) and every id in start {
     id < left.size and passes(start, order, id) + left[id] <= allowed[id]
+  }
+}
+
+proof fn swap_lessens_disorder(order: [Id], row: Int) {
+  require 0 < row < order.size
+  decreases order.size
+  claim disorder(swapped_at(order, row)) == disorder(order) - order[row - 1] + order[row]
+
+  spec next = swapped_at(order, row)
+  spec last = order.size - 1
+  prove next.sum() == order.sum()
+  if row < last {
+    swap_lessens_disorder(order[..last], row)
+    prove next[..last] == swapped_at(order[..last], row)
+  } else {
+    prove next[..last][..last - 1] == order[..last][..last - 1]
+    prove next[..last].sum() == order[..last].sum() - order[row - 1] + order[row]
+    prove disorder(next[..last]) == disorder(order[..last]) - order[row - 1] + order[row]
+  }
+}
+
+// Whether each id that's less than `bound` has a lesser one directly above it, or is at the top.
+spec fn needs_no_swap_below(order: [Id], bound: Int) -> Bool {
+  every row in 1..order.size {
+    if order[row] < bound { order[row - 1] < order[row] }
   }
 }
