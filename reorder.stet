@@ -3,6 +3,9 @@
 
 pub module
 
+// A live list would go down with the call, so every index and sum in the package is proved.
+must not panic
+
 import ./src/numbering { number, stands_for }
 import ./src/obstacles { find_obstacles }
 import ./src/proofs/items { equality_carries_over, rules_carry_over, wanted_order_carries_over }

@@ -177,7 +177,7 @@ pub fn Changes.remove_departures(self, order: [Id]) -> List<Id> {
 
 // Puts each arrival at the top of its gap, above any items there that are waiting to leave.
 pub fn Changes.insert_arrivals(self, order: [Id], roster: Roster) -> List<Id> {
-  proved require has_no_repeats(order + @arriving())
+  proved require roster.can_list(order), has_no_repeats(order + @arriving())
   claim is_permutation(result, order + @arriving())
   claim has_no_repeats(result) and is_part_of(order, result)
   claim if @arrivals.size == 0 { result == order }

@@ -16,6 +16,8 @@ pub fn find_obstacles<T: Key + Copy + Owned>(
   roster: Roster,
   limits: Limits,
 ) -> List<Obstacle<T>> {
+  proved require roster.can_list(order), roster.size() == numbered.items.size
+
   var obstacles = List<Obstacle<T>>()
   for id in held_in_the_way(order, roster, limits) { obstacles.push(:held(numbered.items[id])) }
 
@@ -29,10 +31,15 @@ pub fn find_obstacles<T: Key + Copy + Owned>(
 // A held item is in the way if it isn't in its wanted row, if another has to get past it, or if an
 // item above it has to be replaced and the limit doesn't allow both changes in one step.
 fn held_in_the_way(order: [Id], roster: Roster, limits: Limits) -> List<Id> {
+  proved require roster.can_list(order)
+  claim every id in result { id < roster.size() and roster.is_held[id] }
+
   staying = order.filter(id => roster.is_wanted(id))
   sorted = staying.sorted()
   var found = List<Id>(), staying_above: Size = 0, worst: Id = 0
   for row, id in order {
+    invariant staying_above == order[..row].count(each => roster.is_wanted(each))
+
     if not roster.is_wanted(id) {
       if roster.is_held[id] { found.push(id) }
       continue
