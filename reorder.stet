@@ -51,6 +51,8 @@ pub fn next_step<T: Key + Copy + Owned>(
     }
   }
 
+  claim terminates
+
   numbered = number(current, wanted)
   roster = Roster.of(numbered.items, wanted.size, held)
   next = advance(numbered.current, roster, limits)
@@ -83,6 +85,13 @@ pub fn series<T: Key + Copy + Owned>(
   claim if succeeds {
     is_gentle_series(current, result.orders, wanted, limits, held)
   }
+
+  claim if succeeds {
+    (result.ending is :settled) == (result.orders[result.orders.size - 1] == wanted)
+  }
+
+  claim if succeeds and is_free(limits, held) { result.ending is :settled }
+  claim terminates
 
   numbered = number(current, wanted)
   roster = Roster.of(numbered.items, wanted.size, held)
