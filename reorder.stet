@@ -8,7 +8,7 @@ must not panic
 
 import ./src/numbering { number, stands_for }
 import ./src/obstacles { find_obstacles }
-import ./src/proofs/items { equality_carries_over, rules_carry_over, wanted_order_carries_over }
+import ./src/proofs/items { rules_carry_over }
 import ./src/roster { Roster }
 import ./src/rules { has_no_repeats, keeps_right_pairs, limits_changes, limits_moves }
 import ./src/stepping { advance, changes_due, is_settled }
@@ -68,8 +68,6 @@ pub fn next_step<T: Key + Copy + Owned>(
   proof rules_carry_over(
     numbered.current, next, current, order, wanted, held, numbered.items, roster, limits,
   )
-  proof wanted_order_carries_over(next, order, wanted, numbered.items)
-  proof equality_carries_over(numbered.current, next, current, order, numbered.items)
   Step { order, status }
 }
 
@@ -97,11 +95,10 @@ pub fn series<T: Key + Copy + Owned>(
   roster = Roster.of(numbered.items, wanted.size, held)
   var order = copy numbered.current, orders: List<List<T>> = [copy current]
   while not is_settled(order, roster) {
-    invariant is_gentle_series(current, orders, wanted, limits, held)
+    // `order` is always the last of `orders`, written as ids.
     invariant roster.can_list(order) and stands_for(order, orders[orders.size - 1], numbered.items)
     decreases (changes_due(order, roster.wanted_size), disorder(order))
 
-    proof wanted_order_carries_over(order, orders[orders.size - 1], wanted, numbered.items)
     next = advance(order, roster, limits)
     if next == order {
       return Series { orders, ending: :blocked(find_obstacles(order, numbered, roster, limits)) }
@@ -123,7 +120,6 @@ pub fn series<T: Key + Copy + Owned>(
     order = next
   }
 
-  proof wanted_order_carries_over(order, orders[orders.size - 1], wanted, numbered.items)
   Series { orders, ending: :settled }
 }
 

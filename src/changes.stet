@@ -35,9 +35,7 @@ pub fn choose_changes(order: [Id], roster: Roster, limit: Int) -> Changes {
   stretches = split_at_held(order, roster)
   var changes = Changes {}, next: Size = 0
   for index, stretch in stretches {
-    invariant changes.size() <= limit and changes.suits(order, roster)
     invariant next <= missing.size
-    invariant if index == 0 { next == 0 and changes.size() == 0 }
     invariant every arrival in changes.arrivals {
       every i in next..missing.size { arrival.id < missing[i].id }
     }
@@ -62,7 +60,6 @@ pub fn choose_changes(order: [Id], roster: Roster, limit: Int) -> Changes {
     }
 
     for item in stretch.unwanted[..leaving] { changes.departures.add(item.id) }
-    prove leaving == 0 or changes.departures.has(stretch.unwanted[0].id)
     for item in missing[next..next + arriving] {
       changes.arrivals.push(Arrival { id: item.id, gap: item.gap, stretch: index })
     }

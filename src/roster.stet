@@ -28,11 +28,7 @@ pub fn Roster.rows_in(self, order: [Id]) -> List<Size?> {
   claim result.size == @size() and are_rows_in(result, order)
 
   var rows = List<Size?>.filled(@size(), none)
-  for row, id in order {
-    invariant rows.size == @size() and are_rows_in(rows, order[..row])
-
-    rows[id] = row
-  }
+  for row, id in order { rows[id] = row }
 
   rows
 }

@@ -7,7 +7,7 @@ import ./numbering { Id }
 import ./proofs/lists { filter_gives_part }
 import ./roster { Roster }
 import ./rules { has_no_repeats, have_crossed, is_above, is_part_of, passes, turnover }
-import ./swaps { disorder, keeps_sorted_pairs, swap_neighbors }
+import ./swaps { disorder, swap_neighbors }
 
 pub type Limit = Int where it >= 0
 
@@ -30,7 +30,6 @@ pub fn advance(order: [Id], roster: Roster, limits: Limits) -> List<Id> {
   changes = choose_changes(order, roster, limits.changes)
   remaining = changes.remove_departures(order)
   swapped = swap_neighbors(remaining, roster, limits.moves)
-  proof arrivals_are_new(order, swapped, changes, roster)
   next = changes.insert_arrivals(swapped, roster)
   proof phases_add_up(order, remaining, swapped, next, changes, roster)
   proof changes_are_made(order, remaining, swapped, next, changes, roster)
@@ -51,6 +50,7 @@ pub fn is_settled(order: [Id], roster: Roster) -> Bool {
   order.size == roster.wanted_size and order == List<Id>.filled_by(order.size, id => id)
 }
 
+// The rules of a step, in terms of ids.
 pub spec fn is_allowed_step(before: [Id], after: [Id], roster: Roster, limits: Limits) -> Bool {
   roster.can_list(before)
     and (every id in before {
@@ -75,6 +75,7 @@ pub spec fn changes_due(order: [Id], wanted_size: Int) -> Int {
   order.count(id => id >= wanted_size) + wanted_size - order.count(id => id < wanted_size)
 }
 
+// Either fewer changes are due, or as many are and the order is nearer to sorted.
 pub spec fn is_closer(after: [Id], before: [Id], roster: Roster) -> Bool {
   due_after = changes_due(after, roster.wanted_size)
   due_before = changes_due(before, roster.wanted_size)

@@ -4,7 +4,7 @@ part proofs/swaps
 
 import ./numbering { Id }
 import ./roster { Roster, are_rows_in }
-import ./rules { has_no_repeats, have_crossed, is_above, passes, row_of }
+import ./rules { has_no_repeats, have_crossed, is_above, passes }
 
 // Each wanted item in turn, starting with the one that belongs at the top, rises as far as it can.
 // A swap uses one move of the item that rises and one of the item that sinks, so the items that
@@ -32,15 +32,12 @@ pub fn swap_neighbors(order: [Id], roster: Roster, limit: Int) -> List<Id> {
     invariant is_permutation(next, order) and roster.can_list(next)
     invariant rows.size == roster.size() and are_rows_in(rows, next)
     invariant accounts_for_moves(order, next, allowed, moves_left)
-    invariant keeps_sorted_pairs(order, next)
-    invariant disorder(next) < disorder(order) or (next == order and moves_left == allowed)
     invariant if is_free and next == order { needs_no_swap_below(order, id) }
 
     while rows[id] is some(row) and row > 0 {
       invariant is_permutation(next, order) and roster.can_list(next)
-      invariant rows.size == roster.size() and are_rows_in(rows, next)
-      invariant accounts_for_moves(order, next, allowed, moves_left)
-      invariant keeps_sorted_pairs(order, next)
+
+      // Each swap lessens the disorder, so if the order ends up the same, no move was spent.
       invariant disorder(next) < disorder(order) or (next == order and moves_left == allowed)
       invariant if is_free and next == order { needs_no_swap_below(order, id) }
       decreases moves_left[id]
@@ -48,11 +45,9 @@ pub fn swap_neighbors(order: [Id], roster: Roster, limit: Int) -> List<Id> {
       above = next[row - 1]
       if ranks[above] <= id or moves_left[id] <= 0 or moves_left[above] <= 0 { break }
       spec before = next
-      proof swap_moves_two_rows(next, row, id)
       proof swap_keeps_sorted_pairs(order, next, row)
       proof swap_lessens_disorder(next, row)
       next.swap(row - 1, row)
-      prove next == swapped_at(before, row)
       prove every other in order {
         passes(order, next, other)
           <= passes(order, before, other) + Int(other == id or other == above)

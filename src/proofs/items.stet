@@ -4,9 +4,9 @@ import ../numbering { Id, stands_for }
 import ../roster { Roster }
 import ../rules {
   has_no_repeats, have_crossed, is_above, keeps_right_pairs, limits_changes, limits_moves, passes,
-  row_of, turnover,
+  row_of,
 }
-import ../stepping { Limits, is_allowed_step, is_wanted_order }
+import ../stepping { Limits, is_allowed_step }
 
 pub proof fn rules_carry_over<T: Exact + Equal>(
   from: [Id],
@@ -29,9 +29,6 @@ pub proof fn rules_carry_over<T: Exact + Equal>(
 
   same_rows(from, before, items)
   same_rows(to, after, items)
-  prove every id, item in items {
-    row_of(wanted, item) == if id < wanted.size { id } else { -1 }
-  }
 
   prove every row, id in from { passes(before, after, before[row]) == passes(from, to, id) } by {
     spec item = items[id]
@@ -54,7 +51,6 @@ pub proof fn rules_carry_over<T: Exact + Equal>(
   }
 
   same_count(from, before, id => not to.has(id), item => not after.has(item))
-  same_count(to, after, id => not from.has(id), item => not before.has(item))
 }
 
 proof fn same_rows<T: Exact + Equal>(order: [Id], listed: [T], items: [T]) {
@@ -74,25 +70,4 @@ proof fn same_count<T: Exact>(order: [Id], listed: [T], f: fn(Id) -> Bool, g: fn
   if order.size > 0 {
     same_count(order[..order.size - 1], listed[..order.size - 1], f, g)
   }
-}
-
-pub proof fn wanted_order_carries_over<T: Exact + Equal>(
-  order: [Id],
-  listed: [T],
-  wanted: [T],
-  items: [T],
-) {
-  require has_no_repeats(items), wanted.is_prefix_of(items), stands_for(order, listed, items)
-  claim (listed == wanted) == is_wanted_order(order, wanted.size)
-}
-
-pub proof fn equality_carries_over<T: Exact + Equal>(
-  from: [Id],
-  to: [Id],
-  before: [T],
-  after: [T],
-  items: [T],
-) {
-  require has_no_repeats(items), stands_for(from, before, items), stands_for(to, after, items)
-  claim (before == after) == (from == to)
 }

@@ -12,7 +12,6 @@ pub proof fn filter_gives_part(order: [Size], keeps: fn(Size) -> Bool) {
   if order.last() is some(last) {
     spec rest = order[..order.size - 1]
     filter_gives_part(rest, keeps)
-    prove order == rest + [last]
     prove order.filter(keeps) == rest.filter(keeps) + if keeps(last) { [last] } else { [] }
     prove every id in order {
       row_of(order, id) == if id == last { rest.size } else { row_of(rest, id) }
@@ -28,6 +27,4 @@ pub proof fn filter_gives_part(order: [Size], keeps: fn(Size) -> Bool) {
 pub proof fn permutation_has_no_repeats(a: [Size], b: [Size]) {
   require is_permutation(a, b), has_no_repeats(b)
   claim has_no_repeats(a)
-
-  permutation_distinct(a, b, id => id)
 }

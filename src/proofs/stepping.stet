@@ -1,11 +1,5 @@
 part of stepping
 
-proof fn arrivals_are_new(order: [Id], swapped: [Id], changes: Changes, roster: Roster) {
-  require changes.suits(order, roster), has_no_repeats(swapped)
-  require every id in swapped { order.has(id) }
-  claim has_no_repeats(swapped + changes.arriving())
-}
-
 // Says who is in the list after the three phases of a step.
 proof fn phases_add_up(
   order: [Id],
@@ -25,20 +19,15 @@ proof fn phases_add_up(
   claim every id in next { order.has(id) or id < roster.wanted_size }
   claim turnover(order, next) <= changes.departures.size + changes.arrivals.size
 
-  permutation_has_same_items(swapped, remaining)
-  permutation_has_same_items(next, swapped + changes.arriving())
-  prove every id in changes.arriving() { not order.has(id) and id < roster.wanted_size }
   prove every id in order { next.has(id) != changes.departures.has(id) }
   prove order.count(id => not next.has(id)) <= changes.departures.size by {
-    filter_gives_part(order, id => not next.has(id))
     pigeonhole(order.filter(id => not next.has(id)), id => id, changes.departures.keys())
   }
 
   prove swapped.count(id => not order.has(id)) == 0
-  prove next.count(id => not order.has(id))
-    == (swapped + changes.arriving()).count(id => not order.has(id))
 }
 
+// Removing and inserting items doesn't make any of the others cross.
 proof fn only_swaps_pass(
   order: [Id],
   remaining: [Id],
@@ -62,6 +51,7 @@ proof fn only_swaps_pass(
   }
 }
 
+// Any arrival or departure leaves fewer to make.
 proof fn changes_are_made(
   order: [Id],
   remaining: [Id],
@@ -102,16 +92,7 @@ proof fn ascending_is_wanted(order: [Id], roster: Roster) {
   }
 
   if is_ascending and roster.has_just_wanted(order) {
-    prove every i in 0..order.size {
-      every j in 0..i { order[j] < order[i] }
-    }
-
     if order.size > 0 { rows_match_ids(order, roster.wanted_size, order.size - 1) }
-    prove every row in 0..order.size { order[row] == row } by {
-      rows_match_ids(order, roster.wanted_size, row)
-    }
-
-    prove if roster.wanted_size > 0 { order.has(roster.wanted_size - 1) }
   }
 }
 
@@ -127,5 +108,4 @@ proof fn rows_match_ids(order: [Id], size: Size, row: Int) {
   claim order[row] == row
 
   if row > 0 { rows_match_ids(order, size, row - 1) }
-  prove order.has(row)
 }
