@@ -113,3 +113,15 @@ fn check_obstacles(world: World, obstacles: [Obstacle<Int>]) {
 fn settles(world: World) -> Bool {
   series(world.current, world.wanted, world.limits, world.held).ending is :settled
 }
+
+test "a long list is eased like a short one" {
+  size = 100_000
+
+  // Item 0 is missing, and the first has to leave.
+  current = List.filled_by(size, row => size - row)
+  wanted = List.filled_by(size, row => row)
+  step = next_step(current, wanted, Limits { moves: 3, changes: 2 }, held: [size / 2])
+  expect step.status is :moving and step.order.sorted() == wanted
+  expect step.order[0] == 0 and step.order[size / 2] == size / 2 and step.order[size - 4] == 1
+  for row in 1..size { expect (step.order[row] - current[row]).abs() <= 3 }
+}
