@@ -38,5 +38,22 @@ An item is any value that can be a Map's key, such as an id or a name. Both call
 
 A step takes time in proportion to the number of items plus the number of swaps. With `moves: 3`, that was 0.15 ms for a thousand shuffled items and 0.23 s for a million. With no real limit on moves it's quadratic, and 100,000 shuffled items took 11 s. `series` keeps every order in memory, so for a long list, call `next_step` as each one is needed.
 
-## What's tested
-The rules above are tried on every way to list and hold four items, and on random lists of up to 24.
+## What's proved
+These hold for `next_step`, and for every step of a `series`.
+- No item moves past more others than `limits.moves`, and a held item passes none and is passed by none.
+- Two items that are in their wanted order stay in it.
+- No more items arrive and leave than `limits.changes`. Only wanted items arrive, no wanted or held item leaves, and no item is listed twice.
+- A series always ends. With nothing held and both limits positive, it ends at exactly the wanted order, and `next_step` is never blocked.
+- `:settled` is reported exactly when the order is the wanted one. Otherwise `next_step` reports `:blocked` exactly when it left the order as it was.
+- A call fails only if an order repeats an item, and then always does. No call panics, though one can run out of memory.
+
+The proofs are checked for items of Int and Text.
+
+## What's only tested
+- A held item keeps its row while others arrive and leave.
+- The obstacles that are reported are the ones in the way, and removing them lets the list settle.
+- `series` gives the same orders as calling `next_step` again and again.
+- With nothing held, a step makes as many changes as it may, and each arrival appears in its wanted row.
+- The top comes first, both in swaps and in changes.
+
+The first four are tried on every way to list and hold four items, and on random lists of up to 24. For the last, each step of five items is compared with every order that the rules allow, and random lists check that the highest misplaced item rises as fast as it may and that the highest changes are made first.
