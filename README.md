@@ -47,11 +47,11 @@ These hold for `next_step`, and for every step of a `series`.
 - `:settled` is reported exactly when the order is the wanted one. Otherwise `next_step` reports `:blocked` exactly when it left the order as it was.
 - A call fails only if an order repeats an item, and then always does. No call panics, though one can run out of memory.
 
-The proofs are checked for items of Int and Text.
+The proofs are checked for items that are Ints. Other types of item go through the same code.
 
 ## What's only tested
 - A held item keeps its row while others arrive and leave.
-- The obstacles that are reported are the ones in the way, and removing them lets the list settle.
+- The obstacles that are reported are the ones in the way, and once they are removed, nothing else that is in the list blocks it.
 - `series` gives the same orders as calling `next_step` again and again.
 - With nothing held, a step makes as many changes as it may, and each arrival appears in its wanted row.
 - The top comes first, both in swaps and in changes.
