@@ -24,6 +24,10 @@ test "no moves are spent on an item that arrives or leaves in the same step" {
   expect step("bxa", "anb", 1, 2) == ("anb", :settled)
 }
 
+test "an item that's waiting to leave doesn't slow one that has to get past something above it" {
+  expect step("caxb", "abc", 2, 0) == ("abcx", :moving)
+}
+
 test "each limit works without the other" {
   expect step("bax", "abn", 1, 0) == ("abx", :moving)
   expect step("bax", "abn", 0, 2) == ("ban", :moving)

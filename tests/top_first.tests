@@ -3,7 +3,8 @@
 import reorder { Limits, next_step, series }
 import ./worlds { permutations, random_world }
 
-// The helpers take the row of each item, where the wanted order is 0, 1, 2 and so on.
+// The helpers take the row of each item. The wanted order is 0, 1, 2 and so on, and any items after
+// those are waiting to leave.
 fn rows_of(order: [Int]) -> List<Int> {
   List.filled_by(order.size, item => order.find(item) else panic("every item is listed"))
 }
@@ -13,11 +14,26 @@ fn passed_by(item: Int, before: [Int], after: [Int]) -> List<Int> {
   others.filter(other => (before[item] < before[other]) != (after[item] < after[other]))
 }
 
-fn is_allowed(before: [Int], after: [Int], moves: Int, held: [Int]) -> Bool {
+// A wanted item may rise past one that's wanted below it. It may only rise past one that's waiting
+// to leave if that's on its way to such an item.
+fn may_rise_past(item: Int, other: Int, rows: [Int], wanted: [Int], held: [Int]) -> Bool {
+  if wanted.has(other) { return item < other }
+  wanted.any(target => {
+    item < target
+      and rows[target] < rows[other]
+      and not held.any(each => each < rows.size and rows[target] <= rows[each] < rows[other])
+  })
+}
+
+fn is_allowed(before: [Int], after: [Int], wanted: [Int], moves: Int, held: [Int]) -> Bool {
   for item in 0..before.size {
     passed = passed_by(item, before, after)
     if passed.size > if held.has(item) { 0 } else { moves } { return false }
-    if passed.any(other => (before[item] < before[other]) == (item < other)) { return false }
+    for other in passed {
+      if before[other] < before[item] and not may_rise_past(item, other, before, wanted, held) {
+        return false
+      }
+    }
   }
 
   true
@@ -25,14 +41,16 @@ fn is_allowed(before: [Int], after: [Int], moves: Int, held: [Int]) -> Bool {
 
 // This compares a step with every order that the rules allow, and knows nothing of how it's made.
 test "no item could have ended up higher, without changing the moves of one that's wanted above it" {
-  wanted: List<Int> = [0, 1, 2, 3, 4]
+  items: List<Int> = [0, 1, 2, 3, 4]
+  wanted = items[..each(2..=5)]
   moves = each(1..=4)
   held = [each(0..=5)]  // There's no item 5, so that one holds nothing.
-  orders = permutations(wanted)
+  orders = permutations(items)
+  all_rows = orders.map(rows_of)
   for current in orders {
     before = rows_of(current)
     after = rows_of(next_step(current, wanted, Limits { moves, changes: 0 }, held).order)
-    var rivals = orders.map(rows_of).filter(rival => is_allowed(before, rival, moves, held))
+    var rivals = all_rows.filter(rival => is_allowed(before, rival, wanted, moves, held))
     expect rivals.has(after)
     for item in wanted {
       expect rivals.all(rival => rival[item] >= after[item])
