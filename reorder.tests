@@ -37,6 +37,15 @@ test "holding an item that isn't in the list has no effect" {
   expect step("ba", "nab", 1, 1, held: "nz") == ("nab", :settled)
 }
 
+test "above a held item, the highest items are replaced first" {
+  expect step("xayh", "namh", 1, 2, held: "h") == ("nayh", :moving)
+}
+
+test "above a held item, as many are replaced as the limit allows" {
+  expect step("xyh", "abh", 1, 4, held: "h") == ("abh", :settled)
+  expect step("xgyhz", "agbhc", 1, 5, held: "gh") == ("agbhcz", :moving)
+}
+
 test "a held item is reported if it has to move or leave" {
   expect step("ba", "ab", 1, 1, held: "a") == ("ba", :blocked([:held('a')]))
   expect step("ab", "nab", 1, 2, held: "b") == ("ab", :blocked([:held('b')]))

@@ -1,7 +1,7 @@
 // Tries the rules in NOTES.md, as a user would see them, on every step of many series.
 
 import reorder { Limits, Obstacle, next_step, series }
-import ./worlds { World, random_world, small_worlds }
+import ./worlds { World, busy_world, random_world, small_worlds }
 
 test "the rules hold in every world of four items" {
   limits = Limits { moves: each(0..=2), changes: each(0..=3) }
@@ -10,6 +10,10 @@ test "the rules hold in every world of four items" {
 
 test "the rules hold in larger worlds" (seed: u64) {
   for offset in 0..10 { check_series(random_world(seed +% u64(offset))) }
+}
+
+test "the rules hold in busy worlds" (seed: u64) {
+  for offset in 0..5 { check_series(busy_world(seed +% u64(offset))) }
 }
 
 fn check_series(world: World) {

@@ -42,3 +42,21 @@ pub fn random_world(seed: u64) -> World {
   held = List.filled_by(rng.below(4), _ => rng.below(items.size + 1))
   World { current, wanted, limits: Limits { moves: rng.below(5), changes: rng.below(6) }, held }
 }
+
+// Up to 40 items, many of which have to arrive or leave, with many held and with wide limits. Some
+// of the held items are in their wanted rows, since the most can change above those.
+pub fn busy_world(seed: u64) -> World {
+  var rng = random.new(seed), current = List<Int>(), held = List<Int>()
+  size = 1 + rng.below(20)
+  (turnover, holding, shuffles) = (rng.below(10), rng.below(5), rng.below(3) * rng.below(size))
+  for item in 0..size {
+    current.push(if rng.below(10) < turnover { size + item } else { item })
+    if rng.below(12) < holding { held.push(current[item]) }
+  }
+
+  for _ in 0..shuffles { current.swap(rng.below(size), rng.below(size)) }
+
+  wanted = List.filled_by(size, item => item).filter(_ => rng.below(12) > 0)
+  current.retain(_ => rng.below(12) > 0)
+  World { current, wanted, limits: Limits { moves: rng.below(9), changes: rng.below(16) }, held }
+}

@@ -1,0 +1,79 @@
+// Tries the rules on which items arrive and leave: the highest go first, and none waits if it could
+// go. The held items divide a list into stretches, which are numbered from the top.
+
+import reorder { Limits, next_step }
+import ./worlds { World, busy_world, random_world, small_worlds }
+
+test "the right changes are made in every world of four items" {
+  limits = Limits { moves: 1, changes: each(0..=4) }
+  for world in small_worlds(each(0..=4), limits) { check_step(world) }
+}
+
+test "the right changes are made in larger worlds" (seed: u64) {
+  for offset in 0..10 {
+    check_step(random_world(seed +% u64(offset)))
+    check_step(busy_world(seed +% u64(offset)))
+  }
+}
+
+fn check_step(world: World) {
+  before = world.current
+  after = next_step(before, world.wanted, world.limits, world.held).order
+  last = before.count(item => world.held.has(item))
+  var made = 0  // How many changes were made in the stretches so far.
+  for stretch in 0..=last {
+    shown = stretch_of(world, before, stretch)
+    unwanted = shown.filter(item => not world.wanted.has(item))
+    left = unwanted.count(item => not after.has(item))
+    expect unwanted[..left].all(item => not after.has(item))
+
+    // An item that could go on either side of a held one may have arrived above it already.
+    missing = world.wanted.filter(item => {
+      not before.has(item)
+        and belongs_in(world, item, stretch)
+        and not (after.has(item) and held_above(world, after, item) < stretch)
+    })
+
+    arrived = stretch_of(world, after, stretch).filter(item => not before.has(item))
+    expect arrived == missing.first_items(arrived.size)
+    for item in arrived {
+      expect survivors_above(world, after, item) == survivors_above(world, world.wanted, item)
+    }
+
+    // Only the changes in this stretch and above it are an excuse for one that has to wait.
+    room = world.limits.changes - made
+    if stretch < last {
+      expect arrived.size == left and left == min(room / 2, min(unwanted.size, missing.size))
+    } else {
+      expect arrived.size + left == min(room, unwanted.size + missing.size)
+    }
+
+    made += arrived.size + left
+  }
+}
+
+// Only the items that were listed before the step are held during it.
+fn is_held(world: World, item: Int) -> Bool { world.held.has(item) and world.current.has(item) }
+
+fn above(order: [Int], item: Int) -> [Int] { order[..order.find(item) else panic("it's listed")] }
+
+fn held_above(world: World, order: [Int], item: Int) -> Int {
+  above(order, item).count(other => is_held(world, other))
+}
+
+fn survivors_above(world: World, order: [Int], item: Int) -> Int {
+  above(order, item).count(other => world.current.has(other) and world.wanted.has(other))
+}
+
+fn stretch_of(world: World, order: [Int], stretch: Int) -> List<Int> {
+  order.filter(item => not is_held(world, item) and held_above(world, order, item) == stretch)
+}
+
+// Whether the stretch has a place with as many survivors above it as the item is wanted to have.
+fn belongs_in(world: World, item: Int, stretch: Int) -> Bool {
+  depth = survivors_above(world, world.wanted, item)
+  List.filled_by(world.current.size + 1, row => row).any(row => {
+    world.current[..row].count(other => is_held(world, other)) == stretch
+      and world.current[..row].count(other => world.wanted.has(other)) == depth
+  })
+}
