@@ -16,7 +16,8 @@
 
 ## Other rules that a user would notice
 - Holding an item that isn't in the list has no effect, and doesn't keep it out. If it arrives, it's held from then on.
-- Where an arrival and a departure are due at the same place, the one that takes the list toward its wanted length goes first.
-- An arrival goes above any items at its place that are waiting to leave.
+- An arrival's place is the one with as many survivors above it as it has in the wanted order.
+- Where an arrival and a departure are due at the same place, the one that takes the list toward its wanted length goes first, or the arrival if it has that length. Only the part below the last held item is counted, since the rest can't change its length.
+- An arrival goes above any items at its place that are waiting to leave. It only goes above a held one by replacing another.
 - If a limit of 1 can't cover a replacement above a held item, a lower change may use it, and the held item is what's reported as the obstacle.
 - Obstacles are listed with the held items first, from the top down, and then the limits.

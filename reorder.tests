@@ -46,6 +46,12 @@ test "above a held item, as many are replaced as the limit allows" {
   expect step("xgyhz", "agbhc", 1, 5, held: "gh") == ("agbhcz", :moving)
 }
 
+// In the second, the whole list is too long, but the part below the held item isn't.
+test "a tie between an arrival and a departure is settled by the length below the last held item" {
+  expect step("hxy", "hn", 1, 1, held: "h") == ("hy", :moving)
+  expect step("xhy", "hn", 1, 1, held: "h") == ("xhny", :moving)
+}
+
 test "a held item is reported if it has to move or leave" {
   expect step("ba", "ab", 1, 1, held: "a") == ("ba", :blocked([:held('a')]))
   expect step("ab", "nab", 1, 2, held: "b") == ("ab", :blocked([:held('b')]))

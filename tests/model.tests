@@ -1,0 +1,173 @@
+// Compares each step with a slow, plain version that's written from README.md and NOTES.md. It
+// works on the items themselves, makes one change or swap at a time, and shares no code with the
+// package.
+
+import reorder { Limits, Obstacle, Status, next_step }
+import ./worlds { World, busy_world, random_world, small_worlds }
+
+test "a step agrees with the plain version in every world of four items" {
+  limits = Limits { moves: each(0..=2), changes: each(0..=4) }
+  for world in small_worlds(each(0..=4), limits) { _ = compare(world) }
+}
+
+test "each step of a larger world agrees with the plain version" (seed: u64) {
+  for offset in 0..5 {
+    for start in [random_world(seed +% u64(offset)), busy_world(seed +% u64(offset))] {
+      var world = copy start
+      while compare(world) is some(next) { world.current = next }
+    }
+  }
+}
+
+// Returns the next order, if there's more to do.
+fn compare(world: World) -> List<Int>? {
+  step = next_step(world.current, world.wanted, world.limits, world.held)
+  order = plain_step(world)
+  status: Status<Int> = if order == world.wanted {
+    :settled
+  } else if order == world.current {
+    :blocked(plain_obstacles(world))
+  } else {
+    :moving
+  }
+
+  expect step.order == order
+  expect step.status == status
+  if status is :moving { order } else { none }
+}
+
+fn row_in(order: [Int], item: Int) -> Size { order.find(item) else panic("it's listed") }
+
+fn is_above(order: [Int], a: Int, b: Int) -> Bool {
+  order.find(a) is some(row_a) and order.find(b) is some(row_b) and row_a < row_b
+}
+
+fn World.holds(self, item: Int) -> Bool { @held.has(item) and @current.has(item) }
+
+fn World.holds_in(self, items: [Int]) -> Int { items.count(item => @holds(item)) }
+
+fn World.survivors_in(self, items: [Int]) -> Int {
+  items.count(item => @current.has(item) and @wanted.has(item))
+}
+
+// An arrival or a departure, and how many survivors and held items are above it.
+data Change { item: Int, depth: Int, holds: Int }
+
+fn plain_step(world: World) -> List<Int> {
+  changes = plain_changes(world)
+  remaining = world.current.filter(item => not changes.any(change => change.item == item))
+  var order = plain_swaps(world, remaining)
+
+  // Each goes to the top of its place, so the lowest has to go first.
+  for item in reverse world.wanted {
+    arrival = changes.first_where(change => change.item == item) else continue
+    var row: Size = 0
+    while world.survivors_in(order[..row]) < arrival.depth
+        or world.holds_in(order[..row]) < arrival.holds {
+      row += 1
+    }
+
+    order.insert(row, item)
+  }
+
+  order
+}
+
+fn plain_changes(world: World) -> List<Change> {
+  var made = List<Change>()
+  all_holds = world.holds_in(world.current)
+  for holds in 0..=all_holds {
+    loop {
+      room = world.limits.changes - made.size
+      (departures, arrivals) = changes_due(world, holds, made)
+      if holds < all_holds {
+        if room < 2 or departures.is_empty() or arrivals.is_empty() { break }
+        made.extend([departures[0], arrivals[0]])
+      } else {
+        // Of two at the same place, the first here is chosen.
+        due = if departures.size > arrivals.size {
+          departures + arrivals
+        } else {
+          arrivals + departures
+        }
+
+        if room < 1 { break }
+        made.push(due.min_by(change => change.depth) else break)
+      }
+    }
+  }
+
+  made
+}
+
+// The departures and arrivals that could still be made with this many held items above them.
+fn changes_due(world: World, holds: Int, made: [Change]) -> (List<Change>, List<Change>) {
+  var departures = List<Change>(), depths = Set<Int>()
+  for row in 0..=world.current.size {
+    if world.holds_in(world.current[..row]) != holds { continue }
+    depth = world.survivors_in(world.current[..row])
+    depths.add(depth)
+    if world.current.get(row) is some(item)
+        and not world.wanted.has(item)
+        and not world.holds(item) {
+      departures.push(Change { item, depth, holds })
+    }
+  }
+
+  var arrivals = List<Change>()
+  for row, item in world.wanted {
+    depth = world.survivors_in(world.wanted[..row])
+    if not world.current.has(item) and depths.has(depth) {
+      arrivals.push(Change { item, depth, holds })
+    }
+  }
+
+  departures.retain(change => not made.any(other => other.item == change.item))
+  arrivals.retain(change => not made.any(other => other.item == change.item))
+  (departures, arrivals)
+}
+
+fn plain_swaps(world: World, start: [Int]) -> List<Int> {
+  var order = copy start, moved = List<Int>()  // An item is in `moved` once for each move.
+  for item in world.wanted.filter(item => start.has(item)) {
+    for row in reverse 1..row_in(order, item) + 1 {
+      pair = [order[row - 1], item]
+      if pair.any(each => world.holds(each) or moved.count(x => x == each) == world.limits.moves) {
+        break
+      }
+
+      // It looks past the item above only if that one is waiting to leave.
+      top = if world.wanted.has(pair[0]) {
+        row - 1
+      } else {
+        order[..row].find_last_where(other => world.holds(other)).map(at => at + 1) else 0
+      }
+
+      if not order[top..row].any(other => is_above(world.wanted, item, other)) { break }
+      order.swap(row - 1, row)
+      moved.extend(pair)
+    }
+  }
+
+  order
+}
+
+fn plain_obstacles(world: World) -> List<Obstacle<Int>> {
+  (current, wanted) = (world.current, world.wanted)
+  var obstacles = List<Obstacle<Int>>()
+  for row, item in current {
+    is_in_the_way = wanted.find(item) != row
+      or current[..row].any(other => is_above(wanted, item, other))
+      or current[row..].any(other => is_above(wanted, other, item))
+      or (world.limits.changes < 2 and current[..row].any(other => not wanted.has(other)))
+    if world.holds(item) and is_in_the_way { obstacles.push(:held(item)) }
+  }
+
+  needs_moves = current.filter(item => wanted.has(item)) != wanted.filter(item => current.has(item))
+  if world.limits.moves == 0 and needs_moves { obstacles.push(:no_moves_allowed) }
+  if world.limits.changes == 0 and current.sorted() != wanted.sorted() {
+    obstacles.push(:no_changes_allowed)
+  }
+
+  obstacles
+}
