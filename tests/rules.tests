@@ -129,3 +129,46 @@ test "a long list is eased like a short one" {
   expect step.order[0] == 0 and step.order[size / 2] == size / 2 and step.order[size - 4] == 1
   for row in 1..size { expect (step.order[row] - current[row]).abs() <= 3 }
 }
+
+// Anything that searched the list for each change, or for each held item, would time out here.
+test "a long list is replaced around many held items in one step" {
+  size = 100_000
+  wanted = List.filled_by(size, row => row)
+  held = wanted.filter(row => row < size / 2 and row % 5 == 4)
+  current = wanted.map(row => if row % 5 == 4 { row } else { size + row })
+  step = next_step(current, wanted, Limits { moves: 0, changes: Int.max_value() }, held)
+  expect step.status is :settled and step.order == wanted
+
+  stuck = next_step(current, wanted, Limits { moves: 0, changes: 0 }, held)
+  expect stuck.status is :blocked(obstacles) and obstacles.size == held.size + 1
+}
+
+test "an item moves as far as a large limit allows" {
+  wanted = List.filled_by(3000, row => row)
+  moves = each(100, 2998, Int.max_value())
+  step = next_step(wanted[1..] + [0], wanted, Limits { moves, changes: 0 })
+  expect step.order.find(0) == max(2999 - moves, 0)
+}
+
+type Few = Int where 0 <= it < 8
+
+test "the first repeat is reported, and the wanted order's comes first" (
+  current: List<Few>,
+  wanted: List<Few>,
+) {
+  limits = Limits { moves: 1, changes: 1 }
+  if first_repeat(wanted) is some(row) {
+    expect next_step(current, wanted, limits) fails :in_wanted(found) and found == row
+    expect series(current, wanted, limits) fails :in_wanted(found) and found == row
+  }
+
+  if first_repeat(current) is some(row) {
+    expect next_step(current, Set.of(wanted).keys(), limits) fails :in_current(found)
+      and found == row
+    expect series(current, Set.of(wanted).keys(), limits) fails :in_current(found) and found == row
+  }
+}
+
+fn first_repeat(order: [Few]) -> Int? {
+  List.filled_by(order.size, row => row).first_where(row => order[..row].has(order[row]))
+}
