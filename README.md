@@ -40,7 +40,8 @@ A step takes time in proportion to the number of items plus the number of swaps.
 
 ## What's proved
 These hold for `next_step`, and for every step of a `series`.
-- No item moves past more others than `limits.moves`, and a held item passes none and is passed by none.
+- No item moves past more others than `limits.moves`.
+- A held item keeps its row, even as others arrive and leave. It passes none and is passed by none.
 - Two items that are in their wanted order stay in it.
 - No more items arrive and leave than `limits.changes`. Only wanted items arrive, no wanted or held item leaves, and no item is listed twice.
 - A series always ends. With nothing held and both limits positive, it ends at exactly the wanted order, and `next_step` is never blocked.
@@ -50,10 +51,9 @@ These hold for `next_step`, and for every step of a `series`.
 The proofs are checked for items that are Ints. Other types of item go through the same code.
 
 ## What's only tested
-- A held item keeps its row while others arrive and leave.
 - The obstacles that are reported are the ones in the way, and once they are removed, nothing else that is in the list blocks it.
 - `series` gives the same orders as calling `next_step` again and again.
 - With nothing held, a step makes as many changes as it may, and each arrival appears in its wanted row.
 - The top comes first, both in swaps and in changes.
 
-The first four are tried on every way to list and hold four items, and on random lists of up to 24. For the last, each step of five items is compared with every order that the rules allow, and random lists check that the highest misplaced item rises as fast as it may and that the highest changes are made first.
+The first three are tried on every way to list and hold four items, and on random lists of up to 24. For the last, each step of five items is compared with every order that the rules allow, and random lists check that the highest misplaced item rises as fast as it may and that the highest changes are made first.

@@ -10,7 +10,9 @@ import ./src/numbering { number, stands_for }
 import ./src/obstacles { find_obstacles }
 import ./src/proofs/items { rules_carry_over }
 import ./src/roster { Roster }
-import ./src/rules { has_no_repeats, keeps_right_pairs, limits_changes, limits_moves }
+import ./src/rules {
+  has_no_repeats, keeps_held_rows, keeps_right_pairs, limits_changes, limits_moves,
+}
 import ./src/stepping { advance, changes_due, is_settled }
 import ./src/swaps { disorder }
 
@@ -132,6 +134,7 @@ pub spec fn is_gentle_step<T: Exact + Equal>(
   held: [T],
 ) -> Bool {
   limits_moves(before, after, held, limits.moves)
+    and keeps_held_rows(before, after, held)
     and keeps_right_pairs(before, after, wanted)
     and limits_changes(before, after, wanted, held, limits.changes)
 }

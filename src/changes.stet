@@ -3,10 +3,12 @@
 // Places are given as gaps and not as rows, since rows shift as items come and go. Gap n is the
 // place that has n of the list's wanted items above it.
 
+part proofs/changes
+
 import ./numbering { Id }
-import ./proofs/lists { filter_gives_part, permutation_has_no_repeats }
+import ./proofs/lists { count_members, filter_gives_part, permutation_has_no_repeats }
 import ./roster { Roster }
-import ./rules { has_no_repeats, is_part_of }
+import ./rules { has_no_repeats, is_part_of, row_of }
 
 // An item that may arrive or leave.
 data Candidate { id: Id, gap: Int }
@@ -27,6 +29,7 @@ pub fn Changes.size(self) -> Int { @departures.size + @arrivals.size }
 pub fn choose_changes(order: [Id], roster: Roster, limit: Int) -> Changes {
   proved require roster.can_list(order), limit >= 0
   claim result.size() <= limit and result.suits(order, roster)
+  claim result.keeps_held_rows(order, roster)
   claim if roster.holds_nothing() and limit > 0 and result.size() == 0 {
     roster.has_just_wanted(order)
   }
@@ -35,7 +38,8 @@ pub fn choose_changes(order: [Id], roster: Roster, limit: Int) -> Changes {
   stretches = split_at_held(order, roster)
   var changes = Changes {}, next: Size = 0
   for index, stretch in stretches {
-    invariant next <= missing.size
+    invariant next <= missing.size and changes.suits(order, roster)
+    invariant changes.keeps_held_rows(order, roster) and changes.ends_above(index, order, roster)
     invariant every arrival in changes.arrivals {
       every i in next..missing.size { arrival.id < missing[i].id }
     }
@@ -59,15 +63,40 @@ pub fn choose_changes(order: [Id], roster: Roster, limit: Int) -> Changes {
       (pairs, pairs)
     }
 
-    for item in stretch.unwanted[..leaving] { changes.departures.add(item.id) }
-    for item in missing[next..next + arriving] {
-      changes.arrivals.push(Arrival { id: item.id, gap: item.gap, stretch: index })
+    prove every row, id in order {
+      if roster.holds(id) and roster.stretch_at(order, row) >= index {
+        index < stretches.size - 1 and stretch.last_gap <= roster.gap_at(order, row)
+      }
+    } by {
+      counts_grow(order, roster, row, order.size)
     }
 
+    spec before = changes
+    changes.add(stretch.unwanted[..leaving], missing[next..next + arriving], index)
+    proof adding_keeps_held_rows(
+      before,
+      changes,
+      stretch.unwanted[..leaving],
+      missing[next..next + arriving],
+      index,
+      order,
+      roster,
+    )
     next += arriving
   }
 
   changes
+}
+
+fn Changes.add(edit self, leaving: [Candidate], arriving: [Candidate], stretch: Int) {
+  claim @extends(old self, leaving, arriving, stretch)
+  claim old @size() <= @size() <= old @size() + leaving.size + arriving.size
+  claim if leaving.size + arriving.size > 0 { @size() > 0 }
+
+  for item in leaving { @departures.add(item.id) }
+  for item in arriving {
+    @arrivals.push(Arrival { id: item.id, gap: item.gap, stretch })
+  }
 }
 
 // The wanted items that aren't in the list. Each is given the gap that it will have once the others
@@ -97,9 +126,13 @@ fn missing_items(order: [Id], roster: Roster) -> List<Candidate> {
 
 fn split_at_held(order: [Id], roster: Roster) -> List<Stretch> {
   proved require roster.can_list(order)
-  claim every part in result {
-    every item in part.unwanted { roster.may_leave(order, item.id) }
+  claim result.size == roster.stretch_at(order, order.size) + 1
+  claim every index, part in result { are_unwanted_in(part.unwanted, index, order, roster) }
+  claim every row, id in order {
+    if roster.holds(id) { ends_at(result, row, order, roster) }
   }
+
+  claim end_in_order(result)
 
   claim if roster.holds_nothing() {
     result.size == 1
@@ -108,7 +141,21 @@ fn split_at_held(order: [Id], roster: Roster) -> List<Stretch> {
   }
 
   var stretches = List<Stretch>(), stretch = Stretch { first_gap: 0, last_gap: 0 }
-  for id in order {
+  for row, id in order {
+    invariant stretches.size == roster.stretch_at(order, row)
+    invariant stretch.last_gap == roster.gap_at(order, row)
+    invariant every index, part in stretches {
+      are_unwanted_in(part.unwanted, index, order, roster)
+    }
+
+    invariant are_unwanted_in(stretch.unwanted, stretches.size, order, roster)
+    invariant every item in stretch.unwanted { row_of(order, item.id) < row }
+    invariant end_in_order(stretches)
+      and every part in stretches { part.last_gap <= stretch.last_gap }
+    invariant every at in 0..row {
+      if roster.holds(order[at]) { ends_at(stretches, at, order, roster) }
+    }
+
     if roster.is_held[id] {
       gap = stretch.last_gap + Int(roster.is_wanted(id))
       stretches.push(replace(edit stretch, Stretch { first_gap: gap, last_gap: gap }))
@@ -127,6 +174,7 @@ fn split_at_held(order: [Id], roster: Roster) -> List<Stretch> {
 // So its items can only be replaced, one departure for one arrival.
 fn count_pairs(stretch: Stretch, missing: [Candidate], limit: Int) -> Size {
   claim 2 * result <= max(limit, 0) and result <= stretch.unwanted.size and result <= missing.size
+  claim every item in missing[..result] { item.gap <= stretch.last_gap }
 
   var pairs: Size = 0
   while pairs < min(limit / 2, stretch.unwanted.size) {
@@ -178,6 +226,7 @@ pub fn Changes.insert_arrivals(self, order: [Id], roster: Roster) -> List<Id> {
   claim is_permutation(result, order + @arriving())
   claim has_no_repeats(result) and is_part_of(order, result)
   claim if @arrivals.size == 0 { result == order }
+  claim every row in 0..order.size { @is_shifted(row, order, result, roster) }
 
   var merged = List<Id>(), next: Size = 0, gap = 0, stretch = 0
   spec ids = @arriving()
@@ -186,6 +235,9 @@ pub fn Changes.insert_arrivals(self, order: [Id], roster: Roster) -> List<Id> {
     invariant next <= ids.size and is_permutation(merged, order[..row] + ids[..next])
     invariant merged.filter(each => order.has(each)) == order[..row]
     invariant if next == 0 { merged == order[..row] }
+    invariant gap == roster.gap_at(order, row) and stretch == roster.stretch_at(order, row)
+    invariant merged.size == row + next and every i in 0..next { @arrivals[i].stretch <= stretch }
+    invariant every at in 0..row { @is_shifted(at, order, merged, roster) }
 
     while @arrivals.get(next) is some(arrival)
         and arrival.gap <= gap
@@ -193,11 +245,14 @@ pub fn Changes.insert_arrivals(self, order: [Id], roster: Roster) -> List<Id> {
       invariant next <= ids.size and is_permutation(merged, order[..row] + ids[..next])
       invariant merged.filter(each => order.has(each)) == order[..row]
       invariant if next == 0 { merged == order[..row] }
+      invariant merged.size == row + next and every i in 0..next { @arrivals[i].stretch <= stretch }
+      invariant every at in 0..row { @is_shifted(at, order, merged, roster) }
 
       merged.push(arrival.id)
       next += 1
     }
 
+    proof counts_arrivals_above(self, next, stretch, gap)
     merged.push(id)
     if roster.is_wanted(id) { gap += 1 }
     if roster.is_held[id] { stretch += 1 }
@@ -222,4 +277,42 @@ pub spec fn Changes.suits(self, order: [Id], roster: Roster) -> Bool {
     and every i in 0..@arrivals.size {
       every j in 0..i { @arrivals[j].id < @arrivals[i].id }
     }
+}
+
+// How many items arrive in this stretch and those above it.
+pub spec fn Changes.arriving_by(self, stretch: Int) -> Int {
+  @arrivals.count(arrival => arrival.stretch <= stretch)
+}
+
+// Whether the arrivals that `arriving_by` counts come first, and are due by this gap.
+pub spec fn Changes.are_due_by(self, stretch: Int, gap: Int) -> Bool {
+  every i, arrival in @arrivals {
+    if arrival.stretch <= stretch {
+      arrival.gap <= gap and every j in 0..i { @arrivals[j].stretch <= stretch }
+    }
+  }
+}
+
+// As many items arrive above each held item as leave from above it.
+pub spec fn Changes.keeps_held_rows(self, order: [Id], roster: Roster) -> Bool {
+  every row, id in order {
+    if roster.holds(id) { @is_balanced_above(row, order, roster) }
+  }
+}
+
+pub spec fn Changes.is_balanced_above(self, row: Int, order: [Id], roster: Roster) -> Bool {
+  stretch = roster.stretch_at(order, row)
+  0 <= row <= order.size
+    and order[..row].count(id => @departures.has(id)) == @arriving_by(stretch)
+    and @are_due_by(stretch, roster.gap_at(order, row))
+}
+
+// If this row is below all of its stretch's arrivals, its item has moved down by those and the ones
+// above them.
+pub spec fn Changes.is_shifted(self, row: Int, before: [Id], after: [Id], roster: Roster) -> Bool {
+  stretch = roster.stretch_at(before, row)
+  new_row = row + @arriving_by(stretch)
+  if @are_due_by(stretch, roster.gap_at(before, row)) {
+    0 <= row < before.size and new_row < after.size and after[new_row] == before[row]
+  }
 }

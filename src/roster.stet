@@ -40,6 +40,18 @@ pub spec fn are_rows_in(rows: [Size?], order: [Id]) -> Bool {
     }
 }
 
+pub spec fn Roster.holds(self, id: Id) -> Bool { id < @is_held.size and @is_held[id] }
+
+// How many held items are above this row.
+pub spec fn Roster.stretch_at(self, order: [Id], row: Int) -> Int {
+  order[..row.clamp(0, order.size)].count(id => @holds(id))
+}
+
+// How many wanted items are above this row.
+pub spec fn Roster.gap_at(self, order: [Id], row: Int) -> Int {
+  order[..row.clamp(0, order.size)].count(id => id < @wanted_size)
+}
+
 pub spec fn Roster.holds_nothing(self) -> Bool {
   every is_held in @is_held { not is_held }
 }

@@ -44,6 +44,13 @@ pub spec fn limits_moves<T: Exact + Equal>(before: [T], after: [T], held: [T], l
   }
 }
 
+// Rule 4: a held item stays in its row.
+pub spec fn keeps_held_rows<T: Exact + Equal>(before: [T], after: [T], held: [T]) -> Bool {
+  every row, item in before {
+    if held.has(item) { row < after.size and after[row] == item }
+  }
+}
+
 // Rule 2: a pair that's in its wanted order stays in it.
 pub spec fn keeps_right_pairs<T: Exact + Equal>(before: [T], after: [T], wanted: [T]) -> Bool {
   every a in before {

@@ -4,9 +4,9 @@ part proofs/stepping
 
 import ./changes { Changes, choose_changes }
 import ./numbering { Id }
-import ./proofs/lists { filter_gives_part }
+import ./proofs/lists { filter_gives_part, same_items_same_count }
 import ./roster { Roster }
-import ./rules { has_no_repeats, have_crossed, is_above, is_part_of, passes, turnover }
+import ./rules { has_no_repeats, have_crossed, is_above, is_part_of, passes, row_of, turnover }
 import ./swaps { disorder, swap_neighbors }
 
 pub type Limit = Int where it >= 0
@@ -41,6 +41,12 @@ pub fn advance(order: [Id], roster: Roster, limits: Limits) -> List<Id> {
     only_swaps_pass(order, remaining, swapped, next, changes, id)
   }
 
+  prove every row, id in order {
+    if roster.holds(id) { row < next.size and next[row] == id }
+  } by {
+    held_row_is_kept(order, remaining, swapped, next, changes, roster, row)
+  }
+
   next
 }
 
@@ -55,6 +61,9 @@ pub spec fn is_allowed_step(before: [Id], after: [Id], roster: Roster, limits: L
   roster.can_list(before)
     and (every id in before {
       passes(before, after, id) <= if roster.is_held[id] { 0 } else { limits.moves }
+    })
+    and (every row, id in before {
+      if roster.holds(id) { row < after.size and after[row] == id }
     })
     and (every a in before {
       every b in before {

@@ -3,8 +3,8 @@
 import ../numbering { Id, stands_for }
 import ../roster { Roster }
 import ../rules {
-  has_no_repeats, have_crossed, is_above, keeps_right_pairs, limits_changes, limits_moves, passes,
-  row_of,
+  has_no_repeats, have_crossed, is_above, keeps_held_rows, keeps_right_pairs, limits_changes,
+  limits_moves, passes, row_of,
 }
 import ../stepping { Limits, is_allowed_step }
 
@@ -24,6 +24,7 @@ pub proof fn rules_carry_over<T: Exact + Equal>(
   require stands_for(from, before, items), stands_for(to, after, items)
   require roster.can_list(to), is_allowed_step(from, to, roster, limits)
   claim limits_moves(before, after, held, limits.moves)
+  claim keeps_held_rows(before, after, held)
   claim keeps_right_pairs(before, after, wanted)
   claim limits_changes(before, after, wanted, held, limits.changes)
 

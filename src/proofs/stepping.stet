@@ -51,6 +51,58 @@ proof fn only_swaps_pass(
   }
 }
 
+// The departures raise a held item, the swaps leave the same items above it, and the arrivals put
+// it back in its row.
+proof fn held_row_is_kept(
+  order: [Id],
+  remaining: [Id],
+  swapped: [Id],
+  next: [Id],
+  changes: Changes,
+  roster: Roster,
+  row: Int,
+) {
+  require roster.can_list(order), changes.suits(order, roster)
+  require 0 <= row < order.size,
+    roster.holds(order[row]),
+    changes.is_balanced_above(row, order, roster)
+  require remaining == order.filter(id => not changes.departures.has(id))
+  require has_no_repeats(remaining), has_no_repeats(swapped), is_permutation(swapped, remaining)
+  require passes(remaining, swapped, order[row]) <= 0
+  require every at in 0..swapped.size { changes.is_shifted(at, swapped, next, roster) }
+  claim row < next.size and next[row] == order[row]
+
+  spec id = order[row]
+  spec above = order[..row].filter(each => not changes.departures.has(each))
+  prove remaining
+      == above + [id] + order[row + 1..].filter(each => not changes.departures.has(each)) by {
+    prove order == order[..row] + [id] + order[row + 1..]
+  }
+
+  prove remaining[above.size] == id and remaining[..above.size] == above
+  prove above.size + order[..row].count(each => changes.departures.has(each)) == row
+  same_items_above(remaining, swapped, above.size, each => roster.holds(each))
+  same_items_above(remaining, swapped, above.size, each => each < roster.wanted_size)
+  prove roster.stretch_at(swapped, above.size) == roster.stretch_at(order, row)
+  prove roster.gap_at(swapped, above.size) == roster.gap_at(order, row)
+  prove changes.is_shifted(above.size, swapped, next, roster)
+}
+
+proof fn same_items_above(before: [Id], after: [Id], row: Int, is_counted: fn(Id) -> Bool) {
+  require has_no_repeats(before), has_no_repeats(after), is_permutation(after, before)
+  require 0 <= row < before.size, passes(before, after, before[row]) <= 0
+  claim row < after.size and after[row] == before[row]
+  claim after[..row].count(is_counted) == before[..row].count(is_counted)
+
+  permutation_has_same_items(after, before)
+  spec id = before[row]
+  spec new_row = row_of(after, id)
+  prove every other in before { not have_crossed(before, after, id, other) }
+  prove every other in before[..row] { after[..new_row].has(other) }
+  prove every other in after[..new_row] { before[..row].has(other) }
+  same_items_same_count(before[..row], after[..new_row], is_counted)
+}
+
 // Any arrival or departure leaves fewer to make.
 proof fn changes_are_made(
   order: [Id],

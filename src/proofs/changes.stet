@@ -1,0 +1,138 @@
+part of changes
+
+// Whether these are different items, which may all leave from this stretch.
+spec fn are_unwanted_in(items: [Candidate], stretch: Int, order: [Id], roster: Roster) -> Bool {
+  (every item in items {
+    roster.may_leave(order, item.id) and roster.stretch_at(order, row_of(order, item.id)) == stretch
+  })
+    and every i in 0..items.size {
+      every j in 0..i { items[i].id != items[j].id }
+    }
+}
+
+// Whether the stretch that has this row ends in that row's gap.
+spec fn ends_at(stretches: [Stretch], row: Int, order: [Id], roster: Roster) -> Bool {
+  index = roster.stretch_at(order, row)
+  index < stretches.size and stretches[index].last_gap == roster.gap_at(order, row)
+}
+
+spec fn end_in_order(stretches: [Stretch]) -> Bool {
+  every i in 0..stretches.size {
+    every j in 0..i { stretches[j].last_gap <= stretches[i].last_gap }
+  }
+}
+
+// Whether all the changes are in stretches above this one.
+spec fn Changes.ends_above(self, stretch: Int, order: [Id], roster: Roster) -> Bool {
+  (every arrival in @arrivals { arrival.stretch < stretch })
+    and every id in @departures { roster.stretch_at(order, row_of(order, id)) < stretch }
+}
+
+spec fn Changes.extends(
+  self,
+  before: Changes,
+  leaving: [Candidate],
+  arriving: [Candidate],
+  stretch: Int,
+) -> Bool {
+  (every id: Id {
+    @departures.has(id) == (before.departures.has(id) or leaving.any(item => item.id == id))
+  })
+    and @arrivals
+      == before.arrivals + arriving.map(item => Arrival { id: item.id, gap: item.gap, stretch })
+}
+
+proof fn adding_keeps_held_rows(
+  before: Changes,
+  after: Changes,
+  leaving: [Candidate],
+  arriving: [Candidate],
+  stretch: Int,
+  order: [Id],
+  roster: Roster,
+) {
+  require has_no_repeats(order), after.extends(before, leaving, arriving, stretch)
+  require before.keeps_held_rows(order, roster), before.ends_above(stretch, order, roster)
+  require are_unwanted_in(leaving, stretch, order, roster)
+  require every row, id in order {
+    if roster.holds(id) and roster.stretch_at(order, row) >= stretch {
+      leaving.size == arriving.size
+        and every item in arriving { item.gap <= roster.gap_at(order, row) }
+    }
+  }
+
+  claim after.keeps_held_rows(order, roster) and after.ends_above(stretch + 1, order, roster)
+
+  prove every row, id in order {
+    if roster.holds(id) { after.is_balanced_above(row, order, roster) }
+  } by {
+    adding_keeps_balance(before, after, leaving, arriving, stretch, order, roster, row)
+  }
+}
+
+proof fn adding_keeps_balance(
+  before: Changes,
+  after: Changes,
+  leaving: [Candidate],
+  arriving: [Candidate],
+  stretch: Int,
+  order: [Id],
+  roster: Roster,
+  row: Int,
+) {
+  require has_no_repeats(order), after.extends(before, leaving, arriving, stretch)
+  require 0 <= row < order.size, roster.holds(order[row])
+  require before.is_balanced_above(row, order, roster), before.ends_above(stretch, order, roster)
+  require are_unwanted_in(leaving, stretch, order, roster)
+
+  spec is_below = roster.stretch_at(order, row) >= stretch
+
+  require if is_below {
+    leaving.size == arriving.size
+      and every item in arriving { item.gap <= roster.gap_at(order, row) }
+  }
+
+  claim after.is_balanced_above(row, order, roster)
+
+  spec ids = leaving.map(item => item.id)
+  prove every id in ids { order[..row].has(id) == is_below } by {
+    counts_grow(order, roster, row_of(order, id), row)
+    counts_grow(order, roster, row, row_of(order, id))
+  }
+
+  prove every id in order {
+    after.departures.has(id) == (before.departures.has(id) or ids.has(id))
+  }
+
+  prove every id in ids { not before.departures.has(id) }
+  prove order[..row].count(id => after.departures.has(id))
+    == order[..row].count(id => before.departures.has(id)) + order[..row].count(id => ids.has(id))
+  if is_below { count_members(order[..row], ids) }
+  prove order[..row].count(id => ids.has(id)) == if is_below { leaving.size } else { 0 }
+  spec own = roster.stretch_at(order, row)
+  prove after.arriving_by(own) == before.arriving_by(own) + if is_below { arriving.size } else { 0 }
+}
+
+proof fn counts_grow(order: [Id], roster: Roster, upper: Int, lower: Int) {
+  claim if 0 <= upper < lower <= order.size {
+    roster.stretch_at(order, upper) + Int(roster.holds(order[upper]))
+        <= roster.stretch_at(order, lower)
+      and roster.gap_at(order, upper) + Int(order[upper] < roster.wanted_size)
+        <= roster.gap_at(order, lower)
+  }
+}
+
+// Once the next arrival isn't due, the ones so far are all that go above.
+proof fn counts_arrivals_above(changes: Changes, next: Int, stretch: Int, gap: Int) {
+  spec arrivals = changes.arrivals
+
+  require 0 <= next <= arrivals.size, every i in 0..next { arrivals[i].stretch <= stretch }
+  require next == arrivals.size or arrivals[next].gap > gap or arrivals[next].stretch > stretch
+
+  claim if changes.are_due_by(stretch, gap) { changes.arriving_by(stretch) == next }
+
+  if changes.are_due_by(stretch, gap) {
+    prove arrivals[..next].count(arrival => arrival.stretch <= stretch) == next
+    prove arrivals[next..].count(arrival => arrival.stretch <= stretch) == 0
+  }
+}
