@@ -46,6 +46,7 @@ These hold for `next_step`, and for every step of a `series`.
 - No more items arrive and leave than `limits.changes`. Only wanted items arrive, no wanted or held item leaves, and no item is listed twice.
 - A series always ends. With nothing held and both limits positive, it ends at exactly the wanted order, and `next_step` is never blocked.
 - `:settled` is reported exactly when the order is the wanted one. Otherwise `next_step` reports `:blocked` exactly when it left the order as it was.
+- `:blocked` is only reported when nothing can move. No two items are the wrong way around without a held item or a limit of 0 keeping them so, and no arrival, departure or replacement is due that the limit allows.
 - A call fails only if an order repeats an item, and then always does. No call panics, though one can run out of memory.
 
 The proofs are checked for items that are Ints. Other types of item go through the same code.

@@ -8,10 +8,11 @@ must not panic
 
 import ./src/numbering { number, stands_for }
 import ./src/obstacles { find_obstacles }
-import ./src/proofs/items { rules_carry_over }
+import ./src/proofs/items { rules_carry_over, stuck_carries_over }
 import ./src/roster { Roster }
 import ./src/rules {
   has_no_repeats, keeps_held_rows, keeps_right_pairs, limits_changes, limits_moves,
+  nothing_can_move,
 }
 import ./src/stepping { advance, changes_due, is_settled }
 import ./src/swaps { disorder }
@@ -48,8 +49,9 @@ pub fn next_step<T: Key + Copy + Owned>(
     match result.status {
       :settled => result.order == wanted
       :moving => result.order != wanted and result.order != current
-      :blocked(_) =>
-        result.order != wanted and result.order == current and not is_free(limits, held)
+      :blocked(_) => result.order == current
+        and is_blocked(current, wanted, limits, held)
+        and not is_free(limits, held)
     }
   }
 
@@ -61,6 +63,7 @@ pub fn next_step<T: Key + Copy + Owned>(
   status: Status<T> = if is_settled(next, roster) {
     :settled
   } else if next == numbered.current {
+    proof stuck_carries_over(next, current, wanted, held, numbered.items, roster, limits)
     :blocked(find_obstacles(next, numbered, roster, limits))
   } else {
     :moving
@@ -90,6 +93,10 @@ pub fn series<T: Key + Copy + Owned>(
     (result.ending is :settled) == (result.orders[result.orders.size - 1] == wanted)
   }
 
+  claim if succeeds and result.ending is :blocked(_) {
+    is_blocked(result.orders[result.orders.size - 1], wanted, limits, held)
+  }
+
   claim if succeeds and is_free(limits, held) { result.ending is :settled }
   claim terminates
 
@@ -103,6 +110,15 @@ pub fn series<T: Key + Copy + Owned>(
 
     next = advance(order, roster, limits)
     if next == order {
+      proof stuck_carries_over(
+        order,
+        orders[orders.size - 1],
+        wanted,
+        held,
+        numbered.items,
+        roster,
+        limits,
+      )
       return Series { orders, ending: :blocked(find_obstacles(order, numbered, roster, limits)) }
     }
 
@@ -149,6 +165,16 @@ pub spec fn is_gentle_series<T: Exact + Equal>(
   orders.size > 0 and orders[0] == start and every at in 1..orders.size {
     is_gentle_step(orders[at - 1], orders[at], wanted, limits, held)
   }
+}
+
+// What `:blocked` means.
+pub spec fn is_blocked<T: Exact + Equal>(
+  order: [T],
+  wanted: [T],
+  limits: Limits,
+  held: [T],
+) -> Bool {
+  order != wanted and nothing_can_move(order, wanted, held, limits.moves, limits.changes)
 }
 
 // Whether nothing is held, and both limits are positive.

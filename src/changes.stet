@@ -7,7 +7,7 @@ part proofs/changes
 
 import ./numbering { Id }
 import ./proofs/lists { count_members, filter_gives_part, permutation_has_no_repeats }
-import ./roster { Roster }
+import ./roster { Roster, wanted_gap }
 import ./rules { has_no_repeats, is_part_of, row_of }
 
 // An item that may arrive or leave.
@@ -30,9 +30,7 @@ pub fn choose_changes(order: [Id], roster: Roster, limit: Int) -> Changes {
   proved require roster.can_list(order), limit >= 0
   claim result.size() <= limit and result.suits(order, roster)
   claim result.keeps_held_rows(order, roster)
-  claim if roster.holds_nothing() and limit > 0 and result.size() == 0 {
-    roster.has_just_wanted(order)
-  }
+  claim if result.size() == 0 { roster.has_nothing_to_change(order, limit) }
 
   missing = missing_items(order, roster)
   stretches = split_at_held(order, roster)
@@ -44,17 +42,19 @@ pub fn choose_changes(order: [Id], roster: Roster, limit: Int) -> Changes {
       every i in next..missing.size { arrival.id < missing[i].id }
     }
 
-    invariant if roster.holds_nothing() and limit > 0 and changes.size() == 0 {
-      index == 0 or (missing.size == 0 and stretches[0].unwanted.size == 0)
+    invariant if changes.size() == 0 { are_quiet(stretches, index, missing, limit) }
+    invariant if changes.size() == 0 and index < stretches.size {
+      every i in 0..next { missing[i].gap < stretches[index].first_gap }
     }
 
     while next < missing.size and missing[next].gap < stretch.first_gap {
-      invariant if roster.holds_nothing() { next == 0 }
+      invariant if changes.size() == 0 {
+        every i in 0..next { missing[i].gap < stretch.first_gap }
+      }
 
       next += 1
     }
 
-    prove if roster.holds_nothing() { next == 0 and changes.size() == 0 }
     room = limit - changes.size()
     (leaving, arriving) = if index == stretches.size - 1 {
       count_from_top(stretch.unwanted, missing[next..], room)
@@ -85,6 +85,10 @@ pub fn choose_changes(order: [Id], roster: Roster, limit: Int) -> Changes {
     next += arriving
   }
 
+  prove if changes.size() == 0 { roster.has_nothing_to_change(order, limit) } by {
+    nothing_is_due(stretches, missing, limit, order, roster)
+  }
+
   changes
 }
 
@@ -108,16 +112,23 @@ fn missing_items(order: [Id], roster: Roster) -> List<Candidate> {
   }
 
   claim every i in 0..result.size {
-    every j in 0..i { result[j].id < result[i].id }
+    every j in 0..i {
+      result[j].id < result[i].id and result[j].gap <= result[i].gap
+    }
   }
 
-  claim if result.size == 0 {
-    every id in 0..roster.wanted_size { order.has(id) }
-  }
+  claim has_all_missing(result, roster.wanted_size, order)
 
   rows = roster.rows_in(order)
   var missing = List<Candidate>()
   for id in 0..roster.wanted_size {
+    invariant wanted_gap(order, id) == id - missing.size and has_all_missing(missing, id, order)
+    invariant every item in missing { 0 <= item.gap <= id - missing.size }
+    invariant every i in 0..missing.size {
+      every j in 0..i { missing[j].gap <= missing[i].gap }
+    }
+
+    proof gap_grows(order, id)
     if rows[id] is none { missing.push(Candidate { id, gap: id - missing.size }) }
   }
 
@@ -132,13 +143,8 @@ fn split_at_held(order: [Id], roster: Roster) -> List<Stretch> {
     if roster.holds(id) { ends_at(result, row, order, roster) }
   }
 
-  claim end_in_order(result)
-
-  claim if roster.holds_nothing() {
-    result.size == 1
-      and result[0].first_gap == 0
-      and (result[0].unwanted.size > 0 or every id in order { roster.is_wanted(id) })
-  }
+  claim are_in_order(result)
+  claim every row in 0..=order.size { any_covers(result, row, order, roster) }
 
   var stretches = List<Stretch>(), stretch = Stretch { first_gap: 0, last_gap: 0 }
   for row, id in order {
@@ -150,8 +156,16 @@ fn split_at_held(order: [Id], roster: Roster) -> List<Stretch> {
 
     invariant are_unwanted_in(stretch.unwanted, stretches.size, order, roster)
     invariant every item in stretch.unwanted { row_of(order, item.id) < row }
-    invariant end_in_order(stretches)
-      and every part in stretches { part.last_gap <= stretch.last_gap }
+    invariant stretch.first_gap <= stretch.last_gap and are_in_order(stretches)
+    invariant every part in stretches { part.first_gap <= part.last_gap <= stretch.first_gap }
+    invariant every at in 0..row {
+      if roster.stretch_at(order, at) == stretches.size {
+        stretch.covers(at, order, roster)
+      } else {
+        any_covers(stretches, at, order, roster)
+      }
+    }
+
     invariant every at in 0..row {
       if roster.holds(order[at]) { ends_at(stretches, at, order, roster) }
     }
@@ -175,6 +189,12 @@ fn split_at_held(order: [Id], roster: Roster) -> List<Stretch> {
 fn count_pairs(stretch: Stretch, missing: [Candidate], limit: Int) -> Size {
   claim 2 * result <= max(limit, 0) and result <= stretch.unwanted.size and result <= missing.size
   claim every item in missing[..result] { item.gap <= stretch.last_gap }
+
+  // It only stops when the limit, the departures or the arrivals that belong here run out.
+  claim 2 * result + 2 > limit
+    or result == stretch.unwanted.size
+    or result == missing.size
+    or missing[result].gap > stretch.last_gap
 
   var pairs: Size = 0
   while pairs < min(limit / 2, stretch.unwanted.size) {

@@ -52,6 +52,51 @@ pub spec fn Roster.gap_at(self, order: [Id], row: Int) -> Int {
   order[..row.clamp(0, order.size)].count(id => id < @wanted_size)
 }
 
+// Whether no item is held from one row up to another, which isn't included.
+pub spec fn Roster.is_clear(self, order: [Id], from: Int, to: Int) -> Bool {
+  every row, id in order {
+    if from <= row < to { not @holds(id) }
+  }
+}
+
+// Whether two wanted items are only the wrong way around if a held item keeps them so.
+pub spec fn Roster.has_nothing_to_swap(self, order: [Id]) -> Bool {
+  every lower in 0..order.size {
+    every upper in 0..lower {
+      if order[lower] < order[upper] < @wanted_size { not @is_clear(order, upper, lower + 1) }
+    }
+  }
+}
+
+// Whether a missing item belongs just above this row, which may be the one after the last.
+pub spec fn Roster.is_arrival_due(self, order: [Id], row: Int) -> Bool {
+  any id in 0..@wanted_size {
+    not order.has(id) and wanted_gap(order, id) == @gap_at(order, row)
+  }
+}
+
+// How many of the listed items are wanted above this one.
+pub spec fn wanted_gap(order: [Id], id: Int) -> Int { order.count(other => other < id) }
+
+// Whether no change is due below the last held item, and no departure can be paired with an
+// arrival. The first takes a limit of 1, and the second a limit of 2.
+pub spec fn Roster.has_nothing_to_change(self, order: [Id], limit: Int) -> Bool {
+  (every row in 0..=order.size {
+    if limit >= 1 and @stretch_at(order, row) == @stretch_at(order, order.size) {
+      not @is_arrival_due(order, row) and (row == order.size or order[row] < @wanted_size)
+    }
+  })
+    and every row, id in order {
+      every place in 0..=order.size {
+        if limit >= 2
+            and @may_leave(order, id)
+            and @stretch_at(order, place) == @stretch_at(order, row) {
+          not @is_arrival_due(order, place)
+        }
+      }
+    }
+}
+
 pub spec fn Roster.holds_nothing(self) -> Bool {
   every is_held in @is_held { not is_held }
 }

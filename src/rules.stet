@@ -74,3 +74,62 @@ pub spec fn limits_changes<T: Exact + Equal>(
     and (every item in before { after.has(item) or not (wanted.has(item) or held.has(item)) })
     and turnover(before, after) <= limit
 }
+
+// Whether no item is held from one row up to another, which isn't included.
+pub spec fn is_clear<T: Exact + Equal>(order: [T], held: [T], from: Int, to: Int) -> Bool {
+  every row, item in order {
+    if from <= row < to { not held.has(item) }
+  }
+}
+
+// Whether a missing item belongs just above this row, which may be the one after the last. It does
+// if that would give it as many survivors above it as it has in the wanted order.
+pub spec fn is_arrival_due<T: Exact + Equal>(order: [T], wanted: [T], row: Int) -> Bool {
+  0 <= row <= order.size and any item in wanted {
+    not order.has(item)
+      and order[..row].count(other => wanted.has(other))
+        == order.count(other => is_above(wanted, other, item))
+  }
+}
+
+// Whether two items are the wrong way around, with neither of them held and no held item between.
+pub spec fn can_swap<T: Exact + Equal>(order: [T], wanted: [T], held: [T]) -> Bool {
+  any lower in 0..order.size {
+    any upper in 0..lower {
+      is_above(wanted, order[lower], order[upper]) and is_clear(order, held, upper, lower + 1)
+    }
+  }
+}
+
+// Whether an item could arrive or leave by itself, which it can below the last held item.
+pub spec fn can_change<T: Exact + Equal>(order: [T], wanted: [T], held: [T]) -> Bool {
+  any row in 0..=order.size {
+    is_clear(order, held, row, order.size)
+      and (is_arrival_due(order, wanted, row) or (row < order.size and not wanted.has(order[row])))
+  }
+}
+
+// Whether one item could leave as another arrives, with no held item between their places.
+pub spec fn can_replace<T: Exact + Equal>(order: [T], wanted: [T], held: [T]) -> Bool {
+  any row, item in order {
+    any place in 0..=order.size {
+      not wanted.has(item)
+        and not held.has(item)
+        and is_arrival_due(order, wanted, place)
+        and is_clear(order, held, min(row, place), max(row, place))
+    }
+  }
+}
+
+// The first half of rule 7: the limits and the held items leave nothing to do.
+pub spec fn nothing_can_move<T: Exact + Equal>(
+  order: [T],
+  wanted: [T],
+  held: [T],
+  moves: Int,
+  changes: Int,
+) -> Bool {
+  not (moves >= 1 and can_swap(order, wanted, held))
+    and not (changes >= 1 and can_change(order, wanted, held))
+    and not (changes >= 2 and can_replace(order, wanted, held))
+}

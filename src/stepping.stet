@@ -5,9 +5,9 @@ part proofs/stepping
 import ./changes { Changes, choose_changes }
 import ./numbering { Id }
 import ./proofs/lists { filter_gives_part, same_items_same_count }
-import ./roster { Roster }
+import ./roster { Roster, wanted_gap }
 import ./rules { has_no_repeats, have_crossed, is_above, is_part_of, passes, row_of, turnover }
-import ./swaps { disorder, swap_neighbors }
+import ./swaps { disorder, keeps_sorted_pairs, swap_neighbors }
 
 pub type Limit = Int where it >= 0
 
@@ -23,6 +23,7 @@ pub fn advance(order: [Id], roster: Roster, limits: Limits) -> List<Id> {
   proved require roster.can_list(order)
   claim roster.can_list(result) and is_allowed_step(order, result, roster, limits)
   claim result == order or is_closer(result, order, roster)
+  claim if result == order { is_stuck(order, roster, limits) }
   claim if roster.holds_nothing() and limits.moves > 0 and limits.changes > 0 and result == order {
     is_wanted_order(order, roster.wanted_size)
   }
@@ -34,7 +35,8 @@ pub fn advance(order: [Id], roster: Roster, limits: Limits) -> List<Id> {
   proof phases_add_up(order, remaining, swapped, next, changes, roster)
   proof changes_are_made(order, remaining, swapped, next, changes, roster)
   prove if changes.size() == 0 { remaining == order and next == swapped }
-  proof ascending_is_wanted(order, roster)
+  proof stuck_and_free_is_wanted(order, roster, limits)
+  proof sorted_pairs_stay(order, remaining, swapped, next, roster)
   prove every id in order {
     passes(order, next, id) <= if remaining.has(id) { passes(remaining, swapped, id) } else { 0 }
   } by {
@@ -73,6 +75,12 @@ pub spec fn is_allowed_step(before: [Id], after: [Id], roster: Roster, limits: L
     and (every id in before { after.has(id) or roster.may_leave(before, id) })
     and (every id in after { before.has(id) or id < roster.wanted_size })
     and turnover(before, after) <= limits.changes
+}
+
+// Whether the limits and the held items leave nothing to do.
+pub spec fn is_stuck(order: [Id], roster: Roster, limits: Limits) -> Bool {
+  (limits.moves == 0 or roster.has_nothing_to_swap(order))
+    and roster.has_nothing_to_change(order, limits.changes)
 }
 
 pub spec fn is_wanted_order(order: [Id], wanted_size: Int) -> Bool {

@@ -18,11 +18,7 @@ pub fn swap_neighbors(order: [Id], roster: Roster, limit: Int) -> List<Id> {
 
   claim keeps_sorted_pairs(order, result)
   claim result == order or disorder(result) < disorder(order)
-
-  spec is_free = roster.holds_nothing() and limit > 0 and roster.has_just_wanted(order)
-  claim if is_free and result == order {
-    every row in 1..order.size { order[row - 1] < order[row] }
-  }
+  claim if limit > 0 and result == order { roster.has_nothing_to_swap(order) }
 
   ranks = ranks_to_beat(order, roster)
   var next = copy order, rows = roster.rows_in(order)
@@ -32,14 +28,14 @@ pub fn swap_neighbors(order: [Id], roster: Roster, limit: Int) -> List<Id> {
     invariant is_permutation(next, order) and roster.can_list(next)
     invariant rows.size == roster.size() and are_rows_in(rows, next)
     invariant accounts_for_moves(order, next, allowed, moves_left)
-    invariant if is_free and next == order { needs_no_swap_below(order, id) }
+    invariant if limit > 0 and next == order { needs_no_swap_below(order, id, ranks, roster) }
 
     while rows[id] is some(row) and row > 0 {
       invariant is_permutation(next, order) and roster.can_list(next)
 
       // Each swap lessens the disorder, so if the order ends up the same, no move was spent.
       invariant disorder(next) < disorder(order) or (next == order and moves_left == allowed)
-      invariant if is_free and next == order { needs_no_swap_below(order, id) }
+      invariant if limit > 0 and next == order { needs_no_swap_below(order, id, ranks, roster) }
       decreases moves_left[id]
 
       above = next[row - 1]
@@ -62,6 +58,10 @@ pub fn swap_neighbors(order: [Id], roster: Roster, limit: Int) -> List<Id> {
     }
   }
 
+  prove if limit > 0 and next == order { roster.has_nothing_to_swap(order) } by {
+    stretches_are_sorted(order, ranks, roster, order.size)
+  }
+
   next
 }
 
@@ -70,13 +70,13 @@ pub fn swap_neighbors(order: [Id], roster: Roster, limit: Int) -> List<Id> {
 // so it isn't disturbed except by an item that has to get past something further up.
 fn ranks_to_beat(order: [Id], roster: Roster) -> List<Id> {
   proved require roster.can_list(order)
-  claim result.size == roster.size()
-  claim every id in order {
-    if roster.is_wanted(id) { result[id] == id }
-  }
+  claim result.size == roster.size() and are_ranks_of(result, order, order.size, roster)
 
   var ranks = List<Id>.filled(roster.size(), 0), worst: Id = 0
-  for id in order {
+  for row, id in order {
+    invariant ranks.size == roster.size() and are_ranks_of(ranks, order, row, roster)
+    invariant is_worst_above(worst, order, row, roster)
+
     ranks[id] = if roster.is_wanted(id) { id } else { worst }
     worst = if roster.is_held[id] { 0 } else { max(worst, ranks[id]) }
   }

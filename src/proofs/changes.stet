@@ -16,9 +16,14 @@ spec fn ends_at(stretches: [Stretch], row: Int, order: [Id], roster: Roster) -> 
   index < stretches.size and stretches[index].last_gap == roster.gap_at(order, row)
 }
 
-spec fn end_in_order(stretches: [Stretch]) -> Bool {
+spec fn are_in_order(stretches: [Stretch]) -> Bool {
   every i in 0..stretches.size {
-    every j in 0..i { stretches[j].last_gap <= stretches[i].last_gap }
+    every j in 0..i {
+      stretches[j].first_gap
+        <= stretches[j].last_gap
+        <= stretches[i].first_gap
+        <= stretches[i].last_gap
+    }
   }
 }
 
@@ -134,5 +139,75 @@ proof fn counts_arrivals_above(changes: Changes, next: Int, stretch: Int, gap: I
   if changes.are_due_by(stretch, gap) {
     prove arrivals[..next].count(arrival => arrival.stretch <= stretch) == next
     prove arrivals[next..].count(arrival => arrival.stretch <= stretch) == 0
+  }
+}
+
+// Whether the stretch has this row's gap, and has something to lose if this row's item may leave.
+spec fn Stretch.covers(self, row: Int, order: [Id], roster: Roster) -> Bool {
+  @first_gap <= roster.gap_at(order, row) <= @last_gap
+    and if 0 <= row < order.size and roster.may_leave(order, order[row]) { @unwanted.size > 0 }
+}
+
+spec fn any_covers(stretches: [Stretch], row: Int, order: [Id], roster: Roster) -> Bool {
+  index = roster.stretch_at(order, row)
+  index < stretches.size and stretches[index].covers(row, order, roster)
+}
+
+// Whether each id below `end` is either in the order, or in `missing` with its gap.
+spec fn has_all_missing(missing: [Candidate], end: Int, order: [Id]) -> Bool {
+  every id in 0..end {
+    order.has(id) or any item in missing { item.id == id and item.gap == wanted_gap(order, id) }
+  }
+}
+
+proof fn gap_grows(order: [Id], id: Id) {
+  require has_no_repeats(order)
+  claim wanted_gap(order, id + 1) == wanted_gap(order, id) + Int(order.has(id))
+
+  if order.find(id) is some(row) {
+    count_differs_at(order, row, other => other < id, other => other < id + 1)
+  } else {
+    count_same(order, other => other < id, other => other < id + 1)
+  }
+}
+
+// Whether the limit allows no change in any stretch above the one at `end`.
+spec fn are_quiet(stretches: [Stretch], end: Int, missing: [Candidate], limit: Int) -> Bool {
+  every index, stretch in stretches {
+    if index < end and index == stretches.size - 1 and limit >= 1 {
+      stretch.unwanted.size == 0 and not stretch.has_arrivals(missing)
+    } else if index < end and limit >= 2 {
+      stretch.unwanted.size == 0 or not stretch.has_arrivals(missing)
+    }
+  }
+}
+
+spec fn Stretch.has_arrivals(self, missing: [Candidate]) -> Bool {
+  any item in missing { @first_gap <= item.gap <= @last_gap }
+}
+
+proof fn nothing_is_due(
+  stretches: [Stretch],
+  missing: [Candidate],
+  limit: Int,
+  order: [Id],
+  roster: Roster,
+) {
+  require roster.can_list(order), has_all_missing(missing, roster.wanted_size, order)
+  require stretches.size == roster.stretch_at(order, order.size) + 1
+  require every row in 0..=order.size { any_covers(stretches, row, order, roster) }
+  require are_quiet(stretches, stretches.size, missing, limit)
+  claim roster.has_nothing_to_change(order, limit)
+
+  prove every row in 0..=order.size {
+    if roster.is_arrival_due(order, row) {
+      stretches[roster.stretch_at(order, row)].has_arrivals(missing)
+    }
+  }
+
+  prove every row, id in order {
+    if roster.holds(id) { roster.stretch_at(order, row) < stretches.size - 1 }
+  } by {
+    counts_grow(order, roster, row, order.size)
   }
 }

@@ -1,12 +1,13 @@
 // What's proved of a step between lists of ids also holds of the items that they stand for.
 
 import ../numbering { Id, stands_for }
-import ../roster { Roster }
+import ../roster { Roster, wanted_gap }
 import ../rules {
-  has_no_repeats, have_crossed, is_above, keeps_held_rows, keeps_right_pairs, limits_changes,
-  limits_moves, passes, row_of,
+  can_change, can_replace, can_swap, is_arrival_due, is_clear, nothing_can_move, has_no_repeats,
+  have_crossed, is_above, keeps_held_rows, keeps_right_pairs, limits_changes, limits_moves, passes,
+  row_of,
 }
-import ../stepping { Limits, is_allowed_step }
+import ../stepping { Limits, is_allowed_step, is_stuck }
 
 pub proof fn rules_carry_over<T: Exact + Equal>(
   from: [Id],
@@ -52,6 +53,105 @@ pub proof fn rules_carry_over<T: Exact + Equal>(
   }
 
   same_count(from, before, id => not to.has(id), item => not after.has(item))
+}
+
+// Whether `order` and `roster` are the numbered form of `listed`, `wanted` and `held`.
+pub spec fn is_numbered<T: Exact + Equal>(
+  order: [Id],
+  listed: [T],
+  wanted: [T],
+  held: [T],
+  items: [T],
+  roster: Roster,
+) -> Bool {
+  has_no_repeats(items)
+    and wanted.is_prefix_of(items)
+    and roster.wanted_size == wanted.size
+    and roster.describes(items, held)
+    and roster.can_list(order)
+    and stands_for(order, listed, items)
+}
+
+pub proof fn stuck_carries_over<T: Exact + Equal>(
+  order: [Id],
+  listed: [T],
+  wanted: [T],
+  held: [T],
+  items: [T],
+  roster: Roster,
+  limits: Limits,
+) {
+  require is_numbered(order, listed, wanted, held, items, roster), is_stuck(order, roster, limits)
+  claim nothing_can_move(listed, wanted, held, limits.moves, limits.changes)
+
+  same_places(order, listed, wanted, held, items, roster)
+  prove every row in 0..=order.size {
+    if is_arrival_due(listed, wanted, row) { roster.is_arrival_due(order, row) }
+  } by {
+    same_arrival(order, listed, wanted, held, items, roster, row)
+  }
+
+  prove every to in 0..=order.size {
+    every from in 0..=to {
+      if is_clear(listed, held, from, to) {
+        roster.is_clear(order, from, to)
+          and roster.stretch_at(order, from) == roster.stretch_at(order, to)
+      }
+    }
+  } by {
+    clear_is_one_stretch(order, roster, from, to)
+  }
+
+  prove limits.moves == 0 or not can_swap(listed, wanted, held)
+  prove limits.changes < 1 or not can_change(listed, wanted, held)
+  prove limits.changes < 2 or not can_replace(listed, wanted, held)
+}
+
+proof fn same_places<T: Exact + Equal>(
+  order: [Id],
+  listed: [T],
+  wanted: [T],
+  held: [T],
+  items: [T],
+  roster: Roster,
+) {
+  require is_numbered(order, listed, wanted, held, items, roster)
+  claim every row, id in order {
+    row_of(wanted, listed[row]) == (if id < wanted.size { id } else { -1 })
+      and wanted.has(listed[row]) == (id < wanted.size)
+      and held.has(listed[row]) == roster.holds(id)
+  }
+}
+
+proof fn same_arrival<T: Exact + Equal>(
+  order: [Id],
+  listed: [T],
+  wanted: [T],
+  held: [T],
+  items: [T],
+  roster: Roster,
+  row: Int,
+) {
+  require is_numbered(order, listed, wanted, held, items, roster), 0 <= row <= order.size
+  claim if is_arrival_due(listed, wanted, row) { roster.is_arrival_due(order, row) }
+
+  same_places(order, listed, wanted, held, items, roster)
+  same_rows(order, listed, items)
+  same_count(order[..row], listed[..row], id => id < roster.wanted_size, other => wanted.has(other))
+  prove every id, item in wanted {
+    listed.has(item) == order.has(id)
+      and listed.count(other => is_above(wanted, other, item)) == wanted_gap(order, id)
+  } by {
+    prove row_of(wanted, item) == id
+    same_count(order, listed, other => other < id, other => is_above(wanted, other, item))
+  }
+}
+
+proof fn clear_is_one_stretch(order: [Id], roster: Roster, from: Int, to: Int) {
+  require 0 <= from <= to <= order.size, roster.is_clear(order, from, to)
+  claim roster.stretch_at(order, from) == roster.stretch_at(order, to)
+
+  prove order[from..to].count(id => roster.holds(id)) == 0
 }
 
 proof fn same_rows<T: Exact + Equal>(order: [Id], listed: [T], items: [T]) {

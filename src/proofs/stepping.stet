@@ -51,6 +51,24 @@ proof fn only_swaps_pass(
   }
 }
 
+proof fn sorted_pairs_stay(
+  order: [Id],
+  remaining: [Id],
+  swapped: [Id],
+  next: [Id],
+  roster: Roster,
+) {
+  require is_part_of(remaining, order),
+    keeps_sorted_pairs(remaining, swapped),
+    is_part_of(swapped, next)
+  require every id in order { id >= roster.wanted_size or remaining.has(id) }
+  claim every a in order {
+    every b in order {
+      if a < b < roster.wanted_size and is_above(order, a, b) { is_above(next, a, b) }
+    }
+  }
+}
+
 // The departures raise a held item, the swaps leave the same items above it, and the arrivals put
 // it back in its row.
 proof fn held_row_is_kept(
@@ -135,6 +153,26 @@ proof fn changes_are_made(
 
   filter_gives_part(next, id => id < size)
   pigeonhole_in_range(next.filter(id => id < size), id => id, 0, size)
+}
+
+proof fn stuck_and_free_is_wanted(order: [Id], roster: Roster, limits: Limits) {
+  require roster.can_list(order)
+
+  spec is_free = roster.holds_nothing() and limits.moves > 0 and limits.changes > 0
+  claim if is_free and is_stuck(order, roster, limits) {
+    is_wanted_order(order, roster.wanted_size)
+  }
+
+  if is_free and is_stuck(order, roster, limits) {
+    prove every row in 0..=order.size { roster.stretch_at(order, row) == 0 }
+    prove every id in order { id < roster.wanted_size }
+    prove every id in 0..roster.wanted_size { order.has(id) } by {
+      prove roster.gap_at(order, wanted_gap(order, id)) == wanted_gap(order, id)
+      prove not roster.is_arrival_due(order, wanted_gap(order, id))
+    }
+
+    ascending_is_wanted(order, roster)
+  }
 }
 
 proof fn ascending_is_wanted(order: [Id], roster: Roster) {

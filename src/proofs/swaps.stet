@@ -45,9 +45,63 @@ proof fn swap_lessens_disorder(order: [Id], row: Int) {
   if row < last { swap_lessens_disorder(order[..last], row) }
 }
 
-// Whether each id that's less than `bound` has a lesser one directly above it, or is at the top.
-spec fn needs_no_swap_below(order: [Id], bound: Int) -> Bool {
+// Whether `rank` is at least the id of each wanted item above the row, back to the nearest held
+// one.
+spec fn is_worst_above(rank: Int, order: [Id], row: Int, roster: Roster) -> Bool {
+  every upper, id in order {
+    if upper < row and id < roster.wanted_size and roster.is_clear(order, upper, row) { id <= rank }
+  }
+}
+
+// Whether the items above the row `end` have their ranks.
+spec fn are_ranks_of(ranks: [Id], order: [Id], end: Int, roster: Roster) -> Bool {
+  every row, id in order {
+    if row < end {
+      id < ranks.size
+        and if id < roster.wanted_size {
+          ranks[id] == id
+        } else {
+          is_worst_above(ranks[id], order, row, roster)
+        }
+    }
+  }
+}
+
+// Whether each id that's less than `bound` has no reason to pass the one above it, or isn't free
+// to.
+spec fn needs_no_swap_below(order: [Id], bound: Int, ranks: [Id], roster: Roster) -> Bool {
   every row in 1..order.size {
-    if order[row] < bound { order[row - 1] < order[row] }
+    if order[row] < bound and not roster.holds(order[row]) and not roster.holds(order[row - 1]) {
+      order[row - 1] < ranks.size and ranks[order[row - 1]] <= order[row]
+    }
+  }
+}
+
+proof fn stretches_are_sorted(order: [Id], ranks: [Id], roster: Roster, end: Int) {
+  require 0 <= end <= order.size, are_ranks_of(ranks, order, order.size, roster)
+  require needs_no_swap_below(order, roster.wanted_size, ranks, roster)
+  decreases end
+  claim every lower in 0..end {
+    every upper in 0..lower {
+      if order[lower] < order[upper] < roster.wanted_size {
+        not roster.is_clear(order, upper, lower + 1)
+      }
+    }
+  }
+
+  if end > 1 {
+    stretches_are_sorted(order, ranks, roster, end - 1)
+    prove every upper in 0..end - 1 {
+      if order[end - 1] < order[upper] < roster.wanted_size {
+        not roster.is_clear(order, upper, end)
+      }
+    } by {
+      prove if roster.is_clear(order, upper, end) {
+        roster.is_clear(order, upper, end - 1)
+          and roster.is_clear(order, upper, end - 2)
+          and not roster.holds(order[end - 1])
+          and not roster.holds(order[end - 2])
+      }
+    }
   }
 }
