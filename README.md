@@ -34,7 +34,7 @@ An item is any value that can be a Map's key, such as an id or a name. Both call
 - **`limits.moves`** is how many others any one item may move past in a step. Being passed counts too. Shifting because an item above has arrived or left doesn't.
 - **`limits.changes`** is how many items may arrive and leave in a step, counted together. The highest changes are made first. If nothing is held, an arrival appears directly in its wanted row.
 - **A held item** stays in its row. Nothing passes it, and it doesn't leave. Above it, an item can only arrive as another leaves, which needs `changes` of at least 2.
-- **Blocked** means that the order isn't the wanted one and no step can change it. Until then, whatever can move does. The obstacles are `:held(item)` for each held item that's in the way, and `:no_moves_allowed` or `:no_changes_allowed` for a limit of 0 that is.
+- **Blocked** means that the order isn't the wanted one and no step can change it. Until then, whatever can move does. The obstacles are `:held(item)` for each held item that's in the way, and `:no_moves_allowed` or `:no_changes_allowed` for a limit of 0 that is. A held item is in the way if it has to leave or change rows, if another has to get past it, or if one above it has to leave and `changes` is less than 2.
 
 A step takes time in proportion to the number of items plus the number of swaps. With `moves: 3`, that was 0.15 ms for a thousand shuffled items and 0.23 s for a million. With no real limit on moves it's quadratic, and 100,000 shuffled items took 11 s. `series` keeps every order in memory, so for a long list, call `next_step` as each one is needed.
 
@@ -47,12 +47,13 @@ These hold for `next_step`, and for every step of a `series`.
 - A series always ends. With nothing held and both limits positive, it ends at exactly the wanted order, and `next_step` is never blocked.
 - `:settled` is reported exactly when the order is the wanted one. Otherwise `next_step` reports `:blocked` exactly when it left the order as it was.
 - `:blocked` is only reported when nothing can move. No two items are the wrong way around without a held item or a limit of 0 keeping them so, and no arrival, departure or replacement is due that the limit allows.
+- A blocked list has at least one obstacle, and they are exactly those under Blocked above.
 - A call fails only if an order repeats an item, and then always does. No call panics, though one can run out of memory.
 
 The proofs are checked for items that are Ints. Other types of item go through the same code.
 
 ## What's only tested
-- The obstacles that are reported are the ones in the way, and once they are removed, nothing else that is in the list blocks it.
+- Each obstacle blocks the list by itself, and once they are removed, nothing else that is in the list blocks it.
 - `series` gives the same orders as calling `next_step` again and again.
 - With nothing held, a step makes as many changes as it may, and each arrival appears in its wanted row.
 - The top comes first, both in swaps and in changes.

@@ -8,11 +8,11 @@ must not panic
 
 import ./src/numbering { number, stands_for }
 import ./src/obstacles { find_obstacles }
-import ./src/proofs/items { rules_carry_over, stuck_carries_over }
+import ./src/proofs/items { blocked_carries_over, rules_carry_over }
 import ./src/roster { Roster }
 import ./src/rules {
-  has_no_repeats, keeps_held_rows, keeps_right_pairs, limits_changes, limits_moves,
-  nothing_can_move,
+  are_the_obstacles, has_no_repeats, keeps_held_rows, keeps_right_pairs, limits_changes,
+  limits_moves, nothing_can_move,
 }
 import ./src/stepping { advance, changes_due, is_settled }
 import ./src/swaps { disorder }
@@ -49,8 +49,8 @@ pub fn next_step<T: Key + Copy + Owned>(
     match result.status {
       :settled => result.order == wanted
       :moving => result.order != wanted and result.order != current
-      :blocked(_) => result.order == current
-        and is_blocked(current, wanted, limits, held)
+      :blocked(found) => result.order == current
+        and is_blocked(current, found, wanted, limits, held)
         and not is_free(limits, held)
     }
   }
@@ -63,8 +63,9 @@ pub fn next_step<T: Key + Copy + Owned>(
   status: Status<T> = if is_settled(next, roster) {
     :settled
   } else if next == numbered.current {
-    proof stuck_carries_over(next, current, wanted, held, numbered.items, roster, limits)
-    :blocked(find_obstacles(next, numbered, roster, limits))
+    found = find_obstacles(next, numbered, roster, limits)
+    proof blocked_carries_over(found, next, current, wanted, held, numbered.items, roster, limits)
+    :blocked(found)
   } else {
     :moving
   }
@@ -93,8 +94,8 @@ pub fn series<T: Key + Copy + Owned>(
     (result.ending is :settled) == (result.orders[result.orders.size - 1] == wanted)
   }
 
-  claim if succeeds and result.ending is :blocked(_) {
-    is_blocked(result.orders[result.orders.size - 1], wanted, limits, held)
+  claim if succeeds and result.ending is :blocked(found) {
+    is_blocked(result.orders[result.orders.size - 1], found, wanted, limits, held)
   }
 
   claim if succeeds and is_free(limits, held) { result.ending is :settled }
@@ -110,16 +111,10 @@ pub fn series<T: Key + Copy + Owned>(
 
     next = advance(order, roster, limits)
     if next == order {
-      proof stuck_carries_over(
-        order,
-        orders[orders.size - 1],
-        wanted,
-        held,
-        numbered.items,
-        roster,
-        limits,
-      )
-      return Series { orders, ending: :blocked(find_obstacles(order, numbered, roster, limits)) }
+      found = find_obstacles(order, numbered, roster, limits)
+      spec last = orders[orders.size - 1]
+      proof blocked_carries_over(found, order, last, wanted, held, numbered.items, roster, limits)
+      return Series { orders, ending: :blocked(found) }
     }
 
     shown = numbered.items_of(next)
@@ -167,14 +162,18 @@ pub spec fn is_gentle_series<T: Exact + Equal>(
   }
 }
 
-// What `:blocked` means.
-pub spec fn is_blocked<T: Exact + Equal>(
+// What `:blocked(obstacles)` means.
+pub spec fn is_blocked<T: Equal + Owned>(
   order: [T],
+  found: [Obstacle<T>],
   wanted: [T],
   limits: Limits,
   held: [T],
 ) -> Bool {
-  order != wanted and nothing_can_move(order, wanted, held, limits.moves, limits.changes)
+  order != wanted
+    and nothing_can_move(order, wanted, limits, held)
+    and found.size > 0
+    and are_the_obstacles(found, order, wanted, limits, held)
 }
 
 // Whether nothing is held, and both limits are positive.

@@ -7,6 +7,7 @@ part proofs/changes
 
 import ./numbering { Id }
 import ./proofs/lists { count_members, filter_gives_part, permutation_has_no_repeats }
+import ./proofs/places { counts_grow, gap_grows }
 import ./roster { Roster, wanted_gap }
 import ./rules { has_no_repeats, is_part_of, row_of }
 

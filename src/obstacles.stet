@@ -1,8 +1,13 @@
 // Works out what keeps a list from reaching its wanted order.
 
+part proofs/obstacles
+
 import ./numbering { Id, Numbering }
-import ./roster { Roster }
-import ./stepping { Limits }
+import ./roster { Roster, wanted_gap }
+import ./proofs/lists { filter_gives_part, permutation_has_no_repeats }
+import ./proofs/places { clear_is_one_stretch, gap_grows }
+import ./rules { has_no_repeats, is_above, names, row_of }
+import ./stepping { Limits, is_stuck, is_wanted_order }
 
 pub type Obstacle<T: Owned> =
   | held(T)             // The wanted order can't be reached while this item is held.
@@ -17,6 +22,10 @@ pub fn find_obstacles<T: Key + Copy + Owned>(
   limits: Limits,
 ) -> List<Obstacle<T>> {
   proved require roster.can_list(order), roster.size() == numbered.items.size
+  claim lists_obstacles(result, order, numbered.items, roster, limits)
+  claim if is_stuck(order, roster, limits) and not is_wanted_order(order, roster.wanted_size) {
+    result.size > 0
+  }
 
   var obstacles = List<Obstacle<T>>()
   for id in held_in_the_way(order, roster, limits) { obstacles.push(:held(numbered.items[id])) }
@@ -25,6 +34,8 @@ pub fn find_obstacles<T: Key + Copy + Owned>(
   needs_changes = staying.size < order.size or staying.size < roster.wanted_size
   if limits.moves == 0 and not staying.is_sorted() { obstacles.push(:no_moves_allowed) }
   if limits.changes == 0 and needs_changes { obstacles.push(:no_changes_allowed) }
+  proof staying_shows_needs(order, roster)
+  proof stuck_has_obstacle(order, roster, limits)
   obstacles
 }
 
@@ -32,13 +43,23 @@ pub fn find_obstacles<T: Key + Copy + Owned>(
 // item above it has to be replaced and the limit doesn't allow both changes in one step.
 fn held_in_the_way(order: [Id], roster: Roster, limits: Limits) -> List<Id> {
   proved require roster.can_list(order)
-  claim every id in result { id < roster.size() and roster.is_held[id] }
+  claim every id in result { order.has(id) }
+  claim every row, id in order {
+    result.has(id) == is_held_in_the_way(order, row, roster, limits)
+  }
 
   staying = order.filter(id => roster.is_wanted(id))
   sorted = staying.sorted()
   var found = List<Id>(), staying_above: Size = 0, worst: Id = 0
   for row, id in order {
     invariant staying_above == order[..row].count(each => roster.is_wanted(each))
+    invariant every each in found { order[..row].has(each) }
+    invariant every at in 0..row {
+      found.has(order[at]) == is_held_in_the_way(order, at, roster, limits)
+    }
+
+    invariant every at in 0..row { order[at] <= worst or order[at] >= roster.wanted_size }
+    invariant worst == 0 or (worst < roster.wanted_size and order[..row].has(worst))
 
     if not roster.is_wanted(id) {
       if roster.is_held[id] { found.push(id) }
@@ -46,6 +67,7 @@ fn held_in_the_way(order: [Id], roster: Roster, limits: Limits) -> List<Id> {
     }
 
     // If it has the right number of items above it and none belongs below, then none has to pass.
+    proof rank_shows_passing(order, sorted, row, roster)
     must_be_passed = sorted[staying_above] != id or worst > id
     stops_replacement = staying_above < row and limits.changes < 2
     if roster.is_held[id] and (id != row or must_be_passed or stops_replacement) { found.push(id) }
@@ -54,4 +76,41 @@ fn held_in_the_way(order: [Id], roster: Roster, limits: Limits) -> List<Id> {
   }
 
   found
+}
+
+// What's in the way, in terms of ids.
+pub spec fn is_held_in_the_way(order: [Id], row: Int, roster: Roster, limits: Limits) -> Bool {
+  0 <= row < order.size
+    and roster.holds(order[row])
+    and (order[row] != row
+      or row >= roster.wanted_size
+      or (any at in 0..row {
+        order[row] < order[at] and (order[at] < roster.wanted_size or limits.changes < 2)
+      })
+      or any at in row + 1..order.size { order[at] < order[row] })
+}
+
+pub spec fn lists_obstacles<T: Equal + Owned>(
+  obstacles: [Obstacle<T>],
+  order: [Id],
+  items: [T],
+  roster: Roster,
+  limits: Limits,
+) -> Bool {
+  (every obstacle in obstacles {
+    if obstacle is :held(item) {
+      any row, id in order {
+        id < items.size and items[id] == item and is_held_in_the_way(order, row, roster, limits)
+      }
+    }
+  })
+    and (every row, id in order {
+      if is_held_in_the_way(order, row, roster, limits) {
+        id < items.size and names(obstacles, items[id])
+      }
+    })
+    and (any obstacle in obstacles { obstacle is :no_moves_allowed })
+      == (limits.moves == 0 and not roster.has_wanted_in_order(order))
+    and (any obstacle in obstacles { obstacle is :no_changes_allowed })
+      == (limits.changes == 0 and not roster.has_just_wanted(order))
 }

@@ -97,12 +97,15 @@ pub spec fn Roster.has_nothing_to_change(self, order: [Id], limit: Int) -> Bool 
     }
 }
 
-pub spec fn Roster.holds_nothing(self) -> Bool {
-  every is_held in @is_held { not is_held }
-}
-
 pub spec fn Roster.may_leave(self, order: [Id], id: Id) -> Bool {
   order.has(id) and @wanted_size <= id < @is_held.size and not @is_held[id]
+}
+
+// Whether nothing has to be swapped.
+pub spec fn Roster.has_wanted_in_order(self, order: [Id]) -> Bool {
+  every lower in 0..order.size {
+    every upper in 0..lower { not (order[lower] < order[upper] < @wanted_size) }
+  }
 }
 
 // Whether nothing has to arrive or leave.

@@ -1,6 +1,9 @@
 // The words that the claims are written in. None of this is compiled, and none of it calls the
 // code.
 
+import ./obstacles { Obstacle }
+import ./stepping { Limits }
+
 pub spec fn has_no_repeats<T: Exact + Equal>(order: [T]) -> Bool {
   every i in 0..order.size {
     every j in 0..i { order[i] != order[j] }
@@ -125,11 +128,77 @@ pub spec fn can_replace<T: Exact + Equal>(order: [T], wanted: [T], held: [T]) ->
 pub spec fn nothing_can_move<T: Exact + Equal>(
   order: [T],
   wanted: [T],
+  limits: Limits,
   held: [T],
-  moves: Int,
+) -> Bool {
+  not (limits.moves >= 1 and can_swap(order, wanted, held))
+    and not (limits.changes >= 1 and can_change(order, wanted, held))
+    and not (limits.changes >= 2 and can_replace(order, wanted, held))
+}
+
+// Whether holding this item keeps the list from its wanted order. It does if the item has to change
+// rows or leave, if another has to get past it, or if one above it has to be replaced and the limit
+// doesn't allow both changes in one step.
+pub spec fn is_in_the_way<T: Exact + Equal>(
+  order: [T],
+  wanted: [T],
+  item: T,
   changes: Int,
 ) -> Bool {
-  not (moves >= 1 and can_swap(order, wanted, held))
-    and not (changes >= 1 and can_change(order, wanted, held))
-    and not (changes >= 2 and can_replace(order, wanted, held))
+  row_of(order, item) != row_of(wanted, item) or any other in order {
+    have_crossed(order, wanted, item, other)
+      or (changes < 2 and is_above(order, other, item) and not wanted.has(other))
+  }
+}
+
+pub spec fn needs_moves<T: Exact + Equal>(order: [T], wanted: [T]) -> Bool {
+  any lower in 0..order.size {
+    any upper in 0..lower { is_above(wanted, order[lower], order[upper]) }
+  }
+}
+
+pub spec fn needs_changes<T: Exact + Equal>(order: [T], wanted: [T]) -> Bool {
+  (any item in order { not wanted.has(item) }) or any item in wanted { not order.has(item) }
+}
+
+pub spec fn is_obstacle<T: Equal + Owned>(
+  obstacle: Obstacle<T>,
+  order: [T],
+  wanted: [T],
+  limits: Limits,
+  held: [T],
+) -> Bool {
+  match obstacle {
+    :held(item) =>
+      held.has(item) and order.has(item) and is_in_the_way(order, wanted, item, limits.changes)
+    :no_moves_allowed => limits.moves == 0 and needs_moves(order, wanted)
+    :no_changes_allowed => limits.changes == 0 and needs_changes(order, wanted)
+  }
+}
+
+pub spec fn names<T: Equal + Owned>(obstacles: [Obstacle<T>], item: T) -> Bool {
+  any obstacle in obstacles { obstacle is :held(named) and named == item }
+}
+
+// The second half of rule 7: all that's reported is in the way, and all that's in the way is
+// reported.
+pub spec fn are_the_obstacles<T: Equal + Owned>(
+  obstacles: [Obstacle<T>],
+  order: [T],
+  wanted: [T],
+  limits: Limits,
+  held: [T],
+) -> Bool {
+  (every obstacle in obstacles { is_obstacle(obstacle, order, wanted, limits, held) })
+    and (every item in order {
+      if held.has(item) and is_in_the_way(order, wanted, item, limits.changes) {
+        names(obstacles, item)
+      }
+    })
+    and (if limits.moves == 0 and needs_moves(order, wanted) {
+      any obstacle in obstacles { obstacle is :no_moves_allowed }
+    })
+    and if limits.changes == 0 and needs_changes(order, wanted) {
+      any obstacle in obstacles { obstacle is :no_changes_allowed }
+    }
 }

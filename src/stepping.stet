@@ -5,7 +5,7 @@ part proofs/stepping
 import ./changes { Changes, choose_changes }
 import ./numbering { Id }
 import ./proofs/lists { filter_gives_part, same_items_same_count }
-import ./roster { Roster, wanted_gap }
+import ./roster { Roster }
 import ./rules { has_no_repeats, have_crossed, is_above, is_part_of, passes, row_of, turnover }
 import ./swaps { disorder, keeps_sorted_pairs, swap_neighbors }
 
@@ -24,9 +24,6 @@ pub fn advance(order: [Id], roster: Roster, limits: Limits) -> List<Id> {
   claim roster.can_list(result) and is_allowed_step(order, result, roster, limits)
   claim result == order or is_closer(result, order, roster)
   claim if result == order { is_stuck(order, roster, limits) }
-  claim if roster.holds_nothing() and limits.moves > 0 and limits.changes > 0 and result == order {
-    is_wanted_order(order, roster.wanted_size)
-  }
 
   changes = choose_changes(order, roster, limits.changes)
   remaining = changes.remove_departures(order)
@@ -35,7 +32,6 @@ pub fn advance(order: [Id], roster: Roster, limits: Limits) -> List<Id> {
   proof phases_add_up(order, remaining, swapped, next, changes, roster)
   proof changes_are_made(order, remaining, swapped, next, changes, roster)
   prove if changes.size() == 0 { remaining == order and next == swapped }
-  proof stuck_and_free_is_wanted(order, roster, limits)
   proof sorted_pairs_stay(order, remaining, swapped, next, roster)
   prove every id in order {
     passes(order, next, id) <= if remaining.has(id) { passes(remaining, swapped, id) } else { 0 }

@@ -118,15 +118,6 @@ proof fn adding_keeps_balance(
   prove after.arriving_by(own) == before.arriving_by(own) + if is_below { arriving.size } else { 0 }
 }
 
-proof fn counts_grow(order: [Id], roster: Roster, upper: Int, lower: Int) {
-  claim if 0 <= upper < lower <= order.size {
-    roster.stretch_at(order, upper) + Int(roster.holds(order[upper]))
-        <= roster.stretch_at(order, lower)
-      and roster.gap_at(order, upper) + Int(order[upper] < roster.wanted_size)
-        <= roster.gap_at(order, lower)
-  }
-}
-
 // Once the next arrival isn't due, the ones so far are all that go above.
 proof fn counts_arrivals_above(changes: Changes, next: Int, stretch: Int, gap: Int) {
   spec arrivals = changes.arrivals
@@ -157,17 +148,6 @@ spec fn any_covers(stretches: [Stretch], row: Int, order: [Id], roster: Roster) 
 spec fn has_all_missing(missing: [Candidate], end: Int, order: [Id]) -> Bool {
   every id in 0..end {
     order.has(id) or any item in missing { item.id == id and item.gap == wanted_gap(order, id) }
-  }
-}
-
-proof fn gap_grows(order: [Id], id: Id) {
-  require has_no_repeats(order)
-  claim wanted_gap(order, id + 1) == wanted_gap(order, id) + Int(order.has(id))
-
-  if order.find(id) is some(row) {
-    count_differs_at(order, row, other => other < id, other => other < id + 1)
-  } else {
-    count_same(order, other => other < id, other => other < id + 1)
   }
 }
 

@@ -1,11 +1,13 @@
 // What's proved of a step between lists of ids also holds of the items that they stand for.
 
 import ../numbering { Id, stands_for }
+import ./places { clear_is_one_stretch }
+import ../obstacles { Obstacle, is_held_in_the_way, lists_obstacles }
 import ../roster { Roster, wanted_gap }
 import ../rules {
-  can_change, can_replace, can_swap, is_arrival_due, is_clear, nothing_can_move, has_no_repeats,
-  have_crossed, is_above, keeps_held_rows, keeps_right_pairs, limits_changes, limits_moves, passes,
-  row_of,
+  are_the_obstacles, is_in_the_way, needs_changes, needs_moves, can_change, can_replace, can_swap,
+  is_arrival_due, is_clear, nothing_can_move, has_no_repeats, have_crossed, is_above,
+  keeps_held_rows, keeps_right_pairs, limits_changes, limits_moves, passes, row_of,
 }
 import ../stepping { Limits, is_allowed_step, is_stuck }
 
@@ -72,7 +74,7 @@ pub spec fn is_numbered<T: Exact + Equal>(
     and stands_for(order, listed, items)
 }
 
-pub proof fn stuck_carries_over<T: Exact + Equal>(
+proof fn stuck_carries_over<T: Exact + Equal>(
   order: [Id],
   listed: [T],
   wanted: [T],
@@ -82,7 +84,7 @@ pub proof fn stuck_carries_over<T: Exact + Equal>(
   limits: Limits,
 ) {
   require is_numbered(order, listed, wanted, held, items, roster), is_stuck(order, roster, limits)
-  claim nothing_can_move(listed, wanted, held, limits.moves, limits.changes)
+  claim nothing_can_move(listed, wanted, limits, held)
 
   same_places(order, listed, wanted, held, items, roster)
   prove every row in 0..=order.size {
@@ -105,6 +107,54 @@ pub proof fn stuck_carries_over<T: Exact + Equal>(
   prove limits.moves == 0 or not can_swap(listed, wanted, held)
   prove limits.changes < 1 or not can_change(listed, wanted, held)
   prove limits.changes < 2 or not can_replace(listed, wanted, held)
+}
+
+pub proof fn blocked_carries_over<T: Equal + Owned>(
+  obstacles: [Obstacle<T>],
+  order: [Id],
+  listed: [T],
+  wanted: [T],
+  held: [T],
+  items: [T],
+  roster: Roster,
+  limits: Limits,
+) {
+  require is_numbered(order, listed, wanted, held, items, roster)
+  require lists_obstacles(obstacles, order, items, roster, limits), is_stuck(order, roster, limits)
+  claim nothing_can_move(listed, wanted, limits, held)
+  claim are_the_obstacles(obstacles, listed, wanted, limits, held)
+
+  stuck_carries_over(order, listed, wanted, held, items, roster, limits)
+  same_places(order, listed, wanted, held, items, roster)
+  same_rows(order, listed, items)
+  prove every row, item in listed {
+    (held.has(item) and is_in_the_way(listed, wanted, item, limits.changes))
+      == is_held_in_the_way(order, row, roster, limits)
+  } by {
+    same_obstacle(order, listed, wanted, held, items, roster, limits, row)
+  }
+
+  prove needs_moves(listed, wanted) == not roster.has_wanted_in_order(order)
+  prove every id, item in wanted { listed.has(item) == order.has(id) }
+  prove needs_changes(listed, wanted) == not roster.has_just_wanted(order)
+}
+
+proof fn same_obstacle<T: Exact + Equal>(
+  order: [Id],
+  listed: [T],
+  wanted: [T],
+  held: [T],
+  items: [T],
+  roster: Roster,
+  limits: Limits,
+  row: Int,
+) {
+  require is_numbered(order, listed, wanted, held, items, roster), 0 <= row < order.size
+  claim (held.has(listed[row]) and is_in_the_way(listed, wanted, listed[row], limits.changes))
+    == is_held_in_the_way(order, row, roster, limits)
+
+  same_places(order, listed, wanted, held, items, roster)
+  prove every at, item in listed { row_of(listed, item) == at }
 }
 
 proof fn same_places<T: Exact + Equal>(
@@ -145,13 +195,6 @@ proof fn same_arrival<T: Exact + Equal>(
     prove row_of(wanted, item) == id
     same_count(order, listed, other => other < id, other => is_above(wanted, other, item))
   }
-}
-
-proof fn clear_is_one_stretch(order: [Id], roster: Roster, from: Int, to: Int) {
-  require 0 <= from <= to <= order.size, roster.is_clear(order, from, to)
-  claim roster.stretch_at(order, from) == roster.stretch_at(order, to)
-
-  prove order[from..to].count(id => roster.holds(id)) == 0
 }
 
 proof fn same_rows<T: Exact + Equal>(order: [Id], listed: [T], items: [T]) {

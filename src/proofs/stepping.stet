@@ -154,48 +154,3 @@ proof fn changes_are_made(
   filter_gives_part(next, id => id < size)
   pigeonhole_in_range(next.filter(id => id < size), id => id, 0, size)
 }
-
-proof fn stuck_and_free_is_wanted(order: [Id], roster: Roster, limits: Limits) {
-  require roster.can_list(order)
-
-  spec is_free = roster.holds_nothing() and limits.moves > 0 and limits.changes > 0
-  claim if is_free and is_stuck(order, roster, limits) {
-    is_wanted_order(order, roster.wanted_size)
-  }
-
-  if is_free and is_stuck(order, roster, limits) {
-    prove every row in 0..=order.size { roster.stretch_at(order, row) == 0 }
-    prove every id in order { id < roster.wanted_size }
-    prove every id in 0..roster.wanted_size { order.has(id) } by {
-      prove roster.gap_at(order, wanted_gap(order, id)) == wanted_gap(order, id)
-      prove not roster.is_arrival_due(order, wanted_gap(order, id))
-    }
-
-    ascending_is_wanted(order, roster)
-  }
-}
-
-proof fn ascending_is_wanted(order: [Id], roster: Roster) {
-  spec is_ascending = every row in 1..order.size { order[row - 1] < order[row] }
-  claim if is_ascending and roster.has_just_wanted(order) {
-    is_wanted_order(order, roster.wanted_size)
-  }
-
-  if is_ascending and roster.has_just_wanted(order) {
-    if order.size > 0 { rows_match_ids(order, roster.wanted_size, order.size - 1) }
-  }
-}
-
-proof fn rows_match_ids(order: [Id], size: Size, row: Int) {
-  require every i in 0..order.size {
-    every j in 0..i { order[j] < order[i] }
-  }
-
-  require every id in order { id < size }
-  require every id in 0..size { order.has(id) }
-  require 0 <= row < order.size
-  decreases row
-  claim order[row] == row
-
-  if row > 0 { rows_match_ids(order, size, row - 1) }
-}
