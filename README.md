@@ -48,6 +48,7 @@ These hold for `next_step`, and for every step of a `series`.
 - `:settled` is reported exactly when the order is the wanted one. Otherwise `next_step` reports `:blocked` exactly when it left the order as it was.
 - `:blocked` is only reported when nothing can move. No two items are the wrong way around without a held item or a limit of 0 keeping them so, and no arrival, departure or replacement is due that the limit allows.
 - A blocked list has at least one obstacle, and they are exactly those under Blocked above.
+- Each obstacle is real. While the limits and the held items stay the same, no series that keeps the first four rules here could reach the wanted order, however its steps were chosen.
 - A call fails only if an order repeats an item, and then always does. No call panics, though one can run out of memory.
 
 The proofs are checked for items that are Ints. Other types of item go through the same code.

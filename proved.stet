@@ -1,0 +1,109 @@
+// Laws that go beyond one call. A release proves them, and nothing imports this file.
+
+import ./reorder { Limits, Obstacle, is_gentle_series, is_gentle_step }
+import ./src/rules {
+  has_no_repeats, have_crossed, is_above, is_in_the_way, is_obstacle, needs_moves, passes, row_of,
+}
+
+// Nobody is told to give up on an order that they could have reached. Once there's an obstacle, no
+// series of steps that keeps the rules gets to the wanted order, however its steps are chosen.
+pub proof fn obstacles_are_real<T: Equal + Owned>(
+  obstacle: Obstacle<T>,
+  start: [T],
+  orders: [List<T>],
+  wanted: [T],
+  limits: Limits,
+  held: [T],
+) {
+  require has_no_repeats(start), has_no_repeats(wanted)
+  require is_obstacle(obstacle, start, wanted, limits, held)
+  require is_gentle_series(start, orders, wanted, limits, held)
+  claim every order in orders { order != wanted }
+
+  prove every at in 0..orders.size { orders[at] != wanted } by {
+    obstacle_lasts(obstacle, start, orders, wanted, limits, held, at)
+  }
+}
+
+proof fn obstacle_lasts<T: Equal + Owned>(
+  obstacle: Obstacle<T>,
+  start: [T],
+  orders: [List<T>],
+  wanted: [T],
+  limits: Limits,
+  held: [T],
+  at: Int,
+) {
+  require has_no_repeats(start), is_obstacle(obstacle, start, wanted, limits, held)
+  require is_gentle_series(start, orders, wanted, limits, held), 0 <= at < orders.size
+  decreases at
+  claim has_no_repeats(orders[at]) and is_obstacle(obstacle, orders[at], wanted, limits, held)
+
+  if at > 0 {
+    obstacle_lasts(obstacle, start, orders, wanted, limits, held, at - 1)
+    spec before = orders[at - 1]
+    spec after = orders[at]
+    prove is_gentle_step(before, after, wanted, limits, held)
+    match obstacle {
+      :held(item) => stays_in_the_way(item, before, after, wanted, limits, held)
+      :no_moves_allowed => still_needs_moves(before, after, wanted, limits, held)
+      :no_changes_allowed => {
+        prove (every item in before { after.has(item) })
+          and every item in after { before.has(item) }
+      }
+    }
+  }
+}
+
+proof fn still_needs_moves<T: Exact + Equal>(
+  before: [T],
+  after: [T],
+  wanted: [T],
+  limits: Limits,
+  held: [T],
+) {
+  require has_no_repeats(before), is_gentle_step(before, after, wanted, limits, held)
+  require limits.moves == 0, needs_moves(before, wanted)
+  claim needs_moves(after, wanted)
+
+  prove every lower in 0..before.size {
+    every upper in 0..lower {
+      if is_above(wanted, before[lower], before[upper]) {
+        is_above(after, before[upper], before[lower])
+      }
+    }
+  } by {
+    prove passes(before, after, before[upper]) == 0
+      and not have_crossed(before, after, before[upper], before[lower])
+  }
+}
+
+proof fn stays_in_the_way<T: Exact + Equal>(
+  item: T,
+  before: [T],
+  after: [T],
+  wanted: [T],
+  limits: Limits,
+  held: [T],
+) {
+  require has_no_repeats(before), is_gentle_step(before, after, wanted, limits, held)
+  require held.has(item), before.has(item), is_in_the_way(before, wanted, item, limits.changes)
+  claim after.has(item) and is_in_the_way(after, wanted, item, limits.changes)
+
+  spec row = row_of(before, item)
+  prove row_of(after, item) == row
+  prove every other in before { not have_crossed(before, after, item, other) }
+  prove every other in before {
+    if have_crossed(before, wanted, item, other) {
+      after.has(other) and have_crossed(after, wanted, item, other)
+    }
+  }
+
+  // If an item left from above it, another had to arrive there, and that makes two changes.
+  if limits.changes < 2 and any other in before[..row] { not after.has(other) } {
+    prove before.count(other => not after.has(other)) > 0
+    prove every other in after { before.has(other) }
+    prove every other in after[..row] { before[..row].has(other) }
+    pigeonhole(after[..row], other => other, before[..row])
+  }
+}
