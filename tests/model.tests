@@ -2,7 +2,7 @@
 // works on the items themselves, makes one change or swap at a time, and shares no code with the
 // package.
 
-import reorder { Limits, Obstacle, Status, next_step }
+import reorder { Limits, Obstacle, Status, next_step, series }
 import ./worlds { World, busy_world, random_world, small_worlds }
 
 test "a step agrees with the plain version in every world of four items" {
@@ -15,6 +15,18 @@ test "each step of a larger world agrees with the plain version" (seed: u64) {
     for start in [random_world(seed +% u64(offset)), busy_world(seed +% u64(offset))] {
       var world = copy start
       while compare(world) is some(next) { world.current = next }
+    }
+  }
+}
+
+// An item that's held before it arrives can appear in the way, so only listed items are held here.
+test "a series never makes an obstacle of its own" (seed: u64) {
+  for offset in 0..10 {
+    for world in [random_world(seed +% u64(offset)), busy_world(seed +% u64(offset))] {
+      held = world.held.filter(item => world.current.has(item))
+      ending = series(world.current, world.wanted, world.limits, held).ending
+      obstacles = plain_obstacles(world)
+      expect ending == if obstacles.is_empty() { :settled } else { :blocked(obstacles) }
     }
   }
 }
