@@ -93,11 +93,6 @@ proof fn stays_in_the_way<T: Exact + Equal>(
   spec row = row_of(before, item)
   prove row_of(after, item) == row
   prove every other in before { not have_crossed(before, after, item, other) }
-  prove every other in before {
-    if have_crossed(before, wanted, item, other) {
-      after.has(other) and have_crossed(after, wanted, item, other)
-    }
-  }
 
   // If an item left from above it, another had to arrive there, and that makes two changes.
   if limits.changes < 2 and any other in before[..row] { not after.has(other) } {

@@ -7,7 +7,7 @@ part proofs/changes
 
 import ./numbering { Id }
 import ./proofs/lists { count_members, filter_gives_part, permutation_has_no_repeats }
-import ./proofs/places { counts_grow, gap_grows }
+import ./proofs/places { counts_grow }
 import ./roster { Roster, wanted_gap }
 import ./rules { has_no_repeats, is_part_of, row_of }
 
@@ -124,12 +124,7 @@ fn missing_items(order: [Id], roster: Roster) -> List<Candidate> {
   var missing = List<Candidate>()
   for id in 0..roster.wanted_size {
     invariant wanted_gap(order, id) == id - missing.size and has_all_missing(missing, id, order)
-    invariant every item in missing { 0 <= item.gap <= id - missing.size }
-    invariant every i in 0..missing.size {
-      every j in 0..i { missing[j].gap <= missing[i].gap }
-    }
 
-    proof gap_grows(order, id)
     if rows[id] is none { missing.push(Candidate { id, gap: id - missing.size }) }
   }
 
@@ -151,11 +146,6 @@ fn split_at_held(order: [Id], roster: Roster) -> List<Stretch> {
   for row, id in order {
     invariant stretches.size == roster.stretch_at(order, row)
     invariant stretch.last_gap == roster.gap_at(order, row)
-    invariant every index, part in stretches {
-      are_unwanted_in(part.unwanted, index, order, roster)
-    }
-
-    invariant are_unwanted_in(stretch.unwanted, stretches.size, order, roster)
     invariant every item in stretch.unwanted { row_of(order, item.id) < row }
     invariant stretch.first_gap <= stretch.last_gap and are_in_order(stretches)
     invariant every part in stretches { part.first_gap <= part.last_gap <= stretch.first_gap }

@@ -3,10 +3,9 @@
 part proofs/obstacles
 
 import ./numbering { Id, Numbering }
+import ./proofs/places { gap_grows }
 import ./roster { Roster, wanted_gap }
-import ./proofs/lists { filter_gives_part, permutation_has_no_repeats }
-import ./proofs/places { clear_is_one_stretch, gap_grows }
-import ./rules { has_no_repeats, is_above, names, row_of }
+import ./rules { has_no_repeats, names, row_of }
 import ./stepping { Limits, is_stuck, is_wanted_order }
 
 pub type Obstacle<T: Owned> =
@@ -66,8 +65,9 @@ fn held_in_the_way(order: [Id], roster: Roster, limits: Limits) -> List<Id> {
       continue
     }
 
-    // If it has the right number of items above it and none belongs below, then none has to pass.
     proof rank_shows_passing(order, sorted, row, roster)
+
+    // If it has the right number of items above it and none belongs below, then none has to pass.
     must_be_passed = sorted[staying_above] != id or worst > id
     stops_replacement = staying_above < row and limits.changes < 2
     if roster.is_held[id] and (id != row or must_be_passed or stops_replacement) { found.push(id) }

@@ -25,10 +25,8 @@ pub fn swap_neighbors(order: [Id], roster: Roster, limit: Int) -> List<Id> {
   var moves_left = roster.is_held.map(is_held => if is_held { 0 } else { limit })
   spec allowed = moves_left
   for id in 0..roster.wanted_size {
-    invariant is_permutation(next, order) and roster.can_list(next)
     invariant rows.size == roster.size() and are_rows_in(rows, next)
     invariant accounts_for_moves(order, next, allowed, moves_left)
-    invariant if limit > 0 and next == order { needs_no_swap_below(order, id, ranks, roster) }
 
     while rows[id] is some(row) and row > 0 {
       invariant is_permutation(next, order) and roster.can_list(next)
@@ -74,7 +72,7 @@ fn ranks_to_beat(order: [Id], roster: Roster) -> List<Id> {
 
   var ranks = List<Id>.filled(roster.size(), 0), worst: Id = 0
   for row, id in order {
-    invariant ranks.size == roster.size() and are_ranks_of(ranks, order, row, roster)
+    // `worst` covers every wanted item back to the last hold, and not just the nearest.
     invariant is_worst_above(worst, order, row, roster)
 
     ranks[id] = if roster.is_wanted(id) { id } else { worst }

@@ -126,11 +126,6 @@ proof fn counts_arrivals_above(changes: Changes, next: Int, stretch: Int, gap: I
   require next == arrivals.size or arrivals[next].gap > gap or arrivals[next].stretch > stretch
 
   claim if changes.are_due_by(stretch, gap) { changes.arriving_by(stretch) == next }
-
-  if changes.are_due_by(stretch, gap) {
-    prove arrivals[..next].count(arrival => arrival.stretch <= stretch) == next
-    prove arrivals[next..].count(arrival => arrival.stretch <= stretch) == 0
-  }
 }
 
 // Whether the stretch has this row's gap, and has something to lose if this row's item may leave.
@@ -187,7 +182,5 @@ proof fn nothing_is_due(
 
   prove every row, id in order {
     if roster.holds(id) { roster.stretch_at(order, row) < stretches.size - 1 }
-  } by {
-    counts_grow(order, roster, row, order.size)
   }
 }

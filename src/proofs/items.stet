@@ -1,13 +1,12 @@
 // What's proved of a step between lists of ids also holds of the items that they stand for.
 
 import ../numbering { Id, stands_for }
-import ./places { clear_is_one_stretch }
 import ../obstacles { Obstacle, is_held_in_the_way, lists_obstacles }
 import ../roster { Roster, wanted_gap }
 import ../rules {
-  are_the_obstacles, is_in_the_way, needs_changes, needs_moves, can_change, can_replace, can_swap,
-  is_arrival_due, is_clear, nothing_can_move, has_no_repeats, have_crossed, is_above,
-  keeps_held_rows, keeps_right_pairs, limits_changes, limits_moves, passes, row_of,
+  are_the_obstacles, can_change, can_swap, has_no_repeats, have_crossed, is_above, is_arrival_due,
+  is_clear, is_in_the_way, keeps_held_rows, keeps_right_pairs, limits_changes, limits_moves,
+  needs_changes, nothing_can_move, passes, row_of,
 }
 import ../stepping { Limits, is_allowed_step, is_stuck }
 
@@ -58,7 +57,7 @@ pub proof fn rules_carry_over<T: Exact + Equal>(
 }
 
 // Whether `order` and `roster` are the numbered form of `listed`, `wanted` and `held`.
-pub spec fn is_numbered<T: Exact + Equal>(
+spec fn is_numbered<T: Exact + Equal>(
   order: [Id],
   listed: [T],
   wanted: [T],
@@ -86,7 +85,6 @@ proof fn stuck_carries_over<T: Exact + Equal>(
   require is_numbered(order, listed, wanted, held, items, roster), is_stuck(order, roster, limits)
   claim nothing_can_move(listed, wanted, limits, held)
 
-  same_places(order, listed, wanted, held, items, roster)
   prove every row in 0..=order.size {
     if is_arrival_due(listed, wanted, row) { roster.is_arrival_due(order, row) }
   } by {
@@ -100,13 +98,10 @@ proof fn stuck_carries_over<T: Exact + Equal>(
           and roster.stretch_at(order, from) == roster.stretch_at(order, to)
       }
     }
-  } by {
-    clear_is_one_stretch(order, roster, from, to)
   }
 
   prove limits.moves == 0 or not can_swap(listed, wanted, held)
   prove limits.changes < 1 or not can_change(listed, wanted, held)
-  prove limits.changes < 2 or not can_replace(listed, wanted, held)
 }
 
 pub proof fn blocked_carries_over<T: Equal + Owned>(
@@ -134,8 +129,6 @@ pub proof fn blocked_carries_over<T: Equal + Owned>(
     same_obstacle(order, listed, wanted, held, items, roster, limits, row)
   }
 
-  prove needs_moves(listed, wanted) == not roster.has_wanted_in_order(order)
-  prove every id, item in wanted { listed.has(item) == order.has(id) }
   prove needs_changes(listed, wanted) == not roster.has_just_wanted(order)
 }
 
@@ -153,7 +146,6 @@ proof fn same_obstacle<T: Exact + Equal>(
   claim (held.has(listed[row]) and is_in_the_way(listed, wanted, listed[row], limits.changes))
     == is_held_in_the_way(order, row, roster, limits)
 
-  same_places(order, listed, wanted, held, items, roster)
   prove every at, item in listed { row_of(listed, item) == at }
 }
 
@@ -186,7 +178,6 @@ proof fn same_arrival<T: Exact + Equal>(
   claim if is_arrival_due(listed, wanted, row) { roster.is_arrival_due(order, row) }
 
   same_places(order, listed, wanted, held, items, roster)
-  same_rows(order, listed, items)
   same_count(order[..row], listed[..row], id => id < roster.wanted_size, other => wanted.has(other))
   prove every id, item in wanted {
     listed.has(item) == order.has(id)

@@ -1,6 +1,6 @@
 // Facts about lists that several proofs use.
 
-import ../rules { has_no_repeats, is_above, is_part_of, row_of }
+import ../rules { has_no_repeats, is_part_of }
 
 pub proof fn filter_gives_part(order: [Size], keeps: fn(Size) -> Bool) {
   require has_no_repeats(order)
@@ -12,15 +12,6 @@ pub proof fn filter_gives_part(order: [Size], keeps: fn(Size) -> Bool) {
   if order.last() is some(last) {
     spec rest = order[..order.size - 1]
     filter_gives_part(rest, keeps)
-    prove order.filter(keeps) == rest.filter(keeps) + if keeps(last) { [last] } else { [] }
-    prove every id in order {
-      row_of(order, id) == if id == last { rest.size } else { row_of(rest, id) }
-    }
-
-    prove every id in order.filter(keeps) {
-      row_of(order.filter(keeps), id)
-        == if id == last { rest.filter(keeps).size } else { row_of(rest.filter(keeps), id) }
-    }
   }
 }
 

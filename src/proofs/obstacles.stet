@@ -10,29 +10,7 @@ proof fn staying_shows_needs(order: [Id], roster: Roster) {
   claim (staying.size >= order.size and staying.size >= roster.wanted_size)
     == roster.has_just_wanted(order)
 
-  filter_gives_part(order, id => id < roster.wanted_size)
   counts_listed_below(order, roster.wanted_size)
-  prove if roster.has_wanted_in_order(order) {
-    every i in 1..staying.size { staying[i - 1] <= staying[i] }
-  } by {
-    prove every i in 1..staying.size { is_above(order, staying[i - 1], staying[i]) }
-  }
-
-  prove if every i in 1..staying.size { staying[i - 1] <= staying[i] } {
-    roster.has_wanted_in_order(order)
-  } by {
-    prove every i in 0..staying.size {
-      every j in 0..i { staying[j] <= staying[i] }
-    }
-
-    prove every lower in 0..order.size {
-      every upper in 0..lower {
-        if order[lower] < order[upper] < roster.wanted_size {
-          is_above(staying, order[upper], order[lower])
-        }
-      }
-    }
-  }
 }
 
 proof fn counts_listed_below(order: [Id], end: Size) {
@@ -64,18 +42,11 @@ proof fn rank_shows_passing(order: [Id], sorted: [Id], row: Int, roster: Roster)
 
   claim (rank < row) == any at in 0..row { order[at] >= roster.wanted_size }
 
-  spec staying = order.filter(each => each < roster.wanted_size)
-  filter_gives_part(order, each => each < roster.wanted_size)
-  permutation_has_no_repeats(sorted, staying)
-  prove sorted.has(id)
   spec place = row_of(sorted, id)
   prove sorted[..place].count(each => each < id) == place
     and sorted[place..].count(each => each < id) == 0
-  prove sorted.count(each => each < id) == place
   prove order.count(each => each < id) == place
-  prove rank < sorted.size
   if every at in 0..row { not (id < order[at] < roster.wanted_size) } {
-    count_same(order[..row], each => each < id, each => each < roster.wanted_size)
     prove place == rank + order[row..].count(each => each < id)
   }
 }
@@ -94,7 +65,6 @@ proof fn stuck_has_obstacle(order: [Id], roster: Roster, limits: Limits) {
   }
 
   if is_stuck(order, roster, limits) and has_no_obstacle(order, roster, limits) {
-    prove roster.has_wanted_in_order(order)
     rows_are_right(order, roster, limits, max(order.size, roster.wanted_size))
   }
 }
@@ -113,9 +83,6 @@ proof fn rows_are_right(order: [Id], roster: Roster, limits: Limits, end: Int) {
     spec row = end - 1
     rows_are_right(order, roster, limits, row)
     if limits.changes > 0 { needs_no_change_at(order, roster, limits, row) }
-    prove row < order.size and order[row] < roster.wanted_size
-    prove order[row] >= row by { prove order[row] >= row or order[order[row]] == order[row] }
-    prove order.has(row)
   }
 }
 
@@ -132,12 +99,9 @@ proof fn needs_no_change_at(order: [Id], roster: Roster, limits: Limits, row: In
 
   if order[row..].find_where(id => roster.holds(id)) is some(distance) {
     spec end = row + distance
-    prove not is_held_in_the_way(order, end, roster, limits)
     prove order[end] == end and end < roster.wanted_size and roster.is_clear(order, row, end)
     prove every at in row..=end {
       roster.stretch_at(order, at) == roster.stretch_at(order, row)
-    } by {
-      clear_is_one_stretch(order, roster, row, at)
     }
 
     gaps_agree(order, roster, end, end)
@@ -150,22 +114,11 @@ proof fn needs_no_change_at(order: [Id], roster: Roster, limits: Limits, row: In
       arrival_has_place(order, roster, id, row, end)
     }
 
-    prove every at in row..end {
-      if order[at] >= roster.wanted_size {
-        limits.changes >= 2
-          and roster.may_leave(order, order[at])
-          and roster.gap_at(order, end) < end
-      }
-    }
-
-    prove every id in 0..row { order.has(id) } by { prove order[id] == id }
+    // An unwanted item here would mean a missing one too, and the two could have been paired.
     prove every at in 0..end { order[at] < roster.wanted_size }
-    prove roster.gap_at(order, end) == end
   } else {
     prove every at in row..=order.size {
       roster.stretch_at(order, at) == roster.stretch_at(order, order.size)
-    } by {
-      clear_is_one_stretch(order, roster, at, order.size)
     }
 
     if row < roster.wanted_size and not order.has(row) {
@@ -183,7 +136,6 @@ proof fn arrival_has_place(order: [Id], roster: Roster, id: Int, from: Int, to: 
 
   spec place = order.find_where(other => id < other < roster.wanted_size) else order.size
   gaps_agree(order, roster, id, place)
-  prove from <= place <= to and roster.is_arrival_due(order, place)
 }
 
 proof fn gaps_agree(order: [Id], roster: Roster, id: Int, row: Int) {
@@ -191,7 +143,4 @@ proof fn gaps_agree(order: [Id], roster: Roster, id: Int, row: Int) {
   require every at in 0..row { not (id <= order[at] < roster.wanted_size) }
   require every at in row..order.size { order[at] >= id }
   claim wanted_gap(order, id) == roster.gap_at(order, row)
-
-  count_same(order[..row], other => other < id, other => other < roster.wanted_size)
-  prove order[row..].count(other => other < id) == 0
 }

@@ -16,17 +16,4 @@ pub proof fn counts_grow(order: [Id], roster: Roster, upper: Int, lower: Int) {
 pub proof fn gap_grows(order: [Id], id: Id) {
   require has_no_repeats(order)
   claim wanted_gap(order, id + 1) == wanted_gap(order, id) + Int(order.has(id))
-
-  if order.find(id) is some(row) {
-    count_differs_at(order, row, other => other < id, other => other < id + 1)
-  } else {
-    count_same(order, other => other < id, other => other < id + 1)
-  }
-}
-
-pub proof fn clear_is_one_stretch(order: [Id], roster: Roster, from: Int, to: Int) {
-  require 0 <= from <= to <= order.size, roster.is_clear(order, from, to)
-  claim roster.stretch_at(order, from) == roster.stretch_at(order, to)
-
-  prove order[from..to].count(id => roster.holds(id)) == 0
 }

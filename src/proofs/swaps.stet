@@ -89,19 +89,5 @@ proof fn stretches_are_sorted(order: [Id], ranks: [Id], roster: Roster, end: Int
     }
   }
 
-  if end > 1 {
-    stretches_are_sorted(order, ranks, roster, end - 1)
-    prove every upper in 0..end - 1 {
-      if order[end - 1] < order[upper] < roster.wanted_size {
-        not roster.is_clear(order, upper, end)
-      }
-    } by {
-      prove if roster.is_clear(order, upper, end) {
-        roster.is_clear(order, upper, end - 1)
-          and roster.is_clear(order, upper, end - 2)
-          and not roster.holds(order[end - 1])
-          and not roster.holds(order[end - 2])
-      }
-    }
-  }
+  if end > 1 { stretches_are_sorted(order, ranks, roster, end - 1) }
 }
