@@ -4,6 +4,7 @@
 - **Does "held still" mean the same row, or just that nothing passes?** We take it to mean both. So an arrival or a departure above a held item waits until it can be paired with its opposite.
 - **Do arrivals and departures share one limit?** We take it that they do, and that each counts as one. So a limit of 1 can't replace an item above a held one.
 - **Is an item that's waiting to leave a survivor?** For the limit on movement we count it as one, which is the stricter reading. It has no wanted place, so it only gives way to an item that has to get past something above it.
+- **Could an arrival go somewhere other than its place, to get a list unblocked?** We take it that it can't. So "blocked" means that no wanted items can be swapped and no change can be made at its place.
 
 ## Rules that must always hold
 1. No item moves past more items in one step than I allowed.

@@ -44,19 +44,25 @@ These hold for `next_step`, and for every step of a `series`.
 - A held item keeps its row, even as others arrive and leave. It passes none and is passed by none.
 - Two items that are in their wanted order stay in it.
 - No more items arrive and leave than `limits.changes`. Only wanted items arrive, no wanted or held item leaves, and no item is listed twice.
+
+These are about how a call ends.
 - A series always ends. With nothing held and both limits positive, it ends at exactly the wanted order, and `next_step` is never blocked.
 - `:settled` is reported exactly when the order is the wanted one. Otherwise `next_step` reports `:blocked` exactly when it left the order as it was.
-- `:blocked` is only reported when nothing can move. No two items are the wrong way around without a held item or a limit of 0 keeping them so, and no arrival, departure or replacement is due that the limit allows.
-- A blocked list has at least one obstacle, and they are exactly those under Blocked above.
-- Each obstacle is real. While the limits and the held items stay the same, no series that keeps the first four rules here could reach the wanted order, however its steps were chosen.
+- `:blocked` is only reported when nothing can move. If moves are allowed, no two wanted items are the wrong way around, unless one is held or a held item is between them. If a change is allowed, nothing is due to arrive or leave below the last held item. If two are, nothing above a held item can be replaced by an arrival that's due on the same side of every held item.
+- A blocked list has at least one obstacle. All that's reported is in the way, as Blocked describes it above, and all that's in the way is reported.
+- Each obstacle is real. While the limits and the held items stay the same, no series that keeps the four rules of a step could get from the blocked order to the wanted one, however its steps were chosen.
 - A call fails only if an order repeats an item, and then always does. No call panics, though one can run out of memory.
 
-The proofs are checked for items that are Ints. Other types of item go through the same code.
+The claims are in reorder.stet and proved.stet, and src/rules.stet defines their words. They're checked for items that are Ints, and other types of item go through the same code. They say that a step does something if it can, but not how much it does or what it does first. None of them is checked at run time.
 
 ## What's only tested
-- Each obstacle blocks the list by itself, and once they are removed, nothing else that is in the list blocks it.
+- The top comes first, in swaps and in changes, even with items held or waiting to leave.
+- A step makes as many swaps and changes as it may.
+- Each arrival appears at its place, which is its wanted row if nothing is held.
+- Once the obstacles are removed, nothing else that is in the list blocks it. A series doesn't make obstacles of its own, unless an item is held before it arrives.
+- The obstacles are listed in order, each of them once.
 - `series` gives the same orders as calling `next_step` again and again.
-- With nothing held, a step makes as many changes as it may, and each arrival appears in its wanted row.
-- The top comes first, both in swaps and in changes.
+- `Duplicate` has the row of the first repeat.
+- A step on 100,000 items ends within a test's time limit. The times above were measured by hand.
 
-The first three are tried on every way to list and hold four items, and on random lists of up to 24. For the last, each step of five items is compared with every order that the rules allow, and random lists check that the highest misplaced item rises as fast as it may and that the highest changes are made first.
+tests/model.tests compares each step with a slow, plain version, on every way to list and hold four items and on random lists of up to 24. The other files in tests/ try the rules one at a time, without it. For swaps, each step of five items is compared with every order that the rules allow.

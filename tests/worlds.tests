@@ -43,8 +43,8 @@ pub fn random_world(seed: u64) -> World {
   World { current, wanted, limits: Limits { moves: rng.below(5), changes: rng.below(6) }, held }
 }
 
-// Up to 40 items, many of which have to arrive or leave, with many held and with wide limits. Some
-// of the held items are in their wanted rows, since the most can change above those.
+// Up to 20 rows, many of whose items have to arrive or leave, with many held and with wide limits.
+// Some of the held items are in their wanted rows, since the most can change above those.
 pub fn busy_world(seed: u64) -> World {
   var rng = random.new(seed), current = List<Int>(), held = List<Int>()
   size = 1 + rng.below(20)
