@@ -21,3 +21,32 @@ readme_block stet > src/main.stet
 stet release
 out/main > "$work/printed"
 readme_block text | diff - "$work/printed"
+
+# The proofs are made for each type of item, and must be enough for a caller's own claims.
+cat > src/main.stet <<'STET'
+must not panic
+must terminate
+
+import lists/reorder { Limits }
+
+data Player { team: Text, number: Int }
+type Row = header | entry(Int)
+
+fn check<T: Key + Copy + Owned>(a: T, b: T) -> Bool {
+  claim if a != b { result }
+
+  limits = Limits { moves: 1, changes: 1 }
+  step = reorder.next_step([a], [b, a], limits, held: [a]) catch _ { return false }
+  all = reorder.series([a, b], [b, a], limits) catch _ { return false }
+  step.order[0] == a and all.ending is :settled
+}
+
+fn main() -> u8 {
+  passed = check<Int>(1, 2)
+    and check<Row>(:header, :entry(1))
+    and check(Player { team: "red", number: 7 }, Player { team: "blue", number: 7 })
+  if passed { 0 } else { 1 }
+}
+STET
+stet release
+out/main
