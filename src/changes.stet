@@ -19,7 +19,7 @@ data Candidate { id: Id, gap: Int }
 data Stretch { first_gap: Int, last_gap: Int, unwanted: List<Candidate> = [] }
 
 // `stretch` is the number of held items that it goes below.
-pub data Arrival { id: Id, gap: Int, stretch: Int }
+pub data Arrival { id: Id, gap: Int, stretch: Size }
 
 // The arrivals are in their wanted order.
 pub data Changes { departures: Set<Id> = Set(), arrivals: List<Arrival> = [] }
@@ -93,7 +93,7 @@ pub fn choose_changes(order: [Id], roster: Roster, limit: Int) -> Changes {
   changes
 }
 
-fn Changes.add(edit self, leaving: [Candidate], arriving: [Candidate], stretch: Int) {
+fn Changes.add(edit self, leaving: [Candidate], arriving: [Candidate], stretch: Size) {
   claim @extends(old self, leaving, arriving, stretch)
   claim old @size() <= @size() <= old @size() + leaving.size + arriving.size
   claim if leaving.size + arriving.size > 0 { @size() > 0 }

@@ -20,7 +20,8 @@ pub fn find_obstacles<T: Key + Copy + Owned>(
   roster: Roster,
   limits: Limits,
 ) -> List<Obstacle<T>> {
-  proved require roster.can_list(order), roster.size() == numbered.items.size
+  // An importer's proofs can't take ordinary code to return, so this doesn't call `roster.size()`.
+  proved require roster.can_list(order), roster.is_held.size == numbered.items.size
   claim lists_obstacles(result, order, numbered.items, roster, limits)
   claim if is_stuck(order, roster, limits) and not is_wanted_order(order, roster.wanted_size) {
     result.size > 0

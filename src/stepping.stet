@@ -4,7 +4,7 @@ part proofs/stepping
 
 import ./changes { Changes, choose_changes }
 import ./numbering { Id }
-import ./proofs/lists { filter_gives_part, same_items_same_count }
+import ./proofs/lists { filter_gives_part, filter_keeps_count, same_items_same_count }
 import ./roster { Roster }
 import ./rules { has_no_repeats, have_crossed, is_above, is_part_of, passes, row_of, turnover }
 import ./swaps { disorder, keeps_sorted_pairs, swap_neighbors }

@@ -38,7 +38,7 @@ spec fn Changes.extends(
   before: Changes,
   leaving: [Candidate],
   arriving: [Candidate],
-  stretch: Int,
+  stretch: Size,
 ) -> Bool {
   (every id: Id {
     @departures.has(id) == (before.departures.has(id) or leaving.any(item => item.id == id))
@@ -52,7 +52,7 @@ proof fn adding_keeps_held_rows(
   after: Changes,
   leaving: [Candidate],
   arriving: [Candidate],
-  stretch: Int,
+  stretch: Size,
   order: [Id],
   roster: Roster,
 ) {
@@ -80,7 +80,7 @@ proof fn adding_keeps_balance(
   after: Changes,
   leaving: [Candidate],
   arriving: [Candidate],
-  stretch: Int,
+  stretch: Size,
   order: [Id],
   roster: Roster,
   row: Int,

@@ -15,6 +15,20 @@ pub proof fn filter_gives_part(order: [Size], keeps: fn(Size) -> Bool) {
   }
 }
 
+pub proof fn filter_keeps_count(
+  order: [Size],
+  keeps: fn(Size) -> Bool,
+  is_counted: fn(Size) -> Bool,
+) {
+  require every id in order { keeps(id) or not is_counted(id) }
+  decreases order.size
+  claim order.filter(keeps).count(is_counted) == order.count(is_counted)
+
+  if order.size > 0 {
+    filter_keeps_count(order[..order.size - 1], keeps, is_counted)
+  }
+}
+
 pub proof fn permutation_has_no_repeats(a: [Size], b: [Size]) {
   require is_permutation(a, b), has_no_repeats(b)
   claim has_no_repeats(a)

@@ -99,11 +99,44 @@ proof fn held_row_is_kept(
 
   prove remaining[above.size] == id and remaining[..above.size] == above
   prove above.size + order[..row].count(each => changes.departures.has(each)) == row
-  same_items_above(remaining, swapped, above.size, each => roster.holds(each))
-  same_items_above(remaining, swapped, above.size, each => each < roster.wanted_size)
-  prove roster.stretch_at(swapped, above.size) == roster.stretch_at(order, row)
-  prove roster.gap_at(swapped, above.size) == roster.gap_at(order, row)
+  departures_keep_place(order, remaining, changes, roster, row, above.size)
+  swaps_keep_place(remaining, swapped, roster, above.size)
   prove changes.is_shifted(above.size, swapped, next, roster)
+}
+
+// No item that leaves is held or wanted, so the others stay in their stretches and gaps.
+proof fn departures_keep_place(
+  order: [Id],
+  remaining: [Id],
+  changes: Changes,
+  roster: Roster,
+  row: Int,
+  new_row: Int,
+) {
+  require 0 <= row <= order.size, 0 <= new_row <= remaining.size, changes.suits(order, roster)
+  require remaining[..new_row] == order[..row].filter(id => not changes.departures.has(id))
+  claim roster.stretch_at(remaining, new_row) == roster.stretch_at(order, row)
+  claim roster.gap_at(remaining, new_row) == roster.gap_at(order, row)
+
+  // Without these the search is too long for an importer, who doesn't get proofs/found/.
+  filter_keeps_count(order[..row], id => not changes.departures.has(id), id => roster.holds(id))
+  filter_keeps_count(
+    order[..row],
+    id => not changes.departures.has(id),
+    id => id < roster.wanted_size,
+  )
+}
+
+// An item that passes no other keeps its row, its stretch and its gap.
+proof fn swaps_keep_place(before: [Id], after: [Id], roster: Roster, row: Int) {
+  require has_no_repeats(before), has_no_repeats(after), is_permutation(after, before)
+  require 0 <= row < before.size, passes(before, after, before[row]) <= 0
+  claim row < after.size and after[row] == before[row]
+  claim roster.stretch_at(after, row) == roster.stretch_at(before, row)
+  claim roster.gap_at(after, row) == roster.gap_at(before, row)
+
+  same_items_above(before, after, row, id => roster.holds(id))
+  same_items_above(before, after, row, id => id < roster.wanted_size)
 }
 
 proof fn same_items_above(before: [Id], after: [Id], row: Int, is_counted: fn(Id) -> Bool) {
