@@ -109,6 +109,12 @@ test "a series runs from the current order to the wanted one" {
   expect eased("ab", "ab", 0, 0) == ("ab", :settled)
 }
 
+test "the first place doesn't have to wait for items that arrive below it" {
+  limits = Limits { moves: 1, changes: each(0, 1, 9) }
+  orders = series("bca".bytes, "a123456789bc".bytes, limits).orders
+  expect orders.find_where(order => order[0] == 'a') == 2
+}
+
 test "a blocked series goes as far as it can" {
   expect eased("edcba", "abcde", 1, 1, held: "c") == ("edcba decab", :blocked([:held('c')]))
   expect eased("bax", "ab", 1, 0) == ("bax abx", :blocked([:no_changes_allowed]))
