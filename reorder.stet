@@ -11,8 +11,8 @@ import ./src/obstacles { find_obstacles }
 import ./src/proofs/items { blocked_carries_over, rules_carry_over }
 import ./src/roster { Roster }
 import ./src/rules {
-  are_the_obstacles, has_no_repeats, keeps_held_rows, keeps_right_pairs, limits_changes,
-  limits_moves, nothing_can_move,
+  are_the_obstacles, arrives_out_of_the_way, has_no_repeats, keeps_held_rows, keeps_right_pairs,
+  limits_changes, limits_moves, nothing_can_move,
 }
 import ./src/stepping { advance, changes_due, is_settled }
 import ./src/swaps { disorder }
@@ -45,6 +45,7 @@ pub fn next_step<T: Key + Copy + Owned>(
 ) -> Step<T> fails Duplicate {
   claim succeeds == (has_no_repeats(current) and has_no_repeats(wanted))
   claim if succeeds { is_gentle_step(current, result.order, wanted, limits, held) }
+  claim if succeeds { arrives_out_of_the_way(current, result.order, wanted, held) }
   claim if succeeds {
     match result.status {
       :settled => result.order == wanted
@@ -88,6 +89,12 @@ pub fn series<T: Key + Copy + Owned>(
   claim succeeds == (has_no_repeats(current) and has_no_repeats(wanted))
   claim if succeeds {
     is_gentle_series(current, result.orders, wanted, limits, held)
+  }
+
+  claim if succeeds {
+    every at in 1..result.orders.size {
+      arrives_out_of_the_way(result.orders[at - 1], result.orders[at], wanted, held)
+    }
   }
 
   claim if succeeds {

@@ -85,6 +85,23 @@ pub spec fn is_clear<T: Exact + Equal>(order: [T], held: [T], from: Int, to: Int
   }
 }
 
+// Rule 6: an arrival doesn't get in the way of an item that's wanted above it, unless a held item
+// is already in the way.
+pub spec fn arrives_out_of_the_way<T: Exact + Equal>(
+  before: [T],
+  after: [T],
+  wanted: [T],
+  held: [T],
+) -> Bool {
+  every lower in 0..after.size {
+    every upper in 0..lower {
+      if not before.has(after[upper]) and is_above(wanted, after[lower], after[upper]) {
+        any item in after[upper + 1..lower + 1] { held.has(item) and before.has(item) }
+      }
+    }
+  }
+}
+
 // Whether a missing item belongs just above this row, which may be the one after the last. It does
 // if that would give it as many survivors above it as it has in the wanted order.
 pub spec fn is_arrival_due<T: Exact + Equal>(order: [T], wanted: [T], row: Int) -> Bool {

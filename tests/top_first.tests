@@ -1,7 +1,7 @@
 // Tries the rule that the top of the list is settled first.
 
 import reorder { Limits, next_step, series }
-import ./worlds { permutations, random_world }
+import ./worlds { busy_world, permutations, random_world }
 
 // The helpers take the row of each item. The wanted order is 0, 1, 2 and so on, and any items after
 // those are waiting to leave.
@@ -70,6 +70,24 @@ test "the highest item that's out of place rises as fast as the limit allows" (s
     row = orders[at - 1].find(wanted[place]) else panic("nothing leaves")
     expect orders[at][..place] == wanted[..place]
     expect orders[at].find(wanted[place]) == max(place, row - world.limits.moves)
+  }
+}
+
+// It has to pass the items that are wanted below it. Those that are waiting to leave can just go.
+test "the highest item that's out of place rises as fast, whatever arrives or leaves" (seed: u64) {
+  for world in [random_world(seed), busy_world(seed)] {
+    orders = series(world.current, world.wanted, world.limits).orders
+    for at in 1..orders.size {
+      (before, after) = (orders[at - 1], orders[at])
+      item =
+        world.wanted.first_where(each => before.find(each) != world.wanted.find(each)) else continue
+
+      row = before.find(item) else continue
+      place = world.wanted.find(item) else panic("it's wanted")
+      leaving = before[place..].find_where(each => world.wanted.has(each)) else panic("it's listed")
+      expect after.find(item) is some(new_row)
+        and new_row <= max(place + leaving, row - world.limits.moves)
+    }
   }
 }
 
