@@ -12,13 +12,13 @@
 3. If I hold nothing and both limits are positive, the series ends at exactly the order I want.
 4. An item that I hold stays in its row, and nothing passes it.
 5. No more items arrive and leave in one step than I allowed. Only wanted items arrive, only unwanted ones leave, and none is ever shown twice.
-6. The top of the list is settled first.
+6. The top of the list is settled first. An arrival doesn't get in the way of an item that I want above it.
 7. If the list can't get any closer to the order I want, I'm told so, and told what's in the way.
 
 ## Other rules that a user would notice
 - Holding an item that isn't in the list has no effect, and doesn't keep it out. If it arrives, it's held from then on.
-- An arrival's place is the one with as many survivors above it as it has in the wanted order.
+- An arrival is due at the place that has as many survivors above it as it has in the wanted order. That decides when it arrives, and on which side of each held item. On that side, it appears just below the last item that's wanted above it, or at the top if there's none.
 - Where an arrival and a departure are due at the same place, the one that takes the list toward its wanted length goes first, or the arrival if it has that length. Only the part below the last held item is counted, since the rest can't change its length.
-- An arrival goes above any items at its place that are waiting to leave. It only goes above a held one by replacing another.
+- An arrival goes above any neighbors that are waiting to leave. It only goes above a held one by replacing another.
 - If a limit of 1 can't cover a replacement above a held item, a lower change may use it, and the held item is what's reported as the obstacle.
 - Obstacles are listed with the held items first, from the top down, and then the limits.

@@ -16,9 +16,10 @@ fn main() {
 ```
 ```text
 d c b a old
-c new d a b old
-new c a d b
-new a c b d
+c d a new b old
+c a d new b
+a c new d b
+a new c b d
 a new b c d
 ```
 demo/main.stet shows a live list that takes one step at a time, with an item held.
@@ -32,7 +33,7 @@ demo/main.stet shows a live list that takes one step at a time, with an item hel
 An item is any value that can be a Map's key, such as an id or a name. Both calls fail with `Duplicate` if either order has an item twice. They keep nothing between calls, so the wanted order, the limits and the held items can all change at any step.
 
 - **`limits.moves`** is how many others any one item may move past in a step. Being passed counts too. Shifting because an item above has arrived or left doesn't.
-- **`limits.changes`** is how many items may arrive and leave in a step, counted together. The highest changes are made first. If nothing is held, an arrival appears directly in its wanted row.
+- **`limits.changes`** is how many items may arrive and leave in a step, counted together. The highest changes are made first. If nothing is held, an arrival appears just below the last item that's wanted above it. That's its wanted row, unless one of those is still on its way up.
 - **A held item** stays in its row. Nothing passes it, and it doesn't leave. Above it, an item can only arrive as another leaves, which needs `changes` of at least 2.
 - **Blocked** means that the order isn't the wanted one and no step can change it. Until then, whatever can move does. The obstacles are `:held(item)` for each held item that's in the way, and `:no_moves_allowed` or `:no_changes_allowed` for a limit of 0 that is. A held item is in the way if it has to leave or change rows, if another has to get past it, or if one above it has to leave and `changes` is less than 2.
 
@@ -44,13 +45,14 @@ These hold for `next_step`, and for every step of a `series`.
 - A held item keeps its row, even as others arrive and leave. It passes none and is passed by none.
 - Two items that are in their wanted order stay in it.
 - No more items arrive and leave than `limits.changes`. Only wanted items arrive, no wanted or held item leaves, and no item is listed twice.
+- An arrival never appears above an item that's wanted above it, unless that item is held or a held item is between them.
 
 These are about how a call ends.
 - A series always ends. With nothing held and both limits positive, it ends at exactly the wanted order, and `next_step` is never blocked.
 - `:settled` is reported exactly when the order is the wanted one. Otherwise `next_step` reports `:blocked` exactly when it left the order as it was.
 - `:blocked` is only reported when nothing can move. If moves are allowed, no two wanted items are the wrong way around, unless one is held or a held item is between them. If a change is allowed, nothing is due to arrive or leave below the last held item. If two are, nothing above a held item can be replaced by an arrival that's due on the same side of every held item.
 - A blocked list has at least one obstacle. All that's reported is in the way, as Blocked describes it above, and all that's in the way is reported.
-- Each obstacle is real. While the limits and the held items stay the same, no series that keeps the four rules of a step could get from the blocked order to the wanted one, however its steps were chosen.
+- Each obstacle is real. While the limits and the held items stay the same, no series that keeps the first four rules above could get from the blocked order to the wanted one, however its steps were chosen.
 - A call fails only if an order repeats an item, and then always does. No call panics, though one can run out of memory.
 
 The claims are in reorder.stet and proved.stet, and src/rules.stet defines their words. They're checked for items that are Ints, and other types of item go through the same code. They say that a step does something if it can, but not how much it does or what it does first. None of them is checked at run time.
@@ -58,7 +60,7 @@ The claims are in reorder.stet and proved.stet, and src/rules.stet defines their
 ## What's only tested
 - The top comes first, in swaps and in changes, even with items held or waiting to leave.
 - A step makes as many swaps and changes as it may.
-- Each arrival appears at its place, which is its wanted row if nothing is held.
+- An arrival appears no lower than it has to. With nothing held, arrivals don't slow the highest item that's out of place.
 - Once the obstacles are removed, nothing else that is in the list blocks it. A series doesn't make obstacles of its own, unless an item is held before it arrives.
 - The obstacles are listed in order, each of them once.
 - `series` gives the same orders as calling `next_step` again and again.

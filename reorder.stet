@@ -8,7 +8,7 @@ must not panic
 
 import ./src/numbering { number, stands_for }
 import ./src/obstacles { find_obstacles }
-import ./src/proofs/items { blocked_carries_over, rules_carry_over }
+import ./src/proofs/items { arrivals_carry_over, blocked_carries_over, rules_carry_over }
 import ./src/roster { Roster }
 import ./src/rules {
   are_the_obstacles, arrives_out_of_the_way, has_no_repeats, keeps_held_rows, keeps_right_pairs,
@@ -75,6 +75,9 @@ pub fn next_step<T: Key + Copy + Owned>(
   proof rules_carry_over(
     numbered.current, next, current, order, wanted, held, numbered.items, roster, limits,
   )
+  proof arrivals_carry_over(
+    numbered.current, next, current, order, wanted, held, numbered.items, roster,
+  )
   Step { order, status }
 }
 
@@ -135,6 +138,16 @@ pub fn series<T: Key + Copy + Owned>(
       numbered.items,
       roster,
       limits,
+    )
+    proof arrivals_carry_over(
+      order,
+      next,
+      orders[orders.size - 1],
+      shown,
+      wanted,
+      held,
+      numbered.items,
+      roster,
     )
     orders.push(shown)
     order = next

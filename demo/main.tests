@@ -6,7 +6,7 @@ test "the board waits for Dee, and then settles" {
   expect code == 0
   expect stdout.out.utf8_lossy().lines() == [
     "Ann Bo  Cy  Dee Eli Fay Hal",
-    "Cy  Ann Bo  Dee Gus Fay Eli Hal",
+    "Cy  Ann Bo  Dee Fay Eli Gus Hal",
     "Cy  Ann Bo  Dee Fay Eli Gus",
     "waiting for Dee to be released",
     "the pointer moves away",

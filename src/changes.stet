@@ -1,7 +1,7 @@
 // Chooses the items that arrive and leave in a step.
 //
-// Places are given as gaps and not as rows, since rows shift as items come and go. Gap n is the
-// place that has n of the list's wanted items above it.
+// How high a change is due is given as a gap and not as a row, since rows shift as items come and
+// go. Gap n is the place that has n of the list's wanted items above it.
 
 part proofs/changes
 
@@ -19,7 +19,7 @@ data Candidate { id: Id, gap: Int }
 data Stretch { first_gap: Int, last_gap: Int, unwanted: List<Candidate> = [] }
 
 // `stretch` is the number of held items that it goes below.
-pub data Arrival { id: Id, gap: Int, stretch: Size }
+pub data Arrival { id: Id, stretch: Size }
 
 // The arrivals are in their wanted order.
 pub data Changes { departures: Set<Id> = Set(), arrivals: List<Arrival> = [] }
@@ -65,9 +65,7 @@ pub fn choose_changes(order: [Id], roster: Roster, limit: Int) -> Changes {
     }
 
     prove every row, id in order {
-      if roster.holds(id) and roster.stretch_at(order, row) >= index {
-        index < stretches.size - 1 and stretch.last_gap <= roster.gap_at(order, row)
-      }
+      if roster.holds(id) and roster.stretch_at(order, row) >= index { index < stretches.size - 1 }
     } by {
       counts_grow(order, roster, row, order.size)
     }
@@ -99,13 +97,11 @@ fn Changes.add(edit self, leaving: [Candidate], arriving: [Candidate], stretch: 
   claim if leaving.size + arriving.size > 0 { @size() > 0 }
 
   for item in leaving { @departures.add(item.id) }
-  for item in arriving {
-    @arrivals.push(Arrival { id: item.id, gap: item.gap, stretch })
-  }
+  for item in arriving { @arrivals.push(Arrival { id: item.id, stretch }) }
 }
 
 // The wanted items that aren't in the list. Each is given the gap that it will have once the others
-// are sorted, so it appears where it belongs and doesn't have to travel there.
+// are sorted.
 fn missing_items(order: [Id], roster: Roster) -> List<Candidate> {
   proved require roster.can_list(order)
   claim every item in result {
@@ -135,10 +131,6 @@ fn split_at_held(order: [Id], roster: Roster) -> List<Stretch> {
   proved require roster.can_list(order)
   claim result.size == roster.stretch_at(order, order.size) + 1
   claim every index, part in result { are_unwanted_in(part.unwanted, index, order, roster) }
-  claim every row, id in order {
-    if roster.holds(id) { ends_at(result, row, order, roster) }
-  }
-
   claim are_in_order(result)
   claim every row in 0..=order.size { any_covers(result, row, order, roster) }
 
@@ -155,10 +147,6 @@ fn split_at_held(order: [Id], roster: Roster) -> List<Stretch> {
       } else {
         any_covers(stretches, at, order, roster)
       }
-    }
-
-    invariant every at in 0..row {
-      if roster.holds(order[at]) { ends_at(stretches, at, order, roster) }
     }
 
     if roster.is_held[id] {
@@ -231,42 +219,59 @@ pub fn Changes.remove_departures(self, order: [Id]) -> List<Id> {
   order.filter(id => not @departures.has(id))
 }
 
-// Puts each arrival at the top of its gap, above any items there that are waiting to leave.
+// Puts each arrival just below the last item in its stretch that's wanted above it, or at the top
+// of the stretch if there's none. Any higher, and that item would have to spend a move to pass it.
 pub fn Changes.insert_arrivals(self, order: [Id], roster: Roster) -> List<Id> {
   proved require roster.can_list(order), has_no_repeats(order + @arriving())
+  proved require @arrives_in_order(roster)
   claim is_permutation(result, order + @arriving())
   claim has_no_repeats(result) and is_part_of(order, result)
   claim if @arrivals.size == 0 { result == order }
   claim every row in 0..order.size { @is_shifted(row, order, result, roster) }
+  claim roster.arrives_out_of_the_way(order, result)
 
-  var merged = List<Id>(), next: Size = 0, gap = 0, stretch = 0
+  best = best_from_each_row(order, roster)
+  var merged = List<Id>(), next: Size = 0, stretch = 0
   spec ids = @arriving()
+  spec var top = 0  // Where the stretch starts in `merged`.
   prove every id in ids { not order.has(id) }
   for row, id in order {
     invariant next <= ids.size and is_permutation(merged, order[..row] + ids[..next])
     invariant merged.filter(each => order.has(each)) == order[..row]
     invariant if next == 0 { merged == order[..row] }
-    invariant gap == roster.gap_at(order, row) and stretch == roster.stretch_at(order, row)
+    invariant stretch == roster.stretch_at(order, row)
     invariant merged.size == row + next and every i in 0..next { @arrivals[i].stretch <= stretch }
     invariant every at in 0..row { @is_shifted(at, order, merged, roster) }
+    invariant roster.arrives_out_of_the_way(order, merged)
+    invariant starts_stretch(top, merged, order, roster)
+    invariant row == order.size or arrivals_beat(best[row], top, merged, order)
+    invariant next == ids.size or arrivals_beat(ids[next], 0, merged, order)
 
     while @arrivals.get(next) is some(arrival)
-        and arrival.gap <= gap
-        and arrival.stretch <= stretch {
+        and arrival.stretch <= stretch
+        and arrival.id < best[row] {
       invariant next <= ids.size and is_permutation(merged, order[..row] + ids[..next])
       invariant merged.filter(each => order.has(each)) == order[..row]
       invariant if next == 0 { merged == order[..row] }
       invariant merged.size == row + next and every i in 0..next { @arrivals[i].stretch <= stretch }
       invariant every at in 0..row { @is_shifted(at, order, merged, roster) }
+      invariant roster.arrives_out_of_the_way(order, merged)
+      invariant starts_stretch(top, merged, order, roster)
+      invariant arrivals_beat(best[row], top, merged, order)
+      invariant next == ids.size or arrivals_beat(ids[next], 0, merged, order)
 
+      proof stays_out_of_the_way(merged, arrival.id, 0, order, roster)
       merged.push(arrival.id)
       next += 1
     }
 
-    proof counts_arrivals_above(self, next, stretch, gap)
+    proof counts_arrivals_above(self, next, stretch)
+    proof stays_out_of_the_way(merged, id, top, order, roster)
     merged.push(id)
-    if roster.is_wanted(id) { gap += 1 }
-    if roster.is_held[id] { stretch += 1 }
+    if roster.is_held[id] {
+      stretch += 1
+      spec top = merged.size
+    }
   }
 
   spec front = merged
@@ -279,15 +284,39 @@ pub fn Changes.insert_arrivals(self, order: [Id], roster: Roster) -> List<Id> {
   merged
 }
 
+// For each row, the least id from there down to the next held item. Every arrival beats a held row,
+// since one that's in the stretch above can't go any lower.
+fn best_from_each_row(order: [Id], roster: Roster) -> List<Id> {
+  proved require roster.can_list(order)
+  claim result.size == order.size
+  claim every row in 0..order.size { is_best_from(row, result, order, roster) }
+
+  var best = List<Id>.filled(order.size, 0), least: Id = roster.wanted_size
+  for row, id in reverse order {
+    invariant best.size == order.size and least <= roster.wanted_size
+    invariant row == order.size or least == best[row]
+    invariant every at in row..order.size { is_best_from(at, best, order, roster) }
+
+    least = if roster.is_held[id] { roster.wanted_size } else { min(least, id) }
+    best[row] = least
+  }
+
+  best
+}
+
 pub spec fn Changes.arriving(self) -> [Id] { @arrivals.map(arrival => arrival.id) }
 
 // Only unwanted items leave, and only missing ones arrive, each of them once.
 pub spec fn Changes.suits(self, order: [Id], roster: Roster) -> Bool {
   (every id in @departures { roster.may_leave(order, id) })
-    and (every arrival in @arrivals { roster.is_wanted(arrival.id) and not order.has(arrival.id) })
-    and every i in 0..@arrivals.size {
-      every j in 0..i { @arrivals[j].id < @arrivals[i].id }
-    }
+    and (every arrival in @arrivals { not order.has(arrival.id) })
+    and @arrives_in_order(roster)
+}
+
+pub spec fn Changes.arrives_in_order(self, roster: Roster) -> Bool {
+  every i, arrival in @arrivals {
+    arrival.id < roster.wanted_size and every j in 0..i { @arrivals[j].id < arrival.id }
+  }
 }
 
 // How many items arrive in this stretch and those above it.
@@ -295,11 +324,11 @@ pub spec fn Changes.arriving_by(self, stretch: Int) -> Int {
   @arrivals.count(arrival => arrival.stretch <= stretch)
 }
 
-// Whether the arrivals that `arriving_by` counts come first, and are due by this gap.
-pub spec fn Changes.are_due_by(self, stretch: Int, gap: Int) -> Bool {
+// Whether the arrivals that `arriving_by` counts come first.
+pub spec fn Changes.come_first(self, stretch: Int) -> Bool {
   every i, arrival in @arrivals {
     if arrival.stretch <= stretch {
-      arrival.gap <= gap and every j in 0..i { @arrivals[j].stretch <= stretch }
+      every j in 0..i { @arrivals[j].stretch <= stretch }
     }
   }
 }
@@ -315,15 +344,14 @@ pub spec fn Changes.is_balanced_above(self, row: Int, order: [Id], roster: Roste
   stretch = roster.stretch_at(order, row)
   0 <= row <= order.size
     and order[..row].count(id => @departures.has(id)) == @arriving_by(stretch)
-    and @are_due_by(stretch, roster.gap_at(order, row))
+    and @come_first(stretch)
 }
 
-// If this row is below all of its stretch's arrivals, its item has moved down by those and the ones
-// above them.
+// If this row's item is held, it has moved down by the arrivals in the stretches above it.
 pub spec fn Changes.is_shifted(self, row: Int, before: [Id], after: [Id], roster: Roster) -> Bool {
   stretch = roster.stretch_at(before, row)
   new_row = row + @arriving_by(stretch)
-  if @are_due_by(stretch, roster.gap_at(before, row)) {
-    0 <= row < before.size and new_row < after.size and after[new_row] == before[row]
+  if 0 <= row < before.size and roster.holds(before[row]) and @come_first(stretch) {
+    new_row < after.size and after[new_row] == before[row]
   }
 }

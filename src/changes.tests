@@ -15,8 +15,10 @@ test "arrivals and departures share the limit, from the top down" {
   expect changed(order, 5, Int.max_value()) == [0, 1, 2, 3, 4]
 }
 
-test "an arrival appears in its wanted row, even if the others aren't sorted yet" {
-  expect changed([3, 2, 0], 4, 1) == [3, 1, 2, 0]
+test "an arrival appears just below the last item in its stretch that's wanted above it" {
+  expect changed([0, 3, 2], 4, 1) == [0, 1, 3, 2]
+  expect changed([3, 2, 0, 4], 5, 1) == [3, 2, 0, 1, 4]
+  expect changed([3, 9, 4, 0], 5, 2, held: [4]) == [1, 3, 4, 0]
 }
 
 test "a list that's being replaced keeps close to its length" {

@@ -68,6 +68,17 @@ pub spec fn Roster.has_nothing_to_swap(self, order: [Id]) -> Bool {
   }
 }
 
+// Whether an arrival is only above an item that's wanted above it if a held item keeps them so.
+pub spec fn Roster.arrives_out_of_the_way(self, before: [Id], after: [Id]) -> Bool {
+  every lower in 0..after.size {
+    every upper in 0..lower {
+      if not before.has(after[upper]) and after[lower] < after[upper] {
+        any row in upper + 1..=lower { @holds(after[row]) and before.has(after[row]) }
+      }
+    }
+  }
+}
+
 // Whether a missing item belongs just above this row, which may be the one after the last.
 pub spec fn Roster.is_arrival_due(self, order: [Id], row: Int) -> Bool {
   any id in 0..@wanted_size {

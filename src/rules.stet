@@ -96,7 +96,7 @@ pub spec fn arrives_out_of_the_way<T: Exact + Equal>(
   every lower in 0..after.size {
     every upper in 0..lower {
       if not before.has(after[upper]) and is_above(wanted, after[lower], after[upper]) {
-        any item in after[upper + 1..lower + 1] { held.has(item) and before.has(item) }
+        any row in upper + 1..=lower { held.has(after[row]) and before.has(after[row]) }
       }
     }
   }

@@ -22,6 +22,7 @@ pub data Limits {
 pub fn advance(order: [Id], roster: Roster, limits: Limits) -> List<Id> {
   proved require roster.can_list(order)
   claim roster.can_list(result) and is_allowed_step(order, result, roster, limits)
+  claim roster.arrives_out_of_the_way(order, result)
   claim result == order or is_closer(result, order, roster)
   claim if result == order { is_stuck(order, roster, limits) }
 

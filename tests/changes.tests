@@ -34,10 +34,12 @@ fn check_step(world: World) {
         and not (after.has(item) and held_above(world, after, item) < stretch)
     })
 
-    arrived = stretch_of(world, after, stretch).filter(item => not before.has(item))
+    now_shown = stretch_of(world, after, stretch)
+    arrived = now_shown.filter(item => not before.has(item))
     expect arrived == missing.first_items(arrived.size)
     for item in arrived {
-      expect survivors_above(world, after, item) == survivors_above(world, world.wanted, item)
+      last_better = now_shown.find_last_where(other => above(world.wanted, item).has(other))
+      expect now_shown.find(item) == (last_better.map(row => row + 1) else 0)
     }
 
     // Only the changes in this stretch and above it are an excuse for one that has to wait.

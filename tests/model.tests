@@ -70,13 +70,15 @@ fn plain_step(world: World) -> List<Int> {
   remaining = world.current.filter(item => not changes.any(change => change.item == item))
   var order = plain_swaps(world, remaining)
 
-  // Each goes to the top of its place, so the lowest has to go first.
-  for item in reverse world.wanted {
+  // Each starts at the bottom of its stretch, and rises until it meets one that's wanted above it.
+  for item in world.wanted {
     arrival = changes.first_where(change => change.item == item) else continue
-    var row: Size = 0
-    while world.survivors_in(order[..row]) < arrival.depth
-        or world.holds_in(order[..row]) < arrival.holds {
-      row += 1
+    var row: Size = order.size
+    while world.holds_in(order[..row]) > arrival.holds { row -= 1 }
+    while row > 0
+        and not world.holds(order[row - 1])
+        and not is_above(world.wanted, order[row - 1], item) {
+      row -= 1
     }
 
     order.insert(row, item)

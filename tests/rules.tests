@@ -81,7 +81,16 @@ fn check_changes(world: World, before: [Int], after: [Int]) {
       .count(item => { before.has(item) != world.wanted.has(item) })
 
     expect arrived.size + left.size == min(due, world.limits.changes)
-    expect arrived.all(item => after.find(item) == world.wanted.find(item))
+
+    // An arrival is in its wanted row, unless an item that's wanted above it is still lower down.
+    for item in arrived {
+      place = world.wanted.find(item) else panic("only wanted items arrive")
+      better = world.wanted[..place]
+      expect after.find(item) == (after.find_last_where(other => better.has(other)) else -1) + 1
+      if after.filter(other => world.wanted.has(other))[..place].sorted() == better.sorted() {
+        expect after.find(item) == place
+      }
+    }
   }
 }
 

@@ -10,12 +10,6 @@ spec fn are_unwanted_in(items: [Candidate], stretch: Int, order: [Id], roster: R
     }
 }
 
-// Whether the stretch that has this row ends in that row's gap.
-spec fn ends_at(stretches: [Stretch], row: Int, order: [Id], roster: Roster) -> Bool {
-  index = roster.stretch_at(order, row)
-  index < stretches.size and stretches[index].last_gap == roster.gap_at(order, row)
-}
-
 spec fn are_in_order(stretches: [Stretch]) -> Bool {
   every i in 0..stretches.size {
     every j in 0..i {
@@ -42,9 +36,7 @@ spec fn Changes.extends(
 ) -> Bool {
   (every id: Id {
     @departures.has(id) == (before.departures.has(id) or leaving.any(item => item.id == id))
-  })
-    and @arrivals
-      == before.arrivals + arriving.map(item => Arrival { id: item.id, gap: item.gap, stretch })
+  }) and @arrivals == before.arrivals + arriving.map(item => Arrival { id: item.id, stretch })
 }
 
 proof fn adding_keeps_held_rows(
@@ -62,7 +54,6 @@ proof fn adding_keeps_held_rows(
   require every row, id in order {
     if roster.holds(id) and roster.stretch_at(order, row) >= stretch {
       leaving.size == arriving.size
-        and every item in arriving { item.gap <= roster.gap_at(order, row) }
     }
   }
 
@@ -92,10 +83,7 @@ proof fn adding_keeps_balance(
 
   spec is_below = roster.stretch_at(order, row) >= stretch
 
-  require if is_below {
-    leaving.size == arriving.size
-      and every item in arriving { item.gap <= roster.gap_at(order, row) }
-  }
+  require if is_below { leaving.size == arriving.size }
 
   claim after.is_balanced_above(row, order, roster)
 
@@ -119,13 +107,40 @@ proof fn adding_keeps_balance(
 }
 
 // Once the next arrival isn't due, the ones so far are all that go above.
-proof fn counts_arrivals_above(changes: Changes, next: Int, stretch: Int, gap: Int) {
+proof fn counts_arrivals_above(changes: Changes, next: Int, stretch: Int) {
   spec arrivals = changes.arrivals
 
   require 0 <= next <= arrivals.size, every i in 0..next { arrivals[i].stretch <= stretch }
-  require next == arrivals.size or arrivals[next].gap > gap or arrivals[next].stretch > stretch
 
-  claim if changes.are_due_by(stretch, gap) { changes.arriving_by(stretch) == next }
+  claim if changes.come_first(stretch)
+      and (next == arrivals.size or arrivals[next].stretch > stretch) {
+    changes.arriving_by(stretch) == next
+  }
+}
+
+spec fn is_best_from(row: Int, best: [Id], order: [Id], roster: Roster) -> Bool {
+  0 <= row < min(order.size, best.size)
+    and if roster.holds(order[row]) {
+      best[row] == roster.wanted_size
+    } else {
+      best[row] <= order[row] and (row + 1 == best.size or best[row] <= best[row + 1])
+    }
+}
+
+spec fn starts_stretch(top: Int, merged: [Id], order: [Id], roster: Roster) -> Bool {
+  top == 0
+    or (0 < top <= merged.size and roster.holds(merged[top - 1]) and order.has(merged[top - 1]))
+}
+
+// Whether each arrival from the row `top` down is wanted above this id.
+spec fn arrivals_beat(id: Int, top: Int, merged: [Id], order: [Id]) -> Bool {
+  every row, each in merged { row < top or order.has(each) or each < id }
+}
+
+proof fn stays_out_of_the_way(merged: [Id], id: Id, top: Int, order: [Id], roster: Roster) {
+  require roster.arrives_out_of_the_way(order, merged), starts_stretch(top, merged, order, roster)
+  require arrivals_beat(id, top, merged, order) or (roster.holds(id) and order.has(id))
+  claim roster.arrives_out_of_the_way(order, merged + [id])
 }
 
 // Whether the stretch has this row's gap, and has something to lose if this row's item may leave.

@@ -4,9 +4,9 @@ import ../numbering { Id, stands_for }
 import ../obstacles { Obstacle, is_held_in_the_way, lists_obstacles }
 import ../roster { Roster, wanted_gap }
 import ../rules {
-  are_the_obstacles, can_change, can_swap, has_no_repeats, have_crossed, is_above, is_arrival_due,
-  is_clear, is_in_the_way, keeps_held_rows, keeps_right_pairs, limits_changes, limits_moves,
-  needs_changes, nothing_can_move, passes, row_of,
+  are_the_obstacles, arrives_out_of_the_way, can_change, can_swap, has_no_repeats, have_crossed,
+  is_above, is_arrival_due, is_clear, is_in_the_way, keeps_held_rows, keeps_right_pairs,
+  limits_changes, limits_moves, needs_changes, nothing_can_move, passes, row_of,
 }
 import ../stepping { Limits, is_allowed_step, is_stuck }
 
@@ -54,6 +54,26 @@ pub proof fn rules_carry_over<T: Exact + Equal>(
   }
 
   same_count(from, before, id => not to.has(id), item => not after.has(item))
+}
+
+pub proof fn arrivals_carry_over<T: Exact + Equal>(
+  from: [Id],
+  to: [Id],
+  before: [T],
+  after: [T],
+  wanted: [T],
+  held: [T],
+  items: [T],
+  roster: Roster,
+) {
+  require is_numbered(from, before, wanted, held, items, roster)
+  require is_numbered(to, after, wanted, held, items, roster)
+  require roster.arrives_out_of_the_way(from, to)
+  claim arrives_out_of_the_way(before, after, wanted, held)
+
+  same_rows(from, before, items)
+  same_places(to, after, wanted, held, items, roster)
+  prove every row, id in to { before.has(after[row]) == from.has(id) }
 }
 
 // Whether `order` and `roster` are the numbered form of `listed`, `wanted` and `held`.

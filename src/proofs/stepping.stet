@@ -104,7 +104,7 @@ proof fn held_row_is_kept(
   prove changes.is_shifted(above.size, swapped, next, roster)
 }
 
-// No item that leaves is held or wanted, so the others stay in their stretches and gaps.
+// No item that leaves is held, so the others stay in their stretches.
 proof fn departures_keep_place(
   order: [Id],
   remaining: [Id],
@@ -116,34 +116,17 @@ proof fn departures_keep_place(
   require 0 <= row <= order.size, 0 <= new_row <= remaining.size, changes.suits(order, roster)
   require remaining[..new_row] == order[..row].filter(id => not changes.departures.has(id))
   claim roster.stretch_at(remaining, new_row) == roster.stretch_at(order, row)
-  claim roster.gap_at(remaining, new_row) == roster.gap_at(order, row)
 
-  // Without these the search is too long for an importer, who doesn't get proofs/found/.
+  // Without this the search is too long for an importer, who doesn't get proofs/found/.
   filter_keeps_count(order[..row], id => not changes.departures.has(id), id => roster.holds(id))
-  filter_keeps_count(
-    order[..row],
-    id => not changes.departures.has(id),
-    id => id < roster.wanted_size,
-  )
 }
 
-// An item that passes no other keeps its row, its stretch and its gap.
+// An item that passes no other keeps its row and its stretch.
 proof fn swaps_keep_place(before: [Id], after: [Id], roster: Roster, row: Int) {
   require has_no_repeats(before), has_no_repeats(after), is_permutation(after, before)
   require 0 <= row < before.size, passes(before, after, before[row]) <= 0
   claim row < after.size and after[row] == before[row]
   claim roster.stretch_at(after, row) == roster.stretch_at(before, row)
-  claim roster.gap_at(after, row) == roster.gap_at(before, row)
-
-  same_items_above(before, after, row, id => roster.holds(id))
-  same_items_above(before, after, row, id => id < roster.wanted_size)
-}
-
-proof fn same_items_above(before: [Id], after: [Id], row: Int, is_counted: fn(Id) -> Bool) {
-  require has_no_repeats(before), has_no_repeats(after), is_permutation(after, before)
-  require 0 <= row < before.size, passes(before, after, before[row]) <= 0
-  claim row < after.size and after[row] == before[row]
-  claim after[..row].count(is_counted) == before[..row].count(is_counted)
 
   permutation_has_same_items(after, before)
   spec id = before[row]
@@ -151,7 +134,7 @@ proof fn same_items_above(before: [Id], after: [Id], row: Int, is_counted: fn(Id
   prove every other in before { not have_crossed(before, after, id, other) }
   prove every other in before[..row] { after[..new_row].has(other) }
   prove every other in after[..new_row] { before[..row].has(other) }
-  same_items_same_count(before[..row], after[..new_row], is_counted)
+  same_items_same_count(before[..row], after[..new_row], each => roster.holds(each))
 }
 
 // Any arrival or departure leaves fewer to make.
