@@ -88,22 +88,16 @@ proof fn adding_keeps_balance(
   claim after.is_balanced_above(row, order, roster)
 
   spec ids = leaving.map(item => item.id)
-  prove every id in ids { order[..row].has(id) == is_below } by {
-    counts_grow(order, roster, row_of(order, id), row)
-    counts_grow(order, roster, row, row_of(order, id))
-  }
+  prove every id in ids { order[..row].has(id) == is_below }
 
   prove every id in order {
     after.departures.has(id) == (before.departures.has(id) or ids.has(id))
   }
 
-  prove every id in ids { not before.departures.has(id) }
   prove order[..row].count(id => after.departures.has(id))
     == order[..row].count(id => before.departures.has(id)) + order[..row].count(id => ids.has(id))
   if is_below { count_members(order[..row], ids) }
   prove order[..row].count(id => ids.has(id)) == if is_below { leaving.size } else { 0 }
-  spec own = roster.stretch_at(order, row)
-  prove after.arriving_by(own) == before.arriving_by(own) + if is_below { arriving.size } else { 0 }
 }
 
 // Once the next arrival isn't due, the ones so far are all that go above.

@@ -70,10 +70,6 @@ pub proof fn arrivals_carry_over<T: Exact + Equal>(
   require is_numbered(to, after, wanted, held, items, roster)
   require roster.arrives_out_of_the_way(from, to)
   claim arrives_out_of_the_way(before, after, wanted, held)
-
-  same_rows(from, before, items)
-  same_places(to, after, wanted, held, items, roster)
-  prove every row, id in to { before.has(after[row]) == from.has(id) }
 }
 
 // Whether `order` and `roster` are the numbered form of `listed`, `wanted` and `held`.
@@ -121,7 +117,6 @@ proof fn stuck_carries_over<T: Exact + Equal>(
   }
 
   prove limits.moves == 0 or not can_swap(listed, wanted, held)
-  prove limits.changes < 1 or not can_change(listed, wanted, held)
 }
 
 pub proof fn blocked_carries_over<T: Equal + Owned>(
@@ -148,8 +143,6 @@ pub proof fn blocked_carries_over<T: Equal + Owned>(
   } by {
     same_obstacle(order, listed, wanted, held, items, roster, limits, row)
   }
-
-  prove needs_changes(listed, wanted) == not roster.has_just_wanted(order)
 }
 
 proof fn same_obstacle<T: Exact + Equal>(
@@ -165,8 +158,6 @@ proof fn same_obstacle<T: Exact + Equal>(
   require is_numbered(order, listed, wanted, held, items, roster), 0 <= row < order.size
   claim (held.has(listed[row]) and is_in_the_way(listed, wanted, listed[row], limits.changes))
     == is_held_in_the_way(order, row, roster, limits)
-
-  prove every at, item in listed { row_of(listed, item) == at }
 }
 
 proof fn same_places<T: Exact + Equal>(
@@ -198,7 +189,11 @@ proof fn same_arrival<T: Exact + Equal>(
   claim if is_arrival_due(listed, wanted, row) { roster.is_arrival_due(order, row) }
 
   same_places(order, listed, wanted, held, items, roster)
+
+  // The row is in the same gap either way.
   same_count(order[..row], listed[..row], id => id < roster.wanted_size, other => wanted.has(other))
+
+  // So is each missing item.
   prove every id, item in wanted {
     listed.has(item) == order.has(id)
       and listed.count(other => is_above(wanted, other, item)) == wanted_gap(order, id)

@@ -128,7 +128,6 @@ proof fn swaps_keep_place(before: [Id], after: [Id], roster: Roster, row: Int) {
   claim row < after.size and after[row] == before[row]
   claim roster.stretch_at(after, row) == roster.stretch_at(before, row)
 
-  permutation_has_same_items(after, before)
   spec id = before[row]
   spec new_row = row_of(after, id)
   prove every other in before { not have_crossed(before, after, id, other) }
