@@ -1,10 +1,12 @@
 # Notes
 
 ## Open questions about the spec
+- **Where should an arrival appear while a more important item is still rising?** We put it below that item, so that the top settles first, and it then climbs to its row. The alternatives are to show it in its wanted row at once, which can delay the first place by a step for each arrival, or to keep it out until its row is clear, which may be never if the wanted order keeps changing.
+- **Should an item that's held before it arrives be held once it appears?** We take it that it should, so a series can block itself. From `b c a` to `a n b c`, with `n` held and both limits 1, it ends blocked at `a b n c`, though it would settle if `n` arrived last. The alternatives are to keep such an item out until nothing has to pass its row, or to have `series` hold only the items that it starts with.
 - **Does "held still" mean the same row, or just that nothing passes?** We take it to mean both. So an arrival or a departure above a held item waits until it can be paired with its opposite.
 - **Do arrivals and departures share one limit?** We take it that they do, and that each counts as one. So a limit of 1 can't replace an item above a held one.
 - **Is an item that's waiting to leave a survivor?** For the limit on movement we count it as one, which is the stricter reading. It has no wanted place, so it only gives way to an item that has to get past something above it.
-- **Could an arrival go somewhere other than its place, to get a list unblocked?** We take it that it can't. So "blocked" means that no wanted items can be swapped and no change can be made at its place.
+- **Could an arrival go to the other side of a held item from where it's due, to get a list unblocked?** We take it that it can't. So "blocked" means that no wanted items can be swapped and no change can be made where it's due. From `x h a` to `a n h`, with `h` held, the list stops at `x h a n`, and `n` doesn't replace `x`.
 
 ## Rules that must always hold
 1. No item moves past more items in one step than I allowed.

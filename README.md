@@ -1,7 +1,7 @@
 # reorder
 Eases a live list from its current order into a new one, a small step at a time, so that its readers don't lose their place. Each step swaps only neighbors that are the wrong way around, settles the top of the list first, and lets only a few items arrive or leave.
 
-Add it to a Stet program with `stet add DIR lists/reorder`, where DIR is this folder.
+Add it to a Stet program with `stet add DIR lists/reorder`, where DIR is this folder. That program's first release proves the package again for its own type of item, which takes about half a minute.
 
 ```stet
 import lists/reorder { Limits }
@@ -30,7 +30,7 @@ demo/main.stet shows a live list that takes one step at a time, with an item hel
 | `next_step(current, wanted, limits, held = [])` | A `Step`, with the `order` to show next and a `status` of `:settled`, `:moving` or `:blocked(obstacles)`. |
 | `series(current, wanted, limits, held = [])` | A `Series`, with all the `orders`, starting with the current one, and an `ending` of `:settled` or `:blocked(obstacles)`. |
 
-An item is any value that can be a Map's key, such as an id or a name. Both calls fail with `Duplicate` if either order has an item twice. They keep nothing between calls, so the wanted order, the limits and the held items can all change at any step.
+An item is any value that can be a Map's key and doesn't borrow, such as an id or a Text, but not a Str. Both calls fail with `Duplicate` if either order has an item twice. They keep nothing between calls, so the wanted order, the limits and the held items can all change at any step.
 
 - **`limits.moves`** is how many others any one item may move past in a step. Being passed counts too. Shifting because an item above has arrived or left doesn't.
 - **`limits.changes`** is how many items may arrive and leave in a step, counted together. The highest changes are made first. If nothing is held, an arrival appears just below the last item that's wanted above it. That's its wanted row, unless one of those is still on its way up.
@@ -55,16 +55,18 @@ These are about how a call ends.
 - Each obstacle is real. While the limits and the held items stay the same, no series that keeps the first four rules above could get from the blocked order to the wanted one, however its steps were chosen.
 - A call fails only if an order repeats an item, and then always does. No call panics, though one can run out of memory.
 
-The claims are in reorder.stet and proved.stet, and src/rules.stet defines their words. They're checked for items that are Ints, and other types of item go through the same code. They say that a step does something if it can, but not how much it does or what it does first. None of them is checked at run time.
+The claims are in reorder.stet and proved.stet, and src/rules.stet defines their words. They're checked here for items that are Ints or Texts, and a program that relies on one proves it for its own type. They say that a step does something if it can, but not how much it does or what it does first. None of them is checked at run time.
 
 ## What's only tested
 - The top comes first, in swaps and in changes, even with items held or waiting to leave.
 - A step makes as many swaps and changes as it may.
-- An arrival appears no lower than it has to. With nothing held, arrivals don't slow the highest item that's out of place.
+- An arrival appears no lower than it has to. With nothing held, the highest item that's out of place rises at full speed, whatever arrives.
+- An item that's waiting to leave never rises, and is only passed by one that has to get past something above it.
 - Once the obstacles are removed, nothing else that is in the list blocks it. A series doesn't make obstacles of its own, unless an item is held before it arrives.
 - The obstacles are listed in order, each of them once.
 - `series` gives the same orders as calling `next_step` again and again.
 - `Duplicate` has the row of the first repeat.
+- A program that imports the package can be released, even under `must not panic` (test/import.sh).
 - A step on 100,000 items ends within a test's time limit. The times above were measured by hand.
 
 tests/model.tests compares each step with a slow, plain version, on every way to list and hold four items and on random lists of up to 24. The other files in tests/ try the rules one at a time, without it. For swaps, each step of five items is compared with every order that the rules allow.

@@ -5,8 +5,8 @@ import ./src/rules {
   has_no_repeats, have_crossed, is_above, is_in_the_way, is_obstacle, needs_moves, passes, row_of,
 }
 
-// Nobody is told to give up on an order that they could have reached. Once there's an obstacle, no
-// series of steps that keeps the rules gets to the wanted order, however its steps are chosen.
+// Once there's an obstacle, no series of steps that keeps the rules gets to the wanted order,
+// however its steps are chosen. That doesn't say that the obstacle couldn't have been avoided.
 pub proof fn obstacles_are_real<T: Equal + Owned>(
   obstacle: Obstacle<T>,
   start: [T],

@@ -82,7 +82,8 @@ pub fn next_step<T: Key + Copy + Owned>(
 }
 
 // Returns all the orders that `next_step` would lead through, until the list is settled or blocked.
-// They're all kept in memory, so for a long list, call `next_step` as each one is needed.
+// They're all kept in memory, so for a long list, call `next_step` as each one is needed. A held
+// item that isn't in `current` is held from when it arrives, which can block the rest.
 pub fn series<T: Key + Copy + Owned>(
   current: [T],
   wanted: [T],
