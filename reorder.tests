@@ -122,7 +122,10 @@ test "a blocked series goes as far as it can" {
 
 test "an item that's held before it arrives stays where it appears" {
   expect eased("ba", "anb", 1, 1, held: "n") == ("ba anb", :settled)
-  expect eased("bca", "anbc", 1, 1, held: "n") == ("bca banc abnc", :blocked([:held('n')]))
+}
+
+test "a held newcomer doesn't block the list" {
+  expect eased("bca", "anbc", 1, 1, held: "n") == ("bca bac abc anbc", :settled)
 }
 
 test "a series refuses an order that repeats an item" {
