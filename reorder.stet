@@ -11,8 +11,8 @@ import ./src/obstacles { find_obstacles }
 import ./src/proofs/items { arrivals_carry_over, blocked_carries_over, rules_carry_over }
 import ./src/roster { Roster }
 import ./src/rules {
-  are_the_obstacles, arrives_out_of_the_way, has_no_repeats, keeps_held_rows, keeps_right_pairs,
-  limits_changes, limits_moves, nothing_can_move,
+  are_the_obstacles, arrives_out_of_the_way, has_no_repeats, has_one_newcomer_at_most,
+  keeps_held_rows, keeps_right_pairs, limits_changes, limits_moves, nothing_can_move,
 }
 import ./src/stepping { advance, changes_due, is_settled }
 import ./src/swaps { disorder }
@@ -52,7 +52,7 @@ pub fn next_step<T: Key + Copy + Owned>(
       :moving => result.order != wanted and result.order != current
       :blocked(found) => result.order == current
         and is_blocked(current, found, wanted, limits, held)
-        and not is_free(limits, held)
+        and not is_free(current, limits, held)
     }
   }
 
@@ -109,7 +109,13 @@ pub fn series<T: Key + Copy + Owned>(
     is_blocked(result.orders[result.orders.size - 1], found, wanted, limits, held)
   }
 
-  claim if succeeds and is_free(limits, held) { result.ending is :settled }
+  claim if succeeds and is_free(current, limits, held) { result.ending is :settled }
+  claim if succeeds
+      and result.ending is :blocked(found)
+      and has_one_newcomer_at_most(current, wanted, held) {
+    are_the_obstacles(found, current, wanted, limits, held)
+  }
+
   claim terminates
 
   numbered = number(current, wanted)
@@ -197,7 +203,7 @@ pub spec fn is_blocked<T: Equal + Owned>(
     and are_the_obstacles(found, order, wanted, limits, held)
 }
 
-// Whether nothing is held, and both limits are positive.
-pub spec fn is_free<T: Exact>(limits: Limits, held: [T]) -> Bool {
-  held.size == 0 and limits.moves > 0 and limits.changes > 0
+// Whether nothing in the list is held, and both limits are positive.
+pub spec fn is_free<T: Exact + Equal>(order: [T], limits: Limits, held: [T]) -> Bool {
+  (every item in order { not held.has(item) }) and limits.moves > 0 and limits.changes > 0
 }

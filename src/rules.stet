@@ -102,6 +102,25 @@ pub spec fn arrives_out_of_the_way<T: Exact + Equal>(
   }
 }
 
+pub spec fn is_held_newcomer<T: Exact + Equal>(
+  order: [T],
+  wanted: [T],
+  held: [T],
+  item: T,
+) -> Bool {
+  held.has(item) and wanted.has(item) and not order.has(item)
+}
+
+pub spec fn has_one_newcomer_at_most<T: Exact + Equal>(order: [T], wanted: [T], held: [T]) -> Bool {
+  every a in wanted {
+    every b in wanted {
+      if is_held_newcomer(order, wanted, held, a) and is_held_newcomer(order, wanted, held, b) {
+        a == b
+      }
+    }
+  }
+}
+
 // Whether a missing item belongs just above this row, which may be the one after the last. It does
 // if that would give it as many survivors above it as it has in the wanted order.
 pub spec fn is_arrival_due<T: Exact + Equal>(order: [T], wanted: [T], row: Int) -> Bool {

@@ -19,16 +19,30 @@ test "each step of a larger world agrees with the plain version" (seed: u64) {
   }
 }
 
-// An item that's held before it arrives can appear in the way, so only listed items are held here.
+test "no series of four items makes an obstacle of its own" {
+  limits = Limits { moves: each(0..=2), changes: each(0..=3) }
+  for world in small_worlds(each(0..=4), limits) {
+    if world.held.count(item => world.is_newcomer(item)) <= 1 { check_ending(world) }
+  }
+}
+
+// Two held newcomers can block each other, so each missing item is held in turn.
 test "a series never makes an obstacle of its own" (seed: u64) {
   for offset in 0..10 {
     for world in [random_world(seed +% u64(offset)), busy_world(seed +% u64(offset))] {
       held = world.held.filter(item => world.current.has(item))
-      ending = series(world.current, world.wanted, world.limits, held).ending
-      obstacles = plain_obstacles(world)
-      expect ending == if obstacles.is_empty() { :settled } else { :blocked(obstacles) }
+      check_ending(World { ..world, held })
+      for item in world.wanted.filter(item => not world.current.has(item)) {
+        check_ending(World { ..world, held: held + [item] })
+      }
     }
   }
+}
+
+fn check_ending(world: World) {
+  ending = series(world.current, world.wanted, world.limits, world.held).ending
+  obstacles = plain_obstacles(world)
+  expect ending == if obstacles.is_empty() { :settled } else { :blocked(obstacles) }
 }
 
 // Returns the next order, if there's more to do.
@@ -55,6 +69,10 @@ fn is_above(order: [Int], a: Int, b: Int) -> Bool {
 }
 
 fn World.holds(self, item: Int) -> Bool { @held.has(item) and @current.has(item) }
+
+fn World.is_newcomer(self, item: Int) -> Bool {
+  @held.has(item) and @wanted.has(item) and not @current.has(item)
+}
 
 fn World.holds_in(self, items: [Int]) -> Int { items.count(item => @holds(item)) }
 

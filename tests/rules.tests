@@ -1,7 +1,7 @@
 // Tries the rules in NOTES.md, as a user would see them, on every step of many series.
 
 import reorder { Limits, Obstacle, next_step, series }
-import ./worlds { World, busy_world, random_world, small_worlds }
+import ./worlds { World, busy_world, holding_newcomers, random_world, small_worlds }
 
 test "the rules hold in every world of four items" {
   limits = Limits { moves: each(0..=2), changes: each(0..=3) }
@@ -14,6 +14,14 @@ test "the rules hold in larger worlds" (seed: u64) {
 
 test "the rules hold in busy worlds" (seed: u64) {
   for offset in 0..5 { check_series(busy_world(seed +% u64(offset))) }
+}
+
+test "the rules hold when only newcomers are held" (seed: u64) {
+  for offset in 0..5 {
+    for world in [random_world(seed +% u64(offset)), busy_world(seed +% u64(offset))] {
+      check_series(holding_newcomers(World { ..world, held: [] }, seed))
+    }
+  }
 }
 
 fn check_series(world: World) {
@@ -33,7 +41,8 @@ fn check_series(world: World) {
 
   last = all.orders[all.orders.size - 1]
   expect (all.ending is :settled) == (last == world.wanted)
-  if world.held.is_empty() and world.limits.moves > 0 and world.limits.changes > 0 {
+  is_any_held = world.current.any(item => world.held.has(item))
+  if not is_any_held and world.limits.moves > 0 and world.limits.changes > 0 {
     expect last == world.wanted
   }
 

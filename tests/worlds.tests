@@ -60,3 +60,10 @@ pub fn busy_world(seed: u64) -> World {
   current.retain(_ => rng.below(12) > 0)
   World { current, wanted, limits: Limits { moves: rng.below(9), changes: rng.below(16) }, held }
 }
+
+// The same world, with about half of the items that have yet to arrive held as well.
+pub fn holding_newcomers(world: World, seed: u64) -> World {
+  var rng = random.new(seed)
+  newcomers = world.wanted.filter(item => not world.current.has(item) and rng.below(2) == 0)
+  World { ..world, held: world.held + newcomers }
+}
