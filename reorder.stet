@@ -36,7 +36,8 @@ pub type Ending<T: Owned> = settled | blocked(List<Obstacle<T>>)
 pub data Series<T: Owned> { orders: List<List<T>>, ending: Ending<T> }
 
 // Returns the order to show next. It keeps nothing between calls, so any of the arguments can
-// change from one step to the next. A held item that isn't in `current` has no effect.
+// change from one step to the next. A held item that's wanted but isn't in `current` waits until it
+// can arrive in its wanted row, as README.md describes.
 pub fn next_step<T: Key + Copy + Owned>(
   current: [T],
   wanted: [T],
@@ -82,8 +83,7 @@ pub fn next_step<T: Key + Copy + Owned>(
 }
 
 // Returns all the orders that `next_step` would lead through, until the list is settled or blocked.
-// They're all kept in memory, so for a long list, call `next_step` as each one is needed. A held
-// item that isn't in `current` is held from when it arrives, which can block the rest.
+// They're all kept in memory, so for a long list, call `next_step` as each one is needed.
 pub fn series<T: Key + Copy + Owned>(
   current: [T],
   wanted: [T],

@@ -1,5 +1,8 @@
 // Chooses the items that arrive and leave in a step.
 //
+// A held newcomer is an item that's held and wanted, but isn't listed yet. It can't move once it
+// has arrived, so it waits until it can go straight into its wanted row.
+//
 // How high a change is due is given as a gap and not as a row, since rows shift as items come and
 // go. Gap n is the place that has n of the list's wanted items above it.
 
@@ -33,7 +36,7 @@ pub fn choose_changes(order: [Id], roster: Roster, limit: Int) -> Changes {
   claim result.keeps_held_rows(order, roster)
   claim if result.size() == 0 { roster.has_nothing_to_change(order, limit) }
 
-  missing = missing_items(order, roster)
+  (missing, waiting) = missing_items(order, roster, limit)
   stretches = split_at_held(order, roster)
   var changes = Changes {}, next: Size = 0
   for index, stretch in stretches {
@@ -58,7 +61,8 @@ pub fn choose_changes(order: [Id], roster: Roster, limit: Int) -> Changes {
 
     room = limit - changes.size()
     (leaving, arriving) = if index == stretches.size - 1 {
-      count_from_top(stretch.unwanted, missing[next..], room)
+      waiting_here = waiting.count(item => item.gap >= stretch.first_gap)
+      count_from_top(stretch.unwanted, missing[next..], waiting_here, room)
     } else {
       pairs = count_pairs(stretch, missing[next..], room)
       (pairs, pairs)
@@ -100,31 +104,53 @@ fn Changes.add(edit self, leaving: [Candidate], arriving: [Candidate], stretch: 
   for item in arriving { @arrivals.push(Arrival { id: item.id, stretch }) }
 }
 
-// The wanted items that aren't in the list. Each is given the gap that it will have once the others
-// are sorted.
-fn missing_items(order: [Id], roster: Roster) -> List<Candidate> {
+// The wanted items that aren't in the list: those that may arrive, and the held newcomers that have
+// to wait. Each is given the gap that it will have once the others are sorted.
+fn missing_items(order: [Id], roster: Roster, limit: Int) -> (List<Candidate>, List<Candidate>) {
   proved require roster.can_list(order)
-  claim every item in result {
+  claim every item in result.0 {
     roster.is_wanted(item.id) and not order.has(item.id) and item.gap >= 0
   }
 
-  claim every i in 0..result.size {
+  claim every i in 0..result.0.size {
     every j in 0..i {
-      result[j].id < result[i].id and result[j].gap <= result[i].gap
+      result.0[j].id < result.0[i].id and result.0[j].gap <= result.0[i].gap
     }
   }
 
-  claim has_all_missing(result, roster.wanted_size, order)
+  claim has_all_missing(result.0, roster.wanted_size, order)
 
   rows = roster.rows_in(order)
-  var missing = List<Candidate>()
+  var missing = List<Candidate>(), waiting = List<Candidate>()
   for id in 0..roster.wanted_size {
-    invariant wanted_gap(order, id) == id - missing.size and has_all_missing(missing, id, order)
+    invariant wanted_gap(order, id) == id - missing.size - waiting.size
+    invariant has_all_missing(missing, id, order)
 
-    if rows[id] is none { missing.push(Candidate { id, gap: id - missing.size }) }
+    if rows[id] is not none { continue }
+    item = Candidate { id, gap: id - missing.size - waiting.size }
+
+    // Only the first missing item can be ready, so the list is searched once at most.
+    is_first = item.gap == id
+    if roster.is_held[id] and not (is_first and can_take_its_row(id, order, roster, limit)) {
+      waiting.push(item)
+    } else {
+      missing.push(item)
+    }
   }
 
-  missing
+  (missing, waiting)
+}
+
+// The rows above a held newcomer have to hold just the items that are wanted above it. If there's a
+// held item below, it also has to replace something, or it could land on the other side of that
+// one.
+fn can_take_its_row(id: Id, order: [Id], roster: Roster, limit: Int) -> Bool {
+  proved require roster.can_list(order)
+
+  if id > order.size or order[..id].any(other => other >= id) { return false }
+  below = order[id..]
+  end = below.find_where(other => roster.is_held[other]) else return true
+  limit >= 2 and below[..end].any(other => not roster.is_wanted(other))
 }
 
 fn split_at_held(order: [Id], roster: Roster) -> List<Stretch> {
@@ -184,14 +210,20 @@ fn count_pairs(stretch: Stretch, missing: [Candidate], limit: Int) -> Size {
   pairs
 }
 
-// How many of each list to take, so that the highest changes are made first.
-fn count_from_top(unwanted: [Candidate], missing: [Candidate], limit: Int) -> (Size, Size) {
+// How many of each list to take, so that the highest changes are made first. The newcomers that
+// are waiting only count toward the wanted length.
+fn count_from_top(
+  unwanted: [Candidate],
+  missing: [Candidate],
+  waiting: Size,
+  limit: Int,
+) -> (Size, Size) {
   claim result.0 <= unwanted.size and result.1 <= missing.size
   claim result.0 + result.1 == min(max(limit, 0), unwanted.size + missing.size)
 
   var leaving: Size = 0, arriving: Size = 0
   while leaving + arriving < min(limit, unwanted.size + missing.size) {
-    if is_departure_next(unwanted[leaving..], missing[arriving..]) {
+    if is_departure_next(unwanted[leaving..], missing[arriving..], waiting) {
       leaving += 1
     } else {
       arriving += 1
@@ -203,10 +235,10 @@ fn count_from_top(unwanted: [Candidate], missing: [Candidate], limit: Int) -> (S
 
 // Within one gap, it makes the change that takes the list toward its wanted length. Otherwise a
 // list whose items are all being replaced would either empty or double before it settled.
-fn is_departure_next(unwanted: [Candidate], missing: [Candidate]) -> Bool {
+fn is_departure_next(unwanted: [Candidate], missing: [Candidate], waiting: Size) -> Bool {
   departure = unwanted.first() else return false
   arrival = missing.first() else return true
-  if departure.gap == arrival.gap { return unwanted.size > missing.size }
+  if departure.gap == arrival.gap { return unwanted.size > missing.size + waiting }
   departure.gap < arrival.gap
 }
 

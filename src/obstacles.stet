@@ -30,13 +30,30 @@ pub fn find_obstacles<T: Key + Copy + Owned>(
   var obstacles = List<Obstacle<T>>()
   for id in held_in_the_way(order, roster, limits) { obstacles.push(:held(numbered.items[id])) }
 
-  staying = order.filter(id => roster.is_wanted(id))
-  needs_changes = staying.size < order.size or staying.size < roster.wanted_size
-  if limits.moves == 0 and not staying.is_sorted() { obstacles.push(:no_moves_allowed) }
-  if limits.changes == 0 and needs_changes { obstacles.push(:no_changes_allowed) }
-  proof staying_shows_needs(order, roster)
+  (lacks_moves, lacks_changes) = limits_in_the_way(order, roster, limits)
+  if lacks_moves { obstacles.push(:no_moves_allowed) }
+  if lacks_changes { obstacles.push(:no_changes_allowed) }
   proof stuck_has_obstacle(order, roster, limits)
   obstacles
+}
+
+pub fn has_obstacle(order: [Id], roster: Roster, limits: Limits) -> Bool {
+  proved require roster.can_list(order)
+
+  (lacks_moves, lacks_changes) = limits_in_the_way(order, roster, limits)
+  lacks_moves or lacks_changes or not held_in_the_way(order, roster, limits).is_empty()
+}
+
+// Whether the limit on moves is in the way, and whether the one on changes is.
+fn limits_in_the_way(order: [Id], roster: Roster, limits: Limits) -> (Bool, Bool) {
+  proved require roster.can_list(order)
+  claim result.0 == (limits.moves == 0 and not roster.has_wanted_in_order(order))
+  claim result.1 == (limits.changes == 0 and not roster.has_just_wanted(order))
+
+  staying = order.filter(id => roster.is_wanted(id))
+  needs_changes = staying.size < order.size or staying.size < roster.wanted_size
+  proof staying_shows_needs(order, roster)
+  (limits.moves == 0 and not staying.is_sorted(), limits.changes == 0 and needs_changes)
 }
 
 // A held item is in the way if it isn't in its wanted row, if another has to get past it, or if an

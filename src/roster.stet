@@ -33,6 +33,18 @@ pub fn Roster.rows_in(self, order: [Id]) -> List<Size?> {
   rows
 }
 
+// The same roster, but with no item held unless it's in `order`.
+pub fn Roster.holding_only(self, order: [Id]) -> Roster {
+  proved require @can_list(order)
+
+  var is_held = List.filled(@size(), false)
+  for id in order {
+    if @is_held[id] { is_held[id] = true }
+  }
+
+  Roster { ..self, is_held }
+}
+
 pub spec fn are_rows_in(rows: [Size?], order: [Id]) -> Bool {
   (every row, id in order { id < rows.size and rows[id] is some(found) and found == row })
     and every id, entry in rows {

@@ -4,6 +4,7 @@ part proofs/stepping
 
 import ./changes { Changes, choose_changes }
 import ./numbering { Id }
+import ./obstacles { has_obstacle }
 import ./proofs/lists { filter_gives_part, filter_keeps_count, same_items_same_count }
 import ./roster { Roster }
 import ./rules { has_no_repeats, have_crossed, is_above, is_part_of, passes, row_of, turnover }
@@ -17,9 +18,26 @@ pub data Limits {
   changes: Limit,  // How many items may arrive and leave, counted together.
 }
 
+// Held newcomers wait for their rows. But if that would stop the list with no obstacle to report,
+// they arrive as if they weren't held.
+pub fn advance(order: [Id], roster: Roster, limits: Limits) -> List<Id> {
+  proved require roster.can_list(order)
+  claim roster.can_list(result) and is_allowed_step(order, result, roster, limits)
+  claim roster.arrives_out_of_the_way(order, result)
+  claim result == order or is_closer(result, order, roster)
+  claim if result == order { is_stuck(order, roster, limits) }
+
+  next = take_step(order, roster, limits)
+  if next != order { return next }
+
+  released = roster.holding_only(order)
+  if released == roster or has_obstacle(order, roster, limits) { return next }
+  take_step(order, released, limits)
+}
+
 // Departures come before the swaps and arrivals after them, so that no moves are spent on passing
 // an item that the reader will only see on one side of the step.
-pub fn advance(order: [Id], roster: Roster, limits: Limits) -> List<Id> {
+fn take_step(order: [Id], roster: Roster, limits: Limits) -> List<Id> {
   proved require roster.can_list(order)
   claim roster.can_list(result) and is_allowed_step(order, result, roster, limits)
   claim roster.arrives_out_of_the_way(order, result)

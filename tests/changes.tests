@@ -2,7 +2,7 @@
 // go. The held items divide a list into stretches, which are numbered from the top.
 
 import reorder { Limits, next_step }
-import ./worlds { World, busy_world, random_world, small_worlds }
+import ./worlds { World, busy_world, holding_newcomers, random_world, small_worlds }
 
 test "the right changes are made in every world of four items" {
   limits = Limits { moves: 1, changes: each(0..=4) }
@@ -13,6 +13,7 @@ test "the right changes are made in larger worlds" (seed: u64) {
   for offset in 0..10 {
     check_step(random_world(seed +% u64(offset)))
     check_step(busy_world(seed +% u64(offset)))
+    check_step(holding_newcomers(busy_world(seed +% u64(offset)), seed))
   }
 }
 
@@ -20,6 +21,7 @@ fn check_step(world: World) {
   before = world.current
   after = next_step(before, world.wanted, world.limits, world.held).order
   last = before.count(item => world.held.has(item))
+  newcomers_wait = not is_held_up_by_newcomers_alone(world)
   var made = 0  // How many changes were made in the stretches so far.
   for stretch in 0..=last {
     shown = stretch_of(world, before, stretch)
@@ -31,6 +33,7 @@ fn check_step(world: World) {
     missing = world.wanted.filter(item => {
       not before.has(item)
         and belongs_in(world, item, stretch)
+        and not (newcomers_wait and world.held.has(item) and not is_ready_in(world, item, stretch))
         and not (after.has(item) and held_above(world, after, item) < stretch)
     })
 
@@ -69,6 +72,28 @@ fn survivors_above(world: World, order: [Int], item: Int) -> Int {
 
 fn stretch_of(world: World, order: [Int], stretch: Int) -> List<Int> {
   order.filter(item => not is_held(world, item) and held_above(world, order, item) == stretch)
+}
+
+// Whether the item's wanted row is in this stretch, and has just the right items above it.
+fn is_ready_in(world: World, item: Int, stretch: Int) -> Bool {
+  better = above(world.wanted, item)
+  world.current.first_items(better.size).sorted() == better.sorted()
+    and better.count(other => is_held(world, other)) == stretch
+}
+
+// Whether nothing is in the way, and all that's left to do is for held newcomers that aren't ready
+// to replace items above a held one.
+fn is_held_up_by_newcomers_alone(world: World) -> Bool {
+  (current, wanted) = (world.current, world.wanted)
+  last = current.count(item => world.held.has(item))
+  world.limits.changes >= 2
+    and current.filter(item => wanted.has(item)) == wanted.filter(item => current.has(item))
+    and current.all(item => not is_held(world, item) or current.find(item) == wanted.find(item))
+    and current.all(item => wanted.has(item) or held_above(world, current, item) < last)
+    and wanted.all(item => {
+      current.has(item)
+        or (world.held.has(item) and not is_ready_in(world, item, held_above(world, wanted, item)))
+    })
 }
 
 // Whether the stretch has a place with as many survivors above it as the item is wanted to have.

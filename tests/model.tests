@@ -3,7 +3,7 @@
 // package.
 
 import reorder { Limits, Obstacle, Status, next_step, series }
-import ./worlds { World, busy_world, random_world, small_worlds }
+import ./worlds { World, busy_world, holding_newcomers, random_world, small_worlds }
 
 test "a step agrees with the plain version in every world of four items" {
   limits = Limits { moves: each(0..=2), changes: each(0..=4) }
@@ -13,10 +13,15 @@ test "a step agrees with the plain version in every world of four items" {
 test "each step of a larger world agrees with the plain version" (seed: u64) {
   for offset in 0..5 {
     for start in [random_world(seed +% u64(offset)), busy_world(seed +% u64(offset))] {
-      var world = copy start
-      while compare(world) is some(next) { world.current = next }
+      compare_each_step(start)
+      compare_each_step(holding_newcomers(start, seed))
     }
   }
+}
+
+fn compare_each_step(start: World) {
+  var world = copy start
+  while compare(world) is some(next) { world.current = next }
 }
 
 test "no series of four items makes an obstacle of its own" {
@@ -84,7 +89,13 @@ fn World.survivors_in(self, items: [Int]) -> Int {
 data Change { item: Int, depth: Int, holds: Int }
 
 fn plain_step(world: World) -> List<Int> {
-  changes = plain_changes(world)
+  order = plain_order(world, newcomers_wait: true)
+  if order != world.current or not plain_obstacles(world).is_empty() { return order }
+  plain_order(world, newcomers_wait: false)
+}
+
+fn plain_order(world: World, newcomers_wait: Bool) -> List<Int> {
+  changes = plain_changes(world, newcomers_wait)
   remaining = world.current.filter(item => not changes.any(change => change.item == item))
   var order = plain_swaps(world, remaining)
 
@@ -105,19 +116,20 @@ fn plain_step(world: World) -> List<Int> {
   order
 }
 
-fn plain_changes(world: World) -> List<Change> {
+fn plain_changes(world: World, newcomers_wait: Bool) -> List<Change> {
   var made = List<Change>()
   all_holds = world.holds_in(world.current)
   for holds in 0..=all_holds {
     loop {
       room = world.limits.changes - made.size
-      (departures, arrivals) = changes_due(world, holds, made)
+      (departures, missing) = changes_due(world, holds, made)
+      arrivals = missing.filter(change => not (newcomers_wait and has_to_wait(world, change)))
       if holds < all_holds {
         if room < 2 or departures.is_empty() or arrivals.is_empty() { break }
         made.extend([departures[0], arrivals[0]])
       } else {
         // Of two at the same place, the first here is chosen.
-        due = if departures.size > arrivals.size {
+        due = if departures.size > missing.size {
           departures + arrivals
         } else {
           arrivals + departures
@@ -130,6 +142,14 @@ fn plain_changes(world: World) -> List<Change> {
   }
 
   made
+}
+
+// A held newcomer only arrives in its wanted row, once the right items are above that.
+fn has_to_wait(world: World, arrival: Change) -> Bool {
+  row = row_in(world.wanted, arrival.item)
+  above = world.current.first_items(row)
+  world.is_newcomer(arrival.item)
+    and (above.sorted() != world.wanted[..row].sorted() or world.holds_in(above) != arrival.holds)
 }
 
 // The departures and arrivals that could still be made with this many held items above them.

@@ -161,6 +161,14 @@ test "a long list is replaced around many held items in one step" {
   expect stuck.status is :blocked(obstacles) and obstacles.size == held.size + 1
 }
 
+test "a long list keeps many held newcomers waiting in one step" {
+  size = 100_000
+  wanted = List.filled_by(size, row => row)
+  held = wanted.filter(row => row >= size / 2)
+  step = next_step(wanted[..size / 2], wanted, Limits { moves: 1, changes: size }, held)
+  expect step.order == wanted[..size / 2 + 1]
+}
+
 test "an item moves as far as a large limit allows" {
   wanted = List.filled_by(3000, row => row)
   moves = each(100, 2998, Int.max_value())
