@@ -10,8 +10,8 @@ part proofs/changes
 
 import ./numbering { Id }
 import ./proofs/lists { count_members, filter_gives_part, permutation_has_no_repeats }
-import ./proofs/places { counts_grow }
-import ./roster { Roster, wanted_gap }
+import ./proofs/places { counts_grow, ready_has_all_above, same_stretch_is_clear }
+import ./roster { Roster, is_ready, wanted_gap }
 import ./rules { has_no_repeats, is_part_of, row_of }
 
 // An item that may arrive or leave.
@@ -118,19 +118,20 @@ fn missing_items(order: [Id], roster: Roster, limit: Int) -> (List<Candidate>, L
     }
   }
 
-  claim has_all_missing(result.0, roster.wanted_size, order)
+  claim has_all_missing(result.0, roster.wanted_size, order, roster, limit)
 
   rows = roster.rows_in(order)
   var missing = List<Candidate>(), waiting = List<Candidate>()
   for id in 0..roster.wanted_size {
     invariant wanted_gap(order, id) == id - missing.size - waiting.size
-    invariant has_all_missing(missing, id, order)
+    invariant has_all_missing(missing, id, order, roster, limit)
 
     if rows[id] is not none { continue }
     item = Candidate { id, gap: id - missing.size - waiting.size }
 
     // Only the first missing item can be ready, so the list is searched once at most.
     is_first = item.gap == id
+    proof ready_has_all_above(order, id)
     if roster.is_held[id] and not (is_first and can_take_its_row(id, order, roster, limit)) {
       waiting.push(item)
     } else {
@@ -142,10 +143,10 @@ fn missing_items(order: [Id], roster: Roster, limit: Int) -> (List<Candidate>, L
 }
 
 // The rows above a held newcomer have to hold just the items that are wanted above it. If there's a
-// held item below, it also has to replace something, or it could land on the other side of that
-// one.
+// held item below, it also has to replace something, or it could land on the wrong side of that.
 fn can_take_its_row(id: Id, order: [Id], roster: Roster, limit: Int) -> Bool {
   proved require roster.can_list(order)
+  claim result == has_room_for(id, order, roster, limit)
 
   if id > order.size or order[..id].any(other => other >= id) { return false }
   below = order[id..]

@@ -3,7 +3,7 @@
 part proofs/obstacles
 
 import ./numbering { Id, Numbering }
-import ./proofs/places { gap_grows }
+import ./proofs/places { gap_grows, same_stretch_is_clear }
 import ./roster { Roster, wanted_gap }
 import ./rules { has_no_repeats, names, row_of }
 import ./stepping { Limits, is_stuck, is_wanted_order }
@@ -23,9 +23,7 @@ pub fn find_obstacles<T: Key + Copy + Owned>(
   // An importer's proofs can't take ordinary code to return, so this doesn't call `roster.size()`.
   proved require roster.can_list(order), roster.is_held.size == numbered.items.size
   claim lists_obstacles(result, order, numbered.items, roster, limits)
-  claim if is_stuck(order, roster, limits) and not is_wanted_order(order, roster.wanted_size) {
-    result.size > 0
-  }
+  claim result.size > 0 or has_no_obstacle(order, roster, limits)
 
   var obstacles = List<Obstacle<T>>()
   for id in held_in_the_way(order, roster, limits) { obstacles.push(:held(numbered.items[id])) }
@@ -33,12 +31,12 @@ pub fn find_obstacles<T: Key + Copy + Owned>(
   (lacks_moves, lacks_changes) = limits_in_the_way(order, roster, limits)
   if lacks_moves { obstacles.push(:no_moves_allowed) }
   if lacks_changes { obstacles.push(:no_changes_allowed) }
-  proof stuck_has_obstacle(order, roster, limits)
   obstacles
 }
 
 pub fn has_obstacle(order: [Id], roster: Roster, limits: Limits) -> Bool {
   proved require roster.can_list(order)
+  claim result != has_no_obstacle(order, roster, limits)
 
   (lacks_moves, lacks_changes) = limits_in_the_way(order, roster, limits)
   lacks_moves or lacks_changes or not held_in_the_way(order, roster, limits).is_empty()
@@ -106,6 +104,12 @@ pub spec fn is_held_in_the_way(order: [Id], row: Int, roster: Roster, limits: Li
         order[row] < order[at] and (order[at] < roster.wanted_size or limits.changes < 2)
       })
       or any at in row + 1..order.size { order[at] < order[row] })
+}
+
+pub spec fn has_no_obstacle(order: [Id], roster: Roster, limits: Limits) -> Bool {
+  (every row in 0..order.size { not is_held_in_the_way(order, row, roster, limits) })
+    and (limits.moves > 0 or roster.has_wanted_in_order(order))
+    and (limits.changes > 0 or roster.has_just_wanted(order))
 }
 
 pub spec fn lists_obstacles<T: Equal + Owned>(

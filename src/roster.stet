@@ -36,6 +36,7 @@ pub fn Roster.rows_in(self, order: [Id]) -> List<Size?> {
 // The same roster, but with no item held unless it's in `order`.
 pub fn Roster.holding_only(self, order: [Id]) -> Roster {
   proved require @can_list(order)
+  claim result.is_cut_down_from(self, order)
 
   var is_held = List.filled(@size(), false)
   for id in order {
@@ -43,6 +44,12 @@ pub fn Roster.holding_only(self, order: [Id]) -> Roster {
   }
 
   Roster { ..self, is_held }
+}
+
+pub spec fn Roster.is_cut_down_from(self, full: Roster, order: [Id]) -> Bool {
+  @wanted_size == full.wanted_size
+    and @is_held.size == full.is_held.size
+    and every id in 0..@is_held.size { @is_held[id] == (full.is_held[id] and order.has(id)) }
 }
 
 pub spec fn are_rows_in(rows: [Size?], order: [Id]) -> Bool {
@@ -94,8 +101,15 @@ pub spec fn Roster.arrives_out_of_the_way(self, before: [Id], after: [Id]) -> Bo
 // Whether a missing item belongs just above this row, which may be the one after the last.
 pub spec fn Roster.is_arrival_due(self, order: [Id], row: Int) -> Bool {
   any id in 0..@wanted_size {
-    not order.has(id) and wanted_gap(order, id) == @gap_at(order, row)
+    not order.has(id)
+      and wanted_gap(order, id) == @gap_at(order, row)
+      and (not @holds(id) or (row == id and is_ready(order, id)))
   }
+}
+
+// Whether the rows above this id's wanted row hold just the items that are wanted above it.
+pub spec fn is_ready(order: [Id], id: Int) -> Bool {
+  0 <= id <= order.size and every row in 0..id { order[row] < id }
 }
 
 // How many of the listed items are wanted above this one.

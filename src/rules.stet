@@ -121,13 +121,21 @@ pub spec fn has_one_newcomer_at_most<T: Exact + Equal>(order: [T], wanted: [T], 
   }
 }
 
+// Whether the rows above this one hold just the items that are wanted above it, in any order.
+pub spec fn is_row_ready<T: Exact + Equal>(order: [T], wanted: [T], row: Int) -> Bool {
+  0 <= row <= min(order.size, wanted.size)
+    and every item in order[..row] { wanted[..row].has(item) }
+}
+
 // Whether a missing item belongs just above this row, which may be the one after the last. It does
-// if that would give it as many survivors above it as it has in the wanted order.
-pub spec fn is_arrival_due<T: Exact + Equal>(order: [T], wanted: [T], row: Int) -> Bool {
+// if that would give it as many survivors above it as it has in the wanted order. A held one is
+// only due in its wanted row, once that's ready.
+pub spec fn is_arrival_due<T: Exact + Equal>(order: [T], wanted: [T], held: [T], row: Int) -> Bool {
   0 <= row <= order.size and any item in wanted {
     not order.has(item)
       and order[..row].count(other => wanted.has(other))
         == order.count(other => is_above(wanted, other, item))
+      and (not held.has(item) or (row == row_of(wanted, item) and is_row_ready(order, wanted, row)))
   }
 }
 
@@ -144,7 +152,8 @@ pub spec fn can_swap<T: Exact + Equal>(order: [T], wanted: [T], held: [T]) -> Bo
 pub spec fn can_change<T: Exact + Equal>(order: [T], wanted: [T], held: [T]) -> Bool {
   any row in 0..=order.size {
     is_clear(order, held, row, order.size)
-      and (is_arrival_due(order, wanted, row) or (row < order.size and not wanted.has(order[row])))
+      and (is_arrival_due(order, wanted, held, row)
+        or (row < order.size and not wanted.has(order[row])))
   }
 }
 
@@ -154,7 +163,7 @@ pub spec fn can_replace<T: Exact + Equal>(order: [T], wanted: [T], held: [T]) ->
     any place in 0..=order.size {
       not wanted.has(item)
         and not held.has(item)
-        and is_arrival_due(order, wanted, place)
+        and is_arrival_due(order, wanted, held, place)
         and is_clear(order, held, min(row, place), max(row, place))
     }
   }

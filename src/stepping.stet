@@ -4,7 +4,7 @@ part proofs/stepping
 
 import ./changes { Changes, choose_changes }
 import ./numbering { Id }
-import ./obstacles { has_obstacle }
+import ./obstacles { has_no_obstacle, has_obstacle, stuck_has_obstacle }
 import ./proofs/lists { filter_gives_part, filter_keeps_count, same_items_same_count }
 import ./roster { Roster }
 import ./rules { has_no_repeats, have_crossed, is_above, is_part_of, passes, row_of, turnover }
@@ -26,11 +26,15 @@ pub fn advance(order: [Id], roster: Roster, limits: Limits) -> List<Id> {
   claim roster.arrives_out_of_the_way(order, result)
   claim result == order or is_closer(result, order, roster)
   claim if result == order { is_stuck(order, roster, limits) }
+  claim if result == order and has_no_obstacle(order, roster, limits) {
+    is_wanted_order(order, roster.wanted_size)
+  }
 
   next = take_step(order, roster, limits)
   if next != order { return next }
 
   released = roster.holding_only(order)
+  proof stuck_has_obstacle(order, released, limits)
   if released == roster or has_obstacle(order, roster, limits) { return next }
   take_step(order, released, limits)
 }

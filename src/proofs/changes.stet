@@ -148,10 +148,29 @@ spec fn any_covers(stretches: [Stretch], row: Int, order: [Id], roster: Roster) 
   index < stretches.size and stretches[index].covers(row, order, roster)
 }
 
-// Whether each id below `end` is either in the order, or in `missing` with its gap.
-spec fn has_all_missing(missing: [Candidate], end: Int, order: [Id]) -> Bool {
+// Whether this id could go straight into its wanted row, by itself or in place of another.
+spec fn has_room_for(id: Int, order: [Id], roster: Roster, limit: Int) -> Bool {
+  is_ready(order, id)
+    and (roster.is_clear(order, id, order.size) or any row, other in order {
+      limit >= 2
+        and id <= row
+        and other >= roster.wanted_size
+        and roster.is_clear(order, id, row + 1)
+    })
+}
+
+// Whether each id below `end` is in the order, has to wait, or is in `missing` with its gap.
+spec fn has_all_missing(
+  missing: [Candidate],
+  end: Int,
+  order: [Id],
+  roster: Roster,
+  limit: Int,
+) -> Bool {
   every id in 0..end {
-    order.has(id) or any item in missing { item.id == id and item.gap == wanted_gap(order, id) }
+    order.has(id)
+      or (roster.holds(id) and not has_room_for(id, order, roster, limit))
+      or any item in missing { item.id == id and item.gap == wanted_gap(order, id) }
   }
 }
 
@@ -170,6 +189,29 @@ spec fn Stretch.has_arrivals(self, missing: [Candidate]) -> Bool {
   any item in missing { @first_gap <= item.gap <= @last_gap }
 }
 
+// Whether this row is below the last held item, or in a stretch where something could be replaced.
+spec fn allows_arrival(row: Int, order: [Id], roster: Roster, limit: Int) -> Bool {
+  stretch = roster.stretch_at(order, row)
+  stretch == roster.stretch_at(order, order.size) or any at, id in order {
+    limit >= 2 and roster.may_leave(order, id) and roster.stretch_at(order, at) == stretch
+  }
+}
+
+proof fn ready_has_room(row: Int, order: [Id], roster: Roster, limit: Int) {
+  require 0 <= row <= order.size, allows_arrival(row, order, roster, limit)
+  claim if is_ready(order, row) and row < roster.wanted_size {
+    has_room_for(row, order, roster, limit)
+  }
+
+  prove every at in row..=order.size {
+    if roster.stretch_at(order, at) == roster.stretch_at(order, row) {
+      roster.is_clear(order, row, at)
+    }
+  } by {
+    same_stretch_is_clear(order, roster, row, at)
+  }
+}
+
 proof fn nothing_is_due(
   stretches: [Stretch],
   missing: [Candidate],
@@ -177,16 +219,18 @@ proof fn nothing_is_due(
   order: [Id],
   roster: Roster,
 ) {
-  require roster.can_list(order), has_all_missing(missing, roster.wanted_size, order)
+  require roster.can_list(order), has_all_missing(missing, roster.wanted_size, order, roster, limit)
   require stretches.size == roster.stretch_at(order, order.size) + 1
   require every row in 0..=order.size { any_covers(stretches, row, order, roster) }
   require are_quiet(stretches, stretches.size, missing, limit)
   claim roster.has_nothing_to_change(order, limit)
 
   prove every row in 0..=order.size {
-    if roster.is_arrival_due(order, row) {
+    if roster.is_arrival_due(order, row) and allows_arrival(row, order, roster, limit) {
       stretches[roster.stretch_at(order, row)].has_arrivals(missing)
     }
+  } by {
+    ready_has_room(row, order, roster, limit)
   }
 
   prove every row, id in order {

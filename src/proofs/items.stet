@@ -2,11 +2,11 @@
 
 import ../numbering { Id, stands_for }
 import ../obstacles { Obstacle, is_held_in_the_way, lists_obstacles }
-import ../roster { Roster, wanted_gap }
+import ../roster { Roster, is_ready, wanted_gap }
 import ../rules {
   are_the_obstacles, arrives_out_of_the_way, can_change, can_swap, has_no_repeats, have_crossed,
-  is_above, is_arrival_due, is_clear, is_in_the_way, keeps_held_rows, keeps_right_pairs,
-  limits_changes, limits_moves, needs_changes, nothing_can_move, passes, row_of,
+  is_above, is_arrival_due, is_clear, is_in_the_way, is_row_ready, keeps_held_rows,
+  keeps_right_pairs, limits_changes, limits_moves, needs_changes, nothing_can_move, passes, row_of,
 }
 import ../stepping { Limits, is_allowed_step, is_stuck }
 
@@ -102,7 +102,7 @@ proof fn stuck_carries_over<T: Exact + Equal>(
   claim nothing_can_move(listed, wanted, limits, held)
 
   prove every row in 0..=order.size {
-    if is_arrival_due(listed, wanted, row) { roster.is_arrival_due(order, row) }
+    if is_arrival_due(listed, wanted, held, row) { roster.is_arrival_due(order, row) }
   } by {
     same_arrival(order, listed, wanted, held, items, roster, row)
   }
@@ -186,9 +186,11 @@ proof fn same_arrival<T: Exact + Equal>(
   row: Int,
 ) {
   require is_numbered(order, listed, wanted, held, items, roster), 0 <= row <= order.size
-  claim if is_arrival_due(listed, wanted, row) { roster.is_arrival_due(order, row) }
+  claim if is_arrival_due(listed, wanted, held, row) { roster.is_arrival_due(order, row) }
 
   same_places(order, listed, wanted, held, items, roster)
+
+  prove if is_row_ready(listed, wanted, row) { is_ready(order, row) }
 
   // The row is in the same gap either way.
   same_count(order[..row], listed[..row], id => id < roster.wanted_size, other => wanted.has(other))

@@ -51,91 +51,117 @@ proof fn rank_shows_passing(order: [Id], sorted: [Id], row: Int, roster: Roster)
   }
 }
 
-spec fn has_no_obstacle(order: [Id], roster: Roster, limits: Limits) -> Bool {
-  (every row in 0..order.size { not is_held_in_the_way(order, row, roster, limits) })
-    and (limits.moves > 0 or roster.has_wanted_in_order(order))
-    and (limits.changes > 0 or roster.has_just_wanted(order))
-}
-
-// If nothing can move and nothing is in the way, each row in turn must have its wanted item.
-proof fn stuck_has_obstacle(order: [Id], roster: Roster, limits: Limits) {
+// If nothing can move and nothing is in the way, only a held newcomer can be keeping the list from
+// its wanted order.
+pub proof fn stuck_has_obstacle(order: [Id], roster: Roster, limits: Limits) {
   require roster.can_list(order)
   claim if is_stuck(order, roster, limits) and has_no_obstacle(order, roster, limits) {
     is_wanted_order(order, roster.wanted_size)
+      or any id in 0..roster.wanted_size { roster.holds(id) and not order.has(id) }
   }
 
   if is_stuck(order, roster, limits) and has_no_obstacle(order, roster, limits) {
-    rows_are_right(order, roster, limits, max(order.size, roster.wanted_size))
+    only_newcomers_are_left(order, roster, limits)
+    if every id in 0..roster.wanted_size { order.has(id) } {
+      complete_is_wanted(order, roster, limits)
+    }
   }
 }
 
-proof fn rows_are_right(order: [Id], roster: Roster, limits: Limits, end: Int) {
+// Whether each item that's waiting to leave has a held item below it.
+pub spec fn leaves_above_held(order: [Id], roster: Roster) -> Bool {
+  every row, id in order {
+    id < roster.wanted_size or not roster.is_clear(order, row, order.size)
+  }
+}
+
+pub proof fn only_newcomers_are_left(order: [Id], roster: Roster, limits: Limits) {
+  require roster.can_list(order),
+    is_stuck(order, roster, limits),
+    has_no_obstacle(order, roster, limits)
+  claim roster.has_wanted_in_order(order) and leaves_above_held(order, roster)
+  claim every id in 0..roster.wanted_size { order.has(id) or roster.holds(id) }
+
+  prove roster.has_wanted_in_order(order)
+  prove every row, id in order {
+    id < roster.wanted_size or not roster.is_clear(order, row, order.size)
+  } by {
+    same_stretch_is_clear(order, roster, row, order.size)
+  }
+
+  prove every id in 0..roster.wanted_size {
+    if not order.has(id) { roster.holds(id) }
+  } by {
+    missing_is_held(order, roster, limits, id)
+  }
+}
+
+// Any other missing item could arrive. Below the last held item it could do so by itself. Between
+// held items that are in their wanted rows, as many have to leave as to arrive, so it has a
+// partner.
+proof fn missing_is_held(order: [Id], roster: Roster, limits: Limits, id: Id) {
   require roster.can_list(order), roster.has_wanted_in_order(order)
   require roster.has_nothing_to_change(order, limits.changes),
     has_no_obstacle(order, roster, limits)
-  require 0 <= end <= max(order.size, roster.wanted_size)
-  decreases end
-  claim end <= order.size
-    and end <= roster.wanted_size
-    and every row in 0..end { order[row] == row }
+  require id < roster.wanted_size, not order.has(id)
+  claim roster.holds(id)
 
-  if end > 0 {
-    spec row = end - 1
-    rows_are_right(order, roster, limits, row)
-    if limits.changes > 0 { needs_no_change_at(order, roster, limits, row) }
-  }
-}
-
-// The first row that's wrong can't be waiting for a change. Below the last held item, that change
-// could be made. Above a held item that's in its wanted row, as many have to arrive as to leave, so
-// a pair of them could be.
-proof fn needs_no_change_at(order: [Id], roster: Roster, limits: Limits, row: Int) {
-  require roster.can_list(order), roster.has_wanted_in_order(order), limits.changes > 0
-  require roster.has_nothing_to_change(order, limits.changes),
-    has_no_obstacle(order, roster, limits)
-  require 0 <= row <= order.size, row <= roster.wanted_size, every at in 0..row { order[at] == at }
-  claim row == order.size or order[row] < roster.wanted_size
-  claim row == roster.wanted_size or order.has(row)
-
-  if order[row..].find_where(id => roster.holds(id)) is some(distance) {
-    spec end = row + distance
-    prove order[end] == end and end < roster.wanted_size and roster.is_clear(order, row, end)
-    prove every at in row..=end {
-      roster.stretch_at(order, at) == roster.stretch_at(order, row)
-    }
-
-    gaps_agree(order, roster, end, end)
-    counts_listed_below(order, end)
-    prove every id in row..end {
-      if not order.has(id) {
-        any place in row..=end { roster.is_arrival_due(order, place) }
+  if not roster.holds(id) {
+    spec place = order.find_where(other => id < other < roster.wanted_size) else order.size
+    gaps_agree(order, roster, id, place)
+    prove roster.is_arrival_due(order, place)
+    same_stretch_is_clear(order, roster, place, order.size)
+    if order[place..].find_where(other => roster.holds(other)) is some(distance) {
+      spec end = place + distance
+      spec top = if order[..place].find_last_where(other => roster.holds(other)) is some(row) {
+        row + 1
+      } else {
+        0
       }
-    } by {
-      arrival_has_place(order, roster, id, row, end)
-    }
 
-    // An unwanted item here would mean a missing one too, and the two could have been paired.
-    prove every at in 0..end { order[at] < roster.wanted_size }
-  } else {
-    prove every at in row..=order.size {
-      roster.stretch_at(order, at) == roster.stretch_at(order, order.size)
-    }
+      prove roster.holds(order[end]) and not is_held_in_the_way(order, end, roster, limits)
+      prove top == 0
+        or (roster.holds(order[top - 1]) and not is_held_in_the_way(order, top - 1, roster, limits))
+      prove order[end] == end and top <= id < end and roster.is_clear(order, top, end)
+      prove every row in top..=end {
+        roster.stretch_at(order, row) == roster.stretch_at(order, top)
+      } by {
+        same_stretch_is_clear(order, roster, top, row)
+      }
 
-    if row < roster.wanted_size and not order.has(row) {
-      arrival_has_place(order, roster, row, row, order.size)
+      prove every row in top..end { order[row] < roster.wanted_size }
+      prove every row in top..end { top <= order[row] < end }
+      pigeonhole_in_range(order[top..end], other => other, top, end)
     }
   }
 }
 
-// A missing item belongs just above the first one that's wanted below it.
-proof fn arrival_has_place(order: [Id], roster: Roster, id: Int, from: Int, to: Int) {
-  require roster.has_wanted_in_order(order), 0 <= id < roster.wanted_size, not order.has(id)
-  require 0 <= from <= to <= order.size, every at in 0..from { order[at] < id }
-  require to == order.size or id < order[to] < roster.wanted_size
-  claim any place in from..=to { roster.is_arrival_due(order, place) }
+// Once nothing is missing, the rows above a held item have no room for one that's waiting to leave.
+pub proof fn complete_is_wanted(order: [Id], roster: Roster, limits: Limits) {
+  require roster.can_list(order),
+    roster.has_wanted_in_order(order),
+    leaves_above_held(order, roster)
+  require every row in 0..order.size { not is_held_in_the_way(order, row, roster, limits) }
+  require every id in 0..roster.wanted_size { order.has(id) }
+  claim is_wanted_order(order, roster.wanted_size)
 
-  spec place = order.find_where(other => id < other < roster.wanted_size) else order.size
-  gaps_agree(order, roster, id, place)
+  prove every row, id in order {
+    if roster.holds(id) {
+      every at in 0..=row { order[at] < roster.wanted_size }
+    }
+  } by {
+    prove not is_held_in_the_way(order, row, roster, limits)
+    counts_listed_below(order, row)
+    gaps_agree(order, roster, row, row)
+  }
+
+  prove every id in order { id < roster.wanted_size }
+
+  counts_listed_below(order, roster.wanted_size)
+  prove every row, id in order { id == row } by {
+    counts_listed_below(order, id)
+    gaps_agree(order, roster, id, row)
+  }
 }
 
 proof fn gaps_agree(order: [Id], roster: Roster, id: Int, row: Int) {
