@@ -9,10 +9,12 @@ must not panic
 import ./src/numbering { number, stands_for }
 import ./src/obstacles { find_obstacles }
 import ./src/proofs/items { arrivals_carry_over, blocked_carries_over, rules_carry_over }
+import ./src/proofs/newcomers { clear_way_is_not_stuck, has_clear_way, way_stays_clear }
 import ./src/roster { Roster }
 import ./src/rules {
   are_the_obstacles, arrives_out_of_the_way, has_no_repeats, has_one_newcomer_at_most,
   keeps_held_rows, keeps_right_pairs, limits_changes, limits_moves, nothing_can_move,
+  seats_newcomers,
 }
 import ./src/stepping { advance, changes_due, is_settled }
 import ./src/swaps { disorder }
@@ -47,6 +49,7 @@ pub fn next_step<T: Key + Copy + Owned>(
   claim succeeds == (has_no_repeats(current) and has_no_repeats(wanted))
   claim if succeeds { is_gentle_step(current, result.order, wanted, limits, held) }
   claim if succeeds { arrives_out_of_the_way(current, result.order, wanted, held) }
+  claim if succeeds { seats_newcomers(current, result.order, wanted, limits, held) }
   claim if succeeds {
     match result.status {
       :settled => result.order == wanted
@@ -77,7 +80,7 @@ pub fn next_step<T: Key + Copy + Owned>(
     numbered.current, next, current, order, wanted, held, numbered.items, roster, limits,
   )
   proof arrivals_carry_over(
-    numbered.current, next, current, order, wanted, held, numbered.items, roster,
+    numbered.current, next, current, order, wanted, held, numbered.items, roster, limits,
   )
   Step { order, status }
 }
@@ -98,6 +101,7 @@ pub fn series<T: Key + Copy + Owned>(
   claim if succeeds {
     every at in 1..result.orders.size {
       arrives_out_of_the_way(result.orders[at - 1], result.orders[at], wanted, held)
+        and seats_newcomers(result.orders[at - 1], result.orders[at], wanted, limits, held)
     }
   }
 
@@ -124,9 +128,12 @@ pub fn series<T: Key + Copy + Owned>(
   while not is_settled(order, roster) {
     // `order` is always the last of `orders`, written as ids.
     invariant roster.can_list(order) and stands_for(order, orders[orders.size - 1], numbered.items)
+    invariant if is_free(current, limits, held) { has_clear_way(order, roster, limits) }
     decreases (changes_due(order, roster.wanted_size), disorder(order))
 
     next = advance(order, roster, limits)
+    proof clear_way_is_not_stuck(order, roster, limits)
+    proof way_stays_clear(order, next, roster, limits)
     if next == order {
       found = find_obstacles(order, numbered, roster, limits)
       spec last = orders[orders.size - 1]
@@ -155,6 +162,7 @@ pub fn series<T: Key + Copy + Owned>(
       held,
       numbered.items,
       roster,
+      limits,
     )
     orders.push(shown)
     order = next

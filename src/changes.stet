@@ -34,16 +34,28 @@ pub fn choose_changes(order: [Id], roster: Roster, limit: Int) -> Changes {
   proved require roster.can_list(order), limit >= 0
   claim result.size() <= limit and result.suits(order, roster)
   claim result.keeps_held_rows(order, roster)
+  claim result.goes_down_to(roster.stretch_at(order, order.size))
+    and result.seats_newcomers(order, roster)
   claim if result.size() == 0 { roster.has_nothing_to_change(order, limit) }
 
   (missing, waiting) = missing_items(order, roster, limit)
   stretches = split_at_held(order, roster)
+  proof newcomer_has_stretch(missing, stretches, order, roster, limit)
   var changes = Changes {}, next: Size = 0
   for index, stretch in stretches {
     invariant next <= missing.size and changes.suits(order, roster)
     invariant changes.keeps_held_rows(order, roster) and changes.ends_above(index, order, roster)
     invariant every arrival in changes.arrivals {
       every i in next..missing.size { arrival.id < missing[i].id }
+    }
+
+    invariant changes.goes_down_to(index - 1) and changes.seats_newcomers(order, roster)
+    invariant if starts_with_newcomer(missing, roster) and index < stretches.size {
+      if index <= roster.stretch_at(order, missing[0].id) {
+        next == 0 and changes.size() == 0
+      } else {
+        next > 0
+      }
     }
 
     invariant if changes.size() == 0 { are_quiet(stretches, index, missing, limit) }
@@ -118,6 +130,11 @@ fn missing_items(order: [Id], roster: Roster, limit: Int) -> (List<Candidate>, L
     }
   }
 
+  claim every i, item in result.0 {
+    item.gap == wanted_gap(order, item.id)
+      and if roster.holds(item.id) { i == 0 and has_room_for(item.id, order, roster, limit) }
+  }
+
   claim has_all_missing(result.0, roster.wanted_size, order, roster, limit)
 
   rows = roster.rows_in(order)
@@ -158,13 +175,14 @@ fn split_at_held(order: [Id], roster: Roster) -> List<Stretch> {
   proved require roster.can_list(order)
   claim result.size == roster.stretch_at(order, order.size) + 1
   claim every index, part in result { are_unwanted_in(part.unwanted, index, order, roster) }
-  claim are_in_order(result)
+  claim are_in_order(result) and end_at_held(result, order, order.size, roster)
   claim every row in 0..=order.size { any_covers(result, row, order, roster) }
 
   var stretches = List<Stretch>(), stretch = Stretch { first_gap: 0, last_gap: 0 }
   for row, id in order {
     invariant stretches.size == roster.stretch_at(order, row)
     invariant stretch.last_gap == roster.gap_at(order, row)
+    invariant end_at_held(stretches + [stretch], order, row, roster)
     invariant every item in stretch.unwanted { row_of(order, item.id) < row }
     invariant stretch.first_gap <= stretch.last_gap and are_in_order(stretches)
     invariant every part in stretches { part.first_gap <= part.last_gap <= stretch.first_gap }
@@ -256,12 +274,13 @@ pub fn Changes.remove_departures(self, order: [Id]) -> List<Id> {
 // of the stretch if there's none. Any higher, and that item would have to spend a move to pass it.
 pub fn Changes.insert_arrivals(self, order: [Id], roster: Roster) -> List<Id> {
   proved require roster.can_list(order), has_no_repeats(order + @arriving())
-  proved require @arrives_in_order(roster)
+  proved require @arrives_in_order(roster), @goes_down_to(roster.stretch_at(order, order.size))
   claim is_permutation(result, order + @arriving())
   claim has_no_repeats(result) and is_part_of(order, result)
   claim if @arrivals.size == 0 { result == order }
   claim every row in 0..order.size { @is_shifted(row, order, result, roster) }
   claim roster.arrives_out_of_the_way(order, result)
+  claim @are_placed(order, result, roster)
 
   best = best_from_each_row(order, roster)
   var merged = List<Id>(), next: Size = 0, stretch = 0
@@ -279,6 +298,9 @@ pub fn Changes.insert_arrivals(self, order: [Id], roster: Roster) -> List<Id> {
     invariant starts_stretch(top, merged, order, roster)
     invariant row == order.size or arrivals_beat(best[row], top, merged, order)
     invariant next == ids.size or arrivals_beat(ids[next], 0, merged, order)
+    invariant @are_placed(order, merged, roster)
+      and holds_above(merged, merged.size, order, roster) == stretch
+    invariant @is_next_due(next, stretch, row, best, order, merged, roster)
 
     while @arrivals.get(next) is some(arrival)
         and arrival.stretch <= stretch
@@ -292,7 +314,11 @@ pub fn Changes.insert_arrivals(self, order: [Id], roster: Roster) -> List<Id> {
       invariant starts_stretch(top, merged, order, roster)
       invariant arrivals_beat(best[row], top, merged, order)
       invariant next == ids.size or arrivals_beat(ids[next], 0, merged, order)
+      invariant @are_placed(order, merged, roster)
+        and holds_above(merged, merged.size, order, roster) == stretch
+      invariant @is_next_due(next, stretch, row, best, order, merged, roster)
 
+      proof arrival_is_placed(self, next, order, merged, roster)
       proof stays_out_of_the_way(merged, arrival.id, 0, order, roster)
       merged.push(arrival.id)
       next += 1
@@ -300,6 +326,7 @@ pub fn Changes.insert_arrivals(self, order: [Id], roster: Roster) -> List<Id> {
 
     proof counts_arrivals_above(self, next, stretch)
     proof stays_out_of_the_way(merged, id, top, order, roster)
+    proof listed_item_is_placed(self, id, order, merged, roster)
     merged.push(id)
     if roster.is_held[id] {
       stretch += 1
@@ -310,6 +337,7 @@ pub fn Changes.insert_arrivals(self, order: [Id], roster: Roster) -> List<Id> {
   spec front = merged
   merged.append(@arrivals[next..].map(arrival => arrival.id))
   prove merged == front + ids[next..]
+  proof rest_are_placed(self, next, order, front, roster)
   proof filter_none(ids[next..], each => order.has(each))
   prove merged.filter(each => order.has(each)) == order
   proof permutation_has_no_repeats(merged, order + ids)
@@ -327,7 +355,7 @@ fn best_from_each_row(order: [Id], roster: Roster) -> List<Id> {
   var best = List<Id>.filled(order.size, 0), least: Id = roster.wanted_size
   for row, id in reverse order {
     invariant best.size == order.size and least <= roster.wanted_size
-    invariant row == order.size or least == best[row]
+    invariant least == if row < order.size { best[row] } else { roster.wanted_size }
     invariant every at in row..order.size { is_best_from(at, best, order, roster) }
 
     least = if roster.is_held[id] { roster.wanted_size } else { min(least, id) }
@@ -350,6 +378,37 @@ pub spec fn Changes.arrives_in_order(self, roster: Roster) -> Bool {
   every i, arrival in @arrivals {
     arrival.id < roster.wanted_size and every j in 0..i { @arrivals[j].id < arrival.id }
   }
+}
+
+// Whether the arrivals go from the top down, and no lower than this stretch.
+pub spec fn Changes.goes_down_to(self, last: Int) -> Bool {
+  every i, arrival in @arrivals {
+    arrival.stretch <= last and every j in 0..i { @arrivals[j].stretch <= arrival.stretch }
+  }
+}
+
+// Whether a held newcomer only arrives once its row is ready, and in that row's stretch.
+pub spec fn Changes.seats_newcomers(self, order: [Id], roster: Roster) -> Bool {
+  every arrival in @arrivals {
+    if roster.holds(arrival.id) {
+      is_ready(order, arrival.id) and arrival.stretch == roster.stretch_at(order, arrival.id)
+    }
+  }
+}
+
+// Whether each arrival is in the stretch that was chosen for it, and no lower than it has to be.
+pub spec fn Changes.are_placed(self, before: [Id], after: [Id], roster: Roster) -> Bool {
+  opaque
+  roster.arrives_no_lower(before, after) and every row, id in after {
+    before.has(id) or any arrival in @arrivals {
+      arrival.id == id and arrival.stretch == holds_above(after, row, before, roster)
+    }
+  }
+}
+
+// How many of the items above this row were held before the step.
+pub spec fn holds_above(after: [Id], row: Int, before: [Id], roster: Roster) -> Int {
+  after[..row.clamp(0, after.size)].count(id => roster.holds(id) and before.has(id))
 }
 
 // How many items arrive in this stretch and those above it.

@@ -98,6 +98,32 @@ pub spec fn Roster.arrives_out_of_the_way(self, before: [Id], after: [Id]) -> Bo
   }
 }
 
+// Whether the arrivals are in their wanted order, and each is at the top of its stretch or just
+// below an item that's wanted above it.
+pub spec fn Roster.arrives_no_lower(self, before: [Id], after: [Id]) -> Bool {
+  every row, id in after {
+    if not before.has(id) {
+      @may_follow(id, row, before, after)
+        and every upper in 0..row { before.has(after[upper]) or after[upper] < id }
+    }
+  }
+}
+
+pub spec fn Roster.may_follow(self, id: Id, row: Int, before: [Id], after: [Id]) -> Bool {
+  row == 0
+    or (0 < row <= after.size
+      and (after[row - 1] < id or (@holds(after[row - 1]) and before.has(after[row - 1]))))
+}
+
+// Whether each held newcomer that arrived had its row ready, and went into it.
+pub spec fn Roster.seats_newcomers(self, before: [Id], after: [Id]) -> Bool {
+  every row, id in after {
+    if @holds(id) and not before.has(id) {
+      row == id and is_ready(before, id) and is_ready(after, id)
+    }
+  }
+}
+
 // Whether a missing item belongs just above this row, which may be the one after the last.
 pub spec fn Roster.is_arrival_due(self, order: [Id], row: Int) -> Bool {
   any id in 0..@wanted_size {

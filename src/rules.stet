@@ -127,6 +127,24 @@ pub spec fn is_row_ready<T: Exact + Equal>(order: [T], wanted: [T], row: Int) ->
     and every item in order[..row] { wanted[..row].has(item) }
 }
 
+// A held newcomer only arrives once its wanted row is ready, and only in that row. The exception is
+// a step that starts with nothing else that can move, and no obstacle.
+pub spec fn seats_newcomers<T: Equal + Owned>(
+  before: [T],
+  after: [T],
+  wanted: [T],
+  limits: Limits,
+  held: [T],
+) -> Bool {
+  (every row, item in after {
+    if is_held_newcomer(before, wanted, held, item) {
+      row == row_of(wanted, item) and is_row_ready(before, wanted, row)
+    }
+  })
+    or (nothing_can_move(before, wanted, limits, held)
+      and are_the_obstacles([], before, wanted, limits, held))
+}
+
 // Whether a missing item belongs just above this row, which may be the one after the last. It does
 // if that would give it as many survivors above it as it has in the wanted order. A held one is
 // only due in its wanted row, once that's ready.

@@ -2,11 +2,12 @@
 
 part proofs/stepping
 
-import ./changes { Changes, choose_changes }
+import ./changes { Changes, choose_changes, holds_above }
 import ./numbering { Id }
 import ./obstacles { has_no_obstacle, has_obstacle, stuck_has_obstacle }
 import ./proofs/lists { filter_gives_part, filter_keeps_count, same_items_same_count }
-import ./roster { Roster }
+import ./proofs/newcomers { newcomer_is_seated, sinks_no_better }
+import ./roster { Roster, is_ready }
 import ./rules { has_no_repeats, have_crossed, is_above, is_part_of, passes, row_of, turnover }
 import ./swaps { disorder, keeps_sorted_pairs, swap_neighbors }
 
@@ -26,6 +27,8 @@ pub fn advance(order: [Id], roster: Roster, limits: Limits) -> List<Id> {
   claim roster.arrives_out_of_the_way(order, result)
   claim result == order or is_closer(result, order, roster)
   claim if result == order { is_stuck(order, roster, limits) }
+  claim roster.seats_newcomers(order, result)
+    or (is_stuck(order, roster, limits) and has_no_obstacle(order, roster, limits))
   claim if result == order and has_no_obstacle(order, roster, limits) {
     is_wanted_order(order, roster.wanted_size)
   }
@@ -47,10 +50,12 @@ fn take_step(order: [Id], roster: Roster, limits: Limits) -> List<Id> {
   claim roster.arrives_out_of_the_way(order, result)
   claim result == order or is_closer(result, order, roster)
   claim if result == order { is_stuck(order, roster, limits) }
+  claim roster.seats_newcomers(order, result)
 
   changes = choose_changes(order, roster, limits.changes)
   remaining = changes.remove_departures(order)
   swapped = swap_neighbors(remaining, roster, limits.moves)
+  proof held_items_stay(order, remaining, swapped, changes, roster)
   next = changes.insert_arrivals(swapped, roster)
   proof phases_add_up(order, remaining, swapped, next, changes, roster)
   proof changes_are_made(order, remaining, swapped, next, changes, roster)
@@ -68,6 +73,8 @@ fn take_step(order: [Id], roster: Roster, limits: Limits) -> List<Id> {
     held_row_is_kept(order, remaining, swapped, next, changes, roster, row)
   }
 
+  proof none_is_passed_by_worse(order, remaining, swapped, next)
+  proof arrivals_land(order, swapped, next, changes, roster, limits)
   next
 }
 

@@ -117,7 +117,10 @@ spec fn is_best_from(row: Int, best: [Id], order: [Id], roster: Roster) -> Bool 
     and if roster.holds(order[row]) {
       best[row] == roster.wanted_size
     } else {
-      best[row] <= order[row] and (row + 1 == best.size or best[row] <= best[row + 1])
+      best[row] <= order[row]
+        and (row + 1 == best.size or best[row] <= best[row + 1])
+        and (best[row] == order[row]
+          or best[row] == if row + 1 < best.size { best[row + 1] } else { roster.wanted_size })
     }
 }
 
@@ -135,6 +138,141 @@ proof fn stays_out_of_the_way(merged: [Id], id: Id, top: Int, order: [Id], roste
   require roster.arrives_out_of_the_way(order, merged), starts_stretch(top, merged, order, roster)
   require arrivals_beat(id, top, merged, order) or (roster.holds(id) and order.has(id))
   claim roster.arrives_out_of_the_way(order, merged + [id])
+}
+
+// Whether the next arrival could go at the end of `merged`, unless it belongs further down.
+spec fn Changes.is_next_due(
+  self,
+  next: Int,
+  stretch: Int,
+  row: Int,
+  best: [Id],
+  order: [Id],
+  merged: [Id],
+  roster: Roster,
+) -> Bool {
+  if 0 <= next < @arrivals.size and @arrivals[next].stretch <= stretch {
+    id = @arrivals[next].id
+    @arrivals[next].stretch == stretch
+      and (roster.may_follow(id, merged.size, order, merged)
+        or (0 <= row < best.size and best[row] <= id))
+  }
+}
+
+spec fn Changes.fits_at_end(self, next: Int, order: [Id], merged: [Id], roster: Roster) -> Bool {
+  0 <= next < @arrivals.size
+    and @arrivals[next].stretch == holds_above(merged, merged.size, order, roster)
+    and roster.may_follow(@arrivals[next].id, merged.size, order, merged)
+    and arrivals_beat(@arrivals[next].id, 0, merged, order)
+}
+
+proof fn arrival_is_placed(changes: Changes, next: Int, order: [Id], merged: [Id], roster: Roster) {
+  require changes.are_placed(order, merged, roster),
+    changes.fits_at_end(next, order, merged, roster)
+  claim changes.are_placed(order, merged + [changes.arrivals[next].id], roster)
+
+  spec longer = merged + [changes.arrivals[next].id]
+  prove every row in 0..=merged.size {
+    holds_above(longer, row, order, roster) == holds_above(merged, row, order, roster)
+  }
+}
+
+proof fn listed_item_is_placed(
+  changes: Changes,
+  id: Id,
+  order: [Id],
+  merged: [Id],
+  roster: Roster,
+) {
+  require changes.are_placed(order, merged, roster), order.has(id)
+  claim changes.are_placed(order, merged + [id], roster)
+
+  prove every row in 0..=merged.size {
+    holds_above(merged + [id], row, order, roster) == holds_above(merged, row, order, roster)
+  }
+}
+
+proof fn rest_are_placed(changes: Changes, next: Int, order: [Id], merged: [Id], roster: Roster) {
+  spec ids = changes.arriving()
+
+  require changes.are_placed(order, merged, roster), changes.arrives_in_order(roster)
+  require changes.goes_down_to(holds_above(merged, merged.size, order, roster))
+  require every id in ids { not order.has(id) }
+  require next == ids.size or changes.fits_at_end(next, order, merged, roster)
+  decreases changes.arrivals.size - next
+
+  claim changes.are_placed(order, merged + ids[next..], roster)
+
+  if next < ids.size {
+    arrival_is_placed(changes, next, order, merged, roster)
+    rest_are_placed(changes, next + 1, order, merged + [ids[next]], roster)
+    prove merged + [ids[next]] + ids[next + 1..] == merged + ids[next..]
+  }
+}
+
+// Whether the stretches on each side of a held item end and start at its gaps, above the row `end`.
+spec fn end_at_held(stretches: [Stretch], order: [Id], end: Int, roster: Roster) -> Bool {
+  every row, id in order {
+    if row < end and roster.holds(id) {
+      index = roster.stretch_at(order, row)
+      index + 1 < stretches.size
+        and stretches[index].last_gap == roster.gap_at(order, row)
+        and stretches[index + 1].first_gap == roster.gap_at(order, row + 1)
+    }
+  }
+}
+
+spec fn starts_with_newcomer(missing: [Candidate], roster: Roster) -> Bool {
+  missing.size > 0 and roster.holds(missing[0].id)
+}
+
+// A held newcomer that needn't wait is due in the stretch of its wanted row and in none above, and
+// can arrive there.
+proof fn newcomer_has_stretch(
+  missing: [Candidate],
+  stretches: [Stretch],
+  order: [Id],
+  roster: Roster,
+  limit: Int,
+) {
+  require roster.can_list(order), stretches.size == roster.stretch_at(order, order.size) + 1
+  require are_in_order(stretches), end_at_held(stretches, order, order.size, roster)
+  require every row in 0..=order.size { any_covers(stretches, row, order, roster) }
+  require if starts_with_newcomer(missing, roster) {
+    missing[0].id < roster.wanted_size
+      and missing[0].gap == wanted_gap(order, missing[0].id)
+      and has_room_for(missing[0].id, order, roster, limit)
+  }
+
+  claim if starts_with_newcomer(missing, roster) {
+    home = roster.stretch_at(order, missing[0].id)
+    home < stretches.size
+      and (every index in 0..home {
+        stretches[index].first_gap <= stretches[index].last_gap < missing[0].gap
+      })
+      and stretches[home].first_gap <= missing[0].gap <= stretches[home].last_gap
+      and (home == stretches.size - 1 or (limit >= 2 and stretches[home].unwanted.size > 0))
+  }
+
+  if starts_with_newcomer(missing, roster) {
+    spec id = missing[0].id
+    ready_has_all_above(order, id)
+    prove roster.gap_at(order, id) == id and any_covers(stretches, id, order, roster)
+    prove every row in id..=order.size {
+      if roster.is_clear(order, id, row) {
+        roster.stretch_at(order, row) == roster.stretch_at(order, id)
+      }
+    } by {
+      same_stretch_is_clear(order, roster, id, row)
+    }
+
+    if order[..id].find_last_where(other => roster.holds(other)) is some(row) {
+      same_stretch_is_clear(order, roster, row + 1, id)
+      counts_grow(order, roster, row, id)
+      prove roster.stretch_at(order, id) == roster.stretch_at(order, row) + 1
+      prove stretches[roster.stretch_at(order, row)].last_gap < id
+    }
+  }
 }
 
 // Whether the stretch has this row's gap, and has something to lose if this row's item may leave.

@@ -1,12 +1,13 @@
 // What's proved of a step between lists of ids also holds of the items that they stand for.
 
 import ../numbering { Id, stands_for }
-import ../obstacles { Obstacle, is_held_in_the_way, lists_obstacles }
+import ../obstacles { Obstacle, has_no_obstacle, is_held_in_the_way, lists_obstacles }
 import ../roster { Roster, is_ready, wanted_gap }
 import ../rules {
   are_the_obstacles, arrives_out_of_the_way, can_change, can_swap, has_no_repeats, have_crossed,
   is_above, is_arrival_due, is_clear, is_in_the_way, is_row_ready, keeps_held_rows,
   keeps_right_pairs, limits_changes, limits_moves, needs_changes, nothing_can_move, passes, row_of,
+  seats_newcomers,
 }
 import ../stepping { Limits, is_allowed_step, is_stuck }
 
@@ -56,7 +57,7 @@ pub proof fn rules_carry_over<T: Exact + Equal>(
   same_count(from, before, id => not to.has(id), item => not after.has(item))
 }
 
-pub proof fn arrivals_carry_over<T: Exact + Equal>(
+pub proof fn arrivals_carry_over<T: Equal + Owned>(
   from: [Id],
   to: [Id],
   before: [T],
@@ -65,11 +66,25 @@ pub proof fn arrivals_carry_over<T: Exact + Equal>(
   held: [T],
   items: [T],
   roster: Roster,
+  limits: Limits,
 ) {
   require is_numbered(from, before, wanted, held, items, roster)
   require is_numbered(to, after, wanted, held, items, roster)
   require roster.arrives_out_of_the_way(from, to)
+  require roster.seats_newcomers(from, to)
+    or (is_stuck(from, roster, limits) and has_no_obstacle(from, roster, limits))
   claim arrives_out_of_the_way(before, after, wanted, held)
+  claim seats_newcomers(before, after, wanted, limits, held)
+
+  if roster.seats_newcomers(from, to) {
+    same_places(to, after, wanted, held, items, roster)
+    same_rows(from, before, items)
+    prove every row in 0..wanted.size {
+      if is_ready(from, row) { is_row_ready(before, wanted, row) }
+    }
+  } else {
+    blocked_carries_over([], from, before, wanted, held, items, roster, limits)
+  }
 }
 
 // Whether `order` and `roster` are the numbered form of `listed`, `wanted` and `held`.

@@ -169,3 +169,77 @@ proof fn changes_are_made(
   filter_gives_part(next, id => id < size)
   pigeonhole_in_range(next.filter(id => id < size), id => id, 0, size)
 }
+
+proof fn held_items_stay(
+  order: [Id],
+  remaining: [Id],
+  swapped: [Id],
+  changes: Changes,
+  roster: Roster,
+) {
+  require changes.suits(order, roster), is_permutation(swapped, remaining)
+  require remaining == order.filter(id => not changes.departures.has(id))
+  claim roster.stretch_at(swapped, swapped.size) == roster.stretch_at(order, order.size)
+  claim every id in swapped { order.has(id) }
+  claim every id in order { swapped.has(id) != changes.departures.has(id) }
+
+  filter_keeps_count(order, id => not changes.departures.has(id), id => roster.holds(id))
+}
+
+proof fn none_is_passed_by_worse(order: [Id], remaining: [Id], swapped: [Id], next: [Id]) {
+  require is_part_of(remaining, order),
+    keeps_sorted_pairs(remaining, swapped),
+    is_part_of(swapped, next)
+  require every id in order { next.has(id) == remaining.has(id) }
+  claim sinks_no_better(order, next)
+}
+
+// Says where the arrivals are, in terms of the order that the step started from.
+proof fn arrivals_land(
+  order: [Id],
+  swapped: [Id],
+  next: [Id],
+  changes: Changes,
+  roster: Roster,
+  limits: Limits,
+) {
+  require roster.can_list(next),
+    is_allowed_step(order, next, roster, limits),
+    sinks_no_better(order, next)
+  require every id in next { swapped.has(id) == order.has(id) }
+  require changes.are_placed(swapped, next, roster), changes.seats_newcomers(order, roster)
+  require roster.arrives_out_of_the_way(order, next)
+  claim roster.seats_newcomers(order, next)
+
+  prove roster.arrives_no_lower(order, next)
+  prove every row in 0..next.size {
+    holds_above(next, row, swapped, roster) == roster.stretch_at(order, row)
+  } by {
+    stretches_keep_rows(order, swapped, next, roster, row)
+  }
+
+  prove every row, id in next {
+    if roster.holds(id) and not order.has(id) {
+      row == id and is_ready(order, id) and is_ready(next, id)
+    }
+  } by {
+    newcomer_is_seated(order, next, roster, limits, row)
+  }
+}
+
+proof fn stretches_keep_rows(order: [Id], swapped: [Id], next: [Id], roster: Roster, end: Int) {
+  require has_no_repeats(next), 0 <= end <= next.size
+  require every id in next { swapped.has(id) == order.has(id) }
+  require every row, id in order {
+    if roster.holds(id) { row < next.size and next[row] == id }
+  }
+
+  decreases end
+  claim holds_above(next, end, swapped, roster) == roster.stretch_at(order, end)
+
+  if end > 0 {
+    stretches_keep_rows(order, swapped, next, roster, end - 1)
+    prove (roster.holds(next[end - 1]) and swapped.has(next[end - 1]))
+      == (end <= order.size and roster.holds(order[end - 1]))
+  }
+}
