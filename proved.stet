@@ -1,8 +1,9 @@
 // Laws that go beyond one call. A release proves them, and nothing imports this file.
 
-import ./reorder { Limits, Obstacle, is_gentle_series, is_gentle_step }
+import ./reorder { Limits, Obstacle, is_gentle_series, is_gentle_step, series }
 import ./src/rules {
-  has_no_repeats, have_crossed, is_above, is_in_the_way, is_obstacle, needs_moves, passes, row_of,
+  are_the_obstacles, has_no_repeats, has_one_newcomer_at_most, have_crossed, is_above,
+  is_in_the_way, is_obstacle, needs_moves, passes, row_of,
 }
 
 // Once there's an obstacle, no series of steps that keeps the rules gets to the wanted order,
@@ -22,6 +23,46 @@ pub proof fn obstacles_are_real<T: Equal + Owned>(
 
   prove every at in 0..orders.size { orders[at] != wanted } by {
     obstacle_lasts(obstacle, start, orders, wanted, limits, held, at)
+  }
+}
+
+// With one held newcomer at most, a series ends with just the obstacles that it began with. So it
+// settles exactly when it began with none.
+pub proof fn ends_with_its_first_obstacles<T: Key + Copy + Owned>(
+  current: [T],
+  wanted: [T],
+  limits: Limits,
+  held: [T],
+) {
+  require has_no_repeats(current),
+    has_no_repeats(wanted),
+    has_one_newcomer_at_most(current, wanted, held)
+  claim match series(current, wanted, limits, held).ending {
+    :settled => are_the_obstacles([], current, wanted, limits, held)
+    :blocked(found) => are_the_obstacles(found, current, wanted, limits, held)
+  }
+
+  spec orders = series(current, wanted, limits, held).orders
+  prove every obstacle: Obstacle<T> {
+    if is_obstacle(obstacle, current, wanted, limits, held) {
+      is_obstacle(obstacle, orders[orders.size - 1], wanted, limits, held)
+    }
+  } by {
+    obstacle_lasts(obstacle, current, orders, wanted, limits, held, orders.size - 1)
+  }
+
+  prove every item in current {
+    if held.has(item) and is_in_the_way(current, wanted, item, limits.changes) {
+      is_obstacle(:held(item), orders[orders.size - 1], wanted, limits, held)
+    }
+  }
+
+  prove if limits.moves == 0 and needs_moves(current, wanted) {
+    is_obstacle(:no_moves_allowed, orders[orders.size - 1], wanted, limits, held)
+  }
+
+  prove if is_obstacle(:no_changes_allowed, current, wanted, limits, held) {
+    is_obstacle(:no_changes_allowed, orders[orders.size - 1], wanted, limits, held)
   }
 }
 

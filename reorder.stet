@@ -8,11 +8,15 @@ must not panic
 
 import ./src/numbering { number, stands_for }
 import ./src/obstacles { find_obstacles }
-import ./src/proofs/items { arrivals_carry_over, blocked_carries_over, rules_carry_over }
+import ./src/proofs/items {
+  arrivals_carry_over, blocked_carries_over, newcomers_carry_over, old_obstacles_carry_over,
+  rules_carry_over,
+}
 import ./src/proofs/newcomers { clear_way_is_not_stuck, has_clear_way, way_stays_clear }
+import ./src/proofs/no_new_obstacle { makes_no_obstacle }
 import ./src/roster { Roster }
 import ./src/rules {
-  are_the_obstacles, arrives_out_of_the_way, has_no_repeats, has_one_newcomer_at_most,
+  are_the_obstacles, arrives_out_of_the_way, has_no_repeats, has_one_newcomer_at_most, is_obstacle,
   keeps_held_rows, keeps_right_pairs, limits_changes, limits_moves, nothing_can_move,
   seats_newcomers,
 }
@@ -117,18 +121,24 @@ pub fn series<T: Key + Copy + Owned>(
   claim if succeeds
       and result.ending is :blocked(found)
       and has_one_newcomer_at_most(current, wanted, held) {
-    are_the_obstacles(found, current, wanted, limits, held)
+    every obstacle in found { is_obstacle(obstacle, current, wanted, limits, held) }
   }
 
   claim terminates
 
   numbered = number(current, wanted)
   roster = Roster.of(numbered.items, wanted.size, held)
+  proof newcomers_carry_over(numbered.current, current, wanted, held, numbered.items, roster)
   var order = copy numbered.current, orders: List<List<T>> = [copy current]
   while not is_settled(order, roster) {
     // `order` is always the last of `orders`, written as ids.
     invariant roster.can_list(order) and stands_for(order, orders[orders.size - 1], numbered.items)
     invariant if is_free(current, limits, held) { has_clear_way(order, roster, limits) }
+    invariant if roster.has_one_newcomer_at_most(numbered.current) {
+      roster.has_one_newcomer_at_most(order)
+        and makes_no_obstacle(numbered.current, order, roster, limits)
+    }
+
     decreases (changes_due(order, roster.wanted_size), disorder(order))
 
     next = advance(order, roster, limits)
@@ -138,6 +148,9 @@ pub fn series<T: Key + Copy + Owned>(
       found = find_obstacles(order, numbered, roster, limits)
       spec last = orders[orders.size - 1]
       proof blocked_carries_over(found, order, last, wanted, held, numbered.items, roster, limits)
+      proof old_obstacles_carry_over(
+        found, order, numbered.current, current, wanted, held, numbered.items, roster, limits,
+      )
       return Series { orders, ending: :blocked(found) }
     }
 

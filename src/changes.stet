@@ -36,6 +36,7 @@ pub fn choose_changes(order: [Id], roster: Roster, limit: Int) -> Changes {
   claim result.keeps_held_rows(order, roster)
   claim result.goes_down_to(roster.stretch_at(order, order.size))
     and result.seats_newcomers(order, roster)
+  claim result.are_due(order, roster)
   claim if result.size() == 0 { roster.has_nothing_to_change(order, limit) }
 
   (missing, waiting) = missing_items(order, roster, limit)
@@ -50,6 +51,7 @@ pub fn choose_changes(order: [Id], roster: Roster, limit: Int) -> Changes {
     }
 
     invariant changes.goes_down_to(index - 1) and changes.seats_newcomers(order, roster)
+    invariant every arrival in changes.arrivals { is_due_in(arrival, stretches, order) }
     invariant if starts_with_newcomer(missing, roster) and index < stretches.size {
       if index <= roster.stretch_at(order, missing[0].id) {
         next == 0 and changes.size() == 0
@@ -103,6 +105,8 @@ pub fn choose_changes(order: [Id], roster: Roster, limit: Int) -> Changes {
   prove if changes.size() == 0 { roster.has_nothing_to_change(order, limit) } by {
     nothing_is_due(stretches, missing, limit, order, roster)
   }
+
+  proof arrivals_are_due(changes, stretches, order, roster)
 
   changes
 }
@@ -384,6 +388,22 @@ pub spec fn Changes.arrives_in_order(self, roster: Roster) -> Bool {
 pub spec fn Changes.goes_down_to(self, last: Int) -> Bool {
   every i, arrival in @arrivals {
     arrival.stretch <= last and every j in 0..i { @arrivals[j].stretch <= arrival.stretch }
+  }
+}
+
+// Whether each arrival's stretch is on the side of every held item where it's due.
+pub spec fn Changes.are_due(self, order: [Id], roster: Roster) -> Bool {
+  every arrival in @arrivals {
+    every row, id in order {
+      if roster.holds(id) {
+        roster.is_due_beside(
+          order,
+          arrival.id,
+          row,
+          arrival.stretch <= roster.stretch_at(order, row),
+        )
+      }
+    }
   }
 }
 

@@ -115,6 +115,32 @@ pub spec fn Roster.may_follow(self, id: Id, row: Int, before: [Id], after: [Id])
       and (after[row - 1] < id or (@holds(after[row - 1]) and before.has(after[row - 1]))))
 }
 
+// Whether each arrival is on the side of every held item where it was due.
+pub spec fn Roster.arrives_where_due(self, before: [Id], after: [Id]) -> Bool {
+  every row, id in after {
+    every at, other in before {
+      if not before.has(id) and @holds(other) { @is_due_beside(before, id, at, row < at) }
+    }
+  }
+}
+
+// Whether this missing item could go above the item in this row, or below it, as `goes_above` says.
+pub spec fn Roster.is_due_beside(self, order: [Id], id: Id, row: Int, goes_above: Bool) -> Bool {
+  if goes_above {
+    wanted_gap(order, id) <= @gap_at(order, row)
+  } else {
+    wanted_gap(order, id) >= @gap_at(order, row + 1)
+  }
+}
+
+pub spec fn Roster.has_one_newcomer_at_most(self, order: [Id]) -> Bool {
+  every a in 0..@wanted_size {
+    every b in 0..a {
+      not (@holds(a) and @holds(b)) or order.has(a) or order.has(b)
+    }
+  }
+}
+
 // Whether each held newcomer that arrived had its row ready, and went into it.
 pub spec fn Roster.seats_newcomers(self, before: [Id], after: [Id]) -> Bool {
   every row, id in after {

@@ -7,6 +7,10 @@ import ./numbering { Id }
 import ./obstacles { has_no_obstacle, has_obstacle, stuck_has_obstacle }
 import ./proofs/lists { filter_gives_part, filter_keeps_count, same_items_same_count }
 import ./proofs/newcomers { newcomer_is_seated, sinks_no_better }
+import ./proofs/no_new_obstacle {
+  exception_makes_no_obstacle, makes_no_obstacle, step_makes_no_obstacle,
+}
+import ./proofs/places { counts_grow }
 import ./roster { Roster, is_ready }
 import ./rules { has_no_repeats, have_crossed, is_above, is_part_of, passes, row_of, turnover }
 import ./swaps { disorder, keeps_sorted_pairs, swap_neighbors }
@@ -29,6 +33,10 @@ pub fn advance(order: [Id], roster: Roster, limits: Limits) -> List<Id> {
   claim if result == order { is_stuck(order, roster, limits) }
   claim roster.seats_newcomers(order, result)
     or (is_stuck(order, roster, limits) and has_no_obstacle(order, roster, limits))
+  claim if roster.has_one_newcomer_at_most(order) {
+    makes_no_obstacle(order, result, roster, limits)
+  }
+
   claim if result == order and has_no_obstacle(order, roster, limits) {
     is_wanted_order(order, roster.wanted_size)
   }
@@ -39,7 +47,9 @@ pub fn advance(order: [Id], roster: Roster, limits: Limits) -> List<Id> {
   released = roster.holding_only(order)
   proof stuck_has_obstacle(order, released, limits)
   if released == roster or has_obstacle(order, roster, limits) { return next }
-  take_step(order, released, limits)
+  forced = take_step(order, released, limits)
+  proof exception_makes_no_obstacle(order, forced, roster, released, limits)
+  forced
 }
 
 // Departures come before the swaps and arrivals after them, so that no moves are spent on passing
@@ -50,7 +60,7 @@ fn take_step(order: [Id], roster: Roster, limits: Limits) -> List<Id> {
   claim roster.arrives_out_of_the_way(order, result)
   claim result == order or is_closer(result, order, roster)
   claim if result == order { is_stuck(order, roster, limits) }
-  claim roster.seats_newcomers(order, result)
+  claim roster.seats_newcomers(order, result) and makes_no_obstacle(order, result, roster, limits)
 
   changes = choose_changes(order, roster, limits.changes)
   remaining = changes.remove_departures(order)
@@ -75,6 +85,7 @@ fn take_step(order: [Id], roster: Roster, limits: Limits) -> List<Id> {
 
   proof none_is_passed_by_worse(order, remaining, swapped, next)
   proof arrivals_land(order, swapped, next, changes, roster, limits)
+  proof step_makes_no_obstacle(order, next, roster, limits)
   next
 }
 

@@ -222,6 +222,19 @@ spec fn end_at_held(stretches: [Stretch], order: [Id], end: Int, roster: Roster)
   }
 }
 
+spec fn is_due_in(arrival: Arrival, stretches: [Stretch], order: [Id]) -> Bool {
+  index = arrival.stretch
+  index < stretches.size
+    and stretches[index].first_gap <= wanted_gap(order, arrival.id)
+    and (index == stretches.size - 1 or wanted_gap(order, arrival.id) <= stretches[index].last_gap)
+}
+
+proof fn arrivals_are_due(changes: Changes, stretches: [Stretch], order: [Id], roster: Roster) {
+  require are_in_order(stretches), end_at_held(stretches, order, order.size, roster)
+  require every arrival in changes.arrivals { is_due_in(arrival, stretches, order) }
+  claim changes.are_due(order, roster)
+}
+
 spec fn starts_with_newcomer(missing: [Candidate], roster: Roster) -> Bool {
   missing.size > 0 and roster.holds(missing[0].id)
 }

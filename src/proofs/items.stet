@@ -2,12 +2,13 @@
 
 import ../numbering { Id, stands_for }
 import ../obstacles { Obstacle, has_no_obstacle, is_held_in_the_way, lists_obstacles }
+import ./no_new_obstacle { makes_no_obstacle }
 import ../roster { Roster, is_ready, wanted_gap }
 import ../rules {
   are_the_obstacles, arrives_out_of_the_way, can_change, can_swap, has_no_repeats, have_crossed,
-  is_above, is_arrival_due, is_clear, is_in_the_way, is_row_ready, keeps_held_rows,
-  keeps_right_pairs, limits_changes, limits_moves, needs_changes, nothing_can_move, passes, row_of,
-  seats_newcomers,
+  is_above, is_arrival_due, is_clear, is_in_the_way, is_obstacle, has_one_newcomer_at_most,
+  is_row_ready, keeps_held_rows, keeps_right_pairs, limits_changes, limits_moves, needs_changes,
+  nothing_can_move, passes, row_of, seats_newcomers,
 }
 import ../stepping { Limits, is_allowed_step, is_stuck }
 
@@ -157,6 +158,48 @@ pub proof fn blocked_carries_over<T: Equal + Owned>(
       == is_held_in_the_way(order, row, roster, limits)
   } by {
     same_obstacle(order, listed, wanted, held, items, roster, limits, row)
+  }
+}
+
+pub proof fn newcomers_carry_over<T: Exact + Equal>(
+  order: [Id],
+  listed: [T],
+  wanted: [T],
+  held: [T],
+  items: [T],
+  roster: Roster,
+) {
+  require is_numbered(order, listed, wanted, held, items, roster)
+  claim if has_one_newcomer_at_most(listed, wanted, held) { roster.has_one_newcomer_at_most(order) }
+
+  same_rows(order, listed, items)
+}
+
+// What's in the way of `order` was in the way of `start`, which is the numbered form of `listed`.
+pub proof fn old_obstacles_carry_over<T: Equal + Owned>(
+  obstacles: [Obstacle<T>],
+  order: [Id],
+  start: [Id],
+  listed: [T],
+  wanted: [T],
+  held: [T],
+  items: [T],
+  roster: Roster,
+  limits: Limits,
+) {
+  require is_numbered(start, listed, wanted, held, items, roster)
+  require lists_obstacles(obstacles, order, items, roster, limits)
+  claim if makes_no_obstacle(start, order, roster, limits) {
+    every obstacle in obstacles { is_obstacle(obstacle, listed, wanted, limits, held) }
+  }
+
+  same_places(start, listed, wanted, held, items, roster)
+  same_rows(start, listed, items)
+  prove every row, item in listed {
+    (held.has(item) and is_in_the_way(listed, wanted, item, limits.changes))
+      == is_held_in_the_way(start, row, roster, limits)
+  } by {
+    same_obstacle(start, listed, wanted, held, items, roster, limits, row)
   }
 }
 

@@ -164,7 +164,7 @@ pub proof fn complete_is_wanted(order: [Id], roster: Roster, limits: Limits) {
   }
 }
 
-proof fn gaps_agree(order: [Id], roster: Roster, id: Int, row: Int) {
+pub proof fn gaps_agree(order: [Id], roster: Roster, id: Int, row: Int) {
   require 0 <= row <= order.size, id <= roster.wanted_size
   require every at in 0..row { not (id <= order[at] < roster.wanted_size) }
   require every at in row..order.size { order[at] >= id }

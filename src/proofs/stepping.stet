@@ -209,7 +209,9 @@ proof fn arrivals_land(
   require every id in next { swapped.has(id) == order.has(id) }
   require changes.are_placed(swapped, next, roster), changes.seats_newcomers(order, roster)
   require roster.arrives_out_of_the_way(order, next)
+  require changes.are_due(order, roster)
   claim roster.seats_newcomers(order, next)
+  claim roster.arrives_no_lower(order, next) and roster.arrives_where_due(order, next)
 
   prove roster.arrives_no_lower(order, next)
   prove every row in 0..next.size {
@@ -224,6 +226,17 @@ proof fn arrivals_land(
     }
   } by {
     newcomer_is_seated(order, next, roster, limits, row)
+  }
+
+  prove every row, id in next {
+    every at, other in order {
+      if not order.has(id) and roster.holds(other) {
+        (row < at) == (roster.stretch_at(order, row) <= roster.stretch_at(order, at))
+      }
+    }
+  } by {
+    counts_grow(order, roster, row, at)
+    counts_grow(order, roster, at, min(row, order.size))
   }
 }
 
