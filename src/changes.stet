@@ -145,7 +145,6 @@ fn missing_items(order: [Id], roster: Roster, limit: Int) -> (List<Candidate>, L
   var missing = List<Candidate>(), waiting = List<Candidate>()
   for id in 0..roster.wanted_size {
     invariant wanted_gap(order, id) == id - missing.size - waiting.size
-    invariant has_all_missing(missing, id, order, roster, limit)
 
     if rows[id] is not none { continue }
     item = Candidate { id, gap: id - missing.size - waiting.size }
@@ -186,10 +185,10 @@ fn split_at_held(order: [Id], roster: Roster) -> List<Stretch> {
   for row, id in order {
     invariant stretches.size == roster.stretch_at(order, row)
     invariant stretch.last_gap == roster.gap_at(order, row)
-    invariant end_at_held(stretches + [stretch], order, row, roster)
     invariant every item in stretch.unwanted { row_of(order, item.id) < row }
     invariant stretch.first_gap <= stretch.last_gap and are_in_order(stretches)
-    invariant every part in stretches { part.first_gap <= part.last_gap <= stretch.first_gap }
+
+    // Each row so far is covered by its own stretch, which may be the one that's still open.
     invariant every at in 0..row {
       if roster.stretch_at(order, at) == stretches.size {
         stretch.covers(at, order, roster)
@@ -358,9 +357,7 @@ fn best_from_each_row(order: [Id], roster: Roster) -> List<Id> {
 
   var best = List<Id>.filled(order.size, 0), least: Id = roster.wanted_size
   for row, id in reverse order {
-    invariant best.size == order.size and least <= roster.wanted_size
     invariant least == if row < order.size { best[row] } else { roster.wanted_size }
-    invariant every at in row..order.size { is_best_from(at, best, order, roster) }
 
     least = if roster.is_held[id] { roster.wanted_size } else { min(least, id) }
     best[row] = least

@@ -170,11 +170,6 @@ proof fn arrival_is_placed(changes: Changes, next: Int, order: [Id], merged: [Id
   require changes.are_placed(order, merged, roster),
     changes.fits_at_end(next, order, merged, roster)
   claim changes.are_placed(order, merged + [changes.arrivals[next].id], roster)
-
-  spec longer = merged + [changes.arrivals[next].id]
-  prove every row in 0..=merged.size {
-    holds_above(longer, row, order, roster) == holds_above(merged, row, order, roster)
-  }
 }
 
 proof fn listed_item_is_placed(
@@ -186,10 +181,6 @@ proof fn listed_item_is_placed(
 ) {
   require changes.are_placed(order, merged, roster), order.has(id)
   claim changes.are_placed(order, merged + [id], roster)
-
-  prove every row in 0..=merged.size {
-    holds_above(merged + [id], row, order, roster) == holds_above(merged, row, order, roster)
-  }
 }
 
 proof fn rest_are_placed(changes: Changes, next: Int, order: [Id], merged: [Id], roster: Roster) {
@@ -204,9 +195,9 @@ proof fn rest_are_placed(changes: Changes, next: Int, order: [Id], merged: [Id],
   claim changes.are_placed(order, merged + ids[next..], roster)
 
   if next < ids.size {
+    // Once one is at the end, the next can follow it.
     arrival_is_placed(changes, next, order, merged, roster)
     rest_are_placed(changes, next + 1, order, merged + [ids[next]], roster)
-    prove merged + [ids[next]] + ids[next + 1..] == merged + ids[next..]
   }
 }
 
@@ -275,13 +266,10 @@ proof fn newcomer_has_stretch(
       if roster.is_clear(order, id, row) {
         roster.stretch_at(order, row) == roster.stretch_at(order, id)
       }
-    } by {
-      same_stretch_is_clear(order, roster, id, row)
     }
 
     if order[..id].find_last_where(other => roster.holds(other)) is some(row) {
       same_stretch_is_clear(order, roster, row + 1, id)
-      counts_grow(order, roster, row, id)
       prove roster.stretch_at(order, id) == roster.stretch_at(order, row) + 1
       prove stretches[roster.stretch_at(order, row)].last_gap < id
     }
@@ -352,14 +340,6 @@ proof fn ready_has_room(row: Int, order: [Id], roster: Roster, limit: Int) {
   require 0 <= row <= order.size, allows_arrival(row, order, roster, limit)
   claim if is_ready(order, row) and row < roster.wanted_size {
     has_room_for(row, order, roster, limit)
-  }
-
-  prove every at in row..=order.size {
-    if roster.stretch_at(order, at) == roster.stretch_at(order, row) {
-      roster.is_clear(order, row, at)
-    }
-  } by {
-    same_stretch_is_clear(order, roster, row, at)
   }
 }
 

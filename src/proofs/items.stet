@@ -77,13 +77,7 @@ pub proof fn arrivals_carry_over<T: Equal + Owned>(
   claim arrives_out_of_the_way(before, after, wanted, held)
   claim seats_newcomers(before, after, wanted, limits, held)
 
-  if roster.seats_newcomers(from, to) {
-    same_places(to, after, wanted, held, items, roster)
-    same_rows(from, before, items)
-    prove every row in 0..wanted.size {
-      if is_ready(from, row) { is_row_ready(before, wanted, row) }
-    }
-  } else {
+  if not roster.seats_newcomers(from, to) {
     blocked_carries_over([], from, before, wanted, held, items, roster, limits)
   }
 }
@@ -171,8 +165,6 @@ pub proof fn newcomers_carry_over<T: Exact + Equal>(
 ) {
   require is_numbered(order, listed, wanted, held, items, roster)
   claim if has_one_newcomer_at_most(listed, wanted, held) { roster.has_one_newcomer_at_most(order) }
-
-  same_rows(order, listed, items)
 }
 
 // What's in the way of `order` was in the way of `start`, which is the numbered form of `listed`.
@@ -194,7 +186,6 @@ pub proof fn old_obstacles_carry_over<T: Equal + Owned>(
   }
 
   same_places(start, listed, wanted, held, items, roster)
-  same_rows(start, listed, items)
   prove every row, item in listed {
     (held.has(item) and is_in_the_way(listed, wanted, item, limits.changes))
       == is_held_in_the_way(start, row, roster, limits)
@@ -248,8 +239,6 @@ proof fn same_arrival<T: Exact + Equal>(
 
   same_places(order, listed, wanted, held, items, roster)
 
-  prove if is_row_ready(listed, wanted, row) { is_ready(order, row) }
-
   // The row is in the same gap either way.
   same_count(order[..row], listed[..row], id => id < roster.wanted_size, other => wanted.has(other))
 
@@ -257,9 +246,6 @@ proof fn same_arrival<T: Exact + Equal>(
   prove every id, item in wanted {
     listed.has(item) == order.has(id)
       and listed.count(other => is_above(wanted, other, item)) == wanted_gap(order, id)
-  } by {
-    prove row_of(wanted, item) == id
-    same_count(order, listed, other => other < id, other => is_above(wanted, other, item))
   }
 }
 

@@ -31,7 +31,6 @@ pub proof fn way_stays_clear(before: [Id], after: [Id], roster: Roster, limits: 
       is_ready(after, id)
     }
   } by {
-    ready_has_all_above(before, id)
     prove every other in before { not have_crossed(before, after, id, other) }
     prove every other in before[..id] { after[..id].has(other) }
     pigeonhole(before[..id], other => other, after[..id])
@@ -53,9 +52,7 @@ pub proof fn clear_way_is_not_stuck(order: [Id], roster: Roster, limits: Limits)
 
     if is_stuck(order, roster, limits) {
       only_newcomers_are_left(order, roster, limits)
-      prove every id in order { id < roster.wanted_size }
       rows_are_right(order, roster, limits, roster.wanted_size)
-      stuck_has_obstacle(order, roster, limits)
     }
   }
 }
@@ -80,7 +77,6 @@ proof fn rows_are_right(order: [Id], roster: Roster, limits: Limits, end: Int) {
 
       same_stretch_is_clear(order, roster, id, order.size)
       prove roster.gap_at(order, id) == id
-      prove roster.is_arrival_due(order, id)
     }
   }
 }

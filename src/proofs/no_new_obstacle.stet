@@ -38,8 +38,7 @@ pub proof fn step_makes_no_obstacle(before: [Id], after: [Id], roster: Roster, l
     }
   } by {
     if before.has(id) {
-      prove row < before.size and before[row] == id
-      stays_out_of_the_way(before, after, roster, limits, row)
+      held_item_stays_harmless(before, after, roster, limits, row)
     } else {
       ready_has_all_above(after, id)
     }
@@ -51,7 +50,13 @@ pub proof fn step_makes_no_obstacle(before: [Id], after: [Id], roster: Roster, l
 }
 
 // Nothing passes a held item, and if it isn't in the way, each arrival is due on its right side.
-proof fn stays_out_of_the_way(before: [Id], after: [Id], roster: Roster, limits: Limits, row: Int) {
+proof fn held_item_stays_harmless(
+  before: [Id],
+  after: [Id],
+  roster: Roster,
+  limits: Limits,
+  row: Int,
+) {
   require roster.can_list(after),
     is_allowed_step(before, after, roster, limits),
     roster.arrives_where_due(before, after)
@@ -65,11 +70,7 @@ proof fn stays_out_of_the_way(before: [Id], after: [Id], roster: Roster, limits:
       if not before.has(id) { (at < row) == (id < row) }
     } by {
       gaps_agree(before, roster, row, row)
-      gaps_agree(before, roster, row + 1, row + 1)
-      counts_grow(before, roster, row, row + 1)
       gaps_rise(before, min(id, row), max(id, row))
-      gaps_rise(before, min(id, row + 1), max(id, row + 1))
-      prove roster.is_due_beside(before, id, row, at < row)
     }
   }
 }
@@ -135,23 +136,17 @@ proof fn pair_is_in_order(
         not (roster.holds(after[row]) and before.has(after[row]))
       } by {
         if roster.holds(after[row]) and before.has(after[row]) {
-          prove row < before.size and before[row] == after[row]
           keeps_its_sides(before, after, roster, limits, row)
           prove roster.is_due_beside(before, high, row, true)
           is_due_below(before, roster, high, row_of(before, low))
-          counts_grow(before, roster, row, row_of(before, low))
         }
       }
     } else if before.has(high) {
       // The arrival is just below a held item, but is due above an item that's no lower than that.
       spec row = lower - 1
-      prove roster.may_follow(low, lower, before, after)
-      prove roster.holds(after[row]) and before.has(after[row])
-      prove row < before.size and before[row] == after[row]
       keeps_its_sides(before, after, roster, limits, row)
       prove roster.is_due_beside(before, low, row, false)
       is_due_above(before, roster, low, row_of(before, high))
-      counts_grow(before, roster, row_of(before, high), row + 1)
     }
   }
 }
@@ -161,9 +156,6 @@ proof fn is_due_below(order: [Id], roster: Roster, id: Id, row: Int) {
     0 <= row < order.size,
     order[row] < id < roster.wanted_size
   claim wanted_gap(order, id) > roster.gap_at(order, row)
-
-  prove order[..row].count(other => other < id) == roster.gap_at(order, row)
-  prove order[row..].count(other => other < id) > 0
 }
 
 proof fn is_due_above(order: [Id], roster: Roster, id: Id, row: Int) {
@@ -171,9 +163,6 @@ proof fn is_due_above(order: [Id], roster: Roster, id: Id, row: Int) {
     0 <= row < order.size,
     id < order[row] < roster.wanted_size
   claim wanted_gap(order, id) <= roster.gap_at(order, row)
-
-  prove order[..row].count(other => other < id) <= roster.gap_at(order, row)
-  prove order[row..].count(other => other < id) == 0
 }
 
 // A lone newcomer that stops waiting was all that was missing, so the list is then settled.
@@ -193,12 +182,6 @@ pub proof fn exception_makes_no_obstacle(
   claim if roster.has_one_newcomer_at_most(before) {
     makes_no_obstacle(before, after, roster, limits)
   }
-
-  prove every row in 0..before.size { not is_held_in_the_way(before, row, released, limits) } by {
-    prove not is_held_in_the_way(before, row, roster, limits)
-  }
-
-  prove every row in 0..after.size { not is_held_in_the_way(after, row, released, limits) }
 
   if roster.has_one_newcomer_at_most(before)
       and any id in after { roster.holds(id) and not before.has(id) } {

@@ -82,13 +82,6 @@ pub proof fn only_newcomers_are_left(order: [Id], roster: Roster, limits: Limits
   claim roster.has_wanted_in_order(order) and leaves_above_held(order, roster)
   claim every id in 0..roster.wanted_size { order.has(id) or roster.holds(id) }
 
-  prove roster.has_wanted_in_order(order)
-  prove every row, id in order {
-    id < roster.wanted_size or not roster.is_clear(order, row, order.size)
-  } by {
-    same_stretch_is_clear(order, roster, row, order.size)
-  }
-
   prove every id in 0..roster.wanted_size {
     if not order.has(id) { roster.holds(id) }
   } by {
@@ -125,11 +118,9 @@ proof fn missing_is_held(order: [Id], roster: Roster, limits: Limits, id: Id) {
       prove order[end] == end and top <= id < end and roster.is_clear(order, top, end)
       prove every row in top..=end {
         roster.stretch_at(order, row) == roster.stretch_at(order, top)
-      } by {
-        same_stretch_is_clear(order, roster, top, row)
       }
 
-      prove every row in top..end { order[row] < roster.wanted_size }
+      // With no partner, the other ids from `top` to `end` would have to fill all those rows.
       prove every row in top..end { top <= order[row] < end }
       pigeonhole_in_range(order[top..end], other => other, top, end)
     }
@@ -150,14 +141,10 @@ pub proof fn complete_is_wanted(order: [Id], roster: Roster, limits: Limits) {
       every at in 0..=row { order[at] < roster.wanted_size }
     }
   } by {
-    prove not is_held_in_the_way(order, row, roster, limits)
     counts_listed_below(order, row)
     gaps_agree(order, roster, row, row)
   }
 
-  prove every id in order { id < roster.wanted_size }
-
-  counts_listed_below(order, roster.wanted_size)
   prove every row, id in order { id == row } by {
     counts_listed_below(order, id)
     gaps_agree(order, roster, id, row)

@@ -32,10 +32,5 @@ pub proof fn ready_has_all_above(order: [Id], id: Id) {
       and every row in id..order.size { order[row] >= id }
   }
 
-  if is_ready(order, id) {
-    pigeonhole_in_range(order[..id], other => other, 0, id)
-    prove every row in id..order.size { order[row] >= id }
-    prove order[..id].count(other => other < id) == id
-      and order[id..].count(other => other < id) == 0
-  }
+  if is_ready(order, id) { pigeonhole_in_range(order[..id], other => other, 0, id) }
 }

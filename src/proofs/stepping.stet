@@ -131,8 +131,6 @@ proof fn swaps_keep_place(before: [Id], after: [Id], roster: Roster, row: Int) {
   spec id = before[row]
   spec new_row = row_of(after, id)
   prove every other in before { not have_crossed(before, after, id, other) }
-  prove every other in before[..row] { after[..new_row].has(other) }
-  prove every other in after[..new_row] { before[..row].has(other) }
   same_items_same_count(before[..row], after[..new_row], each => roster.holds(each))
 }
 
@@ -213,7 +211,6 @@ proof fn arrivals_land(
   claim roster.seats_newcomers(order, next)
   claim roster.arrives_no_lower(order, next) and roster.arrives_where_due(order, next)
 
-  prove roster.arrives_no_lower(order, next)
   prove every row in 0..next.size {
     holds_above(next, row, swapped, roster) == roster.stretch_at(order, row)
   } by {
@@ -234,9 +231,6 @@ proof fn arrivals_land(
         (row < at) == (roster.stretch_at(order, row) <= roster.stretch_at(order, at))
       }
     }
-  } by {
-    counts_grow(order, roster, row, at)
-    counts_grow(order, roster, at, min(row, order.size))
   }
 }
 
@@ -250,9 +244,5 @@ proof fn stretches_keep_rows(order: [Id], swapped: [Id], next: [Id], roster: Ros
   decreases end
   claim holds_above(next, end, swapped, roster) == roster.stretch_at(order, end)
 
-  if end > 0 {
-    stretches_keep_rows(order, swapped, next, roster, end - 1)
-    prove (roster.holds(next[end - 1]) and swapped.has(next[end - 1]))
-      == (end <= order.size and roster.holds(order[end - 1]))
-  }
+  if end > 0 { stretches_keep_rows(order, swapped, next, roster, end - 1) }
 }
