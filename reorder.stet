@@ -60,7 +60,7 @@ pub fn next_step<T: Key + Copy + Owned>(
       :moving => result.order != wanted and result.order != current
       :blocked(found) => result.order == current
         and is_blocked(current, found, wanted, limits, held)
-        and not is_free(current, limits, held)
+        and not is_free(limits, held_in(current, held))
     }
   }
 
@@ -117,7 +117,7 @@ pub fn series<T: Key + Copy + Owned>(
     is_blocked(result.orders[result.orders.size - 1], found, wanted, limits, held)
   }
 
-  claim if succeeds and is_free(current, limits, held) { result.ending is :settled }
+  claim if succeeds and is_free(limits, held_in(current, held)) { result.ending is :settled }
   claim if succeeds
       and result.ending is :blocked(found)
       and has_one_newcomer_at_most(current, wanted, held) {
@@ -133,7 +133,7 @@ pub fn series<T: Key + Copy + Owned>(
   while not is_settled(order, roster) {
     // `order` is always the last of `orders`, written as ids.
     invariant roster.can_list(order) and stands_for(order, orders[orders.size - 1], numbered.items)
-    invariant if is_free(current, limits, held) { has_clear_way(order, roster, limits) }
+    invariant if is_free(limits, held_in(current, held)) { has_clear_way(order, roster, limits) }
     invariant if roster.has_one_newcomer_at_most(numbered.current) {
       roster.has_one_newcomer_at_most(order)
         and makes_no_obstacle(numbered.current, order, roster, limits)
@@ -224,7 +224,12 @@ pub spec fn is_blocked<T: Equal + Owned>(
     and are_the_obstacles(found, order, wanted, limits, held)
 }
 
-// Whether nothing in the list is held, and both limits are positive.
-pub spec fn is_free<T: Exact + Equal>(order: [T], limits: Limits, held: [T]) -> Bool {
-  (every item in order { not held.has(item) }) and limits.moves > 0 and limits.changes > 0
+// Whether nothing is held, and both limits are positive.
+pub spec fn is_free<T: Exact>(limits: Limits, held: [T]) -> Bool {
+  held.size == 0 and limits.moves > 0 and limits.changes > 0
+}
+
+// The held items that are in the list.
+pub spec fn held_in<T: Exact + Equal>(order: [T], held: [T]) -> [T] {
+  order.filter(item => held.has(item))
 }

@@ -10,7 +10,6 @@ import ./proofs/newcomers { newcomer_is_seated, sinks_no_better }
 import ./proofs/no_new_obstacle {
   exception_makes_no_obstacle, makes_no_obstacle, step_makes_no_obstacle,
 }
-import ./proofs/places { counts_grow }
 import ./roster { Roster, is_ready }
 import ./rules { has_no_repeats, have_crossed, is_above, is_part_of, passes, row_of, turnover }
 import ./swaps { disorder, keeps_sorted_pairs, swap_neighbors }

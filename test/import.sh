@@ -38,7 +38,8 @@ fn check<T: Key + Copy + Owned>(a: T, b: T) -> Bool {
   limits = Limits { moves: 1, changes: 1 }
   step = reorder.next_step([a], [b, a], limits, held: [a]) catch _ { return false }
   all = reorder.series([a, b], [b, a], limits) catch _ { return false }
-  step.order[0] == a and all.ending is :settled
+  joined = reorder.series([a], [b, a], limits, held: [b]) catch _ { return false }
+  step.order[0] == a and all.ending is :settled and joined.ending is :settled
 }
 
 fn main() -> u8 {

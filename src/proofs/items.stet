@@ -3,12 +3,12 @@
 import ../numbering { Id, stands_for }
 import ../obstacles { Obstacle, has_no_obstacle, is_held_in_the_way, lists_obstacles }
 import ./no_new_obstacle { makes_no_obstacle }
-import ../roster { Roster, is_ready, wanted_gap }
+import ../roster { Roster, wanted_gap }
 import ../rules {
-  are_the_obstacles, arrives_out_of_the_way, can_change, can_swap, has_no_repeats, have_crossed,
-  is_above, is_arrival_due, is_clear, is_in_the_way, is_obstacle, has_one_newcomer_at_most,
-  is_row_ready, keeps_held_rows, keeps_right_pairs, limits_changes, limits_moves, needs_changes,
-  nothing_can_move, passes, row_of, seats_newcomers,
+  are_the_obstacles, arrives_out_of_the_way, can_swap, has_no_repeats, have_crossed, is_above,
+  is_arrival_due, is_clear, is_in_the_way, is_obstacle, has_one_newcomer_at_most, keeps_held_rows,
+  keeps_right_pairs, limits_changes, limits_moves, nothing_can_move, passes, row_of,
+  seats_newcomers,
 }
 import ../stepping { Limits, is_allowed_step, is_stuck }
 

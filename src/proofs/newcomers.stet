@@ -1,11 +1,9 @@
 // Why a held newcomer doesn't block the list.
 
 import ../numbering { Id }
-import ../obstacles {
-  has_no_obstacle, is_held_in_the_way, only_newcomers_are_left, stuck_has_obstacle,
-}
-import ../roster { Roster, is_ready, wanted_gap }
-import ../rules { has_no_repeats, have_crossed, is_above, passes, row_of }
+import ../obstacles { has_no_obstacle, is_held_in_the_way, only_newcomers_are_left }
+import ../roster { Roster, is_ready }
+import ../rules { have_crossed, is_above, passes }
 import ../stepping { Limits, is_allowed_step, is_stuck, is_wanted_order }
 import ./places { ready_has_all_above, same_stretch_is_clear }
 

@@ -5,10 +5,10 @@ import ../obstacles {
   complete_is_wanted, gaps_agree, has_no_obstacle, is_held_in_the_way, leaves_above_held,
   only_newcomers_are_left,
 }
-import ../roster { Roster, is_ready, wanted_gap }
+import ../roster { Roster, wanted_gap }
 import ../rules { have_crossed, is_above, row_of }
-import ../stepping { Limits, is_allowed_step, is_stuck, is_wanted_order }
-import ./places { counts_grow, ready_has_all_above }
+import ../stepping { Limits, is_allowed_step, is_stuck }
+import ./places { ready_has_all_above }
 
 pub spec fn makes_no_obstacle(before: [Id], after: [Id], roster: Roster, limits: Limits) -> Bool {
   (every row, id in after {
