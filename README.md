@@ -49,11 +49,13 @@ These hold for `next_step`, and for every step of a `series`.
 - Two items that are in their wanted order stay in it.
 - No more items arrive and leave than `limits.changes`. Only wanted items arrive, no wanted or held item leaves, and no item is listed twice.
 - An arrival never appears above an item that's wanted above it, unless that item is held or a held item is between them.
+- A held newcomer only arrives once the rows above its wanted row hold the right items, and only into that row, unless the step starts with nothing else that can move and no obstacle.
 
 These are about how a call ends.
-- A series always ends. With nothing held and both limits positive, it ends at exactly the wanted order, and `next_step` is never blocked.
+- A series always ends. If nothing that's held is in the list at the start, and both limits are positive, it ends at exactly the wanted order, and `next_step` isn't blocked on such a list.
+- With one held newcomer at most, a series ends with just the obstacles that it began with. So it settles if it began with none.
 - `:settled` is reported exactly when the order is the wanted one. Otherwise `next_step` reports `:blocked` exactly when it left the order as it was.
-- `:blocked` is only reported when nothing can move. If moves are allowed, no two wanted items are the wrong way around, unless one is held or a held item is between them. If a change is allowed, nothing is due to arrive or leave below the last held item. If two are, nothing above a held item can be replaced by an arrival that's due on the same side of every held item.
+- `:blocked` is only reported when nothing can move. If moves are allowed, no two wanted items are the wrong way around, unless one is held or a held item is between them. If a change is allowed, nothing is due to arrive or leave below the last held item. If two are, nothing above a held item can be replaced by an arrival that's due on the same side of every held item. A held newcomer only counts as due in its wanted row, once the rows above that hold the right items.
 - A blocked list has at least one obstacle. All that's reported is in the way, as Blocked describes it above, and all that's in the way is reported.
 - Each obstacle is real. While the limits and the held items stay the same, no series that keeps the first four rules above could get from the blocked order to the wanted one, however its steps were chosen.
 - A call fails only if an order repeats an item, and then always does. No call panics, though one can run out of memory.
@@ -61,11 +63,12 @@ These are about how a call ends.
 The claims are in reorder.stet and proved.stet, and src/rules.stet defines their words. They're checked here for items that are Ints or Texts, and a program that relies on one proves it for its own type. They say that a step does something if it can, but not how much it does or what it does first. None of them is checked at run time.
 
 ## What's only tested
-- The top comes first, in swaps and in changes, even with items held or waiting to leave.
-- A step makes as many swaps and changes as it may.
+- The top comes first, in swaps and in changes, even with items held or waiting to leave. Only a held newcomer that's waiting is passed over.
+- A step makes as many swaps and changes as it may. A held newcomer that's waiting uses none of the limit, and counts toward the wanted length.
+- Where held newcomers land under the exception, if there are two or more.
 - An arrival appears no lower than it has to. With nothing held, the highest item that's out of place rises at full speed, whatever arrives.
 - An item that's waiting to leave never rises, and is only passed by one that has to get past something above it.
-- Once the obstacles are removed, nothing else that is in the list blocks it. A series doesn't make obstacles of its own, unless an item is held before it arrives.
+- Once the obstacles are removed, nothing else that is in the list blocks it.
 - The obstacles are listed in order, each of them once.
 - `series` gives the same orders as calling `next_step` again and again.
 - `Duplicate` has the row of the first repeat.
