@@ -6,12 +6,15 @@ None.
 ## Rules that must always hold
 1. No item moves past more items in one step than I allowed.
 2. Two items that are already in the order I want are never reversed.
-3. If nothing that I hold is in the list at the start, and both limits are positive, the series ends at exactly the order I want.
+3. If nothing that I hold is in the list at the start, and the limits on moves and changes are positive, the series ends at exactly the order I want, unless "no room to replace" is in the way at the start.
 4. An item that I hold stays in its row, and nothing passes it.
 5. No more items arrive and leave in one step than I allowed. Only wanted items arrive, only unwanted ones leave, and none is ever shown twice.
 6. The top of the list is settled first. An arrival doesn't get in the way of an item that I want above it.
-7. If the list can't get any closer to the order I want, I'm told so, and told what's in the way.
+7. If the list can't get any closer to the order I want within its range, I'm told so, and told what's in the way. It's only blocked when nothing can move, and each obstacle is real.
 8. If I hold one newcomer at most, a series ends with just the obstacles that it began with.
+9. A step never takes the list's length out of its range, or further out than it was.
+
+If I hold newcomers, rules 3 and 8 need one of two things: `under` is left out or is at least their number, or there's only one and the limit on changes is at least 2.
 
 ## Other rules that a user would notice
 - Holding an item that's neither listed nor wanted has no effect.
@@ -24,4 +27,7 @@ None.
 - Where an arrival and a departure are due at the same place, the one that takes the list toward its wanted length goes first, or the arrival if it has that length. Only the part below the last held item is counted, since the rest can't change its length. A held newcomer that's waiting counts toward the wanted length of that part if it's due there.
 - An arrival goes above any neighbors that are waiting to leave. It only goes above a held one by replacing another. A held newcomer that can't do that keeps waiting, since the other side isn't its wanted row.
 - If a limit of 1 can't cover a replacement above a held item, a lower change may use it, and the held item is what's reported as the obstacle.
-- Obstacles are listed with the held items first, from the top down, and then the limits.
+- The range is of the whole list's length, even if held items keep a part of it from changing. A held newcomer that's waiting counts toward the wanted length, and not toward the list's.
+- Below the last held item, a change that would take the length out of its range is paired with the highest opposite change that's still due there. If there's none, or only one change is left, it waits and lower changes go ahead. Swaps don't wait for it.
+- A held newcomer that's waiting for its row is nobody's partner. Once its row is ready, or under the exception, it's paired like any other arrival.
+- Obstacles are listed with the held items first, from the top down, and then the limits. "No room to replace" is last. With a limit of 0 on changes, it's reported beside "no changes allowed".
