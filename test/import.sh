@@ -42,8 +42,18 @@ fn check<T: Key + Copy + Owned>(a: T, b: T) -> Bool {
   step.order[0] == a and all.ending is :settled and joined.ending is :settled
 }
 
+// Both the pattern and the claim depend on Limits having just these two fields.
+fn settles(limits: Limits) -> Bool {
+  claim if limits.moves > 0 and limits.changes > 0 { result }
+
+  Limits { moves, changes } = limits
+  all = reorder.series<Int>([1, 2], [3, 1], limits) catch _ { return false }
+  all.ending is :settled or moves == 0 or changes == 0
+}
+
 fn main() -> u8 {
-  passed = check<Int>(1, 2)
+  passed = settles(Limits { moves: 1, changes: 1 })
+    and check<Int>(1, 2)
     and check<Row>(:header, :entry(1))
     and check(Player { team: "red", number: 7 }, Player { team: "blue", number: 7 })
   if passed { 0 } else { 1 }
