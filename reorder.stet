@@ -14,6 +14,7 @@ import ./src/proofs/items {
 }
 import ./src/proofs/newcomers { clear_way_is_not_stuck, has_clear_way, way_stays_clear }
 import ./src/proofs/no_new_obstacle { makes_no_obstacle }
+import ./src/range { Range }
 import ./src/roster { Roster }
 import ./src/rules {
   are_the_obstacles, arrives_out_of_the_way, has_no_repeats, has_one_newcomer_at_most, is_obstacle,
@@ -43,12 +44,16 @@ pub data Series<T: Owned> { orders: List<List<T>>, ending: Ending<T> }
 
 // Returns the order to show next. It keeps nothing between calls, so any of the arguments can
 // change from one step to the next. A held item that's wanted but isn't in `current` waits until it
-// can arrive in its wanted row, as README.md describes.
+// can arrive in its wanted row, as README.md describes. `over` and `under` are how many rows longer
+// and shorter than `wanted` the list may be. They aren't in Limits, since a new field there would
+// break its callers' patterns and claims.
 pub fn next_step<T: Key + Copy + Owned>(
   current: [T],
   wanted: [T],
   limits: Limits,
   held: [T] = [],
+  over: Limit? = none,
+  under: Limit? = none,
 ) -> Step<T> fails Duplicate {
   claim succeeds == (has_no_repeats(current) and has_no_repeats(wanted))
   claim if succeeds { is_gentle_step(current, result.order, wanted, limits, held) }
@@ -67,7 +72,7 @@ pub fn next_step<T: Key + Copy + Owned>(
   claim terminates
 
   numbered = number(current, wanted)
-  roster = Roster.of(numbered.items, wanted.size, held)
+  roster = Roster.of(numbered.items, wanted.size, held, Range { over, under })
   next = advance(numbered.current, roster, limits)
   status: Status<T> = if is_settled(next, roster) {
     :settled
@@ -96,6 +101,8 @@ pub fn series<T: Key + Copy + Owned>(
   wanted: [T],
   limits: Limits,
   held: [T] = [],
+  over: Limit? = none,
+  under: Limit? = none,
 ) -> Series<T> fails Duplicate {
   claim succeeds == (has_no_repeats(current) and has_no_repeats(wanted))
   claim if succeeds {
@@ -127,7 +134,7 @@ pub fn series<T: Key + Copy + Owned>(
   claim terminates
 
   numbered = number(current, wanted)
-  roster = Roster.of(numbered.items, wanted.size, held)
+  roster = Roster.of(numbered.items, wanted.size, held, Range { over, under })
   proof newcomers_carry_over(numbered.current, current, wanted, held, numbered.items, roster)
   var order = copy numbered.current, orders: List<List<T>> = [copy current]
   while not is_settled(order, roster) {

@@ -5,8 +5,10 @@ fn step(
   moves: Size,
   changes: Size,
   held: Str = "",
+  over: Limit? = none,
+  under: Limit? = none,
 ) -> (Text, Status<u8>) {
-  next = next_step(current.bytes, wanted.bytes, Limits { moves, changes }, held.bytes)
+  next = next_step(current.bytes, wanted.bytes, Limits { moves, changes }, held.bytes, over, under)
   (next.order.utf8_lossy(), next.status)
 }
 
@@ -97,8 +99,10 @@ fn eased(
   moves: Size,
   changes: Size,
   held: Str = "",
+  over: Limit? = none,
+  under: Limit? = none,
 ) -> (Text, Ending<u8>) {
-  all = series(current.bytes, wanted.bytes, Limits { moves, changes }, held.bytes)
+  all = series(current.bytes, wanted.bytes, Limits { moves, changes }, held.bytes, over, under)
   (all.orders.map(order => order.utf8_lossy()).join(" "), all.ending)
 }
 
@@ -158,6 +162,52 @@ test "a held newcomer doesn't go below a held item that's waiting to leave" {
 test "held newcomers stop waiting if the list would stop with no obstacle to report" {
   expect eased("xah", "anh", 1, 2, held: "nh") == ("xah anh", :settled)
   expect eased("xyah", "anmh", 1, 2, held: "nmh") == ("xyah yanh", :blocked([:held('n')]))
+}
+
+test "a board keeps its length if it may be neither over nor under" {
+  expect eased("abxy", "mnab", 1, each(2, 3), over: 0, under: 0) == ("abxy maby mnab", :settled)
+}
+
+test "a change that has no room waits, and a lower one goes ahead" {
+  expect eased("xyab", "abmn", 1, 1, over: 0, under: 1) == ("xyab yab yabm abm abmn", :settled)
+  expect eased("xyab", "abmn", 1, 1, over: 1, under: 0) == ("xyab xyabm yabm yabmn abmn", :settled)
+}
+
+test "a change is only paired if it doesn't fit by itself" {
+  expect eased("axyz", "mnpa", 1, 3, over: 1) == ("axyz mnayz mnpa", :settled)
+}
+
+test "a list that starts outside its range goes no further out, and the top still comes first" {
+  expect eased("axyz", "na", 1, 2, over: 0, under: 0) == ("axyz nayz na", :settled)
+  expect eased("axyz", "na", 1, 1, over: 0, under: 1) == ("axyz ayz az a na", :settled)
+  expect eased("xa", "amnp", 1, 2, over: 0, under: 0) == ("xa am amnp", :settled)
+}
+
+// Once `x` has left, `n` fits by itself, though the list is then too long again.
+test "the range is stretched for a whole step" {
+  expect step("xabyz", "anb", 1, 2, over: 0, under: 0) == ("anbyz", :moving)
+}
+
+test "the largest range is the same as none" {
+  (current, wanted) = each(("xyzab", "abn"), ("abx", "mnpab"), ("", "ab"), ("xy", ""))
+  most = Int.max_value()
+  changes = each(1, 2, 9)
+  expect eased(current, wanted, 1, changes, over: most, under: most)
+    == eased(current, wanted, 1, changes)
+}
+
+test "a replacement above a held item needs no room, and a partner isn't taken from there" {
+  expect eased("xh", "nh", 1, 2, held: "h", over: 0, under: 0) == ("xh nh", :settled)
+  expect eased("xha", "anh", 1, 2, held: "h", over: 0, under: 0) == ("xha", :blocked([:held('h')]))
+}
+
+test "a held newcomer is nobody's partner until its row is ready" {
+  expect eased("bax", "anb", 1, 2, held: "n", over: 0, under: 0) == ("bax abx anb", :settled)
+}
+
+test "a held newcomer keeps to the range when it stops waiting" {
+  expect eased("xa", "an", 1, 2, held: "n", over: 0, under: 0) == ("xa an", :settled)
+  expect eased("xa", "an", 1, 1, held: "n", over: 1, under: 0) == ("xa xan", :blocked([:held('n')]))
 }
 
 test "a series refuses an order that repeats an item" {

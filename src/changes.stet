@@ -11,6 +11,7 @@ part proofs/changes
 import ./numbering { Id }
 import ./proofs/lists { count_members, filter_gives_part, permutation_has_no_repeats }
 import ./proofs/places { counts_grow, ready_has_all_above, same_stretch_is_clear }
+import ./range { Range }
 import ./roster { Roster, is_ready, wanted_gap }
 import ./rules { has_no_repeats, is_part_of, row_of }
 
@@ -76,7 +77,7 @@ pub fn choose_changes(order: [Id], roster: Roster, limit: Int) -> Changes {
     room = limit - changes.size()
     (leaving, arriving) = if index == stretches.size - 1 {
       waiting_here = waiting.count(item => item.gap >= stretch.first_gap)
-      count_from_top(stretch.unwanted, missing[next..], waiting_here, room)
+      count_from_top(stretch.unwanted, missing[next..], waiting_here, room, order.size, roster)
     } else {
       pairs = count_pairs(stretch, missing[next..], room)
       (pairs, pairs)
@@ -232,23 +233,42 @@ fn count_pairs(stretch: Stretch, missing: [Candidate], limit: Int) -> Size {
   pairs
 }
 
-// How many of each list to take, so that the highest changes are made first. The newcomers that
-// are waiting only count toward the wanted length.
+// How many of each list to take, so that the highest changes are made first. A change that would
+// take a list of this length out of its range is paired with the highest of the opposite kind, or
+// else waits. The newcomers that are waiting only count toward the wanted length.
 fn count_from_top(
   unwanted: [Candidate],
   missing: [Candidate],
   waiting: Size,
   limit: Int,
+  length: Size,
+  roster: Roster,
 ) -> (Size, Size) {
   claim result.0 <= unwanted.size and result.1 <= missing.size
-  claim result.0 + result.1 == min(max(limit, 0), unwanted.size + missing.size)
+  claim result.0 + result.1 <= max(limit, 0)
+  claim if roster.range == Range {} {
+    result.0 + result.1 == min(max(limit, 0), unwanted.size + missing.size)
+  }
 
+  start = length - roster.wanted_size
   var leaving: Size = 0, arriving: Size = 0
   while leaving + arriving < min(limit, unwanted.size + missing.size) {
-    if is_departure_next(unwanted[leaving..], missing[arriving..], waiting) {
+    surplus = start + arriving - leaving
+    can_leave = leaving < unwanted.size and roster.range.allows(start, surplus - 1)
+    can_arrive = arriving < missing.size and roster.range.allows(start, surplus + 1)
+    can_pair =
+      leaving < unwanted.size and arriving < missing.size and leaving + arriving + 2 <= limit
+    is_departure = is_departure_next(unwanted[leaving..], missing[arriving..], waiting)
+    has_room = if is_departure { can_leave } else { can_arrive }
+    if can_pair and not has_room {
       leaving += 1
-    } else {
       arriving += 1
+    } else if can_leave and (is_departure or not can_arrive) {
+      leaving += 1
+    } else if can_arrive {
+      arriving += 1
+    } else {
+      break
     }
   }
 

@@ -1,17 +1,21 @@
-// What a step needs to know about each item, by its id.
+// What a step needs to know about each item, by its id, and about how many may be listed.
 
 import ./numbering { Id }
+import ./range { Range }
 import ./rules { has_no_repeats }
 
 // `is_held` has an entry for every id, whether or not that item is in the list at present.
-pub data Roster { wanted_size: Size, is_held: List<Bool> } where wanted_size <= is_held.size
+pub data Roster { wanted_size: Size, is_held: List<Bool>, range: Range = Range {} }
+  where wanted_size <= is_held.size
 
-pub fn Roster.of<T: Key + Copy>(items: [T], wanted_size: Size, held: [T]) -> Roster {
+pub fn Roster.of<T: Key + Copy>(items: [T], wanted_size: Size, held: [T], range: Range) -> Roster {
   require wanted_size <= items.size
-  claim result.wanted_size == wanted_size and result.describes(items, held)
+  claim result.wanted_size == wanted_size
+    and result.range == range
+    and result.describes(items, held)
 
   held_items = Set.of(held)
-  Roster { wanted_size, is_held: items.map(item => held_items.has(item)) }
+  Roster { wanted_size, is_held: items.map(item => held_items.has(item)), range }
 }
 
 pub fn Roster.size(self) -> Size { @is_held.size }
@@ -48,6 +52,7 @@ pub fn Roster.holding_only(self, order: [Id]) -> Roster {
 
 pub spec fn Roster.is_cut_down_from(self, full: Roster, order: [Id]) -> Bool {
   @wanted_size == full.wanted_size
+    and @range == full.range
     and @is_held.size == full.is_held.size
     and every id in 0..@is_held.size { @is_held[id] == (full.is_held[id] and order.has(id)) }
 }
