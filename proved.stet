@@ -1,6 +1,7 @@
 // Laws that go beyond one call. A release proves them, and nothing imports this file.
 
 import ./reorder { Limits, Obstacle, is_gentle_series, is_gentle_step, series }
+import ./src/range { Range }
 import ./src/rules {
   are_the_obstacles, has_no_repeats, has_one_newcomer_at_most, have_crossed, is_above,
   is_in_the_way, is_obstacle, needs_moves, passes, row_of,
@@ -15,14 +16,15 @@ pub proof fn obstacles_are_real<T: Equal + Owned>(
   wanted: [T],
   limits: Limits,
   held: [T],
+  range: Range,
 ) {
   require has_no_repeats(start), has_no_repeats(wanted)
-  require is_obstacle(obstacle, start, wanted, limits, held)
+  require is_obstacle(obstacle, start, wanted, limits, held, range)
   require is_gentle_series(start, orders, wanted, limits, held)
   claim every order in orders { order != wanted }
 
   prove every at in 0..orders.size { orders[at] != wanted } by {
-    obstacle_lasts(obstacle, start, orders, wanted, limits, held, at)
+    obstacle_lasts(obstacle, start, orders, wanted, limits, held, range, at)
   }
 }
 
@@ -33,36 +35,37 @@ pub proof fn ends_with_its_first_obstacles<T: Key + Copy + Owned>(
   wanted: [T],
   limits: Limits,
   held: [T],
+  range: Range,
 ) {
   require has_no_repeats(current),
     has_no_repeats(wanted),
     has_one_newcomer_at_most(current, wanted, held)
-  claim match series(current, wanted, limits, held).ending {
-    :settled => are_the_obstacles([], current, wanted, limits, held)
-    :blocked(found) => are_the_obstacles(found, current, wanted, limits, held)
+  claim match series(current, wanted, limits, held, range.over, range.under).ending {
+    :settled => are_the_obstacles([], current, wanted, limits, held, range)
+    :blocked(found) => are_the_obstacles(found, current, wanted, limits, held, range)
   }
 
-  spec orders = series(current, wanted, limits, held).orders
+  spec orders = series(current, wanted, limits, held, range.over, range.under).orders
   prove every obstacle: Obstacle<T> {
-    if is_obstacle(obstacle, current, wanted, limits, held) {
-      is_obstacle(obstacle, orders[orders.size - 1], wanted, limits, held)
+    if is_obstacle(obstacle, current, wanted, limits, held, range) {
+      is_obstacle(obstacle, orders[orders.size - 1], wanted, limits, held, range)
     }
   } by {
-    obstacle_lasts(obstacle, current, orders, wanted, limits, held, orders.size - 1)
+    obstacle_lasts(obstacle, current, orders, wanted, limits, held, range, orders.size - 1)
   }
 
   prove every item in current {
     if held.has(item) and is_in_the_way(current, wanted, item, limits.changes) {
-      is_obstacle(:held(item), orders[orders.size - 1], wanted, limits, held)
+      is_obstacle(:held(item), orders[orders.size - 1], wanted, limits, held, range)
     }
   }
 
   prove if limits.moves == 0 and needs_moves(current, wanted) {
-    is_obstacle(:no_moves_allowed, orders[orders.size - 1], wanted, limits, held)
+    is_obstacle(:no_moves_allowed, orders[orders.size - 1], wanted, limits, held, range)
   }
 
-  prove if is_obstacle(:no_changes_allowed, current, wanted, limits, held) {
-    is_obstacle(:no_changes_allowed, orders[orders.size - 1], wanted, limits, held)
+  prove if is_obstacle(:no_changes_allowed, current, wanted, limits, held, range) {
+    is_obstacle(:no_changes_allowed, orders[orders.size - 1], wanted, limits, held, range)
   }
 }
 
@@ -73,15 +76,17 @@ proof fn obstacle_lasts<T: Equal + Owned>(
   wanted: [T],
   limits: Limits,
   held: [T],
+  range: Range,
   at: Int,
 ) {
-  require has_no_repeats(start), is_obstacle(obstacle, start, wanted, limits, held)
+  require has_no_repeats(start), is_obstacle(obstacle, start, wanted, limits, held, range)
   require is_gentle_series(start, orders, wanted, limits, held), 0 <= at < orders.size
   decreases at
-  claim has_no_repeats(orders[at]) and is_obstacle(obstacle, orders[at], wanted, limits, held)
+  claim has_no_repeats(orders[at])
+    and is_obstacle(obstacle, orders[at], wanted, limits, held, range)
 
   if at > 0 {
-    obstacle_lasts(obstacle, start, orders, wanted, limits, held, at - 1)
+    obstacle_lasts(obstacle, start, orders, wanted, limits, held, range, at - 1)
     spec before = orders[at - 1]
     spec after = orders[at]
     prove is_gentle_step(before, after, wanted, limits, held)
@@ -92,6 +97,7 @@ proof fn obstacle_lasts<T: Equal + Owned>(
         prove (every item in before { after.has(item) })
           and every item in after { before.has(item) }
       }
+      :no_room_to_replace => {}
     }
   }
 }

@@ -55,16 +55,21 @@ pub fn next_step<T: Key + Copy + Owned>(
   over: Limit? = none,
   under: Limit? = none,
 ) -> Step<T> fails Duplicate {
+  spec range = Range { over, under }
+
   claim succeeds == (has_no_repeats(current) and has_no_repeats(wanted))
   claim if succeeds { is_gentle_step(current, result.order, wanted, limits, held) }
   claim if succeeds { arrives_out_of_the_way(current, result.order, wanted, held) }
-  claim if succeeds { seats_newcomers(current, result.order, wanted, limits, held) }
+  claim if succeeds {
+    seats_newcomers(current, result.order, wanted, limits, held, range)
+  }
+
   claim if succeeds {
     match result.status {
       :settled => result.order == wanted
       :moving => result.order != wanted and result.order != current
       :blocked(found) => result.order == current
-        and is_blocked(current, found, wanted, limits, held)
+        and is_blocked_in_range(current, found, wanted, limits, held, over, under)
         and not is_free(limits, held_in(current, held))
     }
   }
@@ -104,6 +109,8 @@ pub fn series<T: Key + Copy + Owned>(
   over: Limit? = none,
   under: Limit? = none,
 ) -> Series<T> fails Duplicate {
+  spec range = Range { over, under }
+
   claim succeeds == (has_no_repeats(current) and has_no_repeats(wanted))
   claim if succeeds {
     is_gentle_series(current, result.orders, wanted, limits, held)
@@ -112,7 +119,7 @@ pub fn series<T: Key + Copy + Owned>(
   claim if succeeds {
     every at in 1..result.orders.size {
       arrives_out_of_the_way(result.orders[at - 1], result.orders[at], wanted, held)
-        and seats_newcomers(result.orders[at - 1], result.orders[at], wanted, limits, held)
+        and seats_newcomers(result.orders[at - 1], result.orders[at], wanted, limits, held, range)
     }
   }
 
@@ -121,14 +128,22 @@ pub fn series<T: Key + Copy + Owned>(
   }
 
   claim if succeeds and result.ending is :blocked(found) {
-    is_blocked(result.orders[result.orders.size - 1], found, wanted, limits, held)
+    is_blocked_in_range(
+      result.orders[result.orders.size - 1],
+      found,
+      wanted,
+      limits,
+      held,
+      over,
+      under,
+    )
   }
 
   claim if succeeds and is_free(limits, held_in(current, held)) { result.ending is :settled }
   claim if succeeds
       and result.ending is :blocked(found)
       and has_one_newcomer_at_most(current, wanted, held) {
-    every obstacle in found { is_obstacle(obstacle, current, wanted, limits, held) }
+    every obstacle in found { is_obstacle(obstacle, current, wanted, limits, held, range) }
   }
 
   claim terminates
@@ -217,7 +232,7 @@ pub spec fn is_gentle_series<T: Exact + Equal>(
   }
 }
 
-// What `:blocked(obstacles)` means.
+// What `:blocked(obstacles)` means for a call without `over` or `under`.
 pub spec fn is_blocked<T: Equal + Owned>(
   order: [T],
   found: [Obstacle<T>],
@@ -225,10 +240,23 @@ pub spec fn is_blocked<T: Equal + Owned>(
   limits: Limits,
   held: [T],
 ) -> Bool {
+  is_blocked_in_range(order, found, wanted, limits, held, none, none)
+}
+
+pub spec fn is_blocked_in_range<T: Equal + Owned>(
+  order: [T],
+  found: [Obstacle<T>],
+  wanted: [T],
+  limits: Limits,
+  held: [T],
+  over: Limit?,
+  under: Limit?,
+) -> Bool {
+  range = Range { over, under }
   order != wanted
     and nothing_can_move(order, wanted, limits, held)
     and found.size > 0
-    and are_the_obstacles(found, order, wanted, limits, held)
+    and are_the_obstacles(found, order, wanted, limits, held, range)
 }
 
 // Whether nothing is held, and both limits are positive.

@@ -201,6 +201,32 @@ test "a replacement above a held item needs no room, and a partner isn't taken f
   expect eased("xha", "anh", 1, 2, held: "h", over: 0, under: 0) == ("xha", :blocked([:held('h')]))
 }
 
+test "a board of fixed length has no room to replace an item one change at a time" {
+  expect eased("bax", "nab", 1, 1, over: 0, under: 0)
+    == ("bax abx", :blocked([:no_room_to_replace]))
+  expect eased("axy", "an", 1, 1, over: 0, under: 0) == ("axy ay", :blocked([:no_room_to_replace]))
+  expect eased("xa", "an", 1, 1, held: "n", over: 0, under: 0)
+    == ("xa", :blocked([:no_room_to_replace]))
+}
+
+test "a board of fixed length needs no room if it only has to grow or to shrink" {
+  expect eased("a", "man", 1, 1, over: 0, under: 0) == ("a ma man", :settled)
+  expect eased("xay", "a", 1, 1, over: 0, under: 0) == ("xay ay a", :settled)
+  expect eased("xa", "a", 1, 0, over: 0, under: 0) == ("xa", :blocked([:no_changes_allowed]))
+}
+
+test "no room to replace is listed after all the other obstacles" {
+  expect eased("xha", "anh", 1, 1, held: "h", over: 0, under: 0)
+    == ("xha", :blocked([:held('h'), :no_room_to_replace]))
+  all: List<Obstacle<u8>> = [
+    :held('b'),
+    :no_moves_allowed,
+    :no_changes_allowed,
+    :no_room_to_replace,
+  ]
+  expect step("bax", "abn", 0, 0, held: "b", over: 0, under: 0) == ("bax", :blocked(all))
+}
+
 test "a held newcomer is nobody's partner until its row is ready" {
   expect eased("bax", "anb", 1, 2, held: "n", over: 0, under: 0) == ("bax abx anb", :settled)
 }

@@ -37,5 +37,6 @@ fn explain(obstacle: reorder.Obstacle<Text>) -> Text {
     :held(name) => "waiting for {name} to be released"
     :no_moves_allowed => "the limit on moves is 0"
     :no_changes_allowed => "the limit on changes is 0"
+    :no_room_to_replace => "the length is fixed, and the limit on changes is less than 2"
   }
 }

@@ -12,6 +12,7 @@ pub type Obstacle<T: Owned> =
   | held(T)             // The wanted order can't be reached while this item is held.
   | no_moves_allowed    // Some items are out of order, and the limit on moves is 0.
   | no_changes_allowed  // Some items have to arrive or leave, and the limit on changes is 0.
+  | no_room_to_replace  // The length is fixed, and that limit is too low to replace an item.
 
 // Lists the held items from the top down, and then the limits.
 pub fn find_obstacles<T: Key + Copy + Owned>(
@@ -28,9 +29,10 @@ pub fn find_obstacles<T: Key + Copy + Owned>(
   var obstacles = List<Obstacle<T>>()
   for id in held_in_the_way(order, roster, limits) { obstacles.push(:held(numbered.items[id])) }
 
-  (lacks_moves, lacks_changes) = limits_in_the_way(order, roster, limits)
+  (lacks_moves, lacks_changes, lacks_room) = limits_in_the_way(order, roster, limits)
   if lacks_moves { obstacles.push(:no_moves_allowed) }
   if lacks_changes { obstacles.push(:no_changes_allowed) }
+  if lacks_room { obstacles.push(:no_room_to_replace) }
   obstacles
 }
 
@@ -38,20 +40,26 @@ pub fn has_obstacle(order: [Id], roster: Roster, limits: Limits) -> Bool {
   proved require roster.can_list(order)
   claim result != has_no_obstacle(order, roster, limits)
 
-  (lacks_moves, lacks_changes) = limits_in_the_way(order, roster, limits)
-  lacks_moves or lacks_changes or not held_in_the_way(order, roster, limits).is_empty()
+  (lacks_moves, lacks_changes, lacks_room) = limits_in_the_way(order, roster, limits)
+  lacks_moves
+    or lacks_changes
+    or lacks_room
+    or not held_in_the_way(order, roster, limits).is_empty()
 }
 
-// Whether the limit on moves is in the way, and whether the one on changes is.
-fn limits_in_the_way(order: [Id], roster: Roster, limits: Limits) -> (Bool, Bool) {
+// Whether each of these is in the way: the limit on moves, the one on changes, and the range.
+fn limits_in_the_way(order: [Id], roster: Roster, limits: Limits) -> (Bool, Bool, Bool) {
   proved require roster.can_list(order)
   claim result.0 == (limits.moves == 0 and not roster.has_wanted_in_order(order))
   claim result.1 == (limits.changes == 0 and not roster.has_just_wanted(order))
+  claim result.2 == has_no_room(order, roster, limits)
 
   staying = order.filter(id => roster.is_wanted(id))
   needs_changes = staying.size < order.size or staying.size < roster.wanted_size
+  needs_replacing = staying.size < order.size and staying.size < roster.wanted_size
+  lacks_room = roster.range.is_fixed() and limits.changes < 2 and needs_replacing
   proof staying_shows_needs(order, roster)
-  (limits.moves == 0 and not staying.is_sorted(), limits.changes == 0 and needs_changes)
+  (limits.moves == 0 and not staying.is_sorted(), limits.changes == 0 and needs_changes, lacks_room)
 }
 
 // A held item is in the way if it isn't in its wanted row, if another has to get past it, or if an
@@ -106,10 +114,19 @@ pub spec fn is_held_in_the_way(order: [Id], row: Int, roster: Roster, limits: Li
       or any at in row + 1..order.size { order[at] < order[row] })
 }
 
+pub spec fn has_no_room(order: [Id], roster: Roster, limits: Limits) -> Bool {
+  roster.range.over == 0
+    and roster.range.under == 0
+    and limits.changes < 2
+    and (any id in order { id >= roster.wanted_size })
+    and any id in 0..roster.wanted_size { not order.has(id) }
+}
+
 pub spec fn has_no_obstacle(order: [Id], roster: Roster, limits: Limits) -> Bool {
   (every row in 0..order.size { not is_held_in_the_way(order, row, roster, limits) })
     and (limits.moves > 0 or roster.has_wanted_in_order(order))
     and (limits.changes > 0 or roster.has_just_wanted(order))
+    and not has_no_room(order, roster, limits)
 }
 
 pub spec fn lists_obstacles<T: Equal + Owned>(
@@ -135,4 +152,6 @@ pub spec fn lists_obstacles<T: Equal + Owned>(
       == (limits.moves == 0 and not roster.has_wanted_in_order(order))
     and (any obstacle in obstacles { obstacle is :no_changes_allowed })
       == (limits.changes == 0 and not roster.has_just_wanted(order))
+    and (any obstacle in obstacles { obstacle is :no_room_to_replace })
+      == has_no_room(order, roster, limits)
 }

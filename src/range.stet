@@ -8,6 +8,8 @@ pub data Range {
   under: Limit? = none,  // How many rows shorter it may be.
 }
 
+pub fn Range.is_fixed(self) -> Bool { @over == 0 and @under == 0 }
+
 // Whether a step may take the list from one surplus to another. A surplus is how many rows longer
 // than the wanted order the list is, so it's negative for a list that's shorter. One that starts
 // outside the range may stay there, but can't go further out.

@@ -2,6 +2,7 @@
 // code.
 
 import ./obstacles { Obstacle }
+import ./range { Range }
 import ./stepping { Limits }
 
 pub spec fn has_no_repeats<T: Exact + Equal>(order: [T]) -> Bool {
@@ -135,6 +136,7 @@ pub spec fn seats_newcomers<T: Equal + Owned>(
   wanted: [T],
   limits: Limits,
   held: [T],
+  range: Range,
 ) -> Bool {
   (every row, item in after {
     if is_held_newcomer(before, wanted, held, item) {
@@ -142,7 +144,7 @@ pub spec fn seats_newcomers<T: Equal + Owned>(
     }
   })
     or (nothing_can_move(before, wanted, limits, held)
-      and are_the_obstacles([], before, wanted, limits, held))
+      and are_the_obstacles([], before, wanted, limits, held, range))
 }
 
 // Whether a missing item belongs just above this row, which may be the one after the last. It does
@@ -224,18 +226,35 @@ pub spec fn needs_changes<T: Exact + Equal>(order: [T], wanted: [T]) -> Bool {
   (any item in order { not wanted.has(item) }) or any item in wanted { not order.has(item) }
 }
 
+// Whether an item has to be replaced in a list of fixed length, and the limit doesn't allow both
+// changes in one step.
+pub spec fn lacks_room<T: Exact + Equal>(
+  order: [T],
+  wanted: [T],
+  limits: Limits,
+  range: Range,
+) -> Bool {
+  range.over == 0
+    and range.under == 0
+    and limits.changes < 2
+    and (any item in order { not wanted.has(item) })
+    and any item in wanted { not order.has(item) }
+}
+
 pub spec fn is_obstacle<T: Equal + Owned>(
   obstacle: Obstacle<T>,
   order: [T],
   wanted: [T],
   limits: Limits,
   held: [T],
+  range: Range,
 ) -> Bool {
   match obstacle {
     :held(item) =>
       held.has(item) and order.has(item) and is_in_the_way(order, wanted, item, limits.changes)
     :no_moves_allowed => limits.moves == 0 and needs_moves(order, wanted)
     :no_changes_allowed => limits.changes == 0 and needs_changes(order, wanted)
+    :no_room_to_replace => lacks_room(order, wanted, limits, range)
   }
 }
 
@@ -251,8 +270,9 @@ pub spec fn are_the_obstacles<T: Equal + Owned>(
   wanted: [T],
   limits: Limits,
   held: [T],
+  range: Range,
 ) -> Bool {
-  (every obstacle in obstacles { is_obstacle(obstacle, order, wanted, limits, held) })
+  (every obstacle in obstacles { is_obstacle(obstacle, order, wanted, limits, held, range) })
     and (every item in order {
       if held.has(item) and is_in_the_way(order, wanted, item, limits.changes) {
         names(obstacles, item)
@@ -261,7 +281,10 @@ pub spec fn are_the_obstacles<T: Equal + Owned>(
     and (if limits.moves == 0 and needs_moves(order, wanted) {
       any obstacle in obstacles { obstacle is :no_moves_allowed }
     })
-    and if limits.changes == 0 and needs_changes(order, wanted) {
+    and (if limits.changes == 0 and needs_changes(order, wanted) {
       any obstacle in obstacles { obstacle is :no_changes_allowed }
+    })
+    and if lacks_room(order, wanted, limits, range) {
+      any obstacle in obstacles { obstacle is :no_room_to_replace }
     }
 }

@@ -119,6 +119,7 @@ fn check_obstacles(world: World, obstacles: [Obstacle<Int>]) {
       :held(item) => World { ..world, limits: open, held: [item] }
       :no_moves_allowed => World { ..world, limits: Limits { ..open, moves: 0 }, held: [] }
       :no_changes_allowed => World { ..world, limits: Limits { ..open, changes: 0 }, held: [] }
+      :no_room_to_replace => World { ..world, limits: open, held: [] }
     })
   }
 

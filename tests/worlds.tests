@@ -1,9 +1,16 @@
 // Makes the inputs that the other tests here try their rules on.
 
 import random
-import reorder { Limits }
+import reorder { Limit, Limits }
 
-pub data World { current: List<Int>, wanted: List<Int>, limits: Limits, held: List<Int> }
+pub data World {
+  current: List<Int>,
+  wanted: List<Int>,
+  limits: Limits,
+  held: List<Int>,
+  over: Limit? = none,
+  under: Limit? = none,
+}
 
 // Every order of exactly these items.
 pub fn permutations(items: [Int]) -> List<List<Int>> {

@@ -75,7 +75,7 @@ pub proof fn arrivals_carry_over<T: Equal + Owned>(
   require roster.seats_newcomers(from, to)
     or (is_stuck(from, roster, limits) and has_no_obstacle(from, roster, limits))
   claim arrives_out_of_the_way(before, after, wanted, held)
-  claim seats_newcomers(before, after, wanted, limits, held)
+  claim seats_newcomers(before, after, wanted, limits, held, roster.range)
 
   if not roster.seats_newcomers(from, to) {
     blocked_carries_over([], from, before, wanted, held, items, roster, limits)
@@ -142,7 +142,7 @@ pub proof fn blocked_carries_over<T: Equal + Owned>(
   require is_numbered(order, listed, wanted, held, items, roster)
   require lists_obstacles(obstacles, order, items, roster, limits), is_stuck(order, roster, limits)
   claim nothing_can_move(listed, wanted, limits, held)
-  claim are_the_obstacles(obstacles, listed, wanted, limits, held)
+  claim are_the_obstacles(obstacles, listed, wanted, limits, held, roster.range)
 
   stuck_carries_over(order, listed, wanted, held, items, roster, limits)
   same_places(order, listed, wanted, held, items, roster)
@@ -182,7 +182,9 @@ pub proof fn old_obstacles_carry_over<T: Equal + Owned>(
   require is_numbered(start, listed, wanted, held, items, roster)
   require lists_obstacles(obstacles, order, items, roster, limits)
   claim if makes_no_obstacle(start, order, roster, limits) {
-    every obstacle in obstacles { is_obstacle(obstacle, listed, wanted, limits, held) }
+    every obstacle in obstacles {
+      is_obstacle(obstacle, listed, wanted, limits, held, roster.range)
+    }
   }
 
   same_places(start, listed, wanted, held, items, roster)
