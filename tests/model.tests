@@ -2,8 +2,11 @@
 // works on the items themselves, makes one change or swap at a time, and shares no code with the
 // package.
 
-import reorder { Limits, Obstacle, Status, next_step, series }
-import ./worlds { World, busy_world, holding_newcomers, random_world, small_worlds }
+import reorder { Limit, Limits, Obstacle, Status, next_step, series }
+import ./worlds {
+  World, busy_world, has_room_for_newcomers, holding_newcomers, in_a_range, random_world,
+  small_worlds, small_worlds_in_range,
+}
 
 test "a step agrees with the plain version in every world of four items" {
   limits = Limits { moves: each(0..=2), changes: each(0..=4) }
@@ -15,6 +18,23 @@ test "each step of a larger world agrees with the plain version" (seed: u64) {
     for start in [random_world(seed +% u64(offset)), busy_world(seed +% u64(offset))] {
       compare_each_step(start)
       compare_each_step(holding_newcomers(start, seed))
+    }
+  }
+}
+
+test "a step agrees with the plain version in every world of four items with a range" {
+  limits = Limits { moves: 1, changes: each(0..=4) }
+  over: Limit? = each(0, 1, none)
+  under: Limit? = each(0, 1, none)
+  for world in small_worlds_in_range(each(0..=4), limits, over, under) { _ = compare(world) }
+}
+
+test "each step of a larger world with a range agrees with the plain version" (seed: u64) {
+  for offset in 0..5 {
+    each_seed = seed +% u64(offset)
+    for start in [random_world(each_seed), busy_world(each_seed)] {
+      compare_each_step(in_a_range(start, each_seed))
+      compare_each_step(in_a_range(holding_newcomers(start, seed), each_seed))
     }
   }
 }
@@ -44,15 +64,24 @@ test "a series never makes an obstacle of its own" (seed: u64) {
   }
 }
 
+test "no series of four items with a range makes an obstacle, if a held newcomer has room" {
+  limits = Limits { moves: each(0, 1), changes: each(1, 2) }
+  for world in small_worlds_in_range(each(0..=4), limits, each(0, 1), each(0, 1)) {
+    newcomers = world.held.count(item => world.is_newcomer(item))
+    if newcomers <= 1 and has_room_for_newcomers(world) { check_ending(world) }
+  }
+}
+
 fn check_ending(world: World) {
-  ending = series(world.current, world.wanted, world.limits, world.held).ending
+  ending =
+    series(world.current, world.wanted, world.limits, world.held, world.over, world.under).ending
   obstacles = plain_obstacles(world)
   expect ending == if obstacles.is_empty() { :settled } else { :blocked(obstacles) }
 }
 
 // Returns the next order, if there's more to do.
 fn compare(world: World) -> List<Int>? {
-  step = next_step(world.current, world.wanted, world.limits, world.held)
+  step = next_step(world.current, world.wanted, world.limits, world.held, world.over, world.under)
   order = plain_step(world)
   status: Status<Int> = if order == world.wanted {
     :settled
@@ -128,7 +157,7 @@ fn plain_changes(world: World, newcomers_wait: Bool) -> List<Change> {
         if room < 2 or departures.is_empty() or arrivals.is_empty() { break }
         made.extend([departures[0], arrivals[0]])
       } else {
-        // Of two at the same place, the first here is chosen.
+        // Of two at the same place, the first here is the higher.
         due = if departures.size > missing.size {
           departures + arrivals
         } else {
@@ -136,12 +165,36 @@ fn plain_changes(world: World, newcomers_wait: Bool) -> List<Change> {
         }
 
         if room < 1 { break }
-        made.push(due.min_by(change => change.depth) else break)
+        chosen = highest_with_room(world, due.sorted_by(change => change.depth), made, room)
+        if chosen.is_empty() { break }
+        made.extend(chosen)
       }
     }
   }
 
   made
+}
+
+// The highest change that can be made, by itself or with a partner. Those above it wait.
+fn highest_with_room(world: World, due: [Change], made: [Change], room: Int) -> List<Change> {
+  for change in due {
+    if is_in_range(world, made + [change]) { return [change] }
+    partner = due.first_where(other => world.is_arrival(other) != world.is_arrival(change))
+    if room >= 2 and partner is some(other) { return [change, other] }
+  }
+
+  []
+}
+
+fn World.is_arrival(self, change: Change) -> Bool { @wanted.has(change.item) }
+
+// Whether the list is in its range after these changes. The range is stretched to where it started.
+fn is_in_range(world: World, changes: [Change]) -> Bool {
+  start = world.current.size
+  length = start + changes.sum(change => if world.is_arrival(change) { 1 } else { -1 })
+  if world.over is some(over) and length > max(world.wanted.size + over, start) { return false }
+  if world.under is some(under) and length < min(world.wanted.size - under, start) { return false }
+  true
 }
 
 // A held newcomer only arrives in its wanted row, once the right items are above that.
@@ -219,6 +272,14 @@ fn plain_obstacles(world: World) -> List<Obstacle<Int>> {
   if world.limits.moves == 0 and needs_moves { obstacles.push(:no_moves_allowed) }
   if world.limits.changes == 0 and current.sorted() != wanted.sorted() {
     obstacles.push(:no_changes_allowed)
+  }
+
+  if world.over == 0
+      and world.under == 0
+      and world.limits.changes < 2
+      and current.any(item => not wanted.has(item))
+      and wanted.any(item => not current.has(item)) {
+    obstacles.push(:no_room_to_replace)
   }
 
   obstacles

@@ -74,3 +74,26 @@ pub fn holding_newcomers(world: World, seed: u64) -> World {
   newcomers = world.wanted.filter(item => not world.current.has(item) and rng.below(2) == 0)
   World { ..world, held: world.held + newcomers }
 }
+
+// The same world with a range, which is most often narrow, and may be open at one end.
+pub fn in_a_range(world: World, seed: u64) -> World {
+  var rng = random.new(~seed)
+  limits: List<Limit?> = [0, 0, 0, 0, 1, 1, 2, 3, none]
+  World { ..world, over: limits[rng.below(limits.size)], under: limits[rng.below(limits.size)] }
+}
+
+// Every world of four items, with these limits and this range.
+pub fn small_worlds_in_range(
+  wanted_size: Size,
+  limits: Limits,
+  over: Limit?,
+  under: Limit?,
+) -> List<World> {
+  small_worlds(wanted_size, limits).map(world => World { ..world, over, under })
+}
+
+// Whether the range leaves the held newcomers the room that README.md says they need.
+pub fn has_room_for_newcomers(world: World) -> Bool {
+  newcomers = world.wanted.count(item => world.held.has(item) and not world.current.has(item))
+  (world.under else newcomers) >= newcomers or (newcomers == 1 and world.limits.changes >= 2)
+}
