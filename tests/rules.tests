@@ -1,7 +1,11 @@
 // Tries the rules in NOTES.md, as a user would see them, on every step of many series.
 
+import random
 import reorder { Limits, Obstacle, next_step, series }
-import ./worlds { World, busy_world, holding_newcomers, random_world, small_worlds }
+import ./worlds {
+  World, busy_world, has_room_for_newcomers, holding_newcomers, in_a_range, random_world,
+  small_worlds, small_worlds_in_range,
+}
 
 test "the rules hold in every world of four items" {
   limits = Limits { moves: each(0..=2), changes: each(0..=3) }
@@ -24,8 +28,36 @@ test "the rules hold when only newcomers are held" (seed: u64) {
   }
 }
 
+test "the rules hold in every world of four items with a range" {
+  limits = Limits { moves: 1, changes: each(0..=2) }
+  for world in small_worlds_in_range(each(0..=4), limits, each(0, 1), each(0, 1, 2)) {
+    check_series(world)
+  }
+}
+
+test "the rules hold in larger worlds with a range" (seed: u64) {
+  for offset in 0..3 {
+    each_seed = seed +% u64(offset)
+    for world in [random_world(each_seed), busy_world(each_seed)] {
+      check_series(in_a_range(world, each_seed))
+      check_series(in_a_range(holding_newcomers(World { ..world, held: [] }, seed), each_seed))
+    }
+  }
+}
+
+test "a top 20 shows 20 rows all the way to the next one" {
+  var rng = random.new(20), players = List.filled_by(30, player => player)
+  limits = Limits { moves: 2, changes: each(2, 3) }
+  for _ in 0..1000 {
+    current = copy players[..20]
+    rng.shuffle(edit players)
+    all = series(current, players[..20], limits, over: 0, under: 0)
+    expect all.ending is :settled and all.orders.all(order => order.size == 20)
+  }
+}
+
 fn check_series(world: World) {
-  all = series(world.current, world.wanted, world.limits, world.held)
+  all = series(world.current, world.wanted, world.limits, world.held, world.over, world.under)
   expect all.orders[0] == world.current
   for at in 1..all.orders.size {
     (before, after) = (all.orders[at - 1], all.orders[at])
@@ -33,8 +65,9 @@ fn check_series(world: World) {
     check_moves(world, before, after)
     check_changes(world, before, after)
     check_held(world, before, after)
+    expect is_in_range(world, before.size, after.size)
 
-    step = next_step(before, world.wanted, world.limits, world.held)
+    step = next_step(before, world.wanted, world.limits, world.held, world.over, world.under)
     expect step.order == after
     expect step.status == if after == world.wanted { :settled } else { :moving }
   }
@@ -43,14 +76,27 @@ fn check_series(world: World) {
   expect (all.ending is :settled) == (last == world.wanted)
   is_any_held = world.current.any(item => world.held.has(item))
   if not is_any_held and world.limits.moves > 0 and world.limits.changes > 0 {
-    expect last == world.wanted
+    if has_no_room_to_replace(world) {
+      expect all.ending == :blocked([:no_room_to_replace])
+    } else if has_room_for_newcomers(world) {
+      expect last == world.wanted
+    }
   }
 
   if all.ending is :blocked(obstacles) {
-    step = next_step(last, world.wanted, world.limits, world.held)
+    step = next_step(last, world.wanted, world.limits, world.held, world.over, world.under)
     expect step.order == last and step.status == :blocked(obstacles)
     check_obstacles(World { ..world, current: last }, obstacles)
   }
+}
+
+fn has_no_room_to_replace(world: World) -> Bool {
+  (current, wanted) = (Set.of(world.current), Set.of(world.wanted))
+  world.over == 0
+    and world.under == 0
+    and world.limits.changes < 2
+    and not current.has_all(wanted)
+    and not wanted.has_all(current)
 }
 
 fn is_above(order: [Int], a: Int, b: Int) -> Bool {
@@ -89,18 +135,42 @@ fn check_changes(world: World, before: [Int], after: [Int]) {
       .union(Set.of(world.wanted))
       .count(item => { before.has(item) != world.wanted.has(item) })
 
-    expect arrived.size + left.size == min(due, world.limits.changes)
+    // A change is only left over if the range has no room for any that's still due.
+    if arrived.size + left.size != min(due, world.limits.changes) {
+      can_leave = after.any(item => not world.wanted.has(item))
+      can_arrive = world.wanted.any(item => not after.has(item))
+      expect not (can_leave and is_in_range(world, before.size, after.size - 1))
+      expect not (can_arrive and is_in_range(world, before.size, after.size + 1))
+      expect not (can_leave and can_arrive and arrived.size + left.size + 2 <= world.limits.changes)
+    }
 
-    // An arrival is in its wanted row, unless an item that's wanted above it is still lower down.
+    // An arrival is in its wanted row, unless an item that's wanted above it is still lower down,
+    // or the range has kept in one above it that's waiting to leave.
     for item in arrived {
       place = world.wanted.find(item) else panic("only wanted items arrive")
       better = world.wanted[..place]
       expect after.find(item) == (after.find_last_where(other => better.has(other)) else -1) + 1
       if after.filter(other => world.wanted.has(other))[..place].sorted() == better.sorted() {
-        expect after.find(item) == place
+        row = after.find(item) else panic("it has arrived")
+        kept_in = after[..row].count(other => not world.wanted.has(other))
+        expect row == place + kept_in and (kept_in == 0 or world.under is not none)
       }
     }
   }
+}
+
+// Whether a length is no further out of the range than the one at the start, on either side.
+fn is_in_range(world: World, start: Size, length: Int) -> Bool {
+  rows_too_many(world, length) <= rows_too_many(world, start)
+    and rows_too_few(world, length) <= rows_too_few(world, start)
+}
+
+fn rows_too_many(world: World, length: Int) -> Int {
+  max(length - world.wanted.size - (world.over else return 0), 0)
+}
+
+fn rows_too_few(world: World, length: Int) -> Int {
+  max(world.wanted.size - length - (world.under else return 0), 0)
 }
 
 fn check_held(world: World, before: [Int], after: [Int]) {
@@ -114,11 +184,12 @@ fn check_held(world: World, before: [Int], after: [Int]) {
 fn check_obstacles(world: World, obstacles: [Obstacle<Int>]) {
   open = Limits { moves: max(world.limits.moves, 1), changes: max(world.limits.changes, 1) }
   expect not obstacles.is_empty()
+  any_length = World { ..world, over: none, under: none }
   for obstacle in obstacles {
     expect not settles(match obstacle {
-      :held(item) => World { ..world, limits: open, held: [item] }
-      :no_moves_allowed => World { ..world, limits: Limits { ..open, moves: 0 }, held: [] }
-      :no_changes_allowed => World { ..world, limits: Limits { ..open, changes: 0 }, held: [] }
+      :held(item) => World { ..any_length, limits: open, held: [item] }
+      :no_moves_allowed => World { ..any_length, limits: Limits { ..open, moves: 0 }, held: [] }
+      :no_changes_allowed => World { ..any_length, limits: Limits { ..open, changes: 0 }, held: [] }
       :no_room_to_replace => World { ..world, limits: open, held: [] }
     })
   }
@@ -130,11 +201,13 @@ fn check_obstacles(world: World, obstacles: [Obstacle<Int>]) {
       moves: if obstacles.has(:no_moves_allowed) { 1 } else { world.limits.moves },
       changes: if obstacles.has(:no_changes_allowed) { 1 } else { world.limits.changes },
     },
+    under: if obstacles.has(:no_room_to_replace) { 1 } else { world.under },
   })
 }
 
 fn settles(world: World) -> Bool {
-  series(world.current, world.wanted, world.limits, world.held).ending is :settled
+  series(world.current, world.wanted, world.limits, world.held, world.over, world.under).ending
+    is :settled
 }
 
 test "a long list is eased like a short one" {
@@ -160,6 +233,14 @@ test "a long list is replaced around many held items in one step" {
 
   stuck = next_step(current, wanted, Limits { moves: 0, changes: 0 }, held)
   expect stuck.status is :blocked(obstacles) and obstacles.size == held.size + 1
+}
+
+test "a long list of fixed length is replaced in one step" {
+  size = 100_000
+  wanted = List.filled_by(size, row => row)
+  current = wanted.map(row => row + size / 2)
+  step = next_step(current, wanted, Limits { moves: 0, changes: size - 1 }, over: 0, under: 0)
+  expect step.order == wanted[..size / 2 - 1] + wanted[size / 2..] + [current[size - 1]]
 }
 
 test "a long list keeps many held newcomers waiting in one step" {
