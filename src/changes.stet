@@ -251,21 +251,23 @@ fn count_from_top(
   }
 
   start = length - roster.wanted_size
+  (least, most) = roster.range.stretched_to(start)
   var leaving: Size = 0, arriving: Size = 0
   while leaving + arriving < min(limit, unwanted.size + missing.size) {
     surplus = start + arriving - leaving
-    can_leave = leaving < unwanted.size and roster.range.allows(start, surplus - 1)
-    can_arrive = arriving < missing.size and roster.range.allows(start, surplus + 1)
-    can_pair =
-      leaving < unwanted.size and arriving < missing.size and leaving + arriving + 2 <= limit
     is_departure = is_departure_next(unwanted[leaving..], missing[arriving..], waiting)
-    has_room = if is_departure { can_leave } else { can_arrive }
-    if can_pair and not has_room {
+    if is_departure and surplus > least {
+      leaving += 1
+    } else if not is_departure and surplus < most {
+      arriving += 1
+    } else if leaving == unwanted.size or arriving == missing.size {
+      break  // It has no partner, and the rest are of its kind.
+    } else if limit - leaving - arriving >= 2 {
       leaving += 1
       arriving += 1
-    } else if can_leave and (is_departure or not can_arrive) {
+    } else if surplus > least {  // It waits, and its partner may have the last change.
       leaving += 1
-    } else if can_arrive {
+    } else if surplus < most {
       arriving += 1
     } else {
       break

@@ -10,11 +10,11 @@ pub data Range {
 
 pub fn Range.is_fixed(self) -> Bool { @over == 0 and @under == 0 }
 
-// Whether a step may take the list from one surplus to another. A surplus is how many rows longer
-// than the wanted order the list is, so it's negative for a list that's shorter. One that starts
-// outside the range may stay there, but can't go further out.
-pub fn Range.allows(self, from: Int, to: Int) -> Bool {
-  is_too_long = to > from and @over is some(over) and to > over
-  is_too_short = to < from and @under is some(under) and to < -under
-  not is_too_long and not is_too_short
+// The least and the greatest surplus that a step may end with, if it starts with this one. A
+// surplus is how many rows longer than the wanted order the list is, so it's negative for a shorter
+// list.
+pub fn Range.stretched_to(self, start: Int) -> (Int, Int) {
+  least = if @under is some(under) { min(-under, start) } else { Int.min_value() }
+  most = if @over is some(over) { max(over, start) } else { Int.max_value() }
+  (least, most)
 }
