@@ -17,9 +17,9 @@ import ./src/proofs/no_new_obstacle { makes_no_obstacle }
 import ./src/range { Range }
 import ./src/roster { Roster }
 import ./src/rules {
-  are_the_obstacles, arrives_out_of_the_way, has_no_repeats, has_one_newcomer_at_most, is_obstacle,
-  keeps_held_rows, keeps_right_pairs, limits_changes, limits_moves, nothing_can_move,
-  seats_newcomers,
+  are_the_obstacles, arrives_out_of_the_way, has_no_repeats, has_one_newcomer_at_most, is_in_range,
+  is_obstacle, keeps_range, keeps_held_rows, keeps_right_pairs, limits_changes, limits_moves,
+  nothing_can_move, seats_newcomers,
 }
 import ./src/stepping { advance, changes_due, is_settled }
 import ./src/swaps { disorder }
@@ -59,6 +59,10 @@ pub fn next_step<T: Key + Copy + Owned>(
 
   claim succeeds == (has_no_repeats(current) and has_no_repeats(wanted))
   claim if succeeds { is_gentle_step(current, result.order, wanted, limits, held) }
+  claim if succeeds {
+    is_in_range(result.order.size, current.size, wanted.size, range)
+  }
+
   claim if succeeds { arrives_out_of_the_way(current, result.order, wanted, held) }
   claim if succeeds {
     seats_newcomers(current, result.order, wanted, limits, held, range)
@@ -114,6 +118,13 @@ pub fn series<T: Key + Copy + Owned>(
   claim succeeds == (has_no_repeats(current) and has_no_repeats(wanted))
   claim if succeeds {
     is_gentle_series(current, result.orders, wanted, limits, held)
+  }
+
+  claim if succeeds { keeps_range(result.orders, wanted, range) }
+
+  // A board of fixed length never spills out of its panel, and never makes the page jump.
+  claim if succeeds and over == 0 and under == 0 and current.size == wanted.size {
+    every order in result.orders { order.size == wanted.size }
   }
 
   claim if succeeds {

@@ -11,9 +11,8 @@ part proofs/changes
 import ./numbering { Id }
 import ./proofs/lists { count_members, filter_gives_part, permutation_has_no_repeats }
 import ./proofs/places { counts_grow, ready_has_all_above, same_stretch_is_clear }
-import ./range { Range }
 import ./roster { Roster, is_ready, wanted_gap }
-import ./rules { has_no_repeats, is_part_of, row_of }
+import ./rules { has_no_repeats, is_in_range, is_part_of, row_of }
 
 // An item that may arrive or leave.
 data Candidate { id: Id, gap: Int }
@@ -37,7 +36,7 @@ pub fn choose_changes(order: [Id], roster: Roster, limit: Int) -> Changes {
   claim result.keeps_held_rows(order, roster)
   claim result.goes_down_to(roster.stretch_at(order, order.size))
     and result.seats_newcomers(order, roster)
-  claim result.are_due(order, roster)
+  claim result.are_due(order, roster) and roster.can_gain(order, result.gain())
   claim if result.size() == 0 { roster.has_nothing_to_change(order, limit) }
 
   (missing, waiting) = missing_items(order, roster, limit)
@@ -49,6 +48,12 @@ pub fn choose_changes(order: [Id], roster: Roster, limit: Int) -> Changes {
     invariant changes.keeps_held_rows(order, roster) and changes.ends_above(index, order, roster)
     invariant every arrival in changes.arrivals {
       every i in next..missing.size { arrival.id < missing[i].id }
+    }
+
+    invariant if index < stretches.size {
+      changes.gain() == 0
+    } else {
+      roster.can_gain(order, changes.gain())
     }
 
     invariant changes.goes_down_to(index - 1) and changes.seats_newcomers(order, roster)
@@ -116,6 +121,7 @@ fn Changes.add(edit self, leaving: [Candidate], arriving: [Candidate], stretch: 
   claim @extends(old self, leaving, arriving, stretch)
   claim old @size() <= @size() <= old @size() + leaving.size + arriving.size
   claim if leaving.size + arriving.size > 0 { @size() > 0 }
+  claim if (old self).are_new(leaving) { @departures.size == old @departures.size + leaving.size }
 
   for item in leaving { @departures.add(item.id) }
   for item in arriving { @arrivals.push(Arrival { id: item.id, stretch }) }
@@ -246,9 +252,18 @@ fn count_from_top(
 ) -> (Size, Size) {
   claim result.0 <= unwanted.size and result.1 <= missing.size
   claim result.0 + result.1 <= max(limit, 0)
-  claim if roster.range == Range {} {
-    result.0 + result.1 == min(max(limit, 0), unwanted.size + missing.size)
+  claim is_in_range(length + result.1 - result.0, length, roster.wanted_size, roster.range)
+
+  // It only stops short of the limit if nothing more fits, by itself or in a pair.
+  claim if result.0 + result.1 < limit {
+    reached = length + result.1 - result.0
+    (result.0 == unwanted.size
+        or not is_in_range(reached - 1, length, roster.wanted_size, roster.range))
+      and (result.1 == missing.size
+        or not is_in_range(reached + 1, length, roster.wanted_size, roster.range))
   }
+
+  claim result.0 + result.1 + 2 > limit or result.0 == unwanted.size or result.1 == missing.size
 
   start = length - roster.wanted_size
   (least, most) = roster.range.stretched_to(start)
@@ -387,6 +402,8 @@ fn best_from_each_row(order: [Id], roster: Roster) -> List<Id> {
 
   best
 }
+
+pub spec fn Changes.gain(self) -> Int { @arrivals.size - @departures.size }
 
 pub spec fn Changes.arriving(self) -> [Id] { @arrivals.map(arrival => arrival.id) }
 

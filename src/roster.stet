@@ -2,7 +2,7 @@
 
 import ./numbering { Id }
 import ./range { Range }
-import ./rules { has_no_repeats }
+import ./rules { has_no_repeats, is_in_range }
 
 // `is_held` has an entry for every id, whether or not that item is in the list at present.
 pub data Roster { wanted_size: Size, is_held: List<Bool>, range: Range = Range {} }
@@ -65,6 +65,11 @@ pub spec fn are_rows_in(rows: [Size?], order: [Id]) -> Bool {
 }
 
 pub spec fn Roster.holds(self, id: Id) -> Bool { id < @is_held.size and @is_held[id] }
+
+// Whether a step from this order may add so many rows, or remove them if the number is negative.
+pub spec fn Roster.can_gain(self, order: [Id], rows: Int) -> Bool {
+  is_in_range(order.size + rows, order.size, @wanted_size, @range)
+}
 
 // How many held items are above this row.
 pub spec fn Roster.stretch_at(self, order: [Id], row: Int) -> Int {

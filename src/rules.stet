@@ -79,6 +79,19 @@ pub spec fn limits_changes<T: Exact + Equal>(
     and turnover(before, after) <= limit
 }
 
+// Rule 9: a step that starts at the length `start` ends within the range, once that's stretched to
+// include `start`.
+pub spec fn is_in_range(length: Int, start: Int, wanted_size: Int, range: Range) -> Bool {
+  (if range.over is some(over) { length <= max(wanted_size + over, start) })
+    and if range.under is some(under) { length >= min(wanted_size - under, start) }
+}
+
+pub spec fn keeps_range<T: Exact>(orders: [List<T>], wanted: [T], range: Range) -> Bool {
+  every at in 1..orders.size {
+    is_in_range(orders[at].size, orders[at - 1].size, wanted.size, range)
+  }
+}
+
 // Whether no item is held from one row up to another, which isn't included.
 pub spec fn is_clear<T: Exact + Equal>(order: [T], held: [T], from: Int, to: Int) -> Bool {
   every row, item in order {

@@ -5,7 +5,9 @@ part proofs/stepping
 import ./changes { Changes, choose_changes, holds_above }
 import ./numbering { Id }
 import ./obstacles { has_no_obstacle, has_obstacle, stuck_has_obstacle }
-import ./proofs/lists { filter_gives_part, filter_keeps_count, same_items_same_count }
+import ./proofs/lists {
+  count_members, filter_gives_part, filter_keeps_count, same_items_same_count,
+}
 import ./proofs/newcomers { newcomer_is_seated, sinks_no_better }
 import ./proofs/no_new_obstacle {
   exception_makes_no_obstacle, makes_no_obstacle, step_makes_no_obstacle,
@@ -28,6 +30,7 @@ pub fn advance(order: [Id], roster: Roster, limits: Limits) -> List<Id> {
   proved require roster.can_list(order)
   claim roster.can_list(result) and is_allowed_step(order, result, roster, limits)
   claim roster.arrives_out_of_the_way(order, result)
+  claim roster.can_gain(order, result.size - order.size)
   claim result == order or is_closer(result, order, roster)
   claim if result == order { is_stuck(order, roster, limits) }
   claim roster.seats_newcomers(order, result)
@@ -57,6 +60,7 @@ fn take_step(order: [Id], roster: Roster, limits: Limits) -> List<Id> {
   proved require roster.can_list(order)
   claim roster.can_list(result) and is_allowed_step(order, result, roster, limits)
   claim roster.arrives_out_of_the_way(order, result)
+  claim roster.can_gain(order, result.size - order.size)
   claim result == order or is_closer(result, order, roster)
   claim if result == order { is_stuck(order, roster, limits) }
   claim roster.seats_newcomers(order, result) and makes_no_obstacle(order, result, roster, limits)

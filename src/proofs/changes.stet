@@ -27,6 +27,13 @@ spec fn Changes.ends_above(self, stretch: Int, order: [Id], roster: Roster) -> B
     and every id in @departures { roster.stretch_at(order, row_of(order, id)) < stretch }
 }
 
+// Whether these are different items, and none of them is leaving yet.
+spec fn Changes.are_new(self, leaving: [Candidate]) -> Bool {
+  every i, item in leaving {
+    not @departures.has(item.id) and every j in 0..i { leaving[j].id != item.id }
+  }
+}
+
 spec fn Changes.extends(
   self,
   before: Changes,

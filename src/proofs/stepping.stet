@@ -18,6 +18,7 @@ proof fn phases_add_up(
 
   claim every id in next { order.has(id) or id < roster.wanted_size }
   claim turnover(order, next) <= changes.departures.size + changes.arrivals.size
+  claim next.size == order.size + changes.gain()
 
   prove every id in order { next.has(id) != changes.departures.has(id) }
   prove order.count(id => not next.has(id)) <= changes.departures.size by {
@@ -25,6 +26,9 @@ proof fn phases_add_up(
   }
 
   prove swapped.count(id => not order.has(id)) == 0
+  prove order.count(id => changes.departures.has(id)) == changes.departures.size by {
+    count_members(order, changes.departures.keys())
+  }
 }
 
 // Removing and inserting items doesn't make any of the others cross.
