@@ -18,8 +18,8 @@ import ./src/range { Range }
 import ./src/roster { Roster }
 import ./src/rules {
   are_the_obstacles, arrives_out_of_the_way, has_no_repeats, has_one_newcomer_at_most, is_in_range,
-  is_obstacle, keeps_range, keeps_held_rows, keeps_right_pairs, limits_changes, limits_moves,
-  nothing_can_move, seats_newcomers,
+  is_obstacle, keeps_range, keeps_held_rows, keeps_right_pairs, lacks_room, limits_changes,
+  limits_moves, nothing_can_move, seats_newcomers,
 }
 import ./src/stepping { advance, changes_due, is_settled }
 import ./src/swaps { disorder }
@@ -74,7 +74,8 @@ pub fn next_step<T: Key + Copy + Owned>(
       :moving => result.order != wanted and result.order != current
       :blocked(found) => result.order == current
         and is_blocked_in_range(current, found, wanted, limits, held, over, under)
-        and not is_free(limits, held_in(current, held))
+        and (not is_free(limits, held_in(current, held))
+          or lacks_room(current, wanted, limits, range))
     }
   }
 
@@ -265,7 +266,7 @@ pub spec fn is_blocked_in_range<T: Equal + Owned>(
 ) -> Bool {
   range = Range { over, under }
   order != wanted
-    and nothing_can_move(order, wanted, limits, held)
+    and nothing_can_move(order, wanted, limits, held, range)
     and found.size > 0
     and are_the_obstacles(found, order, wanted, limits, held, range)
 }

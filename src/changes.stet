@@ -66,7 +66,7 @@ pub fn choose_changes(order: [Id], roster: Roster, limit: Int) -> Changes {
       }
     }
 
-    invariant if changes.size() == 0 { are_quiet(stretches, index, missing, limit) }
+    invariant if changes.size() == 0 { are_quiet(stretches, index, missing, limit, order, roster) }
     invariant if changes.size() == 0 and index < stretches.size {
       every i in 0..next { missing[i].gap < stretches[index].first_gap }
     }

@@ -177,12 +177,13 @@ pub spec fn is_ready(order: [Id], id: Int) -> Bool {
 // How many of the listed items are wanted above this one.
 pub spec fn wanted_gap(order: [Id], id: Int) -> Int { order.count(other => other < id) }
 
-// Whether no change is due below the last held item, and no departure can be paired with an
-// arrival. The first takes a limit of 1, and the second a limit of 2.
+// Whether no change that's due below the last held item has room, and no departure can be paired
+// with an arrival. The first takes a limit of 1, and the second a limit of 2.
 pub spec fn Roster.has_nothing_to_change(self, order: [Id], limit: Int) -> Bool {
   (every row in 0..=order.size {
     if limit >= 1 and @stretch_at(order, row) == @stretch_at(order, order.size) {
-      not @is_arrival_due(order, row) and (row == order.size or order[row] < @wanted_size)
+      not (@can_gain(order, 1) and @is_arrival_due(order, row))
+        and not (@can_gain(order, -1) and row < order.size and order[row] >= @wanted_size)
     }
   })
     and every row, id in order {

@@ -156,7 +156,7 @@ pub spec fn seats_newcomers<T: Equal + Owned>(
       row == row_of(wanted, item) and is_row_ready(before, wanted, row)
     }
   })
-    or (nothing_can_move(before, wanted, limits, held)
+    or (nothing_can_move(before, wanted, limits, held, range)
       and are_the_obstacles([], before, wanted, limits, held, range))
 }
 
@@ -181,12 +181,15 @@ pub spec fn can_swap<T: Exact + Equal>(order: [T], wanted: [T], held: [T]) -> Bo
   }
 }
 
-// Whether an item could arrive or leave by itself, which it can below the last held item.
-pub spec fn can_change<T: Exact + Equal>(order: [T], wanted: [T], held: [T]) -> Bool {
+// Whether an item could arrive or leave by itself, which it can below the last held item if the
+// length stays in range.
+pub spec fn can_change<T: Exact + Equal>(order: [T], wanted: [T], held: [T], range: Range) -> Bool {
+  can_grow = is_in_range(order.size + 1, order.size, wanted.size, range)
+  can_shrink = is_in_range(order.size - 1, order.size, wanted.size, range)
   any row in 0..=order.size {
     is_clear(order, held, row, order.size)
-      and (is_arrival_due(order, wanted, held, row)
-        or (row < order.size and not wanted.has(order[row])))
+      and ((can_grow and is_arrival_due(order, wanted, held, row))
+        or (can_shrink and row < order.size and not wanted.has(order[row])))
   }
 }
 
@@ -202,15 +205,16 @@ pub spec fn can_replace<T: Exact + Equal>(order: [T], wanted: [T], held: [T]) ->
   }
 }
 
-// The first half of rule 7: the limits and the held items leave nothing to do.
+// The first half of rule 7: the limits, the range and the held items leave nothing to do.
 pub spec fn nothing_can_move<T: Exact + Equal>(
   order: [T],
   wanted: [T],
   limits: Limits,
   held: [T],
+  range: Range,
 ) -> Bool {
   not (limits.moves >= 1 and can_swap(order, wanted, held))
-    and not (limits.changes >= 1 and can_change(order, wanted, held))
+    and not (limits.changes >= 1 and can_change(order, wanted, held, range))
     and not (limits.changes >= 2 and can_replace(order, wanted, held))
 }
 

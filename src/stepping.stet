@@ -117,7 +117,7 @@ pub spec fn is_allowed_step(before: [Id], after: [Id], roster: Roster, limits: L
     and turnover(before, after) <= limits.changes
 }
 
-// Whether the limits and the held items leave nothing to do.
+// Whether the limits, the range and the held items leave nothing to do.
 pub spec fn is_stuck(order: [Id], roster: Roster, limits: Limits) -> Bool {
   (limits.moves == 0 or roster.has_nothing_to_swap(order))
     and roster.has_nothing_to_change(order, limits.changes)

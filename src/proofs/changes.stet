@@ -320,14 +320,23 @@ spec fn has_all_missing(
   }
 }
 
-// Whether the limit allows no change in any stretch above the one at `end`.
-spec fn are_quiet(stretches: [Stretch], end: Int, missing: [Candidate], limit: Int) -> Bool {
+// Whether the limit and the range allow no change in any stretch above the one at `end`.
+spec fn are_quiet(
+  stretches: [Stretch],
+  end: Int,
+  missing: [Candidate],
+  limit: Int,
+  order: [Id],
+  roster: Roster,
+) -> Bool {
   every index, stretch in stretches {
-    if index < end and index == stretches.size - 1 and limit >= 1 {
-      stretch.unwanted.size == 0 and not stretch.has_arrivals(missing)
-    } else if index < end and limit >= 2 {
-      stretch.unwanted.size == 0 or not stretch.has_arrivals(missing)
-    }
+    (if index < end and index == stretches.size - 1 and limit >= 1 {
+      not (roster.can_gain(order, -1) and stretch.unwanted.size > 0)
+        and not (roster.can_gain(order, 1) and stretch.has_arrivals(missing))
+    })
+      and if index < end and limit >= 2 {
+        stretch.unwanted.size == 0 or not stretch.has_arrivals(missing)
+      }
   }
 }
 
@@ -360,7 +369,7 @@ proof fn nothing_is_due(
   require roster.can_list(order), has_all_missing(missing, roster.wanted_size, order, roster, limit)
   require stretches.size == roster.stretch_at(order, order.size) + 1
   require every row in 0..=order.size { any_covers(stretches, row, order, roster) }
-  require are_quiet(stretches, stretches.size, missing, limit)
+  require are_quiet(stretches, stretches.size, missing, limit, order, roster)
   claim roster.has_nothing_to_change(order, limit)
 
   prove every row in 0..=order.size {

@@ -109,7 +109,7 @@ proof fn stuck_carries_over<T: Exact + Equal>(
   limits: Limits,
 ) {
   require is_numbered(order, listed, wanted, held, items, roster), is_stuck(order, roster, limits)
-  claim nothing_can_move(listed, wanted, limits, held)
+  claim nothing_can_move(listed, wanted, limits, held, roster.range)
 
   prove every row in 0..=order.size {
     if is_arrival_due(listed, wanted, held, row) { roster.is_arrival_due(order, row) }
@@ -141,7 +141,7 @@ pub proof fn blocked_carries_over<T: Equal + Owned>(
 ) {
   require is_numbered(order, listed, wanted, held, items, roster)
   require lists_obstacles(obstacles, order, items, roster, limits), is_stuck(order, roster, limits)
-  claim nothing_can_move(listed, wanted, limits, held)
+  claim nothing_can_move(listed, wanted, limits, held, roster.range)
   claim are_the_obstacles(obstacles, listed, wanted, limits, held, roster.range)
 
   stuck_carries_over(order, listed, wanted, held, items, roster, limits)

@@ -2,8 +2,8 @@
 
 import ../numbering { Id }
 import ../obstacles {
-  complete_is_wanted, gaps_agree, has_no_obstacle, is_held_in_the_way, leaves_above_held,
-  only_newcomers_are_left,
+  complete_is_wanted, gaps_agree, has_no_obstacle, has_no_room, is_held_in_the_way,
+  leaves_above_held, only_newcomers_are_left,
 }
 import ../roster { Roster, wanted_gap }
 import ../rules { have_crossed, is_above, row_of }
@@ -17,7 +17,8 @@ pub spec fn makes_no_obstacle(before: [Id], after: [Id], roster: Roster, limits:
     }
   })
     and (if roster.has_wanted_in_order(before) { roster.has_wanted_in_order(after) })
-    and if roster.has_just_wanted(before) { roster.has_just_wanted(after) }
+    and (if roster.has_just_wanted(before) { roster.has_just_wanted(after) })
+    and if has_no_room(after, roster, limits) { has_no_room(before, roster, limits) }
 }
 
 spec fn is_tidy_step(before: [Id], after: [Id], roster: Roster, limits: Limits) -> Bool {

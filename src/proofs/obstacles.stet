@@ -9,6 +9,8 @@ proof fn staying_shows_needs(order: [Id], roster: Roster) {
     == roster.has_wanted_in_order(order)
   claim (staying.size >= order.size and staying.size >= roster.wanted_size)
     == roster.has_just_wanted(order)
+  claim (staying.size < order.size) == any id in order { id >= roster.wanted_size }
+  claim (staying.size < roster.wanted_size) == any id in 0..roster.wanted_size { not order.has(id) }
 
   counts_listed_below(order, roster.wanted_size)
 }
@@ -63,6 +65,7 @@ pub proof fn stuck_has_obstacle(order: [Id], roster: Roster, limits: Limits) {
   if is_stuck(order, roster, limits) and has_no_obstacle(order, roster, limits) {
     only_newcomers_are_left(order, roster, limits)
     if every id in 0..roster.wanted_size { order.has(id) } {
+      counts_listed_below(order, roster.wanted_size)
       complete_is_wanted(order, roster, limits)
     }
   }
@@ -79,7 +82,8 @@ pub proof fn only_newcomers_are_left(order: [Id], roster: Roster, limits: Limits
   require roster.can_list(order),
     is_stuck(order, roster, limits),
     has_no_obstacle(order, roster, limits)
-  claim roster.has_wanted_in_order(order) and leaves_above_held(order, roster)
+  claim roster.has_wanted_in_order(order)
+  claim leaves_above_held(order, roster) or not roster.can_gain(order, -1)
   claim every id in 0..roster.wanted_size { order.has(id) or roster.holds(id) }
 
   prove every id in 0..roster.wanted_size {
@@ -89,9 +93,9 @@ pub proof fn only_newcomers_are_left(order: [Id], roster: Roster, limits: Limits
   }
 }
 
-// Any other missing item could arrive. Below the last held item it could do so by itself. Between
-// held items that are in their wanted rows, as many have to leave as to arrive, so it has a
-// partner.
+// Any other missing item could arrive. Between held items that are in their wanted rows, as many
+// have to leave as to arrive, so it has a partner. Below the last one, it either has room or has a
+// partner, since the list is no shorter than it's wanted to be.
 proof fn missing_is_held(order: [Id], roster: Roster, limits: Limits, id: Id) {
   require roster.can_list(order), roster.has_wanted_in_order(order)
   require roster.has_nothing_to_change(order, limits.changes),
@@ -104,17 +108,17 @@ proof fn missing_is_held(order: [Id], roster: Roster, limits: Limits, id: Id) {
     gaps_agree(order, roster, id, place)
     prove roster.is_arrival_due(order, place)
     same_stretch_is_clear(order, roster, place, order.size)
+    spec top = if order[..place].find_last_where(other => roster.holds(other)) is some(row) {
+      row + 1
+    } else {
+      0
+    }
+
+    prove top == 0
+      or (roster.holds(order[top - 1]) and not is_held_in_the_way(order, top - 1, roster, limits))
     if order[place..].find_where(other => roster.holds(other)) is some(distance) {
       spec end = place + distance
-      spec top = if order[..place].find_last_where(other => roster.holds(other)) is some(row) {
-        row + 1
-      } else {
-        0
-      }
-
       prove roster.holds(order[end]) and not is_held_in_the_way(order, end, roster, limits)
-      prove top == 0
-        or (roster.holds(order[top - 1]) and not is_held_in_the_way(order, top - 1, roster, limits))
       prove order[end] == end and top <= id < end and roster.is_clear(order, top, end)
       prove every row in top..=end {
         roster.stretch_at(order, row) == roster.stretch_at(order, top)
@@ -123,6 +127,17 @@ proof fn missing_is_held(order: [Id], roster: Roster, limits: Limits, id: Id) {
       // With no partner, the other ids from `top` to `end` would have to fill all those rows.
       prove every row in top..end { top <= order[row] < end }
       pigeonhole_in_range(order[top..end], other => other, top, end)
+    } else {
+      prove top <= id and roster.is_clear(order, top, order.size)
+      prove every row in top..=order.size {
+        roster.stretch_at(order, row) == roster.stretch_at(order, order.size)
+      } by {
+        same_stretch_is_clear(order, roster, row, order.size)
+      }
+
+      prove limits.changes >= 1 and not roster.can_gain(order, 1)
+      prove every row in top..order.size { top <= order[row] < roster.wanted_size }
+      pigeonhole_in_range(order[top..] + [id], other => other, top, roster.wanted_size)
     }
   }
 }
