@@ -12,14 +12,16 @@ import ./src/proofs/items {
   arrivals_carry_over, blocked_carries_over, newcomers_carry_over, old_obstacles_carry_over,
   rules_carry_over,
 }
-import ./src/proofs/newcomers { clear_way_is_not_stuck, has_clear_way, way_stays_clear }
+import ./src/proofs/newcomers {
+  clear_way_is_not_stuck, has_clear_way, newcomers_only_arrive, way_stays_clear,
+}
 import ./src/proofs/no_new_obstacle { makes_no_obstacle }
 import ./src/range { Range }
 import ./src/roster { Roster }
 import ./src/rules {
-  are_the_obstacles, arrives_out_of_the_way, has_no_repeats, has_one_newcomer_at_most, is_in_range,
-  is_obstacle, keeps_range, keeps_held_rows, keeps_right_pairs, lacks_room, limits_changes,
-  limits_moves, nothing_can_move, seats_newcomers,
+  are_the_obstacles, arrives_out_of_the_way, has_no_repeats, has_one_newcomer_at_most,
+  has_room_for_newcomers, is_in_range, is_obstacle, keeps_range, keeps_held_rows, keeps_right_pairs,
+  lacks_room, limits_changes, limits_moves, nothing_can_move, seats_newcomers,
 }
 import ./src/stepping { advance, changes_due, is_settled }
 import ./src/swaps { disorder }
@@ -151,10 +153,18 @@ pub fn series<T: Key + Copy + Owned>(
     )
   }
 
-  claim if succeeds and is_free(limits, held_in(current, held)) { result.ending is :settled }
+  claim if succeeds and is_free(limits, held) and not lacks_room(current, wanted, limits, range) {
+    result.ending is :settled
+  }
+
+  spec is_unhindered =
+    is_free(limits, held_in(current, held)) and not lacks_room(current, wanted, limits, range)
+  spec newcomers_fit = has_room_for_newcomers(current, wanted, limits, held, range)
+  claim if succeeds and is_unhindered and newcomers_fit { result.ending is :settled }
   claim if succeeds
       and result.ending is :blocked(found)
-      and has_one_newcomer_at_most(current, wanted, held) {
+      and has_one_newcomer_at_most(current, wanted, held)
+      and newcomers_fit {
     every obstacle in found { is_obstacle(obstacle, current, wanted, limits, held, range) }
   }
 
@@ -162,14 +172,19 @@ pub fn series<T: Key + Copy + Owned>(
 
   numbered = number(current, wanted)
   roster = Roster.of(numbered.items, wanted.size, held, Range { over, under })
-  proof newcomers_carry_over(numbered.current, current, wanted, held, numbered.items, roster)
+  proof newcomers_carry_over(
+    numbered.current, current, wanted, held, numbered.items, roster, limits,
+  )
   var order = copy numbered.current, orders: List<List<T>> = [copy current]
   while not is_settled(order, roster) {
     // `order` is always the last of `orders`, written as ids.
     invariant roster.can_list(order) and stands_for(order, orders[orders.size - 1], numbered.items)
-    invariant if is_free(limits, held_in(current, held)) { has_clear_way(order, roster, limits) }
-    invariant if roster.has_one_newcomer_at_most(numbered.current) {
-      roster.has_one_newcomer_at_most(order)
+    invariant if is_unhindered and roster.spares_newcomers(numbered.current) {
+      has_clear_way(order, roster, limits)
+    }
+
+    invariant if roster.suits_lone_newcomer(numbered.current, limits.changes) {
+      roster.suits_lone_newcomer(order, limits.changes)
         and makes_no_obstacle(numbered.current, order, roster, limits)
     }
 
@@ -177,6 +192,7 @@ pub fn series<T: Key + Copy + Owned>(
 
     next = advance(order, roster, limits)
     proof clear_way_is_not_stuck(order, roster, limits)
+    proof newcomers_only_arrive(order, next, roster, roster.wanted_size)
     proof way_stays_clear(order, next, roster, limits)
     if next == order {
       found = find_obstacles(order, numbered, roster, limits)

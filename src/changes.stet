@@ -9,6 +9,7 @@
 part proofs/changes
 
 import ./numbering { Id }
+import ./obstacles { leaves_above_held }
 import ./proofs/lists { count_members, filter_gives_part, permutation_has_no_repeats }
 import ./proofs/places { counts_grow, ready_has_all_above, same_stretch_is_clear }
 import ./roster { Roster, is_ready, wanted_gap }
@@ -39,6 +40,9 @@ pub fn choose_changes(order: [Id], roster: Roster, limit: Int) -> Changes {
   claim result.are_due(order, roster) and roster.can_gain(order, result.gain())
   claim if result.size() == 0 { roster.has_nothing_to_change(order, limit) }
 
+  // An arrival makes room for a departure.
+  claim if result.only_add_fewer_than(limit) { leaves_above_held(order, roster) }
+
   (missing, waiting) = missing_items(order, roster, limit)
   stretches = split_at_held(order, roster)
   proof newcomer_has_stretch(missing, stretches, order, roster, limit)
@@ -64,6 +68,10 @@ pub fn choose_changes(order: [Id], roster: Roster, limit: Int) -> Changes {
       } else {
         next > 0
       }
+    }
+
+    invariant if changes.only_add_fewer_than(limit) {
+      stretches[stretches.size - 1].unwanted.size == 0
     }
 
     invariant if changes.size() == 0 { are_quiet(stretches, index, missing, limit, order, roster) }
@@ -113,6 +121,7 @@ pub fn choose_changes(order: [Id], roster: Roster, limit: Int) -> Changes {
   }
 
   proof arrivals_are_due(changes, stretches, order, roster)
+  proof none_leaves_below_held(stretches, order, roster)
 
   changes
 }
@@ -404,6 +413,10 @@ fn best_from_each_row(order: [Id], roster: Roster) -> List<Id> {
 }
 
 pub spec fn Changes.gain(self) -> Int { @arrivals.size - @departures.size }
+
+pub spec fn Changes.only_add_fewer_than(self, limit: Int) -> Bool {
+  @departures.size == 0 and 0 < @arrivals.size < limit
+}
 
 pub spec fn Changes.arriving(self) -> [Id] { @arrivals.map(arrival => arrival.id) }
 

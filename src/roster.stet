@@ -151,6 +151,25 @@ pub spec fn Roster.has_one_newcomer_at_most(self, order: [Id]) -> Bool {
   }
 }
 
+// How many of the ids below `end` are held, but aren't listed.
+pub spec fn Roster.newcomers_below(self, order: [Id], end: Size) -> Int {
+  claim result >= 0
+  decreases end
+
+  if end == 0 { return 0 }
+  @newcomers_below(order, end - 1) + Int(@holds(end - 1) and not order.has(end - 1))
+}
+
+// Whether the list may be short by a row for each held newcomer.
+pub spec fn Roster.spares_newcomers(self, order: [Id]) -> Bool {
+  if @range.under is some(under) { under >= @newcomers_below(order, @wanted_size) }
+}
+
+// Whether one newcomer at most is held, and it can wait for a departure or be paired with it.
+pub spec fn Roster.suits_lone_newcomer(self, order: [Id], limit: Int) -> Bool {
+  @has_one_newcomer_at_most(order) and (@spares_newcomers(order) or limit >= 2)
+}
+
 // Whether each held newcomer that arrived had its row ready, and went into it.
 pub spec fn Roster.seats_newcomers(self, before: [Id], after: [Id]) -> Bool {
   every row, id in after {

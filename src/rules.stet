@@ -135,6 +135,19 @@ pub spec fn has_one_newcomer_at_most<T: Exact + Equal>(order: [T], wanted: [T], 
   }
 }
 
+// What rules 3 and 8 need, since the range may keep in the items that a held newcomer waits for.
+pub spec fn has_room_for_newcomers<T: Exact + Equal>(
+  order: [T],
+  wanted: [T],
+  limits: Limits,
+  held: [T],
+  range: Range,
+) -> Bool {
+  newcomers = wanted.count(item => is_held_newcomer(order, wanted, held, item))
+  (if range.under is some(under) { under >= newcomers })
+    or (has_one_newcomer_at_most(order, wanted, held) and limits.changes >= 2)
+}
+
 // Whether the rows above this one hold just the items that are wanted above it, in any order.
 pub spec fn is_row_ready<T: Exact + Equal>(order: [T], wanted: [T], row: Int) -> Bool {
   0 <= row <= min(order.size, wanted.size)

@@ -10,7 +10,7 @@ import ./proofs/lists {
 }
 import ./proofs/newcomers { newcomer_is_seated, sinks_no_better }
 import ./proofs/no_new_obstacle {
-  exception_makes_no_obstacle, makes_no_obstacle, step_makes_no_obstacle,
+  exception_makes_no_obstacle, lets_one_leave, makes_no_obstacle, step_makes_no_obstacle,
 }
 import ./roster { Roster, is_ready }
 import ./rules { has_no_repeats, have_crossed, is_above, is_part_of, passes, row_of, turnover }
@@ -35,7 +35,7 @@ pub fn advance(order: [Id], roster: Roster, limits: Limits) -> List<Id> {
   claim if result == order { is_stuck(order, roster, limits) }
   claim roster.seats_newcomers(order, result)
     or (is_stuck(order, roster, limits) and has_no_obstacle(order, roster, limits))
-  claim if roster.has_one_newcomer_at_most(order) {
+  claim if roster.suits_lone_newcomer(order, limits.changes) {
     makes_no_obstacle(order, result, roster, limits)
   }
 
@@ -64,6 +64,7 @@ fn take_step(order: [Id], roster: Roster, limits: Limits) -> List<Id> {
   claim result == order or is_closer(result, order, roster)
   claim if result == order { is_stuck(order, roster, limits) }
   claim roster.seats_newcomers(order, result) and makes_no_obstacle(order, result, roster, limits)
+  claim lets_one_leave(order, result, roster, limits)
 
   changes = choose_changes(order, roster, limits.changes)
   remaining = changes.remove_departures(order)

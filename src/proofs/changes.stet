@@ -384,3 +384,18 @@ proof fn nothing_is_due(
     if roster.holds(id) { roster.stretch_at(order, row) < stretches.size - 1 }
   }
 }
+
+proof fn none_leaves_below_held(stretches: [Stretch], order: [Id], roster: Roster) {
+  require roster.can_list(order), stretches.size == roster.stretch_at(order, order.size) + 1
+  require every row in 0..=order.size { any_covers(stretches, row, order, roster) }
+  claim if stretches[stretches.size - 1].unwanted.size == 0 { leaves_above_held(order, roster) }
+
+  prove every row, id in order {
+    if id >= roster.wanted_size and roster.is_clear(order, row, order.size) {
+      stretches[stretches.size - 1].unwanted.size > 0
+    }
+  } by {
+    same_stretch_is_clear(order, roster, row, order.size)
+    prove any_covers(stretches, row, order, roster)
+  }
+}

@@ -1,14 +1,14 @@
 // What's proved of a step between lists of ids also holds of the items that they stand for.
 
 import ../numbering { Id, stands_for }
-import ../obstacles { Obstacle, has_no_obstacle, is_held_in_the_way, lists_obstacles }
+import ../obstacles { Obstacle, has_no_obstacle, has_no_room, is_held_in_the_way, lists_obstacles }
 import ./no_new_obstacle { makes_no_obstacle }
 import ../roster { Roster, wanted_gap }
 import ../rules {
   are_the_obstacles, arrives_out_of_the_way, can_swap, has_no_repeats, have_crossed, is_above,
-  is_arrival_due, is_clear, is_in_the_way, is_obstacle, has_one_newcomer_at_most, keeps_held_rows,
-  keeps_right_pairs, limits_changes, limits_moves, nothing_can_move, passes, row_of,
-  seats_newcomers,
+  is_arrival_due, is_clear, is_in_the_way, is_obstacle, has_one_newcomer_at_most,
+  has_room_for_newcomers, is_held_newcomer, lacks_room, keeps_held_rows, keeps_right_pairs,
+  limits_changes, limits_moves, nothing_can_move, passes, row_of, seats_newcomers,
 }
 import ../stepping { Limits, is_allowed_step, is_stuck }
 
@@ -162,9 +162,41 @@ pub proof fn newcomers_carry_over<T: Exact + Equal>(
   held: [T],
   items: [T],
   roster: Roster,
+  limits: Limits,
 ) {
   require is_numbered(order, listed, wanted, held, items, roster)
   claim if has_one_newcomer_at_most(listed, wanted, held) { roster.has_one_newcomer_at_most(order) }
+  claim if has_room_for_newcomers(listed, wanted, limits, held, roster.range) {
+    roster.spares_newcomers(order) or roster.suits_lone_newcomer(order, limits.changes)
+  }
+
+  claim lacks_room(listed, wanted, limits, roster.range) == has_no_room(order, roster, limits)
+
+  same_places(order, listed, wanted, held, items, roster)
+  same_rows(order, listed, items)
+  same_newcomers(order, listed, wanted, held, items, roster, roster.wanted_size)
+}
+
+proof fn same_newcomers<T: Exact + Equal>(
+  order: [Id],
+  listed: [T],
+  wanted: [T],
+  held: [T],
+  items: [T],
+  roster: Roster,
+  end: Size,
+) {
+  require is_numbered(order, listed, wanted, held, items, roster), end <= wanted.size
+  decreases end
+  claim wanted[..end].count(item => is_held_newcomer(listed, wanted, held, item))
+    == roster.newcomers_below(order, end)
+
+  if end > 0 {
+    same_newcomers(order, listed, wanted, held, items, roster, end - 1)
+    same_rows(order, listed, items)
+    prove is_held_newcomer(listed, wanted, held, wanted[end - 1])
+      == (roster.holds(end - 1) and not order.has(end - 1))
+  }
 }
 
 // What's in the way of `order` was in the way of `start`, which is the numbered form of `listed`.

@@ -1,20 +1,34 @@
 // Why a held newcomer doesn't block the list.
 
 import ../numbering { Id }
-import ../obstacles { has_no_obstacle, is_held_in_the_way, only_newcomers_are_left }
+import ../obstacles {
+  has_no_obstacle, has_no_room, is_held_in_the_way, newcomers_leave_room, only_newcomers_are_left,
+}
 import ../roster { Roster, is_ready }
 import ../rules { have_crossed, is_above, passes }
 import ../stepping { Limits, is_allowed_step, is_stuck, is_wanted_order }
 import ./places { ready_has_all_above, same_stretch_is_clear }
 
-// Whether both limits are positive, and each held item is in its wanted row with the right items
-// above it.
+// Whether both limits are positive, the range leaves room, and each held item is in its wanted row
+// with the right items above it.
 pub spec fn has_clear_way(order: [Id], roster: Roster, limits: Limits) -> Bool {
-  limits.moves > 0 and limits.changes > 0 and every row, id in order {
-    if roster.holds(id) {
-      id == row and id < roster.wanted_size and is_ready(order, id)
+  limits.moves > 0
+    and limits.changes > 0
+    and roster.spares_newcomers(order)
+    and not has_no_room(order, roster, limits)
+    and every row, id in order {
+      if roster.holds(id) {
+        id == row and id < roster.wanted_size and is_ready(order, id)
+      }
     }
-  }
+}
+
+pub proof fn newcomers_only_arrive(before: [Id], after: [Id], roster: Roster, end: Size) {
+  require every id in before { after.has(id) or not roster.holds(id) }
+  decreases end
+  claim roster.newcomers_below(after, end) <= roster.newcomers_below(before, end)
+
+  if end > 0 { newcomers_only_arrive(before, after, roster, end - 1) }
 }
 
 // Nothing passes a held item, so it keeps the same items above it.
@@ -24,6 +38,7 @@ pub proof fn way_stays_clear(before: [Id], after: [Id], roster: Roster, limits: 
     has_clear_way(after, roster, limits)
   }
 
+  newcomers_only_arrive(before, after, roster, roster.wanted_size)
   prove every row, id in before {
     if roster.holds(id) and id == row and id < roster.wanted_size and is_ready(before, id) {
       is_ready(after, id)
@@ -50,6 +65,7 @@ pub proof fn clear_way_is_not_stuck(order: [Id], roster: Roster, limits: Limits)
 
     if is_stuck(order, roster, limits) {
       only_newcomers_are_left(order, roster, limits)
+      newcomers_leave_room(order, roster)
       rows_are_right(order, roster, limits, roster.wanted_size)
     }
   }
@@ -75,6 +91,8 @@ proof fn rows_are_right(order: [Id], roster: Roster, limits: Limits, end: Int) {
 
       same_stretch_is_clear(order, roster, id, order.size)
       prove roster.gap_at(order, id) == id
+      pigeonhole_in_range(order + [id], other => other, 0, roster.wanted_size)
+      prove roster.can_gain(order, 1)
     }
   }
 }

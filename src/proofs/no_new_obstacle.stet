@@ -2,11 +2,11 @@
 
 import ../numbering { Id }
 import ../obstacles {
-  complete_is_wanted, gaps_agree, has_no_obstacle, has_no_room, is_held_in_the_way,
-  leaves_above_held, only_newcomers_are_left,
+  complete_is_wanted, counts_listed_below, gaps_agree, has_no_obstacle, has_no_room,
+  is_held_in_the_way, leaves_above_held, newcomers_leave_room, only_newcomers_are_left,
 }
 import ../roster { Roster, wanted_gap }
-import ../rules { have_crossed, is_above, row_of }
+import ../rules { has_no_repeats, have_crossed, is_above, row_of }
 import ../stepping { Limits, is_allowed_step, is_stuck }
 import ./places { ready_has_all_above }
 
@@ -166,6 +166,45 @@ proof fn is_due_above(order: [Id], roster: Roster, id: Id, row: Int) {
   claim wanted_gap(order, id) <= roster.gap_at(order, row)
 }
 
+// Whether a step that adds a row, and has a change to spare, lets an item leave if one can.
+pub spec fn lets_one_leave(before: [Id], after: [Id], roster: Roster, limits: Limits) -> Bool {
+  if before.size < after.size < before.size + limits.changes {
+    leaves_above_held(before, roster) or any id in before { not after.has(id) }
+  }
+}
+
+// If the range kept an item in, that was the only unwanted one, and it leaves as the newcomer
+// comes.
+proof fn newcomer_replaces(
+  before: [Id],
+  after: [Id],
+  roster: Roster,
+  limits: Limits,
+  newcomer: Id,
+) {
+  require roster.can_list(after), is_allowed_step(before, after, roster, limits)
+  require lets_one_leave(before, after, roster, limits), limits.changes >= 2
+  require not leaves_above_held(before, roster), before.size <= roster.wanted_size
+  require after.has(newcomer), not before.has(newcomer)
+  require every id in 0..roster.wanted_size { before.has(id) or id == newcomer }
+  claim every id in after { id < roster.wanted_size }
+
+  spec size = roster.wanted_size
+  spec both = before + [newcomer]
+  prove has_no_repeats(both) and every id in after { both.has(id) }
+  prove after.size <= size by {
+    if before.find_where(id => not after.has(id)) is some(row) {
+      pigeonhole(after + [before[row]], id => id, both)
+    } else {
+      pigeonhole(after, id => id, both)
+      pigeonhole(both, id => id, after)
+    }
+  }
+
+  counts_listed_below(after, size)
+  prove after.count(id => id < size) == after.size
+}
+
 // A lone newcomer that stops waiting was all that was missing, so the list is then settled.
 pub proof fn exception_makes_no_obstacle(
   before: [Id],
@@ -180,13 +219,19 @@ pub proof fn exception_makes_no_obstacle(
   require released.is_cut_down_from(roster, before), released.can_list(after)
   require is_allowed_step(before, after, released, limits),
     makes_no_obstacle(before, after, released, limits)
-  claim if roster.has_one_newcomer_at_most(before) {
+  require lets_one_leave(before, after, released, limits)
+  claim if roster.suits_lone_newcomer(before, limits.changes) {
     makes_no_obstacle(before, after, roster, limits)
   }
 
-  if roster.has_one_newcomer_at_most(before)
-      and any id in after { roster.holds(id) and not before.has(id) } {
+  if roster.suits_lone_newcomer(before, limits.changes)
+      and after.find_where(id => roster.holds(id) and not before.has(id)) is some(place) {
     only_newcomers_are_left(before, roster, limits)
+    newcomers_leave_room(before, roster)
+    if not leaves_above_held(before, roster) {
+      newcomer_replaces(before, after, released, limits, after[place])
+    }
+
     prove every row, id in before {
       if roster.holds(id) {
         every at, other in after {

@@ -15,7 +15,7 @@ proof fn staying_shows_needs(order: [Id], roster: Roster) {
   counts_listed_below(order, roster.wanted_size)
 }
 
-proof fn counts_listed_below(order: [Id], end: Size) {
+pub proof fn counts_listed_below(order: [Id], end: Size) {
   require has_no_repeats(order)
   decreases end
   claim wanted_gap(order, end) <= end
@@ -90,6 +90,30 @@ pub proof fn only_newcomers_are_left(order: [Id], roster: Roster, limits: Limits
     if not order.has(id) { roster.holds(id) }
   } by {
     missing_is_held(order, roster, limits, id)
+  }
+}
+
+// If only held newcomers are missing, the list is short by their number, less the unwanted items.
+pub proof fn newcomers_leave_room(order: [Id], roster: Roster) {
+  require has_no_repeats(order)
+  require every id in 0..roster.wanted_size { order.has(id) or roster.holds(id) }
+  claim if roster.spares_newcomers(order) and any id in order { id >= roster.wanted_size } {
+    roster.can_gain(order, -1)
+  }
+
+  counts_newcomers(order, roster, roster.wanted_size)
+  prove order.size
+    == wanted_gap(order, roster.wanted_size) + order.count(id => id >= roster.wanted_size)
+}
+
+proof fn counts_newcomers(order: [Id], roster: Roster, end: Size) {
+  require has_no_repeats(order), every id in 0..end { order.has(id) or roster.holds(id) }
+  decreases end
+  claim wanted_gap(order, end) + roster.newcomers_below(order, end) == end
+
+  if end > 0 {
+    counts_newcomers(order, roster, end - 1)
+    gap_grows(order, end - 1)
   }
 }
 

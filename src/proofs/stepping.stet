@@ -19,6 +19,7 @@ proof fn phases_add_up(
   claim every id in next { order.has(id) or id < roster.wanted_size }
   claim turnover(order, next) <= changes.departures.size + changes.arrivals.size
   claim next.size == order.size + changes.gain()
+  claim if every id in order { next.has(id) } { changes.departures.size == 0 }
 
   prove every id in order { next.has(id) != changes.departures.has(id) }
   prove order.count(id => not next.has(id)) <= changes.departures.size by {
