@@ -3,12 +3,14 @@
 import ./reorder { Limits, Obstacle, is_gentle_series, is_gentle_step, series }
 import ./src/range { Range }
 import ./src/rules {
-  are_the_obstacles, has_no_repeats, has_one_newcomer_at_most, have_crossed, is_above,
-  is_in_the_way, is_obstacle, needs_moves, passes, row_of,
+  are_the_obstacles, has_no_repeats, has_one_newcomer_at_most, has_room_for_newcomers, is_in_range,
+  keeps_range, lacks_room, have_crossed, is_above, is_in_the_way, is_obstacle, needs_moves, passes,
+  row_of,
 }
 
 // Once there's an obstacle, no series of steps that keeps the rules gets to the wanted order,
 // however its steps are chosen. That doesn't say that the obstacle couldn't have been avoided.
+// Only "no room to replace" depends on the range, so the others stop a series that ignores it too.
 pub proof fn obstacles_are_real<T: Equal + Owned>(
   obstacle: Obstacle<T>,
   start: [T],
@@ -21,6 +23,7 @@ pub proof fn obstacles_are_real<T: Equal + Owned>(
   require has_no_repeats(start), has_no_repeats(wanted)
   require is_obstacle(obstacle, start, wanted, limits, held, range)
   require is_gentle_series(start, orders, wanted, limits, held)
+  require if obstacle is :no_room_to_replace { keeps_range(orders, wanted, range) }
   claim every order in orders { order != wanted }
 
   prove every at in 0..orders.size { orders[at] != wanted } by {
@@ -28,8 +31,8 @@ pub proof fn obstacles_are_real<T: Equal + Owned>(
   }
 }
 
-// With one held newcomer at most, a series ends with just the obstacles that it began with. So it
-// settles exactly when it began with none.
+// With one held newcomer at most, and room for it, a series ends with just the obstacles that it
+// began with. So it settles exactly when it began with none.
 pub proof fn ends_with_its_first_obstacles<T: Key + Copy + Owned>(
   current: [T],
   wanted: [T],
@@ -39,7 +42,8 @@ pub proof fn ends_with_its_first_obstacles<T: Key + Copy + Owned>(
 ) {
   require has_no_repeats(current),
     has_no_repeats(wanted),
-    has_one_newcomer_at_most(current, wanted, held)
+    has_one_newcomer_at_most(current, wanted, held),
+    has_room_for_newcomers(current, wanted, limits, held, range)
   claim match series(current, wanted, limits, held, range.over, range.under).ending {
     :settled => are_the_obstacles([], current, wanted, limits, held, range)
     :blocked(found) => are_the_obstacles(found, current, wanted, limits, held, range)
@@ -67,6 +71,10 @@ pub proof fn ends_with_its_first_obstacles<T: Key + Copy + Owned>(
   prove if is_obstacle(:no_changes_allowed, current, wanted, limits, held, range) {
     is_obstacle(:no_changes_allowed, orders[orders.size - 1], wanted, limits, held, range)
   }
+
+  prove if is_obstacle(:no_room_to_replace, current, wanted, limits, held, range) {
+    is_obstacle(:no_room_to_replace, orders[orders.size - 1], wanted, limits, held, range)
+  }
 }
 
 proof fn obstacle_lasts<T: Equal + Owned>(
@@ -81,6 +89,10 @@ proof fn obstacle_lasts<T: Equal + Owned>(
 ) {
   require has_no_repeats(start), is_obstacle(obstacle, start, wanted, limits, held, range)
   require is_gentle_series(start, orders, wanted, limits, held), 0 <= at < orders.size
+  require if obstacle is :no_room_to_replace {
+    has_no_repeats(wanted) and keeps_range(orders, wanted, range)
+  }
+
   decreases at
   claim has_no_repeats(orders[at])
     and is_obstacle(obstacle, orders[at], wanted, limits, held, range)
@@ -97,7 +109,7 @@ proof fn obstacle_lasts<T: Equal + Owned>(
         prove (every item in before { after.has(item) })
           and every item in after { before.has(item) }
       }
-      :no_room_to_replace => {}
+      :no_room_to_replace => still_lacks_room(before, after, wanted, limits, held, range)
     }
   }
 }
@@ -123,6 +135,47 @@ proof fn still_needs_moves<T: Exact + Equal>(
     prove passes(before, after, before[upper]) == 0
       and not have_crossed(before, after, before[upper], before[lower])
   }
+}
+
+// With one change, the last unwanted item could only go by leaving the list too short, and the last
+// missing one could only come by making it too long.
+proof fn still_lacks_room<T: Exact + Equal>(
+  before: [T],
+  after: [T],
+  wanted: [T],
+  limits: Limits,
+  held: [T],
+  range: Range,
+) {
+  require has_no_repeats(before), has_no_repeats(wanted), lacks_room(before, wanted, limits, range)
+  require is_gentle_step(before, after, wanted, limits, held)
+  require is_in_range(after.size, before.size, wanted.size, range)
+  claim lacks_room(after, wanted, limits, range)
+
+  if before.find_where(item => not wanted.has(item)) is some(row)
+      and wanted.find_where(item => not before.has(item)) is some(place) {
+    spec unwanted = before[row]
+    spec missing = wanted[place]
+    if every item in after { wanted.has(item) } {
+      prove before.count(item => not after.has(item)) > 0
+      prove every item in after { before.has(item) }
+      is_shorter(after, before, unwanted)
+      is_shorter(after, wanted, missing)
+    } else if every item in wanted { after.has(item) } {
+      prove after.count(item => not before.has(item)) > 0
+      prove every item in before { after.has(item) }
+      is_shorter(before, after, missing)
+      is_shorter(wanted, after, unwanted)
+    }
+  }
+}
+
+proof fn is_shorter<T: Exact + Equal>(part: [T], whole: [T], extra: T) {
+  require has_no_repeats(part), every item in part { whole.has(item) }
+  require whole.has(extra), not part.has(extra)
+  claim part.size < whole.size
+
+  pigeonhole(part + [extra], item => item, whole)
 }
 
 proof fn stays_in_the_way<T: Exact + Equal>(
