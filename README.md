@@ -24,21 +24,43 @@ a new b c d
 ```
 demo/main.stet shows a live list that takes one step at a time, with an item held.
 
+## A board of fixed length
+With `over: 0` and `under: 0`, a board keeps its length, since each arrival is paired with a departure. That needs `changes` of at least 2.
+
+```stet
+import lists/reorder { Limits }
+
+fn main() {
+  current: List<Text> = ["a", "b", "x", "y"]
+  wanted: List<Text> = ["m", "n", "a", "b"]
+  all = reorder.series(current, wanted, Limits { moves: 1, changes: 2 }, over: 0, under: 0)
+  for order in all.orders { Console.print(order.join(" ")) }
+}
+```
+```text
+a b x y
+m a b y
+m n a b
+```
+
 ## Calls
 | Call | What it returns |
 |-|-|
-| `next_step(current, wanted, limits, held = [])` | A `Step`, with the `order` to show next and a `status` of `:settled`, `:moving` or `:blocked(obstacles)`. |
-| `series(current, wanted, limits, held = [])` | A `Series`, with all the `orders`, starting with the current one, and an `ending` of `:settled` or `:blocked(obstacles)`. |
+| `next_step(current, wanted, limits, held = [], over = none, under = none)` | A `Step`, with the `order` to show next and a `status` of `:settled`, `:moving` or `:blocked(obstacles)`. |
+| `series(current, wanted, limits, held = [], over = none, under = none)` | A `Series`, with all the `orders`, starting with the current one, and an `ending` of `:settled` or `:blocked(obstacles)`. |
 
 An item is any value that can be a Map's key and doesn't borrow, such as an id or a Text, but not a Str. Both calls fail with `Duplicate` if either order has an item twice. They keep nothing between calls, so the wanted order, the limits and the held items can all change at any step.
 
 - **`limits.moves`** is how many others any one item may move past in a step. Being passed counts too. Shifting because an item above has arrived or left doesn't.
-- **`limits.changes`** is how many items may arrive and leave in a step, counted together. The highest changes are made first. If nothing is held, an arrival appears just below the last item that's wanted above it. That's its wanted row, unless one of those is still on its way up.
+- **`limits.changes`** is how many items may arrive and leave in a step, counted together. The highest changes are made first. If nothing is held, an arrival appears just below the last item that's wanted above it. That's its wanted row, unless one of those is still on its way up, or the range has kept an unwanted item in above it.
+- **`over` and `under`** are how many rows longer and shorter than the wanted order the list may be. Each is 0 or more, or is left out for no limit. Together they give a *range* of lengths, and if the list starts a step outside it, it's stretched just far enough for that step. Below the last held item, a change that would take the length out of range is paired with the highest opposite change that's due there, and they count as two. If there's none, or only one change is left, it waits. It then uses none of `changes`, and swaps and lower changes go ahead.
 - **A held item** stays in its row. Nothing passes it, and it doesn't leave. Above it, an item can only arrive as another leaves, which needs `changes` of at least 2.
-- **A held newcomer** is an item that's held and wanted, but isn't listed yet. It waits until a step starts with just the items that are wanted above it in the rows above its wanted row, in any order. It then arrives like any other item, but only into that row, and is held from then on. While it waits it isn't an obstacle, it uses none of `changes`, and lower changes go ahead. There's one exception. If a step would otherwise change nothing and there's no obstacle to report, held newcomers arrive as if they weren't held.
-- **Blocked** means that the order isn't the wanted one and no step can change it. Until then, whatever can move does. The obstacles are `:held(item)` for each held item that's in the way, and `:no_moves_allowed` or `:no_changes_allowed` for a limit of 0 that is. A held item is in the way if it has to leave or change rows, if another has to get past it, or if one above it has to leave and `changes` is less than 2. A list can be blocked while a held newcomer is still waiting.
+- **A held newcomer** is an item that's held and wanted, but isn't listed yet. It waits until a step starts with just the items that are wanted above it in the rows above its wanted row, in any order. It then arrives like any other item, but only into that row, and is held from then on. While it waits it isn't an obstacle, it uses none of `changes`, and lower changes go ahead. It counts toward the wanted length but not the list's, and is nobody's partner. There's one exception. If a step would otherwise change nothing and there's no obstacle to report, held newcomers arrive as if they weren't held, though still within the range.
+- **Blocked** means that the order isn't the wanted one and no step can change it. Until then, whatever can move does. The obstacles are `:held(item)` for each held item that's in the way, `:no_moves_allowed` or `:no_changes_allowed` for a limit of 0 that is, and last of all `:no_room_to_replace`. A held item is in the way if it has to leave or change rows, if another has to get past it, or if one above it has to leave and `changes` is less than 2. There's no room to replace if `over` and `under` are both 0, `changes` is less than 2, a listed item is unwanted and a wanted one isn't listed. A list can be blocked while a held newcomer is still waiting.
 
 Because of that exception, two or more held newcomers above a listed held item can still block a series that had nothing in its way. From `x y a h` to `a n m h`, with `n`, `m` and `h` held and 2 changes, it stops at `y a n h`, blocked by `n`.
+
+A held newcomer waits for the unwanted items above it to leave, and the range may keep them in. So there's only *room for held newcomers* if `under` is left out or is at least their number, or if there's just one and `changes` is at least 2. Otherwise one may land in the wrong row and block the series. From `x a` to `a n`, with `n` held, 1 change, `over: 1` and `under: 0`, it stops at `x a n`, blocked by `n`.
 
 A step takes time in proportion to the number of items plus the number of swaps. With `moves: 3`, that was 0.15 ms for a thousand shuffled items and 0.23 s for a million. With no real limit on moves it's quadratic, and 100,000 shuffled items took 11 s. `series` keeps every order in memory, so for a long list, call `next_step` as each one is needed.
 
@@ -48,24 +70,26 @@ These hold for `next_step`, and for every step of a `series`.
 - A held item keeps its row, even as others arrive and leave. It passes none and is passed by none.
 - Two items that are in their wanted order stay in it.
 - No more items arrive and leave than `limits.changes`. Only wanted items arrive, no wanted or held item leaves, and no item is listed twice.
+- The list's length doesn't leave its range, or go further out than it was. With `over` and `under` both 0, a series that starts at the wanted length keeps it throughout.
 - An arrival never appears above an item that's wanted above it, unless that item is held or a held item is between them.
 - A held newcomer only arrives once the rows above its wanted row hold the right items, and only into that row, unless the step starts with nothing else that can move and no obstacle.
 
 These are about how a call ends.
-- A series always ends. If nothing that's held is in the list at the start, and both limits are positive, it ends at exactly the wanted order, and `next_step` isn't blocked on such a list.
-- With one held newcomer at most, a series ends with just the obstacles that it began with. So it settles if it began with none.
+- A series always ends. If nothing that's held is in the list at the start, `moves` and `changes` are positive, and "no room to replace" isn't in the way, `next_step` isn't blocked. The series then ends at exactly the wanted order, if there's room for any held newcomers.
+- With one held newcomer at most, and room for it, a series ends with just the obstacles that it began with. So it settles if it began with none.
 - `:settled` is reported exactly when the order is the wanted one. Otherwise `next_step` reports `:blocked` exactly when it left the order as it was.
-- `:blocked` is only reported when nothing can move. If moves are allowed, no two wanted items are the wrong way around, unless one is held or a held item is between them. If a change is allowed, nothing is due to arrive or leave below the last held item. If two are, nothing above a held item can be replaced by an arrival that's due on the same side of every held item. A held newcomer only counts as due in its wanted row, once the rows above that hold the right items.
+- `:blocked` is only reported when nothing can move. If moves are allowed, no two wanted items are the wrong way around, unless one is held or a held item is between them. If a change is allowed, nothing that the range has room for is due to arrive or leave below the last held item. If two are, no item can be replaced by an arrival that's due on the same side of every held item. A held newcomer only counts as due in its wanted row, once the rows above that hold the right items.
 - A blocked list has at least one obstacle. All that's reported is in the way, as Blocked describes it above, and all that's in the way is reported.
-- Each obstacle is real. While the limits and the held items stay the same, no series that keeps the first four rules above could get from the blocked order to the wanted one, however its steps were chosen.
+- Each obstacle is real. While the limits, the range and the held items stay the same, no series that keeps the first five rules above could get from the blocked order to the wanted one, however its steps were chosen.
 - A call fails only if an order repeats an item, and then always does. No call panics, though one can run out of memory.
 
 The claims are in reorder.stet and proved.stet, and src/rules.stet defines their words. They're checked here for items that are Ints or Texts, and a program that relies on one proves it for its own type. They say that a step does something if it can, but not how much it does or what it does first. None of them is checked at run time.
 
 ## What's only tested
-- The top comes first, in swaps and in changes, even with items held or waiting to leave. Only a held newcomer that's waiting is passed over.
+- The top comes first, in swaps and in changes, even with items held or waiting to leave. Only a held newcomer that's waiting, or a change that has no room, is passed over.
 - A step makes as many swaps and changes as it may. A held newcomer that's waiting uses none of the limit, and counts toward the wanted length.
-- Where held newcomers land under the exception, if there are two or more.
+- A change is only paired if it doesn't fit by itself, and then with the highest opposite one. One that has no room uses none of the limit.
+- Where held newcomers land under the exception, if there are two or more or there's no room for them.
 - An arrival appears no lower than it has to. With nothing held, the highest item that's out of place rises at full speed, whatever arrives.
 - An item that's waiting to leave never rises, and is only passed by one that has to get past something above it.
 - Once the obstacles are removed, nothing else that is in the list blocks it.
@@ -75,4 +99,4 @@ The claims are in reorder.stet and proved.stet, and src/rules.stet defines their
 - A program that imports the package can be released, even under `must not panic` (test/import.sh).
 - A step on 100,000 items ends within a test's time limit. The times above were measured by hand.
 
-tests/model.tests compares each step with a slow, plain version, on every way to list and hold four items and on random lists of up to 24. The other files in tests/ try the rules one at a time, without it. For swaps, each step of five items is compared with every order that the rules allow.
+tests/model.tests compares each step with a slow, plain version, on every way to list and hold four items and on random lists of up to 24, with a range and without. The other files in tests/ try the rules one at a time, without it. For swaps, each step of five items is compared with every order that the rules allow.

@@ -10,17 +10,22 @@ work=$(mktemp -d)
 trap 'rm -rf "$work"' EXIT
 export STET_CACHE="$work/cache"
 
-# Prints the block of README.md that's in this language.
-readme_block() { sed -n "/^\`\`\`$1\$/,/^\`\`\`\$/p" "$package/README.md" | sed '1d;$d'; }
+# Prints the nth block of README.md that's in this language.
+readme_block() {
+  awk -v start="\`\`\`$1" -v n="$2" '/^```/ { on = $0 == start && ++seen == n; next } on' \
+    "$package/README.md"
+}
 
 stet new "$work/user" tool empty
 cd "$work/user"
 stet add "$package" lists/reorder
 
-readme_block stet > src/main.stet
-stet release
-out/main > "$work/printed"
-readme_block text | diff - "$work/printed"
+for example in 1 2; do
+  readme_block stet $example > src/main.stet
+  stet release
+  out/main > "$work/printed"
+  readme_block text $example | diff - "$work/printed"
+done
 
 # The proofs are made for each type of item, and must be enough for a caller's own claims.
 cat > src/main.stet <<'STET'
@@ -51,8 +56,17 @@ fn settles(limits: Limits) -> Bool {
   all.ending is :settled or moves == 0 or changes == 0
 }
 
+fn keeps_its_rows(current: [Int], wanted: [Int]) -> Bool {
+  claim if current.size == wanted.size { result }
+
+  limits = Limits { moves: 1, changes: 2 }
+  all = reorder.series(current, wanted, limits, over: 0, under: 0) catch _ { return true }
+  all.ending is :settled and all.orders.all(order => order.size == wanted.size)
+}
+
 fn main() -> u8 {
   passed = settles(Limits { moves: 1, changes: 1 })
+    and keeps_its_rows([1, 2], [3, 1])
     and check<Int>(1, 2)
     and check<Row>(:header, :entry(1))
     and check(Player { team: "red", number: 7 }, Player { team: "blue", number: 7 })
