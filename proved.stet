@@ -3,8 +3,8 @@
 import ./reorder { Limits, Obstacle, is_gentle_series, is_gentle_step, series }
 import ./src/range { Range }
 import ./src/rules {
-  are_the_obstacles, has_no_repeats, has_one_newcomer_at_most, has_room_for_newcomers, is_in_range,
-  keeps_range, lacks_room, have_crossed, is_above, is_in_the_way, is_obstacle, needs_moves, passes,
+  are_the_obstacles, has_no_repeats, has_one_newcomer_at_most, has_room_for_newcomers, have_crossed,
+  is_above, is_in_range, is_in_the_way, is_obstacle, keeps_range, lacks_room, needs_moves, passes,
   row_of,
 }
 

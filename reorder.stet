@@ -20,7 +20,7 @@ import ./src/range { Range }
 import ./src/roster { Roster }
 import ./src/rules {
   are_the_obstacles, arrives_out_of_the_way, has_no_repeats, has_one_newcomer_at_most,
-  has_room_for_newcomers, is_in_range, is_obstacle, keeps_range, keeps_held_rows, keeps_right_pairs,
+  has_room_for_newcomers, is_in_range, is_obstacle, keeps_held_rows, keeps_range, keeps_right_pairs,
   lacks_room, limits_changes, limits_moves, nothing_can_move, seats_newcomers,
 }
 import ./src/stepping { advance, changes_due, is_settled }

@@ -73,7 +73,6 @@ fn take_step(order: [Id], roster: Roster, limits: Limits) -> List<Id> {
   next = changes.insert_arrivals(swapped, roster)
   proof phases_add_up(order, remaining, swapped, next, changes, roster)
   proof changes_are_made(order, remaining, swapped, next, changes, roster)
-  prove if changes.size() == 0 { remaining == order and next == swapped }
   proof sorted_pairs_stay(order, remaining, swapped, next, roster)
   prove every id in order {
     passes(order, next, id) <= if remaining.has(id) { passes(remaining, swapped, id) } else { 0 }

@@ -379,10 +379,6 @@ proof fn nothing_is_due(
   } by {
     ready_has_room(row, order, roster, limit)
   }
-
-  prove every row, id in order {
-    if roster.holds(id) { roster.stretch_at(order, row) < stretches.size - 1 }
-  }
 }
 
 proof fn none_leaves_below_held(stretches: [Stretch], order: [Id], roster: Roster) {
@@ -394,8 +390,5 @@ proof fn none_leaves_below_held(stretches: [Stretch], order: [Id], roster: Roste
     if id >= roster.wanted_size and roster.is_clear(order, row, order.size) {
       stretches[stretches.size - 1].unwanted.size > 0
     }
-  } by {
-    same_stretch_is_clear(order, roster, row, order.size)
-    prove any_covers(stretches, row, order, roster)
   }
 }

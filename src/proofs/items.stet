@@ -7,8 +7,8 @@ import ../roster { Roster, wanted_gap }
 import ../rules {
   are_the_obstacles, arrives_out_of_the_way, can_swap, has_no_repeats, have_crossed, is_above,
   is_arrival_due, is_clear, is_in_the_way, is_obstacle, has_one_newcomer_at_most,
-  has_room_for_newcomers, is_held_newcomer, lacks_room, keeps_held_rows, keeps_right_pairs,
-  limits_changes, limits_moves, nothing_can_move, passes, row_of, seats_newcomers,
+  has_room_for_newcomers, keeps_held_rows, keeps_right_pairs, lacks_room, limits_changes,
+  limits_moves, nothing_can_move, passes, row_of, seats_newcomers,
 }
 import ../stepping { Limits, is_allowed_step, is_stuck }
 
@@ -171,32 +171,6 @@ pub proof fn newcomers_carry_over<T: Exact + Equal>(
   }
 
   claim lacks_room(listed, wanted, limits, roster.range) == has_no_room(order, roster, limits)
-
-  same_places(order, listed, wanted, held, items, roster)
-  same_rows(order, listed, items)
-  same_newcomers(order, listed, wanted, held, items, roster, roster.wanted_size)
-}
-
-proof fn same_newcomers<T: Exact + Equal>(
-  order: [Id],
-  listed: [T],
-  wanted: [T],
-  held: [T],
-  items: [T],
-  roster: Roster,
-  end: Size,
-) {
-  require is_numbered(order, listed, wanted, held, items, roster), end <= wanted.size
-  decreases end
-  claim wanted[..end].count(item => is_held_newcomer(listed, wanted, held, item))
-    == roster.newcomers_below(order, end)
-
-  if end > 0 {
-    same_newcomers(order, listed, wanted, held, items, roster, end - 1)
-    same_rows(order, listed, items)
-    prove is_held_newcomer(listed, wanted, held, wanted[end - 1])
-      == (roster.holds(end - 1) and not order.has(end - 1))
-  }
 }
 
 // What's in the way of `order` was in the way of `start`, which is the numbered form of `listed`.
@@ -270,8 +244,6 @@ proof fn same_arrival<T: Exact + Equal>(
 ) {
   require is_numbered(order, listed, wanted, held, items, roster), 0 <= row <= order.size
   claim if is_arrival_due(listed, wanted, held, row) { roster.is_arrival_due(order, row) }
-
-  same_places(order, listed, wanted, held, items, roster)
 
   // The row is in the same gap either way.
   same_count(order[..row], listed[..row], id => id < roster.wanted_size, other => wanted.has(other))

@@ -38,7 +38,6 @@ pub proof fn way_stays_clear(before: [Id], after: [Id], roster: Roster, limits: 
     has_clear_way(after, roster, limits)
   }
 
-  newcomers_only_arrive(before, after, roster, roster.wanted_size)
   prove every row, id in before {
     if roster.holds(id) and id == row and id < roster.wanted_size and is_ready(before, id) {
       is_ready(after, id)
@@ -92,7 +91,6 @@ proof fn rows_are_right(order: [Id], roster: Roster, limits: Limits, end: Int) {
       same_stretch_is_clear(order, roster, id, order.size)
       prove roster.gap_at(order, id) == id
       pigeonhole_in_range(order + [id], other => other, 0, roster.wanted_size)
-      prove roster.can_gain(order, 1)
     }
   }
 }

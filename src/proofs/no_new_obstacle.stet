@@ -6,7 +6,7 @@ import ../obstacles {
   is_held_in_the_way, leaves_above_held, newcomers_leave_room, only_newcomers_are_left,
 }
 import ../roster { Roster, wanted_gap }
-import ../rules { has_no_repeats, have_crossed, is_above, row_of }
+import ../rules { have_crossed, is_above, row_of }
 import ../stepping { Limits, is_allowed_step, is_stuck }
 import ./places { ready_has_all_above }
 
@@ -191,13 +191,11 @@ proof fn newcomer_replaces(
 
   spec size = roster.wanted_size
   spec both = before + [newcomer]
-  prove has_no_repeats(both) and every id in after { both.has(id) }
   prove after.size <= size by {
     if before.find_where(id => not after.has(id)) is some(row) {
       pigeonhole(after + [before[row]], id => id, both)
     } else {
       pigeonhole(after, id => id, both)
-      pigeonhole(both, id => id, after)
     }
   }
 

@@ -102,8 +102,6 @@ pub proof fn newcomers_leave_room(order: [Id], roster: Roster) {
   }
 
   counts_newcomers(order, roster, roster.wanted_size)
-  prove order.size
-    == wanted_gap(order, roster.wanted_size) + order.count(id => id >= roster.wanted_size)
 }
 
 proof fn counts_newcomers(order: [Id], roster: Roster, end: Size) {
@@ -111,10 +109,7 @@ proof fn counts_newcomers(order: [Id], roster: Roster, end: Size) {
   decreases end
   claim wanted_gap(order, end) + roster.newcomers_below(order, end) == end
 
-  if end > 0 {
-    counts_newcomers(order, roster, end - 1)
-    gap_grows(order, end - 1)
-  }
+  if end > 0 { counts_newcomers(order, roster, end - 1) }
 }
 
 // Any other missing item could arrive. Between held items that are in their wanted rows, as many
@@ -131,7 +126,6 @@ proof fn missing_is_held(order: [Id], roster: Roster, limits: Limits, id: Id) {
     spec place = order.find_where(other => id < other < roster.wanted_size) else order.size
     gaps_agree(order, roster, id, place)
     prove roster.is_arrival_due(order, place)
-    same_stretch_is_clear(order, roster, place, order.size)
     spec top = if order[..place].find_last_where(other => roster.holds(other)) is some(row) {
       row + 1
     } else {
@@ -152,14 +146,13 @@ proof fn missing_is_held(order: [Id], roster: Roster, limits: Limits, id: Id) {
       prove every row in top..end { top <= order[row] < end }
       pigeonhole_in_range(order[top..end], other => other, top, end)
     } else {
-      prove top <= id and roster.is_clear(order, top, order.size)
       prove every row in top..=order.size {
         roster.stretch_at(order, row) == roster.stretch_at(order, order.size)
       } by {
         same_stretch_is_clear(order, roster, row, order.size)
       }
 
-      prove limits.changes >= 1 and not roster.can_gain(order, 1)
+      // With no room and no partner, the other ids from `top` on would have to fill as many rows.
       prove every row in top..order.size { top <= order[row] < roster.wanted_size }
       pigeonhole_in_range(order[top..] + [id], other => other, top, roster.wanted_size)
     }
