@@ -163,6 +163,7 @@ proof fn still_lacks_room<T: Exact + Equal>(
       is_shorter(after, wanted, missing)
     } else if every item in wanted { after.has(item) } {
       prove after.count(item => not before.has(item)) > 0
+      prove before.count(item => not after.has(item)) == 0  // The arrival used the only change.
       prove every item in before { after.has(item) }
       is_shorter(before, after, missing)
       is_shorter(wanted, after, unwanted)

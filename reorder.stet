@@ -201,6 +201,13 @@ pub fn series<T: Key + Copy + Owned>(
       proof old_obstacles_carry_over(
         found, order, numbered.current, current, wanted, held, numbered.items, roster, limits,
       )
+
+      // An unhindered list had no obstacle at the start. Without this step, an importer's search is
+      // long.
+      prove if is_unhindered {
+        not is_obstacle(found[0], current, wanted, limits, held, range)
+      }
+
       return Series { orders, ending: :blocked(found) }
     }
 
