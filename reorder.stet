@@ -48,7 +48,8 @@ pub data Series<T: Owned> { orders: List<List<T>>, ending: Ending<T> }
 // change from one step to the next. A held item that's wanted but isn't in `current` waits until it
 // can arrive in its wanted row, as README.md describes. `over` and `under` are how many rows longer
 // and shorter than `wanted` the list may be. They aren't in Limits, since a new field there would
-// break its callers' patterns and claims.
+// break its callers' patterns and claims. An `urgent` item that's listed and unwanted leaves ahead
+// of other arrivals and departures, if the held items and the range let it.
 pub fn next_step<T: Key + Copy + Owned>(
   current: [T],
   wanted: [T],
@@ -56,6 +57,7 @@ pub fn next_step<T: Key + Copy + Owned>(
   held: [T] = [],
   over: Limit? = none,
   under: Limit? = none,
+  urgent: [T] = [],
 ) -> Step<T> fails Duplicate {
   spec range = Range { over, under }
 
@@ -84,7 +86,7 @@ pub fn next_step<T: Key + Copy + Owned>(
   claim terminates
 
   numbered = number(current, wanted)
-  roster = Roster.of(numbered.items, wanted.size, held, Range { over, under })
+  roster = Roster.of(numbered.items, wanted.size, held, Range { over, under }, urgent)
   next = advance(numbered.current, roster, limits)
   status: Status<T> = if is_settled(next, roster) {
     :settled
@@ -115,6 +117,7 @@ pub fn series<T: Key + Copy + Owned>(
   held: [T] = [],
   over: Limit? = none,
   under: Limit? = none,
+  urgent: [T] = [],
 ) -> Series<T> fails Duplicate {
   spec range = Range { over, under }
 
@@ -171,7 +174,7 @@ pub fn series<T: Key + Copy + Owned>(
   claim terminates
 
   numbered = number(current, wanted)
-  roster = Roster.of(numbered.items, wanted.size, held, Range { over, under })
+  roster = Roster.of(numbered.items, wanted.size, held, Range { over, under }, urgent)
   proof newcomers_carry_over(
     numbered.current, current, wanted, held, numbered.items, roster, limits,
   )

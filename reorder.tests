@@ -7,8 +7,17 @@ fn step(
   held: Str = "",
   over: Limit? = none,
   under: Limit? = none,
+  urgent: Str = "",
 ) -> (Text, Status<u8>) {
-  next = next_step(current.bytes, wanted.bytes, Limits { moves, changes }, held.bytes, over, under)
+  next = next_step(
+    current.bytes,
+    wanted.bytes,
+    Limits { moves, changes },
+    held.bytes,
+    over,
+    under,
+    urgent.bytes,
+  )
   (next.order.utf8_lossy(), next.status)
 }
 
@@ -101,8 +110,17 @@ fn eased(
   held: Str = "",
   over: Limit? = none,
   under: Limit? = none,
+  urgent: Str = "",
 ) -> (Text, Ending<u8>) {
-  all = series(current.bytes, wanted.bytes, Limits { moves, changes }, held.bytes, over, under)
+  all = series(
+    current.bytes,
+    wanted.bytes,
+    Limits { moves, changes },
+    held.bytes,
+    over,
+    under,
+    urgent.bytes,
+  )
   (all.orders.map(order => order.utf8_lossy()).join(" "), all.ending)
 }
 
@@ -234,6 +252,49 @@ test "a held newcomer is nobody's partner until its row is ready" {
 test "a held newcomer keeps to the range when it stops waiting" {
   expect eased("xa", "an", 1, 2, held: "n", over: 0, under: 0) == ("xa an", :settled)
   expect eased("xa", "an", 1, 1, held: "n", over: 1, under: 0) == ("xa xan", :blocked([:held('n')]))
+}
+
+test "an urgent item leaves ahead of higher changes" {
+  expect eased("abcu", "mnabc", 1, 1, urgent: "u") == ("abcu abc mabc mnabc", :settled)
+  expect step("abcu", "mnabc", 1, 1, urgent: "u") == ("abc", :moving)
+}
+
+test "urgent items leave from the top down, however they're named" {
+  expect eased("xaubv", "ab", 1, 1, urgent: each("vu", "uv")) == ("xaubv xabv xab ab", :settled)
+  expect eased("uavbw", "nab", 1, 3, urgent: "uuvw") == ("uavbw ab nab", :settled)
+}
+
+test "what urgent items leave of the limit goes to the highest changes" {
+  expect eased("xaybu", "ab", 1, 2, urgent: "u") == ("xaybu ayb ab", :settled)
+}
+
+test "for a tie, an urgent item that leaves counts as gone" {
+  expect eased("xau", "na", 1, 2, urgent: "u") == ("xau nxa na", :settled)
+}
+
+test "no moves are spent on an urgent item that leaves" {
+  expect eased("xbua", "ab", 1, 1, urgent: "u") == ("xbua xab ab", :settled)
+}
+
+test "calling an item urgent has no effect if it's wanted or isn't listed" {
+  expect eased("axb", "nab", 1, 1, urgent: each("bqn", "")) == ("axb naxb nab", :settled)
+}
+
+test "an urgent item stays if no changes are allowed" {
+  expect eased("bau", "ab", 1, 0, urgent: "u") == ("bau abu", :blocked([:no_changes_allowed]))
+}
+
+test "an urgent item that the range has no room for is paired with the highest arrival" {
+  expect eased("xau", "man", 1, each(2, 3), over: 0, under: 0, urgent: "u")
+    == ("xau mxa man", :settled)
+  expect step("xauv", "amnp", 1, 3, under: 1, urgent: "uv") == ("xam", :moving)
+}
+
+test "an urgent item gets the room that the range has, or else waits for it" {
+  expect eased("xau", "man", 1, 1, under: 1, urgent: "u") == ("xau xa mxa ma man", :settled)
+  expect eased("xau", "amn", 1, 1, under: 0, urgent: "u") == ("xau xamu xam xamn amn", :settled)
+  expect eased("au", "an", 1, 1, over: 0, under: 0, urgent: "u")
+    == ("au", :blocked([:no_room_to_replace]))
 }
 
 test "a series refuses an order that repeats an item" {

@@ -15,12 +15,16 @@ import ./proofs/places { counts_grow, ready_has_all_above, same_stretch_is_clear
 import ./roster { Roster, is_ready, wanted_gap }
 import ./rules { has_no_repeats, is_in_range, is_part_of, row_of }
 
+// An urgent item is due to leave above every other change, wherever it's listed.
+const urgent_gap = -1
+
 // An item that may arrive or leave.
 data Candidate { id: Id, gap: Int }
 
 // Held items divide the list into stretches. A held item that's waiting to leave sits inside a gap,
-// so that gap belongs to the stretches on both sides of it.
-data Stretch { first_gap: Int, last_gap: Int, unwanted: List<Candidate> = [] }
+// so that gap belongs to the stretches on both sides of it. The urgent items come first in
+// `unwanted`, and `urgent` is their number.
+data Stretch { first_gap: Int, last_gap: Int, unwanted: List<Candidate> = [], urgent: Size = 0 }
 
 // `stretch` is the number of held items that it goes below.
 pub data Arrival { id: Id, stretch: Size }
@@ -198,6 +202,7 @@ fn split_at_held(order: [Id], roster: Roster) -> List<Stretch> {
   claim every row in 0..=order.size { any_covers(result, row, order, roster) }
 
   var stretches = List<Stretch>(), stretch = Stretch { first_gap: 0, last_gap: 0 }
+  var urgent = List<Candidate>()
   for row, id in order {
     invariant stretches.size == roster.stretch_at(order, row)
     invariant stretch.last_gap == roster.gap_at(order, row)
@@ -215,16 +220,25 @@ fn split_at_held(order: [Id], roster: Roster) -> List<Stretch> {
 
     if roster.is_held[id] {
       gap = stretch.last_gap + Int(roster.is_wanted(id))
+      stretch.put_first(replace(edit urgent, []))
       stretches.push(replace(edit stretch, Stretch { first_gap: gap, last_gap: gap }))
     } else if roster.is_wanted(id) {
       stretch.last_gap += 1
+    } else if roster.hurries(id) {
+      urgent.push(Candidate { id, gap: urgent_gap })
     } else {
       stretch.unwanted.push(Candidate { id, gap: stretch.last_gap })
     }
   }
 
+  stretch.put_first(urgent)
   stretches.push(stretch)
   stretches
+}
+
+fn Stretch.put_first(edit self, urgent: [Candidate]) {
+  @urgent = urgent.size
+  if not urgent.is_empty() { @unwanted = urgent + @unwanted }
 }
 
 // A stretch that has a held item below it has to keep its length, or that item would change rows.

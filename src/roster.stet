@@ -4,23 +4,41 @@ import ./numbering { Id }
 import ./range { Range }
 import ./rules { has_no_repeats, is_in_range }
 
-// `is_held` has an entry for every id, whether or not that item is in the list at present.
-pub data Roster { wanted_size: Size, is_held: List<Bool>, range: Range = Range {} }
-  where wanted_size <= is_held.size
+// `is_held` has an entry for every id, whether or not that item is in the list at present. So does
+// `is_urgent`, but it's empty if no item was named, so that such a call doesn't pay for it.
+pub data Roster {
+  wanted_size: Size,
+  is_held: List<Bool>,
+  range: Range = Range {},
+  is_urgent: List<Bool> = [],
+} where wanted_size <= is_held.size
 
-pub fn Roster.of<T: Key + Copy>(items: [T], wanted_size: Size, held: [T], range: Range) -> Roster {
+pub fn Roster.of<T: Key + Copy>(
+  items: [T],
+  wanted_size: Size,
+  held: [T],
+  range: Range,
+  urgent: [T],
+) -> Roster {
   require wanted_size <= items.size
   claim result.wanted_size == wanted_size
     and result.range == range
     and result.describes(items, held)
 
-  held_items = Set.of(held)
-  Roster { wanted_size, is_held: items.map(item => held_items.has(item)), range }
+  is_urgent: List<Bool> = if urgent.is_empty() { [] } else { which_are_in(items, urgent) }
+  Roster { wanted_size, is_held: which_are_in(items, held), range, is_urgent }
+}
+
+fn which_are_in<T: Key + Copy>(items: [T], named: [T]) -> List<Bool> {
+  members = Set.of(named)
+  items.map(item => members.has(item))
 }
 
 pub fn Roster.size(self) -> Size { @is_held.size }
 
 pub fn Roster.is_wanted(self, id: Id) -> Bool { id < @wanted_size }
+
+pub fn Roster.hurries(self, id: Id) -> Bool { id < @is_urgent.size and @is_urgent[id] }
 
 pub spec fn Roster.can_list(self, order: [Id]) -> Bool {
   has_no_repeats(order) and every id in order { id < @is_held.size }
