@@ -297,6 +297,53 @@ test "an urgent item gets the room that the range has, or else waits for it" {
     == ("au", :blocked([:no_room_to_replace]))
 }
 
+test "an urgent item that's held stays, and uses none of the limit" {
+  expect eased("aux", "a", 1, 1, held: "u", urgent: "u") == ("aux au", :blocked([:held('u')]))
+}
+
+test "an urgent item above a held one only leaves as another arrives" {
+  expect eased("xuh", "mnh", 1, 2, held: "h", urgent: "u") == ("xuh mxh mnh", :settled)
+  expect eased("uhx", "nh", 1, 1, held: "h", urgent: "u") == ("uhx uh", :blocked([:held('h')]))
+  expect eased("uhx", "h", 1, 2, held: "h", urgent: "u") == ("uhx uh", :blocked([:held('h')]))
+}
+
+test "an urgent item goes ahead of a replacement above a held item" {
+  expect step("xhyu", "nh", 1, 2, held: "h", urgent: "u") == ("xh", :moving)
+  expect step("xhyu", "nh", 1, 3, held: "h", urgent: "u") == ("nhy", :moving)
+  expect step("xguh", "mgnh", 1, each(2, 3), held: "gh", urgent: "u") == ("xgnh", :moving)
+  expect step("xhu", "mhn", 1, 3, held: "h", over: 0, under: 0, urgent: "u") == ("xhn", :moving)
+}
+
+test "the highest urgent item goes first, unless it needs two changes and one is left" {
+  expect step("uhvw", "nh", 1, 2, held: "h", urgent: "uvw") == ("nhvw", :moving)
+  expect step("uvhxw", "mnh", 1, 3, held: "h", urgent: "uvw") == ("mvhx", :moving)
+}
+
+// In these `h` is waiting to leave, so the arrivals are due on both sides of it.
+test "a higher replacement doesn't take an urgent item's partner" {
+  expect step("xhugab", "ngab", 1, 4, held: "hg", urgent: "u") == ("xhngab", :moving)
+  expect step("xhua", "napq", 1, 4, held: "h", over: 0, under: 0, urgent: "u") == ("xhna", :moving)
+  expect step("xyhug", "mng", 1, 6, held: "hg", urgent: "u") == ("myhng", :moving)
+}
+
+test "a held newcomer waits if an urgent item leaves too little of the limit for its row" {
+  expect eased("xhu", "n", 1, 2, held: "hn", urgent: "u") == ("xhu xh nh", :blocked([:held('h')]))
+  expect step("xhu", "nmp", 1, 2, held: "hn", under: 0, urgent: "u") == ("xhm", :moving)
+
+  // It still counts toward the wanted length, so `m` wins its tie with `y`.
+  expect step("xhyzu", "nm", 1, 2, held: "hn", urgent: "u") == ("xhmyz", :moving)
+}
+
+test "an urgent item goes first when held newcomers stop waiting" {
+  expect step("xuah", "anmh", 1, 2, held: "nmh", urgent: "u") == ("xanh", :moving)
+}
+
+// These are the two cases in the open question in NOTES.md.
+test "other changes go ahead of an urgent item that can't leave in this step" {
+  expect eased("uvh", "mn", 1, 3, held: "h", urgent: "uv") == ("uvh mvhn", :blocked([:held('h')]))
+  expect eased("uahx", "anh", 1, 2, held: "nh", urgent: "u") == ("uahx uah anh", :settled)
+}
+
 test "a series refuses an order that repeats an item" {
   expect eased("xax", "ab", 1, 1) fails :in_current(2)
   expect eased("ab", "aba", 1, 1) fails :in_wanted(2)

@@ -6,7 +6,7 @@
 // How high a change is due is given as a gap and not as a row, since rows shift as items come and
 // go. Gap n is the place that has n of the list's wanted items above it.
 
-part proofs/changes
+part urgent, proofs/changes
 
 import ./numbering { Id }
 import ./obstacles { leaves_above_held }
@@ -34,7 +34,8 @@ pub data Changes { departures: Set<Id> = Set(), arrivals: List<Arrival> = [] }
 
 pub fn Changes.size(self) -> Int { @departures.size + @arrivals.size }
 
-// Chooses at most `limit` arrivals and departures in all, starting at the top of the list.
+// Chooses at most `limit` arrivals and departures in all. The urgent items go first, and then the
+// rest, starting at the top of the list.
 pub fn choose_changes(order: [Id], roster: Roster, limit: Int) -> Changes {
   proved require roster.can_list(order), limit >= 0
   claim result.size() <= limit and result.suits(order, roster)
@@ -50,6 +51,8 @@ pub fn choose_changes(order: [Id], roster: Roster, limit: Int) -> Changes {
   (missing, waiting) = missing_items(order, roster, limit)
   stretches = split_at_held(order, roster)
   proof newcomer_has_stretch(missing, stretches, order, roster, limit)
+  shares = share_out(stretches, missing, limit, order.size, roster)
+  allowances = allow_for(shares, stretches, missing, limit)
   var changes = Changes {}, next: Size = 0
   for index, stretch in stretches {
     invariant next <= missing.size and changes.suits(order, roster)
@@ -83,20 +86,14 @@ pub fn choose_changes(order: [Id], roster: Roster, limit: Int) -> Changes {
       every i in 0..next { missing[i].gap < stretches[index].first_gap }
     }
 
-    while next < missing.size and missing[next].gap < stretch.first_gap {
-      invariant if changes.size() == 0 {
-        every i in 0..next { missing[i].gap < stretch.first_gap }
-      }
-
-      next += 1
-    }
-
-    room = limit - changes.size()
+    next = max(next, shares[index].first)
+    room = allowances[index].changes - changes.size()
     (leaving, arriving) = if index == stretches.size - 1 {
       waiting_here = waiting.count(item => item.gap >= stretch.first_gap)
+        + Int(has_missed_its_row(missing[..next], changes, stretch, roster))
       count_from_top(stretch.unwanted, missing[next..], waiting_here, room, order.size, roster)
     } else {
-      pairs = count_pairs(stretch, missing[next..], room)
+      pairs = count_pairs(stretch, missing[next..allowances[index].missing], room)
       (pairs, pairs)
     }
 

@@ -1,0 +1,95 @@
+// Sets aside what the urgent items need, so that no change above a held item can use it first.
+
+part of changes
+
+// What the urgent items of one stretch get, if no other change is made.
+data Share {
+  alone: Size,  // How many of them leave by themselves.
+  pairs: Size,  // How many more leave with a partner.
+  first: Size,  // How many of the missing items are taken or left behind in the stretches above.
+}
+
+fn Share.cost(self) -> Int { @alone + 2 * @pairs }
+
+// How many changes may have been made by the end of a stretch, and how far down the missing items
+// it may go. The rest of each is kept for the urgent items below it.
+data Allowance { changes: Int, missing: Int }
+
+// Gives the limit and the arrivals to the urgent items, from the top down.
+fn share_out(
+  stretches: [Stretch],
+  missing: [Candidate],
+  limit: Int,
+  length: Size,
+  roster: Roster,
+) -> List<Share> {
+  var shares = List<Share>(), room = limit, next: Size = 0
+  for index, stretch in stretches {
+    while next < missing.size and is_left_behind(missing[next], stretches, index, roster) {
+      next += 1
+    }
+
+    is_last = index == stretches.size - 1
+    alone = if is_last { count_in_range(min(stretch.urgent, room), length, roster) } else { 0 }
+    pairs = count_pairs(stretch, missing[next..], min(room - alone, 2 * (stretch.urgent - alone)))
+    share = Share { alone, pairs, first: next }
+    shares.push(share)
+    room -= share.cost()
+    next += pairs
+  }
+
+  shares
+}
+
+// Whether an item can only arrive above this stretch. A held newcomer's wanted row is in the first
+// stretch where it's due, so it can't go on to the next as others can.
+fn is_left_behind(item: Candidate, stretches: [Stretch], index: Size, roster: Roster) -> Bool {
+  item.gap < stretches[index].first_gap
+    or (index > 0 and item.gap <= stretches[index - 1].last_gap and roster.is_held[item.id])
+}
+
+// How many of these departures the range has room for, in a list of this length.
+fn count_in_range(departures: Size, length: Size, roster: Roster) -> Size {
+  start = length - roster.wanted_size
+  (least, _) = roster.range.stretched_to(start)
+  start - max(start - departures, least)
+}
+
+// Works out each stretch's allowance, from the bottom up.
+fn allow_for(
+  shares: [Share],
+  stretches: [Stretch],
+  missing: [Candidate],
+  limit: Int,
+) -> List<Allowance> {
+  var allowance = Allowance { changes: limit, missing: missing.size }
+  var allowances = List.filled(shares.size, allowance)
+  for index, share in reverse shares {
+    allowances[index] = allowance
+    allowance.changes -= share.cost()
+    if share.pairs > 0 {
+      // Arrivals go in their wanted order. So in a gap that it shares with the stretch above, this
+      // one's partners are the last that are due, and the stretch above may have the first.
+      shared = missing.partition_point(item => item.gap <= stretches[index].first_gap)
+      end = min(max(share.first + share.pairs, shared), allowance.missing)
+      allowance.missing = end - share.pairs
+    }
+  }
+
+  allowances
+}
+
+// Whether a held newcomer that's due in this stretch was ready for a row above it, but the urgent
+// items left too little of the limit. It's then waiting like any other. Only the first missing item
+// can be ready.
+fn has_missed_its_row(
+  passed: [Candidate],
+  changes: Changes,
+  stretch: Stretch,
+  roster: Roster,
+) -> Bool {
+  item = passed.first() else return false
+  roster.is_held[item.id]
+    and item.gap >= stretch.first_gap
+    and not changes.arrivals.any(arrival => arrival.id == item.id)
+}
