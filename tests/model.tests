@@ -2,10 +2,10 @@
 // works on the items themselves, makes one change or swap at a time, and shares no code with the
 // package.
 
-import reorder { Limit, Limits, Obstacle, Status, next_step, series }
+import reorder { Limit, Limits, Obstacle, Status }
 import ./worlds {
-  World, busy_world, has_room_for_newcomers, holding_newcomers, in_a_range, random_world,
-  small_worlds, small_worlds_in_range,
+  World, busy_world, has_room_for_newcomers, holding_newcomers, in_a_range, random_world, series_of,
+  small_worlds, small_worlds_in_range, step_of, urgent_worlds, with_each_urgent,
 }
 
 test "a step agrees with the plain version in every world of four items" {
@@ -36,6 +36,20 @@ test "each step of a larger world with a range agrees with the plain version" (s
       compare_each_step(in_a_range(start, each_seed))
       compare_each_step(in_a_range(holding_newcomers(start, seed), each_seed))
     }
+  }
+}
+
+test "a step agrees with the plain version in every world of four items with urgent ones" {
+  limits = Limits { moves: 1, changes: each(0..=4) }
+  (over, under): (Limit?, Limit?) = each((none, none), (0, 0), (1, 0), (0, 1))
+  for world in small_worlds_in_range(each(0..=3), limits, over, under) {
+    for urgent in with_each_urgent(world) { _ = compare(urgent) }
+  }
+}
+
+test "each step of a larger world with urgent items agrees with the plain version" (seed: u64) {
+  for offset in 0..5 {
+    for world in urgent_worlds(seed +% u64(offset)) { compare_each_step(world) }
   }
 }
 
@@ -72,16 +86,24 @@ test "no series of four items with a range makes an obstacle, if a held newcomer
   }
 }
 
+test "urgent items make no obstacle, if a held newcomer has room" (seed: u64) {
+  for offset in 0..10 {
+    for world in urgent_worlds(seed +% u64(offset)) {
+      newcomers = world.wanted.count(item => world.is_newcomer(item))
+      if newcomers <= 1 and has_room_for_newcomers(world) { check_ending(world) }
+    }
+  }
+}
+
 fn check_ending(world: World) {
-  ending =
-    series(world.current, world.wanted, world.limits, world.held, world.over, world.under).ending
+  ending = series_of(world).ending
   obstacles = plain_obstacles(world)
   expect ending == if obstacles.is_empty() { :settled } else { :blocked(obstacles) }
 }
 
 // Returns the next order, if there's more to do.
 fn compare(world: World) -> List<Int>? {
-  step = next_step(world.current, world.wanted, world.limits, world.held, world.over, world.under)
+  step = step_of(world)
   order = plain_step(world)
   status: Status<Int> = if order == world.wanted {
     :settled
@@ -146,7 +168,7 @@ fn plain_order(world: World, newcomers_wait: Bool) -> List<Int> {
 }
 
 fn plain_changes(world: World, newcomers_wait: Bool) -> List<Change> {
-  var made = List<Change>()
+  var made = urgent_changes(world, newcomers_wait)
   all_holds = world.holds_in(world.current)
   for holds in 0..=all_holds {
     loop {
@@ -172,7 +194,36 @@ fn plain_changes(world: World, newcomers_wait: Bool) -> List<Change> {
     }
   }
 
+  in_wanted_order(world, made)
+}
+
+// Each urgent item in turn leaves by itself if it can, or else with the highest arrival that's due.
+fn urgent_changes(world: World, newcomers_wait: Bool) -> List<Change> {
+  var made = List<Change>()
+  for row, item in world.current {
+    if not world.urgent.has(item) { continue }
+    holds = world.holds_in(world.current[..row])
+    (departures, missing) = changes_due(world, holds, made)
+    departure = departures.first_where(change => change.item == item) else continue
+    partner = missing.first_where(change => not (newcomers_wait and has_to_wait(world, change)))
+    room = world.limits.changes - made.size
+    if holds == world.holds_in(world.current) and is_in_range(world, made + [departure]) {
+      if room >= 1 { made.push(departure) }
+    } else if room >= 2 and partner is some(arrival) {
+      made.extend([departure, arrival])
+    }
+  }
+
   made
+}
+
+// Arrivals that are due on both sides of a held item change sides, if they're the wrong way around.
+fn in_wanted_order(world: World, changes: [Change]) -> List<Change> {
+  var arrivals = changes.filter(change => world.is_arrival(change))
+  arrivals.sort_by(change => row_in(world.wanted, change.item))
+  for at, holds in arrivals.map(change => change.holds).sorted() { arrivals[at].holds = holds }
+
+  changes.filter(change => not world.is_arrival(change)) + arrivals
 }
 
 // The highest change that can be made, by itself or with a partner. Those above it wait.

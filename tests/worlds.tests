@@ -1,7 +1,7 @@
 // Makes the inputs that the other tests here try their rules on.
 
 import random
-import reorder { Limit, Limits }
+import reorder { Limit, Limits, Series, Step, next_step, series }
 
 pub data World {
   current: List<Int>,
@@ -10,6 +10,17 @@ pub data World {
   held: List<Int>,
   over: Limit? = none,
   under: Limit? = none,
+  urgent: List<Int> = [],
+}
+
+pub fn step_of(world: World) -> Step<Int> {
+  World { current, wanted, limits, held, over, under, urgent } = world
+  next_step(current, wanted, limits, held, over, under, urgent)
+}
+
+pub fn series_of(world: World) -> Series<Int> {
+  World { current, wanted, limits, held, over, under, urgent } = world
+  series(current, wanted, limits, held, over, under, urgent)
 }
 
 // Every order of exactly these items.
@@ -90,6 +101,40 @@ pub fn small_worlds_in_range(
   under: Limit?,
 ) -> List<World> {
   small_worlds(wanted_size, limits).map(world => World { ..world, over, under })
+}
+
+// The same world with some items called urgent, in any order. They may be wanted, held, unlisted or
+// named twice.
+pub fn with_urgent(world: World, seed: u64) -> World {
+  var rng = random.new(seed ^ 0x5555)
+  share = 1 + rng.below(4)
+  var urgent = (world.current + world.wanted + [-1]).filter(_ => rng.below(5) < share)
+  rng.shuffle(edit urgent)
+  World { ..world, urgent }
+}
+
+// A world of four items with each choice of one or more urgent ones that are listed and unwanted.
+pub fn with_each_urgent(world: World) -> List<World> {
+  unwanted = world.current.filter(item => not world.wanted.has(item))
+  choices = subsets([0, 1, 2, 3]).filter(urgent => urgent.all(item => unwanted.has(item)))
+  choices[1..].map(urgent => World { ..world, urgent })
+}
+
+// Up to 10 rows, few of them wanted and many held, so that arrivals are often due on both sides of
+// a held item.
+pub fn crowded_world(seed: u64) -> World {
+  var rng = random.new(seed)
+  wanted = List.filled_by(rng.below(10), item => item)
+  current = List.filled_by(1 + rng.below(10), row => if rng.below(6) == 0 { row } else { 10 + row })
+  held = current.filter(_ => rng.below(4) == 0) + wanted.filter(_ => rng.below(8) == 0)
+  World { current, wanted, limits: Limits { moves: rng.below(2), changes: rng.below(10) }, held }
+}
+
+// Worlds of every kind with urgent items, with a range and without.
+pub fn urgent_worlds(seed: u64) -> List<World> {
+  busy = busy_world(seed)
+  kinds = [random_world(seed), busy, holding_newcomers(busy, seed), crowded_world(seed)]
+  kinds.flat_map(world => [world, in_a_range(world, seed)]).map(world => with_urgent(world, seed))
 }
 
 // Whether the range leaves the held newcomers the room that README.md says they need.
