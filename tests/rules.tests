@@ -3,8 +3,8 @@
 import random
 import reorder { Limits, Obstacle, next_step, series }
 import ./worlds {
-  World, busy_world, has_room_for_newcomers, holding_newcomers, in_a_range, random_world,
-  small_worlds, small_worlds_in_range,
+  World, busy_world, has_room_for_newcomers, holding_newcomers, in_a_range, random_world, series_of,
+  small_worlds, small_worlds_in_range, step_of, urgent_worlds,
 }
 
 test "the rules hold in every world of four items" {
@@ -45,6 +45,12 @@ test "the rules hold in larger worlds with a range" (seed: u64) {
   }
 }
 
+test "the rules hold in larger worlds with urgent items" (seed: u64) {
+  for offset in 0..2 {
+    for world in urgent_worlds(seed +% u64(offset)) { check_series(world) }
+  }
+}
+
 test "a top 20 shows 20 rows all the way to the next one" {
   var rng = random.new(20), players = List.filled_by(30, player => player)
   limits = Limits { moves: 2, changes: each(2, 3) }
@@ -57,7 +63,7 @@ test "a top 20 shows 20 rows all the way to the next one" {
 }
 
 fn check_series(world: World) {
-  all = series(world.current, world.wanted, world.limits, world.held, world.over, world.under)
+  all = series_of(world)
   expect all.orders[0] == world.current
   for at in 1..all.orders.size {
     (before, after) = (all.orders[at - 1], all.orders[at])
@@ -67,7 +73,7 @@ fn check_series(world: World) {
     check_held(world, before, after)
     expect is_in_range(world, before.size, after.size)
 
-    step = next_step(before, world.wanted, world.limits, world.held, world.over, world.under)
+    step = step_of(World { ..world, current: before })
     expect step.order == after
     expect step.status == if after == world.wanted { :settled } else { :moving }
   }
@@ -84,7 +90,7 @@ fn check_series(world: World) {
   }
 
   if all.ending is :blocked(obstacles) {
-    step = next_step(last, world.wanted, world.limits, world.held, world.over, world.under)
+    step = step_of(World { ..world, current: last })
     expect step.order == last and step.status == :blocked(obstacles)
     check_obstacles(World { ..world, current: last }, obstacles)
   }
@@ -205,10 +211,7 @@ fn check_obstacles(world: World, obstacles: [Obstacle<Int>]) {
   })
 }
 
-fn settles(world: World) -> Bool {
-  series(world.current, world.wanted, world.limits, world.held, world.over, world.under).ending
-    is :settled
-}
+fn settles(world: World) -> Bool { series_of(world).ending is :settled }
 
 test "a long list is eased like a short one" {
   size = 100_000

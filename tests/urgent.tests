@@ -1,0 +1,75 @@
+// Tries the rules on urgent items, as a user would see them.
+
+import random
+import reorder { Limit, Limits, next_step }
+import ./worlds { World, series_of, step_of, urgent_worlds }
+
+test "an item that's withdrawn from a busy top 20 is gone after one step" {
+  var rng = random.new(20), players = List.filled_by(30, player => player)
+  limits = Limits { moves: 2, changes: 2 }
+  range: Limit? = each(none, 0)
+  for _ in 0..1000 {
+    current = copy players[..20]
+    spam = current[rng.below(20)]
+    rng.shuffle(edit players)
+    wanted = players.filter(player => player != spam).first_items(20).list()
+    step = next_step(current, wanted, limits, over: range, under: range, urgent: [spam])
+    expect not step.order.has(spam)
+  }
+}
+
+test "all that matters is which listed items are urgent and free to leave" (seed: u64) {
+  for world in urgent_worlds(seed) {
+    urgent = world.current.filter(item => {
+      world.urgent.has(item) and not world.wanted.has(item) and not world.held.has(item)
+    })
+
+    expect series_of(world) == series_of(World { ..world, urgent })
+    expect series_of(World { ..world, urgent: world.wanted + world.held })
+      == series_of(World { ..world, urgent: [] })
+  }
+}
+
+test "an urgent item leaves as soon as it would if no lower item were urgent" (seed: u64) {
+  for world in urgent_worlds(seed) {
+    after = step_of(world).order
+    for row, item in world.current {
+      if not world.urgent.has(item) { continue }
+      urgent = world.urgent.filter(other => world.current[..row + 1].has(other))
+      expect after.has(item) == step_of(World { ..world, urgent }).order.has(item)
+    }
+  }
+}
+
+// If it can leave in a step at all, it can do so first, with a partner at most.
+test "a lone urgent item leaves if it would with no limit on changes" (seed: u64) {
+  for world in urgent_worlds(seed) {
+    if world.wanted.any(item => world.held.has(item) and not world.current.has(item)) { continue }
+    limits = Limits { ..world.limits, changes: Int.max_value() }
+    unlimited = step_of(World { ..world, limits, urgent: [] }).order
+    for item in world.current.filter(item => not unlimited.has(item)) {
+      after = step_of(World { ..world, limits: Limits { ..limits, changes: 2 }, urgent: [item] })
+      expect not after.order.has(item)
+    }
+  }
+}
+
+test "the lower half of a long list leaves first if it's urgent" {
+  size = 100_000
+  wanted = List.filled_by(size, row => row)
+  current = wanted.map(row => size + row)
+  limits = Limits { moves: 0, changes: size }
+  step = next_step(current, wanted, limits, under: 0, urgent: current[size / 2..])
+  expect step.order == wanted[..size / 2] + current[..size / 2]
+}
+
+// Every arrival is due on both sides of every held item.
+test "many urgent items are replaced around many held ones in one step" {
+  size = 100_000
+  wanted = List.filled_by(size, row => row)
+  current = wanted.map(row => size + row)
+  held = current.filter(item => item % 4 == 3)
+  urgent = current.filter(item => item % 4 == 0)
+  step = next_step(current, wanted, Limits { moves: 0, changes: size / 2 }, held, urgent: urgent)
+  expect step.order == wanted.map(row => if row % 4 == 0 { row / 4 } else { current[row] })
+}
