@@ -48,7 +48,7 @@ pub fn choose_changes(order: [Id], roster: Roster, limit: Int) -> Changes {
   // An arrival makes room for a departure.
   claim if result.only_add_fewer_than(limit) { leaves_above_held(order, roster) }
 
-  (missing, waiting) = missing_items(order, roster, limit)
+  var (missing, waiting) = missing_items(order, roster, limit)
   stretches = split_at_held(order, roster)
   proof newcomer_has_stretch(missing, stretches, order, roster, limit)
   shares = share_out(stretches, missing, limit, order.size, roster)
@@ -86,14 +86,23 @@ pub fn choose_changes(order: [Id], roster: Roster, limit: Int) -> Changes {
       every i in 0..next { missing[i].gap < stretches[index].first_gap }
     }
 
-    next = max(next, shares[index].first)
-    room = allowances[index].changes - changes.size()
+    while next < missing.size and is_left_behind(missing[next], stretches, index, roster) {
+      invariant if changes.size() == 0 {
+        every i in 0..next { missing[i].gap < stretch.first_gap }
+      }
+
+      // If urgent items left too little of the limit for a held newcomer, it waits after all.
+      if roster.is_held[missing[next].id] { waiting.push(missing[next]) }
+      next += 1
+    }
+
+    allowance = allowances.get(index) else Allowance { changes: limit, missing: missing.size }
+    room = allowance.changes - changes.size()
     (leaving, arriving) = if index == stretches.size - 1 {
       waiting_here = waiting.count(item => item.gap >= stretch.first_gap)
-        + Int(has_missed_its_row(missing[..next], changes, stretch, roster))
       count_from_top(stretch.unwanted, missing[next..], waiting_here, room, order.size, roster)
     } else {
-      pairs = count_pairs(stretch, missing[next..allowances[index].missing], room)
+      pairs = count_pairs(stretch, missing[next..allowance.missing], room)
       (pairs, pairs)
     }
 
@@ -217,7 +226,7 @@ fn split_at_held(order: [Id], roster: Roster) -> List<Stretch> {
 
     if roster.is_held[id] {
       gap = stretch.last_gap + Int(roster.is_wanted(id))
-      stretch.put_first(replace(edit urgent, []))
+      if not urgent.is_empty() { stretch.put_first(replace(edit urgent, [])) }
       stretches.push(replace(edit stretch, Stretch { first_gap: gap, last_gap: gap }))
     } else if roster.is_wanted(id) {
       stretch.last_gap += 1
@@ -228,14 +237,14 @@ fn split_at_held(order: [Id], roster: Roster) -> List<Stretch> {
     }
   }
 
-  stretch.put_first(urgent)
+  if not urgent.is_empty() { stretch.put_first(urgent) }
   stretches.push(stretch)
   stretches
 }
 
 fn Stretch.put_first(edit self, urgent: [Candidate]) {
   @urgent = urgent.size
-  if not urgent.is_empty() { @unwanted = urgent + @unwanted }
+  @unwanted = urgent + @unwanted
 }
 
 // A stretch that has a held item below it has to keep its length, or that item would change rows.

@@ -15,7 +15,8 @@ fn Share.cost(self) -> Int { @alone + 2 * @pairs }
 // it may go. The rest of each is kept for the urgent items below it.
 data Allowance { changes: Int, missing: Int }
 
-// Gives the limit and the arrivals to the urgent items, from the top down.
+// Gives the limit and the arrivals to the urgent items, from the top down. There's a share for each
+// stretch, unless no item was called urgent.
 fn share_out(
   stretches: [Stretch],
   missing: [Candidate],
@@ -23,6 +24,7 @@ fn share_out(
   length: Size,
   roster: Roster,
 ) -> List<Share> {
+  if roster.is_urgent.is_empty() { return [] }
   var shares = List<Share>(), room = limit, next: Size = 0
   for index, stretch in stretches {
     while next < missing.size and is_left_behind(missing[next], stretches, index, roster) {
@@ -77,19 +79,4 @@ fn allow_for(
   }
 
   allowances
-}
-
-// Whether a held newcomer that's due in this stretch was ready for a row above it, but the urgent
-// items left too little of the limit. It's then waiting like any other. Only the first missing item
-// can be ready.
-fn has_missed_its_row(
-  passed: [Candidate],
-  changes: Changes,
-  stretch: Stretch,
-  roster: Roster,
-) -> Bool {
-  item = passed.first() else return false
-  roster.is_held[item.id]
-    and item.gap >= stretch.first_gap
-    and not changes.arrivals.any(arrival => arrival.id == item.id)
 }
