@@ -39,17 +39,18 @@ pub proof fn ends_with_its_first_obstacles<T: Key + Copy + Owned>(
   limits: Limits,
   held: [T],
   range: Range,
+  urgent: [T],
 ) {
   require has_no_repeats(current),
     has_no_repeats(wanted),
     has_one_newcomer_at_most(current, wanted, held),
     has_room_for_newcomers(current, wanted, limits, held, range)
-  claim match series(current, wanted, limits, held, range.over, range.under).ending {
+  claim match series(current, wanted, limits, held, range.over, range.under, urgent).ending {
     :settled => are_the_obstacles([], current, wanted, limits, held, range)
     :blocked(found) => are_the_obstacles(found, current, wanted, limits, held, range)
   }
 
-  spec orders = series(current, wanted, limits, held, range.over, range.under).orders
+  spec orders = series(current, wanted, limits, held, range.over, range.under, urgent).orders
   prove every obstacle: Obstacle<T> {
     if is_obstacle(obstacle, current, wanted, limits, held, range) {
       is_obstacle(obstacle, orders[orders.size - 1], wanted, limits, held, range)

@@ -6,7 +6,7 @@
 // How high a change is due is given as a gap and not as a row, since rows shift as items come and
 // go. Gap n is the place that has n of the list's wanted items above it.
 
-part urgent, proofs/changes
+part urgent, proofs/changes, proofs/urgent
 
 import ./numbering { Id }
 import ./obstacles { leaves_above_held }
@@ -51,6 +51,7 @@ pub fn choose_changes(order: [Id], roster: Roster, limit: Int) -> Changes {
   var (missing, waiting) = missing_items(order, roster, limit)
   stretches = split_at_held(order, roster)
   proof newcomer_has_stretch(missing, stretches, order, roster, limit)
+  prove are_lined_up(missing, roster)
   shares = share_out(stretches, missing, limit, order.size, roster)
   allowances = allow_for(shares, stretches, missing, limit)
   var changes = Changes {}, next: Size = 0
@@ -71,29 +72,55 @@ pub fn choose_changes(order: [Id], roster: Roster, limit: Int) -> Changes {
     invariant every arrival in changes.arrivals { is_due_in(arrival, stretches, order) }
     invariant if starts_with_newcomer(missing, roster) and index < stretches.size {
       if index <= roster.stretch_at(order, missing[0].id) {
-        next == 0 and changes.size() == 0
+        next == 0
       } else {
-        next > 0
+        cost_of(shares) > 0 or changes.size() > 0
       }
     }
 
+    invariant changes.size() <= limit
+      and is_on_plan(index, changes.size(), next, allowances, shares)
+    invariant if changes.size() == 0 { cost_of(shares[..min(index, shares.size)]) == 0 }
     invariant if changes.only_add_fewer_than(limit) {
       stretches[stretches.size - 1].unwanted.size == 0
     }
 
-    invariant if changes.size() == 0 { are_quiet(stretches, index, missing, limit, order, roster) }
-    invariant if changes.size() == 0 and index < stretches.size {
-      every i in 0..next { missing[i].gap < stretches[index].first_gap }
+    invariant if changes.size() == 0 and cost_of(shares) == 0 {
+      are_quiet(stretches, index, missing, limit, order, roster)
+        and if index < stretches.size {
+          every i in 0..next { missing[i].gap < stretches[index].first_gap }
+        }
     }
 
+    spec start = next
     while next < missing.size and is_left_behind(missing[next], stretches, index, roster) {
-      invariant if changes.size() == 0 {
-        every i in 0..next { missing[i].gap < stretch.first_gap }
-      }
+      invariant start <= next <= missing.size
+      invariant every i in start..next { belongs_above(missing[i], stretches, index, roster) }
 
       // If urgent items left too little of the limit for a held newcomer, it waits after all.
       if roster.is_held[missing[next].id] { waiting.push(missing[next]) }
       next += 1
+    }
+
+    proof share_is_kept(
+      index,
+      changes.size(),
+      start,
+      next,
+      allowances,
+      shares,
+      stretches,
+      missing,
+      limit,
+      order.size,
+      roster,
+    )
+    prove if starts_with_newcomer(missing, roster) {
+      (next == 0) == (index <= roster.stretch_at(order, missing[0].id))
+    }
+
+    prove if changes.size() == 0 and cost_of(shares) == 0 {
+      every i in 0..next { missing[i].gap < stretch.first_gap }
     }
 
     allowance = allowances.get(index) else Allowance { changes: limit, missing: missing.size }
@@ -204,6 +231,7 @@ fn split_at_held(order: [Id], roster: Roster) -> List<Stretch> {
   proved require roster.can_list(order)
   claim result.size == roster.stretch_at(order, order.size) + 1
   claim every index, part in result { are_unwanted_in(part.unwanted, index, order, roster) }
+  claim every part in result { part.urgent <= part.unwanted.size }
   claim are_in_order(result) and end_at_held(result, order, order.size, roster)
   claim every row in 0..=order.size { any_covers(result, row, order, roster) }
 
@@ -212,13 +240,16 @@ fn split_at_held(order: [Id], roster: Roster) -> List<Stretch> {
   for row, id in order {
     invariant stretches.size == roster.stretch_at(order, row)
     invariant stretch.last_gap == roster.gap_at(order, row)
-    invariant every item in stretch.unwanted { row_of(order, item.id) < row }
+    invariant are_unwanted_in(urgent + stretch.unwanted, stretches.size, order, roster)
+    invariant every item in urgent + stretch.unwanted { row_of(order, item.id) < row }
+    invariant stretch.urgent == 0
     invariant stretch.first_gap <= stretch.last_gap and are_in_order(stretches)
 
     // Each row so far is covered by its own stretch, which may be the one that's still open.
     invariant every at in 0..row {
       if roster.stretch_at(order, at) == stretches.size {
         stretch.covers(at, order, roster)
+          or (urgent.size > 0 and stretch.first_gap <= roster.gap_at(order, at) <= stretch.last_gap)
       } else {
         any_covers(stretches, at, order, roster)
       }

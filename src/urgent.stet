@@ -24,10 +24,24 @@ fn share_out(
   length: Size,
   roster: Roster,
 ) -> List<Share> {
+  proved require limit >= 0, are_lined_up(missing, roster)
+  proved require every stretch in stretches { stretch.urgent <= stretch.unwanted.size }
+  claim result.size == if roster.is_urgent.size == 0 { 0 } else { stretches.size }
+  claim are_shares(result, stretches, missing, limit, length, roster)
+
   if roster.is_urgent.is_empty() { return [] }
   var shares = List<Share>(), room = limit, next: Size = 0
   for index, stretch in stretches {
+    invariant shares.size == index and are_shares(shares, stretches, missing, limit, length, roster)
+    invariant room == limit - cost_of(shares) and 0 <= room <= limit
+    invariant next == reach_above(index, shares) and next <= missing.size
+
     while next < missing.size and is_left_behind(missing[next], stretches, index, roster) {
+      invariant reach_above(index, shares) <= next <= missing.size
+      invariant every i in reach_above(index, shares)..next {
+        belongs_above(missing[i], stretches, index, roster)
+      }
+
       next += 1
     }
 
@@ -35,6 +49,7 @@ fn share_out(
     alone = if is_last { count_in_range(min(stretch.urgent, room), length, roster) } else { 0 }
     pairs = count_pairs(stretch, missing[next..], min(room - alone, 2 * (stretch.urgent - alone)))
     share = Share { alone, pairs, first: next }
+    prove share.fits(index, reach_above(index, shares), stretches, missing, length, roster)
     shares.push(share)
     room -= share.cost()
     next += pairs
@@ -46,12 +61,18 @@ fn share_out(
 // Whether an item can only arrive above this stretch. A held newcomer's wanted row is in the first
 // stretch where it's due, so it can't go on to the next as others can.
 fn is_left_behind(item: Candidate, stretches: [Stretch], index: Size, roster: Roster) -> Bool {
+  proved require index < stretches.size, item.id < roster.is_held.size
+  claim result == belongs_above(item, stretches, index, roster)
+
   item.gap < stretches[index].first_gap
     or (index > 0 and item.gap <= stretches[index - 1].last_gap and roster.is_held[item.id])
 }
 
 // How many of these departures the range has room for, in a list of this length.
 fn count_in_range(departures: Size, length: Size, roster: Roster) -> Size {
+  claim result <= departures
+  claim is_in_range(length - result, length, roster.wanted_size, roster.range)
+
   start = length - roster.wanted_size
   (least, _) = roster.range.stretched_to(start)
   start - max(start - departures, least)
@@ -64,9 +85,20 @@ fn allow_for(
   missing: [Candidate],
   limit: Int,
 ) -> List<Allowance> {
+  proved require can_allow_for(shares, stretches, missing, limit)
+  claim result.size == shares.size
+    and are_allowances_from(0, result, shares, stretches, missing, limit)
+
   var allowance = Allowance { changes: limit, missing: missing.size }
   var allowances = List.filled(shares.size, allowance)
   for index, share in reverse shares {
+    invariant allowances.size == shares.size
+    invariant are_allowances_from(index, allowances, shares, stretches, missing, limit)
+    invariant index == 0 or allowance.suits(index - 1, shares, missing.size, limit)
+    invariant if index < shares.size {
+      allowance.keeps_back(shares[index], allowances[index], stretches[index], missing)
+    }
+
     allowances[index] = allowance
     allowance.changes -= share.cost()
     if share.pairs > 0 {
