@@ -6,14 +6,14 @@
 // How high a change is due is given as a gap and not as a row, since rows shift as items come and
 // go. Gap n is the place that has n of the list's wanted items above it.
 
-part urgent, proofs/changes, proofs/urgent
+part urgent, proofs/changes, proofs/shares, proofs/urgent
 
 import ./numbering { Id }
 import ./obstacles { leaves_above_held }
 import ./proofs/lists { count_members, filter_gives_part, permutation_has_no_repeats }
 import ./proofs/places { counts_grow, ready_has_all_above, same_stretch_is_clear }
 import ./roster { Roster, is_ready, wanted_gap }
-import ./rules { has_no_repeats, is_in_range, is_part_of, row_of }
+import ./rules { has_no_repeats, is_in_range, is_part_of, row_of, rows_short }
 
 // An urgent item is due to leave above every other change, wherever it's listed.
 const urgent_gap = -1
@@ -44,6 +44,7 @@ pub fn choose_changes(order: [Id], roster: Roster, limit: Int) -> Changes {
     and result.seats_newcomers(order, roster)
   claim result.are_due(order, roster) and roster.can_gain(order, result.gain())
   claim if result.size() == 0 { roster.has_nothing_to_change(order, limit) }
+  claim roster.hurries_urgent(order, result.outcome(order), limit)
 
   // An arrival makes room for a departure.
   claim if result.only_add_fewer_than(limit) { leaves_above_held(order, roster) }
@@ -91,6 +92,13 @@ pub fn choose_changes(order: [Id], roster: Roster, limit: Int) -> Changes {
           every i in 0..next { missing[i].gap < stretches[index].first_gap }
         }
     }
+
+    invariant changes.serves_above(index, shares, stretches, missing, roster)
+    invariant every i in 0..next {
+      changes.brings_in(missing[i].id) or belongs_above(missing[i], stretches, index - 1, roster)
+    }
+
+    invariant if 0 < shares.size == index { changes.keeps_range_for(shares[index - 1], missing) }
 
     spec start = next
     while next < missing.size and is_left_behind(missing[next], stretches, index, roster) {
@@ -150,6 +158,13 @@ pub fn choose_changes(order: [Id], roster: Roster, limit: Int) -> Changes {
       order,
       roster,
     )
+    prove if index < shares.size {
+      leaving >= shares[index].alone + shares[index].pairs and arriving >= shares[index].pairs
+    }
+
+    proof adding_serves(
+      before, changes, leaving, arriving, next, index, shares, stretches, missing, order, roster,
+    )
     next += arriving
   }
 
@@ -157,6 +172,7 @@ pub fn choose_changes(order: [Id], roster: Roster, limit: Int) -> Changes {
     nothing_is_due(stretches, missing, limit, order, roster)
   }
 
+  proof urgent_are_hurried(changes, shares, stretches, missing, limit, order, roster)
   proof arrivals_are_due(changes, stretches, order, roster)
   proof none_leaves_below_held(stretches, order, roster)
 
@@ -232,6 +248,7 @@ fn split_at_held(order: [Id], roster: Roster) -> List<Stretch> {
   claim result.size == roster.stretch_at(order, order.size) + 1
   claim every index, part in result { are_unwanted_in(part.unwanted, index, order, roster) }
   claim every part in result { part.urgent <= part.unwanted.size }
+  claim every index, part in result { part.has_urgent_first(index, order, roster) }
   claim are_in_order(result) and end_at_held(result, order, order.size, roster)
   claim every row in 0..=order.size { any_covers(result, row, order, roster) }
 
@@ -243,6 +260,8 @@ fn split_at_held(order: [Id], roster: Roster) -> List<Stretch> {
     invariant are_unwanted_in(urgent + stretch.unwanted, stretches.size, order, roster)
     invariant every item in urgent + stretch.unwanted { row_of(order, item.id) < row }
     invariant stretch.urgent == 0
+    invariant are_all_unwanted(urgent, stretch.unwanted, stretches.size, row, order, roster)
+    invariant every index, part in stretches { part.has_urgent_first(index, order, roster) }
     invariant stretch.first_gap <= stretch.last_gap and are_in_order(stretches)
 
     // Each row so far is covered by its own stretch, which may be the one that's still open.
@@ -261,7 +280,7 @@ fn split_at_held(order: [Id], roster: Roster) -> List<Stretch> {
       stretches.push(replace(edit stretch, Stretch { first_gap: gap, last_gap: gap }))
     } else if roster.is_wanted(id) {
       stretch.last_gap += 1
-    } else if roster.hurries(id) {
+    } else if roster.is_urgent.get(id) is some(true) {
       urgent.push(Candidate { id, gap: urgent_gap })
     } else {
       stretch.unwanted.push(Candidate { id, gap: stretch.last_gap })
@@ -325,10 +344,21 @@ fn count_from_top(
 
   claim result.0 + result.1 + 2 > limit or result.0 == unwanted.size or result.1 == missing.size
 
+  // An urgent item only stays if the limit or the arrivals don't cover it and its partner.
+  claim if is_urgent_next(result.0, unwanted, missing) {
+    is_out_of_reach(result.0 + 1, missing.size, limit, length, roster)
+  }
+
   start = length - roster.wanted_size
   (least, most) = roster.range.stretched_to(start)
   var leaving: Size = 0, arriving: Size = 0
   while leaving + arriving < min(limit, unwanted.size + missing.size) {
+    invariant if is_urgent_next(leaving, unwanted, missing) {
+      arriving == rows_short(length - leaving, length, roster.wanted_size, roster.range)
+        or (leaving + arriving == limit
+          and is_out_of_reach(leaving + 1, missing.size, limit, length, roster))
+    }
+
     surplus = start + arriving - leaving
     is_departure = is_departure_next(unwanted[leaving..], missing[arriving..], waiting)
     if is_departure and surplus > least {
@@ -467,6 +497,11 @@ pub spec fn Changes.gain(self) -> Int { @arrivals.size - @departures.size }
 
 pub spec fn Changes.only_add_fewer_than(self, limit: Int) -> Bool {
   @departures.size == 0 and 0 < @arrivals.size < limit
+}
+
+// The items that are listed once these changes are made, though not in their order.
+pub spec fn Changes.outcome(self, order: [Id]) -> [Id] {
+  order.filter(id => not @departures.has(id)) + @arriving()
 }
 
 pub spec fn Changes.arriving(self) -> [Id] { @arrivals.map(arrival => arrival.id) }

@@ -2,7 +2,7 @@
 
 import ./numbering { Id }
 import ./range { Range }
-import ./rules { has_no_repeats, is_in_range }
+import ./rules { has_no_repeats, is_in_range, row_of, rows_short }
 
 // `is_held` has an entry for every id, whether or not that item is in the list at present. So does
 // `is_urgent`, but it's empty if no item was named, so that such a call doesn't pay for it.
@@ -37,8 +37,6 @@ fn which_are_in<T: Key + Copy>(items: [T], named: [T]) -> List<Bool> {
 pub fn Roster.size(self) -> Size { @is_held.size }
 
 pub fn Roster.is_wanted(self, id: Id) -> Bool { id < @wanted_size }
-
-pub fn Roster.hurries(self, id: Id) -> Bool { id < @is_urgent.size and @is_urgent[id] }
 
 pub spec fn Roster.can_list(self, order: [Id]) -> Bool {
   has_no_repeats(order) and every id in order { id < @is_held.size }
@@ -83,6 +81,8 @@ pub spec fn are_rows_in(rows: [Size?], order: [Id]) -> Bool {
 }
 
 pub spec fn Roster.holds(self, id: Id) -> Bool { id < @is_held.size and @is_held[id] }
+
+pub spec fn Roster.hurries(self, id: Id) -> Bool { id < @is_urgent.size and @is_urgent[id] }
 
 // Whether a step from this order may add so many rows, or remove them if the number is negative.
 pub spec fn Roster.can_gain(self, order: [Id], rows: Int) -> Bool {
@@ -199,11 +199,13 @@ pub spec fn Roster.seats_newcomers(self, before: [Id], after: [Id]) -> Bool {
 
 // Whether a missing item belongs just above this row, which may be the one after the last.
 pub spec fn Roster.is_arrival_due(self, order: [Id], row: Int) -> Bool {
-  any id in 0..@wanted_size {
-    not order.has(id)
-      and wanted_gap(order, id) == @gap_at(order, row)
-      and (not @holds(id) or (row == id and is_ready(order, id)))
-  }
+  any id in 0..@wanted_size { @is_due_at(order, id, row) }
+}
+
+pub spec fn Roster.is_due_at(self, order: [Id], id: Id, row: Int) -> Bool {
+  not order.has(id)
+    and wanted_gap(order, id) == @gap_at(order, row)
+    and (not @holds(id) or (row == id and is_ready(order, id)))
 }
 
 // Whether the rows above this id's wanted row hold just the items that are wanted above it.
@@ -236,6 +238,65 @@ pub spec fn Roster.has_nothing_to_change(self, order: [Id], limit: Int) -> Bool 
 
 pub spec fn Roster.may_leave(self, order: [Id], id: Id) -> Bool {
   order.has(id) and @wanted_size <= id < @is_held.size and not @is_held[id]
+}
+
+// Rule 10, in terms of ids.
+pub spec fn Roster.hurries_urgent(self, before: [Id], after: [Id], limit: Int) -> Bool {
+  opaque
+  every row, id in before {
+    if @hurries(id) and @may_leave(before, id) and after.has(id) {
+      @keeps_its_turn(before, after, row) and @has_to_stay(before, after, row, limit)
+    }
+  }
+}
+
+// Whether all that left from this row's stretch were urgent, and above it.
+pub spec fn Roster.keeps_its_turn(self, before: [Id], after: [Id], row: Int) -> Bool {
+  every at, id in before {
+    if not after.has(id) and @stretch_at(before, at) == @stretch_at(before, row) {
+      at < row and @hurries(id)
+    }
+  }
+}
+
+// Whether the urgent items above this row leave its item no way to go, by itself or with a partner.
+pub spec fn Roster.has_to_stay(self, before: [Id], after: [Id], row: Int, limit: Int) -> Bool {
+  last = @stretch_at(before, before.size)
+  replaced = @urgent_gone(before, after, row, 0, last)
+  below = @urgent_gone(before, after, row, last, last + 1)
+  partners = replaced + rows_short(before.size - below, before.size, @wanted_size, @range)
+  spare = limit - replaced - below - partners
+  is_last = @stretch_at(before, row) == last
+  (if spare >= 1 and is_last { not @can_gain(before, -below - 1) })
+    and if spare >= 2 {
+      @brings_in_all_due(before, after, row)
+        and not (is_last and @can_gain(before, after.size - before.size - 1))
+    }
+}
+
+// How many urgent items left from above this row, in the stretches from one up to another.
+pub spec fn Roster.urgent_gone(
+  self,
+  before: [Id],
+  after: [Id],
+  row: Int,
+  from: Int,
+  to: Int,
+) -> Int {
+  before[..row.clamp(0, before.size)].count(id => {
+    @hurries(id) and not after.has(id) and from <= @stretch_at(before, row_of(before, id)) < to
+  })
+}
+
+// Whether every item that was due to arrive in this row's stretch has arrived.
+pub spec fn Roster.brings_in_all_due(self, before: [Id], after: [Id], row: Int) -> Bool {
+  every place in 0..=before.size {
+    every id in 0..@wanted_size {
+      if @stretch_at(before, place) == @stretch_at(before, row) and @is_due_at(before, id, place) {
+        after.has(id)
+      }
+    }
+  }
 }
 
 // Whether nothing has to be swapped.

@@ -86,6 +86,11 @@ pub spec fn is_in_range(length: Int, start: Int, wanted_size: Int, range: Range)
     and if range.under is some(under) { length >= min(wanted_size - under, start) }
 }
 
+// How many rows too short this length is, for a step that starts at the length `start`.
+pub spec fn rows_short(length: Int, start: Int, wanted_size: Int, range: Range) -> Int {
+  if range.under is some(under) { max(min(wanted_size - under, start) - length, 0) } else { 0 }
+}
+
 pub spec fn keeps_range<T: Exact>(orders: [List<T>], wanted: [T], range: Range) -> Bool {
   every at in 1..orders.size {
     is_in_range(orders[at].size, orders[at - 1].size, wanted.size, range)

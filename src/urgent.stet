@@ -28,11 +28,13 @@ fn share_out(
   proved require every stretch in stretches { stretch.urgent <= stretch.unwanted.size }
   claim result.size == if roster.is_urgent.size == 0 { 0 } else { stretches.size }
   claim are_shares(result, stretches, missing, limit, length, roster)
+  claim are_full(result, stretches, missing, limit, length, roster)
 
   if roster.is_urgent.is_empty() { return [] }
   var shares = List<Share>(), room = limit, next: Size = 0
   for index, stretch in stretches {
     invariant shares.size == index and are_shares(shares, stretches, missing, limit, length, roster)
+    invariant are_full(shares, stretches, missing, limit, length, roster)
     invariant room == limit - cost_of(shares) and 0 <= room <= limit
     invariant next == reach_above(index, shares) and next <= missing.size
 
@@ -50,6 +52,7 @@ fn share_out(
     pairs = count_pairs(stretch, missing[next..], min(room - alone, 2 * (stretch.urgent - alone)))
     share = Share { alone, pairs, first: next }
     prove share.fits(index, reach_above(index, shares), stretches, missing, length, roster)
+    prove share.is_full(room, is_last, stretch, missing, length, roster)
     shares.push(share)
     room -= share.cost()
     next += pairs
@@ -71,6 +74,8 @@ fn is_left_behind(item: Candidate, stretches: [Stretch], index: Size, roster: Ro
 // How many of these departures the range has room for, in a list of this length.
 fn count_in_range(departures: Size, length: Size, roster: Roster) -> Size {
   claim result <= departures
+  claim result == departures
+    or not is_in_range(length - result - 1, length, roster.wanted_size, roster.range)
   claim is_in_range(length - result, length, roster.wanted_size, roster.range)
 
   start = length - roster.wanted_size
