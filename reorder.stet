@@ -10,7 +10,7 @@ import ./src/numbering { number, stands_for }
 import ./src/obstacles { find_obstacles }
 import ./src/proofs/items {
   arrivals_carry_over, blocked_carries_over, newcomers_carry_over, old_obstacles_carry_over,
-  rules_carry_over,
+  rules_carry_over, urgency_carries_over,
 }
 import ./src/proofs/newcomers {
   clear_way_is_not_stuck, has_clear_way, newcomers_only_arrive, way_stays_clear,
@@ -20,8 +20,8 @@ import ./src/range { Range }
 import ./src/roster { Roster }
 import ./src/rules {
   are_the_obstacles, arrives_out_of_the_way, has_no_repeats, has_one_newcomer_at_most,
-  has_room_for_newcomers, is_in_range, is_obstacle, keeps_held_rows, keeps_range, keeps_right_pairs,
-  lacks_room, limits_changes, limits_moves, nothing_can_move, seats_newcomers,
+  has_room_for_newcomers, hurries_urgent, is_in_range, is_obstacle, keeps_held_rows, keeps_range,
+  keeps_right_pairs, lacks_room, limits_changes, limits_moves, nothing_can_move, seats_newcomers,
 }
 import ./src/stepping { advance, changes_due, is_settled }
 import ./src/swaps { disorder }
@@ -73,6 +73,10 @@ pub fn next_step<T: Key + Copy + Owned>(
   }
 
   claim if succeeds {
+    hurries_urgent(current, result.order, wanted, limits, held, range, urgent)
+  }
+
+  claim if succeeds {
     match result.status {
       :settled => result.order == wanted
       :moving => result.order != wanted and result.order != current
@@ -104,6 +108,9 @@ pub fn next_step<T: Key + Copy + Owned>(
   )
   proof arrivals_carry_over(
     numbered.current, next, current, order, wanted, held, numbered.items, roster, limits,
+  )
+  proof urgency_carries_over(
+    numbered.current, next, current, order, wanted, held, urgent, numbered.items, roster, limits,
   )
   Step { order, status }
 }
@@ -137,6 +144,12 @@ pub fn series<T: Key + Copy + Owned>(
     every at in 1..result.orders.size {
       arrives_out_of_the_way(result.orders[at - 1], result.orders[at], wanted, held)
         and seats_newcomers(result.orders[at - 1], result.orders[at], wanted, limits, held, range)
+    }
+  }
+
+  claim if succeeds {
+    every at in 1..result.orders.size {
+      hurries_urgent(result.orders[at - 1], result.orders[at], wanted, limits, held, range, urgent)
     }
   }
 
@@ -233,6 +246,18 @@ pub fn series<T: Key + Copy + Owned>(
       shown,
       wanted,
       held,
+      numbered.items,
+      roster,
+      limits,
+    )
+    proof urgency_carries_over(
+      order,
+      next,
+      orders[orders.size - 1],
+      shown,
+      wanted,
+      held,
+      urgent,
       numbered.items,
       roster,
       limits,

@@ -24,6 +24,7 @@ pub fn Roster.of<T: Key + Copy>(
   claim result.wanted_size == wanted_size
     and result.range == range
     and result.describes(items, held)
+  claim result.marks_urgent(items, urgent)
 
   is_urgent: List<Bool> = if urgent.is_empty() { [] } else { which_are_in(items, urgent) }
   Roster { wanted_size, is_held: which_are_in(items, held), range, is_urgent }
@@ -69,6 +70,7 @@ pub fn Roster.holding_only(self, order: [Id]) -> Roster {
 pub spec fn Roster.is_cut_down_from(self, full: Roster, order: [Id]) -> Bool {
   @wanted_size == full.wanted_size
     and @range == full.range
+    and @is_urgent == full.is_urgent
     and @is_held.size == full.is_held.size
     and every id in 0..@is_held.size { @is_held[id] == (full.is_held[id] and order.has(id)) }
 }
@@ -313,4 +315,10 @@ pub spec fn Roster.has_just_wanted(self, order: [Id]) -> Bool {
 
 pub spec fn Roster.describes<T: Exact + Equal>(self, items: [T], held: [T]) -> Bool {
   @is_held.size == items.size and every id, item in items { @is_held[id] == held.has(item) }
+}
+
+pub spec fn Roster.marks_urgent<T: Exact + Equal>(self, items: [T], urgent: [T]) -> Bool {
+  every id, item in items {
+    (id < @is_urgent.size and @is_urgent[id]) == urgent.has(item)
+  }
 }

@@ -64,8 +64,8 @@ pub spec fn keeps_right_pairs<T: Exact + Equal>(before: [T], after: [T], wanted:
   }
 }
 
-// Rule 5: only wanted items arrive, only those that aren't wanted or held leave, and within the
-// limit.
+// Rules 5 and 11: only wanted items arrive, only those that aren't wanted or held leave, and within
+// the limit.
 pub spec fn limits_changes<T: Exact + Equal>(
   before: [T],
   after: [T],
@@ -182,11 +182,115 @@ pub spec fn seats_newcomers<T: Equal + Owned>(
 // if that would give it as many survivors above it as it has in the wanted order. A held one is
 // only due in its wanted row, once that's ready.
 pub spec fn is_arrival_due<T: Exact + Equal>(order: [T], wanted: [T], held: [T], row: Int) -> Bool {
-  0 <= row <= order.size and any item in wanted {
-    not order.has(item)
-      and order[..row].count(other => wanted.has(other))
-        == order.count(other => is_above(wanted, other, item))
-      and (not held.has(item) or (row == row_of(wanted, item) and is_row_ready(order, wanted, row)))
+  any item in wanted { is_due_at(order, wanted, held, item, row) }
+}
+
+pub spec fn is_due_at<T: Exact + Equal>(
+  order: [T],
+  wanted: [T],
+  held: [T],
+  item: T,
+  row: Int,
+) -> Bool {
+  0 <= row <= order.size
+    and not order.has(item)
+    and order[..row].count(other => wanted.has(other))
+      == order.count(other => is_above(wanted, other, item))
+    and (not held.has(item) or (row == row_of(wanted, item) and is_row_ready(order, wanted, row)))
+}
+
+// Rule 10: an urgent item that's unwanted and isn't held only stays if it has to.
+pub spec fn hurries_urgent<T: Exact + Equal>(
+  before: [T],
+  after: [T],
+  wanted: [T],
+  limits: Limits,
+  held: [T],
+  range: Range,
+  urgent: [T],
+) -> Bool {
+  opaque
+  every row, item in before {
+    if urgent.has(item) and not wanted.has(item) and not held.has(item) and after.has(item) {
+      keeps_its_turn(before, after, held, urgent, row)
+        and has_to_stay(before, after, wanted, limits, held, range, urgent, row)
+    }
+  }
+}
+
+// Whether all that left were urgent and above this row, unless a held item is between them and it.
+pub spec fn keeps_its_turn<T: Exact + Equal>(
+  before: [T],
+  after: [T],
+  held: [T],
+  urgent: [T],
+  row: Int,
+) -> Bool {
+  every at, item in before {
+    if not after.has(item) and is_clear(before, held, min(at, row), max(at, row)) {
+      at < row and urgent.has(item)
+    }
+  }
+}
+
+// Whether the item in this row has no way to leave. `spare` is the limit less the urgent items that
+// left from above it and the partners that they needed, so no other change is an excuse. With one
+// to spare, it can't have had room to go by itself. With two, it can't have had a partner either.
+pub spec fn has_to_stay<T: Exact + Equal>(
+  before: [T],
+  after: [T],
+  wanted: [T],
+  limits: Limits,
+  held: [T],
+  range: Range,
+  urgent: [T],
+  row: Int,
+) -> Bool {
+  replaced = urgent_gone(before, after, held, urgent, row, above_held: true)
+  below = urgent_gone(before, after, held, urgent, row, above_held: false)
+  partners = replaced + rows_short(before.size - below, before.size, wanted.size, range)
+  spare = limits.changes - replaced - below - partners
+  is_last = is_clear(before, held, row, before.size)
+  (if spare >= 1 and is_last {
+    not is_in_range(before.size - below - 1, before.size, wanted.size, range)
+  })
+    and if spare >= 2 {
+      brings_in_all_due(before, after, wanted, held, row)
+        and not (is_last and is_in_range(after.size - 1, before.size, wanted.size, range))
+    }
+}
+
+// How many urgent items left from above this row, of those that are above a held item or aren't.
+pub spec fn urgent_gone<T: Exact + Equal>(
+  before: [T],
+  after: [T],
+  held: [T],
+  urgent: [T],
+  row: Int,
+  above_held: Bool,
+) -> Int {
+  before[..row.clamp(0, before.size)].count(item => {
+    urgent.has(item)
+      and not after.has(item)
+      and is_clear(before, held, row_of(before, item), before.size) != above_held
+  })
+}
+
+// Whether every item has arrived that was due with no held item between its place and this row.
+pub spec fn brings_in_all_due<T: Exact + Equal>(
+  before: [T],
+  after: [T],
+  wanted: [T],
+  held: [T],
+  row: Int,
+) -> Bool {
+  every place in 0..=before.size {
+    every item in wanted {
+      if is_clear(before, held, min(place, row), max(place, row))
+          and is_due_at(before, wanted, held, item, place) {
+        after.has(item)
+      }
+    }
   }
 }
 

@@ -5,6 +5,7 @@ part proofs/stepping
 import ./changes { Changes, choose_changes, holds_above }
 import ./numbering { Id }
 import ./obstacles { has_no_obstacle, has_obstacle, stuck_has_obstacle }
+import ./proofs/hurrying { exception_hurries_urgent, same_items_hurry_urgent }
 import ./proofs/lists {
   count_members, filter_gives_part, filter_keeps_count, same_items_same_count,
 }
@@ -31,6 +32,7 @@ pub fn advance(order: [Id], roster: Roster, limits: Limits) -> List<Id> {
   claim roster.can_list(result) and is_allowed_step(order, result, roster, limits)
   claim roster.arrives_out_of_the_way(order, result)
   claim roster.can_gain(order, result.size - order.size)
+  claim roster.hurries_urgent(order, result, limits.changes)
   claim result == order or is_closer(result, order, roster)
   claim if result == order { is_stuck(order, roster, limits) }
   claim roster.seats_newcomers(order, result)
@@ -51,6 +53,7 @@ pub fn advance(order: [Id], roster: Roster, limits: Limits) -> List<Id> {
   if released == roster or has_obstacle(order, roster, limits) { return next }
   forced = take_step(order, released, limits)
   proof exception_makes_no_obstacle(order, forced, roster, released, limits)
+  proof exception_hurries_urgent(order, forced, roster, released, limits.changes)
   forced
 }
 
@@ -61,6 +64,7 @@ fn take_step(order: [Id], roster: Roster, limits: Limits) -> List<Id> {
   claim roster.can_list(result) and is_allowed_step(order, result, roster, limits)
   claim roster.arrives_out_of_the_way(order, result)
   claim roster.can_gain(order, result.size - order.size)
+  claim roster.hurries_urgent(order, result, limits.changes)
   claim result == order or is_closer(result, order, roster)
   claim if result == order { is_stuck(order, roster, limits) }
   claim roster.seats_newcomers(order, result) and makes_no_obstacle(order, result, roster, limits)
@@ -88,6 +92,7 @@ fn take_step(order: [Id], roster: Roster, limits: Limits) -> List<Id> {
 
   proof none_is_passed_by_worse(order, remaining, swapped, next)
   proof arrivals_land(order, swapped, next, changes, roster, limits)
+  proof same_items_hurry_urgent(order, changes.outcome(order), next, roster, limits.changes)
   proof step_makes_no_obstacle(order, next, roster, limits)
   next
 }

@@ -3,12 +3,14 @@
 import ../numbering { Id, stands_for }
 import ../obstacles { Obstacle, has_no_obstacle, has_no_room, is_held_in_the_way, lists_obstacles }
 import ./no_new_obstacle { makes_no_obstacle }
+import ./places { same_stretch_is_clear }
 import ../roster { Roster, wanted_gap }
 import ../rules {
   are_the_obstacles, arrives_out_of_the_way, can_swap, has_no_repeats, have_crossed, is_above,
   is_arrival_due, is_clear, is_in_the_way, is_obstacle, has_one_newcomer_at_most,
   has_room_for_newcomers, keeps_held_rows, keeps_right_pairs, lacks_room, limits_changes,
-  limits_moves, nothing_can_move, passes, row_of, seats_newcomers,
+  limits_moves, nothing_can_move, passes, row_of, seats_newcomers, brings_in_all_due, has_to_stay,
+  hurries_urgent, is_due_at, keeps_its_turn, urgent_gone,
 }
 import ../stepping { Limits, is_allowed_step, is_stuck }
 
@@ -79,6 +81,138 @@ pub proof fn arrivals_carry_over<T: Equal + Owned>(
 
   if not roster.seats_newcomers(from, to) {
     blocked_carries_over([], from, before, wanted, held, items, roster, limits)
+  }
+}
+
+pub proof fn urgency_carries_over<T: Exact + Equal>(
+  from: [Id],
+  to: [Id],
+  before: [T],
+  after: [T],
+  wanted: [T],
+  held: [T],
+  urgent: [T],
+  items: [T],
+  roster: Roster,
+  limits: Limits,
+) {
+  require is_numbered(from, before, wanted, held, items, roster)
+  require is_numbered(to, after, wanted, held, items, roster)
+  require roster.marks_urgent(items, urgent), roster.hurries_urgent(from, to, limits.changes)
+  claim hurries_urgent(before, after, wanted, limits, held, roster.range, urgent)
+
+  prove every row, item in before {
+    if urgent.has(item) and not wanted.has(item) and not held.has(item) and after.has(item) {
+      keeps_its_turn(before, after, held, urgent, row)
+        and has_to_stay(before, after, wanted, limits, held, roster.range, urgent, row)
+    }
+  } by {
+    same_places(from, before, wanted, held, items, roster)
+    same_rows(to, after, items)
+    same_stretches(from, before, wanted, held, items, roster)
+    prove roster.keeps_its_turn(from, to, row) and roster.has_to_stay(from, to, row, limits.changes)
+    same_urgent_gone(from, to, before, after, wanted, held, urgent, items, roster, row)
+    same_arrivals_made(from, to, before, after, wanted, held, items, roster, row)
+  }
+}
+
+proof fn same_stretches<T: Exact + Equal>(
+  order: [Id],
+  listed: [T],
+  wanted: [T],
+  held: [T],
+  items: [T],
+  roster: Roster,
+) {
+  require is_numbered(order, listed, wanted, held, items, roster)
+  claim every to in 0..=order.size {
+    every from in 0..=to {
+      is_clear(listed, held, from, to)
+        == (roster.stretch_at(order, from) == roster.stretch_at(order, to))
+    }
+  } by {
+    same_stretch_is_clear(order, roster, from, to)
+  }
+}
+
+proof fn same_urgent_gone<T: Exact + Equal>(
+  from: [Id],
+  to: [Id],
+  before: [T],
+  after: [T],
+  wanted: [T],
+  held: [T],
+  urgent: [T],
+  items: [T],
+  roster: Roster,
+  row: Int,
+) {
+  require is_numbered(from, before, wanted, held, items, roster), stands_for(to, after, items)
+  require roster.marks_urgent(items, urgent), 0 <= row < from.size
+
+  spec last = roster.stretch_at(from, from.size)
+  claim urgent_gone(before, after, held, urgent, row, true)
+    == roster.urgent_gone(from, to, row, 0, last)
+  claim urgent_gone(before, after, held, urgent, row, false)
+    == roster.urgent_gone(from, to, row, last, last + 1)
+
+  same_rows(to, after, items)
+  same_stretches(from, before, wanted, held, items, roster)
+  prove every at, id in from {
+    row_of(from, id) == at
+      and row_of(before, before[at]) == at
+      and roster.hurries(id) == urgent.has(before[at])
+      and to.has(id) == after.has(before[at])
+      and 0 <= roster.stretch_at(from, at) <= last
+      and is_clear(before, held, at, before.size) == (roster.stretch_at(from, at) == last)
+  }
+
+  same_count(
+    from[..row],
+    before[..row],
+    id => roster.hurries(id)
+      and not to.has(id)
+      and 0 <= roster.stretch_at(from, row_of(from, id)) < last,
+    item => urgent.has(item)
+      and not after.has(item)
+      and is_clear(before, held, row_of(before, item), before.size) != true,
+  )
+  same_count(
+    from[..row],
+    before[..row],
+    id => roster.hurries(id)
+      and not to.has(id)
+      and last <= roster.stretch_at(from, row_of(from, id)) < last + 1,
+    item => urgent.has(item)
+      and not after.has(item)
+      and is_clear(before, held, row_of(before, item), before.size) != false,
+  )
+}
+
+proof fn same_arrivals_made<T: Exact + Equal>(
+  from: [Id],
+  to: [Id],
+  before: [T],
+  after: [T],
+  wanted: [T],
+  held: [T],
+  items: [T],
+  roster: Roster,
+  row: Int,
+) {
+  require is_numbered(from, before, wanted, held, items, roster), stands_for(to, after, items)
+  require 0 <= row < from.size
+  claim if roster.brings_in_all_due(from, to, row) {
+    brings_in_all_due(before, after, wanted, held, row)
+  }
+
+  same_stretches(from, before, wanted, held, items, roster)
+  prove every place in 0..=from.size {
+    every id, item in wanted {
+      if is_due_at(before, wanted, held, item, place) { roster.is_due_at(from, id, place) }
+    }
+  } by {
+    same_arrival(from, before, wanted, held, items, roster, place)
   }
 }
 
@@ -243,7 +377,9 @@ proof fn same_arrival<T: Exact + Equal>(
   row: Int,
 ) {
   require is_numbered(order, listed, wanted, held, items, roster), 0 <= row <= order.size
-  claim if is_arrival_due(listed, wanted, held, row) { roster.is_arrival_due(order, row) }
+  claim every id, item in wanted {
+    if is_due_at(listed, wanted, held, item, row) { roster.is_due_at(order, id, row) }
+  }
 
   // The row is in the same gap either way.
   same_count(order[..row], listed[..row], id => id < roster.wanted_size, other => wanted.has(other))
