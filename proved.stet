@@ -1,11 +1,12 @@
 // Laws that go beyond one call. A release proves them, and nothing imports this file.
 
-import ./reorder { Limits, Obstacle, is_gentle_series, is_gentle_step, series }
+import ./reorder { Limit, Limits, Obstacle, is_gentle_series, is_gentle_step, next_step, series }
 import ./src/range { Range }
 import ./src/rules {
-  are_the_obstacles, has_no_repeats, has_one_newcomer_at_most, has_room_for_newcomers, have_crossed,
-  is_above, is_in_range, is_in_the_way, is_obstacle, keeps_range, lacks_room, needs_moves, passes,
-  row_of,
+  are_the_obstacles, brings_in_all_due, has_no_repeats, has_one_newcomer_at_most,
+  has_room_for_newcomers, has_to_stay, have_crossed, is_above, is_clear, is_due_at, is_in_range,
+  is_in_the_way, is_obstacle, keeps_its_turn, keeps_range, lacks_room, needs_moves, passes, row_of,
+  urgent_gone,
 }
 
 // Once there's an obstacle, no series of steps that keeps the rules gets to the wanted order,
@@ -75,6 +76,105 @@ pub proof fn ends_with_its_first_obstacles<T: Key + Copy + Owned>(
 
   prove if is_obstacle(:no_room_to_replace, current, wanted, limits, held, range) {
     is_obstacle(:no_room_to_replace, orders[orders.size - 1], wanted, limits, held, range)
+  }
+}
+
+// With nothing held and no limit on how short the list may be, the urgent items that leave are just
+// the highest that the limit covers, whatever else is due.
+pub proof fn highest_urgent_items_leave<T: Key + Copy + Owned>(
+  current: [T],
+  wanted: [T],
+  limits: Limits,
+  over: Limit?,
+  urgent: [T],
+  row: Int,
+) {
+  require has_no_repeats(current), has_no_repeats(wanted), 0 <= row < current.size
+  require urgent.has(current[row]), not wanted.has(current[row])
+
+  spec after = next_step(current, wanted, limits, [], over, none, urgent).order
+  spec ahead = current[..row].count(item => urgent.has(item) and not wanted.has(item))
+  claim after.has(current[row]) == (ahead >= limits.changes)
+
+  if after.has(current[row]) {
+    prove has_to_stay(current, after, wanted, limits, [], Range { over }, urgent, row)
+    prove urgent_gone(current, after, [], urgent, row, true) == 0
+    prove urgent_gone(current, after, [], urgent, row, false) <= ahead
+  } else {
+    prove every at in 0..row {
+      if urgent.has(current[at]) and not wanted.has(current[at]) { not after.has(current[at]) }
+    } by {
+      prove not keeps_its_turn(current, after, [], urgent, at)
+    }
+
+    prove current[..row].count(item => not after.has(item)) >= ahead
+    prove current.count(item => not after.has(item)) > ahead
+  }
+}
+
+// A withdrawn item isn't left showing on a full board, whatever its range and whatever else is due.
+pub proof fn withdrawn_item_leaves_full_board<T: Key + Copy + Owned>(
+  current: [T],
+  wanted: [T],
+  limits: Limits,
+  range: Range,
+  item: T,
+) {
+  require has_no_repeats(current), has_no_repeats(wanted), current.size == wanted.size
+  require limits.changes >= 2, not wanted.has(item)
+
+  spec after = next_step(current, wanted, limits, [], range.over, range.under, [item]).order
+  claim not after.has(item)
+
+  if after.has(item) {
+    spec row = row_of(current, item)
+    prove keeps_its_turn(current, after, [], [item], row)
+      and has_to_stay(current, after, wanted, limits, [], range, [item], row)
+    prove every other in current { after.has(other) }
+    prove urgent_gone(current, after, [], [item], row, true) == 0
+      and urgent_gone(current, after, [], [item], row, false) == 0
+
+    // An item is missing, so it was due somewhere. It can't have arrived with nothing leaving.
+    if wanted.find_where(other => not current.has(other)) is some(place) {
+      missing_item_arrives(current, after, wanted, row, wanted[place])
+      is_shorter(current, after, wanted[place])
+    } else {
+      is_shorter(wanted, current, item)
+    }
+  }
+}
+
+proof fn missing_item_arrives<T: Exact + Equal>(
+  before: [T],
+  after: [T],
+  wanted: [T],
+  row: Int,
+  missing: T,
+) {
+  require brings_in_all_due(before, after, wanted, [], row),
+    wanted.has(missing),
+    not before.has(missing)
+  claim after.has(missing)
+
+  some_row_has_gap(
+    before,
+    wanted,
+    before.count(other => is_above(wanted, other, missing)),
+    before.size,
+  )
+  prove any place in 0..=before.size {
+    is_due_at(before, wanted, [], missing, place)
+      and is_clear(before, [], min(place, row), max(place, row))
+  }
+}
+
+proof fn some_row_has_gap<T: Exact + Equal>(order: [T], wanted: [T], gap: Int, end: Int) {
+  require 0 <= end <= order.size, 0 <= gap <= order[..end].count(item => wanted.has(item))
+  decreases end
+  claim any row in 0..=end { order[..row].count(item => wanted.has(item)) == gap }
+
+  if gap < order[..end].count(item => wanted.has(item)) {
+    some_row_has_gap(order, wanted, gap, end - 1)
   }
 }
 
