@@ -43,19 +43,41 @@ m a b y
 m n a b
 ```
 
+## Urgent items
+An item that has to go at once, such as spam, can be named as `urgent`. If it's listed and unwanted, it leaves ahead of other arrivals and departures, even higher ones.
+
+```stet
+import lists/reorder { Limits }
+
+fn main() {
+  current: List<Text> = ["a", "b", "c", "spam"]
+  wanted: List<Text> = ["m", "n", "a", "b", "c"]
+  all = reorder.series(current, wanted, Limits { moves: 1, changes: 1 }, urgent: ["spam"])
+  for order in all.orders { Console.print(order.join(" ")) }
+}
+```
+```text
+a b c spam
+a b c
+m a b c
+m n a b c
+```
+Urgency doesn't override a hold or the range. To be sure that an item goes, leave `under` out, and hold neither it nor anything below it.
+
 ## Calls
 | Call | What it returns |
 |-|-|
-| `next_step(current, wanted, limits, held = [], over = none, under = none)` | A `Step`, with the `order` to show next and a `status` of `:settled`, `:moving` or `:blocked(obstacles)`. |
-| `series(current, wanted, limits, held = [], over = none, under = none)` | A `Series`, with all the `orders`, starting with the current one, and an `ending` of `:settled` or `:blocked(obstacles)`. |
+| `next_step(current, wanted, limits, held = [], over = none, under = none, urgent = [])` | A `Step`, with the `order` to show next and a `status` of `:settled`, `:moving` or `:blocked(obstacles)`. |
+| `series(current, wanted, limits, held = [], over = none, under = none, urgent = [])` | A `Series`, with all the `orders`, starting with the current one, and an `ending` of `:settled` or `:blocked(obstacles)`. |
 
-An item is any value that can be a Map's key and doesn't borrow, such as an id or a Text, but not a Str. Both calls fail with `Duplicate` if either order has an item twice. They keep nothing between calls, so the wanted order, the limits and the held items can all change at any step.
+An item is any value that can be a Map's key and doesn't borrow, such as an id or a Text, but not a Str. Both calls fail with `Duplicate` if either order has an item twice. They keep nothing between calls, so the wanted order, the limits and the held and urgent items can all change at any step.
 
 - **`limits.moves`** is how many others any one item may move past in a step. Being passed counts too. Shifting because an item above has arrived or left doesn't.
-- **`limits.changes`** is how many items may arrive and leave in a step, counted together. The highest changes are made first. If nothing is held, an arrival appears just below the last item that's wanted above it. That's its wanted row, unless one of those is still on its way up, or the range has kept an unwanted item in above it.
+- **`limits.changes`** is how many items may arrive and leave in a step, counted together. Urgent items go first, and then the highest changes. If nothing is held, an arrival appears just below the last item that's wanted above it. That's its wanted row, unless one of those is still on its way up, or `under` is given and an unwanted item is still above it.
 - **`over` and `under`** are how many rows longer and shorter than the wanted order the list may be. Each is 0 or more, or is left out for no limit. Together they give a *range* of lengths, and if the list starts a step outside it, it's stretched just far enough for that step. Below the last held item, a change that would take the length out of range is paired with the highest opposite change that's due there, and they count as two. If there's none, or only one change is left, it waits. It then uses none of `changes`, and swaps and lower changes go ahead.
 - **A held item** stays in its row. Nothing passes it, and it doesn't leave. Above it, an item can only arrive as another leaves, which needs `changes` of at least 2.
 - **A held newcomer** is an item that's held and wanted, but isn't listed yet. It waits until a step starts with just the items that are wanted above it in the rows above its wanted row, in any order. It then arrives like any other item, but only into that row, and is held from then on. While it waits it isn't an obstacle, it uses none of `changes`, and lower changes go ahead. It counts toward the wanted length but not the list's, and is nobody's partner. There's one exception. If a step would otherwise change nothing and there's no obstacle to report, held newcomers arrive as if they weren't held, though still within the range.
+- **An urgent item** counts toward `changes` like any departure. If that doesn't cover them all, the highest in the current order go first. What's left goes to the other changes, and for a tie, the urgent items that leave count as gone. One that's above a held item, or that the range has no room for, takes the highest arrival that's due on its side of the held items as a partner, and the pair counts as two. If there's none, or only one change is left, it waits and others go ahead. Naming an item has no effect if it's wanted, held or not listed, and neither the order of the names nor a repeat matters.
 - **Blocked** means that the order isn't the wanted one and no step can change it. Until then, whatever can move does. The obstacles are `:held(item)` for each held item that's in the way, `:no_moves_allowed` or `:no_changes_allowed` for a limit of 0 that is, and last of all `:no_room_to_replace`. A held item is in the way if it has to leave or change rows, if another has to get past it, or if one above it has to leave and `changes` is less than 2. There's no room to replace if `over` and `under` are both 0, `changes` is less than 2, a listed item is unwanted and a wanted one isn't listed. A list can be blocked while a held newcomer is still waiting.
 
 Because of that exception, two or more held newcomers above a listed held item can still block a series that had nothing in its way. From `x y a h` to `a n m h`, with `n`, `m` and `h` held and 2 changes, it stops at `y a n h`, blocked by `n`.
@@ -73,6 +95,10 @@ These hold for `next_step`, and for every step of a `series`.
 - The list's length doesn't leave its range, or go further out than it was. With `over` and `under` both 0, a series that starts at the wanted length keeps it throughout.
 - An arrival never appears above an item that's wanted above it, unless that item is held or a held item is between them.
 - A held newcomer only arrives once the rows above its wanted row hold the right items, and only into that row, unless the step starts with nothing else that can move and no obstacle.
+- Calling a wanted or held item urgent never takes it off the list.
+- While an urgent item that's unwanted and not held stays, only higher urgent items leave from its side of the held items. And it only stays if it has to. Take what's left of `limits.changes` after the urgent items that left from above it, and the partners that they needed. If that's at least 1, it's above a held item, or the range had no room for it. If it's at least 2, every arrival that was due on its side has arrived too, and if it's below every held item, the list has ended up as short as its range allows.
+
+Two things follow for `next_step` when nothing is held. With no `under`, the urgent items that leave are exactly the highest unwanted ones that `limits.changes` covers. With any range, a lone urgent item that's unwanted leaves at once, if the list has its wanted length and `limits.changes` is at least 2.
 
 These are about how a call ends.
 - A series always ends. If nothing that's held is in the list at the start, `moves` and `changes` are positive, and "no room to replace" isn't in the way, `next_step` isn't blocked. The series then ends at exactly the wanted order, if there's room for any held newcomers.
@@ -83,12 +109,14 @@ These are about how a call ends.
 - Each obstacle is real. While the limits, the range and the held items stay the same, no series that keeps the first five rules above could get from the blocked order to the wanted one, however its steps were chosen.
 - A call fails only if an order repeats an item, and then always does. No call panics, though one can run out of memory.
 
-The claims are in reorder.stet and proved.stet, and src/rules.stet defines their words. They're checked here for items that are Ints or Texts, and a program that relies on one proves it for its own type. They say that a step does something if it can, but not how much it does or what it does first. None of them is checked at run time.
+The claims are in reorder.stet and proved.stet, and src/rules.stet defines their words. They're checked here for items that are Ints or Texts, and a program that relies on one proves it for its own type. They hold whichever items are urgent. Apart from what they say of those, they say that a step does something if it can, but not how much it does or what it does first. None of them is checked at run time.
 
 ## What's only tested
-- The top comes first, in swaps and in changes, even with items held or waiting to leave. Only a held newcomer that's waiting, or a change that has no room, is passed over.
+- The top comes first, in swaps and in changes, even with items held or waiting to leave. Only an urgent item and its partner go out of turn, and only a held newcomer that's waiting, or a change that has no room, is passed over.
 - A step makes as many swaps and changes as it may. A held newcomer that's waiting uses none of the limit, and counts toward the wanted length.
 - A change is only paired if it doesn't fit by itself, and then with the highest opposite one. One that has no room uses none of the limit.
+- Which arrival is an urgent item's partner, and that no other change takes it when it's due on both sides of a held item.
+- For a tie, an urgent item that leaves counts as gone. Naming one that's wanted, held or not listed changes nothing, and nor does the order of the names or a repeat.
 - Where held newcomers land under the exception, if there are two or more or there's no room for them.
 - An arrival appears no lower than it has to. With nothing held, the highest item that's out of place rises at full speed, whatever arrives.
 - An item that's waiting to leave never rises, and is only passed by one that has to get past something above it.
@@ -99,4 +127,4 @@ The claims are in reorder.stet and proved.stet, and src/rules.stet defines their
 - A program that imports the package can be released, even under `must not panic` (test/import.sh).
 - A step on 100,000 items ends within a test's time limit. The times above were measured by hand.
 
-tests/model.tests compares each step with a slow, plain version, on every way to list and hold four items and on random lists of up to 24, with a range and without. The other files in tests/ try the rules one at a time, without it. For swaps, each step of five items is compared with every order that the rules allow.
+tests/model.tests compares each step with a slow, plain version, on every way to list and hold four items and on random lists of up to 24, with and without a range and urgent items. The other files in tests/ try the rules one at a time, without it. For swaps, each step of five items is compared with every order that the rules allow.

@@ -20,7 +20,7 @@ stet new "$work/user" tool empty
 cd "$work/user"
 stet add "$package" lists/reorder
 
-for example in 1 2; do
+for example in 1 2 3; do
   readme_block stet $example > src/main.stet
   stet release
   out/main > "$work/printed"
