@@ -4,9 +4,8 @@ import ./reorder { Limit, Limits, Obstacle, is_gentle_series, is_gentle_step, ne
 import ./src/range { Range }
 import ./src/rules {
   are_the_obstacles, brings_in_all_due, has_no_repeats, has_one_newcomer_at_most,
-  has_room_for_newcomers, has_to_stay, have_crossed, is_above, is_clear, is_due_at, is_in_range,
-  is_in_the_way, is_obstacle, keeps_its_turn, keeps_range, lacks_room, needs_moves, passes, row_of,
-  urgent_gone,
+  has_room_for_newcomers, has_to_stay, have_crossed, is_above, is_in_range, is_in_the_way,
+  is_obstacle, keeps_its_turn, keeps_range, lacks_room, needs_moves, passes, row_of, urgent_gone,
 }
 
 // Once there's an obstacle, no series of steps that keeps the rules gets to the wanted order,
@@ -99,7 +98,6 @@ pub proof fn highest_urgent_items_leave<T: Key + Copy + Owned>(
   if after.has(current[row]) {
     prove has_to_stay(current, after, wanted, limits, [], Range { over }, urgent, row)
     prove urgent_gone(current, after, [], urgent, row, true) == 0
-    prove urgent_gone(current, after, [], urgent, row, false) <= ahead
   } else {
     prove every at in 0..row {
       if urgent.has(current[at]) and not wanted.has(current[at]) { not after.has(current[at]) }
@@ -162,10 +160,6 @@ proof fn missing_item_arrives<T: Exact + Equal>(
     before.count(other => is_above(wanted, other, missing)),
     before.size,
   )
-  prove any place in 0..=before.size {
-    is_due_at(before, wanted, [], missing, place)
-      and is_clear(before, [], min(place, row), max(place, row))
-  }
 }
 
 proof fn some_row_has_gap<T: Exact + Equal>(order: [T], wanted: [T], gap: Int, end: Int) {

@@ -353,6 +353,7 @@ fn count_from_top(
   (least, most) = roster.range.stretched_to(start)
   var leaving: Size = 0, arriving: Size = 0
   while leaving + arriving < min(limit, unwanted.size + missing.size) {
+    // While an urgent item is next, only partners arrive, unless it can't use the last change.
     invariant if is_urgent_next(leaving, unwanted, missing) {
       arriving == rows_short(length - leaving, length, roster.wanted_size, roster.range)
         or (leaving + arriving == limit

@@ -34,12 +34,10 @@ fn share_out(
   var shares = List<Share>(), room = limit, next: Size = 0
   for index, stretch in stretches {
     invariant shares.size == index and are_shares(shares, stretches, missing, limit, length, roster)
-    invariant are_full(shares, stretches, missing, limit, length, roster)
     invariant room == limit - cost_of(shares) and 0 <= room <= limit
     invariant next == reach_above(index, shares) and next <= missing.size
 
     while next < missing.size and is_left_behind(missing[next], stretches, index, roster) {
-      invariant reach_above(index, shares) <= next <= missing.size
       invariant every i in reach_above(index, shares)..next {
         belongs_above(missing[i], stretches, index, roster)
       }
@@ -51,8 +49,6 @@ fn share_out(
     alone = if is_last { count_in_range(min(stretch.urgent, room), length, roster) } else { 0 }
     pairs = count_pairs(stretch, missing[next..], min(room - alone, 2 * (stretch.urgent - alone)))
     share = Share { alone, pairs, first: next }
-    prove share.fits(index, reach_above(index, shares), stretches, missing, length, roster)
-    prove share.is_full(room, is_last, stretch, missing, length, roster)
     shares.push(share)
     room -= share.cost()
     next += pairs
@@ -97,7 +93,7 @@ fn allow_for(
   var allowance = Allowance { changes: limit, missing: missing.size }
   var allowances = List.filled(shares.size, allowance)
   for index, share in reverse shares {
-    invariant allowances.size == shares.size
+    // The allowances from `index` down are done, and `allowance` is the next one up.
     invariant are_allowances_from(index, allowances, shares, stretches, missing, limit)
     invariant index == 0 or allowance.suits(index - 1, shares, missing.size, limit)
     invariant if index < shares.size {

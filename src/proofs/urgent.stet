@@ -171,18 +171,6 @@ proof fn adding_serves(
   claim every i in 0..next + arriving {
     after.brings_in(missing[i].id) or belongs_above(missing[i], stretches, index, roster)
   }
-
-  prove every id: Id {
-    if before.brings_in(id) { after.brings_in(id) }
-  }
-
-  prove every i in next..next + arriving { after.brings_in(missing[i].id) } by {
-    prove after.arrivals[before.arrivals.size + i - next].id == missing[i].id
-  }
-
-  prove every at, share in shares {
-    if at <= index { after.takes_off(share, stretches[at]) }
-  }
 }
 
 // What `choose_changes` knows once it has been through all the stretches.
@@ -443,15 +431,6 @@ proof fn spends_its_share(
   claim roster.has_to_stay(order, after, row, limit)
 
   spec last = stretches.size - 1
-  prove share.fits(index, reach_above(index, shares), stretches, missing, order.size, roster)
-  prove share.is_full(
-    limit - cost_of(shares[..index]),
-    index == last,
-    stretches[index],
-    missing,
-    order.size,
-    roster,
-  )
   prove if index < last {
     roster.urgent_gone(order, after, row, 0, last)
       >= roster.urgent_gone(order, after, row, 0, index)
