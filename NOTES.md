@@ -18,6 +18,8 @@ Does "an urgent item that can leave" mean one that can leave in this step? It's 
 10. An urgent item that can leave is never kept waiting by a change that isn't urgent.
 11. Calling a wanted item urgent never takes it off the list.
 
+Urgency doesn't override rules 4 and 9.
+
 If I hold newcomers, rules 3 and 8 need one of two things: `under` is left out or is at least their number, or there's only one and the limit on changes is at least 2.
 
 ## Other rules that a user would notice
@@ -34,8 +36,6 @@ If I hold newcomers, rules 3 and 8 need one of two things: `under` is left out o
 - The range is of the whole list's length, even if held items keep a part of it from changing. A held newcomer that's waiting counts toward the wanted length, and not toward the list's.
 - Below the last held item, a change that would take the length out of its range is paired with the highest opposite change that's still due there. If there's none, or only one change is left, it waits and lower changes go ahead. Swaps don't wait for it.
 - A held newcomer that's waiting for its row is nobody's partner. Once its row is ready, or under the exception, it's paired like any other arrival.
-- Urgency doesn't override rules 4 and 9. An urgent item that's held stays. One that's above a held item, or that the range has no room for, only leaves with a partner, and the pair goes ahead of other changes and counts as two.
-- An urgent item that has no partner, or needs two changes when one is left, waits and uses none of the limit. Lower urgent items and then other changes go ahead.
 - An arrival that's due on both sides of a held item is an urgent item's partner before it's any other's. If several are due there, those that arrive still do so in their wanted order.
 - A held newcomer whose row is ready waits if urgent items leave too little of the limit for it to arrive in that row. It's no partner for one on the other side of a held item.
 - Obstacles are listed with the held items first, from the top down, and then the limits. "No room to replace" is last. With a limit of 0 on changes, it's reported beside "no changes allowed".

@@ -62,7 +62,7 @@ a b c
 m a b c
 m n a b c
 ```
-Urgency doesn't override a hold or the range. To be sure that an item goes, leave `under` out, and hold neither it nor anything below it.
+Urgency doesn't override a hold or the range. For an item to go as soon as `changes` covers it, leave `under` out, and hold neither it nor anything below it.
 
 ## Calls
 | Call | What it returns |
@@ -77,7 +77,7 @@ An item is any value that can be a Map's key and doesn't borrow, such as an id o
 - **`over` and `under`** are how many rows longer and shorter than the wanted order the list may be. Each is 0 or more, or is left out for no limit. Together they give a *range* of lengths, and if the list starts a step outside it, it's stretched just far enough for that step. Below the last held item, a change that would take the length out of range is paired with the highest opposite change that's due there, and they count as two. If there's none, or only one change is left, it waits. It then uses none of `changes`, and swaps and lower changes go ahead.
 - **A held item** stays in its row. Nothing passes it, and it doesn't leave. Above it, an item can only arrive as another leaves, which needs `changes` of at least 2.
 - **A held newcomer** is an item that's held and wanted, but isn't listed yet. It waits until a step starts with just the items that are wanted above it in the rows above its wanted row, in any order. It then arrives like any other item, but only into that row, and is held from then on. While it waits it isn't an obstacle, it uses none of `changes`, and lower changes go ahead. It counts toward the wanted length but not the list's, and is nobody's partner. There's one exception. If a step would otherwise change nothing and there's no obstacle to report, held newcomers arrive as if they weren't held, though still within the range.
-- **An urgent item** counts toward `changes` like any departure. If that doesn't cover them all, the highest in the current order go first. What's left goes to the other changes, and for a tie, the urgent items that leave count as gone. One that's above a held item, or that the range has no room for, takes the highest arrival that's due on its side of the held items as a partner, and the pair counts as two. If there's none, or only one change is left, it waits and others go ahead. Naming an item has no effect if it's wanted, held or not listed, and neither the order of the names nor a repeat matters.
+- **An urgent item** counts toward `changes` like any departure. If that doesn't cover them all, the highest in the current order go first. What's left goes to the other changes, and for a tie, the urgent items that leave count as gone. One that's above a held item, or that the range has no room for, takes the highest arrival that's due on its side of the held items as a partner, and the pair counts as two. If there's none, or only one change is left, it waits. It then uses none of `changes`, and lower urgent items and other changes go ahead. Naming an item has no effect if it's wanted, held or not listed, and neither the order of the names nor a repeat matters.
 - **Blocked** means that the order isn't the wanted one and no step can change it. Until then, whatever can move does. The obstacles are `:held(item)` for each held item that's in the way, `:no_moves_allowed` or `:no_changes_allowed` for a limit of 0 that is, and last of all `:no_room_to_replace`. A held item is in the way if it has to leave or change rows, if another has to get past it, or if one above it has to leave and `changes` is less than 2. There's no room to replace if `over` and `under` are both 0, `changes` is less than 2, a listed item is unwanted and a wanted one isn't listed. A list can be blocked while a held newcomer is still waiting.
 
 Because of that exception, two or more held newcomers above a listed held item can still block a series that had nothing in its way. From `x y a h` to `a n m h`, with `n`, `m` and `h` held and 2 changes, it stops at `y a n h`, blocked by `n`.
@@ -98,7 +98,7 @@ These hold for `next_step`, and for every step of a `series`.
 - Calling a wanted or held item urgent never takes it off the list.
 - While an urgent item that's unwanted and not held stays, only higher urgent items leave from its side of the held items. And it only stays if it has to. Take what's left of `limits.changes` after the urgent items that left from above it, and the partners that they needed. If that's at least 1, it's above a held item, or the range had no room for it. If it's at least 2, every arrival that was due on its side has arrived too, and if it's below every held item, the list has ended up as short as its range allows.
 
-Two things follow for `next_step` when nothing is held. With no `under`, the urgent items that leave are exactly the highest unwanted ones that `limits.changes` covers. With any range, a lone urgent item that's unwanted leaves at once, if the list has its wanted length and `limits.changes` is at least 2.
+Two things follow for `next_step` when nothing is held. With no `under`, the urgent items that leave are exactly the highest unwanted ones that `limits.changes` covers. With any range, an unwanted item that's the only one named as urgent leaves at once, if the list has its wanted length and `limits.changes` is at least 2.
 
 These are about how a call ends.
 - A series always ends. If nothing that's held is in the list at the start, `moves` and `changes` are positive, and "no room to replace" isn't in the way, `next_step` isn't blocked. The series then ends at exactly the wanted order, if there's room for any held newcomers.

@@ -131,6 +131,7 @@ pub fn choose_changes(order: [Id], roster: Roster, limit: Int) -> Changes {
       every i in 0..next { missing[i].gap < stretch.first_gap }
     }
 
+    // With no urgent items there are no allowances, since nothing is kept back.
     allowance = allowances.get(index) else Allowance { changes: limit, missing: missing.size }
     room = allowance.changes - changes.size()
     (leaving, arriving) = if index == stretches.size - 1 {
