@@ -74,6 +74,7 @@ An item is any value that can be a Map's key and doesn't borrow, such as an id o
 
 - **`limits.moves`** is how many others any one item may move past in a step. Being passed counts too. Shifting because an item above has arrived or left doesn't.
 - **`limits.changes`** is how many items may arrive and leave in a step, counted together. Urgent items go first, and then the highest changes. If nothing is held, an arrival appears just below the last item that's wanted above it. That's its wanted row, unless one of those is still on its way up, or `under` is given and an unwanted item is still above it.
+- **An arrival is due** at the place that has as many of the list's wanted items above it as it has in the wanted order. A held newcomer is only due in its wanted row, once the rows above that hold the right items.
 - **`over` and `under`** are how many rows longer and shorter than the wanted order the list may be. Each is 0 or more, or is left out for no limit. Together they give a *range* of lengths, and if the list starts a step outside it, it's stretched just far enough for that step. Below the last held item, a change that would take the length out of range is paired with the highest opposite change that's due there, and they count as two. If there's none, or only one change is left, it waits. It then uses none of `changes`, and swaps and lower changes go ahead.
 - **A held item** stays in its row. Nothing passes it, and it doesn't leave. Above it, an item can only arrive as another leaves, which needs `changes` of at least 2.
 - **A held newcomer** is an item that's held and wanted, but isn't listed yet. It waits until a step starts with just the items that are wanted above it in the rows above its wanted row, in any order. It then arrives like any other item, but only into that row, and is held from then on. While it waits it isn't an obstacle, it uses none of `changes`, and lower changes go ahead. It counts toward the wanted length but not the list's, and is nobody's partner. There's one exception. If a step would otherwise change nothing and there's no obstacle to report, held newcomers arrive as if they weren't held, though still within the range.
@@ -96,20 +97,31 @@ These hold for `next_step`, and for every step of a `series`.
 - An arrival never appears above an item that's wanted above it, unless that item is held or a held item is between them.
 - A held newcomer only arrives once the rows above its wanted row hold the right items, and only into that row, unless the step starts with nothing else that can move and no obstacle.
 - Calling a wanted or held item urgent never takes it off the list.
-- While an urgent item that's unwanted and not held stays, only higher urgent items leave from its side of the held items. And it only stays if it has to. Take what's left of `limits.changes` after the urgent items that left from above it, and the partners that they needed. If that's at least 1, it's above a held item, or the range had no room for it. If it's at least 2, every arrival that was due on its side has arrived too, and if it's below every held item, the list has ended up as short as its range allows.
 
-Two things follow for `next_step` when nothing is held. With no `under`, the urgent items that leave are exactly the highest unwanted ones that `limits.changes` covers. With any range, an unwanted item that's the only one named as urgent leaves at once, if the list has its wanted length and `limits.changes` is at least 2.
+These are about urgent items that are listed, unwanted and not held.
+- With nothing held and no `under`, `next_step` takes off the highest ones, as many as `limits.changes` allows.
+- With nothing held and any range, `next_step` takes off an item that's the only one named as urgent, if the list has its wanted length and `limits.changes` is at least 2.
+- In a step where one stays, nothing leaves from its side of the held items except higher urgent items.
+- One that stays had a reason to, in that step. Either the higher urgent items and their partners used up `limits.changes`, or it needed a partner itself, because of the range or a held item below it.
+- If it needed a partner and they left it two changes, there's none to spare. Every arrival that was due on its side has arrived, and if nothing below it is held, the list has ended up as short as its range allows. That no other change took its partner from across a held item is only tested.
+
+Nothing more is proved about how long an urgent item waits, and another change can use up the partner that it would have had in the next step. From `u v h` to `m n`, with `h` held, `u` and `v` urgent and 3 changes, the list stops at `m v h n`, and `v` stays until `h` is released.
 
 These are about how a call ends.
-- A series always ends. If nothing that's held is in the list at the start, `moves` and `changes` are positive, and "no room to replace" isn't in the way, `next_step` isn't blocked. The series then ends at exactly the wanted order, if there's room for any held newcomers.
-- With one held newcomer at most, and room for it, a series ends with just the obstacles that it began with. So it settles if it began with none.
+- Both calls always return.
+- If no held item is listed, `moves` and `changes` are positive, and "no room to replace" isn't in the way, `next_step` isn't blocked. From such a start, `series` ends at exactly the wanted order, if there's room for any held newcomers.
+- With one held newcomer at most, and room for it, `series` ends with just the obstacles that it began with. So it settles if it began with none.
 - `:settled` is reported exactly when the order is the wanted one. Otherwise `next_step` reports `:blocked` exactly when it left the order as it was.
-- `:blocked` is only reported when nothing can move. If moves are allowed, no two wanted items are the wrong way around, unless one is held or a held item is between them. If a change is allowed, nothing that the range has room for is due to arrive or leave below the last held item. If two are, no item can be replaced by an arrival that's due on the same side of every held item. A held newcomer only counts as due in its wanted row, once the rows above that hold the right items.
-- A blocked list has at least one obstacle. All that's reported is in the way, as Blocked describes it above, and all that's in the way is reported.
+- `:blocked` is only reported when nothing can move. If moves are allowed, no two wanted items are the wrong way around, unless one is held or a held item is between them. If a change is allowed, nothing that the range has room for is due to arrive or leave below the last held item. If two are, no item can be replaced by an arrival that's due on the same side of every held item.
+- A blocked list has at least one obstacle, and exactly those that Blocked describes above are reported.
 - Each obstacle is real. While the limits, the range and the held items stay the same, no series that keeps the first five rules above could get from the blocked order to the wanted one, however its steps were chosen.
 - A call fails only if an order repeats an item, and then always does. No call panics, though one can run out of memory.
 
-The claims are in reorder.stet and proved.stet, and src/rules.stet defines their words. They're checked here for items that are Ints or Texts, and a program that relies on one proves it for its own type. They hold whichever items are urgent. Apart from what they say of those, they say that a step does something if it can, but not how much it does or what it does first. None of them is checked at run time.
+All of these hold whichever items are urgent. Two things that you might expect among them are only tested.
+- A step is proved to do something if it can. But apart from urgent items, nothing is proved about how much it does, or that it settles the top first.
+- Where a list ends up is proved for `series`, but not for calling `next_step` again and again.
+
+The claims are in reorder.stet and proved.stet, and src/rules.stet defines their words. Here the first file's are proved for items that are Texts, and the second's for Ints. A program that relies on a claim proves it for its own type. None of them is checked at run time.
 
 ## What's only tested
 - The top comes first, in swaps and in changes, even with items held or waiting to leave. Only an urgent item and its partner go out of turn, and only a held newcomer that's waiting, or a change that has no room, is passed over.
