@@ -344,6 +344,16 @@ test "other changes go ahead of an urgent item that can't leave in this step" {
   expect eased("uahx", "anh", 1, 2, held: "nh", urgent: "u") == ("uahx uah anh", :settled)
 }
 
+test "a spare change doesn't bring in the partner of an urgent item above a held one" {
+  expect eased("uvha", "mna", 1, each(2, 3), held: "h", urgent: "uv")
+    == ("uvha mvha mnha", :blocked([:held('h')]))
+}
+
+test "a spare change doesn't bring in the partner of an urgent item in a list that's too short" {
+  expect eased("huv", "abhmn", 1, each(2, 3), held: "h", under: 0, urgent: "uv")
+    == ("huv hmv hmn", :blocked([:held('h')]))
+}
+
 test "a series refuses an order that repeats an item" {
   expect eased("xax", "ab", 1, 1) fails :in_current(2)
   expect eased("ab", "aba", 1, 1) fails :in_wanted(2)
