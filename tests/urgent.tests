@@ -2,7 +2,7 @@
 
 import random
 import reorder { Limit, Limits, next_step }
-import ./worlds { World, series_of, step_of, urgent_worlds }
+import ./worlds { World, replacement_worlds, series_of, step_of, urgent_worlds }
 
 test "an item that's withdrawn from a busy top 20 is gone after one step" {
   var rng = random.new(20), players = List.filled_by(30, player => player)
@@ -52,6 +52,48 @@ test "a lone urgent item leaves if it would with no limit on changes" (seed: u64
       expect not after.order.has(item)
     }
   }
+}
+
+test "the limit on changes doesn't decide which urgent items go, in any list of five" {
+  (over, under): (Limit?, Limit?) = each((none, none), (none, 0), (0, 0), (0, 1))
+  for world in replacement_worlds(each(1..=5), Limits { moves: 1, changes: 2 }, under) {
+    check_any_limit(World { ..world, over })
+  }
+}
+
+test "the limit on changes doesn't decide which urgent items go, in larger worlds" (seed: u64) {
+  for offset in 0..5 {
+    for world in urgent_worlds(seed +% u64(offset)) {
+      check_any_limit(World { ..world, held: world.held.filter(item => world.current.has(item)) })
+    }
+  }
+}
+
+test "the limit on changes doesn't decide which urgent items leave a top 20" {
+  var rng = random.new(20), players = List.filled_by(30, player => player)
+  limits = Limits { moves: 1, changes: 2 }
+  range: Limit? = each(none, 0)
+  for _ in 0..2000 {
+    current = copy players[..20]
+    rng.shuffle(edit players)
+    listed = players.filter(player => current.has(player))
+    (held, urgent) = (listed[..1], listed[1..3 + rng.below(2)])
+    rng.shuffle(edit players)
+    wanted = players.filter(player => not urgent.has(player)).first_items(20)
+    check_any_limit(World { current, wanted, limits, held, over: range, under: range, urgent })
+  }
+}
+
+// Any limit of 2 or more has to take off the urgent items that no limit at all would.
+fn check_any_limit(world: World) {
+  unlimited = urgent_at_end(world, Int.max_value())
+  for changes in 2..=7 { expect urgent_at_end(world, changes) == unlimited }
+}
+
+fn urgent_at_end(world: World, changes: Limit) -> List<Int> {
+  orders = series_of(World { ..world, limits: Limits { ..world.limits, changes } }).orders
+  last = orders[orders.size - 1]
+  world.urgent.filter(item => last.has(item) and not world.wanted.has(item))
 }
 
 test "the lower half of a long list leaves first if it's urgent" {

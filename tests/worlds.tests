@@ -130,6 +130,37 @@ pub fn crowded_world(seed: u64) -> World {
   World { current, wanted, limits: Limits { moves: rng.below(2), changes: rng.below(10) }, held }
 }
 
+// Every list of this size whose items are each wanted, urgent or just unwanted, with any of them
+// held. Up to three more items are wanted, in any places, and none of those is held.
+pub fn replacement_worlds(size: Size, limits: Limits, under: Limit?) -> List<World> {
+  current = List.filled_by(size, item => item)
+  var worlds = List<World>()
+  for survivors in subsets(current) {
+    for wanted in with_newcomers(survivors, 3) {
+      for held in subsets(current) {
+        free = current.filter(item => not survivors.has(item) and not held.has(item))
+        for urgent in subsets(current) {
+          if urgent.is_empty() or not urgent.all(item => free.has(item)) { continue }
+          worlds.push(World { current, wanted, limits, held, under, urgent })
+        }
+      }
+    }
+  }
+
+  worlds
+}
+
+// Every way to put up to so many new items among these.
+fn with_newcomers(items: [Int], most: Size) -> List<List<Int>> {
+  var orders: List<List<Int>> = [copy items]
+  if most == 0 { return orders }
+  for at in 0..=items.size {
+    orders.append(with_newcomers(items[at..], most - 1).map(rest => items[..at] + [-most] + rest))
+  }
+
+  orders
+}
+
 // Worlds of every kind with urgent items, with a range and without.
 pub fn urgent_worlds(seed: u64) -> List<World> {
   busy = busy_world(seed)
