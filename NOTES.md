@@ -1,9 +1,7 @@
 # Notes
 
 ## Open questions about the spec
-Does "an urgent item that can leave" mean one that can leave in this step? It's taken to, since the ticket gives what's left of the limit to the other changes. With items held, that has two costs.
-- An odd change that's left over may bring in the arrival that an urgent item could have been paired with in the next step. From `u v h` to `m n`, with `h` held, `u` and `v` urgent and 3 changes, the list stops at `m v h n` until `h` is released.
-- An urgent item whose only partner is a held newcomer that's waiting can't leave yet. If that newcomer needs the exception, it waits until nothing else can move.
+None.
 
 ## Rules that must always hold
 1. No item moves past more items in one step than I allowed.
@@ -11,14 +9,16 @@ Does "an urgent item that can leave" mean one that can leave in this step? It's 
 3. If nothing that I hold is in the list at the start, and the limits on moves and changes are positive, the series ends at exactly the order I want, unless "no room to replace" is in the way at the start.
 4. An item that I hold stays in its row, and nothing passes it.
 5. No more items arrive and leave in one step than I allowed. Only wanted items arrive, only unwanted ones leave, and none is ever shown twice.
-6. The top of the list is settled first, except that urgent items leave ahead of other changes. An arrival doesn't get in the way of an item that I want above it.
+6. The top of the list is settled first, except that urgent items leave ahead of other changes, and arrivals may be kept back for them. An arrival doesn't get in the way of an item that I want above it.
 7. If the list can't get any closer to the order I want within its range, I'm told so, and told what's in the way. It's only blocked when nothing can move, and each obstacle is real.
 8. If I hold one newcomer at most, a series ends with just the obstacles that it began with.
 9. A step never takes the list's length out of its range, or further out than it was.
 10. An urgent item that can leave is never kept waiting by a change that isn't urgent.
 11. Calling a wanted item urgent never takes it off the list.
+12. If I hold no newcomer, the same urgent items are gone at the end of a series, whichever limit of 2 or more I put on changes.
+13. Keeping an arrival back never blocks a list in which something could move.
 
-Urgency doesn't override rules 4 and 9.
+Holds and the range (rules 4 and 9) win over urgency, however long that keeps an urgent item showing. In rule 10, an item "can leave" if it can in that step.
 
 If I hold newcomers, rules 3 and 8 need one of two things: `under` is left out or is at least their number, or there's only one and the limit on changes is at least 2.
 
@@ -35,7 +35,8 @@ If I hold newcomers, rules 3 and 8 need one of two things: `under` is left out o
 - If a limit of 1 can't cover a replacement above a held item, a lower change may use it, and the held item is what's reported as the obstacle.
 - The range is of the whole list's length, even if held items keep a part of it from changing. A held newcomer that's waiting counts toward the wanted length, and not toward the list's.
 - Below the last held item, a change that would take the length out of its range is paired with the highest opposite change that's still due there. If there's none, or only one change is left, it waits and lower changes go ahead. Swaps don't wait for it.
-- A held newcomer that's waiting for its row is nobody's partner. Once its row is ready, or under the exception, it's paired like any other arrival.
+- A held newcomer that's waiting for its row is nobody's partner, not even an urgent item's. Once its row is ready, or under the exception, it's paired like any other arrival.
 - An arrival that's due on both sides of a held item is an urgent item's partner before it's any other's. If several are due there, those that arrive still do so in their wanted order.
+- An arrival that's due on both sides of a held item is kept back for an urgent item above that, even if it would have made room for one below. So the lower one may leave later.
 - A held newcomer whose row is ready waits if urgent items leave too little of the limit for it to arrive in that row. It's no partner for one on the other side of a held item.
 - Obstacles are listed with the held items first, from the top down, and then the limits. "No room to replace" is last. With a limit of 0 on changes, it's reported beside "no changes allowed".

@@ -79,6 +79,7 @@ An item is any value that can be a Map's key and doesn't borrow, such as an id o
 - **A held item** stays in its row. Nothing passes it, and it doesn't leave. Above it, an item can only arrive as another leaves, which needs `changes` of at least 2.
 - **A held newcomer** is an item that's held and wanted, but isn't listed yet. It waits until a step starts with just the items that are wanted above it in the rows above its wanted row, in any order. It then arrives like any other item, but only into that row, and is held from then on. While it waits it isn't an obstacle, it uses none of `changes`, and lower changes go ahead. It counts toward the wanted length but not the list's, and is nobody's partner. There's one exception. If a step would otherwise change nothing and there's no obstacle to report, held newcomers arrive as if they weren't held, though still within the range.
 - **An urgent item** counts toward `changes` like any departure. If that doesn't cover them all, the highest in the current order go first. What's left goes to the other changes, and for a tie, the urgent items that leave count as gone. One that's above a held item, or that the range has no room for, takes the highest arrival that's due on its side of the held items as a partner, and the pair counts as two. If there's none, or only one change is left, it waits. It then uses none of `changes`, and lower urgent items and other changes go ahead. Naming an item has no effect if it's wanted, held or not listed, and neither the order of the names nor a repeat matters.
+- **An arrival is kept back** if an urgent item may need it as a partner in a later step. That only happens when a held item is listed, `changes` is at least 2, and the urgent items that leave and their partners use all of it but one. Each urgent item that's unwanted, isn't held and stays then keeps back all the arrivals that are still due on its side of the held items. One that's below the last held item only does so if the step starts with the list more than `under` rows shorter than the wanted order, since otherwise an arrival makes room for it. An arrival that's kept back waits for that step. It uses none of `changes`, and still counts toward the wanted length for a tie. The last change goes to the highest other change that fits.
 - **Blocked** means that the order isn't the wanted one and no step can change it. Until then, whatever can move does. The obstacles are `:held(item)` for each held item that's in the way, `:no_moves_allowed` or `:no_changes_allowed` for a limit of 0 that is, and last of all `:no_room_to_replace`. A held item is in the way if it has to leave or change rows, if another has to get past it, or if one above it has to leave and `changes` is less than 2. There's no room to replace if `over` and `under` are both 0, `changes` is less than 2, a listed item is unwanted and a wanted one isn't listed. A list can be blocked while a held newcomer is still waiting.
 
 Because of that exception, two or more held newcomers above a listed held item can still block a series that had nothing in its way. From `x y a h` to `a n m h`, with `n`, `m` and `h` held and 2 changes, it stops at `y a n h`, blocked by `n`.
@@ -105,7 +106,7 @@ These are about urgent items that are listed, unwanted and not held.
 - One that stays had a reason to, in that step. Either the higher urgent items and their partners used up `limits.changes`, or it needed a partner itself, because of the range or a held item below it.
 - If it needed a partner and they left it two changes, there's none to spare. Every arrival that was due on its side has arrived, and if nothing below it is held, the list has ended up as short as its range allows. That no other change took its partner from across a held item is only tested.
 
-Nothing more is proved about how long an urgent item waits, and another change can use up the partner that it would have had in the next step. From `u v h` to `m n`, with `h` held, `u` and `v` urgent and 3 changes, the list stops at `m v h n`, and `v` stays until `h` is released.
+Nothing more is proved about how long an urgent item waits.
 
 These are about how a call ends.
 - Both calls always return.
@@ -124,10 +125,12 @@ All of these hold whichever items are urgent. Two things that you might expect a
 The claims are in reorder.stet and proved.stet, and src/rules.stet defines their words. Here the first file's are proved for items that are Texts, and the second's for Ints. A program that relies on a claim proves it for its own type. None of them is checked at run time.
 
 ## What's only tested
-- The top comes first, in swaps and in changes, even with items held or waiting to leave. Only an urgent item and its partner go out of turn, and only a held newcomer that's waiting, or a change that has no room, is passed over.
+- The top comes first, in swaps and in changes, even with items held or waiting to leave. Only an urgent item and its partner go out of turn, and only a held newcomer that's waiting, an arrival that's kept back or a change that has no room is passed over.
 - A step makes as many swaps and changes as it may. A held newcomer that's waiting uses none of the limit, and counts toward the wanted length.
 - A change is only paired if it doesn't fit by itself, and then with the highest opposite one. One that has no room uses none of the limit.
 - Which arrival is an urgent item's partner, and that no other change takes it when it's due on both sides of a held item.
+- If no newcomer is held, the same urgent items are gone at the end of a series, whichever limit of 2 or more is put on changes.
+- Just which arrivals are kept back, that they use none of the limit, and that they count toward the wanted length.
 - For a tie, an urgent item that leaves counts as gone. Naming one that's wanted, held or not listed changes nothing, and nor does the order of the names or a repeat.
 - Where held newcomers land under the exception, if there are two or more or there's no room for them.
 - An arrival appears no lower than it has to. With nothing held, the highest item that's out of place rises at full speed, whatever arrives.

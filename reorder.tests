@@ -338,20 +338,42 @@ test "an urgent item goes first when held newcomers stop waiting" {
   expect step("xuah", "anmh", 1, 2, held: "nmh", urgent: "u") == ("xanh", :moving)
 }
 
-// These are the two cases in the open question in NOTES.md.
-test "other changes go ahead of an urgent item that can't leave in this step" {
-  expect eased("uvh", "mn", 1, 3, held: "h", urgent: "uv") == ("uvh mvhn", :blocked([:held('h')]))
+test "other changes go ahead of an urgent item whose only partner is a waiting held newcomer" {
   expect eased("uahx", "anh", 1, 2, held: "nh", urgent: "u") == ("uahx uah anh", :settled)
 }
 
 test "a spare change doesn't bring in the partner of an urgent item above a held one" {
   expect eased("uvha", "mna", 1, each(2, 3), held: "h", urgent: "uv")
     == ("uvha mvha mnha", :blocked([:held('h')]))
+  expect eased("uvh", "mn", 1, 3, held: "h", urgent: "uv")
+    == ("uvh mvh mnh", :blocked([:held('h')]))
+  expect eased("uvwh", "mnp", 1, 5, held: "h", urgent: "uvw")
+    == ("uvwh mnwh mnph", :blocked([:held('h')]))
 }
 
 test "a spare change doesn't bring in the partner of an urgent item in a list that's too short" {
   expect eased("huv", "abhmn", 1, each(2, 3), held: "h", under: 0, urgent: "uv")
     == ("huv hmv hmn", :blocked([:held('h')]))
+}
+
+test "the spare change goes to the highest change that isn't kept back" {
+  expect eased("uvha", "mnap", 1, 3, held: "h", urgent: "uv")
+    == ("uvha mvhap mnhap", :blocked([:held('h')]))
+  expect eased("uvhx", "mnp", 1, 3, held: "h", urgent: "uv")
+    == ("uvhx mvh mnhp", :blocked([:held('h')]))
+}
+
+// Without `n`, the part below `h` would be too long, and `x` would leave.
+test "an arrival that's kept back counts toward the wanted length" {
+  expect step("uvhaxy", "mnap", 1, 3, held: "h", urgent: "uv") == ("mvhapxy", :moving)
+}
+
+test "nothing is kept back if an arrival makes room, no held item is listed or the limit is 1" {
+  expect eased("huv", "hmn", 1, 3, held: "h", under: 0, urgent: "uv") == ("huv hmnv hmn", :settled)
+  expect eased("uv", "mnp", 1, 3, held: each("", "h"), under: 0, urgent: "uv")
+    == ("uv mnv mnp", :settled)
+  expect eased("uvh", "mn", 1, 1, held: "h", urgent: "uv")
+    == ("uvh uvhm uvhmn", :blocked([:held('h')]))
 }
 
 test "a series refuses an order that repeats an item" {

@@ -54,6 +54,12 @@ pub fn choose_changes(order: [Id], roster: Roster, limit: Int) -> Changes {
   proof newcomer_has_stretch(missing, stretches, order, roster, limit)
   prove are_lined_up(missing, roster)
   shares = share_out(stretches, missing, limit, order.size, roster)
+
+  // An arrival that's kept back waits like a held newcomer.
+  (from, to) = kept_back(shares, stretches, missing, limit, order.size, roster)
+  waiting.extend(missing[from..to])
+  missing.remove_range(from, to)
+
   allowances = allow_for(shares, stretches, missing, limit)
   var changes = Changes {}, next: Size = 0
   for index, stretch in stretches {
@@ -321,7 +327,7 @@ fn count_pairs(stretch: Stretch, missing: [Candidate], limit: Int) -> Size {
 
 // How many of each list to take, so that the highest changes are made first. A change that would
 // take a list of this length out of its range is paired with the highest of the opposite kind, or
-// else waits. The newcomers that are waiting only count toward the wanted length.
+// else waits. The arrivals that are `waiting` only count toward the wanted length.
 fn count_from_top(
   unwanted: [Candidate],
   missing: [Candidate],

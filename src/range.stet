@@ -18,3 +18,5 @@ pub fn Range.stretched_to(self, start: Int) -> (Int, Int) {
   most = if @over is some(over) { max(over, start) } else { Int.max_value() }
   (least, most)
 }
+
+pub fn Range.is_too_short(self, surplus: Int) -> Bool { @under is some(under) and surplus < -under }

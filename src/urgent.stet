@@ -1,4 +1,4 @@
-// Sets aside what the urgent items need, so that no change above a held item can use it first.
+// Sets aside what the urgent items need, so that no other change can use it first.
 
 part of changes
 
@@ -77,6 +77,35 @@ fn count_in_range(departures: Size, length: Size, roster: Roster) -> Size {
   start = length - roster.wanted_size
   (least, _) = roster.range.stretched_to(start)
   start - max(start - departures, least)
+}
+
+// Where the missing items that are kept back start and end. If the shares leave one change, it
+// could bring in an arrival that an urgent item will need as its partner in a later step. It can
+// only be made in the last stretch, so those that aren't due there needn't be named.
+fn kept_back(
+  shares: [Share],
+  stretches: [Stretch],
+  missing: [Candidate],
+  limit: Int,
+  length: Size,
+  roster: Roster,
+) -> (Size, Size) {
+  if limit < 2 or shares.size < 2 or shares.sum(share => share.cost()) != limit - 1 {
+    return (0, 0)
+  }
+
+  last = shares.size - 1
+  from = shares[last].first + shares[last].pairs
+  for index, share in reverse shares {
+    // Unless the list is too short, an arrival in the last stretch makes room for a departure.
+    needs_partners = index < last or roster.range.is_too_short(length - roster.wanted_size)
+    if needs_partners and share.alone + share.pairs < stretches[index].urgent {
+      last_gap = stretches[index].last_gap
+      return (from, from + missing[from..].count(item => item.gap <= last_gap))
+    }
+  }
+
+  (0, 0)
 }
 
 // Works out each stretch's allowance, from the bottom up.

@@ -4,8 +4,9 @@
 
 import reorder { Limit, Limits, Obstacle, Status }
 import ./worlds {
-  World, busy_world, has_room_for_newcomers, holding_newcomers, in_a_range, random_world, series_of,
-  small_worlds, small_worlds_in_range, step_of, urgent_worlds, with_each_urgent,
+  World, busy_world, has_room_for_newcomers, holding_newcomers, in_a_range, random_world,
+  replacement_worlds, series_of, small_worlds, small_worlds_in_range, step_of, urgent_worlds,
+  with_each_urgent,
 }
 
 test "a step agrees with the plain version in every world of four items" {
@@ -50,6 +51,15 @@ test "a step agrees with the plain version in every world of four items with urg
 test "each step of a larger world with urgent items agrees with the plain version" (seed: u64) {
   for offset in 0..5 {
     for world in urgent_worlds(seed +% u64(offset)) { compare_each_step(world) }
+  }
+}
+
+test "a step agrees with the plain version in every list of four with arrivals and urgent items" {
+  limits = Limits { moves: 1, changes: each(1..=5) }
+  (over, under): (Limit?, Limit?) = each((none, none), (none, 0), (0, 0), (0, 1))
+  newcomers: List<Int> = each([], [-3], [-2], [-3, -2])
+  for world in replacement_worlds(each(1..=4), limits, under) {
+    _ = compare(World { ..world, over, held: world.held + newcomers })
   }
 }
 
@@ -169,12 +179,16 @@ fn plain_order(world: World, newcomers_wait: Bool) -> List<Int> {
 
 fn plain_changes(world: World, newcomers_wait: Bool) -> List<Change> {
   var made = urgent_changes(world, newcomers_wait)
+  kept = kept_back(world, made)
   all_holds = world.holds_in(world.current)
   for holds in 0..=all_holds {
     loop {
       room = world.limits.changes - made.size
       (departures, missing) = changes_due(world, holds, made)
-      arrivals = missing.filter(change => not (newcomers_wait and has_to_wait(world, change)))
+      arrivals = missing.filter(change => {
+        not (newcomers_wait and has_to_wait(world, change)) and not kept.has(change.item)
+      })
+
       if holds < all_holds {
         if room < 2 or departures.is_empty() or arrivals.is_empty() { break }
         made.extend([departures[0], arrivals[0]])
@@ -215,6 +229,26 @@ fn urgent_changes(world: World, newcomers_wait: Bool) -> List<Change> {
   }
 
   made
+}
+
+// The arrivals that wait, once the urgent items and their partners have made these changes.
+fn kept_back(world: World, made: [Change]) -> List<Int> {
+  all_holds = world.holds_in(world.current)
+  if world.limits.changes - made.size != 1 or world.limits.changes < 2 or all_holds == 0 {
+    return []
+  }
+
+  is_too_short = world.under is some(under) and world.wanted.size - world.current.size > under
+  var kept = List<Int>()
+  for holds in 0..=all_holds {
+    (departures, missing) = changes_due(world, holds, made)
+    if departures.any(change => world.urgent.has(change.item))
+        and (holds < all_holds or is_too_short) {
+      kept.extend(missing.map(change => change.item))
+    }
+  }
+
+  kept
 }
 
 // Arrivals that are due on both sides of a held item change sides, if they're the wrong way around.
