@@ -6,7 +6,7 @@
 // How high a change is due is given as a gap and not as a row, since rows shift as items come and
 // go. Gap n is the place that has n of the list's wanted items above it.
 
-part urgent, proofs/changes, proofs/shares, proofs/urgent
+part urgent, proofs/changes, proofs/kept_back, proofs/shares, proofs/urgent
 
 import ./numbering { Id }
 import ./obstacles { leaves_above_held }
@@ -54,12 +54,8 @@ pub fn choose_changes(order: [Id], roster: Roster, limit: Int) -> Changes {
   proof newcomer_has_stretch(missing, stretches, order, roster, limit)
   prove are_lined_up(missing, roster)
   shares = share_out(stretches, missing, limit, order.size, roster)
-
-  // An arrival that's kept back waits like a held newcomer.
-  (from, to) = kept_back(shares, stretches, missing, limit, order.size, roster)
-  waiting.extend(missing[from..to])
-  missing.remove_range(from, to)
-
+  spec due = missing
+  waiting.append(keep_back(edit missing, shares, stretches, limit, order, roster))
   allowances = allow_for(shares, stretches, missing, limit)
   var changes = Changes {}, next: Size = 0
   for index, stretch in stretches {
@@ -179,7 +175,8 @@ pub fn choose_changes(order: [Id], roster: Roster, limit: Int) -> Changes {
     nothing_is_due(stretches, missing, limit, order, roster)
   }
 
-  proof urgent_are_hurried(changes, shares, stretches, missing, limit, order, roster)
+  proof kept_are_not_shared(changes, due, missing, shares, stretches, limit, order.size, roster)
+  proof urgent_are_hurried(changes, shares, stretches, due, limit, order, roster)
   proof arrivals_are_due(changes, stretches, order, roster)
   proof none_leaves_below_held(stretches, order, roster)
 
@@ -200,21 +197,7 @@ fn Changes.add(edit self, leaving: [Candidate], arriving: [Candidate], stretch: 
 // to wait. Each is given the gap that it will have once the others are sorted.
 fn missing_items(order: [Id], roster: Roster, limit: Int) -> (List<Candidate>, List<Candidate>) {
   proved require roster.can_list(order)
-  claim every item in result.0 {
-    roster.is_wanted(item.id) and not order.has(item.id) and item.gap >= 0
-  }
-
-  claim every i in 0..result.0.size {
-    every j in 0..i {
-      result.0[j].id < result.0[i].id and result.0[j].gap <= result.0[i].gap
-    }
-  }
-
-  claim every i, item in result.0 {
-    item.gap == wanted_gap(order, item.id)
-      and if roster.holds(item.id) { i == 0 and has_room_for(item.id, order, roster, limit) }
-  }
-
+  claim may_arrive(result.0, order, roster, limit)
   claim has_all_missing(result.0, roster.wanted_size, order, roster, limit)
 
   rows = roster.rows_in(order)

@@ -79,33 +79,57 @@ fn count_in_range(departures: Size, length: Size, roster: Roster) -> Size {
   start - max(start - departures, least)
 }
 
-// Where the missing items that are kept back start and end. If the shares leave one change, it
-// could bring in an arrival that an urgent item will need as its partner in a later step. It can
-// only be made in the last stretch, so those that aren't due there needn't be named.
-fn kept_back(
+// Takes out the missing items that are kept back for the urgent items that stay, and returns them.
+// The last change can only be made in the last stretch, so those that aren't due there are left in.
+fn keep_back(
+  edit missing: List<Candidate>,
   shares: [Share],
   stretches: [Stretch],
-  missing: [Candidate],
   limit: Int,
-  length: Size,
+  order: [Id],
   roster: Roster,
-) -> (Size, Size) {
-  if limit < 2 or shares.size < 2 or shares.sum(share => share.cost()) != limit - 1 {
-    return (0, 0)
-  }
+) -> List<Candidate> {
+  proved require may_arrive(missing, order, roster, limit)
+  proved require are_shares(shares, stretches, missing, limit, order.size, roster)
+  claim may_arrive(missing, order, roster, limit)
+  claim are_shares(shares, stretches, missing, limit, order.size, roster)
+  claim has_all_partners(missing, old missing, shares)
+  claim if cost_of(shares) == 0 { missing == old missing }
 
+  if limit < 2 or shares.size < 2 or changes_left(shares, limit) != 1 { return [] }
   last = shares.size - 1
-  from = shares[last].first + shares[last].pairs
   for index, share in reverse shares {
+    invariant missing == old missing
+
     // Unless the list is too short, an arrival in the last stretch makes room for a departure.
-    needs_partners = index < last or roster.range.is_too_short(length - roster.wanted_size)
+    needs_partners = index < last or roster.range.is_too_short(order.size - roster.wanted_size)
     if needs_partners and share.alone + share.pairs < stretches[index].urgent {
-      last_gap = stretches[index].last_gap
-      return (from, from + missing[from..].count(item => item.gap <= last_gap))
+      from = shares[last].first + shares[last].pairs
+      to = from + missing[from..].partition_point(item => item.gap <= stretches[index].last_gap)
+      kept = copy missing[from..to]
+      missing.remove_range(from, to)
+      proof shares_outlast_kept(
+        old missing,
+        missing,
+        to,
+        shares,
+        stretches,
+        limit,
+        order.size,
+        roster,
+      )
+      return kept
     }
   }
 
-  (0, 0)
+  []
+}
+
+fn changes_left(shares: [Share], limit: Int) -> Int {
+  proved require cost_of(shares) <= limit
+  claim result == limit - cost_of(shares)
+
+  limit - shares.sum(share => share.cost())
 }
 
 // Works out each stretch's allowance, from the bottom up.

@@ -305,6 +305,17 @@ spec fn has_room_for(id: Int, order: [Id], roster: Roster, limit: Int) -> Bool {
     })
 }
 
+// Whether these are missing items that needn't wait, in their wanted order and with their gaps.
+spec fn may_arrive(missing: [Candidate], order: [Id], roster: Roster, limit: Int) -> Bool {
+  every i, item in missing {
+    roster.is_wanted(item.id)
+      and not order.has(item.id)
+      and 0 <= item.gap == wanted_gap(order, item.id)
+      and (every j in 0..i { missing[j].id < item.id and missing[j].gap <= item.gap })
+      and if roster.holds(item.id) { i == 0 and has_room_for(item.id, order, roster, limit) }
+  }
+}
+
 // Whether each id below `end` is in the order, has to wait, or is in `missing` with its gap.
 spec fn has_all_missing(
   missing: [Candidate],
