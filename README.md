@@ -105,15 +105,16 @@ These are about urgent items that are listed, unwanted and not held.
 - In a step where one stays, nothing leaves from its side of the held items except higher urgent items.
 - One that stays had a reason to, in that step. Either the higher urgent items and their partners used up `limits.changes`, or it needed a partner itself, because of the range or a held item below it.
 - If it needed a partner and they left it two changes, there's none to spare. Every arrival that was due on its side has arrived, and if nothing below it is held, the list has ended up as short as its range allows. That no other change took its partner from across a held item is only tested.
+- If `limits.changes` is at least 2, a spare change doesn't take its partner. In a step where it stays, no arrival that was due on its side appears below the next held item. If it's below the last held item, and the list starts the step more than `under` rows short, the list doesn't grow.
 
-Nothing more is proved about how long an urgent item waits.
+Nothing more is proved about how long an urgent item waits, or about which ones are gone at the end of a series.
 
 These are about how a call ends.
 - Both calls always return.
 - If no held item is listed, `moves` and `changes` are positive, and "no room to replace" isn't in the way, `next_step` isn't blocked. From such a start, `series` ends at exactly the wanted order, if there's room for any held newcomers.
 - With one held newcomer at most, and room for it, `series` ends with just the obstacles that it began with. So it settles if it began with none.
 - `:settled` is reported exactly when the order is the wanted one. Otherwise `next_step` reports `:blocked` exactly when it left the order as it was.
-- `:blocked` is only reported when nothing can move. If moves are allowed, no two wanted items are the wrong way around, unless one is held or a held item is between them. If a change is allowed, nothing that the range has room for is due to arrive or leave below the last held item. If two are, no item can be replaced by an arrival that's due on the same side of every held item.
+- `:blocked` is only reported when nothing can move, so keeping an arrival back never causes it. If moves are allowed, no two wanted items are the wrong way around, unless one is held or a held item is between them. If a change is allowed, nothing that the range has room for is due to arrive or leave below the last held item. If two are, no item can be replaced by an arrival that's due on the same side of every held item.
 - A blocked list has at least one obstacle, and exactly those that Blocked describes above are reported.
 - Each obstacle is real. While the limits, the range and the held items stay the same, no series that keeps the first five rules above could get from the blocked order to the wanted one, however its steps were chosen.
 - A call fails only if an order repeats an item, and then always does. No call panics, though one can run out of memory.

@@ -21,7 +21,8 @@ import ./src/roster { Roster }
 import ./src/rules {
   are_the_obstacles, arrives_out_of_the_way, has_no_repeats, has_one_newcomer_at_most,
   has_room_for_newcomers, hurries_urgent, is_in_range, is_obstacle, keeps_held_rows, keeps_range,
-  keeps_right_pairs, lacks_room, limits_changes, limits_moves, nothing_can_move, seats_newcomers,
+  keeps_right_pairs, lacks_room, limits_changes, limits_moves, nothing_can_move, saves_partners,
+  seats_newcomers,
 }
 import ./src/stepping { advance, changes_due, is_settled }
 import ./src/swaps { disorder }
@@ -74,6 +75,7 @@ pub fn next_step<T: Key + Copy + Owned>(
 
   claim if succeeds {
     hurries_urgent(current, result.order, wanted, limits, held, range, urgent)
+      and saves_partners(current, result.order, wanted, limits, held, range, urgent)
   }
 
   claim if succeeds {
@@ -150,6 +152,12 @@ pub fn series<T: Key + Copy + Owned>(
   claim if succeeds {
     every at in 1..result.orders.size {
       hurries_urgent(result.orders[at - 1], result.orders[at], wanted, limits, held, range, urgent)
+    }
+  }
+
+  claim if succeeds {
+    every at in 1..result.orders.size {
+      saves_partners(result.orders[at - 1], result.orders[at], wanted, limits, held, range, urgent)
     }
   }
 

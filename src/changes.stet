@@ -13,7 +13,7 @@ import ./obstacles { leaves_above_held }
 import ./proofs/lists { count_members, filter_gives_part, permutation_has_no_repeats }
 import ./proofs/places { counts_grow, ready_has_all_above, same_stretch_is_clear }
 import ./roster { Roster, is_ready, wanted_gap }
-import ./rules { has_no_repeats, is_in_range, is_part_of, row_of, rows_short }
+import ./rules { has_no_repeats, is_in_range, is_part_of, is_too_short, row_of, rows_short }
 
 // An urgent item is due to leave above every other change, wherever it's listed.
 const urgent_gap = -1
@@ -45,6 +45,7 @@ pub fn choose_changes(order: [Id], roster: Roster, limit: Int) -> Changes {
   claim result.are_due(order, roster) and roster.can_gain(order, result.gain())
   claim if result.size() == 0 { roster.has_nothing_to_change(order, limit) }
   claim roster.hurries_urgent(order, result.outcome(order), limit)
+  claim result.saves_partners(order, roster, limit)
 
   // An arrival makes room for a departure.
   claim if result.only_add_fewer_than(limit) { leaves_above_held(order, roster) }
@@ -96,6 +97,7 @@ pub fn choose_changes(order: [Id], roster: Roster, limit: Int) -> Changes {
     }
 
     invariant changes.serves_above(index, shares, stretches, missing, roster)
+    invariant changes.saves_above(index, shares, stretches, limit, order, roster)
     invariant every i in 0..next {
       changes.brings_in(missing[i].id) or belongs_above(missing[i], stretches, index - 1, roster)
     }
@@ -168,6 +170,10 @@ pub fn choose_changes(order: [Id], roster: Roster, limit: Int) -> Changes {
     proof adding_serves(
       before, changes, leaving, arriving, next, index, shares, stretches, missing, order, roster,
     )
+    proof adding_saves(
+      before, changes, leaving, arriving, next, index, shares, stretches, missing, limit, order,
+      roster,
+    )
     next += arriving
   }
 
@@ -177,6 +183,7 @@ pub fn choose_changes(order: [Id], roster: Roster, limit: Int) -> Changes {
 
   proof kept_are_not_shared(changes, due, missing, shares, stretches, limit, order.size, roster)
   proof urgent_are_hurried(changes, shares, stretches, due, limit, order, roster)
+  proof partners_are_saved(changes, shares, stretches, due, limit, order, roster)
   proof arrivals_are_due(changes, stretches, order, roster)
   proof none_leaves_below_held(stretches, order, roster)
 
@@ -529,6 +536,17 @@ pub spec fn Changes.are_due(self, order: [Id], roster: Roster) -> Bool {
           arrival.stretch <= roster.stretch_at(order, row),
         )
       }
+    }
+  }
+}
+
+// Whether no change takes an arrival that an urgent item which stays will need.
+pub spec fn Changes.saves_partners(self, order: [Id], roster: Roster, limit: Int) -> Bool {
+  opaque
+  limit < 2 or every row, id in order {
+    if roster.hurries(id) and roster.may_leave(order, id) and not @departures.has(id) {
+      (every arrival in @arrivals { roster.may_land(order, arrival.id, arrival.stretch, row) })
+        and if roster.may_not_grow(order, row) { @gain() <= 0 }
     }
   }
 }

@@ -2,7 +2,7 @@
 
 import ./numbering { Id }
 import ./range { Range }
-import ./rules { has_no_repeats, is_in_range, row_of, rows_short }
+import ./rules { has_no_repeats, is_in_range, is_too_short, row_of, rows_short }
 
 // `is_held` has an entry for every id, whether or not that item is in the list at present. So does
 // `is_urgent`, but it's empty if no item was named, so that such a call doesn't pay for it.
@@ -299,6 +299,33 @@ pub spec fn Roster.brings_in_all_due(self, before: [Id], after: [Id], row: Int) 
       }
     }
   }
+}
+
+// The rule that `saves_partners` states in rules.stet, in terms of ids.
+pub spec fn Roster.saves_partners(self, before: [Id], after: [Id], limit: Int) -> Bool {
+  opaque
+  limit < 2 or every row, id in before {
+    if @hurries(id) and @may_leave(before, id) and after.has(id) {
+      (every at, other in after {
+        before.has(other) or @may_land(before, other, @stretch_at(before, at), row)
+      }) and if @may_not_grow(before, row) { after.size <= before.size }
+    }
+  }
+}
+
+// Whether an arrival in this stretch is no lower than this row's, or wasn't due in it.
+pub spec fn Roster.may_land(self, order: [Id], id: Id, stretch: Int, row: Int) -> Bool {
+  stretch <= @stretch_at(order, row) or every place in 0..=order.size {
+    if @stretch_at(order, place) == @stretch_at(order, row) {
+      wanted_gap(order, id) != @gap_at(order, place)
+    }
+  }
+}
+
+// Whether this row is below the last held item, in a list that's too short.
+pub spec fn Roster.may_not_grow(self, order: [Id], row: Int) -> Bool {
+  0 < @stretch_at(order, row) == @stretch_at(order, order.size)
+    and is_too_short(order.size, @wanted_size, @range)
 }
 
 // Whether nothing has to be swapped.

@@ -294,6 +294,52 @@ pub spec fn brings_in_all_due<T: Exact + Equal>(
   }
 }
 
+// What rule 12 needs of a step: an urgent item that stays loses no partner to a spare change. No
+// arrival that was due on its side goes below the next held item. If it's below them all in a list
+// that's too short, the list doesn't grow, since it could never give that row back.
+pub spec fn saves_partners<T: Exact + Equal>(
+  before: [T],
+  after: [T],
+  wanted: [T],
+  limits: Limits,
+  held: [T],
+  range: Range,
+  urgent: [T],
+) -> Bool {
+  opaque
+  limits.changes < 2 or every row, item in before {
+    if urgent.has(item) and not wanted.has(item) and not held.has(item) and after.has(item) {
+      lands_no_lower(before, after, wanted, held, row)
+        and if is_clear(before, held, row, before.size) and not is_clear(before, held, 0, row) {
+          after.size <= before.size or not is_too_short(before.size, wanted.size, range)
+        }
+    }
+  }
+}
+
+// Whether each arrival that was due on this row's side of the held items is on that side or above
+// it.
+pub spec fn lands_no_lower<T: Exact + Equal>(
+  before: [T],
+  after: [T],
+  wanted: [T],
+  held: [T],
+  row: Int,
+) -> Bool {
+  every place in 0..=before.size {
+    every at, item in after {
+      if is_clear(before, held, min(place, row), max(place, row))
+          and is_due_at(before, wanted, held, item, place) {
+        is_clear(before, held, row, at)
+      }
+    }
+  }
+}
+
+pub spec fn is_too_short(length: Int, wanted_size: Int, range: Range) -> Bool {
+  range.under is some(under) and length < wanted_size - under
+}
+
 // Whether two items are the wrong way around, with neither of them held and no held item between.
 pub spec fn can_swap<T: Exact + Equal>(order: [T], wanted: [T], held: [T]) -> Bool {
   any lower in 0..order.size {

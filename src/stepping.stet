@@ -5,7 +5,9 @@ part proofs/stepping
 import ./changes { Changes, choose_changes, holds_above }
 import ./numbering { Id }
 import ./obstacles { has_no_obstacle, has_obstacle, stuck_has_obstacle }
-import ./proofs/hurrying { exception_hurries_urgent, same_items_hurry_urgent }
+import ./proofs/hurrying {
+  exception_hurries_urgent, exception_saves_partners, same_items_hurry_urgent,
+}
 import ./proofs/lists {
   count_members, filter_gives_part, filter_keeps_count, same_items_same_count,
 }
@@ -33,6 +35,7 @@ pub fn advance(order: [Id], roster: Roster, limits: Limits) -> List<Id> {
   claim roster.arrives_out_of_the_way(order, result)
   claim roster.can_gain(order, result.size - order.size)
   claim roster.hurries_urgent(order, result, limits.changes)
+  claim roster.saves_partners(order, result, limits.changes)
   claim result == order or is_closer(result, order, roster)
   claim if result == order { is_stuck(order, roster, limits) }
   claim roster.seats_newcomers(order, result)
@@ -54,6 +57,7 @@ pub fn advance(order: [Id], roster: Roster, limits: Limits) -> List<Id> {
   forced = take_step(order, released, limits)
   proof exception_makes_no_obstacle(order, forced, roster, released, limits)
   proof exception_hurries_urgent(order, forced, roster, released, limits.changes)
+  proof exception_saves_partners(order, forced, roster, released, limits.changes)
   forced
 }
 
@@ -65,6 +69,7 @@ fn take_step(order: [Id], roster: Roster, limits: Limits) -> List<Id> {
   claim roster.arrives_out_of_the_way(order, result)
   claim roster.can_gain(order, result.size - order.size)
   claim roster.hurries_urgent(order, result, limits.changes)
+  claim roster.saves_partners(order, result, limits.changes)
   claim result == order or is_closer(result, order, roster)
   claim if result == order { is_stuck(order, roster, limits) }
   claim roster.seats_newcomers(order, result) and makes_no_obstacle(order, result, roster, limits)
@@ -93,6 +98,7 @@ fn take_step(order: [Id], roster: Roster, limits: Limits) -> List<Id> {
   proof none_is_passed_by_worse(order, remaining, swapped, next)
   proof arrivals_land(order, swapped, next, changes, roster, limits)
   proof same_items_hurry_urgent(order, changes.outcome(order), next, roster, limits.changes)
+  proof step_saves_partners(order, swapped, next, changes, roster, limits.changes)
   proof step_makes_no_obstacle(order, next, roster, limits)
   next
 }

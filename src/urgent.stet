@@ -91,38 +91,46 @@ fn keep_back(
 ) -> List<Candidate> {
   proved require may_arrive(missing, order, roster, limit)
   proved require are_shares(shares, stretches, missing, limit, order.size, roster)
+  proved require are_full(shares, stretches, missing, limit, order.size, roster)
+  proved require are_in_order(stretches), shares.size == 0 or shares.size == stretches.size
   claim may_arrive(missing, order, roster, limit)
+  claim has_no_partner_to_lose(missing, shares, stretches, limit, order.size, roster)
   claim are_shares(shares, stretches, missing, limit, order.size, roster)
   claim has_all_partners(missing, old missing, shares)
   claim if cost_of(shares) == 0 { missing == old missing }
 
+  proof full_shares_lose_none(missing, shares, stretches, limit, order, roster)
   if limit < 2 or shares.size < 2 or changes_left(shares, limit) != 1 { return [] }
-  last = shares.size - 1
-  for index, share in reverse shares {
-    invariant missing == old missing
+  lowest = lowest_in_need(shares, stretches, order.size, roster) else return []
+  last = shares[shares.size - 1]
+  from = last.first + last.pairs
+  to = from + missing[from..].partition_point(item => item.gap <= stretches[lowest].last_gap)
+  spec due = missing
+  kept = copy missing[from..to]
+  missing.remove_range(from, to)
+  proof shares_outlast_kept(due, missing, to, shares, stretches, limit, order.size, roster)
+  proof kept_are_not_lost(due, missing, to, lowest, shares, stretches, limit, order, roster)
+  kept
+}
 
-    // Unless the list is too short, an arrival in the last stretch makes room for a departure.
-    needs_partners = index < last or roster.range.is_too_short(order.size - roster.wanted_size)
-    if needs_partners and share.alone + share.pairs < stretches[index].urgent {
-      from = shares[last].first + shares[last].pairs
-      to = from + missing[from..].partition_point(item => item.gap <= stretches[index].last_gap)
-      kept = copy missing[from..to]
-      missing.remove_range(from, to)
-      proof shares_outlast_kept(
-        old missing,
-        missing,
-        to,
-        shares,
-        stretches,
-        limit,
-        order.size,
-        roster,
-      )
-      return kept
+// The lowest stretch that has an urgent item which stays, and will need a partner.
+fn lowest_in_need(shares: [Share], stretches: [Stretch], length: Size, roster: Roster) -> Size? {
+  proved require 2 <= shares.size <= stretches.size
+  claim if result is some(lowest) { lowest < shares.size }
+  claim every index in 0..shares.size {
+    if needs_partner(index, shares, stretches, length, roster) {
+      result is some(lowest) and index <= lowest
     }
   }
 
-  []
+  // Unless the list is too short, an arrival in the last stretch makes room for a departure.
+  is_short = roster.range.is_too_short(length - roster.wanted_size)
+  for index, share in reverse shares {
+    stays = share.alone + share.pairs < stretches[index].urgent
+    if stays and (index < shares.size - 1 or is_short) { return index }
+  }
+
+  none
 }
 
 fn changes_left(shares: [Share], limit: Int) -> Int {

@@ -48,3 +48,18 @@ pub proof fn exception_hurries_urgent(
         == released.urgent_gone(before, after, row, last, last + 1)
   }
 }
+
+pub proof fn exception_saves_partners(
+  before: [Id],
+  after: [Id],
+  roster: Roster,
+  released: Roster,
+  limit: Int,
+) {
+  require released.is_cut_down_from(roster, before), released.saves_partners(before, after, limit)
+  claim roster.saves_partners(before, after, limit)
+
+  prove every row: Int {
+    roster.stretch_at(before, row) == released.stretch_at(before, row)
+  }
+}

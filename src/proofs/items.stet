@@ -3,14 +3,15 @@
 import ../numbering { Id, stands_for }
 import ../obstacles { Obstacle, has_no_obstacle, has_no_room, is_held_in_the_way, lists_obstacles }
 import ./no_new_obstacle { makes_no_obstacle }
-import ./places { same_stretch_is_clear }
+import ./places { counts_grow, same_stretch_is_clear }
 import ../roster { Roster, wanted_gap }
 import ../rules {
   are_the_obstacles, arrives_out_of_the_way, can_swap, has_no_repeats, have_crossed, is_above,
   is_arrival_due, is_clear, is_in_the_way, is_obstacle, has_one_newcomer_at_most,
   has_room_for_newcomers, keeps_held_rows, keeps_right_pairs, lacks_room, limits_changes,
   limits_moves, nothing_can_move, passes, row_of, seats_newcomers, brings_in_all_due, has_to_stay,
-  hurries_urgent, is_due_at, keeps_its_turn, urgent_gone,
+  hurries_urgent, is_due_at, keeps_its_turn, urgent_gone, is_too_short, lands_no_lower,
+  saves_partners,
 }
 import ../stepping { Limits, is_allowed_step, is_stuck }
 
@@ -99,8 +100,12 @@ pub proof fn urgency_carries_over<T: Exact + Equal>(
   require is_numbered(from, before, wanted, held, items, roster)
   require is_numbered(to, after, wanted, held, items, roster)
   require roster.marks_urgent(items, urgent), roster.hurries_urgent(from, to, limits.changes)
+  require roster.saves_partners(from, to, limits.changes)
+  require every id in to { from.has(id) or id < wanted.size }
   claim hurries_urgent(before, after, wanted, limits, held, roster.range, urgent)
+  claim saves_partners(before, after, wanted, limits, held, roster.range, urgent)
 
+  partners_carry_over(from, to, before, after, wanted, held, urgent, items, roster, limits)
   prove every row, item in before {
     if urgent.has(item) and not wanted.has(item) and not held.has(item) and after.has(item) {
       keeps_its_turn(before, after, held, urgent, row)
@@ -113,6 +118,79 @@ pub proof fn urgency_carries_over<T: Exact + Equal>(
     prove roster.keeps_its_turn(from, to, row) and roster.has_to_stay(from, to, row, limits.changes)
     same_urgent_gone(from, to, before, after, wanted, held, urgent, items, roster, row)
     same_arrivals_made(from, to, before, after, wanted, held, items, roster, row)
+  }
+}
+
+proof fn partners_carry_over<T: Exact + Equal>(
+  from: [Id],
+  to: [Id],
+  before: [T],
+  after: [T],
+  wanted: [T],
+  held: [T],
+  urgent: [T],
+  items: [T],
+  roster: Roster,
+  limits: Limits,
+) {
+  require is_numbered(from, before, wanted, held, items, roster)
+  require is_numbered(to, after, wanted, held, items, roster)
+  require roster.marks_urgent(items, urgent), roster.saves_partners(from, to, limits.changes)
+  require every id in to { from.has(id) or id < wanted.size }
+  claim saves_partners(before, after, wanted, limits, held, roster.range, urgent)
+
+  if limits.changes >= 2 {
+    prove every row, item in before {
+      if urgent.has(item) and not wanted.has(item) and not held.has(item) and after.has(item) {
+        lands_no_lower(before, after, wanted, held, row)
+          and if is_clear(before, held, row, before.size) and not is_clear(before, held, 0, row) {
+            after.size <= before.size or not is_too_short(before.size, wanted.size, roster.range)
+          }
+      }
+    } by {
+      same_places(from, before, wanted, held, items, roster)
+      same_rows(to, after, items)
+      same_stretches(from, before, wanted, held, items, roster)
+      prove roster.hurries(from[row]) and roster.may_leave(from, from[row]) and to.has(from[row])
+      same_landings(from, to, before, after, wanted, held, items, roster, row)
+    }
+  }
+}
+
+proof fn same_landings<T: Exact + Equal>(
+  from: [Id],
+  to: [Id],
+  before: [T],
+  after: [T],
+  wanted: [T],
+  held: [T],
+  items: [T],
+  roster: Roster,
+  row: Int,
+) {
+  require is_numbered(from, before, wanted, held, items, roster), stands_for(to, after, items)
+  require 0 <= row < from.size
+  require every at, id in to {
+    from.has(id) or roster.may_land(from, id, roster.stretch_at(from, at), row)
+  }
+
+  require every id in to { from.has(id) or id < wanted.size }
+  claim lands_no_lower(before, after, wanted, held, row)
+
+  same_stretches(from, before, wanted, held, items, roster)
+  prove every place in 0..=from.size {
+    every at, item in after {
+      if is_clear(before, held, min(place, row), max(place, row))
+          and is_due_at(before, wanted, held, item, place) {
+        is_clear(before, held, row, at)
+      }
+    }
+  } by {
+    same_rows(from, before, items)
+    same_arrival(from, before, wanted, held, items, roster, place)
+    prove roster.is_due_at(from, to[at], place)
+    prove roster.stretch_at(from, at) <= roster.stretch_at(from, row)
+    counts_grow(from, roster, row, min(at, from.size))
   }
 }
 

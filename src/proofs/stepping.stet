@@ -239,6 +239,33 @@ proof fn arrivals_land(
   }
 }
 
+proof fn step_saves_partners(
+  order: [Id],
+  swapped: [Id],
+  next: [Id],
+  changes: Changes,
+  roster: Roster,
+  limit: Int,
+) {
+  require has_no_repeats(next), every id in next { swapped.has(id) == order.has(id) }
+  require every row, id in order {
+    if roster.holds(id) { row < next.size and next[row] == id }
+  }
+
+  require every id in order { next.has(id) != changes.departures.has(id) }
+  require next.size == order.size + changes.gain()
+  require changes.are_placed(swapped, next, roster), changes.saves_partners(order, roster, limit)
+  claim roster.saves_partners(order, next, limit)
+
+  prove every row, id in next {
+    order.has(id) or any arrival in changes.arrivals {
+      arrival.id == id and arrival.stretch == roster.stretch_at(order, row)
+    }
+  } by {
+    stretches_keep_rows(order, swapped, next, roster, row)
+  }
+}
+
 proof fn stretches_keep_rows(order: [Id], swapped: [Id], next: [Id], roster: Roster, end: Int) {
   require has_no_repeats(next), 0 <= end <= next.size
   require every id in next { swapped.has(id) == order.has(id) }
