@@ -18,7 +18,7 @@ None.
 12. If I hold no newcomer, the same urgent items are gone at the end of a series, whichever limit of 2 or more I put on changes.
 13. Keeping an arrival back never blocks a list in which something could move.
 
-Holds and the range (rules 4 and 9) win over urgency, however long that keeps an urgent item showing. In rule 10, an item "can leave" if it can in that step.
+Holds and the range (rules 4 and 9) win over urgency, however long that keeps an urgent item showing. So it never leaves a board of fixed length a row short. In rule 10, an item "can leave" if it can in that step.
 
 If I hold newcomers, rules 3 and 8 need one of two things: `under` is left out or is at least their number, or there's only one and the limit on changes is at least 2.
 
@@ -35,8 +35,9 @@ If I hold newcomers, rules 3 and 8 need one of two things: `under` is left out o
 - If a limit of 1 can't cover a replacement above a held item, a lower change may use it, and the held item is what's reported as the obstacle.
 - The range is of the whole list's length, even if held items keep a part of it from changing. A held newcomer that's waiting counts toward the wanted length, and not toward the list's.
 - Below the last held item, a change that would take the length out of its range is paired with the highest opposite change that's still due there. If there's none, or only one change is left, it waits and lower changes go ahead. Swaps don't wait for it.
-- A held newcomer that's waiting for its row is nobody's partner, not even an urgent item's. Once its row is ready, or under the exception, it's paired like any other arrival.
+- A held newcomer that's waiting for its row is nobody's partner, not even an urgent item's. Once its row is ready, or under the exception, it's paired like any other arrival. So an urgent item that has no other partner waits as long as it does.
 - An arrival that's due on both sides of a held item is an urgent item's partner before it's any other's. If several are due there, those that arrive still do so in their wanted order.
 - An arrival that's due on both sides of a held item is kept back for an urgent item above that, even if it would have made room for one below. So the lower one may leave later.
 - A held newcomer whose row is ready waits if urgent items leave too little of the limit for it to arrive in that row. It's no partner for one on the other side of a held item.
+- No list is refused for its length. The costs in time and memory that README.md gives are accepted.
 - Obstacles are listed with the held items first, from the top down, and then the limits. "No room to replace" is last. With a limit of 0 on changes, it's reported beside "no changes allowed".

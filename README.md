@@ -62,7 +62,7 @@ a b c
 m a b c
 m n a b c
 ```
-Urgency doesn't override a hold or the range. For an item to go as soon as `changes` covers it, leave `under` out, and hold neither it nor anything below it.
+Urgency doesn't override a hold or the range. For an item to go as soon as `changes` covers it, leave `under` out, and hold neither it nor anything below it. Unless a newcomer is held, any `changes` of 2 or more takes off the same urgent items in the end.
 
 ## Calls
 | Call | What it returns |
@@ -85,6 +85,11 @@ An item is any value that can be a Map's key and doesn't borrow, such as an id o
 Because of that exception, two or more held newcomers above a listed held item can still block a series that had nothing in its way. From `x y a h` to `a n m h`, with `n`, `m` and `h` held and 2 changes, it stops at `y a n h`, blocked by `n`.
 
 A held newcomer waits for the unwanted items above it to leave, and the range may keep them in. So there's only *room for held newcomers* if `under` is left out or is at least their number, or if there's just one and `changes` is at least 2. Otherwise one may land in the wrong row and block the series. From `x a` to `a n`, with `n` held, 1 change, `over: 1` and `under: 0`, it stops at `x a n`, blocked by `n`.
+
+Held newcomers can also keep urgent items showing. In these examples `u`, `v` and `w` are urgent.
+- One that has no room can land below an urgent item, which then stays. From `u v a` to `a m n`, with `m` and `n` held, 2 changes, and `over` and `under` both 0, the list stops at `v a m`.
+- If there's no room for one, calling an item urgent can block a series that would have settled. From `x a u` to `a n`, with `n` held, 1 change and `under: 0`, it stops at `x a n`.
+- While one waits, an urgent item may take a lower one's only partner, so a higher limit can still leave more showing. From `u v h w i` to `m n p`, with `n`, `h` and `i` held, `w` leaves with 2 changes but not with 4.
 
 A step takes time in proportion to the number of items plus the number of swaps. With `moves: 3`, that was 0.15 ms for a thousand shuffled items and 0.23 s for a million. With no real limit on moves it's quadratic, and 100,000 shuffled items took 11 s. `series` keeps every order in memory, so for a long list, call `next_step` as each one is needed.
 

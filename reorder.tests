@@ -376,6 +376,34 @@ test "nothing is kept back if an arrival makes room, no held item is listed or t
     == ("uvh uvhm uvhmn", :blocked([:held('h')]))
 }
 
+test "an arrival that's kept back for one urgent item makes no room for a lower one" {
+  expect step("uvhw", "mnpq", 1, 3, held: "h", under: 0, urgent: "uvw") == ("mvhw", :moving)
+}
+
+test "holds and the range win over urgency" {
+  expect eased("uahb", "ahbn", 1, 9, held: "h", urgent: "u")
+    == ("uahb uahbn", :blocked([:held('h')]))
+  expect eased("ahu", "nah", 1, 2, held: "h", over: 0, under: 0, urgent: "u")
+    == ("ahu", :blocked([:held('h')]))
+}
+
+// These three are the limits of held newcomers that README.md gives.
+test "a held newcomer that has no room can land below an urgent item" {
+  expect eased("uva", "amn", 1, 2, held: "mn", over: 0, under: 0, urgent: "uv")
+    == ("uva vam", :blocked([:held('m')]))
+}
+
+test "an urgent item can use up the room that a held newcomer needed" {
+  expect eased("xau", "an", 1, 1, held: "n", under: 0).1 == :settled
+  expect eased("xau", "an", 1, 1, held: "n", under: 0, urgent: "u")
+    == ("xau xa xan", :blocked([:held('n')]))
+}
+
+test "while a held newcomer waits, an urgent item may take a lower one's only partner" {
+  expect eased("uvhwi", "mnp", 1, 2, held: "nhi", urgent: "uvw").0 == "uvhwi mvhwi mnhwi mnhpi"
+  expect eased("uvhwi", "mnp", 1, 4, held: "nhi", urgent: "uvw").0 == "uvhwi mphwi"
+}
+
 test "a series refuses an order that repeats an item" {
   expect eased("xax", "ab", 1, 1) fails :in_current(2)
   expect eased("ab", "aba", 1, 1) fails :in_wanted(2)
