@@ -154,6 +154,11 @@ pub fn choose_changes(order: [Id], roster: Roster, limit: Int) -> Changes {
 
     spec before = changes
     changes.add(stretch.unwanted[..leaving], missing[next..next + arriving], index)
+
+    // Without this the search is long for an importer, who doesn't get proofs/found/.
+    proof adding_suits(
+      before, changes, stretch, leaving, missing, next, arriving, index, order, roster, limit,
+    )
     proof adding_keeps_held_rows(
       before,
       changes,

@@ -315,6 +315,7 @@ pub spec fn Roster.saves_partners(self, before: [Id], after: [Id], limit: Int) -
 
 // Whether an arrival in this stretch is no lower than this row's, or wasn't due in it.
 pub spec fn Roster.may_land(self, order: [Id], id: Id, stretch: Int, row: Int) -> Bool {
+  opaque
   stretch <= @stretch_at(order, row) or every place in 0..=order.size {
     if @stretch_at(order, place) == @stretch_at(order, row) {
       wanted_gap(order, id) != @gap_at(order, place)

@@ -99,17 +99,13 @@ fn keep_back(
   claim has_all_partners(missing, old missing, shares)
   claim if cost_of(shares) == 0 { missing == old missing }
 
-  proof full_shares_lose_none(missing, shares, stretches, limit, order, roster)
   if limit < 2 or shares.size < 2 or changes_left(shares, limit) != 1 { return [] }
   lowest = lowest_in_need(shares, stretches, order.size, roster) else return []
   last = shares[shares.size - 1]
   from = last.first + last.pairs
   to = from + missing[from..].partition_point(item => item.gap <= stretches[lowest].last_gap)
-  spec due = missing
   kept = copy missing[from..to]
   missing.remove_range(from, to)
-  proof shares_outlast_kept(due, missing, to, shares, stretches, limit, order.size, roster)
-  proof kept_are_not_lost(due, missing, to, lowest, shares, stretches, limit, order, roster)
   kept
 }
 

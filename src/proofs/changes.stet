@@ -46,6 +46,31 @@ spec fn Changes.extends(
   }) and @arrivals == before.arrivals + arriving.map(item => Arrival { id: item.id, stretch })
 }
 
+proof fn adding_suits(
+  before: Changes,
+  after: Changes,
+  stretch: Stretch,
+  leaving: Int,
+  missing: [Candidate],
+  next: Int,
+  arriving: Int,
+  index: Size,
+  order: [Id],
+  roster: Roster,
+  limit: Int,
+) {
+  require 0 <= leaving <= stretch.unwanted.size, 0 <= next <= next + arriving <= missing.size
+  require after.extends(before, stretch.unwanted[..leaving], missing[next..next + arriving], index)
+  require are_unwanted_in(stretch.unwanted, index, order, roster),
+    may_arrive(missing, order, roster, limit)
+  require before.suits(order, roster)
+  require every arrival in before.arrivals {
+    every i in next..missing.size { arrival.id < missing[i].id }
+  }
+
+  claim after.suits(order, roster)
+}
+
 proof fn adding_keeps_held_rows(
   before: Changes,
   after: Changes,
@@ -308,7 +333,7 @@ spec fn has_room_for(id: Int, order: [Id], roster: Roster, limit: Int) -> Bool {
 // Whether these are missing items that needn't wait, in their wanted order and with their gaps.
 spec fn may_arrive(missing: [Candidate], order: [Id], roster: Roster, limit: Int) -> Bool {
   every i, item in missing {
-    roster.is_wanted(item.id)
+    item.id < roster.wanted_size
       and not order.has(item.id)
       and 0 <= item.gap == wanted_gap(order, item.id)
       and (every j in 0..i { missing[j].id < item.id and missing[j].gap <= item.gap })

@@ -59,7 +59,16 @@ pub proof fn exception_saves_partners(
   require released.is_cut_down_from(roster, before), released.saves_partners(before, after, limit)
   claim roster.saves_partners(before, after, limit)
 
-  prove every row: Int {
+  prove every row in 0..=max(before.size, after.size) {
     roster.stretch_at(before, row) == released.stretch_at(before, row)
+  }
+
+  // Without this the search is too long for an importer.
+  prove every row in 0..before.size {
+    every at, id in after {
+      if released.may_land(before, id, released.stretch_at(before, at), row) {
+        roster.may_land(before, id, roster.stretch_at(before, at), row)
+      }
+    }
   }
 }

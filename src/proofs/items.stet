@@ -148,8 +148,6 @@ proof fn partners_carry_over<T: Exact + Equal>(
           }
       }
     } by {
-      same_places(from, before, wanted, held, items, roster)
-      same_rows(to, after, items)
       same_stretches(from, before, wanted, held, items, roster)
       prove roster.hurries(from[row]) and roster.may_leave(from, from[row]) and to.has(from[row])
       same_landings(from, to, before, after, wanted, held, items, roster, row)
@@ -186,10 +184,8 @@ proof fn same_landings<T: Exact + Equal>(
       }
     }
   } by {
-    same_rows(from, before, items)
     same_arrival(from, before, wanted, held, items, roster, place)
     prove roster.is_due_at(from, to[at], place)
-    prove roster.stretch_at(from, at) <= roster.stretch_at(from, row)
     counts_grow(from, roster, row, min(at, from.size))
   }
 }

@@ -9,31 +9,6 @@ spec fn has_all_partners(missing: [Candidate], due: [Candidate], shares: [Share]
     and every i in 0..reach_above(shares.size, shares) { i < missing.size and missing[i] == due[i] }
 }
 
-proof fn shares_outlast_kept(
-  due: [Candidate],
-  missing: [Candidate],
-  to: Int,
-  shares: [Share],
-  stretches: [Stretch],
-  limit: Int,
-  length: Int,
-  roster: Roster,
-) {
-  spec from = reach_above(shares.size, shares)
-
-  require from <= to <= due.size, missing == due[..from] + due[to..]
-  require are_shares(shares, stretches, due, limit, length, roster)
-
-  claim are_shares(shares, stretches, missing, limit, length, roster)
-
-  prove every index, share in shares {
-    share.fits(index, reach_above(index, shares), stretches, missing, length, roster)
-  } by {
-    reach_grows(index + 1, shares.size, shares, stretches, due, limit, length, roster)
-    prove share.fits(index, reach_above(index, shares), stretches, due, length, roster)
-  }
-}
-
 proof fn kept_are_not_shared(
   changes: Changes,
   due: [Candidate],
@@ -49,32 +24,6 @@ proof fn kept_are_not_shared(
   require changes.serves_above(stretches.size, shares, stretches, missing, roster)
   claim changes.serves_above(stretches.size, shares, stretches, due, roster)
   claim missing.size <= due.size
-
-  prove every index, share in shares {
-    share.first + share.pairs <= reach_above(shares.size, shares)
-  } by {
-    reach_grows(index + 1, shares.size, shares, stretches, due, limit, length, roster)
-  }
-}
-
-proof fn reach_grows(
-  upper: Int,
-  lower: Int,
-  shares: [Share],
-  stretches: [Stretch],
-  missing: [Candidate],
-  limit: Int,
-  length: Int,
-  roster: Roster,
-) {
-  require are_shares(shares, stretches, missing, limit, length, roster)
-  require 0 <= upper <= lower <= shares.size
-  decreases lower
-  claim reach_above(upper, shares) <= reach_above(lower, shares)
-
-  if upper < lower {
-    reach_grows(upper, lower - 1, shares, stretches, missing, limit, length, roster)
-  }
 }
 
 // Whether this stretch has an urgent item that stays, and that only a partner will let leave.
@@ -117,59 +66,6 @@ spec fn has_no_partner_to_lose(
       }
     }
   }
-}
-
-// With two changes left, an urgent item only stays for want of a partner.
-proof fn full_shares_lose_none(
-  missing: [Candidate],
-  shares: [Share],
-  stretches: [Stretch],
-  limit: Int,
-  order: [Id],
-  roster: Roster,
-) {
-  require may_arrive(missing, order, roster, limit)
-  require are_full(shares, stretches, missing, limit, order.size, roster)
-  claim every index in 0..shares.size {
-    if limit >= 2
-        and needs_partner(index, shares, stretches, order.size, roster)
-        and cost_of(shares[..index + 1]) + 2 <= limit {
-      are_due_below(stretches[index], missing, reach_above(index + 1, shares))
-    }
-  }
-
-  claim if cost_of(shares) != limit - 1 {
-    has_no_partner_to_lose(missing, shares, stretches, limit, order.size, roster)
-  }
-
-  prove every index in 0..shares.size { cost_of(shares[..index + 1]) <= cost_of(shares) }
-}
-
-proof fn kept_are_not_lost(
-  due: [Candidate],
-  missing: [Candidate],
-  to: Int,
-  lowest: Int,
-  shares: [Share],
-  stretches: [Stretch],
-  limit: Int,
-  order: [Id],
-  roster: Roster,
-) {
-  spec from = reach_above(shares.size, shares)
-
-  require from <= to <= due.size, missing == due[..from] + due[to..]
-  require may_arrive(due, order, roster, limit), are_in_order(stretches)
-  require are_full(shares, stretches, due, limit, order.size, roster)
-  require 0 <= lowest < stretches.size, are_due_below(stretches[lowest], due, to)
-  require every below in lowest + 1..shares.size {
-    not needs_partner(below, shares, stretches, order.size, roster)
-  }
-
-  claim has_no_partner_to_lose(missing, shares, stretches, limit, order.size, roster)
-
-  full_shares_lose_none(due, shares, stretches, limit, order, roster)
-  prove are_due_below(stretches[lowest], missing, from)
 }
 
 // Whether the changes in the stretches above the one at `end` have paid for their shares, and taken
@@ -236,16 +132,12 @@ proof fn adding_saves(
     spec share = shares[index]
     prove before.size() >= cost_of(shares[..index])
     prove cost_of(shares[..index + 1]) == cost_of(shares[..index]) + share.alone + 2 * share.pairs
-    prove share.fits(index, reach_above(index, shares), stretches, missing, order.size, roster)
     prove every above in 0..index {
       if limit >= 2
           and needs_partner(above, shares, stretches, order.size, roster)
           and arriving > 0 {
         are_due_below(stretches[above], missing, next)
       }
-    } by {
-      reach_grows(above + 1, index, shares, stretches, missing, limit, order.size, roster)
-      prove cost_of(shares[..above + 1]) <= cost_of(shares[..index])
     }
 
     if index == shares.size - 1
@@ -279,7 +171,6 @@ proof fn partners_are_saved(
 
   if roster.is_urgent.size > 0 and limit >= 2 {
     spec after = changes.outcome(order)
-    prove every id in order { after.has(id) != changes.departures.has(id) }
     prove every row, id in order {
       if roster.hurries(id) and roster.may_leave(order, id) and not changes.departures.has(id) {
         (every arrival in changes.arrivals {
@@ -287,11 +178,7 @@ proof fn partners_are_saved(
         }) and if roster.may_not_grow(order, row) { changes.gain() <= 0 }
       }
     } by {
-      spec index = roster.stretch_at(order, row)
       stays_behind_its_share(changes, shares, stretches, missing, limit, order, after, roster, row)
-      prove if index < shares.size - 1 or roster.may_not_grow(order, row) {
-        needs_partner(index, shares, stretches, order.size, roster)
-      }
     }
   }
 }

@@ -239,10 +239,7 @@ proof fn urgent_are_hurried(
       if changes.brings_in(id) { after.has(id) }
     }
 
-    prove after.size == order.size + changes.gain() by {
-      count_members(order, changes.departures.keys())
-    }
-
+    outcome_has_gain(changes, order, roster)
     prove every row, id in order {
       if roster.hurries(id) and roster.may_leave(order, id) and after.has(id) {
         roster.keeps_its_turn(order, after, row) and roster.has_to_stay(order, after, row, limit)
@@ -255,6 +252,16 @@ proof fn urgent_are_hurried(
       partners_have_come(changes, shares, stretches, missing, limit, order, after, roster, row)
       spends_its_share(shares, stretches, missing, limit, order, after, roster, row)
     }
+  }
+}
+
+// It's a lemma of its own since the search is otherwise too long for an importer.
+proof fn outcome_has_gain(changes: Changes, order: [Id], roster: Roster) {
+  require has_no_repeats(order), changes.suits(order, roster)
+  claim changes.outcome(order).size == order.size + changes.gain()
+
+  prove order.count(id => changes.departures.has(id)) == changes.departures.size by {
+    count_members(order, changes.departures.keys())
   }
 }
 
