@@ -18,7 +18,7 @@ None.
 12. If I hold no newcomer, the same urgent items are gone at the end of a series, whichever limit of 2 or more I put on changes.
 13. Keeping an arrival back never blocks a list in which something could move.
 
-Holds and the range (rules 4 and 9) win over urgency, however long that keeps an urgent item showing. So it never leaves a board of fixed length a row short. In rule 10, an item "can leave" if it can in that step.
+Holds and the range (rules 4 and 9) win over urgency, however long that keeps an urgent item showing. A board of fixed length isn't left a row short for one. In rule 10, an item "can leave" if it can in that step.
 
 If I hold newcomers, rules 3 and 8 need one of two things: `under` is left out or is at least their number, or there's only one and the limit on changes is at least 2.
 

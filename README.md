@@ -110,7 +110,7 @@ These are about urgent items that are listed, unwanted and not held.
 - In a step where one stays, nothing leaves from its side of the held items except higher urgent items.
 - One that stays had a reason to, in that step. Either the higher urgent items and their partners used up `limits.changes`, or it needed a partner itself, because of the range or a held item below it.
 - If it needed a partner and they left it two changes, there's none to spare. Every arrival that was due on its side has arrived, and if nothing below it is held, the list has ended up as short as its range allows. That no other change took its partner from across a held item is only tested.
-- If `limits.changes` is at least 2, a spare change doesn't take its partner. In a step where it stays, no arrival that was due on its side appears below the next held item. If it's below the last held item, and the list starts the step more than `under` rows short, the list doesn't grow.
+- In a step where one stays and `limits.changes` is at least 2, no arrival that was due on its side appears below the next held item. If it has a held item above it and none below, and the list starts the step more than `under` rows short, the list doesn't grow.
 
 Nothing more is proved about how long an urgent item waits, or about which ones are gone at the end of a series.
 
@@ -136,7 +136,7 @@ The claims are in reorder.stet and proved.stet, and src/rules.stet defines their
 - A change is only paired if it doesn't fit by itself, and then with the highest opposite one. One that has no room uses none of the limit.
 - Which arrival is an urgent item's partner, and that no other change takes it when it's due on both sides of a held item.
 - If no newcomer is held, the same urgent items are gone at the end of a series, whichever limit of 2 or more is put on changes.
-- Just which arrivals are kept back, that they use none of the limit, and that they count toward the wanted length.
+- No arrival is kept back but those described above. One that is uses none of the limit, and counts toward the wanted length.
 - For a tie, an urgent item that leaves counts as gone. Naming one that's wanted, held or not listed changes nothing, and nor does the order of the names or a repeat.
 - Where held newcomers land under the exception, if there are two or more or there's no room for them.
 - An arrival appears no lower than it has to. With nothing held, the highest item that's out of place rises at full speed, whatever arrives.

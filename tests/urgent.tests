@@ -115,3 +115,12 @@ test "many urgent items are replaced around many held ones in one step" {
   step = next_step(current, wanted, Limits { moves: 0, changes: size / 2 }, held, urgent: urgent)
   expect step.order == wanted.map(row => if row % 4 == 0 { row / 4 } else { current[row] })
 }
+
+test "many arrivals are kept back in one step" {
+  size = 100_000
+  wanted = List.filled_by(size, row => row)
+  current = wanted.map(row => size + row)
+  held = current.filter(item => item % 4 == 3)
+  step = next_step(current, wanted, Limits { moves: 0, changes: 3 }, held, urgent: current)
+  expect step.order == [0] + current[1..]
+}
