@@ -56,7 +56,7 @@ pub fn choose_changes(order: [Id], roster: Roster, limit: Int) -> Changes {
   prove are_lined_up(missing, roster)
   shares = share_out(stretches, missing, limit, order.size, roster)
   spec due = missing
-  waiting.append(keep_back(edit missing, shares, stretches, limit, order, roster))
+  kept = keep_back(edit missing, shares, stretches, limit, order, roster)
   allowances = allow_for(shares, stretches, missing, limit)
   var changes = Changes {}, next: Size = 0
   for index, stretch in stretches {
@@ -139,7 +139,7 @@ pub fn choose_changes(order: [Id], roster: Roster, limit: Int) -> Changes {
     allowance = allowances.get(index) else Allowance { changes: limit, missing: missing.size }
     room = allowance.changes - changes.size()
     (leaving, arriving) = if index == stretches.size - 1 {
-      waiting_here = waiting.count(item => item.gap >= stretch.first_gap)
+      waiting_here = kept + waiting.count(item => item.gap >= stretch.first_gap)
       count_from_top(stretch.unwanted, missing[next..], waiting_here, room, order.size, roster)
     } else {
       pairs = count_pairs(stretch, missing[next..allowance.missing], room)

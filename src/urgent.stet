@@ -79,7 +79,7 @@ fn count_in_range(departures: Size, length: Size, roster: Roster) -> Size {
   start - max(start - departures, least)
 }
 
-// Takes out the missing items that are kept back for the urgent items that stay, and returns them.
+// Takes out the missing items that are kept back for the urgent items that stay, and counts them.
 // The last change can only be made in the last stretch, so those that aren't due there are left in.
 fn keep_back(
   edit missing: List<Candidate>,
@@ -88,24 +88,23 @@ fn keep_back(
   limit: Int,
   order: [Id],
   roster: Roster,
-) -> List<Candidate> {
+) -> Size {
   proved require may_arrive(missing, order, roster, limit)
   proved require are_shares(shares, stretches, missing, limit, order.size, roster)
   proved require are_full(shares, stretches, missing, limit, order.size, roster)
   proved require are_in_order(stretches), shares.size == 0 or shares.size == stretches.size
-  claim may_arrive(missing, order, roster, limit)
+  claim result <= old missing.size and may_arrive(missing, order, roster, limit)
   claim has_no_partner_to_lose(missing, shares, stretches, limit, order.size, roster)
   claim are_shares(shares, stretches, missing, limit, order.size, roster)
   claim has_all_partners(missing, old missing, shares)
   claim if cost_of(shares) == 0 { missing == old missing }
 
-  if limit < 2 or shares.size < 2 or changes_left(shares, limit) != 1 { return [] }
-  lowest = lowest_in_need(shares, stretches, order.size, roster) else return []
+  if limit < 2 or shares.size < 2 or changes_left(shares, limit) != 1 { return 0 }
+  lowest = lowest_in_need(shares, stretches, order.size, roster) else return 0
   last = shares[shares.size - 1]
   from = last.first + last.pairs
-  to = from + missing[from..].partition_point(item => item.gap <= stretches[lowest].last_gap)
-  kept = copy missing[from..to]
-  missing.remove_range(from, to)
+  kept = missing[from..].partition_point(item => item.gap <= stretches[lowest].last_gap)
+  missing.remove_range(from, from + kept)
   kept
 }
 
