@@ -6,21 +6,16 @@ None.
 ## Rules that must always hold
 1. No item moves past more items in one step than I allowed.
 2. Two items that are already in the order I want are never reversed.
-3. If nothing that I hold is in the list at the start, and the limits on moves and changes are positive, the series ends at exactly the order I want, unless "no room to replace" is in the way at the start.
+3. A series gets as far as it should, so long as any held newcomers have room to wait. They do if `under` is left out or is at least their number, or if there's only one and the limit on changes is at least 2.
+   - If nothing that I hold is in the list at the start, and the limits on moves and changes are positive, it ends at exactly the order I want, unless "no room to replace" is in the way at the start.
+   - If I hold one newcomer at most, it ends with just the obstacles that it began with.
 4. An item that I hold stays in its row, and nothing passes it.
-5. No more items arrive and leave in one step than I allowed. Only wanted items arrive, only unwanted ones leave, and none is ever shown twice.
-6. The top of the list is settled first, except that urgent items leave ahead of other changes, and arrivals may be kept back for them. An arrival doesn't get in the way of an item that I want above it.
-7. If the list can't get any closer to the order I want within its range, I'm told so, and told what's in the way. It's only blocked when nothing can move, and each obstacle is real.
-8. If I hold one newcomer at most, a series ends with just the obstacles that it began with.
-9. A step never takes the list's length out of its range, or further out than it was.
-10. An urgent item that can leave is never kept waiting by a change that isn't urgent.
-11. Calling a wanted item urgent never takes it off the list.
-12. If I hold no newcomer, the same urgent items are gone at the end of a series, whichever limit of 2 or more I put on changes.
-13. Keeping an arrival back never blocks a list in which something could move.
-
-Holds and the range (rules 4 and 9) win over urgency, however long that keeps an urgent item showing. A board of fixed length isn't left a row short for one. In rule 10, an item "can leave" if it can in that step.
-
-If I hold newcomers, rules 3 and 8 need one of two things: `under` is left out or is at least their number, or there's only one and the limit on changes is at least 2.
+5. No more items arrive and leave in one step than I allowed. Only wanted items arrive, and none is ever shown twice. Only unwanted ones leave, even if I call a wanted one urgent.
+6. The top of the list is settled first, except as rules 9 and 10 need. An arrival doesn't get in the way of an item that I want above it.
+7. If the list can't get any closer to the order I want within its range, I'm told so, and told what's in the way. Each obstacle is real. It's only blocked when nothing can move, and never because an arrival is kept back.
+8. A step never takes the list's length out of its range, or further out than it was.
+9. An urgent item that can leave in a step is never kept waiting by a change that isn't urgent. Holds and the range (rules 4 and 8) win over urgency, however long that keeps an urgent item showing. A board of fixed length isn't left a row short for one.
+10. If I hold no newcomer, the same urgent items are gone at the end of a series, whichever limit of 2 or more I put on changes. Arrivals may be kept back for that.
 
 ## Other rules that a user would notice
 - Holding an item that's neither listed nor wanted has no effect.

@@ -242,7 +242,7 @@ pub spec fn Roster.may_leave(self, order: [Id], id: Id) -> Bool {
   order.has(id) and @wanted_size <= id < @is_held.size and not @is_held[id]
 }
 
-// Rule 10, in terms of ids.
+// Rule 9, in terms of ids.
 pub spec fn Roster.hurries_urgent(self, before: [Id], after: [Id], limit: Int) -> Bool {
   opaque
   every row, id in before {

@@ -64,8 +64,8 @@ pub spec fn keeps_right_pairs<T: Exact + Equal>(before: [T], after: [T], wanted:
   }
 }
 
-// Rules 5 and 11: only wanted items arrive, only those that aren't wanted or held leave, and within
-// the limit.
+// Rule 5: only wanted items arrive, only those that aren't wanted or held leave, and within the
+// limit.
 pub spec fn limits_changes<T: Exact + Equal>(
   before: [T],
   after: [T],
@@ -79,7 +79,7 @@ pub spec fn limits_changes<T: Exact + Equal>(
     and turnover(before, after) <= limit
 }
 
-// Rule 9: a step that starts at the length `start` ends within the range, once that's stretched to
+// Rule 8: a step that starts at the length `start` ends within the range, once that's stretched to
 // include `start`.
 pub spec fn is_in_range(length: Int, start: Int, wanted_size: Int, range: Range) -> Bool {
   (if range.over is some(over) { length <= max(wanted_size + over, start) })
@@ -140,7 +140,7 @@ pub spec fn has_one_newcomer_at_most<T: Exact + Equal>(order: [T], wanted: [T], 
   }
 }
 
-// What rules 3 and 8 need, since the range may keep in the items that a held newcomer waits for.
+// What rule 3 needs, since the range may keep in the items that a held newcomer waits for.
 pub spec fn has_room_for_newcomers<T: Exact + Equal>(
   order: [T],
   wanted: [T],
@@ -199,7 +199,7 @@ pub spec fn is_due_at<T: Exact + Equal>(
     and (not held.has(item) or (row == row_of(wanted, item) and is_row_ready(order, wanted, row)))
 }
 
-// Rule 10: an urgent item that's unwanted and isn't held only stays if it has to.
+// Rule 9: an urgent item that's unwanted and isn't held only stays if it has to.
 pub spec fn hurries_urgent<T: Exact + Equal>(
   before: [T],
   after: [T],
@@ -294,7 +294,7 @@ pub spec fn brings_in_all_due<T: Exact + Equal>(
   }
 }
 
-// What rule 12 needs of a step: an urgent item that stays loses no partner to a spare change. No
+// What rule 10 needs of a step: an urgent item that stays loses no partner to a spare change. No
 // arrival that was due on its side goes below the next held item. If it's below them all in a list
 // that's too short, the list doesn't grow, since it could never give that row back.
 pub spec fn saves_partners<T: Exact + Equal>(
