@@ -6,6 +6,7 @@ pub module
 // A live list would go down with the call, so every index and sum in the package is proved.
 must not panic
 
+import ./src/limits
 import ./src/numbering { number, stands_for }
 import ./src/obstacles { find_obstacles }
 import ./src/proofs/items {
@@ -27,8 +28,8 @@ import ./src/rules {
 import ./src/stepping { advance, changes_due, is_settled }
 import ./src/swaps { disorder }
 
-pub type Limit = stepping.Limit
-pub type Limits = stepping.Limits
+pub type Limit = limits.Limit
+pub type Limits = limits.Limits
 pub type Duplicate = numbering.Duplicate
 pub type Obstacle<T: Owned> = obstacles.Obstacle<T>
 

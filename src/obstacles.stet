@@ -2,11 +2,11 @@
 
 part proofs/obstacles
 
+import ./limits { Limits }
 import ./numbering { Id, Numbering }
 import ./proofs/places { gap_grows, same_stretch_is_clear }
-import ./roster { Roster, wanted_gap }
+import ./roster { Roster, is_stuck, is_wanted_order, wanted_gap }
 import ./rules { has_no_repeats, names, row_of }
-import ./stepping { Limits, is_stuck, is_wanted_order }
 
 pub type Obstacle<T: Owned> =
   | held(T)             // The wanted order can't be reached while this item is held.

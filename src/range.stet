@@ -1,6 +1,6 @@
 // How far a list's length may be from that of the wanted order.
 
-import ./stepping { Limit }
+import ./limits { Limit }
 
 // A limit that's none doesn't apply.
 pub data Range {

@@ -1,9 +1,9 @@
 // The words that the claims are written in. None of this is compiled, and none of it calls the
 // code.
 
+import ./limits { Limits }
 import ./obstacles { Obstacle }
 import ./range { Range }
-import ./stepping { Limits }
 
 pub spec fn has_no_repeats<T: Exact + Equal>(order: [T]) -> Bool {
   every i in 0..order.size {

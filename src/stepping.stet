@@ -3,6 +3,7 @@
 part proofs/stepping
 
 import ./changes { Changes, choose_changes, holds_above }
+import ./limits { Limits }
 import ./numbering { Id }
 import ./obstacles { has_no_obstacle, has_obstacle, stuck_has_obstacle }
 import ./proofs/hurrying {
@@ -15,17 +16,9 @@ import ./proofs/newcomers { newcomer_is_seated, sinks_no_better }
 import ./proofs/no_new_obstacle {
   exception_makes_no_obstacle, lets_one_leave, makes_no_obstacle, step_makes_no_obstacle,
 }
-import ./roster { Roster, is_ready }
+import ./roster { Roster, is_allowed_step, is_ready, is_stuck, is_wanted_order }
 import ./rules { has_no_repeats, have_crossed, is_above, is_part_of, passes, row_of, turnover }
 import ./swaps { disorder, keeps_sorted_pairs, swap_neighbors }
-
-pub type Limit = Int where it >= 0
-
-// How much may happen in one step. A limit of 0 stops that kind of progress.
-pub data Limits {
-  moves: Limit,    // How many others any one item may move past, up or down.
-  changes: Limit,  // How many items may arrive and leave, counted together.
-}
 
 // Held newcomers wait for their rows. But if that would stop the list with no obstacle to report,
 // they arrive as if they weren't held.
@@ -107,35 +100,6 @@ pub fn is_settled(order: [Id], roster: Roster) -> Bool {
   claim result == is_wanted_order(order, roster.wanted_size)
 
   order.size == roster.wanted_size and order == List<Id>.filled_by(order.size, id => id)
-}
-
-// The rules of a step, in terms of ids.
-pub spec fn is_allowed_step(before: [Id], after: [Id], roster: Roster, limits: Limits) -> Bool {
-  roster.can_list(before)
-    and (every id in before {
-      passes(before, after, id) <= if roster.is_held[id] { 0 } else { limits.moves }
-    })
-    and (every row, id in before {
-      if roster.holds(id) { row < after.size and after[row] == id }
-    })
-    and (every a in before {
-      every b in before {
-        if a < b < roster.wanted_size and is_above(before, a, b) { is_above(after, a, b) }
-      }
-    })
-    and (every id in before { after.has(id) or roster.may_leave(before, id) })
-    and (every id in after { before.has(id) or id < roster.wanted_size })
-    and turnover(before, after) <= limits.changes
-}
-
-// Whether the limits, the range and the held items leave nothing to do.
-pub spec fn is_stuck(order: [Id], roster: Roster, limits: Limits) -> Bool {
-  (limits.moves == 0 or roster.has_nothing_to_swap(order))
-    and roster.has_nothing_to_change(order, limits.changes)
-}
-
-pub spec fn is_wanted_order(order: [Id], wanted_size: Int) -> Bool {
-  order.size == wanted_size and every row, id in order { id == row }
 }
 
 // How many items have yet to arrive or leave.

@@ -1,10 +1,11 @@
 // What's proved of a step between lists of ids also holds of the items that they stand for.
 
+import ../limits { Limits }
 import ../numbering { Id, stands_for }
 import ../obstacles { Obstacle, has_no_obstacle, has_no_room, is_held_in_the_way, lists_obstacles }
 import ./no_new_obstacle { makes_no_obstacle }
 import ./places { counts_grow, same_stretch_is_clear }
-import ../roster { Roster, wanted_gap }
+import ../roster { Roster, is_allowed_step, is_stuck, wanted_gap }
 import ../rules {
   are_the_obstacles, arrives_out_of_the_way, can_swap, has_no_repeats, have_crossed, is_above,
   is_arrival_due, is_clear, is_in_the_way, is_obstacle, has_one_newcomer_at_most,
@@ -13,7 +14,6 @@ import ../rules {
   hurries_urgent, is_due_at, keeps_its_turn, urgent_gone, is_too_short, lands_no_lower,
   saves_partners,
 }
-import ../stepping { Limits, is_allowed_step, is_stuck }
 
 pub proof fn rules_carry_over<T: Exact + Equal>(
   from: [Id],

@@ -1,12 +1,12 @@
 // Why a held newcomer doesn't block the list.
 
+import ../limits { Limits }
 import ../numbering { Id }
 import ../obstacles {
   has_no_obstacle, has_no_room, is_held_in_the_way, newcomers_leave_room, only_newcomers_are_left,
 }
-import ../roster { Roster, is_ready }
+import ../roster { Roster, is_allowed_step, is_ready, is_stuck, is_wanted_order }
 import ../rules { have_crossed, is_above, passes }
-import ../stepping { Limits, is_allowed_step, is_stuck, is_wanted_order }
 import ./places { ready_has_all_above, same_stretch_is_clear }
 
 // Whether both limits are positive, the range leaves room, and each held item is in its wanted row

@@ -1,13 +1,13 @@
 // Why a step puts nothing in the way that wasn't there before.
 
+import ../limits { Limits }
 import ../numbering { Id }
 import ../obstacles {
   complete_is_wanted, counts_listed_below, gaps_agree, has_no_obstacle, has_no_room,
   is_held_in_the_way, leaves_above_held, newcomers_leave_room, only_newcomers_are_left,
 }
-import ../roster { Roster, wanted_gap }
+import ../roster { Roster, is_allowed_step, is_stuck, wanted_gap }
 import ../rules { have_crossed, is_above, row_of }
-import ../stepping { Limits, is_allowed_step, is_stuck }
 import ./places { ready_has_all_above }
 
 pub spec fn makes_no_obstacle(before: [Id], after: [Id], roster: Roster, limits: Limits) -> Bool {
