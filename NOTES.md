@@ -6,7 +6,7 @@ None.
 ## Rules that must always hold
 1. No item moves past more items in one step than I allowed.
 2. Two items that are already in the order I want are never reversed.
-3. A series gets as far as it should, so long as any held newcomers have room to wait. They do if `under` is left out or is at least their number, or if there's only one and the limit on changes is at least 2.
+3. A series gets as far as it should, so long as the range lets any held newcomers wait. It does if `under` is left out or is at least their number, or if there's only one and the limit on changes is at least 2.
    - If nothing that I hold is in the list at the start, and the limits on moves and changes are positive, it ends at exactly the order I want, unless "no room to replace" is in the way at the start.
    - If I hold one newcomer at most, it ends with just the obstacles that it began with.
 4. An item that I hold stays in its row, and nothing passes it.

@@ -4,8 +4,8 @@ import ./reorder { Limit, Limits, Obstacle, is_gentle_series, is_gentle_step, ne
 import ./src/range { Range }
 import ./src/rules {
   are_the_obstacles, brings_in_all_due, has_no_repeats, has_one_newcomer_at_most,
-  has_room_for_newcomers, has_to_stay, have_crossed, is_above, is_in_range, is_in_the_way,
-  is_obstacle, keeps_its_turn, keeps_range, lacks_room, needs_moves, passes, row_of, urgent_gone,
+  lets_newcomers_wait, has_to_stay, have_crossed, is_above, is_in_range, is_in_the_way, is_obstacle,
+  keeps_its_turn, keeps_range, lacks_room_to_replace, needs_moves, passes, row_of, urgent_gone,
 }
 
 // Once there's an obstacle, no series of steps that keeps the rules gets to the wanted order,
@@ -31,8 +31,8 @@ pub proof fn obstacles_are_real<T: Equal + Owned>(
   }
 }
 
-// With one held newcomer at most, and room for it, a series ends with just the obstacles that it
-// began with. So it settles exactly when it began with none.
+// With one held newcomer at most, and a range that lets it wait, a series ends with just the
+// obstacles that it began with. So it settles exactly when it began with none.
 pub proof fn ends_with_its_first_obstacles<T: Key + Copy + Owned>(
   current: [T],
   wanted: [T],
@@ -44,7 +44,7 @@ pub proof fn ends_with_its_first_obstacles<T: Key + Copy + Owned>(
   require has_no_repeats(current),
     has_no_repeats(wanted),
     has_one_newcomer_at_most(current, wanted, held),
-    has_room_for_newcomers(current, wanted, limits, held, range)
+    lets_newcomers_wait(current, wanted, limits, held, range)
   claim match series(current, wanted, limits, held, range.over, range.under, urgent).ending {
     :settled => are_the_obstacles([], current, wanted, limits, held, range)
     :blocked(found) => are_the_obstacles(found, current, wanted, limits, held, range)
@@ -242,10 +242,12 @@ proof fn still_lacks_room<T: Exact + Equal>(
   held: [T],
   range: Range,
 ) {
-  require has_no_repeats(before), has_no_repeats(wanted), lacks_room(before, wanted, limits, range)
+  require has_no_repeats(before),
+    has_no_repeats(wanted),
+    lacks_room_to_replace(before, wanted, limits, range)
   require is_gentle_step(before, after, wanted, limits, held)
   require is_in_range(after.size, before.size, wanted.size, range)
-  claim lacks_room(after, wanted, limits, range)
+  claim lacks_room_to_replace(after, wanted, limits, range)
 
   if before.find_where(item => not wanted.has(item)) is some(row)
       and wanted.find_where(item => not before.has(item)) is some(place) {

@@ -21,9 +21,9 @@ import ./src/range { Range }
 import ./src/roster { Roster }
 import ./src/rules {
   are_the_obstacles, arrives_out_of_the_way, has_no_repeats, has_one_newcomer_at_most,
-  has_room_for_newcomers, hurries_urgent, is_in_range, is_obstacle, keeps_held_rows, keeps_range,
-  keeps_right_pairs, lacks_room, limits_changes, limits_moves, nothing_can_move, saves_partners,
-  seats_newcomers,
+  lets_newcomers_wait, hurries_urgent, is_in_range, is_obstacle, keeps_held_rows, keeps_range,
+  keeps_right_pairs, lacks_room_to_replace, limits_changes, limits_moves, nothing_can_move,
+  saves_partners, seats_newcomers,
 }
 import ./src/stepping { advance, changes_due, is_settled }
 import ./src/swaps { disorder }
@@ -86,7 +86,7 @@ pub fn next_step<T: Key + Copy + Owned>(
       :blocked(found) => result.order == current
         and is_blocked_in_range(current, found, wanted, limits, held, over, under)
         and (not is_free(limits, held_in(current, held))
-          or lacks_room(current, wanted, limits, range))
+          or lacks_room_to_replace(current, wanted, limits, range))
     }
   }
 
@@ -178,18 +178,20 @@ pub fn series<T: Key + Copy + Owned>(
     )
   }
 
-  claim if succeeds and is_free(limits, held) and not lacks_room(current, wanted, limits, range) {
+  claim if succeeds
+      and is_free(limits, held)
+      and not lacks_room_to_replace(current, wanted, limits, range) {
     result.ending is :settled
   }
 
-  spec is_unhindered =
-    is_free(limits, held_in(current, held)) and not lacks_room(current, wanted, limits, range)
-  spec newcomers_fit = has_room_for_newcomers(current, wanted, limits, held, range)
-  claim if succeeds and is_unhindered and newcomers_fit { result.ending is :settled }
+  spec is_unhindered = is_free(limits, held_in(current, held))
+    and not lacks_room_to_replace(current, wanted, limits, range)
+  spec newcomers_can_wait = lets_newcomers_wait(current, wanted, limits, held, range)
+  claim if succeeds and is_unhindered and newcomers_can_wait { result.ending is :settled }
   claim if succeeds
       and result.ending is :blocked(found)
       and has_one_newcomer_at_most(current, wanted, held)
-      and newcomers_fit {
+      and newcomers_can_wait {
     every obstacle in found { is_obstacle(obstacle, current, wanted, limits, held, range) }
   }
 

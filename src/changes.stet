@@ -137,12 +137,12 @@ pub fn choose_changes(order: [Id], roster: Roster, limit: Int) -> Changes {
 
     // With no urgent items there are no allowances, since nothing is kept back.
     allowance = allowances.get(index) else Allowance { changes: limit, missing: missing.size }
-    room = allowance.changes - changes.size()
+    spare = allowance.changes - changes.size()
     (leaving, arriving) = if index == stretches.size - 1 {
       waiting_here = kept + waiting.count(item => item.gap >= stretch.first_gap)
-      count_from_top(stretch.unwanted, missing[next..], waiting_here, room, order.size, roster)
+      count_from_top(stretch.unwanted, missing[next..], waiting_here, spare, order.size, roster)
     } else {
-      pairs = count_pairs(stretch, missing[next..allowance.missing], room)
+      pairs = count_pairs(stretch, missing[next..allowance.missing], spare)
       (pairs, pairs)
     }
 
@@ -237,7 +237,7 @@ fn missing_items(order: [Id], roster: Roster, limit: Int) -> (List<Candidate>, L
 // held item below, it also has to replace something, or it could land on the wrong side of that.
 fn can_take_its_row(id: Id, order: [Id], roster: Roster, limit: Int) -> Bool {
   proved require roster.can_list(order)
-  claim result == has_room_for(id, order, roster, limit)
+  claim result == can_go_straight_in(id, order, roster, limit)
 
   if id > order.size or order[..id].any(other => other >= id) { return false }
   below = order[id..]

@@ -52,7 +52,7 @@ fn limits_in_the_way(order: [Id], roster: Roster, limits: Limits) -> (Bool, Bool
   proved require roster.can_list(order)
   claim result.0 == (limits.moves == 0 and not roster.has_wanted_in_order(order))
   claim result.1 == (limits.changes == 0 and not roster.has_just_wanted(order))
-  claim result.2 == has_no_room(order, roster, limits)
+  claim result.2 == has_no_room_to_replace(order, roster, limits)
 
   staying = order.filter(id => roster.is_wanted(id))
   needs_changes = staying.size < order.size or staying.size < roster.wanted_size
@@ -114,7 +114,7 @@ pub spec fn is_held_in_the_way(order: [Id], row: Int, roster: Roster, limits: Li
       or any at in row + 1..order.size { order[at] < order[row] })
 }
 
-pub spec fn has_no_room(order: [Id], roster: Roster, limits: Limits) -> Bool {
+pub spec fn has_no_room_to_replace(order: [Id], roster: Roster, limits: Limits) -> Bool {
   roster.range.over == 0
     and roster.range.under == 0
     and limits.changes < 2
@@ -126,7 +126,7 @@ pub spec fn has_no_obstacle(order: [Id], roster: Roster, limits: Limits) -> Bool
   (every row in 0..order.size { not is_held_in_the_way(order, row, roster, limits) })
     and (limits.moves > 0 or roster.has_wanted_in_order(order))
     and (limits.changes > 0 or roster.has_just_wanted(order))
-    and not has_no_room(order, roster, limits)
+    and not has_no_room_to_replace(order, roster, limits)
 }
 
 pub spec fn lists_obstacles<T: Equal + Owned>(
@@ -153,5 +153,5 @@ pub spec fn lists_obstacles<T: Equal + Owned>(
     and (any obstacle in obstacles { obstacle is :no_changes_allowed })
       == (limits.changes == 0 and not roster.has_just_wanted(order))
     and (any obstacle in obstacles { obstacle is :no_room_to_replace })
-      == has_no_room(order, roster, limits)
+      == has_no_room_to_replace(order, roster, limits)
 }

@@ -141,7 +141,7 @@ pub spec fn has_one_newcomer_at_most<T: Exact + Equal>(order: [T], wanted: [T], 
 }
 
 // What rule 3 needs, since the range may keep in the items that a held newcomer waits for.
-pub spec fn has_room_for_newcomers<T: Exact + Equal>(
+pub spec fn lets_newcomers_wait<T: Exact + Equal>(
   order: [T],
   wanted: [T],
   limits: Limits,
@@ -413,7 +413,7 @@ pub spec fn needs_changes<T: Exact + Equal>(order: [T], wanted: [T]) -> Bool {
 
 // Whether an item has to be replaced in a list of fixed length, and the limit doesn't allow both
 // changes in one step.
-pub spec fn lacks_room<T: Exact + Equal>(
+pub spec fn lacks_room_to_replace<T: Exact + Equal>(
   order: [T],
   wanted: [T],
   limits: Limits,
@@ -439,7 +439,7 @@ pub spec fn is_obstacle<T: Equal + Owned>(
       held.has(item) and order.has(item) and is_in_the_way(order, wanted, item, limits.changes)
     :no_moves_allowed => limits.moves == 0 and needs_moves(order, wanted)
     :no_changes_allowed => limits.changes == 0 and needs_changes(order, wanted)
-    :no_room_to_replace => lacks_room(order, wanted, limits, range)
+    :no_room_to_replace => lacks_room_to_replace(order, wanted, limits, range)
   }
 }
 
@@ -469,7 +469,7 @@ pub spec fn are_the_obstacles<T: Equal + Owned>(
     and (if limits.changes == 0 and needs_changes(order, wanted) {
       any obstacle in obstacles { obstacle is :no_changes_allowed }
     })
-    and if lacks_room(order, wanted, limits, range) {
+    and if lacks_room_to_replace(order, wanted, limits, range) {
       any obstacle in obstacles { obstacle is :no_room_to_replace }
     }
 }

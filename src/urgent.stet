@@ -31,10 +31,10 @@ fn share_out(
   claim are_full(result, stretches, missing, limit, length, roster)
 
   if roster.is_urgent.is_empty() { return [] }
-  var shares = List<Share>(), room = limit, next: Size = 0
+  var shares = List<Share>(), spare = limit, next: Size = 0
   for index, stretch in stretches {
     invariant shares.size == index and are_shares(shares, stretches, missing, limit, length, roster)
-    invariant room == limit - cost_of(shares) and 0 <= room <= limit
+    invariant spare == limit - cost_of(shares) and 0 <= spare <= limit
     invariant next == reach_above(index, shares) and next <= missing.size
 
     while next < missing.size and is_left_behind(missing[next], stretches, index, roster) {
@@ -46,11 +46,11 @@ fn share_out(
     }
 
     is_last = index == stretches.size - 1
-    alone = if is_last { count_in_range(min(stretch.urgent, room), length, roster) } else { 0 }
-    pairs = count_pairs(stretch, missing[next..], min(room - alone, 2 * (stretch.urgent - alone)))
+    alone = if is_last { count_in_range(min(stretch.urgent, spare), length, roster) } else { 0 }
+    pairs = count_pairs(stretch, missing[next..], min(spare - alone, 2 * (stretch.urgent - alone)))
     share = Share { alone, pairs, first: next }
     shares.push(share)
-    room -= share.cost()
+    spare -= share.cost()
     next += pairs
   }
 

@@ -46,11 +46,11 @@ fn check_step(world: World) {
     }
 
     // Only the changes in this stretch and above it are an excuse for one that has to wait.
-    room = world.limits.changes - made
+    spare = world.limits.changes - made
     if stretch < last {
-      expect arrived.size == left and left == min(room / 2, min(unwanted.size, missing.size))
+      expect arrived.size == left and left == min(spare / 2, min(unwanted.size, missing.size))
     } else {
-      expect arrived.size + left == min(room, unwanted.size + missing.size)
+      expect arrived.size + left == min(spare, unwanted.size + missing.size)
     }
 
     made += arrived.size + left

@@ -4,7 +4,7 @@
 
 import reorder { Limit, Limits, Obstacle, Status }
 import ./worlds {
-  World, busy_world, has_room_for_newcomers, holding_newcomers, in_a_range, random_world,
+  World, busy_world, lets_newcomers_wait, holding_newcomers, in_a_range, random_world,
   replacement_worlds, series_of, small_worlds, small_worlds_in_range, step_of, urgent_worlds,
   with_each_urgent,
 }
@@ -92,7 +92,7 @@ test "no series of four items with a range makes an obstacle, if a held newcomer
   limits = Limits { moves: each(0, 1), changes: each(1, 2) }
   for world in small_worlds_in_range(each(0..=4), limits, each(0, 1), each(0, 1)) {
     newcomers = world.held.count(item => world.is_newcomer(item))
-    if newcomers <= 1 and has_room_for_newcomers(world) { check_ending(world) }
+    if newcomers <= 1 and lets_newcomers_wait(world) { check_ending(world) }
   }
 }
 
@@ -100,7 +100,7 @@ test "urgent items make no obstacle, if a held newcomer has room" (seed: u64) {
   for offset in 0..10 {
     for world in urgent_worlds(seed +% u64(offset)) {
       newcomers = world.wanted.count(item => world.is_newcomer(item))
-      if newcomers <= 1 and has_room_for_newcomers(world) { check_ending(world) }
+      if newcomers <= 1 and lets_newcomers_wait(world) { check_ending(world) }
     }
   }
 }
@@ -183,14 +183,14 @@ fn plain_changes(world: World, newcomers_wait: Bool) -> List<Change> {
   all_holds = world.holds_in(world.current)
   for holds in 0..=all_holds {
     loop {
-      room = world.limits.changes - made.size
+      spare = world.limits.changes - made.size
       (departures, missing) = changes_due(world, holds, made)
       arrivals = missing.filter(change => {
         not (newcomers_wait and has_to_wait(world, change)) and not kept.has(change.item)
       })
 
       if holds < all_holds {
-        if room < 2 or departures.is_empty() or arrivals.is_empty() { break }
+        if spare < 2 or departures.is_empty() or arrivals.is_empty() { break }
         made.extend([departures[0], arrivals[0]])
       } else {
         // Of two at the same place, the first here is the higher.
@@ -200,8 +200,8 @@ fn plain_changes(world: World, newcomers_wait: Bool) -> List<Change> {
           arrivals + departures
         }
 
-        if room < 1 { break }
-        chosen = highest_with_room(world, due.sorted_by(change => change.depth), made, room)
+        if spare < 1 { break }
+        chosen = highest_with_room(world, due.sorted_by(change => change.depth), made, spare)
         if chosen.is_empty() { break }
         made.extend(chosen)
       }
@@ -220,10 +220,10 @@ fn urgent_changes(world: World, newcomers_wait: Bool) -> List<Change> {
     (departures, missing) = changes_due(world, holds, made)
     departure = departures.first_where(change => change.item == item) else continue
     partner = missing.first_where(change => not (newcomers_wait and has_to_wait(world, change)))
-    room = world.limits.changes - made.size
+    spare = world.limits.changes - made.size
     if holds == world.holds_in(world.current) and is_in_range(world, made + [departure]) {
-      if room >= 1 { made.push(departure) }
-    } else if room >= 2 and partner is some(arrival) {
+      if spare >= 1 { made.push(departure) }
+    } else if spare >= 2 and partner is some(arrival) {
       made.extend([departure, arrival])
     }
   }
@@ -261,11 +261,11 @@ fn in_wanted_order(world: World, changes: [Change]) -> List<Change> {
 }
 
 // The highest change that can be made, by itself or with a partner. Those above it wait.
-fn highest_with_room(world: World, due: [Change], made: [Change], room: Int) -> List<Change> {
+fn highest_with_room(world: World, due: [Change], made: [Change], spare: Int) -> List<Change> {
   for change in due {
     if is_in_range(world, made + [change]) { return [change] }
     partner = due.first_where(other => world.is_arrival(other) != world.is_arrival(change))
-    if room >= 2 and partner is some(other) { return [change, other] }
+    if spare >= 2 and partner is some(other) { return [change, other] }
   }
 
   []

@@ -3,7 +3,7 @@
 import random
 import reorder { Limits, Obstacle, next_step, series }
 import ./worlds {
-  World, busy_world, has_room_for_newcomers, holding_newcomers, in_a_range, random_world, series_of,
+  World, busy_world, lets_newcomers_wait, holding_newcomers, in_a_range, random_world, series_of,
   small_worlds, small_worlds_in_range, step_of, urgent_worlds,
 }
 
@@ -84,7 +84,7 @@ fn check_series(world: World) {
   if not is_any_held and world.limits.moves > 0 and world.limits.changes > 0 {
     if has_no_room_to_replace(world) {
       expect all.ending == :blocked([:no_room_to_replace])
-    } else if has_room_for_newcomers(world) {
+    } else if lets_newcomers_wait(world) {
       expect last == world.wanted
     }
   }

@@ -168,8 +168,8 @@ pub fn urgent_worlds(seed: u64) -> List<World> {
   kinds.flat_map(world => [world, in_a_range(world, seed)]).map(world => with_urgent(world, seed))
 }
 
-// Whether the range leaves the held newcomers the room that README.md says they need.
-pub fn has_room_for_newcomers(world: World) -> Bool {
+// Whether the range lets the held newcomers wait for their rows, as README.md describes.
+pub fn lets_newcomers_wait(world: World) -> Bool {
   newcomers = world.wanted.count(item => world.held.has(item) and not world.current.has(item))
   (world.under else newcomers) >= newcomers or (newcomers == 1 and world.limits.changes >= 2)
 }

@@ -277,7 +277,7 @@ proof fn newcomer_has_stretch(
   require if starts_with_newcomer(missing, roster) {
     missing[0].id < roster.wanted_size
       and missing[0].gap == wanted_gap(order, missing[0].id)
-      and has_room_for(missing[0].id, order, roster, limit)
+      and can_go_straight_in(missing[0].id, order, roster, limit)
   }
 
   claim if starts_with_newcomer(missing, roster) {
@@ -320,7 +320,7 @@ spec fn any_covers(stretches: [Stretch], row: Int, order: [Id], roster: Roster) 
 }
 
 // Whether this id could go straight into its wanted row, by itself or in place of another.
-spec fn has_room_for(id: Int, order: [Id], roster: Roster, limit: Int) -> Bool {
+spec fn can_go_straight_in(id: Int, order: [Id], roster: Roster, limit: Int) -> Bool {
   is_ready(order, id)
     and (roster.is_clear(order, id, order.size) or any row, other in order {
       limit >= 2
@@ -337,7 +337,7 @@ spec fn may_arrive(missing: [Candidate], order: [Id], roster: Roster, limit: Int
       and not order.has(item.id)
       and 0 <= item.gap == wanted_gap(order, item.id)
       and (every j in 0..i { missing[j].id < item.id and missing[j].gap <= item.gap })
-      and if roster.holds(item.id) { i == 0 and has_room_for(item.id, order, roster, limit) }
+      and if roster.holds(item.id) { i == 0 and can_go_straight_in(item.id, order, roster, limit) }
   }
 }
 
@@ -351,7 +351,7 @@ spec fn has_all_missing(
 ) -> Bool {
   every id in 0..end {
     order.has(id)
-      or (roster.holds(id) and not has_room_for(id, order, roster, limit))
+      or (roster.holds(id) and not can_go_straight_in(id, order, roster, limit))
       or any item in missing { item.id == id and item.gap == wanted_gap(order, id) }
   }
 }
@@ -388,10 +388,10 @@ spec fn allows_arrival(row: Int, order: [Id], roster: Roster, limit: Int) -> Boo
   }
 }
 
-proof fn ready_has_room(row: Int, order: [Id], roster: Roster, limit: Int) {
+proof fn ready_goes_straight_in(row: Int, order: [Id], roster: Roster, limit: Int) {
   require 0 <= row <= order.size, allows_arrival(row, order, roster, limit)
   claim if is_ready(order, row) and row < roster.wanted_size {
-    has_room_for(row, order, roster, limit)
+    can_go_straight_in(row, order, roster, limit)
   }
 }
 
@@ -413,7 +413,7 @@ proof fn nothing_is_due(
       stretches[roster.stretch_at(order, row)].has_arrivals(missing)
     }
   } by {
-    ready_has_room(row, order, roster, limit)
+    ready_goes_straight_in(row, order, roster, limit)
   }
 }
 

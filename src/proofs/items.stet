@@ -2,14 +2,16 @@
 
 import ../limits { Limits }
 import ../numbering { Id, stands_for }
-import ../obstacles { Obstacle, has_no_obstacle, has_no_room, is_held_in_the_way, lists_obstacles }
+import ../obstacles {
+  Obstacle, has_no_obstacle, has_no_room_to_replace, is_held_in_the_way, lists_obstacles,
+}
 import ./no_new_obstacle { makes_no_obstacle }
 import ./places { counts_grow, same_stretch_is_clear }
 import ../roster { Roster, is_allowed_step, is_stuck, wanted_gap }
 import ../rules {
   are_the_obstacles, arrives_out_of_the_way, can_swap, has_no_repeats, have_crossed, is_above,
   is_arrival_due, is_clear, is_in_the_way, is_obstacle, has_one_newcomer_at_most,
-  has_room_for_newcomers, keeps_held_rows, keeps_right_pairs, lacks_room, limits_changes,
+  lets_newcomers_wait, keeps_held_rows, keeps_right_pairs, lacks_room_to_replace, limits_changes,
   limits_moves, nothing_can_move, passes, row_of, seats_newcomers, brings_in_all_due, has_to_stay,
   hurries_urgent, is_due_at, keeps_its_turn, urgent_gone, is_too_short, lands_no_lower,
   saves_partners,
@@ -374,11 +376,12 @@ pub proof fn newcomers_carry_over<T: Exact + Equal>(
 ) {
   require is_numbered(order, listed, wanted, held, items, roster)
   claim if has_one_newcomer_at_most(listed, wanted, held) { roster.has_one_newcomer_at_most(order) }
-  claim if has_room_for_newcomers(listed, wanted, limits, held, roster.range) {
+  claim if lets_newcomers_wait(listed, wanted, limits, held, roster.range) {
     roster.spares_newcomers(order) or roster.suits_lone_newcomer(order, limits.changes)
   }
 
-  claim lacks_room(listed, wanted, limits, roster.range) == has_no_room(order, roster, limits)
+  claim lacks_room_to_replace(listed, wanted, limits, roster.range)
+    == has_no_room_to_replace(order, roster, limits)
 }
 
 // What's in the way of `order` was in the way of `start`, which is the numbered form of `listed`.

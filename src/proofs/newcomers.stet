@@ -3,19 +3,20 @@
 import ../limits { Limits }
 import ../numbering { Id }
 import ../obstacles {
-  has_no_obstacle, has_no_room, is_held_in_the_way, newcomers_leave_room, only_newcomers_are_left,
+  has_no_obstacle, has_no_room_to_replace, is_held_in_the_way, newcomers_leave_room,
+  only_newcomers_are_left,
 }
 import ../roster { Roster, is_allowed_step, is_ready, is_stuck, is_wanted_order }
 import ../rules { have_crossed, is_above, passes }
 import ./places { ready_has_all_above, same_stretch_is_clear }
 
-// Whether both limits are positive, the range leaves room, and each held item is in its wanted row
-// with the right items above it.
+// Whether both limits are positive, the range is no obstacle, and each held item is in its wanted
+// row with the right items above it.
 pub spec fn has_clear_way(order: [Id], roster: Roster, limits: Limits) -> Bool {
   limits.moves > 0
     and limits.changes > 0
     and roster.spares_newcomers(order)
-    and not has_no_room(order, roster, limits)
+    and not has_no_room_to_replace(order, roster, limits)
     and every row, id in order {
       if roster.holds(id) {
         id == row and id < roster.wanted_size and is_ready(order, id)

@@ -3,7 +3,7 @@
 import ../limits { Limits }
 import ../numbering { Id }
 import ../obstacles {
-  complete_is_wanted, counts_listed_below, gaps_agree, has_no_obstacle, has_no_room,
+  complete_is_wanted, counts_listed_below, gaps_agree, has_no_obstacle, has_no_room_to_replace,
   is_held_in_the_way, leaves_above_held, newcomers_leave_room, only_newcomers_are_left,
 }
 import ../roster { Roster, is_allowed_step, is_stuck, wanted_gap }
@@ -18,7 +18,9 @@ pub spec fn makes_no_obstacle(before: [Id], after: [Id], roster: Roster, limits:
   })
     and (if roster.has_wanted_in_order(before) { roster.has_wanted_in_order(after) })
     and (if roster.has_just_wanted(before) { roster.has_just_wanted(after) })
-    and if has_no_room(after, roster, limits) { has_no_room(before, roster, limits) }
+    and if has_no_room_to_replace(after, roster, limits) {
+      has_no_room_to_replace(before, roster, limits)
+    }
 }
 
 spec fn is_tidy_step(before: [Id], after: [Id], roster: Roster, limits: Limits) -> Bool {

@@ -159,7 +159,7 @@ proof fn missing_is_held(order: [Id], roster: Roster, limits: Limits, id: Id) {
   }
 }
 
-// Once nothing is missing, the rows above a held item have no room for one that's waiting to leave.
+// Once nothing is missing, no row above a held item is left for one that's waiting to leave.
 pub proof fn complete_is_wanted(order: [Id], roster: Roster, limits: Limits) {
   require roster.can_list(order),
     roster.has_wanted_in_order(order),

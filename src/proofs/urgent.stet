@@ -59,10 +59,10 @@ spec fn is_out_of_reach(
 }
 
 // Whether the share only has pairs that it needs, and couldn't take one more urgent item with
-// `room` changes.
+// `spare` changes.
 spec fn Share.is_full(
   self,
-  room: Int,
+  spare: Int,
   is_last: Bool,
   stretch: Stretch,
   missing: [Candidate],
@@ -73,8 +73,8 @@ spec fn Share.is_full(
     is_last and is_in_range(length - @alone - 1, length, roster.wanted_size, roster.range)
   not (can_shrink and @pairs > 0)
     and if @alone + @pairs < stretch.urgent {
-      not (can_shrink and @alone < room)
-        and (@alone + 2 * @pairs + 2 > room or @takes_all_due(stretch, missing))
+      not (can_shrink and @alone < spare)
+        and (@alone + 2 * @pairs + 2 > spare or @takes_all_due(stretch, missing))
     }
 }
 
@@ -88,8 +88,8 @@ spec fn are_full(
 ) -> Bool {
   opaque
   shares.size <= stretches.size and every index, share in shares {
-    room = limit - cost_of(shares[..index])
-    share.is_full(room, index == stretches.size - 1, stretches[index], missing, length, roster)
+    spare = limit - cost_of(shares[..index])
+    share.is_full(spare, index == stretches.size - 1, stretches[index], missing, length, roster)
   }
 }
 
@@ -400,7 +400,7 @@ proof fn partners_have_come(
         }
       }
     } by {
-      ready_has_room(place, order, roster, limit)
+      ready_goes_straight_in(place, order, roster, limit)
       prove any item in missing { item.id == id }
     }
 
