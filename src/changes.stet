@@ -6,7 +6,8 @@
 // How high a change is due is given as a gap and not as a row, since rows shift as items come and
 // go. Gap n is the place that has n of the list's wanted items above it.
 
-part urgent, proofs/changes, proofs/kept_back, proofs/shares, proofs/urgent
+part change_rules, placing, urgent
+part proofs/changes, proofs/kept_back, proofs/placing, proofs/shares, proofs/urgent
 
 import ./numbering { Id }
 import ./obstacles { leaves_above_held }
@@ -392,227 +393,4 @@ fn is_departure_next(unwanted: [Candidate], missing: [Candidate], waiting: Size)
   arrival = missing.first() else return true
   if departure.gap == arrival.gap { return unwanted.size > missing.size + waiting }
   departure.gap < arrival.gap
-}
-
-pub fn Changes.remove_departures(self, order: [Id]) -> List<Id> {
-  proved require has_no_repeats(order)
-  claim result == order.filter(id => not @departures.has(id))
-  claim has_no_repeats(result) and is_part_of(result, order)
-
-  proof filter_gives_part(order, id => not @departures.has(id))
-  order.filter(id => not @departures.has(id))
-}
-
-// Puts each arrival just below the last item in its stretch that's wanted above it, or at the top
-// of the stretch if there's none. Any higher, and that item would have to spend a move to pass it.
-pub fn Changes.insert_arrivals(self, order: [Id], roster: Roster) -> List<Id> {
-  proved require roster.can_list(order), has_no_repeats(order + @arriving())
-  proved require @arrives_in_order(roster), @goes_down_to(roster.stretch_at(order, order.size))
-  claim is_permutation(result, order + @arriving())
-  claim has_no_repeats(result) and is_part_of(order, result)
-  claim if @arrivals.size == 0 { result == order }
-  claim every row in 0..order.size { @is_shifted(row, order, result, roster) }
-  claim roster.arrives_out_of_the_way(order, result)
-  claim @are_placed(order, result, roster)
-
-  best = best_from_each_row(order, roster)
-  var merged = List<Id>(), next: Size = 0, stretch = 0
-  spec ids = @arriving()
-  spec var top = 0  // Where the stretch starts in `merged`.
-  prove every id in ids { not order.has(id) }
-  for row, id in order {
-    invariant next <= ids.size and is_permutation(merged, order[..row] + ids[..next])
-    invariant merged.filter(each => order.has(each)) == order[..row]
-    invariant if next == 0 { merged == order[..row] }
-    invariant stretch == roster.stretch_at(order, row)
-    invariant merged.size == row + next and every i in 0..next { @arrivals[i].stretch <= stretch }
-    invariant every at in 0..row { @is_shifted(at, order, merged, roster) }
-    invariant roster.arrives_out_of_the_way(order, merged)
-    invariant starts_stretch(top, merged, order, roster)
-    invariant row == order.size or arrivals_beat(best[row], top, merged, order)
-    invariant next == ids.size or arrivals_beat(ids[next], 0, merged, order)
-    invariant @are_placed(order, merged, roster)
-      and holds_above(merged, merged.size, order, roster) == stretch
-    invariant @is_next_due(next, stretch, row, best, order, merged, roster)
-
-    while @arrivals.get(next) is some(arrival)
-        and arrival.stretch <= stretch
-        and arrival.id < best[row] {
-      invariant next <= ids.size and is_permutation(merged, order[..row] + ids[..next])
-      invariant merged.filter(each => order.has(each)) == order[..row]
-      invariant if next == 0 { merged == order[..row] }
-      invariant merged.size == row + next and every i in 0..next { @arrivals[i].stretch <= stretch }
-      invariant every at in 0..row { @is_shifted(at, order, merged, roster) }
-      invariant roster.arrives_out_of_the_way(order, merged)
-      invariant starts_stretch(top, merged, order, roster)
-      invariant arrivals_beat(best[row], top, merged, order)
-      invariant next == ids.size or arrivals_beat(ids[next], 0, merged, order)
-      invariant @are_placed(order, merged, roster)
-        and holds_above(merged, merged.size, order, roster) == stretch
-      invariant @is_next_due(next, stretch, row, best, order, merged, roster)
-
-      proof arrival_is_placed(self, next, order, merged, roster)
-      proof stays_out_of_the_way(merged, arrival.id, 0, order, roster)
-      merged.push(arrival.id)
-      next += 1
-    }
-
-    proof counts_arrivals_above(self, next, stretch)
-    proof stays_out_of_the_way(merged, id, top, order, roster)
-    proof listed_item_is_placed(self, id, order, merged, roster)
-    merged.push(id)
-    if roster.is_held[id] {
-      stretch += 1
-      spec top = merged.size
-    }
-  }
-
-  spec front = merged
-  merged.append(@arrivals[next..].map(arrival => arrival.id))
-  prove merged == front + ids[next..]
-  proof rest_are_placed(self, next, order, front, roster)
-  proof filter_none(ids[next..], each => order.has(each))
-  prove merged.filter(each => order.has(each)) == order
-  proof permutation_has_no_repeats(merged, order + ids)
-  proof filter_gives_part(merged, each => order.has(each))
-  merged
-}
-
-// For each row, the least id from there down to the next held item. Every arrival beats a held row,
-// since one that's in the stretch above can't go any lower.
-fn best_from_each_row(order: [Id], roster: Roster) -> List<Id> {
-  proved require roster.can_list(order)
-  claim result.size == order.size
-  claim every row in 0..order.size { is_best_from(row, result, order, roster) }
-
-  var best = List<Id>.filled(order.size, 0), least: Id = roster.wanted_size
-  for row, id in reverse order {
-    invariant least == if row < order.size { best[row] } else { roster.wanted_size }
-
-    least = if roster.is_held[id] { roster.wanted_size } else { min(least, id) }
-    best[row] = least
-  }
-
-  best
-}
-
-pub spec fn Changes.gain(self) -> Int { @arrivals.size - @departures.size }
-
-pub spec fn Changes.only_add_fewer_than(self, limit: Int) -> Bool {
-  @departures.size == 0 and 0 < @arrivals.size < limit
-}
-
-// The items that are listed once these changes are made, though not in their order.
-pub spec fn Changes.outcome(self, order: [Id]) -> [Id] {
-  order.filter(id => not @departures.has(id)) + @arriving()
-}
-
-pub spec fn Changes.arriving(self) -> [Id] { @arrivals.map(arrival => arrival.id) }
-
-// Only unwanted items leave, and only missing ones arrive, each of them once.
-pub spec fn Changes.suits(self, order: [Id], roster: Roster) -> Bool {
-  (every id in @departures { roster.may_leave(order, id) })
-    and (every arrival in @arrivals { not order.has(arrival.id) })
-    and @arrives_in_order(roster)
-}
-
-pub spec fn Changes.arrives_in_order(self, roster: Roster) -> Bool {
-  every i, arrival in @arrivals {
-    arrival.id < roster.wanted_size and every j in 0..i { @arrivals[j].id < arrival.id }
-  }
-}
-
-// Whether the arrivals go from the top down, and no lower than this stretch.
-pub spec fn Changes.goes_down_to(self, last: Int) -> Bool {
-  every i, arrival in @arrivals {
-    arrival.stretch <= last and every j in 0..i { @arrivals[j].stretch <= arrival.stretch }
-  }
-}
-
-// Whether each arrival's stretch is on the side of every held item where it's due.
-pub spec fn Changes.are_due(self, order: [Id], roster: Roster) -> Bool {
-  every arrival in @arrivals {
-    every row, id in order {
-      if roster.holds(id) {
-        roster.is_due_beside(
-          order,
-          arrival.id,
-          row,
-          arrival.stretch <= roster.stretch_at(order, row),
-        )
-      }
-    }
-  }
-}
-
-// Whether no change takes an arrival that an urgent item which stays will need.
-pub spec fn Changes.saves_partners(self, order: [Id], roster: Roster, limit: Int) -> Bool {
-  opaque
-  limit < 2 or every row, id in order {
-    if roster.hurries(id) and roster.may_leave(order, id) and not @departures.has(id) {
-      (every arrival in @arrivals { roster.may_land(order, arrival.id, arrival.stretch, row) })
-        and if roster.may_not_grow(order, row) { @gain() <= 0 }
-    }
-  }
-}
-
-// Whether a held newcomer only arrives once its row is ready, and in that row's stretch.
-pub spec fn Changes.seats_newcomers(self, order: [Id], roster: Roster) -> Bool {
-  every arrival in @arrivals {
-    if roster.holds(arrival.id) {
-      is_ready(order, arrival.id) and arrival.stretch == roster.stretch_at(order, arrival.id)
-    }
-  }
-}
-
-// Whether each arrival is in the stretch that was chosen for it, and no lower than it has to be.
-pub spec fn Changes.are_placed(self, before: [Id], after: [Id], roster: Roster) -> Bool {
-  opaque
-  roster.arrives_no_lower(before, after) and every row, id in after {
-    before.has(id) or any arrival in @arrivals {
-      arrival.id == id and arrival.stretch == holds_above(after, row, before, roster)
-    }
-  }
-}
-
-// How many of the items above this row were held before the step.
-pub spec fn holds_above(after: [Id], row: Int, before: [Id], roster: Roster) -> Int {
-  after[..row.clamp(0, after.size)].count(id => roster.holds(id) and before.has(id))
-}
-
-// How many items arrive in this stretch and those above it.
-pub spec fn Changes.arriving_by(self, stretch: Int) -> Int {
-  @arrivals.count(arrival => arrival.stretch <= stretch)
-}
-
-// Whether the arrivals that `arriving_by` counts come first.
-pub spec fn Changes.come_first(self, stretch: Int) -> Bool {
-  every i, arrival in @arrivals {
-    if arrival.stretch <= stretch {
-      every j in 0..i { @arrivals[j].stretch <= stretch }
-    }
-  }
-}
-
-// As many items arrive above each held item as leave from above it.
-pub spec fn Changes.keeps_held_rows(self, order: [Id], roster: Roster) -> Bool {
-  every row, id in order {
-    if roster.holds(id) { @is_balanced_above(row, order, roster) }
-  }
-}
-
-pub spec fn Changes.is_balanced_above(self, row: Int, order: [Id], roster: Roster) -> Bool {
-  stretch = roster.stretch_at(order, row)
-  0 <= row <= order.size
-    and order[..row].count(id => @departures.has(id)) == @arriving_by(stretch)
-    and @come_first(stretch)
-}
-
-// If this row's item is held, it has moved down by the arrivals in the stretches above it.
-pub spec fn Changes.is_shifted(self, row: Int, before: [Id], after: [Id], roster: Roster) -> Bool {
-  stretch = roster.stretch_at(before, row)
-  new_row = row + @arriving_by(stretch)
-  if 0 <= row < before.size and roster.holds(before[row]) and @come_first(stretch) {
-    new_row < after.size and after[new_row] == before[row]
-  }
 }
