@@ -283,7 +283,7 @@ fn split_at_held(order: [Id], roster: Roster) -> List<Stretch> {
       stretches.push(replace(edit stretch, Stretch { first_gap: gap, last_gap: gap }))
     } else if roster.is_wanted(id) {
       stretch.last_gap += 1
-    } else if roster.is_urgent.get(id) is some(true) {
+    } else if roster.is_urgent(id) {
       urgent.push(Candidate { id, gap: urgent_gap })
     } else {
       stretch.unwanted.push(Candidate { id, gap: stretch.last_gap })

@@ -9,14 +9,14 @@ import ./rules {
   has_no_repeats, is_above, is_in_range, is_too_short, passes, row_of, rows_short, turnover,
 }
 
-// `is_held` has an entry for every id, whether or not that item is in the list at present. So does
-// `is_urgent`, but it's empty if no item was named, so that such a call doesn't pay for it.
+// Each list has an entry for every id, whether or not that item is in the list at present.
 pub data Roster {
   wanted_size: Size,
   is_held: List<Bool>,
   range: Range = Range {},
-  is_urgent: List<Bool> = [],
-} where wanted_size <= is_held.size
+  // It's none if no item was named, so such a call doesn't pay for it.
+  urgency: List<Bool>? = none,
+} where wanted_size <= is_held.size and if urgency is some(marks) { marks.size == is_held.size }
 
 pub fn Roster.of<T: Key + Copy>(
   items: [T],
@@ -31,8 +31,8 @@ pub fn Roster.of<T: Key + Copy>(
     and result.describes(items, held)
   claim result.marks_urgent(items, urgent)
 
-  is_urgent: List<Bool> = if urgent.is_empty() { [] } else { which_are_in(items, urgent) }
-  Roster { wanted_size, is_held: which_are_in(items, held), range, is_urgent }
+  urgency: List<Bool>? = if urgent.is_empty() { none } else { which_are_in(items, urgent) }
+  Roster { wanted_size, is_held: which_are_in(items, held), range, urgency }
 }
 
 fn which_are_in<T: Key + Copy>(items: [T], named: [T]) -> List<Bool> {
@@ -43,6 +43,13 @@ fn which_are_in<T: Key + Copy>(items: [T], named: [T]) -> List<Bool> {
 pub fn Roster.size(self) -> Size { @is_held.size }
 
 pub fn Roster.is_wanted(self, id: Id) -> Bool { id < @wanted_size }
+
+pub fn Roster.is_urgent(self, id: Id) -> Bool {
+  proved require id < @is_held.size
+  claim result == @hurries(id)
+
+  @urgency is some(marks) and marks[id]
+}
 
 pub spec fn Roster.can_list(self, order: [Id]) -> Bool {
   has_no_repeats(order) and every id in order { id < @is_held.size }
@@ -75,7 +82,7 @@ pub fn Roster.holding_only(self, order: [Id]) -> Roster {
 pub spec fn Roster.is_cut_down_from(self, full: Roster, order: [Id]) -> Bool {
   @wanted_size == full.wanted_size
     and @range == full.range
-    and @is_urgent == full.is_urgent
+    and @urgency == full.urgency
     and @is_held.size == full.is_held.size
     and every id in 0..@is_held.size { @is_held[id] == (full.is_held[id] and order.has(id)) }
 }
@@ -89,14 +96,14 @@ pub spec fn are_rows_in(rows: [Size?], order: [Id]) -> Bool {
 
 pub spec fn Roster.holds(self, id: Id) -> Bool { id < @is_held.size and @is_held[id] }
 
-pub spec fn Roster.hurries(self, id: Id) -> Bool { id < @is_urgent.size and @is_urgent[id] }
+pub spec fn Roster.hurries(self, id: Id) -> Bool {
+  @urgency is some(marks) and id < marks.size and marks[id]
+}
 
 pub spec fn Roster.describes<T: Exact + Equal>(self, items: [T], held: [T]) -> Bool {
   @is_held.size == items.size and every id, item in items { @is_held[id] == held.has(item) }
 }
 
 pub spec fn Roster.marks_urgent<T: Exact + Equal>(self, items: [T], urgent: [T]) -> Bool {
-  every id, item in items {
-    (id < @is_urgent.size and @is_urgent[id]) == urgent.has(item)
-  }
+  every id, item in items { @hurries(id) == urgent.has(item) }
 }

@@ -26,11 +26,11 @@ fn share_out(
 ) -> List<Share> {
   proved require limit >= 0, are_lined_up(missing, roster)
   proved require every stretch in stretches { stretch.urgent <= stretch.unwanted.size }
-  claim result.size == if roster.is_urgent.size == 0 { 0 } else { stretches.size }
+  claim result.size == if roster.urgency is none { 0 } else { stretches.size }
   claim are_shares(result, stretches, missing, limit, length, roster)
   claim are_full(result, stretches, missing, limit, length, roster)
 
-  if roster.is_urgent.is_empty() { return [] }
+  if roster.urgency is none { return [] }
   var shares = List<Share>(), spare = limit, next: Size = 0
   for index, stretch in stretches {
     invariant shares.size == index and are_shares(shares, stretches, missing, limit, length, roster)

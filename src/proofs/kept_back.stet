@@ -160,7 +160,7 @@ proof fn partners_are_saved(
   order: [Id],
   roster: Roster,
 ) {
-  require if roster.is_urgent.size > 0 {
+  require if roster.urgency is not none {
     changes.follows(shares, stretches, missing, limit, order, roster)
   }
 
@@ -169,7 +169,7 @@ proof fn partners_are_saved(
   require every row in 0..=order.size { any_covers(stretches, row, order, roster) }
   claim changes.saves_partners(order, roster, limit)
 
-  if roster.is_urgent.size > 0 and limit >= 2 {
+  if roster.urgency is not none and limit >= 2 {
     spec after = changes.outcome(order)
     prove every row, id in order {
       if roster.hurries(id) and roster.may_leave(order, id) and not changes.departures.has(id) {

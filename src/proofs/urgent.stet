@@ -223,7 +223,7 @@ proof fn urgent_are_hurried(
   order: [Id],
   roster: Roster,
 ) {
-  require if roster.is_urgent.size > 0 {
+  require if roster.urgency is not none {
     changes.follows(shares, stretches, missing, limit, order, roster)
       and changes.keeps_range_for(shares[shares.size - 1], missing)
       and are_full(shares, stretches, missing, limit, order.size, roster)
@@ -233,7 +233,7 @@ proof fn urgent_are_hurried(
   spec after = changes.outcome(order)
   claim roster.hurries_urgent(order, after, limit)
 
-  if roster.is_urgent.size > 0 {
+  if roster.urgency is not none {
     prove every id in order { after.has(id) != changes.departures.has(id) }
     prove every id: Id {
       if changes.brings_in(id) { after.has(id) }
