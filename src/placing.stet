@@ -23,8 +23,10 @@ pub fn Changes.insert_arrivals(self, order: [Id], roster: Roster) -> List<Id> {
   claim roster.arrives_out_of_the_way(order, result)
   claim @are_placed(order, result, roster)
 
+  if @arrivals.is_empty() { return copy order }
   best = best_from_each_row(order, roster)
   var merged = List<Id>(), next: Size = 0, stretch = 0
+  merged.reserve(order.size + @arrivals.size)
   spec ids = @arriving()
   spec var top = 0  // Where the stretch starts in `merged`.
   prove every id in ids { not order.has(id) }

@@ -66,6 +66,17 @@ pub fn Roster.rows_in(self, order: [Id]) -> List<Size?> {
   rows
 }
 
+// Whether each id is in `order`.
+pub fn Roster.which_are_listed(self, order: [Id]) -> List<Bool> {
+  proved require @can_list(order)
+  claim result.size == @is_held.size and every id in 0..result.size { result[id] == order.has(id) }
+
+  var is_listed = List.filled(@size(), false)
+  for id in order { is_listed[id] = true }
+
+  is_listed
+}
+
 // The same roster, but with no item held unless it's in `order`.
 pub fn Roster.holding_only(self, order: [Id]) -> Roster {
   proved require @can_list(order)

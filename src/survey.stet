@@ -25,15 +25,20 @@ pub data Span { from: Size = 0, to: Size = 0 }
 pub data Stretch {
   first_gap: Int,
   last_gap: Int,
-  urgent: List<Id> = [],         // The urgent items that may leave, from the top down.
-  others: List<Candidate> = [],  // The rest that may leave, from the top down.
-  due: Span = Span {},           // The missing items that may arrive in it.
+  first_urgent: Size,   // Where its urgent items start in the survey's `urgent`.
+  first_other: Size,    // Where its other unwanted items start in the survey's `others`.
+  urgent: Size = 0,     // How many urgent items may leave from it.
+  others: Size = 0,     // How many other items may leave from it.
+  due: Span = Span {},  // The missing items that may arrive in it.
 }
 
+// The stretches point into these lists. Lists of their own would be slow if many items were held.
 pub data Survey {
   stretches: List<Stretch>,
+  urgent: List<Id>,          // The urgent items that may leave, from the top down.
+  others: List<Candidate>,   // The rest that may leave, from the top down.
   missing: List<Candidate>,  // The items that may arrive, in their wanted order.
-  wanted_in_last: Size,  // How many have yet to come to the last stretch, even if they must wait.
+  wanted_in_last: Size,      // How many have yet to come to the last stretch, even if they wait.
 }
 
 pub fn Survey.of(order: [Id], roster: Roster, limit: Int) -> Survey {
@@ -41,82 +46,111 @@ pub fn Survey.of(order: [Id], roster: Roster, limit: Int) -> Survey {
   claim result.describes(order, roster, limit)
   claim if roster.urgency is none { result.has_nothing_urgent() }
 
-  var stretches = split_at_held(order, roster)
-  (missing, wanted_in_last) =
-    missing_items(order, roster, limit, stretches[stretches.size - 1].first_gap)
+  var (stretches, urgent, others) = split_at_held(order, roster)
+  last = stretches[stretches.size - 1]
+  (missing, waiting) = missing_items(order, roster, limit, last)
   spec bare = stretches
   mark_due(edit stretches, missing, roster)
-  survey = Survey { stretches, missing, wanted_in_last }
+  wanted_in_last =
+    waiting + missing.size - missing.partition_point(item => item.gap < last.first_gap)
+  survey = Survey { stretches, urgent, others, missing, wanted_in_last }
   proof survey_is_right(survey, bare, order, roster, limit)
   survey
 }
 
-fn split_at_held(order: [Id], roster: Roster) -> List<Stretch> {
+// Returns the stretches, the urgent items that may leave, and the others that may.
+fn split_at_held(order: [Id], roster: Roster) -> (List<Stretch>, List<Id>, List<Candidate>) {
   proved require roster.can_list(order)
-  claim are_stretches_of(result, order, roster)
-  claim every index, part in result { part.lists_unwanted(index, order.size, order, roster) }
+  claim are_stretches_of(result.0, order, roster)
+  claim list_unwanted(result.0, result.1, result.2, order, roster)
 
-  var stretches = List<Stretch>(), stretch = Stretch { first_gap: 0, last_gap: 0 }
+  var stretches = List<Stretch>(), urgent = List<Id>(), others = List<Candidate>()
+  others.reserve(roster.size() - roster.wanted_size)
+  var stretch = Stretch { first_gap: 0, last_gap: 0, first_urgent: 0, first_other: 0 }
   for row, id in order {
     invariant stretches.size == roster.stretch_at(order, row)
     invariant stretch.last_gap == roster.gap_at(order, row)
-    invariant stretch.lists_unwanted(stretches.size, row, order, roster)
-    invariant every index, part in stretches {
-      part.lists_unwanted(index, order.size, order, roster)
-    }
-
+    invariant stretch.first_urgent <= urgent.size and stretch.first_other <= others.size
+    invariant are_the_unwanted(
+      urgent[stretch.first_urgent..],
+      others[stretch.first_other..],
+      stretches.size,
+      row,
+      order,
+      roster,
+    )
+    invariant list_unwanted(stretches, urgent, others, order, roster)
     invariant are_in_order(stretches + [stretch])
     invariant end_at_held(stretches + [stretch], order, row, roster)
     invariant every at in 0..=row { any_covers(stretches + [stretch], at, order, roster) }
 
     if roster.is_held[id] {
+      stretches.push(stretch.ending_at(urgent.size, others.size))
       gap = stretch.last_gap + Int(roster.is_wanted(id))
-      stretches.push(replace(edit stretch, Stretch { first_gap: gap, last_gap: gap }))
+      stretch = Stretch {
+        first_gap: gap,
+        last_gap: gap,
+        first_urgent: urgent.size,
+        first_other: others.size,
+      }
     } else if roster.is_wanted(id) {
       stretch.last_gap += 1
     } else if roster.is_urgent(id) {
-      stretch.urgent.push(id)
+      urgent.push(id)
     } else {
-      stretch.others.push(Candidate { id, gap: stretch.last_gap })
+      others.push(Candidate { id, gap: stretch.last_gap })
     }
   }
 
-  stretches.push(stretch)
-  stretches
+  stretches.push(stretch.ending_at(urgent.size, others.size))
+  (stretches, urgent, others)
 }
 
-// Returns the wanted items that aren't in the list, less the held newcomers that have to wait. Each
-// is given the gap that it will have once the others are sorted. It also counts all those that are
-// due from `low_gap` down, whether or not they have to wait.
-fn missing_items(order: [Id], roster: Roster, limit: Int, low_gap: Int) -> (List<Candidate>, Size) {
-  proved require roster.can_list(order)
+// The same stretch, with all the unwanted items from its start up to these places.
+fn Stretch.ending_at(self, urgent_end: Size, others_end: Size) -> Stretch {
+  proved require @first_urgent <= urgent_end, @first_other <= others_end
+
+  Stretch { ..self, urgent: urgent_end - @first_urgent, others: others_end - @first_other }
+}
+
+// Returns the wanted items that aren't in the list and may arrive. Each is given the gap that it
+// will have once the others are sorted. It also counts the held newcomers that have to wait, of
+// those that are due in the last stretch.
+fn missing_items(
+  order: [Id],
+  roster: Roster,
+  limit: Int,
+  last: Stretch,
+) -> (List<Candidate>, Size) {
+  proved require roster.can_list(order), last.last_gap >= 0
   claim may_arrive(result.0, order, roster, limit)
   claim has_all_missing(result.0, roster.wanted_size, order, roster, limit)
+  claim result.0.size + result.1 <= roster.wanted_size
 
-  rows = roster.rows_in(order)
-  var missing = List<Candidate>(), unlisted: Size = 0, low: Size = 0
+  is_listed = roster.which_are_listed(order)
+  var missing = List<Candidate>(), unlisted: Size = 0, waiting: Size = 0
+  missing.reserve(max(roster.wanted_size - last.last_gap, 0))
   for id in 0..roster.wanted_size {
-    invariant wanted_gap(order, id) == id - unlisted
-      and low <= unlisted
-      and missing.size <= unlisted
+    invariant wanted_gap(order, id) == id - unlisted and missing.size + waiting <= unlisted
     invariant may_arrive(missing, order, roster, limit)
     invariant every item in missing { item.id < id and item.gap <= id - unlisted }
     invariant has_all_missing(missing, id, order, roster, limit)
 
-    if rows[id] is not none { continue }
-    item = Candidate { id, gap: id - unlisted }
+    if is_listed[id] { continue }
+    gap = id - unlisted
 
     // Only the first missing item can be ready, so the list is searched once at most.
     proof ready_has_all_above(order, id)
     if not roster.is_held[id] or (unlisted == 0 and can_take_its_row(id, order, roster, limit)) {
-      missing.push(item)
+      missing.push(Candidate { id, gap })
+    } else if gap >= last.first_gap {
+      waiting += 1
     }
 
     unlisted += 1
-    if item.gap >= low_gap { low += 1 }
   }
 
-  (missing, low)
+  (missing, waiting)
 }
 
 // The rows above a held newcomer have to hold just the items that are wanted above it. If there's a

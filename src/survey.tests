@@ -14,9 +14,10 @@ fn due_ids(survey: Survey) -> List<List<Id>> {
 }
 
 test "each stretch has its own unwanted items, with the urgent ones apart" {
-  stretches = surveyed([7, 0, 8, 1, 9], 2, held: [1], urgent: [0, 8, 9]).stretches
-  expect stretches.map(stretch => stretch.urgent) == [[8], [9]]
-  expect stretches.map(stretch => stretch.others) == [[Candidate { id: 7, gap: 0 }], []]
+  survey = surveyed([7, 0, 8, 1, 9], 2, held: [1], urgent: [0, 8, 9])
+  expect survey.urgent == [8, 9] and survey.others == [Candidate { id: 7, gap: 0 }]
+  expect survey.stretches.map(stretch => (stretch.first_urgent, stretch.urgent)) == [(0, 1), (1, 1)]
+  expect survey.stretches.map(stretch => (stretch.first_other, stretch.others)) == [(0, 1), (1, 0)]
 }
 
 test "an arrival is due on one side of a held item that's wanted, and on both of one that isn't" {

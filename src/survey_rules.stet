@@ -7,7 +7,7 @@ pub spec fn Survey.describes(self, order: [Id], roster: Roster, limit: Int) -> B
     and @stretches.size == roster.stretch_at(order, order.size) + 1
     and @has_tidy_spans()
     and (every index, stretch in @stretches {
-      stretch.lists_unwanted(index, order.size, order, roster)
+      stretch.is_within(@urgent, @others) and @lists_unwanted(index, order, roster)
     })
     and @lists_missing(order, roster)
     and @spans_only_due(order, roster)
@@ -15,8 +15,10 @@ pub spec fn Survey.describes(self, order: [Id], roster: Roster, limit: Int) -> B
     and @spans_reach_lowest_due(order, roster)
 }
 
+pub spec fn Span.size(self) -> Int { @to - @from }
+
 pub spec fn Survey.has_nothing_urgent(self) -> Bool {
-  every stretch in @stretches { stretch.urgent.size == 0 }
+  every stretch in @stretches { stretch.urgent == 0 }
 }
 
 // Whether the stretches' spans go down the missing items, and the last one reaches their end.
@@ -31,28 +33,53 @@ pub spec fn Survey.has_tidy_spans(self) -> Bool {
     }
 }
 
-// Whether it has just the items that may leave from the stretch at `index`, above the row `end`.
-pub spec fn Stretch.lists_unwanted(
-  self,
+pub spec fn Survey.lists_unwanted(self, index: Int, order: [Id], roster: Roster) -> Bool {
+  stretch = @stretches.get(index) else return false
+  are_the_unwanted(
+    stretch.urgent_in(@urgent),
+    stretch.others_in(@others),
+    index,
+    order.size,
+    order,
+    roster,
+  )
+}
+
+pub spec fn Stretch.is_within(self, urgent: [Id], others: [Candidate]) -> Bool {
+  @first_urgent + @urgent <= urgent.size and @first_other + @others <= others.size
+}
+
+pub spec fn Stretch.urgent_in(self, all: [Id]) -> [Id] {
+  if @first_urgent + @urgent <= all.size { all[@first_urgent..@first_urgent + @urgent] } else { [] }
+}
+
+pub spec fn Stretch.others_in(self, all: [Candidate]) -> [Candidate] {
+  if @first_other + @others <= all.size { all[@first_other..@first_other + @others] } else { [] }
+}
+
+// Whether these are just the items that may leave from the stretch at `index`, above the row `end`.
+pub spec fn are_the_unwanted(
+  urgent: [Id],
+  others: [Candidate],
   index: Int,
   end: Int,
   order: [Id],
   roster: Roster,
 ) -> Bool {
   opaque
-  (every i, id in @urgent {
+  (every i, id in urgent {
     may_leave_from(index, end, id, order, roster)
       and roster.hurries(id)
-      and every j in 0..i { row_of(order, @urgent[j]) < row_of(order, id) }
+      and every j in 0..i { row_of(order, urgent[j]) < row_of(order, id) }
   })
-    and (every i, item in @others {
+    and (every i, item in others {
       may_leave_from(index, end, item.id, order, roster)
         and not roster.hurries(item.id)
-        and every j in 0..i { @others[j].id != item.id }
+        and every j in 0..i { others[j].id != item.id }
     })
     and every row, id in order {
       if row < end and roster.may_leave(order, id) and roster.stretch_at(order, row) == index {
-        @urgent.has(id) or any item in @others { item.id == id }
+        urgent.has(id) or any item in others { item.id == id }
       }
     }
 }

@@ -65,14 +65,10 @@ fn share_out(survey: Survey, limit: Int, order: [Id], roster: Roster) -> List<Sh
 
     spare = limit - above.spent
     is_last = index == survey.stretches.size - 1
-    alone = if is_last {
-      count_in_range(min(stretch.urgent.size, spare), order, roster)
-    } else {
-      0
-    }
+    alone = if is_last { count_in_range(min(stretch.urgent, spare), order, roster) } else { 0 }
 
     first = max(above.reach, stretch.due.from)
-    pairs = min((spare - alone) / 2, min(stretch.urgent.size - alone, stretch.due.to - first))
+    pairs = min((spare - alone) / 2, min(stretch.urgent - alone, stretch.due.to - first))
     above = Share { alone, pairs, spent: above.spent + alone + 2 * pairs, reach: first + pairs }
     shares.push(above)
   }
@@ -132,7 +128,7 @@ fn keep_back(shares: [Share], survey: Survey, order: [Id], roster: Roster) -> Si
   // Unless the list is too short, an arrival in the last stretch makes room for a departure.
   is_short = roster.range.is_too_short(order.size - roster.wanted_size)
   for index, stretch in reverse survey.stretches {
-    stays = shares[index].alone + shares[index].pairs < stretch.urgent.size
+    stays = shares[index].alone + shares[index].pairs < stretch.urgent
     if stays and (index < shares.size - 1 or is_short) { return stretch.due.to }
   }
 

@@ -58,14 +58,14 @@ pub spec fn Share.is_full(
   stretch = survey.stretches.get(index) else return false
   is_last = index == survey.stretches.size - 1
   can_shrink = is_last and roster.can_gain(order, -@alone - 1)
-  @alone + @pairs <= stretch.urgent.size
+  @alone + @pairs <= stretch.urgent
     and 0 <= above.spent
     and above.spent + @alone + 2 * @pairs == @spent <= limit
     and @reach <= max(above.reach, stretch.due.from) + @pairs
     and (is_last or @alone == 0)
     and roster.can_gain(order, -@alone)
     and not (can_shrink and @pairs > 0)
-    and if @alone + @pairs < stretch.urgent.size {
+    and if @alone + @pairs < stretch.urgent {
       not (can_shrink and @spent < limit) and (@spent + 2 > limit or @reach >= stretch.due.to)
     }
 }
@@ -90,7 +90,7 @@ pub spec fn needs_partner(
   roster: Roster,
 ) -> Bool {
   0 <= index < survey.stretches.size
-    and share.alone + share.pairs < survey.stretches[index].urgent.size
+    and share.alone + share.pairs < survey.stretches[index].urgent
     and (index < survey.stretches.size - 1
       or (index > 0 and is_too_short(order.size, roster.wanted_size, roster.range)))
 }

@@ -1,24 +1,242 @@
+// Why the changes keep the rules, by induction on the stretches. Each part of the invariant says
+// what's true of the stretches so far, and has a lemma that one more stretch keeps it true. Three
+// of the parts have their own files: no_change_is_missed, urgent_items_leave and
+// partners_are_saved.
+
 part of changes
 
-// Whether these are different items, which may all leave from this stretch.
-spec fn are_unwanted_in(items: [Candidate], stretch: Int, order: [Id], roster: Roster) -> Bool {
-  (every item in items {
-    roster.may_leave(order, item.id) and roster.stretch_at(order, row_of(order, item.id)) == stretch
+// All that `choose_changes` knows before it goes through the stretches.
+spec data Scene { order: List<Id>, roster: Roster, limit: Int, survey: Survey, plan: Plan }
+
+spec fn Scene.is_set(self) -> Bool {
+  @survey.describes(@order, @roster, @limit) and @plan.suits(@survey, @limit, @order, @roster)
+}
+
+spec fn Scene.last(self) -> Int { @survey.stretches.size - 1 }
+
+// One pass of its loop, which adds `pick` to the changes. `above` is the pick of the pass before.
+spec data Turn { index: Size, before: Changes, above: Pick, pick: Pick, after: Changes }
+
+// The loop's invariant. `pick` is that of the stretch above the one at `end`.
+spec fn Scene.is_done_above(self, end: Int, changes: Changes, pick: Pick) -> Bool {
+  @is_on_budget(end, changes, pick)
+    and @is_sound_above(end, changes, pick)
+    and @misses_nothing_above(end, changes, pick)
+    and @serves_urgent_above(end, changes, pick)
+    and @saves_partners_above(end, changes, pick)
+}
+
+proof fn nothing_is_done_yet(scene: Scene, changes: Changes, pick: Pick) {
+  require scene.is_set(), changes.size() == 0
+  require pick.arrivals.to == 0, pick.spare == scene.limit - scene.plan.cost
+  claim scene.is_done_above(0, changes, pick)
+
+  prove scene.plan.suits_stretch(0, scene.survey, scene.limit, scene.order, scene.roster)
+}
+
+proof fn stretch_is_done(scene: Scene, turn: Turn) {
+  require scene.allows(turn), scene.is_done_above(turn.index, turn.before, turn.above)
+  claim scene.is_done_above(turn.index + 1, turn.after, turn.pick)
+
+  turn_is_sound(scene, turn)
+  turn_is_on_budget(scene, turn)
+  turn_misses_nothing(scene, turn)
+  turn_serves_urgent(scene, turn)
+  turn_saves_partners(scene, turn)
+}
+
+// Nothing can change in a stretch that has a held item below it, and nothing to take off.
+proof fn idle_stretch_is_done(scene: Scene, index: Int, changes: Changes, pick: Pick) {
+  require scene.is_set(), 0 <= index < scene.last(), not scene.has_unwanted(index)
+  require scene.is_done_above(index, changes, pick)
+  claim scene.is_done_above(index + 1, changes, pick)
+
+  prove scene.plan.suits_stretch(index, scene.survey, scene.limit, scene.order, scene.roster)
+  prove scene.plan.suits_stretch(index + 1, scene.survey, scene.limit, scene.order, scene.roster)
+  prove scene.is_quiet(index) and scene.is_served(index, changes) and not scene.is_in_need(index)
+}
+
+proof fn all_are_done(scene: Scene, changes: Changes, pick: Pick) {
+  spec (order, roster, limit) = (scene.order, scene.roster, scene.limit)
+
+  require scene.is_set(), scene.is_done_above(scene.last() + 1, changes, pick)
+
+  claim changes.suits(order, roster) and changes.keeps_held_rows(order, roster)
+  claim changes.goes_down_to(scene.last()) and changes.seats_newcomers(order, roster)
+  claim changes.are_due(order, roster)
+  claim if changes.size() == 0 { roster.has_nothing_to_change(order, limit) }
+  claim if changes.only_add_fewer_than(limit) { leaves_above_held(order, roster) }
+  claim roster.hurries_urgent(order, changes.outcome(order), limit)
+  claim changes.saves_partners(order, roster, limit)
+
+  prove changes.suits(order, roster) and changes.goes_down_to(scene.last())
+  no_change_is_missed(scene, changes, pick)
+  urgent_are_hurried(scene, changes, pick)
+  partners_are_saved(scene, changes, pick)
+}
+
+// Whether this pick leaves the next stretch all that its share needs.
+spec fn Pick.leaves_enough_for(self, share: Share, stretch: Stretch) -> Bool {
+  @spare >= 0
+    and share.alone + share.pairs <= stretch.urgent
+    and max(@arrivals.to, stretch.due.from) + share.pairs <= stretch.due.to - share.set_aside
+}
+
+// Whether it has just the share's urgent items, and pays for its other changes from what was spare.
+spec fn Pick.serves(self, share: Share, stretch: Stretch, above: Pick) -> Bool {
+  @urgent == share.alone + share.pairs
+    and @urgent <= stretch.urgent
+    and @others <= stretch.others
+    and @partners.from == max(above.arrivals.to, stretch.due.from)
+    and @partners.from + share.pairs
+      == @partners.to
+      <= @arrivals.from
+      <= @arrivals.to
+      <= stretch.due.to
+    and 0 <= @spare == above.spare - @others - @arrivals.size()
+}
+
+// Whether it only stops when the limit, the departures or the arrivals run out.
+spec fn Pick.replaces_all_it_can(self, share: Share, stretch: Stretch) -> Bool {
+  stop = stretch.due.to - share.set_aside
+  @arrivals.from == @partners.to
+    and @arrivals.size() == @others
+    and @arrivals.to <= stop
+    and (@spare < 2 or @others == stretch.others or @arrivals.to == stop)
+}
+
+// What `pick_last` needs of the pick above.
+spec fn Pick.can_end(self, survey: Survey, plan: Plan, order: [Id], roster: Roster) -> Bool {
+  stretch = survey.stretches.last() else return false
+  share = plan.share_at(survey.stretches.size - 1)
+  (if plan.shares is some(shares) { shares.size == survey.stretches.size })
+    and plan.kept_back <= stretch.due.to == survey.missing.size
+    and stretch.is_within(survey.urgent, survey.others)
+    and @leaves_enough_for(share, stretch)
+    and roster.can_gain(order, -share.alone)
+}
+
+// Whether it keeps the range, and only stops short of the limit if nothing more fits.
+spec fn Pick.ends(
+  self,
+  survey: Survey,
+  plan: Plan,
+  above: Pick,
+  order: [Id],
+  roster: Roster,
+) -> Bool {
+  stretch = survey.stretches.last() else return false
+  share = plan.share_at(survey.stretches.size - 1)
+  gain = @arrivals.size() - @others - share.alone
+  (all_leave, all_arrive) = (@others == stretch.others, @arrivals.to == stretch.due.to)
+  @serves(share, stretch, above)
+    and @arrivals.from == max(@partners.to, plan.kept_back)
+    and roster.can_gain(order, gain)
+    and (@spare < 1 or all_leave or not roster.can_gain(order, gain - 1))
+    and (@spare < 1 or all_arrive or not roster.can_gain(order, gain + 1))
+    and (@spare < 2 or all_leave or all_arrive)
+}
+
+spec fn Pick.is_within(self, index: Int, survey: Survey) -> Bool {
+  stretch = survey.stretches.get(index) else return false
+  stretch.is_within(survey.urgent, survey.others)
+    and @urgent <= stretch.urgent
+    and @others <= stretch.others
+    and @partners.from <= @partners.to <= @arrivals.from <= @arrivals.to <= survey.missing.size
+}
+
+spec fn Pick.leaving(self, index: Int, survey: Survey) -> [Id] {
+  if not @is_within(index, survey) { return [] }
+  stretch = survey.stretches[index]
+  stretch.urgent_in(survey.urgent)[..@urgent]
+    + stretch.others_in(survey.others)[..@others].map(item => item.id)
+}
+
+spec fn Pick.arriving(self, index: Int, survey: Survey) -> [Candidate] {
+  if not @is_within(index, survey) { return [] }
+  survey.missing[@partners.from..@partners.to] + survey.missing[@arrivals.from..@arrivals.to]
+}
+
+// Whether these are different items, and none of them is leaving yet.
+spec fn Changes.are_new(self, leaving: [Id]) -> Bool {
+  has_no_repeats(leaving) and every id in leaving { not @departures.has(id) }
+}
+
+spec fn Changes.extends(
+  self,
+  before: Changes,
+  leaving: [Id],
+  arriving: [Candidate],
+  stretch: Size,
+) -> Bool {
+  (every id: Id {
+    @departures.has(id) == (before.departures.has(id) or leaving.has(id))
   })
-    and every i in 0..items.size {
-      every j in 0..i { items[i].id != items[j].id }
+    and @arrivals
+      == before.arrivals + arriving.map(item => Arrival { id: item.id, gap: item.gap, stretch })
+}
+
+// Whether the turn is one that the loop could take.
+spec fn Scene.allows(self, turn: Turn) -> Bool {
+  (index, pick) = (turn.index, turn.pick)
+  stretch = @survey.stretches.get(index) else return false
+  share = @plan.share_at(index)
+  leaving = pick.leaving(index, @survey)
+  @is_set()
+    and pick.is_within(index, @survey)
+    and pick.serves(share, stretch, turn.above)
+    and (if index < @last() {
+      pick.replaces_all_it_can(share, stretch)
+    } else {
+      pick.ends(@survey, @plan, turn.above, @order, @roster)
+    })
+    and turn.after.extends(turn.before, leaving, pick.arriving(index, @survey), index)
+    and if turn.before.are_new(leaving) {
+      turn.after.departures.size == turn.before.departures.size + pick.urgent + pick.others
     }
 }
 
-spec fn are_in_order(stretches: [Stretch]) -> Bool {
-  every i in 0..stretches.size {
-    every j in 0..i {
-      stretches[j].first_gap
-        <= stretches[j].last_gap
-        <= stretches[i].first_gap
-        <= stretches[i].last_gap
+// Whether the stretches above the one at `end` have paid for their shares, and left it its own.
+spec fn Scene.is_on_budget(self, end: Int, changes: Changes, pick: Pick) -> Bool {
+  (above, share) = (@plan.share_at(end - 1), @plan.share_at(end))
+  over = @limit - @plan.cost
+  changes.size() == above.spent + over - pick.spare
+    and 0 <= pick.spare <= over
+    and if 0 <= end <= @last() {
+      changes.gain() == 0
+        and above.reach <= max(pick.arrivals.to, @survey.stretches[end].due.from)
+        and pick.leaves_enough_for(share, @survey.stretches[end])
+        and (share.alone == 0 or end == @last())
+        and @roster.can_gain(@order, -share.alone)
+    } else {
+      @roster.can_gain(@order, changes.gain())
     }
+}
+
+proof fn turn_is_on_budget(scene: Scene, turn: Turn) {
+  require scene.allows(turn), scene.is_on_budget(turn.index, turn.before, turn.above)
+  require turn.before.are_new(turn.pick.leaving(turn.index, scene.survey))
+  claim scene.is_on_budget(turn.index + 1, turn.after, turn.pick)
+
+  prove scene.plan.suits_stretch(turn.index, scene.survey, scene.limit, scene.order, scene.roster)
+  prove if turn.index < scene.last() {
+    scene.plan.suits_stretch(turn.index + 1, scene.survey, scene.limit, scene.order, scene.roster)
   }
+}
+
+// Whether only the right items arrive and leave, in the right stretches, and none of them twice.
+spec fn Scene.is_sound_above(self, end: Int, changes: Changes, pick: Pick) -> Bool {
+  opaque
+  changes.suits(@order, @roster)
+    and changes.keeps_held_rows(@order, @roster)
+    and changes.ends_above(end, @order, @roster)
+    and changes.goes_down_to(end - 1)
+    and every arrival in changes.arrivals {
+      may_arrive_in(arrival.stretch, arrival.id, @order, @roster)
+        and every at in pick.arrivals.to..@survey.missing.size {
+          arrival.id < @survey.missing[at].id
+        }
+    }
 }
 
 // Whether all the changes are in stretches above this one.
@@ -27,54 +245,64 @@ spec fn Changes.ends_above(self, stretch: Int, order: [Id], roster: Roster) -> B
     and every id in @departures { roster.stretch_at(order, row_of(order, id)) < stretch }
 }
 
-// Whether these are different items, and none of them is leaving yet.
-spec fn Changes.are_new(self, leaving: [Candidate]) -> Bool {
-  every i, item in leaving {
-    not @departures.has(item.id) and every j in 0..i { leaving[j].id != item.id }
-  }
+// Whether these are different items, which may all leave from this stretch.
+spec fn are_unwanted_in(ids: [Id], stretch: Int, order: [Id], roster: Roster) -> Bool {
+  has_no_repeats(ids) and every id in ids { may_leave_from(stretch, order.size, id, order, roster) }
 }
 
-spec fn Changes.extends(
-  self,
-  before: Changes,
-  leaving: [Candidate],
-  arriving: [Candidate],
-  stretch: Size,
-) -> Bool {
-  (every id: Id {
-    @departures.has(id) == (before.departures.has(id) or leaving.any(item => item.id == id))
-  }) and @arrivals == before.arrivals + arriving.map(item => Arrival { id: item.id, stretch })
-}
+proof fn turn_is_sound(scene: Scene, turn: Turn) {
+  spec (order, roster, index) = (scene.order, scene.roster, turn.index)
+  spec leaving = turn.pick.leaving(index, scene.survey)
 
-proof fn adding_suits(
-  before: Changes,
-  after: Changes,
-  stretch: Stretch,
-  leaving: Int,
-  missing: [Candidate],
-  next: Int,
-  arriving: Int,
-  index: Size,
-  order: [Id],
-  roster: Roster,
-  limit: Int,
-) {
-  require 0 <= leaving <= stretch.unwanted.size, 0 <= next <= next + arriving <= missing.size
-  require after.extends(before, stretch.unwanted[..leaving], missing[next..next + arriving], index)
-  require are_unwanted_in(stretch.unwanted, index, order, roster),
-    may_arrive(missing, order, roster, limit)
-  require before.suits(order, roster)
-  require every arrival in before.arrivals {
-    every i in next..missing.size { arrival.id < missing[i].id }
+  require scene.allows(turn), scene.is_sound_above(index, turn.before, turn.above)
+  require scene.is_on_budget(index, turn.before, turn.above)
+
+  claim scene.is_sound_above(index + 1, turn.after, turn.pick)
+  claim turn.before.ends_above(index, order, roster) and turn.before.are_new(leaving)
+  claim are_unwanted_in(leaving, index, order, roster)
+
+  spec arriving = turn.pick.arriving(index, scene.survey)
+  leaving_are_unwanted(turn.pick, index, scene.survey, order, roster)
+  arriving_are_due(turn.pick, index, scene.survey, order, roster)
+  prove every row, id in order {
+    if roster.holds(id) and roster.stretch_at(order, row) >= index { index < scene.last() }
+  } by {
+    counts_grow(order, roster, row, order.size)
   }
 
-  claim after.suits(order, roster)
+  adding_keeps_held_rows(turn.before, turn.after, leaving, arriving, index, order, roster)
+  prove turn.after.suits(order, roster)
+}
+
+proof fn leaving_are_unwanted(pick: Pick, index: Int, survey: Survey, order: [Id], roster: Roster) {
+  require pick.is_within(index, survey)
+  require survey.lists_unwanted(index, order, roster)
+  claim are_unwanted_in(pick.leaving(index, survey), index, order, roster)
+}
+
+proof fn arriving_are_due(pick: Pick, index: Int, survey: Survey, order: [Id], roster: Roster) {
+  spec (missing, arriving) = (survey.missing, pick.arriving(index, survey))
+
+  require pick.is_within(index, survey),
+    survey.lists_missing(order, roster),
+    survey.spans_only_due(order, roster)
+  require survey.stretches[index].due.from <= pick.partners.from,
+    pick.arrivals.to <= survey.stretches[index].due.to
+
+  claim every i, item in arriving {
+    item.id < roster.wanted_size
+      and not order.has(item.id)
+      and may_arrive_in(index, item.id, order, roster)
+      and (every j in 0..i { arriving[j].id < item.id })
+      and (every at in pick.arrivals.to..missing.size { item.id < missing[at].id })
+      and missing[pick.partners.from].id <= item.id
+  }
 }
 
 proof fn adding_keeps_held_rows(
   before: Changes,
   after: Changes,
-  leaving: [Candidate],
+  leaving: [Id],
   arriving: [Candidate],
   stretch: Size,
   order: [Id],
@@ -101,7 +329,7 @@ proof fn adding_keeps_held_rows(
 proof fn adding_keeps_balance(
   before: Changes,
   after: Changes,
-  leaving: [Candidate],
+  leaving: [Id],
   arriving: [Candidate],
   stretch: Size,
   order: [Id],
@@ -119,211 +347,15 @@ proof fn adding_keeps_balance(
 
   claim after.is_balanced_above(row, order, roster)
 
-  spec ids = leaving.map(item => item.id)
-  prove every id in ids { order[..row].has(id) == is_below }
+  prove every id in leaving { order[..row].has(id) == is_below }
 
   prove every id in order {
-    after.departures.has(id) == (before.departures.has(id) or ids.has(id))
+    after.departures.has(id) == (before.departures.has(id) or leaving.has(id))
   }
 
   prove order[..row].count(id => after.departures.has(id))
-    == order[..row].count(id => before.departures.has(id)) + order[..row].count(id => ids.has(id))
-  if is_below { count_members(order[..row], ids) }
-  prove order[..row].count(id => ids.has(id)) == if is_below { leaving.size } else { 0 }
-}
-
-// Whether the stretches on each side of a held item end and start at its gaps, above the row `end`.
-spec fn end_at_held(stretches: [Stretch], order: [Id], end: Int, roster: Roster) -> Bool {
-  every row, id in order {
-    if row < end and roster.holds(id) {
-      index = roster.stretch_at(order, row)
-      index + 1 < stretches.size
-        and stretches[index].last_gap == roster.gap_at(order, row)
-        and stretches[index + 1].first_gap == roster.gap_at(order, row + 1)
-    }
-  }
-}
-
-spec fn is_due_in(arrival: Arrival, stretches: [Stretch], order: [Id]) -> Bool {
-  index = arrival.stretch
-  index < stretches.size
-    and stretches[index].first_gap <= wanted_gap(order, arrival.id)
-    and (index == stretches.size - 1 or wanted_gap(order, arrival.id) <= stretches[index].last_gap)
-}
-
-proof fn arrivals_are_due(changes: Changes, stretches: [Stretch], order: [Id], roster: Roster) {
-  require are_in_order(stretches), end_at_held(stretches, order, order.size, roster)
-  require every arrival in changes.arrivals { is_due_in(arrival, stretches, order) }
-  claim changes.are_due(order, roster)
-}
-
-spec fn starts_with_newcomer(missing: [Candidate], roster: Roster) -> Bool {
-  missing.size > 0 and roster.holds(missing[0].id)
-}
-
-// A held newcomer that needn't wait is due in the stretch of its wanted row and in none above, and
-// can arrive there.
-proof fn newcomer_has_stretch(
-  missing: [Candidate],
-  stretches: [Stretch],
-  order: [Id],
-  roster: Roster,
-  limit: Int,
-) {
-  require roster.can_list(order), stretches.size == roster.stretch_at(order, order.size) + 1
-  require are_in_order(stretches), end_at_held(stretches, order, order.size, roster)
-  require every row in 0..=order.size { any_covers(stretches, row, order, roster) }
-  require if starts_with_newcomer(missing, roster) {
-    missing[0].id < roster.wanted_size
-      and missing[0].gap == wanted_gap(order, missing[0].id)
-      and can_go_straight_in(missing[0].id, order, roster, limit)
-  }
-
-  claim if starts_with_newcomer(missing, roster) {
-    home = roster.stretch_at(order, missing[0].id)
-    home < stretches.size
-      and (every index in 0..home {
-        stretches[index].first_gap <= stretches[index].last_gap < missing[0].gap
-      })
-      and stretches[home].first_gap <= missing[0].gap <= stretches[home].last_gap
-      and (home == stretches.size - 1 or (limit >= 2 and stretches[home].unwanted.size > 0))
-  }
-
-  if starts_with_newcomer(missing, roster) {
-    spec id = missing[0].id
-    ready_has_all_above(order, id)
-    prove roster.gap_at(order, id) == id and any_covers(stretches, id, order, roster)
-    prove every row in id..=order.size {
-      if roster.is_clear(order, id, row) {
-        roster.stretch_at(order, row) == roster.stretch_at(order, id)
-      }
-    }
-
-    if order[..id].find_last_where(other => roster.holds(other)) is some(row) {
-      same_stretch_is_clear(order, roster, row + 1, id)
-      prove roster.stretch_at(order, id) == roster.stretch_at(order, row) + 1
-      prove stretches[roster.stretch_at(order, row)].last_gap < id
-    }
-  }
-}
-
-// Whether the stretch has this row's gap, and has something to lose if this row's item may leave.
-spec fn Stretch.covers(self, row: Int, order: [Id], roster: Roster) -> Bool {
-  @first_gap <= roster.gap_at(order, row) <= @last_gap
-    and if 0 <= row < order.size and roster.may_leave(order, order[row]) { @unwanted.size > 0 }
-}
-
-spec fn any_covers(stretches: [Stretch], row: Int, order: [Id], roster: Roster) -> Bool {
-  index = roster.stretch_at(order, row)
-  index < stretches.size and stretches[index].covers(row, order, roster)
-}
-
-// Whether this id could go straight into its wanted row, by itself or in place of another.
-spec fn can_go_straight_in(id: Int, order: [Id], roster: Roster, limit: Int) -> Bool {
-  is_ready(order, id)
-    and (roster.is_clear(order, id, order.size) or any row, other in order {
-      limit >= 2
-        and id <= row
-        and other >= roster.wanted_size
-        and roster.is_clear(order, id, row + 1)
-    })
-}
-
-// Whether these are missing items that needn't wait, in their wanted order and with their gaps.
-spec fn may_arrive(missing: [Candidate], order: [Id], roster: Roster, limit: Int) -> Bool {
-  every i, item in missing {
-    item.id < roster.wanted_size
-      and not order.has(item.id)
-      and 0 <= item.gap == wanted_gap(order, item.id)
-      and (every j in 0..i { missing[j].id < item.id and missing[j].gap <= item.gap })
-      and if roster.holds(item.id) { i == 0 and can_go_straight_in(item.id, order, roster, limit) }
-  }
-}
-
-// Whether each id below `end` is in the order, has to wait, or is in `missing` with its gap.
-spec fn has_all_missing(
-  missing: [Candidate],
-  end: Int,
-  order: [Id],
-  roster: Roster,
-  limit: Int,
-) -> Bool {
-  every id in 0..end {
-    order.has(id)
-      or (roster.holds(id) and not can_go_straight_in(id, order, roster, limit))
-      or any item in missing { item.id == id and item.gap == wanted_gap(order, id) }
-  }
-}
-
-// Whether the limit and the range allow no change in any stretch above the one at `end`.
-spec fn are_quiet(
-  stretches: [Stretch],
-  end: Int,
-  missing: [Candidate],
-  limit: Int,
-  order: [Id],
-  roster: Roster,
-) -> Bool {
-  every index, stretch in stretches {
-    (if index < end and index == stretches.size - 1 and limit >= 1 {
-      not (roster.can_gain(order, -1) and stretch.unwanted.size > 0)
-        and not (roster.can_gain(order, 1) and stretch.has_arrivals(missing))
-    })
-      and if index < end and limit >= 2 {
-        stretch.unwanted.size == 0 or not stretch.has_arrivals(missing)
-      }
-  }
-}
-
-spec fn Stretch.has_arrivals(self, missing: [Candidate]) -> Bool {
-  any item in missing { @first_gap <= item.gap <= @last_gap }
-}
-
-// Whether this row is below the last held item, or in a stretch where something could be replaced.
-spec fn allows_arrival(row: Int, order: [Id], roster: Roster, limit: Int) -> Bool {
-  stretch = roster.stretch_at(order, row)
-  stretch == roster.stretch_at(order, order.size) or any at, id in order {
-    limit >= 2 and roster.may_leave(order, id) and roster.stretch_at(order, at) == stretch
-  }
-}
-
-proof fn ready_goes_straight_in(row: Int, order: [Id], roster: Roster, limit: Int) {
-  require 0 <= row <= order.size, allows_arrival(row, order, roster, limit)
-  claim if is_ready(order, row) and row < roster.wanted_size {
-    can_go_straight_in(row, order, roster, limit)
-  }
-}
-
-proof fn nothing_is_due(
-  stretches: [Stretch],
-  missing: [Candidate],
-  limit: Int,
-  order: [Id],
-  roster: Roster,
-) {
-  require roster.can_list(order), has_all_missing(missing, roster.wanted_size, order, roster, limit)
-  require stretches.size == roster.stretch_at(order, order.size) + 1
-  require every row in 0..=order.size { any_covers(stretches, row, order, roster) }
-  require are_quiet(stretches, stretches.size, missing, limit, order, roster)
-  claim roster.has_nothing_to_change(order, limit)
-
-  prove every row in 0..=order.size {
-    if roster.is_arrival_due(order, row) and allows_arrival(row, order, roster, limit) {
-      stretches[roster.stretch_at(order, row)].has_arrivals(missing)
-    }
-  } by {
-    ready_goes_straight_in(row, order, roster, limit)
-  }
-}
-
-proof fn none_leaves_below_held(stretches: [Stretch], order: [Id], roster: Roster) {
-  require roster.can_list(order), stretches.size == roster.stretch_at(order, order.size) + 1
-  require every row in 0..=order.size { any_covers(stretches, row, order, roster) }
-  claim if stretches[stretches.size - 1].unwanted.size == 0 { leaves_above_held(order, roster) }
-
-  prove every row, id in order {
-    if id >= roster.wanted_size and roster.is_clear(order, row, order.size) {
-      stretches[stretches.size - 1].unwanted.size > 0
-    }
-  }
+    == order[..row].count(id => before.departures.has(id))
+      + order[..row].count(id => leaving.has(id))
+  if is_below { count_members(order[..row], leaving) }
+  prove order[..row].count(id => leaving.has(id)) == if is_below { leaving.size } else { 0 }
 }

@@ -10,6 +10,26 @@ spec fn are_stretches_of(stretches: [Stretch], order: [Id], roster: Roster) -> B
     and every row in 0..=order.size { any_covers(stretches, row, order, roster) }
 }
 
+spec fn list_unwanted(
+  stretches: [Stretch],
+  urgent: [Id],
+  others: [Candidate],
+  order: [Id],
+  roster: Roster,
+) -> Bool {
+  every index, stretch in stretches {
+    stretch.is_within(urgent, others)
+      and are_the_unwanted(
+        stretch.urgent_in(urgent),
+        stretch.others_in(others),
+        index,
+        order.size,
+        order,
+        roster,
+      )
+  }
+}
+
 spec fn are_in_order(stretches: [Stretch]) -> Bool {
   every i, stretch in stretches {
     0 <= stretch.first_gap <= stretch.last_gap <= 1 << 56
@@ -86,6 +106,8 @@ spec fn only_spans_differ(a: [Stretch], b: [Stretch]) -> Bool {
   a.size == b.size and every index, stretch in a {
     stretch.first_gap == b[index].first_gap
       and stretch.last_gap == b[index].last_gap
+      and stretch.first_urgent == b[index].first_urgent
+      and stretch.first_other == b[index].first_other
       and stretch.urgent == b[index].urgent
       and stretch.others == b[index].others
   }
@@ -120,7 +142,7 @@ spec fn Survey.is_marked(self, order: [Id], roster: Roster, limit: Int) -> Bool 
 
 proof fn survey_is_right(survey: Survey, bare: [Stretch], order: [Id], roster: Roster, limit: Int) {
   require roster.can_list(order), are_stretches_of(bare, order, roster)
-  require every index, part in bare { part.lists_unwanted(index, order.size, order, roster) }
+  require list_unwanted(bare, survey.urgent, survey.others, order, roster)
   require only_spans_differ(survey.stretches, bare)
   require may_arrive(survey.missing, order, roster, limit)
   require has_all_missing(survey.missing, roster.wanted_size, order, roster, limit)
@@ -130,11 +152,12 @@ proof fn survey_is_right(survey: Survey, bare: [Stretch], order: [Id], roster: R
 
   prove survey.is_marked(order, roster, limit)
   prove every index, part in survey.stretches {
-    part.lists_unwanted(index, order.size, order, roster)
-      and (roster.urgency is not none or part.urgent.size == 0)
+    part.is_within(survey.urgent, survey.others)
+      and survey.lists_unwanted(index, order, roster)
+      and (roster.urgency is not none or part.urgent == 0)
   } by {
-    prove bare[index].lists_unwanted(index, order.size, order, roster)
-    prove part.urgent.size == 0 or roster.hurries(part.urgent[0])
+    prove survey.lists_unwanted(index, order, roster)
+    prove part.urgent == 0 or roster.hurries(part.urgent_in(survey.urgent)[0])
   }
 
   spans_are_tidy(survey, roster)
