@@ -6,7 +6,7 @@ import ./changes { Changes, choose_changes, holds_above }
 import ./limits { Limits }
 import ./numbering { Id }
 import ./obstacles { has_no_obstacle, has_obstacle, stuck_has_obstacle }
-import ./proofs/hurrying {
+import ./proofs/urgency_in_whole_step {
   exception_hurries_urgent, exception_saves_partners, same_items_hurry_urgent,
 }
 import ./proofs/lists {
