@@ -10,8 +10,7 @@ import ./src/limits
 import ./src/numbering { number, stands_for }
 import ./src/obstacles { find_obstacles }
 import ./src/proofs/items {
-  arrivals_carry_over, blocked_carries_over, newcomers_carry_over, old_obstacles_carry_over,
-  rules_carry_over, urgency_carries_over,
+  Call, blocked_carries_over, newcomers_carry_over, old_obstacles_carry_over, step_carries_over,
 }
 import ./src/proofs/newcomers {
   clear_way_is_not_stuck, has_clear_way, newcomers_only_arrive, way_stays_clear,
@@ -94,27 +93,20 @@ pub fn next_step<T: Key + Copy + Owned>(
 
   numbered = number(current, wanted)
   roster = Roster.of(numbered.items, wanted.size, held, Range { over, under }, urgent)
+  spec call = Call { wanted, held, urgent, limits, items: numbered.items, roster }
   next = advance(numbered.current, roster, limits)
   status: Status<T> = if is_settled(next, roster) {
     :settled
   } else if next == numbered.current {
     found = find_obstacles(next, numbered, roster, limits)
-    proof blocked_carries_over(found, next, current, wanted, held, numbered.items, roster, limits)
+    proof blocked_carries_over(call, found, next, current)
     :blocked(found)
   } else {
     :moving
   }
 
   order = numbered.items_of(next)
-  proof rules_carry_over(
-    numbered.current, next, current, order, wanted, held, numbered.items, roster, limits,
-  )
-  proof arrivals_carry_over(
-    numbered.current, next, current, order, wanted, held, numbered.items, roster, limits,
-  )
-  proof urgency_carries_over(
-    numbered.current, next, current, order, wanted, held, urgent, numbered.items, roster, limits,
-  )
+  proof step_carries_over(call, numbered.current, next, current, order)
   Step { order, status }
 }
 
@@ -178,12 +170,6 @@ pub fn series<T: Key + Copy + Owned>(
     )
   }
 
-  claim if succeeds
-      and is_free(limits, held)
-      and not lacks_room_to_replace(current, wanted, limits, range) {
-    result.ending is :settled
-  }
-
   spec is_unhindered = is_free(limits, held_in(current, held))
     and not lacks_room_to_replace(current, wanted, limits, range)
   spec newcomers_can_wait = lets_newcomers_wait(current, wanted, limits, held, range)
@@ -199,9 +185,8 @@ pub fn series<T: Key + Copy + Owned>(
 
   numbered = number(current, wanted)
   roster = Roster.of(numbered.items, wanted.size, held, Range { over, under }, urgent)
-  proof newcomers_carry_over(
-    numbered.current, current, wanted, held, numbered.items, roster, limits,
-  )
+  spec call = Call { wanted, held, urgent, limits, items: numbered.items, roster }
+  proof newcomers_carry_over(call, numbered.current, current)
   var order = copy numbered.current, orders: List<List<T>> = [copy current]
   while not is_settled(order, roster) {
     // `order` is always the last of `orders`, written as ids.
@@ -217,17 +202,15 @@ pub fn series<T: Key + Copy + Owned>(
 
     decreases (changes_due(order, roster.wanted_size), disorder(order))
 
+    spec last = orders[orders.size - 1]
     next = advance(order, roster, limits)
     proof clear_way_is_not_stuck(order, roster, limits)
     proof newcomers_only_arrive(order, next, roster, roster.wanted_size)
     proof way_stays_clear(order, next, roster, limits)
     if next == order {
       found = find_obstacles(order, numbered, roster, limits)
-      spec last = orders[orders.size - 1]
-      proof blocked_carries_over(found, order, last, wanted, held, numbered.items, roster, limits)
-      proof old_obstacles_carry_over(
-        found, order, numbered.current, current, wanted, held, numbered.items, roster, limits,
-      )
+      proof blocked_carries_over(call, found, order, last)
+      proof old_obstacles_carry_over(call, found, order, numbered.current, current)
 
       // An unhindered list had no obstacle at the start. Without this step, an importer's search is
       // long.
@@ -239,40 +222,7 @@ pub fn series<T: Key + Copy + Owned>(
     }
 
     shown = numbered.items_of(next)
-    proof rules_carry_over(
-      order,
-      next,
-      orders[orders.size - 1],
-      shown,
-      wanted,
-      held,
-      numbered.items,
-      roster,
-      limits,
-    )
-    proof arrivals_carry_over(
-      order,
-      next,
-      orders[orders.size - 1],
-      shown,
-      wanted,
-      held,
-      numbered.items,
-      roster,
-      limits,
-    )
-    proof urgency_carries_over(
-      order,
-      next,
-      orders[orders.size - 1],
-      shown,
-      wanted,
-      held,
-      urgent,
-      numbered.items,
-      roster,
-      limits,
-    )
+    proof step_carries_over(call, order, next, last, shown)
     orders.push(shown)
     order = next
   }

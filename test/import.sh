@@ -56,6 +56,23 @@ fn settles(limits: Limits) -> Bool {
   all.ending is :settled or moves == 0 or changes == 0
 }
 
+// With nothing held, a series settles whatever its range, if it has the changes to replace an item.
+fn is_unblocked(
+  current: [Int],
+  wanted: [Int],
+  limits: Limits,
+  held: [Int],
+  over: reorder.Limit?,
+  under: reorder.Limit?,
+) -> Bool {
+  claim if reorder.is_free(limits, held) and (limits.changes >= 2 or over != 0 or under != 0) {
+    result
+  }
+
+  all = reorder.series(current, wanted, limits, held, over, under) catch _ { return true }
+  all.ending is :settled
+}
+
 fn keeps_its_rows(current: [Int], wanted: [Int]) -> Bool {
   claim if current.size == wanted.size { result }
 
@@ -66,6 +83,7 @@ fn keeps_its_rows(current: [Int], wanted: [Int]) -> Bool {
 
 fn main() -> u8 {
   passed = settles(Limits { moves: 1, changes: 1 })
+    and is_unblocked([1, 2], [3, 1], Limits { moves: 1, changes: 2 }, [], 0, 0)
     and keeps_its_rows([1, 2], [3, 1])
     and check<Int>(1, 2)
     and check<Row>(:header, :entry(1))

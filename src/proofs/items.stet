@@ -17,21 +17,71 @@ import ../rules {
   saves_partners,
 }
 
-pub proof fn rules_carry_over<T: Exact + Equal>(
+// What stays the same for a whole call: the caller's arguments, and their numbered form.
+pub spec data Call<T: Exact> {
+  wanted: List<T>,
+  held: List<T>,
+  urgent: List<T>,
+  limits: Limits,
+  items: List<T>,  // The item that each id stands for.
+  roster: Roster,
+}
+
+// Whether `order` and the roster are the numbered form of `listed` and the caller's arguments.
+pub spec fn Call.is_numbered<T: Exact + Equal>(self, order: [Id], listed: [T]) -> Bool {
+  has_no_repeats(@items)
+    and @wanted.is_prefix_of(@items)
+    and @roster.wanted_size == @wanted.size
+    and @roster.describes(@items, @held)
+    and @roster.marks_urgent(@items, @urgent)
+    and @roster.can_list(order)
+    and stands_for(order, listed, @items)
+}
+
+// `from` and `to` are the ids of `before` and `after`.
+pub proof fn step_carries_over<T: Equal + Owned>(
+  call: Call<T>,
   from: [Id],
   to: [Id],
   before: [T],
   after: [T],
-  wanted: [T],
-  held: [T],
-  items: [T],
-  roster: Roster,
-  limits: Limits,
 ) {
-  require has_no_repeats(items), wanted.is_prefix_of(items)
-  require roster.wanted_size == wanted.size, roster.describes(items, held)
-  require stands_for(from, before, items), stands_for(to, after, items)
-  require roster.can_list(to), is_allowed_step(from, to, roster, limits)
+  spec (wanted, held, limits, roster) = (call.wanted, call.held, call.limits, call.roster)
+
+  require call.is_numbered(from, before), call.is_numbered(to, after)
+  require is_allowed_step(from, to, roster, limits), roster.arrives_out_of_the_way(from, to)
+  require roster.seats_newcomers(from, to)
+    or (is_stuck(from, roster, limits) and has_no_obstacle(from, roster, limits))
+  require roster.hurries_urgent(from, to, limits.changes),
+    roster.saves_partners(from, to, limits.changes)
+
+  claim limits_moves(before, after, held, limits.moves)
+  claim keeps_held_rows(before, after, held)
+  claim keeps_right_pairs(before, after, wanted)
+  claim limits_changes(before, after, wanted, held, limits.changes)
+  claim arrives_out_of_the_way(before, after, wanted, held)
+  claim seats_newcomers(before, after, wanted, limits, held, roster.range)
+  claim hurries_urgent(before, after, wanted, limits, held, roster.range, call.urgent)
+  claim saves_partners(before, after, wanted, limits, held, roster.range, call.urgent)
+
+  rules_carry_over(call, from, to, before, after)
+  arrivals_carry_over(call, from, to, before, after)
+  urgency_carries_over(call, from, to, before, after)
+  partners_carry_over(call, from, to, before, after)
+}
+
+proof fn rules_carry_over<T: Exact + Equal>(
+  call: Call<T>,
+  from: [Id],
+  to: [Id],
+  before: [T],
+  after: [T],
+) {
+  spec (wanted, held, limits, items) = (call.wanted, call.held, call.limits, call.items)
+
+  require call.is_numbered(from, before), call.is_numbered(to, after)
+  require is_allowed_step(from, to, call.roster, limits)
+
   claim limits_moves(before, after, held, limits.moves)
   claim keeps_held_rows(before, after, held)
   claim keeps_right_pairs(before, after, wanted)
@@ -63,121 +113,111 @@ pub proof fn rules_carry_over<T: Exact + Equal>(
   same_count(from, before, id => not to.has(id), item => not after.has(item))
 }
 
-pub proof fn arrivals_carry_over<T: Equal + Owned>(
+proof fn arrivals_carry_over<T: Equal + Owned>(
+  call: Call<T>,
   from: [Id],
   to: [Id],
   before: [T],
   after: [T],
-  wanted: [T],
-  held: [T],
-  items: [T],
-  roster: Roster,
-  limits: Limits,
 ) {
-  require is_numbered(from, before, wanted, held, items, roster)
-  require is_numbered(to, after, wanted, held, items, roster)
+  spec (limits, roster) = (call.limits, call.roster)
+
+  require call.is_numbered(from, before)
+  require call.is_numbered(to, after)
   require roster.arrives_out_of_the_way(from, to)
   require roster.seats_newcomers(from, to)
     or (is_stuck(from, roster, limits) and has_no_obstacle(from, roster, limits))
-  claim arrives_out_of_the_way(before, after, wanted, held)
-  claim seats_newcomers(before, after, wanted, limits, held, roster.range)
 
-  if not roster.seats_newcomers(from, to) {
-    blocked_carries_over([], from, before, wanted, held, items, roster, limits)
-  }
+  claim arrives_out_of_the_way(before, after, call.wanted, call.held)
+  claim seats_newcomers(before, after, call.wanted, limits, call.held, roster.range)
+
+  if not roster.seats_newcomers(from, to) { blocked_carries_over(call, [], from, before) }
 }
 
-pub proof fn urgency_carries_over<T: Exact + Equal>(
+proof fn urgency_carries_over<T: Exact + Equal>(
+  call: Call<T>,
   from: [Id],
   to: [Id],
   before: [T],
   after: [T],
-  wanted: [T],
-  held: [T],
-  urgent: [T],
-  items: [T],
-  roster: Roster,
-  limits: Limits,
 ) {
-  require is_numbered(from, before, wanted, held, items, roster)
-  require is_numbered(to, after, wanted, held, items, roster)
-  require roster.marks_urgent(items, urgent), roster.hurries_urgent(from, to, limits.changes)
-  require roster.saves_partners(from, to, limits.changes)
-  require every id in to { from.has(id) or id < wanted.size }
-  claim hurries_urgent(before, after, wanted, limits, held, roster.range, urgent)
-  claim saves_partners(before, after, wanted, limits, held, roster.range, urgent)
+  spec (wanted, held, urgent, limits, roster) =
+    (call.wanted, call.held, call.urgent, call.limits, call.roster)
 
-  partners_carry_over(from, to, before, after, wanted, held, urgent, items, roster, limits)
+  require call.is_numbered(from, before)
+  require call.is_numbered(to, after)
+  require roster.hurries_urgent(from, to, limits.changes)
+
+  claim hurries_urgent(before, after, wanted, limits, held, roster.range, urgent)
+
   prove every row, item in before {
     if urgent.has(item) and not wanted.has(item) and not held.has(item) and after.has(item) {
       keeps_its_turn(before, after, held, urgent, row)
         and has_to_stay(before, after, wanted, limits, held, roster.range, urgent, row)
     }
   } by {
-    same_places(from, before, wanted, held, items, roster)
-    same_rows(to, after, items)
-    same_stretches(from, before, wanted, held, items, roster)
+    same_places(call, from, before)
+    same_rows(to, after, call.items)
+    same_stretches(call, from, before)
     prove roster.keeps_its_turn(from, to, row) and roster.has_to_stay(from, to, row, limits.changes)
-    same_urgent_gone(from, to, before, after, wanted, held, urgent, items, roster, row)
-    same_arrivals_made(from, to, before, after, wanted, held, items, roster, row)
+    same_urgent_gone(call, from, to, before, after, row)
+    same_arrivals_made(call, from, to, before, after, row)
   }
 }
 
 proof fn partners_carry_over<T: Exact + Equal>(
+  call: Call<T>,
   from: [Id],
   to: [Id],
   before: [T],
   after: [T],
-  wanted: [T],
-  held: [T],
-  urgent: [T],
-  items: [T],
-  roster: Roster,
-  limits: Limits,
 ) {
-  require is_numbered(from, before, wanted, held, items, roster)
-  require is_numbered(to, after, wanted, held, items, roster)
-  require roster.marks_urgent(items, urgent), roster.saves_partners(from, to, limits.changes)
+  spec (wanted, held, limits, roster) = (call.wanted, call.held, call.limits, call.roster)
+
+  require call.is_numbered(from, before)
+  require call.is_numbered(to, after)
+  require roster.saves_partners(from, to, limits.changes)
   require every id in to { from.has(id) or id < wanted.size }
-  claim saves_partners(before, after, wanted, limits, held, roster.range, urgent)
+
+  claim saves_partners(before, after, wanted, limits, held, roster.range, call.urgent)
 
   if limits.changes >= 2 {
     prove every row, item in before {
-      if urgent.has(item) and not wanted.has(item) and not held.has(item) and after.has(item) {
+      if call.urgent.has(item) and not wanted.has(item) and not held.has(item) and after.has(item) {
         lands_no_lower(before, after, wanted, held, row)
           and if is_clear(before, held, row, before.size) and not is_clear(before, held, 0, row) {
             after.size <= before.size or not is_too_short(before.size, wanted.size, roster.range)
           }
       }
     } by {
-      same_stretches(from, before, wanted, held, items, roster)
+      same_stretches(call, from, before)
       prove roster.hurries(from[row]) and roster.may_leave(from, from[row]) and to.has(from[row])
-      same_landings(from, to, before, after, wanted, held, items, roster, row)
+      same_landings(call, from, to, before, after, row)
     }
   }
 }
 
 proof fn same_landings<T: Exact + Equal>(
+  call: Call<T>,
   from: [Id],
   to: [Id],
   before: [T],
   after: [T],
-  wanted: [T],
-  held: [T],
-  items: [T],
-  roster: Roster,
   row: Int,
 ) {
-  require is_numbered(from, before, wanted, held, items, roster), stands_for(to, after, items)
+  spec (wanted, held, roster) = (call.wanted, call.held, call.roster)
+
+  require call.is_numbered(from, before), stands_for(to, after, call.items)
   require 0 <= row < from.size
   require every at, id in to {
     from.has(id) or roster.may_land(from, id, roster.stretch_at(from, at), row)
   }
 
   require every id in to { from.has(id) or id < wanted.size }
+
   claim lands_no_lower(before, after, wanted, held, row)
 
-  same_stretches(from, before, wanted, held, items, roster)
+  same_stretches(call, from, before)
   prove every place in 0..=from.size {
     every at, item in after {
       if is_clear(before, held, min(place, row), max(place, row))
@@ -186,24 +226,20 @@ proof fn same_landings<T: Exact + Equal>(
       }
     }
   } by {
-    same_arrival(from, before, wanted, held, items, roster, place)
+    same_arrival(call, from, before, place)
     prove roster.is_due_at(from, to[at], place)
     counts_grow(from, roster, row, min(at, from.size))
   }
 }
 
-proof fn same_stretches<T: Exact + Equal>(
-  order: [Id],
-  listed: [T],
-  wanted: [T],
-  held: [T],
-  items: [T],
-  roster: Roster,
-) {
-  require is_numbered(order, listed, wanted, held, items, roster)
+proof fn same_stretches<T: Exact + Equal>(call: Call<T>, order: [Id], listed: [T]) {
+  spec roster = call.roster
+
+  require call.is_numbered(order, listed)
+
   claim every to in 0..=order.size {
     every from in 0..=to {
-      is_clear(listed, held, from, to)
+      is_clear(listed, call.held, from, to)
         == (roster.stretch_at(order, from) == roster.stretch_at(order, to))
     }
   } by {
@@ -212,19 +248,17 @@ proof fn same_stretches<T: Exact + Equal>(
 }
 
 proof fn same_urgent_gone<T: Exact + Equal>(
+  call: Call<T>,
   from: [Id],
   to: [Id],
   before: [T],
   after: [T],
-  wanted: [T],
-  held: [T],
-  urgent: [T],
-  items: [T],
-  roster: Roster,
   row: Int,
 ) {
-  require is_numbered(from, before, wanted, held, items, roster), stands_for(to, after, items)
-  require roster.marks_urgent(items, urgent), 0 <= row < from.size
+  spec (held, urgent, roster) = (call.held, call.urgent, call.roster)
+
+  require call.is_numbered(from, before), stands_for(to, after, call.items)
+  require 0 <= row < from.size
 
   spec last = roster.stretch_at(from, from.size)
   claim urgent_gone(before, after, held, urgent, row, true)
@@ -232,8 +266,8 @@ proof fn same_urgent_gone<T: Exact + Equal>(
   claim urgent_gone(before, after, held, urgent, row, false)
     == roster.urgent_gone(from, to, row, last, last + 1)
 
-  same_rows(to, after, items)
-  same_stretches(from, before, wanted, held, items, roster)
+  same_rows(to, after, call.items)
+  same_stretches(call, from, before)
   prove every at, id in from {
     row_of(from, id) == at
       and row_of(before, before[at]) == at
@@ -266,65 +300,45 @@ proof fn same_urgent_gone<T: Exact + Equal>(
 }
 
 proof fn same_arrivals_made<T: Exact + Equal>(
+  call: Call<T>,
   from: [Id],
   to: [Id],
   before: [T],
   after: [T],
-  wanted: [T],
-  held: [T],
-  items: [T],
-  roster: Roster,
   row: Int,
 ) {
-  require is_numbered(from, before, wanted, held, items, roster), stands_for(to, after, items)
+  spec wanted = call.wanted
+
+  require call.is_numbered(from, before), stands_for(to, after, call.items)
   require 0 <= row < from.size
-  claim if roster.brings_in_all_due(from, to, row) {
-    brings_in_all_due(before, after, wanted, held, row)
+
+  claim if call.roster.brings_in_all_due(from, to, row) {
+    brings_in_all_due(before, after, wanted, call.held, row)
   }
 
-  same_stretches(from, before, wanted, held, items, roster)
+  same_stretches(call, from, before)
   prove every place in 0..=from.size {
     every id, item in wanted {
-      if is_due_at(before, wanted, held, item, place) { roster.is_due_at(from, id, place) }
+      if is_due_at(before, wanted, call.held, item, place) {
+        call.roster.is_due_at(from, id, place)
+      }
     }
   } by {
-    same_arrival(from, before, wanted, held, items, roster, place)
+    same_arrival(call, from, before, place)
   }
 }
 
-// Whether `order` and `roster` are the numbered form of `listed`, `wanted` and `held`.
-spec fn is_numbered<T: Exact + Equal>(
-  order: [Id],
-  listed: [T],
-  wanted: [T],
-  held: [T],
-  items: [T],
-  roster: Roster,
-) -> Bool {
-  has_no_repeats(items)
-    and wanted.is_prefix_of(items)
-    and roster.wanted_size == wanted.size
-    and roster.describes(items, held)
-    and roster.can_list(order)
-    and stands_for(order, listed, items)
-}
+proof fn stuck_carries_over<T: Exact + Equal>(call: Call<T>, order: [Id], listed: [T]) {
+  spec (wanted, held, limits, roster) = (call.wanted, call.held, call.limits, call.roster)
 
-proof fn stuck_carries_over<T: Exact + Equal>(
-  order: [Id],
-  listed: [T],
-  wanted: [T],
-  held: [T],
-  items: [T],
-  roster: Roster,
-  limits: Limits,
-) {
-  require is_numbered(order, listed, wanted, held, items, roster), is_stuck(order, roster, limits)
+  require call.is_numbered(order, listed), is_stuck(order, roster, limits)
+
   claim nothing_can_move(listed, wanted, limits, held, roster.range)
 
   prove every row in 0..=order.size {
     if is_arrival_due(listed, wanted, held, row) { roster.is_arrival_due(order, row) }
   } by {
-    same_arrival(order, listed, wanted, held, items, roster, row)
+    same_arrival(call, order, listed, row)
   }
 
   prove every to in 0..=order.size {
@@ -340,43 +354,36 @@ proof fn stuck_carries_over<T: Exact + Equal>(
 }
 
 pub proof fn blocked_carries_over<T: Equal + Owned>(
+  call: Call<T>,
   obstacles: [Obstacle<T>],
   order: [Id],
   listed: [T],
-  wanted: [T],
-  held: [T],
-  items: [T],
-  roster: Roster,
-  limits: Limits,
 ) {
-  require is_numbered(order, listed, wanted, held, items, roster)
-  require lists_obstacles(obstacles, order, items, roster, limits), is_stuck(order, roster, limits)
-  claim nothing_can_move(listed, wanted, limits, held, roster.range)
-  claim are_the_obstacles(obstacles, listed, wanted, limits, held, roster.range)
+  spec (limits, roster) = (call.limits, call.roster)
 
-  stuck_carries_over(order, listed, wanted, held, items, roster, limits)
-  same_places(order, listed, wanted, held, items, roster)
-  same_rows(order, listed, items)
-  prove every row, item in listed {
-    (held.has(item) and is_in_the_way(listed, wanted, item, limits.changes))
-      == is_held_in_the_way(order, row, roster, limits)
-  } by {
-    same_obstacle(order, listed, wanted, held, items, roster, limits, row)
-  }
+  require call.is_numbered(order, listed)
+  require lists_obstacles(obstacles, order, call.items, roster, limits),
+    is_stuck(order, roster, limits)
+
+  claim nothing_can_move(listed, call.wanted, limits, call.held, roster.range)
+  claim are_the_obstacles(obstacles, listed, call.wanted, limits, call.held, roster.range)
+
+  stuck_carries_over(call, order, listed)
+  same_places(call, order, listed)
+  same_rows(order, listed, call.items)
+  same_obstacles(call, order, listed)
 }
 
-pub proof fn newcomers_carry_over<T: Exact + Equal>(
-  order: [Id],
-  listed: [T],
-  wanted: [T],
-  held: [T],
-  items: [T],
-  roster: Roster,
-  limits: Limits,
-) {
-  require is_numbered(order, listed, wanted, held, items, roster)
-  claim if has_one_newcomer_at_most(listed, wanted, held) { roster.has_one_newcomer_at_most(order) }
-  claim if lets_newcomers_wait(listed, wanted, limits, held, roster.range) {
+pub proof fn newcomers_carry_over<T: Exact + Equal>(call: Call<T>, order: [Id], listed: [T]) {
+  spec (wanted, limits, roster) = (call.wanted, call.limits, call.roster)
+
+  require call.is_numbered(order, listed)
+
+  claim if has_one_newcomer_at_most(listed, wanted, call.held) {
+    roster.has_one_newcomer_at_most(order)
+  }
+
+  claim if lets_newcomers_wait(listed, wanted, limits, call.held, roster.range) {
     roster.spares_newcomers(order) or roster.suits_lone_newcomer(order, limits.changes)
   }
 
@@ -386,80 +393,72 @@ pub proof fn newcomers_carry_over<T: Exact + Equal>(
 
 // What's in the way of `order` was in the way of `start`, which is the numbered form of `listed`.
 pub proof fn old_obstacles_carry_over<T: Equal + Owned>(
+  call: Call<T>,
   obstacles: [Obstacle<T>],
   order: [Id],
   start: [Id],
   listed: [T],
-  wanted: [T],
-  held: [T],
-  items: [T],
-  roster: Roster,
-  limits: Limits,
 ) {
-  require is_numbered(start, listed, wanted, held, items, roster)
-  require lists_obstacles(obstacles, order, items, roster, limits)
+  spec (limits, roster) = (call.limits, call.roster)
+
+  require call.is_numbered(start, listed)
+  require lists_obstacles(obstacles, order, call.items, roster, limits)
+
   claim if makes_no_obstacle(start, order, roster, limits) {
     every obstacle in obstacles {
-      is_obstacle(obstacle, listed, wanted, limits, held, roster.range)
+      is_obstacle(obstacle, listed, call.wanted, limits, call.held, roster.range)
     }
   }
 
-  same_places(start, listed, wanted, held, items, roster)
-  prove every row, item in listed {
-    (held.has(item) and is_in_the_way(listed, wanted, item, limits.changes))
-      == is_held_in_the_way(start, row, roster, limits)
+  same_places(call, start, listed)
+  same_obstacles(call, start, listed)
+}
+
+proof fn same_obstacles<T: Exact + Equal>(call: Call<T>, order: [Id], listed: [T]) {
+  require call.is_numbered(order, listed)
+  claim every row, item in listed {
+    (call.held.has(item) and is_in_the_way(listed, call.wanted, item, call.limits.changes))
+      == is_held_in_the_way(order, row, call.roster, call.limits)
   } by {
-    same_obstacle(start, listed, wanted, held, items, roster, limits, row)
+    same_obstacle(call, order, listed, row)
   }
 }
 
-proof fn same_obstacle<T: Exact + Equal>(
-  order: [Id],
-  listed: [T],
-  wanted: [T],
-  held: [T],
-  items: [T],
-  roster: Roster,
-  limits: Limits,
-  row: Int,
-) {
-  require is_numbered(order, listed, wanted, held, items, roster), 0 <= row < order.size
-  claim (held.has(listed[row]) and is_in_the_way(listed, wanted, listed[row], limits.changes))
-    == is_held_in_the_way(order, row, roster, limits)
+proof fn same_obstacle<T: Exact + Equal>(call: Call<T>, order: [Id], listed: [T], row: Int) {
+  require call.is_numbered(order, listed), 0 <= row < order.size
+  claim (call.held.has(listed[row])
+      and is_in_the_way(listed, call.wanted, listed[row], call.limits.changes))
+    == is_held_in_the_way(order, row, call.roster, call.limits)
 }
 
-proof fn same_places<T: Exact + Equal>(
-  order: [Id],
-  listed: [T],
-  wanted: [T],
-  held: [T],
-  items: [T],
-  roster: Roster,
-) {
-  require is_numbered(order, listed, wanted, held, items, roster)
+proof fn same_places<T: Exact + Equal>(call: Call<T>, order: [Id], listed: [T]) {
+  spec wanted = call.wanted
+
+  require call.is_numbered(order, listed)
+
   claim every row, id in order {
     row_of(wanted, listed[row]) == (if id < wanted.size { id } else { -1 })
       and wanted.has(listed[row]) == (id < wanted.size)
-      and held.has(listed[row]) == roster.holds(id)
+      and call.held.has(listed[row]) == call.roster.holds(id)
   }
 }
 
-proof fn same_arrival<T: Exact + Equal>(
-  order: [Id],
-  listed: [T],
-  wanted: [T],
-  held: [T],
-  items: [T],
-  roster: Roster,
-  row: Int,
-) {
-  require is_numbered(order, listed, wanted, held, items, roster), 0 <= row <= order.size
+proof fn same_arrival<T: Exact + Equal>(call: Call<T>, order: [Id], listed: [T], row: Int) {
+  spec wanted = call.wanted
+
+  require call.is_numbered(order, listed), 0 <= row <= order.size
+
   claim every id, item in wanted {
-    if is_due_at(listed, wanted, held, item, row) { roster.is_due_at(order, id, row) }
+    if is_due_at(listed, wanted, call.held, item, row) { call.roster.is_due_at(order, id, row) }
   }
 
   // The row is in the same gap either way.
-  same_count(order[..row], listed[..row], id => id < roster.wanted_size, other => wanted.has(other))
+  same_count(
+    order[..row],
+    listed[..row],
+    id => id < call.roster.wanted_size,
+    other => wanted.has(other),
+  )
 
   // So is each missing item.
   prove every id, item in wanted {
