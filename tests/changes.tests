@@ -2,6 +2,7 @@
 // go. The held items divide a list into stretches, which are numbered from the top.
 
 import reorder { Limits, next_step }
+import ./orders { row_in }
 import ./worlds { World, busy_world, holding_newcomers, random_world, small_worlds }
 
 test "the right changes are made in every world of four items" {
@@ -20,7 +21,7 @@ test "the right changes are made in larger worlds" (seed: u64) {
 fn check_step(world: World) {
   before = world.current
   after = next_step(before, world.wanted, world.limits, world.held).order
-  last = before.count(item => world.held.has(item))
+  last = world.holds_in(before)
   newcomers_wait = not is_held_up_by_newcomers_alone(world)
   var made = 0  // How many changes were made in the stretches so far.
   for stretch in 0..=last {
@@ -33,7 +34,9 @@ fn check_step(world: World) {
     missing = world.wanted.filter(item => {
       not before.has(item)
         and belongs_in(world, item, stretch)
-        and not (newcomers_wait and world.held.has(item) and not is_ready_in(world, item, stretch))
+        and not (newcomers_wait
+          and world.is_held_newcomer(item)
+          and not is_ready_in(world, item, stretch))
         and not (after.has(item) and held_above(world, after, item) < stretch)
     })
 
@@ -57,42 +60,38 @@ fn check_step(world: World) {
   }
 }
 
-// Only the items that were listed before the step are held during it.
-fn is_held(world: World, item: Int) -> Bool { world.held.has(item) and world.current.has(item) }
+fn above(order: [Int], item: Int) -> [Int] { order[..row_in(order, item)] }
 
-fn above(order: [Int], item: Int) -> [Int] { order[..order.find(item) else panic("it's listed")] }
-
-fn held_above(world: World, order: [Int], item: Int) -> Int {
-  above(order, item).count(other => is_held(world, other))
-}
+fn held_above(world: World, order: [Int], item: Int) -> Int { world.holds_in(above(order, item)) }
 
 fn survivors_above(world: World, order: [Int], item: Int) -> Int {
   above(order, item).count(other => world.current.has(other) and world.wanted.has(other))
 }
 
 fn stretch_of(world: World, order: [Int], stretch: Int) -> List<Int> {
-  order.filter(item => not is_held(world, item) and held_above(world, order, item) == stretch)
+  order.filter(item => not world.holds(item) and held_above(world, order, item) == stretch)
 }
 
 // Whether the item's wanted row is in this stretch, and has just the right items above it.
 fn is_ready_in(world: World, item: Int, stretch: Int) -> Bool {
   better = above(world.wanted, item)
   world.current.first_items(better.size).sorted() == better.sorted()
-    and better.count(other => is_held(world, other)) == stretch
+    and world.holds_in(better) == stretch
 }
 
 // Whether nothing is in the way, and all that's left to do is for held newcomers that aren't ready
 // to replace items above a held one.
 fn is_held_up_by_newcomers_alone(world: World) -> Bool {
   (current, wanted) = (world.current, world.wanted)
-  last = current.count(item => world.held.has(item))
+  last = world.holds_in(current)
   world.limits.changes >= 2
     and current.filter(item => wanted.has(item)) == wanted.filter(item => current.has(item))
-    and current.all(item => not is_held(world, item) or current.find(item) == wanted.find(item))
+    and current.all(item => not world.holds(item) or current.find(item) == wanted.find(item))
     and current.all(item => wanted.has(item) or held_above(world, current, item) < last)
     and wanted.all(item => {
       current.has(item)
-        or (world.held.has(item) and not is_ready_in(world, item, held_above(world, wanted, item)))
+        or (world.is_held_newcomer(item)
+          and not is_ready_in(world, item, held_above(world, wanted, item)))
     })
 }
 
@@ -100,7 +99,7 @@ fn is_held_up_by_newcomers_alone(world: World) -> Bool {
 fn belongs_in(world: World, item: Int, stretch: Int) -> Bool {
   depth = survivors_above(world, world.wanted, item)
   List.filled_by(world.current.size + 1, row => row).any(row => {
-    world.current[..row].count(other => is_held(world, other)) == stretch
+    world.holds_in(world.current[..row]) == stretch
       and world.current[..row].count(other => world.wanted.has(other)) == depth
   })
 }

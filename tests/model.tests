@@ -3,10 +3,10 @@
 // package.
 
 import reorder { Limit, Limits, Obstacle, Status }
+import ./orders { is_above, row_in, subsets }
 import ./worlds {
-  World, busy_world, lets_newcomers_wait, holding_newcomers, in_a_range, random_world,
-  replacement_worlds, series_of, small_worlds, small_worlds_in_range, step_of, urgent_worlds,
-  with_each_urgent,
+  World, busy_world, new_items, holding_newcomers, in_a_range, random_world, replacement_worlds,
+  series_of, small_worlds, small_worlds_in_range, step_of, urgent_worlds, with_each_urgent,
 }
 
 test "a step agrees with the plain version in every world of four items" {
@@ -57,7 +57,7 @@ test "each step of a larger world with urgent items agrees with the plain versio
 test "a step agrees with the plain version in every list of four with arrivals and urgent items" {
   limits = Limits { moves: 1, changes: each(1..=5) }
   (over, under): (Limit?, Limit?) = each((none, none), (none, 0), (0, 0), (0, 1))
-  newcomers: List<Int> = each([], [-3], [-2], [-3, -2])
+  newcomers = each(subsets(new_items[..2]))
   for world in replacement_worlds(each(1..=4), limits, under) {
     _ = compare(World { ..world, over, held: world.held + newcomers })
   }
@@ -71,7 +71,7 @@ fn compare_each_step(start: World) {
 test "no series of four items makes an obstacle of its own" {
   limits = Limits { moves: each(0..=2), changes: each(0..=3) }
   for world in small_worlds(each(0..=4), limits) {
-    if world.held.count(item => world.is_newcomer(item)) <= 1 { check_ending(world) }
+    if world.held_newcomers().size <= 1 { check_ending(world) }
   }
 }
 
@@ -79,7 +79,7 @@ test "no series of four items makes an obstacle of its own" {
 test "a series never makes an obstacle of its own" (seed: u64) {
   for offset in 0..10 {
     for world in [random_world(seed +% u64(offset)), busy_world(seed +% u64(offset))] {
-      held = world.held.filter(item => world.current.has(item))
+      held = world.held_and_listed()
       check_ending(World { ..world, held })
       for item in world.wanted.filter(item => not world.current.has(item)) {
         check_ending(World { ..world, held: held + [item] })
@@ -91,16 +91,16 @@ test "a series never makes an obstacle of its own" (seed: u64) {
 test "no series of four items with a range makes an obstacle, if a held newcomer has room" {
   limits = Limits { moves: each(0, 1), changes: each(1, 2) }
   for world in small_worlds_in_range(each(0..=4), limits, each(0, 1), each(0, 1)) {
-    newcomers = world.held.count(item => world.is_newcomer(item))
-    if newcomers <= 1 and lets_newcomers_wait(world) { check_ending(world) }
+    newcomers = world.held_newcomers().size
+    if newcomers <= 1 and world.lets_newcomers_wait() { check_ending(world) }
   }
 }
 
 test "urgent items make no obstacle, if a held newcomer has room" (seed: u64) {
   for offset in 0..10 {
     for world in urgent_worlds(seed +% u64(offset)) {
-      newcomers = world.wanted.count(item => world.is_newcomer(item))
-      if newcomers <= 1 and lets_newcomers_wait(world) { check_ending(world) }
+      newcomers = world.held_newcomers().size
+      if newcomers <= 1 and world.lets_newcomers_wait() { check_ending(world) }
     }
   }
 }
@@ -127,20 +127,6 @@ fn compare(world: World) -> List<Int>? {
   expect step.status == status
   if status is :moving { order } else { none }
 }
-
-fn row_in(order: [Int], item: Int) -> Size { order.find(item) else panic("it's listed") }
-
-fn is_above(order: [Int], a: Int, b: Int) -> Bool {
-  order.find(a) is some(row_a) and order.find(b) is some(row_b) and row_a < row_b
-}
-
-fn World.holds(self, item: Int) -> Bool { @held.has(item) and @current.has(item) }
-
-fn World.is_newcomer(self, item: Int) -> Bool {
-  @held.has(item) and @wanted.has(item) and not @current.has(item)
-}
-
-fn World.holds_in(self, items: [Int]) -> Int { items.count(item => @holds(item)) }
 
 fn World.survivors_in(self, items: [Int]) -> Int {
   items.count(item => @current.has(item) and @wanted.has(item))
@@ -286,7 +272,7 @@ fn is_in_range(world: World, changes: [Change]) -> Bool {
 fn has_to_wait(world: World, arrival: Change) -> Bool {
   row = row_in(world.wanted, arrival.item)
   above = world.current.first_items(row)
-  world.is_newcomer(arrival.item)
+  world.is_held_newcomer(arrival.item)
     and (above.sorted() != world.wanted[..row].sorted() or world.holds_in(above) != arrival.holds)
 }
 

@@ -1,10 +1,10 @@
 // Tries the rules in NOTES.md, as a user would see them, on every step of many series.
 
-import random
 import reorder { Limits, Obstacle, next_step, series }
+import ./orders { is_above, passed_by }
 import ./worlds {
-  World, busy_world, lets_newcomers_wait, holding_newcomers, in_a_range, random_world, series_of,
-  small_worlds, small_worlds_in_range, step_of, urgent_worlds,
+  World, busy_world, holding_newcomers, in_a_range, random_world, series_of, small_worlds,
+  small_worlds_in_range, step_of, top_20, urgent_worlds,
 }
 
 test "the rules hold in every world of four items" {
@@ -52,12 +52,9 @@ test "the rules hold in larger worlds with urgent items" (seed: u64) {
 }
 
 test "a top 20 shows 20 rows all the way to the next one" {
-  var rng = random.new(20), players = List.filled_by(30, player => player)
   limits = Limits { moves: 2, changes: each(2, 3) }
-  for _ in 0..1000 {
-    current = copy players[..20]
-    rng.shuffle(edit players)
-    all = series(current, players[..20], limits, over: 0, under: 0)
+  for seed in 0..1000 {
+    all = series_of(top_20(seed, limits, range: 0))
     expect all.ending is :settled and all.orders.all(order => order.size == 20)
   }
 }
@@ -80,11 +77,10 @@ fn check_series(world: World) {
 
   last = all.orders[all.orders.size - 1]
   expect (all.ending is :settled) == (last == world.wanted)
-  is_any_held = world.current.any(item => world.held.has(item))
-  if not is_any_held and world.limits.moves > 0 and world.limits.changes > 0 {
+  if world.held_and_listed().is_empty() and world.limits.moves > 0 and world.limits.changes > 0 {
     if has_no_room_to_replace(world) {
       expect all.ending == :blocked([:no_room_to_replace])
-    } else if lets_newcomers_wait(world) {
+    } else if world.lets_newcomers_wait() {
       expect last == world.wanted
     }
   }
@@ -103,17 +99,6 @@ fn has_no_room_to_replace(world: World) -> Bool {
     and world.limits.changes < 2
     and not current.has_all(wanted)
     and not wanted.has_all(current)
-}
-
-fn is_above(order: [Int], a: Int, b: Int) -> Bool {
-  order.find(a) is some(row_a) and order.find(b) is some(row_b) and row_a < row_b
-}
-
-fn passed_by(item: Int, before: [Int], after: [Int]) -> List<Int> {
-  before.filter(other => {
-    (is_above(before, item, other) and is_above(after, other, item))
-      or (is_above(before, other, item) and is_above(after, item, other))
-  })
 }
 
 fn check_moves(world: World, before: [Int], after: [Int]) {
@@ -202,7 +187,7 @@ fn check_obstacles(world: World, obstacles: [Obstacle<Int>]) {
 
   expect settles(World {
     ..world,
-    held: world.held.filter(item => world.current.has(item) and not obstacles.has(:held(item))),
+    held: world.held_and_listed().filter(item => not obstacles.has(:held(item))),
     limits: Limits {
       moves: if obstacles.has(:no_moves_allowed) { 1 } else { world.limits.moves },
       changes: if obstacles.has(:no_changes_allowed) { 1 } else { world.limits.changes },

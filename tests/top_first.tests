@@ -1,36 +1,24 @@
 // Tries the rule that the top of the list is settled first.
 
 import reorder { Limits, next_step, series }
-import ./worlds { busy_world, permutations, random_world }
-
-// The helpers take the row of each item. The wanted order is 0, 1, 2 and so on, and any items after
-// those are waiting to leave.
-fn rows_of(order: [Int]) -> List<Int> {
-  List.filled_by(order.size, item => order.find(item) else panic("every item is listed"))
-}
-
-fn passed_by(item: Int, before: [Int], after: [Int]) -> List<Int> {
-  others = List.filled_by(before.size, other => other)
-  others.filter(other => (before[item] < before[other]) != (after[item] < after[other]))
-}
+import ./orders { is_above, passed_by, permutations, row_in }
+import ./worlds { busy_world, random_world }
 
 // A wanted item may rise past one that's wanted below it. It may only rise past one that's waiting
-// to leave if that's on its way to such an item.
-fn may_rise_past(item: Int, other: Int, rows: [Int], wanted: [Int], held: [Int]) -> Bool {
-  if wanted.has(other) { return item < other }
-  wanted.any(target => {
-    item < target
-      and rows[target] < rows[other]
-      and not held.any(each => each < rows.size and rows[target] <= rows[each] < rows[other])
-  })
+// to leave if that's on its way to such an item, with no held item in between.
+fn may_rise_past(item: Int, other: Int, order: [Int], wanted: [Int], held: [Int]) -> Bool {
+  if wanted.has(other) { return is_above(wanted, item, other) }
+  above = order[..row_in(order, other)]
+  top = above.find_last_where(each => held.has(each)).map(row => row + 1) else 0
+  above[top..].any(target => is_above(wanted, item, target))
 }
 
 fn is_allowed(before: [Int], after: [Int], wanted: [Int], moves: Int, held: [Int]) -> Bool {
-  for item in 0..before.size {
+  for item in before {
     passed = passed_by(item, before, after)
     if passed.size > if held.has(item) { 0 } else { moves } { return false }
     for other in passed {
-      if before[other] < before[item] and not may_rise_past(item, other, before, wanted, held) {
+      if is_above(before, other, item) and not may_rise_past(item, other, before, wanted, held) {
         return false
       }
     }
@@ -46,14 +34,12 @@ test "no item could have ended up higher, without changing the moves of one that
   moves = each(1..=4)
   held = [each(0..=5)]  // There's no item 5, so that one holds nothing.
   orders = permutations(items)
-  all_rows = orders.map(rows_of)
-  for current in orders {
-    before = rows_of(current)
-    after = rows_of(next_step(current, wanted, Limits { moves, changes: 0 }, held).order)
-    var rivals = all_rows.filter(rival => is_allowed(before, rival, wanted, moves, held))
+  for before in orders {
+    after = next_step(before, wanted, Limits { moves, changes: 0 }, held).order
+    var rivals = orders.filter(rival => is_allowed(before, rival, wanted, moves, held))
     expect rivals.has(after)
     for item in wanted {
-      expect rivals.all(rival => rival[item] >= after[item])
+      expect rivals.all(rival => row_in(rival, item) >= row_in(after, item))
       rivals.retain(rival => passed_by(item, before, rival) == passed_by(item, before, after))
     }
   }

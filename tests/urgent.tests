@@ -1,20 +1,13 @@
 // Tries the rules on urgent items, as a user would see them.
 
-import random
 import reorder { Limit, Limits, next_step }
-import ./worlds { World, replacement_worlds, series_of, step_of, urgent_worlds }
+import ./worlds { World, replacement_worlds, series_of, step_of, top_20, urgent_worlds }
 
 test "an item that's withdrawn from a busy top 20 is gone after one step" {
-  var rng = random.new(20), players = List.filled_by(30, player => player)
-  limits = Limits { moves: 2, changes: 2 }
   range: Limit? = each(none, 0)
-  for _ in 0..1000 {
-    current = copy players[..20]
-    spam = current[rng.below(20)]
-    rng.shuffle(edit players)
-    wanted = players.filter(player => player != spam).first_items(20).list()
-    step = next_step(current, wanted, limits, over: range, under: range, urgent: [spam])
-    expect not step.order.has(spam)
+  for seed in 0..1000 {
+    world = top_20(seed, Limits { moves: 2, changes: 2 }, range, withdrawn: 1)
+    expect not step_of(world).order.has(world.urgent[0])
   }
 }
 
@@ -44,7 +37,7 @@ test "an urgent item leaves as soon as it would if no lower item were urgent" (s
 // If it can leave in a step at all, it can do so first, with a partner at most.
 test "a lone urgent item leaves if it would with no limit on changes" (seed: u64) {
   for world in urgent_worlds(seed) {
-    if world.wanted.any(item => world.held.has(item) and not world.current.has(item)) { continue }
+    if not world.held_newcomers().is_empty() { continue }
     limits = Limits { ..world.limits, changes: Int.max_value() }
     unlimited = step_of(World { ..world, limits, urgent: [] }).order
     for item in world.current.filter(item => not unlimited.has(item)) {
@@ -64,23 +57,16 @@ test "the limit on changes doesn't decide which urgent items go, in any list of 
 test "the limit on changes doesn't decide which urgent items go, in larger worlds" (seed: u64) {
   for offset in 0..5 {
     for world in urgent_worlds(seed +% u64(offset)) {
-      check_any_limit(World { ..world, held: world.held.filter(item => world.current.has(item)) })
+      check_any_limit(World { ..world, held: world.held_and_listed() })
     }
   }
 }
 
 test "the limit on changes doesn't decide which urgent items leave a top 20" {
-  var rng = random.new(20), players = List.filled_by(30, player => player)
   limits = Limits { moves: 1, changes: 2 }
   range: Limit? = each(none, 0)
-  for _ in 0..2000 {
-    current = copy players[..20]
-    rng.shuffle(edit players)
-    listed = players.filter(player => current.has(player))
-    (held, urgent) = (listed[..1], listed[1..3 + rng.below(2)])
-    rng.shuffle(edit players)
-    wanted = players.filter(player => not urgent.has(player)).first_items(20)
-    check_any_limit(World { current, wanted, limits, held, over: range, under: range, urgent })
+  for seed in 0..2000 {
+    check_any_limit(top_20(seed, limits, range, held: 1, withdrawn: 2 + seed % 2))
   }
 }
 

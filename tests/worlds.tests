@@ -2,6 +2,7 @@
 
 import random
 import reorder { Limit, Limits, Series, Step, next_step, series }
+import ./orders { permutations, subsets }
 
 pub data World {
   current: List<Int>,
@@ -13,6 +14,25 @@ pub data World {
   urgent: List<Int> = [],
 }
 
+// Only the items that are listed before a step are held during it.
+pub fn World.holds(self, item: Int) -> Bool { @held.has(item) and @current.has(item) }
+
+pub fn World.holds_in(self, items: [Int]) -> Int { items.count(item => @holds(item)) }
+
+pub fn World.is_held_newcomer(self, item: Int) -> Bool {
+  @held.has(item) and @wanted.has(item) and not @current.has(item)
+}
+
+pub fn World.held_and_listed(self) -> List<Int> { @held.filter(item => @holds(item)) }
+
+pub fn World.held_newcomers(self) -> List<Int> { @wanted.filter(item => @is_held_newcomer(item)) }
+
+// Whether the range lets the held newcomers wait for their rows, as README.md describes.
+pub fn World.lets_newcomers_wait(self) -> Bool {
+  newcomers = @held_newcomers().size
+  (@under else newcomers) >= newcomers or (newcomers == 1 and @limits.changes >= 2)
+}
+
 pub fn step_of(world: World) -> Step<Int> {
   World { current, wanted, limits, held, over, under, urgent } = world
   next_step(current, wanted, limits, held, over, under, urgent)
@@ -21,18 +41,6 @@ pub fn step_of(world: World) -> Step<Int> {
 pub fn series_of(world: World) -> Series<Int> {
   World { current, wanted, limits, held, over, under, urgent } = world
   series(current, wanted, limits, held, over, under, urgent)
-}
-
-// Every order of exactly these items.
-pub fn permutations(items: [Int]) -> List<List<Int>> {
-  if items.is_empty() { return [[]] }
-  items.flat_map(first => {
-    permutations(items.filter(item => item != first)).map(rest => [first].list() + rest)
-  })
-}
-
-pub fn subsets(items: [Int]) -> List<List<Int>> {
-  List.filled_by(1 << items.size, bits => items.filter(item => (bits >> item) & 1 == 1))
 }
 
 // Every way to list and hold some of four items, with the given wanted order and limits.
@@ -113,11 +121,10 @@ pub fn with_urgent(world: World, seed: u64) -> World {
   World { ..world, urgent }
 }
 
-// A world of four items with each choice of one or more urgent ones that are listed and unwanted.
+// A world with each choice of one or more urgent items that are listed and unwanted.
 pub fn with_each_urgent(world: World) -> List<World> {
-  unwanted = world.current.filter(item => not world.wanted.has(item))
-  choices = subsets([0, 1, 2, 3]).filter(urgent => urgent.all(item => unwanted.has(item)))
-  choices[1..].map(urgent => World { ..world, urgent })
+  unwanted = world.current.filter(item => not world.wanted.has(item)).sorted()
+  subsets(unwanted)[1..].map(urgent => World { ..world, urgent })
 }
 
 // Up to 10 rows, few of them wanted and many held, so that arrivals are often due on both sides of
@@ -130,17 +137,19 @@ pub fn crowded_world(seed: u64) -> World {
   World { current, wanted, limits: Limits { moves: rng.below(2), changes: rng.below(10) }, held }
 }
 
+// The items that may be wanted but not listed in `replacement_worlds`, whose rows count up from 0.
+pub const new_items: List<Int> = [-3, -2, -1]
+
 // Every list of this size whose items are each wanted, urgent or just unwanted, with any of them
-// held. Up to three more items are wanted, in any places, and none of those is held.
+// held. The first few of `new_items` are wanted too, in any places, and none of those is held.
 pub fn replacement_worlds(size: Size, limits: Limits, under: Limit?) -> List<World> {
   current = List.filled_by(size, item => item)
   var worlds = List<World>()
   for survivors in subsets(current) {
-    for wanted in with_newcomers(survivors, 3) {
+    for wanted in with_arrivals(survivors, new_items) {
       for held in subsets(current) {
         free = current.filter(item => not survivors.has(item) and not held.has(item))
-        for urgent in subsets(current) {
-          if urgent.is_empty() or not urgent.all(item => free.has(item)) { continue }
+        for urgent in subsets(free)[1..] {
           worlds.push(World { current, wanted, limits, held, under, urgent })
         }
       }
@@ -150,15 +159,34 @@ pub fn replacement_worlds(size: Size, limits: Limits, under: Limit?) -> List<Wor
   worlds
 }
 
-// Every way to put up to so many new items among these.
-fn with_newcomers(items: [Int], most: Size) -> List<List<Int>> {
+// Every way to put the first few of the new items among these, keeping the order of each.
+fn with_arrivals(items: [Int], new: [Int]) -> List<List<Int>> {
   var orders: List<List<Int>> = [copy items]
-  if most == 0 { return orders }
+  first = new.first() else return orders
   for at in 0..=items.size {
-    orders.append(with_newcomers(items[at..], most - 1).map(rest => items[..at] + [-most] + rest))
+    orders.append(with_arrivals(items[at..], new[1..]).map(rest => items[..at] + [first] + rest))
   }
 
   orders
+}
+
+// A top 20 out of 30 players, and the next one. So many of those who are listed are held, and so
+// many more are withdrawn, which makes them urgent and unwanted.
+pub fn top_20(
+  seed: Int,
+  limits: Limits,
+  range: Limit?,
+  held: Size = 0,
+  withdrawn: Size = 0,
+) -> World {
+  var rng = random.new(u64(seed)), players = List.filled_by(30, player => player)
+  rng.shuffle(edit players)
+  (named, urgent) = (copy players[..held], copy players[held..held + withdrawn])
+  var current = copy players[..20]
+  rng.shuffle(edit current)
+  rng.shuffle(edit players)
+  wanted = players.filter(player => not urgent.has(player)).first_items(20)
+  World { current, wanted, limits, held: named, over: range, under: range, urgent }
 }
 
 // Worlds of every kind with urgent items, with a range and without.
@@ -166,10 +194,4 @@ pub fn urgent_worlds(seed: u64) -> List<World> {
   busy = busy_world(seed)
   kinds = [random_world(seed), busy, holding_newcomers(busy, seed), crowded_world(seed)]
   kinds.flat_map(world => [world, in_a_range(world, seed)]).map(world => with_urgent(world, seed))
-}
-
-// Whether the range lets the held newcomers wait for their rows, as README.md describes.
-pub fn lets_newcomers_wait(world: World) -> Bool {
-  newcomers = world.wanted.count(item => world.held.has(item) and not world.current.has(item))
-  (world.under else newcomers) >= newcomers or (newcomers == 1 and world.limits.changes >= 2)
 }
