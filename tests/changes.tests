@@ -3,11 +3,11 @@
 
 import reorder { Limits, next_step }
 import ./orders { row_in }
-import ./worlds { World, busy_world, holding_newcomers, random_world, small_worlds }
+import ./worlds { World, busy_world, holding_newcomers, random_world, worlds_of_four }
 
 test "the right changes are made in every world of four items" {
   limits = Limits { moves: 1, changes: each(0..=4) }
-  for world in small_worlds(each(0..=4), limits) { check_step(world) }
+  for world in worlds_of_four(each(0..=4), limits) { check_step(world) }
 }
 
 test "the right changes are made in larger worlds" (seed: u64) {

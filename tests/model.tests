@@ -2,81 +2,31 @@
 // works on the items themselves, makes one change or swap at a time, and shares no code with the
 // package.
 
-import reorder { Limit, Limits, Obstacle, Status }
-import ./orders { is_above, row_in, subsets }
-import ./worlds {
-  World, busy_world, new_items, holding_newcomers, in_a_range, random_world, replacement_worlds,
-  series_of, small_worlds, small_worlds_in_range, step_of, urgent_worlds, with_each_urgent,
+import reorder { Obstacle, Status }
+import ./orders { is_above, row_in }
+import ./worlds { World, busy_world, larger_worlds, random_world, series_of, small_worlds, step_of }
+
+test "a step agrees with the plain version in every small world" {
+  for world in small_worlds() { _ = compare(world) }
 }
 
-test "a step agrees with the plain version in every world of four items" {
-  limits = Limits { moves: each(0..=2), changes: each(0..=4) }
-  for world in small_worlds(each(0..=4), limits) { _ = compare(world) }
-}
-
-test "each step of a larger world agrees with the plain version" (seed: u64) {
-  for offset in 0..5 {
-    for start in [random_world(seed +% u64(offset)), busy_world(seed +% u64(offset))] {
-      compare_each_step(start)
-      compare_each_step(holding_newcomers(start, seed))
-    }
+test "each step agrees with the plain version in larger worlds" (seed: u64) {
+  for start in larger_worlds(seed, 15) {
+    var world = copy start
+    while compare(world) is some(next) { world.current = next }
   }
 }
 
-test "a step agrees with the plain version in every world of four items with a range" {
-  limits = Limits { moves: 1, changes: each(0..=4) }
-  over: Limit? = each(0, 1, none)
-  under: Limit? = each(0, 1, none)
-  for world in small_worlds_in_range(each(0..=4), limits, over, under) { _ = compare(world) }
+test "no series makes an obstacle of its own, in any small world" {
+  for world in small_worlds() { check_ending(world) }
 }
 
-test "each step of a larger world with a range agrees with the plain version" (seed: u64) {
-  for offset in 0..5 {
-    each_seed = seed +% u64(offset)
-    for start in [random_world(each_seed), busy_world(each_seed)] {
-      compare_each_step(in_a_range(start, each_seed))
-      compare_each_step(in_a_range(holding_newcomers(start, seed), each_seed))
-    }
-  }
-}
-
-test "a step agrees with the plain version in every world of four items with urgent ones" {
-  limits = Limits { moves: 1, changes: each(0..=4) }
-  (over, under): (Limit?, Limit?) = each((none, none), (0, 0), (1, 0), (0, 1))
-  for world in small_worlds_in_range(each(0..=3), limits, over, under) {
-    for urgent in with_each_urgent(world) { _ = compare(urgent) }
-  }
-}
-
-test "each step of a larger world with urgent items agrees with the plain version" (seed: u64) {
-  for offset in 0..5 {
-    for world in urgent_worlds(seed +% u64(offset)) { compare_each_step(world) }
-  }
-}
-
-test "a step agrees with the plain version in every list of four with arrivals and urgent items" {
-  limits = Limits { moves: 1, changes: each(1..=5) }
-  (over, under): (Limit?, Limit?) = each((none, none), (none, 0), (0, 0), (0, 1))
-  newcomers = each(subsets(new_items[..2]))
-  for world in replacement_worlds(each(1..=4), limits, under) {
-    _ = compare(World { ..world, over, held: world.held + newcomers })
-  }
-}
-
-fn compare_each_step(start: World) {
-  var world = copy start
-  while compare(world) is some(next) { world.current = next }
-}
-
-test "no series of four items makes an obstacle of its own" {
-  limits = Limits { moves: each(0..=2), changes: each(0..=3) }
-  for world in small_worlds(each(0..=4), limits) {
-    if world.held_newcomers().size <= 1 { check_ending(world) }
-  }
+test "no series makes an obstacle of its own, in larger worlds" (seed: u64) {
+  for world in larger_worlds(seed, 200) { check_ending(world) }
 }
 
 // Two held newcomers can block each other, so each missing item is held in turn.
-test "a series never makes an obstacle of its own" (seed: u64) {
+test "no series makes an obstacle of its own, whichever newcomer is held" (seed: u64) {
   for offset in 0..10 {
     for world in [random_world(seed +% u64(offset)), busy_world(seed +% u64(offset))] {
       held = world.held_and_listed()
@@ -88,24 +38,9 @@ test "a series never makes an obstacle of its own" (seed: u64) {
   }
 }
 
-test "no series of four items with a range makes an obstacle, if a held newcomer has room" {
-  limits = Limits { moves: each(0, 1), changes: each(1, 2) }
-  for world in small_worlds_in_range(each(0..=4), limits, each(0, 1), each(0, 1)) {
-    newcomers = world.held_newcomers().size
-    if newcomers <= 1 and world.lets_newcomers_wait() { check_ending(world) }
-  }
-}
-
-test "urgent items make no obstacle, if a held newcomer has room" (seed: u64) {
-  for offset in 0..10 {
-    for world in urgent_worlds(seed +% u64(offset)) {
-      newcomers = world.held_newcomers().size
-      if newcomers <= 1 and world.lets_newcomers_wait() { check_ending(world) }
-    }
-  }
-}
-
+// The rule only covers one held newcomer at most, in a range that lets it wait.
 fn check_ending(world: World) {
+  if world.held_newcomers().size > 1 or not world.lets_newcomers_wait() { return }
   ending = series_of(world).ending
   obstacles = plain_obstacles(world)
   expect ending == if obstacles.is_empty() { :settled } else { :blocked(obstacles) }

@@ -2,53 +2,14 @@
 
 import reorder { Limits, Obstacle, next_step, series }
 import ./orders { is_above, passed_by }
-import ./worlds {
-  World, busy_world, holding_newcomers, in_a_range, random_world, series_of, small_worlds,
-  small_worlds_in_range, step_of, top_20, urgent_worlds,
-}
+import ./worlds { World, larger_worlds, series_of, small_worlds, step_of, top_20 }
 
-test "the rules hold in every world of four items" {
-  limits = Limits { moves: each(0..=2), changes: each(0..=3) }
-  for world in small_worlds(each(0..=4), limits) { check_series(world) }
+test "the rules hold in every small world" {
+  for world in small_worlds() { check_series(world) }
 }
 
 test "the rules hold in larger worlds" (seed: u64) {
-  for offset in 0..10 { check_series(random_world(seed +% u64(offset))) }
-}
-
-test "the rules hold in busy worlds" (seed: u64) {
-  for offset in 0..5 { check_series(busy_world(seed +% u64(offset))) }
-}
-
-test "the rules hold when only newcomers are held" (seed: u64) {
-  for offset in 0..5 {
-    for world in [random_world(seed +% u64(offset)), busy_world(seed +% u64(offset))] {
-      check_series(holding_newcomers(World { ..world, held: [] }, seed))
-    }
-  }
-}
-
-test "the rules hold in every world of four items with a range" {
-  limits = Limits { moves: 1, changes: each(0..=2) }
-  for world in small_worlds_in_range(each(0..=4), limits, each(0, 1), each(0, 1, 2)) {
-    check_series(world)
-  }
-}
-
-test "the rules hold in larger worlds with a range" (seed: u64) {
-  for offset in 0..3 {
-    each_seed = seed +% u64(offset)
-    for world in [random_world(each_seed), busy_world(each_seed)] {
-      check_series(in_a_range(world, each_seed))
-      check_series(in_a_range(holding_newcomers(World { ..world, held: [] }, seed), each_seed))
-    }
-  }
-}
-
-test "the rules hold in larger worlds with urgent items" (seed: u64) {
-  for offset in 0..2 {
-    for world in urgent_worlds(seed +% u64(offset)) { check_series(world) }
-  }
+  for world in larger_worlds(seed, 85) { check_series(world) }
 }
 
 test "a top 20 shows 20 rows all the way to the next one" {
@@ -67,7 +28,7 @@ fn check_series(world: World) {
     expect after != before
     check_moves(world, before, after)
     check_changes(world, before, after)
-    check_held(world, before, after)
+    check_held(World { ..world, current: before }, after)
     expect is_in_range(world, before.size, after.size)
 
     step = step_of(World { ..world, current: before })
@@ -164,10 +125,10 @@ fn rows_too_few(world: World, length: Int) -> Int {
   max(world.wanted.size - length - (world.under else return 0), 0)
 }
 
-fn check_held(world: World, before: [Int], after: [Int]) {
-  for item in world.held.filter(item => before.has(item)) {
-    expect after.find(item) == before.find(item)
-    expect passed_by(item, before, after).is_empty()
+fn check_held(world: World, after: [Int]) {
+  for item in world.held_and_listed() {
+    expect after.find(item) == world.current.find(item)
+    expect passed_by(item, world.current, after).is_empty()
   }
 }
 

@@ -43,13 +43,72 @@ pub fn series_of(world: World) -> Series<Int> {
   series(current, wanted, limits, held, over, under, urgent)
 }
 
+type Feature = holds | range | urgency | arrivals
+
+// Every world that lists four items at most, for each feature. A test that calls this is run once
+// for each batch of them.
+pub fn small_worlds() -> List<World> {
+  changes: Limit = each(0..=4)
+  match each(Feature.all) {
+    :holds => worlds_of_four(each(0..=4), Limits { moves: each(0..=2), changes })
+    :range => {
+      (over, under) = (each<Limit?>(0, 1, none), each<Limit?>(0, 1, 2, none))
+      worlds_of_four(each(0..=4), Limits { moves: each(0, 1), changes }, over, under)
+    }
+    :urgency => {
+      (over, under): (Limit?, Limit?) = each((none, none), (0, 0), (1, 0), (0, 1))
+      worlds_of_four(each(0..=3), Limits { moves: 1, changes }, over, under)
+        .flat_map(with_each_urgent)
+    }
+    :arrivals => {
+      (over, under): (Limit?, Limit?) = each((none, none), (none, 0), (0, 0), (0, 1))
+      newcomers = each(subsets(new_items[..2]))
+      worlds = replacement_worlds(each(1..=4), Limits { moves: 1, changes: changes + 1 }, under)
+      worlds.map(world => World { ..world, over, held: world.held + newcomers })
+    }
+  }
+}
+
+// Random worlds of every kind, this many of each.
+pub fn larger_worlds(seed: u64, count: Size) -> List<World> {
+  List.filled_by(count, offset => seed +% u64(offset)).flat_map(each_seed => {
+    plain = [random_world(each_seed), busy_world(each_seed)].flat_map(world => {
+      [
+        world,
+        holding_newcomers(world, each_seed),
+        holding_newcomers(World { ..world, held: [] }, each_seed),
+      ]
+    })
+
+    plain + plain.map(world => in_a_range(world, each_seed)) + urgent_worlds(each_seed)
+  })
+}
+
+// Random worlds of every kind with urgent items, with a range and without.
+pub fn urgent_worlds(seed: u64) -> List<World> {
+  busy = busy_world(seed)
+  kinds = [random_world(seed), busy, holding_newcomers(busy, seed), crowded_world(seed)]
+  kinds.flat_map(world => [world, in_a_range(world, seed)]).map(world => with_urgent(world, seed))
+}
+
 // Every way to list and hold some of four items, with the given wanted order and limits.
-pub fn small_worlds(wanted_size: Size, limits: Limits) -> List<World> {
+pub fn worlds_of_four(
+  wanted_size: Size,
+  limits: Limits,
+  over: Limit? = none,
+  under: Limit? = none,
+) -> List<World> {
   items: List<Int> = [0, 1, 2, 3]
   wanted = items[..wanted_size].reversed()
   subsets(items).flat_map(listed => permutations(listed)).flat_map(current => {
-    subsets(items).map(held => World { current, wanted, limits, held })
+    subsets(items).map(held => World { current, wanted, limits, held, over, under })
   })
+}
+
+// A world with each choice of one or more urgent items that are listed and unwanted.
+fn with_each_urgent(world: World) -> List<World> {
+  unwanted = world.current.filter(item => not world.wanted.has(item)).sorted()
+  subsets(unwanted)[1..].map(urgent => World { ..world, urgent })
 }
 
 // Up to 24 items. Some worlds are shuffled outright and some are nearly in order, since only those
@@ -95,25 +154,15 @@ pub fn holding_newcomers(world: World, seed: u64) -> World {
 }
 
 // The same world with a range, which is most often narrow, and may be open at one end.
-pub fn in_a_range(world: World, seed: u64) -> World {
+fn in_a_range(world: World, seed: u64) -> World {
   var rng = random.new(~seed)
   limits: List<Limit?> = [0, 0, 0, 0, 1, 1, 2, 3, none]
   World { ..world, over: limits[rng.below(limits.size)], under: limits[rng.below(limits.size)] }
 }
 
-// Every world of four items, with these limits and this range.
-pub fn small_worlds_in_range(
-  wanted_size: Size,
-  limits: Limits,
-  over: Limit?,
-  under: Limit?,
-) -> List<World> {
-  small_worlds(wanted_size, limits).map(world => World { ..world, over, under })
-}
-
 // The same world with some items called urgent, in any order. They may be wanted, held, unlisted or
 // named twice.
-pub fn with_urgent(world: World, seed: u64) -> World {
+fn with_urgent(world: World, seed: u64) -> World {
   var rng = random.new(seed ^ 0x5555)
   share = 1 + rng.below(4)
   var urgent = (world.current + world.wanted + [-1]).filter(_ => rng.below(5) < share)
@@ -121,15 +170,9 @@ pub fn with_urgent(world: World, seed: u64) -> World {
   World { ..world, urgent }
 }
 
-// A world with each choice of one or more urgent items that are listed and unwanted.
-pub fn with_each_urgent(world: World) -> List<World> {
-  unwanted = world.current.filter(item => not world.wanted.has(item)).sorted()
-  subsets(unwanted)[1..].map(urgent => World { ..world, urgent })
-}
-
 // Up to 10 rows, few of them wanted and many held, so that arrivals are often due on both sides of
 // a held item.
-pub fn crowded_world(seed: u64) -> World {
+fn crowded_world(seed: u64) -> World {
   var rng = random.new(seed)
   wanted = List.filled_by(rng.below(10), item => item)
   current = List.filled_by(1 + rng.below(10), row => if rng.below(6) == 0 { row } else { 10 + row })
@@ -138,7 +181,7 @@ pub fn crowded_world(seed: u64) -> World {
 }
 
 // The items that may be wanted but not listed in `replacement_worlds`, whose rows count up from 0.
-pub const new_items: List<Int> = [-3, -2, -1]
+const new_items: List<Int> = [-3, -2, -1]
 
 // Every list of this size whose items are each wanted, urgent or just unwanted, with any of them
 // held. The first few of `new_items` are wanted too, in any places, and none of those is held.
@@ -187,11 +230,4 @@ pub fn top_20(
   rng.shuffle(edit players)
   wanted = players.filter(player => not urgent.has(player)).first_items(20)
   World { current, wanted, limits, held: named, over: range, under: range, urgent }
-}
-
-// Worlds of every kind with urgent items, with a range and without.
-pub fn urgent_worlds(seed: u64) -> List<World> {
-  busy = busy_world(seed)
-  kinds = [random_world(seed), busy, holding_newcomers(busy, seed), crowded_world(seed)]
-  kinds.flat_map(world => [world, in_a_range(world, seed)]).map(world => with_urgent(world, seed))
 }
