@@ -1,9 +1,16 @@
-// Tries the rules on which items arrive and leave: the highest go first, and none waits if it could
-// go. The held items divide a list into stretches, which are numbered from the top.
+// Which items arrive and leave (rule 5 in NOTES.md): the highest go first, and none waits if it
+// could go. The held items divide a list into stretches, which are numbered from the top.
 
 import reorder { Limits, next_step }
+import ./letters { step }
 import ./orders { row_in }
 import ./worlds { World, busy_world, holding_newcomers, random_world, worlds_of_four }
+
+// In the second, the whole list is too long, but the part below the held item isn't.
+test "a tie between an arrival and a departure is settled by the length below the last held item" {
+  expect step("hxy", "hn", 1, 1, held: "h") == ("hy", :moving)
+  expect step("xhy", "hn", 1, 1, held: "h") == ("xhny", :moving)
+}
 
 test "the right changes are made in every world of four items" {
   limits = Limits { moves: 1, changes: each(0..=4) }

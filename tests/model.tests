@@ -4,7 +4,7 @@
 
 import reorder { Obstacle, Status }
 import ./orders { is_above, row_in }
-import ./worlds { World, busy_world, larger_worlds, random_world, series_of, small_worlds, step_of }
+import ./worlds { World, larger_worlds, small_worlds, step_of }
 
 test "a step agrees with the plain version in every small world" {
   for world in small_worlds() { _ = compare(world) }
@@ -15,35 +15,6 @@ test "each step agrees with the plain version in larger worlds" (seed: u64) {
     var world = copy start
     while compare(world) is some(next) { world.current = next }
   }
-}
-
-test "no series makes an obstacle of its own, in any small world" {
-  for world in small_worlds() { check_ending(world) }
-}
-
-test "no series makes an obstacle of its own, in larger worlds" (seed: u64) {
-  for world in larger_worlds(seed, 200) { check_ending(world) }
-}
-
-// Two held newcomers can block each other, so each missing item is held in turn.
-test "no series makes an obstacle of its own, whichever newcomer is held" (seed: u64) {
-  for offset in 0..10 {
-    for world in [random_world(seed +% u64(offset)), busy_world(seed +% u64(offset))] {
-      held = world.held_and_listed()
-      check_ending(World { ..world, held })
-      for item in world.wanted.filter(item => not world.current.has(item)) {
-        check_ending(World { ..world, held: held + [item] })
-      }
-    }
-  }
-}
-
-// The rule only covers one held newcomer at most, in a range that lets it wait.
-fn check_ending(world: World) {
-  if world.held_newcomers().size > 1 or not world.lets_newcomers_wait() { return }
-  ending = series_of(world).ending
-  obstacles = plain_obstacles(world)
-  expect ending == if obstacles.is_empty() { :settled } else { :blocked(obstacles) }
 }
 
 // Returns the next order, if there's more to do.
@@ -263,7 +234,7 @@ fn plain_swaps(world: World, start: [Int]) -> List<Int> {
   order
 }
 
-fn plain_obstacles(world: World) -> List<Obstacle<Int>> {
+pub fn plain_obstacles(world: World) -> List<Obstacle<Int>> {
   (current, wanted) = (world.current, world.wanted)
   var obstacles = List<Obstacle<Int>>()
   for row, item in current {

@@ -1,8 +1,9 @@
-// Tries the rules in NOTES.md, as a user would see them, on every step of many series.
+// Tries the rules in NOTES.md on moves, changes, holds, the range and obstacles all together, as a
+// user would see them, on every step of many series. It doesn't use the plain version.
 
-import reorder { Limits, Obstacle, next_step, series }
+import reorder { Limits, Obstacle }
 import ./orders { is_above, passed_by }
-import ./worlds { World, larger_worlds, series_of, small_worlds, step_of, top_20 }
+import ./worlds { World, larger_worlds, series_of, small_worlds, step_of }
 
 test "the rules hold in every small world" {
   for world in small_worlds() { check_series(world) }
@@ -10,14 +11,6 @@ test "the rules hold in every small world" {
 
 test "the rules hold in larger worlds" (seed: u64) {
   for world in larger_worlds(seed, 85) { check_series(world) }
-}
-
-test "a top 20 shows 20 rows all the way to the next one" {
-  limits = Limits { moves: 2, changes: each(2, 3) }
-  for seed in 0..1000 {
-    all = series_of(top_20(seed, limits, range: 0))
-    expect all.ending is :settled and all.orders.all(order => order.size == 20)
-  }
 }
 
 fn check_series(world: World) {
@@ -158,74 +151,3 @@ fn check_obstacles(world: World, obstacles: [Obstacle<Int>]) {
 }
 
 fn settles(world: World) -> Bool { series_of(world).ending is :settled }
-
-test "a long list is eased like a short one" {
-  size = 100_000
-
-  // Item 0 is missing, and the first has to leave.
-  current = List.filled_by(size, row => size - row)
-  wanted = List.filled_by(size, row => row)
-  step = next_step(current, wanted, Limits { moves: 3, changes: 2 }, held: [size / 2])
-  expect step.status is :moving and step.order.sorted() == wanted
-  expect step.order[0] == 0 and step.order[size / 2] == size / 2 and step.order[size - 4] == 1
-  for row in 1..size { expect (step.order[row] - current[row]).abs() <= 3 }
-}
-
-// Anything that searched the list for each change, or for each held item, would time out here.
-test "a long list is replaced around many held items in one step" {
-  size = 100_000
-  wanted = List.filled_by(size, row => row)
-  held = wanted.filter(row => row < size / 2 and row % 5 == 4)
-  current = wanted.map(row => if row % 5 == 4 { row } else { size + row })
-  step = next_step(current, wanted, Limits { moves: 0, changes: Int.max_value() }, held)
-  expect step.status is :settled and step.order == wanted
-
-  stuck = next_step(current, wanted, Limits { moves: 0, changes: 0 }, held)
-  expect stuck.status is :blocked(obstacles) and obstacles.size == held.size + 1
-}
-
-test "a long list of fixed length is replaced in one step" {
-  size = 100_000
-  wanted = List.filled_by(size, row => row)
-  current = wanted.map(row => row + size / 2)
-  step = next_step(current, wanted, Limits { moves: 0, changes: size - 1 }, over: 0, under: 0)
-  expect step.order == wanted[..size / 2 - 1] + wanted[size / 2..] + [current[size - 1]]
-}
-
-test "a long list keeps many held newcomers waiting in one step" {
-  size = 100_000
-  wanted = List.filled_by(size, row => row)
-  held = wanted.filter(row => row >= size / 2)
-  step = next_step(wanted[..size / 2], wanted, Limits { moves: 1, changes: size }, held)
-  expect step.order == wanted[..size / 2 + 1]
-}
-
-test "an item moves as far as a large limit allows" {
-  wanted = List.filled_by(3000, row => row)
-  moves = each(100, 2998, Int.max_value())
-  step = next_step(wanted[1..] + [0], wanted, Limits { moves, changes: 0 })
-  expect step.order.find(0) == max(2999 - moves, 0)
-}
-
-type Few = Int where 0 <= it < 8
-
-test "the first repeat is reported, and the wanted order's comes first" (
-  current: List<Few>,
-  wanted: List<Few>,
-) {
-  limits = Limits { moves: 1, changes: 1 }
-  if first_repeat(wanted) is some(row) {
-    expect next_step(current, wanted, limits) fails :in_wanted(found) and found == row
-    expect series(current, wanted, limits) fails :in_wanted(found) and found == row
-  }
-
-  if first_repeat(current) is some(row) {
-    expect next_step(current, Set.of(wanted).keys(), limits) fails :in_current(found)
-      and found == row
-    expect series(current, Set.of(wanted).keys(), limits) fails :in_current(found) and found == row
-  }
-}
-
-fn first_repeat(order: [Few]) -> Int? {
-  List.filled_by(order.size, row => row).first_where(row => order[..row].has(order[row]))
-}

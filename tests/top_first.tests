@@ -1,8 +1,20 @@
-// Tries the rule that the top of the list is settled first.
+// The top of the list is settled first (rule 6 in NOTES.md).
 
 import reorder { Limits, next_step, series }
+import ./letters { step }
 import ./orders { is_above, passed_by, permutations, row_in }
 import ./worlds { busy_world, random_world }
+
+test "a step moves the top item first, and says whether there's more to do" {
+  expect step("bcda", "abcd", 2, 0) == ("bacd", :moving)
+  expect step("bacd", "abcd", 2, 0) == ("abcd", :settled)
+}
+
+test "the first place doesn't have to wait for items that arrive below it" {
+  limits = Limits { moves: 1, changes: each(0, 1, 9) }
+  orders = series("bca".bytes, "a123456789bc".bytes, limits).orders
+  expect orders.find_where(order => order[0] == 'a') == 2
+}
 
 // A wanted item may rise past one that's wanted below it. It may only rise past one that's waiting
 // to leave if that's on its way to such an item, with no held item in between.
