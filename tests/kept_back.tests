@@ -26,6 +26,23 @@ test "the spare change goes to the highest change that isn't kept back" {
     == ("uvhx mvh mnhp", :blocked([:held('h')]))
 }
 
+test "swaps go ahead while an arrival is kept back" {
+  expect eased("uvhba", "mnab", 1, 3, held: "h", urgent: "uv")
+    == ("uvhba mvhab mnhab", :blocked([:held('h')]))
+}
+
+test "urgent items on both sides of a held one each get a partner in turn" {
+  expect eased("uvhwg", "mnp", 1, 3, held: "hg", urgent: "uvw")
+    == ("uvhwg mvhwg mnhwg mnhpg", :blocked([:held('h'), :held('g')]))
+}
+
+test "a list that's exactly `under` rows short keeps nothing back" {
+  expect eased("huv", "abhmn", 1, 3, held: "h", under: 2, urgent: "uv")
+    == ("huv hmnv hmn", :blocked([:held('h')]))
+  expect eased("huv", "abhmn", 1, 3, held: "h", under: 1, urgent: "uv")
+    == ("huv hmv hmn", :blocked([:held('h')]))
+}
+
 // Without `n`, the part below `h` would be too long, and `x` would leave.
 test "an arrival that's kept back counts toward the wanted length" {
   expect step("uvhaxy", "mnap", 1, 3, held: "h", urgent: "uv") == ("mvhapxy", :moving)

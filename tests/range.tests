@@ -62,3 +62,7 @@ test "a board of fixed length needs no room if it only has to grow or to shrink"
   expect eased("xay", "a", 1, 1, over: 0, under: 0) == ("xay ay a", :settled)
   expect eased("xa", "a", 1, 0, over: 0, under: 0) == ("xa", :blocked([:no_changes_allowed]))
 }
+
+test "a board of fixed length can start empty" {
+  expect eased("", "abc", 1, 2, over: 0, under: 0) == (" ab abc", :settled)
+}

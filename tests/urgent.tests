@@ -95,6 +95,19 @@ test "an urgent item gets the room that the range has, or else waits for it" {
     == ("au", :blocked([:no_room_to_replace]))
 }
 
+test "a board of fixed length can end empty, and its urgent item goes first" {
+  expect eased("xyzu", "", 1, 3, over: 0, under: 0, urgent: "u") == ("xyzu z ", :settled)
+}
+
+test "an urgent item leaves a list that's too long by itself, and an arrival then fits" {
+  expect eased("uaxy", "ma", 1, 2, over: 0, under: 0, urgent: "u") == ("uaxy maxy ma", :settled)
+}
+
+test "an urgent item is replaced even if no moves are allowed" {
+  expect eased("bau", "abn", 0, 2, over: 0, under: 0, urgent: "u")
+    == ("bau ban", :blocked([:no_moves_allowed]))
+}
+
 test "holds and the range win over urgency" {
   expect eased("uahb", "ahbn", 1, 9, held: "h", urgent: "u")
     == ("uahb uahbn", :blocked([:held('h')]))
@@ -149,6 +162,11 @@ test "an urgent item goes first when held newcomers stop waiting" {
 
 test "other changes go ahead of an urgent item whose only partner is a waiting held newcomer" {
   expect eased("uahx", "anh", 1, 2, held: "nh", urgent: "u") == ("uahx uah anh", :settled)
+}
+
+test "an urgent item that can leave by itself doesn't wait for a held newcomer" {
+  expect eased("baxu", "anb", 1, 2, held: "n", over: 0, under: 0, urgent: "u")
+    == ("baxu abx anb", :settled)
 }
 
 // These three are the limits of held newcomers that README.md gives.
