@@ -3,9 +3,9 @@
 import ./reorder { Limit, Limits, Obstacle, is_gentle_series, is_gentle_step, next_step, series }
 import ./src/range { Range }
 import ./src/rules {
-  are_the_obstacles, brings_in_all_due, has_no_repeats, has_one_newcomer_at_most,
-  lets_newcomers_wait, has_to_stay, have_crossed, is_above, is_in_range, is_in_the_way, is_obstacle,
-  keeps_its_turn, keeps_range, lacks_room_to_replace, needs_moves, passes, row_of, urgent_gone,
+  are_the_obstacles, brings_in_all_due, has_no_repeats, has_one_newcomer_at_most, has_to_stay,
+  have_crossed, is_above, is_in_range, is_in_the_way, is_obstacle, keeps_its_turn, keeps_range,
+  lacks_room_to_replace, lets_newcomers_wait, needs_moves, passes, row_of, urgent_gone,
 }
 
 // Once there's an obstacle, no series of steps that keeps the rules gets to the wanted order,

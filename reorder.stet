@@ -20,8 +20,8 @@ import ./src/range { Range }
 import ./src/roster { Roster }
 import ./src/rules {
   are_the_obstacles, arrives_out_of_the_way, has_no_repeats, has_one_newcomer_at_most,
-  lets_newcomers_wait, hurries_urgent, is_in_range, is_obstacle, keeps_held_rows, keeps_range,
-  keeps_right_pairs, lacks_room_to_replace, limits_changes, limits_moves, nothing_can_move,
+  hurries_urgent, is_in_range, is_obstacle, keeps_held_rows, keeps_range, keeps_right_pairs,
+  lacks_room_to_replace, lets_newcomers_wait, limits_changes, limits_moves, nothing_can_move,
   saves_partners, seats_newcomers,
 }
 import ./src/stepping { advance, changes_due, is_settled }

@@ -8,7 +8,7 @@ part proofs/urgent_items_leave
 import ./numbering { Id }
 import ./obstacles { leaves_above_held }
 import ./proofs/lists { count_members, filter_gives_part, permutation_has_no_repeats }
-import ./proofs/places { counts_grow, same_stretch_is_clear }
+import ./proofs/places { counts_grow }
 import ./roster { Roster, is_ready }
 import ./rules { has_no_repeats, is_part_of, row_of }
 import ./survey {
@@ -100,28 +100,8 @@ fn Changes.add_departures(edit self, urgent: [Id], others: [Candidate]) {
 
   claim if (old self).are_new(leaving) { @departures.size == old @departures.size + leaving.size }
 
-  for at, id in urgent {
-    invariant every each: Id {
-      @departures.has(each) == ((old self).departures.has(each) or leaving[..at].has(each))
-    }
-
-    invariant if (old self).are_new(leaving) { @departures.size == old @departures.size + at }
-
-    @departures.add(id)
-  }
-
-  for at, item in others {
-    invariant every each: Id {
-      @departures.has(each)
-        == ((old self).departures.has(each) or leaving[..urgent.size + at].has(each))
-    }
-
-    invariant if (old self).are_new(leaving) {
-      @departures.size == old @departures.size + urgent.size + at
-    }
-
-    @departures.add(item.id)
-  }
+  for id in urgent { @departures.add(id) }
+  for item in others { @departures.add(item.id) }
 }
 
 fn Changes.add_arrivals(edit self, items: [Candidate], stretch: Size) {

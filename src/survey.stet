@@ -10,7 +10,7 @@
 part survey_rules, proofs/survey
 
 import ./numbering { Id }
-import ./proofs/places { counts_grow, ready_has_all_above, same_stretch_is_clear }
+import ./proofs/places { ready_has_all_above, same_stretch_is_clear }
 import ./roster { Roster, is_ready, wanted_gap }
 import ./rules { row_of }
 
@@ -132,7 +132,6 @@ fn missing_items(
   missing.reserve(max(roster.wanted_size - last.last_gap, 0))
   for id in 0..roster.wanted_size {
     invariant wanted_gap(order, id) == id - unlisted and missing.size + waiting <= unlisted
-    invariant may_arrive(missing, order, roster, limit)
     invariant every item in missing { item.id < id and item.gap <= id - unlisted }
     invariant has_all_missing(missing, id, order, roster, limit)
 

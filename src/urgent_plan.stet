@@ -5,7 +5,7 @@ part urgent_plan_rules, proofs/urgent_plan
 import ./numbering { Id }
 import ./roster { Roster }
 import ./rules { is_too_short }
-import ./survey { Stretch, Survey }
+import ./survey { Survey }
 
 // What the urgent items get, in one stretch or for its sake. By default that's nothing.
 pub data Share {
@@ -60,6 +60,7 @@ fn share_out(survey: Survey, limit: Int, order: [Id], roster: Roster) -> List<Sh
 
   var shares = List<Share>(), above = Share {}
   for index, stretch in survey.stretches {
+    // The stretches so far have their shares, and `above` is the last of those.
     invariant shares.size == index and are_shares(shares, survey, limit, order, roster)
     invariant above == share_in(shares, index - 1)
 

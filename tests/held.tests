@@ -1,6 +1,6 @@
 // Held items that are in the list (rule 4 in NOTES.md). newcomers.tests has those that aren't yet.
 
-import ./letters { eased, step }
+import ./letters { step }
 
 test "above a held item, the highest items are replaced first" {
   expect step("xayh", "namh", 1, 2, held: "h") == ("nayh", :moving)

@@ -1,7 +1,7 @@
 // The limit on moves, and what counts against it (rules 1 and 2 in NOTES.md).
 
 import reorder { Limits, next_step }
-import ./letters { eased, step }
+import ./letters { step }
 
 test "no moves are spent on an item that arrives or leaves in the same step" {
   expect step("bxa", "anb", 1, 2) == ("anb", :settled)

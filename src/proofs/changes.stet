@@ -40,6 +40,8 @@ proof fn stretch_is_done(scene: Scene, turn: Turn) {
 
   turn_is_sound(scene, turn)
   turn_is_on_budget(scene, turn)
+
+  // The prover could do without this, but each part has its lemma.
   turn_misses_nothing(scene, turn)
   turn_serves_urgent(scene, turn)
   turn_saves_partners(scene, turn)
@@ -50,10 +52,6 @@ proof fn idle_stretch_is_done(scene: Scene, index: Int, changes: Changes, pick: 
   require scene.is_set(), 0 <= index < scene.last(), not scene.has_unwanted(index)
   require scene.is_done_above(index, changes, pick)
   claim scene.is_done_above(index + 1, changes, pick)
-
-  prove scene.plan.suits_stretch(index, scene.survey, scene.limit, scene.order, scene.roster)
-  prove scene.plan.suits_stretch(index + 1, scene.survey, scene.limit, scene.order, scene.roster)
-  prove scene.is_quiet(index) and scene.is_served(index, changes) and not scene.is_in_need(index)
 }
 
 proof fn all_are_done(scene: Scene, changes: Changes, pick: Pick) {
@@ -69,7 +67,6 @@ proof fn all_are_done(scene: Scene, changes: Changes, pick: Pick) {
   claim roster.hurries_urgent(order, changes.outcome(order), limit)
   claim changes.saves_partners(order, roster, limit)
 
-  prove changes.suits(order, roster) and changes.goes_down_to(scene.last())
   no_change_is_missed(scene, changes, pick)
   urgent_are_hurried(scene, changes, pick)
   partners_are_saved(scene, changes, pick)
@@ -217,11 +214,6 @@ proof fn turn_is_on_budget(scene: Scene, turn: Turn) {
   require scene.allows(turn), scene.is_on_budget(turn.index, turn.before, turn.above)
   require turn.before.are_new(turn.pick.leaving(turn.index, scene.survey))
   claim scene.is_on_budget(turn.index + 1, turn.after, turn.pick)
-
-  prove scene.plan.suits_stretch(turn.index, scene.survey, scene.limit, scene.order, scene.roster)
-  prove if turn.index < scene.last() {
-    scene.plan.suits_stretch(turn.index + 1, scene.survey, scene.limit, scene.order, scene.roster)
-  }
 }
 
 // Whether only the right items arrive and leave, in the right stretches, and none of them twice.
@@ -348,10 +340,6 @@ proof fn adding_keeps_balance(
   claim after.is_balanced_above(row, order, roster)
 
   prove every id in leaving { order[..row].has(id) == is_below }
-
-  prove every id in order {
-    after.departures.has(id) == (before.departures.has(id) or leaving.has(id))
-  }
 
   prove order[..row].count(id => after.departures.has(id))
     == order[..row].count(id => before.departures.has(id))

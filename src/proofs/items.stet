@@ -9,12 +9,11 @@ import ./no_new_obstacle { makes_no_obstacle }
 import ./places { counts_grow, same_stretch_is_clear }
 import ../roster { Roster, is_allowed_step, is_stuck, wanted_gap }
 import ../rules {
-  are_the_obstacles, arrives_out_of_the_way, can_swap, has_no_repeats, have_crossed, is_above,
-  is_arrival_due, is_clear, is_in_the_way, is_obstacle, has_one_newcomer_at_most,
-  lets_newcomers_wait, keeps_held_rows, keeps_right_pairs, lacks_room_to_replace, limits_changes,
-  limits_moves, nothing_can_move, passes, row_of, seats_newcomers, brings_in_all_due, has_to_stay,
-  hurries_urgent, is_due_at, keeps_its_turn, urgent_gone, is_too_short, lands_no_lower,
-  saves_partners,
+  are_the_obstacles, arrives_out_of_the_way, brings_in_all_due, can_swap, has_no_repeats,
+  has_one_newcomer_at_most, has_to_stay, have_crossed, hurries_urgent, is_above, is_arrival_due,
+  is_clear, is_due_at, is_in_the_way, is_obstacle, is_too_short, keeps_held_rows, keeps_its_turn,
+  keeps_right_pairs, lacks_room_to_replace, lands_no_lower, lets_newcomers_wait, limits_changes,
+  limits_moves, nothing_can_move, passes, row_of, saves_partners, seats_newcomers, urgent_gone,
 }
 
 // What stays the same for a whole call: the caller's arguments, and their numbered form.
@@ -419,16 +418,7 @@ proof fn same_obstacles<T: Exact + Equal>(call: Call<T>, order: [Id], listed: [T
   claim every row, item in listed {
     (call.held.has(item) and is_in_the_way(listed, call.wanted, item, call.limits.changes))
       == is_held_in_the_way(order, row, call.roster, call.limits)
-  } by {
-    same_obstacle(call, order, listed, row)
   }
-}
-
-proof fn same_obstacle<T: Exact + Equal>(call: Call<T>, order: [Id], listed: [T], row: Int) {
-  require call.is_numbered(order, listed), 0 <= row < order.size
-  claim (call.held.has(listed[row])
-      and is_in_the_way(listed, call.wanted, listed[row], call.limits.changes))
-    == is_held_in_the_way(order, row, call.roster, call.limits)
 }
 
 proof fn same_places<T: Exact + Equal>(call: Call<T>, order: [Id], listed: [T]) {

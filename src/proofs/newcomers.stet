@@ -7,7 +7,7 @@ import ../obstacles {
   only_newcomers_are_left,
 }
 import ../roster { Roster, is_allowed_step, is_ready, is_stuck, is_wanted_order }
-import ../rules { have_crossed, is_above, passes }
+import ../rules { have_crossed, is_above }
 import ./places { ready_has_all_above, same_stretch_is_clear }
 
 // Whether both limits are positive, the range is no obstacle, and each held item is in its wanted

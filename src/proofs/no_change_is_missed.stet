@@ -32,9 +32,6 @@ proof fn turn_misses_nothing(scene: Scene, turn: Turn) {
   require turn.before.are_new(turn.pick.leaving(turn.index, scene.survey))
   require scene.misses_nothing_above(turn.index, turn.before, turn.above)
   claim scene.misses_nothing_above(turn.index + 1, turn.after, turn.pick)
-
-  prove scene.plan.suits_stretch(turn.index, scene.survey, scene.limit, scene.order, scene.roster)
-  prove if turn.after.size() == 0 and scene.plan.cost == 0 { scene.is_quiet(turn.index) }
 }
 
 proof fn no_change_is_missed(scene: Scene, changes: Changes, pick: Pick) {
@@ -58,17 +55,5 @@ proof fn no_change_is_missed(scene: Scene, changes: Changes, pick: Pick) {
     if roster.is_arrival_due(order, row) and allows_arrival(row, order, roster, limit) {
       scene.survey.stretches[roster.stretch_at(order, row)].due.size() > 0
     }
-  }
-
-  prove every row, id in order {
-    if id >= roster.wanted_size and roster.is_clear(order, row, order.size) {
-      scene.has_unwanted(scene.last())
-    }
-  } by {
-    same_stretch_is_clear(order, roster, row, order.size)
-  }
-
-  prove if changes.size() == 0 {
-    every index in 0..=scene.last() { scene.is_quiet(index) }
   }
 }

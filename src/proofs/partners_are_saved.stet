@@ -37,20 +37,13 @@ proof fn turn_saves_partners(scene: Scene, turn: Turn) {
   claim scene.saves_partners_above(index + 1, turn.after, pick)
 
   prove scene.plan.suits_stretch(index, survey, scene.limit, order, roster)
-  prove if scene.is_in_need(index) { scene.spares(index, turn.after) }
   prove every above in 0..index {
     if scene.is_in_need(above) { scene.spares(above, turn.after) }
   } by {
-    spec end = survey.stretches[above].due.to
     prove scene.plan.suits_stretch(above, survey, scene.limit, order, roster)
-    prove turn.above.arrivals.to >= end or scene.plan.share_at(index - 1).spent + 2 > scene.limit
-    prove pick.partners.size() == 0 or pick.partners.from >= end
-    prove pick.arrivals.size() == 0 or pick.arrivals.from >= end
     prove every item in pick.arriving(index, survey) {
       is_due_elsewhere(above, item.id, order, roster)
     }
-
-    prove scene.spares(above, turn.before)
   }
 }
 
@@ -72,7 +65,6 @@ proof fn partners_are_saved(scene: Scene, changes: Changes, pick: Pick) {
       }
     } by {
       spec index = roster.stretch_at(order, row)
-      counts_grow(order, roster, row, order.size)
       stays_behind_its_share(scene, changes, after, row)
       prove if scene.is_in_need(index) { scene.spares(index, changes) }
     }

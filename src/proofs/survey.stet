@@ -150,21 +150,10 @@ proof fn survey_is_right(survey: Survey, bare: [Stretch], order: [Id], roster: R
   claim survey.describes(order, roster, limit)
   claim if roster.urgency is none { survey.has_nothing_urgent() }
 
-  prove survey.is_marked(order, roster, limit)
-  prove every index, part in survey.stretches {
-    part.is_within(survey.urgent, survey.others)
-      and survey.lists_unwanted(index, order, roster)
-      and (roster.urgency is not none or part.urgent == 0)
-  } by {
-    prove survey.lists_unwanted(index, order, roster)
-    prove part.urgent == 0 or roster.hurries(part.urgent_in(survey.urgent)[0])
-  }
-
   spans_are_tidy(survey, roster)
   newcomer_has_stretch(survey, order, roster, limit)
   spans_have_only_due(survey, order, roster, limit)
   spans_have_all_due(survey, order, roster, limit)
-  spans_have_lowest_due(survey, order, roster, limit)
 }
 
 proof fn spans_are_tidy(survey: Survey, roster: Roster) {
@@ -185,9 +174,6 @@ proof fn spans_are_tidy(survey: Survey, roster: Roster) {
     prove stretch.due.to >= stretches[above].due.to
       or survey.missing[stretch.due.to].gap <= stretches[above].last_gap
   }
-
-  spec end = stretches[stretches.size - 1].due.to
-  prove end == survey.missing.size or survey.missing[end].gap < 0
 }
 
 // Whether a held newcomer that needn't wait is due in the stretch of its wanted row, and in none
@@ -211,7 +197,6 @@ proof fn newcomer_has_stretch(survey: Survey, order: [Id], roster: Roster, limit
     prove roster.gap_at(order, id) == id and any_covers(survey.stretches, id, order, roster)
     if order[..id].find_last_where(other => roster.holds(other)) is some(row) {
       same_stretch_is_clear(order, roster, row + 1, id)
-      prove roster.stretch_at(order, id) == roster.stretch_at(order, row) + 1
       prove survey.stretches[roster.stretch_at(order, row)].last_gap < id
     }
   }
@@ -220,16 +205,6 @@ proof fn newcomer_has_stretch(survey: Survey, order: [Id], roster: Roster, limit
 proof fn spans_have_only_due(survey: Survey, order: [Id], roster: Roster, limit: Int) {
   require survey.is_marked(order, roster, limit), survey.has_newcomer_at_home(order, roster)
   claim survey.spans_only_due(order, roster)
-
-  prove every index, stretch in survey.stretches {
-    every at, item in survey.missing {
-      if stretch.due.from <= at < stretch.due.to { may_arrive_in(index, item.id, order, roster) }
-    }
-  } by {
-    prove not belongs_above(item, survey.stretches, index, roster)
-    prove index == survey.stretches.size - 1 or item.gap <= stretch.last_gap
-    prove if roster.holds(item.id) { index == roster.stretch_at(order, item.id) }
-  }
 }
 
 proof fn spans_have_all_due(survey: Survey, order: [Id], roster: Roster, limit: Int) {
@@ -245,8 +220,6 @@ proof fn spans_have_all_due(survey: Survey, order: [Id], roster: Roster, limit: 
     }
   } by {
     ready_goes_straight_in(place, order, roster, limit)
-    prove any_covers(survey.stretches, place, order, roster)
-    prove any item in survey.missing { item.id == id }
   }
 }
 
@@ -254,18 +227,5 @@ proof fn ready_goes_straight_in(row: Int, order: [Id], roster: Roster, limit: In
   require 0 <= row <= order.size, allows_arrival(row, order, roster, limit)
   claim if is_ready(order, row) and row < roster.wanted_size {
     can_go_straight_in(row, order, roster, limit)
-  }
-}
-
-proof fn spans_have_lowest_due(survey: Survey, order: [Id], roster: Roster, limit: Int) {
-  require survey.is_marked(order, roster, limit)
-  claim survey.spans_reach_lowest_due(order, roster)
-
-  prove every index, stretch in survey.stretches {
-    every at, item in survey.missing {
-      if at >= stretch.due.to { is_due_elsewhere(index, item.id, order, roster) }
-    }
-  } by {
-    prove wanted_gap(order, item.id) > stretch.last_gap
   }
 }

@@ -50,10 +50,7 @@ proof fn turn_serves_urgent(scene: Scene, turn: Turn) {
 
   claim scene.serves_urgent_above(index + 1, after, turn.pick)
 
-  spec stretch = survey.stretches[index]
   turn_brings_in(turn, survey)
-  prove before.brings_in(survey.missing, stretch.due.from, turn.above.arrivals.to)
-  prove after.brings_in(survey.missing, stretch.due.from, turn.pick.partners.to)
   share_is_served(scene, turn)
   prove every above in 0..index { scene.is_served(above, after) } by {
     stays_served(scene, above, before, after)
@@ -74,9 +71,6 @@ proof fn turn_brings_in(turn: Turn, survey: Survey) {
   claim every id in turn.before.arriving() { turn.after.arriving().has(id) }
   claim turn.after.brings_in(survey.missing, pick.partners.from, pick.partners.to)
   claim turn.after.brings_in(survey.missing, pick.arrivals.from, pick.arrivals.to)
-
-  prove turn.after.arriving()
-    == turn.before.arriving() + pick.arriving(index, survey).map(item => item.id)
 }
 
 proof fn share_is_served(scene: Scene, turn: Turn) {
@@ -93,17 +87,7 @@ proof fn share_is_served(scene: Scene, turn: Turn) {
 
   claim scene.is_served(index, turn.after)
 
-  spec (stretch, share) = (survey.stretches[index], scene.plan.share_at(index))
-  prove scene.plan.suits_stretch(index, survey, scene.limit, order, roster)
-  prove if share.alone + share.pairs < stretch.urgent { turn.pick.others == 0 }
   prove scene.survey.lists_unwanted(index, order, roster)
-  prove every i, id in stretch.urgent_in(survey.urgent) {
-    turn.after.departures.has(id) == (i < turn.pick.urgent)
-  }
-
-  prove if turn.pick.others == 0 {
-    every item in stretch.others_in(survey.others) { not turn.after.departures.has(item.id) }
-  }
 }
 
 // What's added in a lower stretch doesn't undo this one's share.
@@ -155,13 +139,11 @@ proof fn urgent_are_hurried(scene: Scene, changes: Changes, pick: Pick) {
 
   prove every id in order { after.has(id) != changes.departures.has(id) }
   outcome_has_gain(changes, order, roster)
-  prove scene.is_served_by(changes, after)
   prove every row, id in order {
     if roster.hurries(id) and roster.may_leave(order, id) and after.has(id) {
       roster.keeps_its_turn(order, after, row) and roster.has_to_stay(order, after, row, limit)
     }
   } by {
-    counts_grow(order, roster, row, order.size)
     stays_behind_its_share(scene, changes, after, row)
     shares_have_gone(scene, changes, after, row, roster.stretch_at(order, row))
     partners_have_come(scene, changes, after, row)
@@ -235,7 +217,6 @@ proof fn share_has_gone(scene: Scene, changes: Changes, after: [Id], row: Int, i
   claim roster.urgent_gone(order, after, row, index, index + 1) >= share.alone + share.pairs
 
   spec stretch = scene.survey.stretches[index]
-  prove scene.plan.suits_stretch(index, scene.survey, scene.limit, order, roster)
   prove scene.is_served(index, changes) and scene.survey.lists_unwanted(index, order, roster)
   spec ids = stretch.urgent_in(scene.survey.urgent)[..share.alone + share.pairs]
   prove every id in ids {
@@ -271,9 +252,7 @@ proof fn partners_have_come(scene: Scene, changes: Changes, after: [Id], row: In
   claim scene.has_no_partner_left(row, after)
 
   spec due = scene.survey.stretches[index].due
-  prove scene.is_served(index, changes)
   if scene.limit >= 2 and share.reach >= due.to {
-    prove changes.brings_in(scene.survey.missing, due.from, due.to)
     prove every place in 0..=order.size {
       every id in 0..roster.wanted_size {
         if roster.stretch_at(order, place) == index and roster.is_due_at(order, id, place) {
@@ -281,7 +260,6 @@ proof fn partners_have_come(scene: Scene, changes: Changes, after: [Id], row: In
         }
       }
     } by {
-      prove allows_arrival(place, order, roster, scene.limit)
       prove scene.survey.spans(index, id)
     }
   }
@@ -301,7 +279,6 @@ proof fn spends_its_share(scene: Scene, after: [Id], row: Int) {
 
   claim roster.has_to_stay(order, after, row, scene.limit)
 
-  prove scene.plan.suits_stretch(index, scene.survey, scene.limit, order, roster)
   prove if index < scene.last() {
     roster.urgent_gone(order, after, row, 0, scene.last())
       >= roster.urgent_gone(order, after, row, 0, index)
