@@ -18,21 +18,29 @@ None.
 10. If I hold no newcomer, the same urgent items are gone at the end of a series, whichever limit of 2 or more I put on changes. Arrivals may be kept back for that.
 
 ## Other rules that a user would notice
+README.md says what a side, a partner, a held newcomer, "due" and "kept back" mean.
+
+### Swaps and arrivals
+- An item that's waiting to leave counts against the limit on moves.
+- An arrival that isn't held appears below a more important item that's still rising, and then climbs. With nothing held, it otherwise appears in its wanted row, unless `under` is given and an unwanted item is still above it.
+- An arrival goes above any neighbors that are waiting to leave. It only goes above a held one by replacing another.
+- Where an arrival and a departure are due at the same place, the one that takes the list toward its wanted length goes first, or the arrival if it has that length. Only the last side is counted, since the others can't change their lengths. The urgent items that leave count as gone. An arrival that's due there counts toward the wanted length even if it's kept back or is a held newcomer that's waiting.
+- A change that's kept back, or is waiting for a partner or for its row, uses none of the limit. Swaps and lower changes go ahead.
+
+### Held items
 - Holding an item that's neither listed nor wanted has no effect.
-- Held means the same row, and that nothing passes. So an arrival or a departure above a held item waits until it can be paired with its opposite.
-- Arrivals and departures share one limit and count one each. So a limit of 1 replaces nothing above a held item.
-- An item that's waiting to leave counts against the limit on moves. It has no wanted place, so it only gives way to an item that has to get past something above it.
-- An arrival that isn't held appears below a more important item that's still rising, and then climbs.
-- An arrival never goes to the other side of a held item from where it's due. From `x h a` to `a n h`, with `h` held, the list stops at `x h a n`.
-- An arrival is due at the place that has as many survivors above it as it has in the wanted order. That decides when it arrives, and on which side of each held item. On that side, it appears just below the last item that's wanted above it, or at the top if there's none.
-- Where an arrival and a departure are due at the same place, the one that takes the list toward its wanted length goes first, or the arrival if it has that length. Only the part below the last held item is counted, since the rest can't change its length. A held newcomer that's waiting counts toward the wanted length of that part if it's due there.
-- An arrival goes above any neighbors that are waiting to leave. It only goes above a held one by replacing another. A held newcomer that can't do that keeps waiting, since the other side isn't its wanted row.
-- If a limit of 1 can't cover a replacement above a held item, a lower change may use it, and the held item is what's reported as the obstacle.
+- An arrival never goes to another side than the one where it's due. From `x h a` to `a n h`, with `h` held, the list stops at `x h a n`.
+- If a limit of 1 can't cover a replacement above a held item, a lower change may use it.
+- A held newcomer only arrives on the side of its wanted row. It keeps waiting if it has nothing to replace there, or if urgent items leave too little of the limit for that. So a list can be blocked while one is waiting.
+- Once a held newcomer's row is ready, or under the exception, it can be a partner like any other arrival on that side. An urgent item that has no other partner waits until then.
+
+### The range
 - The range is of the whole list's length, even if held items keep a part of it from changing. A held newcomer that's waiting counts toward the wanted length, and not toward the list's.
-- Below the last held item, a change that would take the length out of its range is paired with the highest opposite change that's still due there. If there's none, or only one change is left, it waits and lower changes go ahead. Swaps don't wait for it.
-- A held newcomer that's waiting for its row is nobody's partner, not even an urgent item's. Once its row is ready, or under the exception, it's paired like any other arrival. So an urgent item that has no other partner waits as long as it does.
+- If a list starts a step outside its range, the range is stretched just far enough, for the whole of that step.
+- On the last side, a change's partner is the highest opposite change that's still due there. If there's none, or only one change is left, it waits.
+
+### Urgent items
+- Neither the order in which they're named nor a repeat matters.
+- One that needs a partner takes the highest arrival that's due on its side. If there's none, or only one change is left, it waits, and lower urgent items go ahead.
 - An arrival that's due on both sides of a held item is an urgent item's partner before it's any other's. If several are due there, those that arrive still do so in their wanted order.
 - An arrival that's due on both sides of a held item is kept back for an urgent item above that, even if it would have made room for one below. So the lower one may leave later.
-- A held newcomer whose row is ready waits if urgent items leave too little of the limit for it to arrive in that row. It's no partner for one on the other side of a held item.
-- No list is refused for its length. The costs in time and memory that README.md gives are accepted.
-- Obstacles are listed with the held items first, from the top down, and then the limits. "No room to replace" is last. With a limit of 0 on changes, it's reported beside "no changes allowed".

@@ -1,31 +1,68 @@
 # reorder
-Eases a live list from its current order into a new one, a small step at a time, so that its readers don't lose their place. Each step swaps only neighbors that are the wrong way around, settles the top of the list first, and lets only a few items arrive or leave.
+A live list that reshuffles all at once makes its readers lose their place. This package eases a list, such as a leaderboard or a feed, from its current order into the one that you want, a small step at a time. Each step swaps only neighbors that are the wrong way around, settles the top first, and lets only a few items arrive or leave.
 
-Add it to a Stet program with `stet add DIR lists/reorder`, where DIR is this folder. That program's first release proves the package again for its own type of item, which takes about half a minute.
+Add it to a Stet program with `stet add DIR lists/reorder`, where DIR is this folder. Your first release then proves the package again for your own type of item, which takes about half a minute.
+
+## Easing a live list
+On each tick, pass `next_step` the order that's showing and the order that you want, and show the order that it returns.
 
 ```stet
 import lists/reorder { Limits }
 
 fn main() {
-  current: List<Text> = ["d", "c", "b", "a", "old"]
+  var showing: List<Text> = ["d", "c", "b", "a", "old"]
   wanted: List<Text> = ["a", "new", "b", "c", "d"]
-  all = reorder.series(current, wanted, Limits { moves: 1, changes: 1 })
-  for order in all.orders { Console.print(order.join(" ")) }
-  if all.ending is :blocked(obstacles) { Console.print("{obstacles.size} things are in the way") }
+  loop {
+    step = reorder.next_step(showing, wanted, Limits { moves: 1, changes: 1 })
+    showing = step.order
+    Console.print(showing.join(" "))
+    match step.status {
+      :moving => continue
+      :settled => Console.print("settled")
+      :blocked(obstacles) => Console.print("{obstacles.size} things are in the way")
+    }
+
+    break
+  }
 }
 ```
 ```text
-d c b a old
 c d a new b old
 c a d new b
 a c new d b
 a new c b d
 a new b c d
+settled
 ```
-demo/main.stet shows a live list that takes one step at a time, with an item held.
 
-## A board of fixed length
-With `over: 0` and `under: 0`, a board keeps its length, since each arrival is paired with a departure. That needs `changes` of at least 2.
+Two limits decide how big a step is.
+- **`moves`** is how many others any one item may move past. Being passed counts too, but shifting because an item above has arrived or left doesn't.
+- **`changes`** is how many items may arrive and leave, counted together. The highest changes are made first.
+
+The status is `:settled` once the order is the wanted one, and `:moving` while there's more to do. It's `:blocked` if the order isn't the wanted one and no step can change it.
+
+The package keeps nothing between calls, so any argument can change from one step to the next. An item is any value that can be a Map's key and doesn't borrow, such as an id or a Text, but not a Str. A call fails with `Duplicate` if either order has an item twice.
+
+To get all the steps at once, call `series` with the same arguments. It returns all the `orders`, starting with the current one, and an `ending` of `:settled` or `:blocked(obstacles)`.
+
+## Options
+Both calls take four more arguments, which you can leave out.
+
+```
+next_step(current, wanted, limits, held = [], over = none, under = none, urgent = [])
+```
+
+### Holding an item still
+An item that you name in `held`, such as the one under the reader's pointer, stays in its row. Nothing passes it, and it doesn't leave. Above it, an item can only arrive as another leaves, which needs `changes` of at least 2. demo/main.stet shows a list with an item held.
+
+The held items cut the list into parts, which this page calls *sides*. Two rows are on the same side if no held item is between them.
+
+An item that's held and wanted, but isn't listed yet, is a *held newcomer*. It waits until it can arrive straight into its wanted row, and is held from then on.
+
+### Limiting the list's length
+`over` and `under` are how many rows longer and shorter than the wanted order the list may be. Each is 0 or more, or is left out for no limit. The lengths that they allow are the list's *range*. A list that starts outside its range never goes further out.
+
+If a change would take the length out of range, it's made together with an opposite change, which is its *partner*. The pair counts as two changes. So with both limits at 0 and `changes` of at least 2, a board keeps its length.
 
 ```stet
 import lists/reorder { Limits }
@@ -43,8 +80,8 @@ m a b y
 m n a b
 ```
 
-## Urgent items
-An item that has to go at once, such as spam, can be named as `urgent`. If it's listed and unwanted, it leaves ahead of other arrivals and departures, even higher ones.
+### Taking an item off first
+Name an item in `urgent` if it has to go at once, as spam does. It then leaves ahead of other arrivals and departures, even higher ones. It still counts toward `changes`, and if that doesn't cover all the urgent items, the highest go first. Naming an item has no effect if it's wanted, held or not listed.
 
 ```stet
 import lists/reorder { Limits }
@@ -62,90 +99,86 @@ a b c
 m a b c
 m n a b c
 ```
-Urgency doesn't override a hold or the range. For an item to go as soon as `changes` covers it, leave `under` out, and hold neither it nor anything below it. Unless a newcomer is held, any `changes` of 2 or more takes off the same urgent items in the end.
 
-## Calls
-| Call | What it returns |
+Urgency doesn't override a hold or the range. If an urgent item is above a held one, or the list can't get shorter, it needs an arrival on its side as a partner, and it stays until there is one. For an item to go as soon as `changes` covers it, leave `under` out, and hold neither it nor anything below it.
+
+## When a list is blocked
+Until a list is blocked, whatever can move does. Then it's given these obstacles, in this order.
+
+| Obstacle | When it's reported |
 |-|-|
-| `next_step(current, wanted, limits, held = [], over = none, under = none, urgent = [])` | A `Step`, with the `order` to show next and a `status` of `:settled`, `:moving` or `:blocked(obstacles)`. |
-| `series(current, wanted, limits, held = [], over = none, under = none, urgent = [])` | A `Series`, with all the `orders`, starting with the current one, and an `ending` of `:settled` or `:blocked(obstacles)`. |
-
-An item is any value that can be a Map's key and doesn't borrow, such as an id or a Text, but not a Str. Both calls fail with `Duplicate` if either order has an item twice. They keep nothing between calls, so the wanted order, the limits and the held and urgent items can all change at any step.
-
-- **`limits.moves`** is how many others any one item may move past in a step. Being passed counts too. Shifting because an item above has arrived or left doesn't.
-- **`limits.changes`** is how many items may arrive and leave in a step, counted together. Urgent items go first, and then the highest changes. If nothing is held, an arrival appears just below the last item that's wanted above it. That's its wanted row, unless one of those is still on its way up, or `under` is given and an unwanted item is still above it.
-- **An arrival is due** at the place that has as many of the list's wanted items above it as it has in the wanted order. A held newcomer is only due in its wanted row, once the rows above that hold the right items.
-- **`over` and `under`** are how many rows longer and shorter than the wanted order the list may be. Each is 0 or more, or is left out for no limit. Together they give a *range* of lengths, and if the list starts a step outside it, it's stretched just far enough for that step. Below the last held item, a change that would take the length out of range is paired with the highest opposite change that's due there, and they count as two. If there's none, or only one change is left, it waits. It then uses none of `changes`, and swaps and lower changes go ahead.
-- **A held item** stays in its row. Nothing passes it, and it doesn't leave. Above it, an item can only arrive as another leaves, which needs `changes` of at least 2.
-- **A held newcomer** is an item that's held and wanted, but isn't listed yet. It waits until a step starts with just the items that are wanted above it in the rows above its wanted row, in any order. It then arrives like any other item, but only into that row, and is held from then on. While it waits it isn't an obstacle, it uses none of `changes`, and lower changes go ahead. It counts toward the wanted length but not the list's, and is nobody's partner. There's one exception. If a step would otherwise change nothing and there's no obstacle to report, held newcomers arrive as if they weren't held, though still within the range.
-- **An urgent item** counts toward `changes` like any departure. If that doesn't cover them all, the highest in the current order go first. What's left goes to the other changes, and for a tie, the urgent items that leave count as gone. One that's above a held item, or that the range has no room for, takes the highest arrival that's due on its side of the held items as a partner, and the pair counts as two. If there's none, or only one change is left, it waits. It then uses none of `changes`, and lower urgent items and other changes go ahead. Naming an item has no effect if it's wanted, held or not listed, and neither the order of the names nor a repeat matters.
-- **An arrival is kept back** if an urgent item may need it as a partner in a later step. That only happens when a held item is listed, `changes` is at least 2, and the urgent items that leave and their partners use all of it but one. Each urgent item that's unwanted, isn't held and stays then keeps back all the arrivals that are still due on its side of the held items. One that's below the last held item only does so if the step starts with the list more than `under` rows shorter than the wanted order, since otherwise an arrival makes room for it. An arrival that's kept back waits for that step. It uses none of `changes`, and still counts toward the wanted length for a tie. The last change goes to the highest other change that fits.
-- **Blocked** means that the order isn't the wanted one and no step can change it. Until then, whatever can move does. The obstacles are `:held(item)` for each held item that's in the way, `:no_moves_allowed` or `:no_changes_allowed` for a limit of 0 that is, and last of all `:no_room_to_replace`. A held item is in the way if it has to leave or change rows, if another has to get past it, or if one above it has to leave and `changes` is less than 2. There's no room to replace if `over` and `under` are both 0, `changes` is less than 2, a listed item is unwanted and a wanted one isn't listed. A list can be blocked while a held newcomer is still waiting.
-
-Because of that exception, two or more held newcomers above a listed held item can still block a series that had nothing in its way. From `x y a h` to `a n m h`, with `n`, `m` and `h` held and 2 changes, it stops at `y a n h`, blocked by `n`.
-
-A held newcomer waits for the unwanted items above it to leave, and the range may keep them in. So there's only *room for held newcomers* if `under` is left out or is at least their number, or if there's just one and `changes` is at least 2. Otherwise one may land in the wrong row and block the series. From `x a` to `a n`, with `n` held, 1 change, `over: 1` and `under: 0`, it stops at `x a n`, blocked by `n`.
-
-Held newcomers can also keep urgent items showing. In these examples `u`, `v` and `w` are urgent.
-- One that has no room can land below an urgent item, which then stays. From `u v a` to `a m n`, with `m` and `n` held, 2 changes, and `over` and `under` both 0, the list stops at `v a m`.
-- If there's no room for one, calling an item urgent can block a series that would have settled. From `x a u` to `a n`, with `n` held, 1 change and `under: 0`, it stops at `x a n`.
-- While one waits, an urgent item may take a lower one's only partner, so a higher limit can still leave more showing. From `u v h w i` to `m n p`, with `n`, `h` and `i` held, `w` leaves with 2 changes but not with 4.
-
-A step takes time in proportion to the number of items plus the number of swaps. With `moves: 3`, that was 0.15 ms for a thousand shuffled items and 0.23 s for a million. With no real limit on moves it's quadratic, and 100,000 shuffled items took 11 s. `series` keeps every order in memory, so for a long list, call `next_step` as each one is needed.
+| `:held(item)` | The item has to leave or change rows, another has to get past it, or one above it has to leave and `changes` is less than 2. These are listed from the top down. |
+| `:no_moves_allowed` | Some items are out of order, and `moves` is 0. |
+| `:no_changes_allowed` | An item has to arrive or leave, and `changes` is 0. |
+| `:no_room_to_replace` | One item has to leave and another to arrive, `over` and `under` are both 0, and `changes` is less than 2. |
 
 ## What's proved
-These hold for `next_step`, and for every step of a `series`.
-- No item moves past more others than `limits.moves`.
-- A held item keeps its row, even as others arrive and leave. It passes none and is passed by none.
+These hold for `next_step`, and for every step of a `series`, whichever items are urgent.
+- No item moves past more others than `moves`.
+- A held item keeps its row. It passes none and is passed by none.
 - Two items that are in their wanted order stay in it.
-- No more items arrive and leave than `limits.changes`. Only wanted items arrive, no wanted or held item leaves, and no item is listed twice.
-- The list's length doesn't leave its range, or go further out than it was. With `over` and `under` both 0, a series that starts at the wanted length keeps it throughout.
-- An arrival never appears above an item that's wanted above it, unless that item is held or a held item is between them.
-- A held newcomer only arrives once the rows above its wanted row hold the right items, and only into that row, unless the step starts with nothing else that can move and no obstacle.
-- Calling a wanted or held item urgent never takes it off the list.
-
-These are about urgent items that are listed, unwanted and not held.
-- With nothing held and no `under`, `next_step` takes off the highest ones, as many as `limits.changes` allows.
-- With nothing held and any range, `next_step` takes off an item that's the only one named as urgent, if the list has its wanted length and `limits.changes` is at least 2.
-- In a step where one stays, nothing leaves from its side of the held items except higher urgent items.
-- One that stays had a reason to, in that step. Either the higher urgent items and their partners used up `limits.changes`, or it needed a partner itself, because of the range or a held item below it.
-- If it needed a partner and they left it two changes, there's none to spare. Every arrival that was due on its side has arrived, and if nothing below it is held, the list has ended up as short as its range allows. That no other change took its partner from across a held item is only tested.
-- In a step where one stays and `limits.changes` is at least 2, no arrival that was due on its side appears below the next held item. If it has a held item above it and none below, and the list starts the step more than `under` rows short, the list doesn't grow.
-
-Nothing more is proved about how long an urgent item waits, or about which ones are gone at the end of a series.
+- No more items arrive and leave than `changes`. Only wanted items arrive, no wanted or held item leaves, and no item is listed twice.
+- The list's length doesn't leave its range, or go further out than it was. With `over` and `under` both 0, a series that starts at the wanted length keeps it.
+- An arrival never appears above an item that's wanted above it, unless that item is held or is on another side.
 
 These are about how a call ends.
-- Both calls always return.
-- If no held item is listed, `moves` and `changes` are positive, and "no room to replace" isn't in the way, `next_step` isn't blocked. From such a start, `series` ends at exactly the wanted order, if there's room for any held newcomers.
-- With one held newcomer at most, and room for it, `series` ends with just the obstacles that it began with. So it settles if it began with none.
+- Both calls always return, and fail exactly when an order repeats an item. Neither panics, though either can run out of memory.
+- If nothing is held, both limits are positive and `:no_room_to_replace` doesn't apply, `series` ends at exactly the wanted order. From such a start `next_step` isn't blocked, even if newcomers are held.
 - `:settled` is reported exactly when the order is the wanted one. Otherwise `next_step` reports `:blocked` exactly when it left the order as it was.
-- `:blocked` is only reported when nothing can move, so keeping an arrival back never causes it. If moves are allowed, no two wanted items are the wrong way around, unless one is held or a held item is between them. If a change is allowed, nothing that the range has room for is due to arrive or leave below the last held item. If two are, no item can be replaced by an arrival that's due on the same side of every held item.
-- A blocked list has at least one obstacle, and exactly those that Blocked describes above are reported.
-- Each obstacle is real. While the limits, the range and the held items stay the same, no series that keeps the first five rules above could get from the blocked order to the wanted one, however its steps were chosen.
-- A call fails only if an order repeats an item, and then always does. No call panics, though one can run out of memory.
+- A list is only blocked when nothing can move. The limits, the range and the held items then allow no swap, and let no item leave or arrive in its place, either alone or with a partner. "Where an arrival goes" says which place that is.
+- A blocked list has at least one obstacle, and exactly those in the table are reported.
+- Each obstacle is real. While the limits, the range and the held items stay the same, no steps that keep the first five rules above could reach the wanted order.
 
-All of these hold whichever items are urgent. Two things that you might expect among them are only tested.
-- A step is proved to do something if it can. But apart from urgent items, nothing is proved about how much it does, or that it settles the top first.
-- Where a list ends up is proved for `series`, but not for calling `next_step` again and again.
+These are about urgent items that are listed, unwanted and not held.
+- With nothing held and no `under`, `next_step` takes off the highest ones, as many as `changes` allows.
+- With nothing held and any range, `next_step` takes off an item that's the only one named, if the list has its wanted length and `changes` is at least 2.
+- In a step where one stays, nothing leaves from its side except higher urgent items. Either the urgent items above it and their partners used up `changes`, or it needed a partner itself.
 
-The claims are in reorder.stet and proved.stet, and src/rules.stet defines their words. Here the first file's are proved for items that are Texts, and the second's for Ints. A program that relies on a claim proves it for its own type. None of them is checked at run time.
+A few more things are proved about the rare cases, and are given with them below. The claims are in reorder.stet and proved.stet, and src/rules.stet defines their words. Here the first file's are proved for Texts, and the second's for Ints. A program that relies on a claim proves it for its own type. None of them is checked at run time.
 
 ## What's only tested
-- The top comes first, in swaps and in changes, even with items held or waiting to leave. Only an urgent item and its partner go out of turn, and only a held newcomer that's waiting, an arrival that's kept back or a change that has no room is passed over.
-- A step makes as many swaps and changes as it may. A held newcomer that's waiting uses none of the limit, and counts toward the wanted length.
-- A change is only paired if it doesn't fit by itself, and then with the highest opposite one. One that has no room uses none of the limit.
-- Which arrival is an urgent item's partner, and that no other change takes it when it's due on both sides of a held item.
-- If no newcomer is held, the same urgent items are gone at the end of a series, whichever limit of 2 or more is put on changes.
-- No arrival is kept back but those described above. One that is uses none of the limit, and counts toward the wanted length.
-- For a tie, an urgent item that leaves counts as gone. Naming one that's wanted, held or not listed changes nothing, and nor does the order of the names or a repeat.
-- Where held newcomers land under the exception, if there are two or more or there's no room for them.
-- An arrival appears no lower than it has to. With nothing held, the highest item that's out of place rises at full speed, whatever arrives.
-- An item that's waiting to leave never rises, and is only passed by one that has to get past something above it.
-- Once the obstacles are removed, nothing else that is in the list blocks it.
-- The obstacles are listed in order, each of them once.
-- `series` gives the same orders as calling `next_step` again and again.
+A step is proved to do something if it can. Apart from urgent items, how much it does and what it chooses are only tested.
+- The top comes first, in swaps and in changes, and a step makes as many of both as it may. With nothing held, the highest item that's out of place rises at full speed.
+- An arrival appears no lower than it has to. An item that's waiting to leave never rises, and is only passed by one that has to get past something above it.
+- A change only gets a partner if it doesn't fit by itself, and one that waits uses none of the limit. Partners are chosen and ties are settled as NOTES.md says.
+- Unless a newcomer is held, any `changes` of 2 or more takes off the same urgent items by the end of a series. Nothing is proved about how many steps an urgent item waits.
+- Naming an item as urgent changes nothing if it's wanted, held or not listed.
+- `series` gives the same orders as calling `next_step` again and again. Where a list ends up is only proved for `series`.
+- The obstacles are listed in order and once each, and when they're removed, nothing else that's in the list blocks it.
 - `Duplicate` has the row of the first repeat.
-- A program that imports the package can be released, even under `must not panic` (test/import.sh).
-- A step on 100,000 items ends within a test's time limit. The times above were measured by hand.
+- A step on 100,000 items ends within a test's time limit.
+- A program that imports the package can be released, even under `must not panic`, and the examples on this page print what's shown (test/import.sh).
 
-tests/model.tests compares each step with a slow, plain version, on every way to list and hold four items and on random lists of up to 24, with and without a range and urgent items. The other files in tests/ try the rules one at a time, without it. For swaps, each step of five items is compared with every order that the rules allow.
+The tests compare each step with a slow, plain version, on every way to list and hold four items and on random lists of up to 24. They also try the rules without it. reorder.tests says where each subject's tests are.
+
+## Rare cases
+Most callers can skip this section. NOTES.md has finer rules still, such as those for ties.
+
+### Where an arrival goes
+An arrival is *due* at the place that has as many of the list's wanted items above it as it has in the wanted order. That decides when it arrives, and on which side. There it appears just below the last item that's wanted above it, or at the top if there's none. If a held item is itself waiting to leave, an arrival can be due on both sides of it.
+
+### Held newcomers
+A held newcomer is only due in its wanted row, once a step starts with just the right items above that row, in any order. While it waits, lower changes go ahead, and it's neither an obstacle nor anyone's partner. There's one exception. If a step would otherwise change nothing and there's no obstacle to report, held newcomers arrive as if they weren't held, though still within the range.
+
+A newcomer waits for the unwanted items above it to leave, and the range may keep those in. The range *lets newcomers wait* if `under` is left out or is at least their number, or if there's just one and `changes` is at least 2.
+
+It's proved that a held newcomer only arrives when and where it's due, apart from the exception. Two more things are proved if the range lets newcomers wait. A series in which only newcomers are held settles, just as it's proved to with nothing held. And a series with one held newcomer at most ends with just the obstacles that it began with. Otherwise, where they land under the exception is only tested.
+
+### Arrivals that are kept back
+Urgent items and their partners may use all of `changes` but one. If an arrival took that last change, an urgent item that stays could lose the partner that it needs in a later step. So when a held item is listed and `changes` is at least 2, such an item *keeps back* all the arrivals that are due on its side, and the last change goes to the highest other change that fits. An item below the last held one only does that if the list starts the step more than `under` rows too short, since otherwise an arrival makes room for it.
+
+These are proved of a step in which an urgent item stays.
+- If `changes` is at least 2, no arrival that was due on its side appears below the next held item. If it has a held item above it and none below, and the list starts more than `under` rows too short, the list doesn't grow.
+- If the higher urgent items left it two changes, every arrival that was due on its side has arrived. If nothing below it is held, the list has also ended up as short as its range allows.
+
+It's only tested that nothing else is kept back, and that no change on a higher side takes its partner.
+
+## Accepted limits
+Held newcomers can block a series or keep an urgent item showing. In these examples `u`, `v` and `w` are urgent.
+- Under the exception, two or more above a listed held item can block each other. From `x y a h` to `a n m h`, with `n`, `m` and `h` held and 2 changes, the list stops at `y a n h`.
+- If the range doesn't let one wait, it may land in the wrong row. From `x a` to `a n`, with `n` held, 1 change, `over: 1` and `under: 0`, the list stops at `x a n`.
+- It may then land below an urgent item, which stays. From `u v a` to `a m n`, with `m` and `n` held, 2 changes, and `over` and `under` both 0, the list stops at `v a m`.
+- In such a range, calling an item urgent can block a series that would have settled. From `x a u` to `a n`, with `n` held, 1 change and `under: 0`, the list stops at `x a n`.
+- While one waits, an urgent item may take a lower one's only partner, so a higher limit can leave more showing. From `u v h w i` to `m n p`, with `n`, `h` and `i` held, `w` leaves with 2 changes but not with 4.
+
+No list is refused for its length. A step takes time in proportion to the number of items plus the number of swaps. With `moves: 3`, that was measured at 0.15 ms for a thousand shuffled items and 0.23 s for a million. With no real limit on moves it's quadratic, and 100,000 shuffled items took 11 s. `series` keeps every order in memory, so for a long list, call `next_step` as each one is needed.

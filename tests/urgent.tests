@@ -169,7 +169,7 @@ test "an urgent item that can leave by itself doesn't wait for a held newcomer" 
     == ("baxu abx anb", :settled)
 }
 
-// These three are the limits of held newcomers that README.md gives.
+// These three are among the accepted limits in README.md.
 test "a held newcomer that can't wait can land below an urgent item" {
   expect eased("uva", "amn", 1, 2, held: "mn", over: 0, under: 0, urgent: "uv")
     == ("uva vam", :blocked([:held('m')]))
